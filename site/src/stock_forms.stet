@@ -1,0 +1,55 @@
+// The lead's two ways to change the stock.
+import editing { Draft }
+import widgets/dialog
+import ../../share/colors { Color }
+import ../../src/stock { ColorStock }
+import ./layout { Field }
+
+pub view AddBandsDialog(on.close) {
+  <dialog.Dialog aria-label="Add bands" on.close={on.close()}>
+    <form
+      on.submit={
+        await Server.stock.add(form)
+        on.close()
+      }
+    >
+      <h2>"Add bands"</h2>
+      <label>
+        "Color"
+        <select name="color">
+          for color in Color.all {
+            <option value={color.name}>{color.label}</option>
+          }
+        </select>
+      </label>
+      <Field label="How many" name="count" inputmode="numeric" required/>
+      <footer>
+        <button type="button" on.click={on.close()}>"Cancel"</button>
+        <button class="primary">"Add to the stock"</button>
+      </footer>
+    </form>
+  </dialog.Dialog>
+}
+
+pub view RecountDialog(row: ColorStock, on.close) {
+  var draft = Draft.of(row.in_stock)
+
+  <dialog.Dialog aria-label="Recount" on.close={on.close()}>
+    <form
+      edits={edit @draft}
+      key={row.color}
+      on.submit={
+        await Server.stock.recount(row.color, form)
+        on.close()
+      }
+    >
+      <h2>"Recount {row.color.name}"</h2>
+      <p class="muted">"Count every band that isn't on a bird."</p>
+      <Field label="Bands counted" value={edit @draft} inputmode="numeric" required autofocus/>
+      <footer>
+        <button type="button" on.click={on.close()}>"Cancel"</button>
+        <button class="primary">"Save the count"</button>
+      </footer>
+    </form>
+  </dialog.Dialog>
+}

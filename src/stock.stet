@@ -1,0 +1,37 @@
+// The stock of bands, which the team can see and a lead keeps.
+import calls { Edit }
+import fields
+import server/backend { Staff, User }
+import ../share/colors { BandCount, Color }
+import ./state { State }
+
+pub data ColorStock { key color: Color, in_stock: Int }
+
+pub ColorStock is fields.Fields
+
+export query list(_user: User, db: State) -> List<ColorStock> {
+  Color.all
+    .map(color => ColorStock { color, in_stock: db.in_stock(color) })
+    .filter(row => row.in_stock > 0)
+}
+
+// A delivery adds to whatever is there, so it can't undo a fitting that's saved at the same time.
+export mutation add(_lead: Staff, edit db: State, color: Color, count: BandCount) {
+  if count == 0 {
+    fail calls.invalid("Enter how many bands to add.", field: "count")
+  }
+
+  total = BandCount.of(db.in_stock(color) + count)
+    else fail calls.invalid("The stock can't have over 100,000 of one color.", field: "count")
+
+  db.stock[color] = total
+}
+
+// This is refused if the stock has changed since the lead began counting.
+export mutation recount(_lead: Staff, edit db: State, color: Color, change: Edit<Int>) -> Int {
+  count = BandCount.of(change.over(db.in_stock(color)))
+    else fail calls.invalid("Enter a number from 0 to 100,000.")
+
+  db.stock[color] = count
+  count
+}

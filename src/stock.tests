@@ -1,0 +1,78 @@
+import test_tabs { css }
+import server/scenarios { TestClient, anonymous, kill, start }
+import ./account { lead, worker }
+import ./main { play }
+
+// Has the lead add this many bands of each color.
+pub fn stock_up(counts: [(Color, BandCount)]) {
+  keeper = lead()
+  for (color, count) in counts { keeper.send(Server.stock.add(color, count)) }
+}
+
+pub fn stock_of(asker: TestClient, color: Color) -> ColorStock {
+  rows = asker.send(Server.stock.list())
+  copy (rows.first_where(row => row.color == color) else panic("that color isn't listed"))
+}
+
+test "a delivery is added once, even if it's sent again after the server is killed" with scenarios {
+  play(() => {
+    stock_up([(:red, 5)])
+    same_call = lead().with_header("idempotency-key", "delivery")
+    same_call.send(Server.stock.add(:red, 20))
+    kill()
+    start([])
+    same_call.send(Server.stock.add(:red, 20))
+    expect stock_of(lead(), :red).in_stock == 25
+  })
+}
+
+test "a count doesn't overwrite a change that was made while the lead was counting" with scenarios {
+  play(() => {
+    stock_up([(:red, 10), (:red, 5)])
+    expect lead().send(Server.stock.recount(:red, Edit.of(10, 8))) fails e
+      and e.code == "changed_elsewhere"
+    expect lead().send(Server.stock.recount(:red, Edit.of(15, 13))) == 13
+  })
+}
+
+test "a count has to be from 0 to 100,000" with scenarios {
+  play(() => {
+    stock_up([(:red, 100_000)])
+    expect lead().send(Server.stock.add(:red, each(0, 1))) fails e and e.kind is :invalid
+    expect lead().send(Server.stock.recount(:red, Edit.of(100_000, -1))) fails e
+      and e.kind is :invalid
+  })
+}
+
+test "a field worker sees the stock but can't change it, and a visitor can't see it"
+    with scenarios, test_tabs {
+  play(() => {
+    stock_up([(:red, 10)])
+    ann = worker("Ann")
+    tab = ann.open_tab("/stock")
+    expect tab.is_visible("Red") and not tab.is_visible("Add bands")
+    expect not tab.is_visible("Recount red")
+    expect ann.send(Server.stock.add(:red, 1)) fails e and e.kind is :forbidden
+    expect ann.send(Server.stock.recount(:red, Edit.of(10, 1))) fails e and e.kind is :forbidden
+    expect anonymous().send(Server.stock.list()) fails e and e.kind is :signed_out
+  })
+}
+
+test "the lead enters two colors, and recounts one" with scenarios, test_tabs {
+  play(() => {
+    tab = lead().open_tab("/stock")
+    expect tab.is_visible("There are no bands yet.")
+    for (color, count) in [("Blue", "40"), ("Red", "25")] {
+      tab.click("Add bands")
+      tab.type("Color", color)
+      tab.type("How many", count)
+      tab.click("Add to the stock")
+    }
+
+    tab.click("Recount blue")
+    tab.type("Bands counted", "38")
+    tab.click("Save the count")
+    expect tab.texts(css("tbody .color-name")) == ["Red", "Blue"]
+    expect tab.texts(css("td.in-stock .figure")) == ["25", "38"]
+  })
+}
