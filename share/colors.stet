@@ -22,3 +22,7 @@ claim every a: Color {
 
 // A number of bands, as a lead types it.
 pub type BandCount = Int where 0 <= it <= 100_000, "Enter a number from 0 to 100,000."
+
+pub fn with_letter(letter: u8) -> Color? {
+  Color.all.first_where(color => color.letter.bytes == [letter])
+}
