@@ -1,6 +1,9 @@
 // A bird's four bands, and what makes two birds easy to tell apart.
 import ./colors { Color }
 
+// The most that can be proposed or reserved at once, which is more than a day's catch.
+pub const max_batch = 24
+
 // Left and right are the bird's own.
 pub table Position | label: Str {
   left_upper       | "Left upper"
@@ -74,4 +77,15 @@ pub fn parse(code: Str) -> Combination? {
     right_upper: try colors.with_letter(letters[2]),
     right_lower: try colors.with_letter(letters[3]),
   }
+}
+
+// A combination is printed, sent and saved as its code.
+pub Combination is Shown {
+  fn text(self) -> Text { @code() }
+}
+
+pub Combination is FromText {
+  misfit = "must be four color letters, such as RY-GB"
+
+  fn read(text: Str) -> Combination? { parse(text) }
 }

@@ -1,6 +1,27 @@
 // Who may see and do what. Everyone who has an account is on the team, and an export that's only
 // for leads takes `Staff`. Every other test of who the user is belongs here.
-import server/backend { User }
+import calls
+import server/backend { Tx, User }
+import ./account
 import ./roles
+import ./state { Reservation, State }
 
 pub fn is_lead(user: User) -> Bool { roles.is_lead(user.role) }
+
+// Whether this user may mark the reservation as fitted or returned.
+pub fn may_settle(user_id: Str, rank: Int, held: Reservation) -> Bool {
+  held.holder_id == user_id or roles.is_lead(rank)
+}
+
+// Returns the reservation, if the user who is making this change may settle it.
+pub fn reservation(db: State, tx: Tx, id: Str) -> Reservation {
+  held = db.reservations.get(id)
+    else fail calls.not_found("That reservation has already been fitted or released.")
+
+  if not may_settle(tx.user_id, tx.role, held) {
+    holder = account.name_of(db, held.holder_id)
+    fail calls.forbidden("{holder} holds {held.combination}, so only they or a lead can do that.")
+  }
+
+  held
+}

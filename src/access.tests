@@ -1,17 +1,22 @@
 import server/access_test { Customer }
 import server/scenarios { anonymous }
 import server/two_worlds
+import ../share/colors { Color }
 import ./account { lead, worker }
 import ./main { play }
 import ./people { invited }
+import ./reservations { reserved }
+import ./stock { stock_up }
 
 // This fails if a user can see or change what's another's, or use what's only for leads. It finds
 // each export by itself. What the team is meant to share is listed here.
 test "each route keeps users apart" with scenarios {
   set_time_limit(5m)
   access_test.run(play, set_up_users, [
+    :shared("/_calls/reservations/list"),
     :shared("/_calls/reset/*"),
     :shared("/_calls/stock/list"),
+    :shared_reply("/_calls/reservations/release"),  // Its refusal names the holder.
   ])
 }
 
@@ -21,6 +26,8 @@ test "only a lead can tell what someone's email address is" with scenarios {
   set_time_limit(5m)
   two_worlds.run(play, worlds => {
     (inviter, bo) = (lead(), worker("bo"))
+    stock_every_color()
+    _ = reserved(bo, "KK-WW")
     _ = worlds.secretly_either(
       owner: inviter,
       outsiders: [bo, anonymous()],
@@ -35,6 +42,8 @@ fn set_up_users(name: Str) -> Customer {
   (user, signed_out, first_lead) = (worker(name), worker("old-{name}"), lead())
   expect signed_out.post("/_calls/sign_out", "").status() == 204
   (leaver, leaver_id) = invited("left-{name}", :lead)
+  stock_every_color()
+  _ = reserved(user, if name == access_test.names[0] { "KK-WW" } else { "WW-KK" })
   Customer {
     people: [user],
     staff: [copy first_lead],  // They may see every user's data.
@@ -43,3 +52,6 @@ fn set_up_users(name: Str) -> Customer {
     leavers: [(leaver, first_lead.new_call(Server.people.set_disabled(leaver_id, true)))],
   }
 }
+
+// The tests above make up combinations, which would all be refused if there were no bands.
+fn stock_every_color() { stock_up(Color.all.map(color => (color, 40))) }

@@ -5,13 +5,18 @@ import server/backend { Staff, User }
 import ../share/colors { BandCount, Color }
 import ./state { State }
 
-pub data ColorStock { key color: Color, in_stock: Int }
+pub data ColorStock { key color: Color, in_stock: Int, reserved: Int, free: Int }
 
 pub ColorStock is fields.Fields
 
 export query list(_user: User, db: State) -> List<ColorStock> {
   Color.all
-    .map(color => ColorStock { color, in_stock: db.in_stock(color) })
+    .map(color => ColorStock {
+      color,
+      in_stock: db.in_stock(color),
+      reserved: db.set_aside(color),
+      free: db.free(color),
+    })
     .filter(row => row.in_stock > 0)
 }
 
@@ -31,6 +36,13 @@ export mutation add(_lead: Staff, edit db: State, color: Color, count: BandCount
 export mutation recount(_lead: Staff, edit db: State, color: Color, change: Edit<Int>) -> Int {
   count = BandCount.of(change.over(db.in_stock(color)))
     else fail calls.invalid("Enter a number from 0 to 100,000.")
+
+  reserved = db.set_aside(color)
+  if count < reserved {
+    fail calls.invalid(
+      "Reservations need {reserved.with_noun("{color.name} band", "{color.name} bands")}. Release some of them first."
+    )
+  }
 
   db.stock[color] = count
   count

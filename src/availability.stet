@@ -1,0 +1,53 @@
+// Which combinations and bands are spoken for. The `spec` functions say it plainly, for proofs, and
+// the others work it out.
+part of state
+
+// ## Combinations
+
+// Whether it differs in two positions from every reservation, apart from the one with `own_id`.
+pub spec fn State.is_clear_of_reservations(self, combination: Combination, own_id: Text?) -> Bool {
+  every id: Text {
+    if id != own_id and @reservations.row(id) is some(other) {
+      are_apart(combination, other.combination)
+    }
+  }
+}
+
+// Finds a reservation that it could be mistaken for.
+pub fn State.reservation_like(
+  self,
+  combination: Combination,
+  own_id: Text? = none,
+) -> Reservation? {
+  claim (result is none) == @is_clear_of_reservations(combination, own_id)
+
+  for row in @reservations.all() {
+    other = row.value()
+    if row.key() != own_id and not are_apart(combination, other.combination) { return other }
+  }
+
+  none
+}
+
+// ## Bands
+
+pub fn State.in_stock(self, color: Color) -> Size { @stock.get(color) else 0 }
+
+pub spec fn State.needed(self, color: Color) -> Int {
+  @reservations.entries().sum(entry => entry.1.combination.needs(color))
+}
+
+// How many bands of this color the reservations need.
+pub fn State.set_aside(self, color: Color) -> Int {
+  claim result == @needed(color)
+
+  @reservations.all().to_list().sum(entry => entry.1.combination.needs(color))
+}
+
+pub fn State.free(self, color: Color) -> Int { @in_stock(color) - @set_aside(color) }
+
+pub spec fn State.has_bands_for(self, combination: Combination) -> Bool {
+  every color: Color {
+    combination.needs(color) == 0 or @needed(color) + combination.needs(color) <= @in_stock(color)
+  }
+}

@@ -1,0 +1,71 @@
+// Reserving combinations, and giving them back.
+import calls
+import server/backend { Tx, User }
+import ../share/combinations { Combination }
+import ./access
+import ./account
+import ./state { Reservation, State }
+
+pub data Listed {
+  key id: Text,
+  combination: Combination,
+  holder: Text,
+  reserved_at: Moment,
+  is_mine: Bool,
+  may_settle: Bool,
+}
+
+// Everyone's reservations, oldest first.
+export query list(user: User, db: State) -> List<Listed> {
+  db.reservations.all().to_list().map(((id, reservation)) => Listed {
+    id,
+    combination: reservation.combination,
+    holder: account.name_of(db, reservation.holder_id),
+    reserved_at: reservation.reserved_at,
+    is_mine: reservation.holder_id == user.id,
+    may_settle: access.may_settle(user.id, user.role, reservation),
+  })
+}
+
+// Reserves all of these, or else none. The screen that offered them may be out of date, so each is
+// checked here, against the earlier ones in the list too.
+export mutation reserve(edit db: State, edit tx: Tx, wanted: List<Combination>) {
+  if not 1 <= wanted.size <= combinations.max_batch {
+    fail calls.invalid("Reserve from 1 to {combinations.max_batch} combinations at a time.")
+  }
+
+  for combination in wanted {
+    check_can_reserve(db, combination)
+    reservation = Reservation { combination, holder_id: tx.user_id, reserved_at: tx.now }
+    db.reservations.insert(tx.new_id(), reservation)
+  }
+}
+
+// The rules would all hold if everything were refused, so this claims exactly what's accepted.
+fn check_can_reserve(db: State, combination: Combination) {
+  claim succeeds
+    == (db.is_clear_of_reservations(combination, none) and db.has_bands_for(combination))
+
+  if db.reservation_like(combination) is some(other) {
+    holder = account.name_of(db, other.holder_id)
+    if other.combination == combination {
+      fail calls.invalid("{holder} has reserved {combination}.")
+    }
+
+    fail calls.invalid(
+      "{combination} is too much like {other.combination}, which {holder} has reserved."
+    )
+  }
+
+  for color in combination.colors() {
+    if combination.needs(color) > db.free(color) {
+      fail calls.invalid("There aren't enough free {color.name} bands for {combination}.")
+    }
+  }
+}
+
+// Frees the combination and its bands.
+export mutation release(edit db: State, edit tx: Tx, id: Text) {
+  _ = access.reservation(db, tx, id)
+  db.reservations.remove(id)
+}

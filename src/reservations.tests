@@ -1,0 +1,128 @@
+import calls { Edit, ExportCall }
+import tasks
+import server/scenarios { TestClient, anonymous }
+import ../share/combinations { bands }
+import ./account { lead, worker }
+import ./main { play }
+import ./stock { ColorStock, stock_of, stock_up }
+
+with scenarios
+
+pub fn reserving(codes: [Str]) -> ExportCall<()> {
+  Server.reservations.reserve(codes.map(code => bands(code)))
+}
+
+// Reserves one combination, and returns the reservation's id.
+pub fn reserved(holder: TestClient, code: Str) -> Text {
+  holder.send(reserving([code]))
+  copy (holder.send(Server.reservations.list()).last() else panic("it was just made")).id
+}
+
+pub fn reserved_codes() -> List<Text> {
+  lead().send(Server.reservations.list()).map(listed => listed.combination.code())
+}
+
+// Twenty each of red, yellow, green and blue.
+pub fn stock_four_colors() {
+  stock_up([(:red, 20), (:yellow, 20), (:green, 20), (:blue, 20)])
+}
+
+test "a combination is refused unless it differs from each reserved one in two positions" {
+  play(() => {
+    stock_four_colors()
+    (ann, bo) = (worker("Ann"), worker("Bo"))
+    ann.send(reserving(["RY-GB"]))
+    expect bo.send(reserving(["RY-GB"])) fails e and e.message == "Ann has reserved RY-GB."
+    for code in ["BY-GB", "RB-GB", "RY-BB", "RY-GR"] {
+      expect bo.send(reserving([code])) fails e
+        and e.message == "{code} is too much like RY-GB, which Ann has reserved."
+    }
+
+    bo.send(reserving(["RY-BG"]))
+  })
+}
+
+test "a batch is reserved whole or not at all" {
+  play(() => {
+    stock_four_colors()
+    ann = worker("Ann")
+    expect ann.send(reserving(["RY-GB", "GG-RR", "RY-GG"])) fails e and e.kind is :invalid
+    expect ann.send(reserving([])) fails e and e.kind is :invalid
+    expect reserved_codes().is_empty()
+  })
+}
+
+test "a color's last band can be reserved, but no more, and each repeat of it counts" {
+  play(() => {
+    stock_up([(:red, 3), (:blue, 20)])
+    ann = worker("Ann")
+    ann.send(reserving(["RR-BB"]))
+    expect ann.send(reserving(["BB-RR"])) fails e
+      and e.message == "There aren't enough free red bands for BB-RR."
+    expect ann.send(reserving(["BB-BK"])) fails e and e.message.contains("black")
+    ann.send(reserving(["BB-BR"]))
+    expect stock_of(ann, :red) == ColorStock { color: :red, in_stock: 3, reserved: 3, free: 0 }
+  })
+}
+
+test "the lead can't count fewer bands than are reserved" {
+  play(() => {
+    stock_four_colors()
+    worker("Ann").send(reserving(["RR-RB"]))
+    expect lead().send(Server.stock.recount(:red, Edit.of(20, 2))) fails e
+      and e.message == "Reservations need 3 red bands. Release some of them first."
+    expect lead().send(Server.stock.recount(:red, Edit.of(20, 3))) == 3
+  })
+}
+
+test "only its holder or the lead releases a reservation, which frees it and its bands" {
+  play(() => {
+    stock_up([(:red, 4)])
+    (ann, bo) = (worker("Ann"), worker("Bo"))
+    release = Server.reservations.release(reserved(ann, "RR-RR"))
+    expect bo.send(release) fails e
+      and e.message == "Ann holds RR-RR, so only they or a lead can do that."
+    expect anonymous().send(release) fails e and e.kind is :signed_out
+
+    each(copy ann, lead()).send(release)
+    bo.send(reserving(["RR-RR"]))
+
+    // A screen that's out of date can't release the one that Bo now holds.
+    expect lead().send(release) fails e and e.message.contains("already been fitted or released")
+    expect reserved_codes() == ["RR-RR"]
+  })
+}
+
+test "of four workers who ask for look-alikes at once, exactly one gets theirs" {
+  play(() => {
+    stock_four_colors()
+    workers = ["Ann", "Bo", "Cy", "Di"].map(name => worker(name))
+    codes = ["RY-GB", "RY-GR", "RY-GY", "RY-GB"]
+    simulate(only: [], () => {
+      replies = tasks.map_index(4, i => workers[i].post_call(reserving([codes[i]])))
+      expect replies.count(reply => reply.status() == 200) == 1 and reserved_codes().size == 1
+    })
+  })
+}
+
+test "of three workers who race for the last two red bands, exactly two get one" {
+  play(() => {
+    stock_up([(:red, 2), (:blue, 20)])
+    workers = ["Ann", "Bo", "Cy"].map(name => worker(name))
+    codes = ["RB-BB", "BR-BB", "BB-RB"]
+    simulate(only: [], () => {
+      replies = tasks.map_index(3, i => workers[i].post_call(reserving([codes[i]])))
+      expect replies.count(reply => reply.status() == 200) == 2 and reserved_codes().size == 2
+    })
+  })
+}
+
+test "a batch is saved once, even if the server crashes or its disk fails" {
+  play(() => {
+    stock_four_colors()
+    same_call = worker("Ann").with_header("idempotency-key", "morning")
+    _ = simulate(() => same_call.post_call(reserving(["RY-GB", "GG-RR"])))
+    same_call.send(reserving(["RY-GB", "GG-RR"]))
+    expect reserved_codes() == ["RY-GB", "GG-RR"]
+  })
+}
