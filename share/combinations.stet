@@ -4,6 +4,8 @@ import ./colors { Color }
 // The most that can be proposed or reserved at once, which is more than a day's catch.
 pub const max_batch = 24
 
+pub type BatchSize = Int where 1 <= it <= max_batch, "Ask for 1 to 24 combinations."
+
 // Left and right are the bird's own.
 pub table Position | label: Str {
   left_upper       | "Left upper"

@@ -2,7 +2,6 @@
 // for leads takes `Staff`. Every other test of who the user is belongs here.
 import calls
 import server/backend { Tx, User }
-import ./account
 import ./roles
 import ./state { Reservation, State }
 
@@ -19,8 +18,7 @@ pub fn reservation(db: State, tx: Tx, id: Str) -> Reservation {
     else fail calls.not_found("That reservation has already been fitted or released.")
 
   if not may_settle(tx.user_id, tx.role, held) {
-    holder = account.name_of(db, held.holder_id)
-    fail calls.forbidden("{holder} holds {held.combination}, so only they or a lead can do that.")
+    fail calls.forbidden("Only its holder or a lead can fit or release {held.combination}.")
   }
 
   held

@@ -13,10 +13,10 @@ import ./stock { stock_up }
 test "each route keeps users apart" with scenarios {
   set_time_limit(5m)
   access_test.run(play, set_up_users, [
+    :shared("/_calls/proposals/*"),
     :shared("/_calls/reservations/list"),
     :shared("/_calls/reset/*"),
     :shared("/_calls/stock/list"),
-    :shared_reply("/_calls/reservations/release"),  // Its refusal names the holder.
   ])
 }
 

@@ -29,6 +29,10 @@ pub fn State.reservation_like(
   none
 }
 
+pub fn State.taken(self) -> List<Combination> {
+  @reservations.all().map(row => row.value().combination)
+}
+
 // ## Bands
 
 pub fn State.in_stock(self, color: Color) -> Size { @stock.get(color) else 0 }

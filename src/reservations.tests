@@ -81,7 +81,7 @@ test "only its holder or the lead releases a reservation, which frees it and its
     (ann, bo) = (worker("Ann"), worker("Bo"))
     release = Server.reservations.release(reserved(ann, "RR-RR"))
     expect bo.send(release) fails e
-      and e.message == "Ann holds RR-RR, so only they or a lead can do that."
+      and e.message == "Only its holder or a lead can fit or release RR-RR."
     expect anonymous().send(release) fails e and e.kind is :signed_out
 
     each(copy ann, lead()).send(release)

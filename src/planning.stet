@@ -1,0 +1,166 @@
+// Chooses the combinations to propose. It only suggests, since each is checked again when it's
+// reserved.
+import ../share/colors { Color }
+import ../share/combinations { Combination, are_apart }
+
+// How many bands of each color are free.
+pub type Supply { counts: [Size; 12] }
+
+pub fn Supply.new(free: fn(Color) -> Size) -> Supply {
+  var counts: [Size; 12] = [0; 12]
+  for color in Color.all { counts[Int(color)] = free(color) }
+  Supply { counts }
+}
+
+fn Supply.of(self, color: Color) -> Int { @counts[Int(color)] }
+
+fn Supply.left_after(self, combination: Combination, color: Color) -> Int {
+  @of(color) - combination.needs(color)
+}
+
+// How many bands would be left of the scarcest color that it uses. It's negative if there aren't
+// enough.
+fn Supply.margin(self, combination: Combination) -> Int {
+  min(
+    min(
+      @left_after(combination, combination.left_upper),
+      @left_after(combination, combination.left_lower),
+    ),
+    min(
+      @left_after(combination, combination.right_upper),
+      @left_after(combination, combination.right_lower),
+    ),
+  )
+}
+
+// The higher this is, the sooner it's proposed. The scarcest color counts first, so that three
+// plentiful bands can't make up for a rare one.
+fn Supply.plenty(self, combination: Combination) -> (Int, Int) {
+  (@margin(combination), combination.colors().sum(color => @left_after(combination, color)))
+}
+
+fn Supply.use_up(edit self, combination: Combination) {
+  require @margin(combination) >= 0
+  claim every color: Color { @of(color) == old @left_after(combination, color) }
+
+  @counts[Int(combination.left_upper)] -= 1
+  @counts[Int(combination.left_lower)] -= 1
+  @counts[Int(combination.right_upper)] -= 1
+  @counts[Int(combination.right_lower)] -= 1
+}
+
+spec fn is_apart_from(combination: Combination, others: [Combination]) -> Bool {
+  every other in others { are_apart(combination, other) }
+}
+
+// Whether it could be issued after `earlier`, without running out of any color.
+spec fn is_affordable(combination: Combination, earlier: [Combination], supply: Supply) -> Bool {
+  every color: Color {
+    combination.needs(color) == 0
+      or earlier.sum(other => other.needs(color)) + combination.needs(color) <= supply.of(color)
+  }
+}
+
+// Returns up to `count` combinations that can all be reserved together, the best first.
+pub fn propose(taken: [Combination], supply: Supply, count: Size) -> List<Combination> {
+  claim result.size <= count
+  claim every proposal in result { is_apart_from(proposal, taken) }
+  claim every i in 0..result.size {
+    every j in 0..i { are_apart(result[i], result[j]) }
+  }
+
+  claim every color: Color {
+    result.sum(proposal => proposal.needs(color)) <= supply.of(color)
+  }
+
+  // It only stops short if there's nothing to add.
+  claim result.size == count or every another: Combination {
+    not (is_apart_from(another, taken)
+      and is_apart_from(another, result)
+      and is_affordable(another, result, supply))
+  }
+
+  var open = open_combinations(taken, supply), left = copy supply
+  var proposals = List<Combination>()
+  while proposals.size < count {
+    invariant every color: Color {
+      left.of(color) == supply.of(color) - proposals.sum(proposal => proposal.needs(color))
+    }
+
+    invariant every i in 0..proposals.size {
+      every j in 0..i { are_apart(proposals[i], proposals[j]) }
+    }
+
+    invariant every another: Combination {
+      open.has(another)
+        == (is_apart_from(another, taken)
+          and is_apart_from(another, proposals)
+          and left.margin(another) >= 0)
+    }
+
+    best = most_plentiful(open, left) else break
+    proposals.push(best)
+    left.use_up(best)
+    open = open.filter(other => are_apart(other, best) and left.margin(other) >= 0)
+  }
+
+  proposals
+}
+
+fn most_plentiful(open: [Combination], supply: Supply) -> Combination? {
+  claim (result is none) == open.is_empty()
+  claim if result is some(best) {
+    open.has(best) and every other in open { supply.margin(other) <= supply.margin(best) }
+  }
+
+  copy open.max_by(combination => supply.plenty(combination))
+}
+
+// Every combination that could be issued next.
+fn open_combinations(taken: [Combination], supply: Supply) -> List<Combination> {
+  claim every combination: Combination {
+    result.has(combination)
+      == (supply.margin(combination) >= 0 and is_apart_from(combination, taken))
+  }
+
+  made_of(Color.all.filter(color => supply.of(color) > 0)).filter(combination => {
+    supply.margin(combination) >= 0 and taken.all(other => are_apart(combination, other))
+  })
+}
+
+type Leg = (Color, Color)
+
+fn made_of(colors: [Color]) -> List<Combination> {
+  claim every it: Combination {
+    if it.colors().all(color => colors.has(color)) { result.has(it) }
+  }
+
+  legs = pairs_of(colors)
+  birds = pairs_of(legs)
+  prove every it: Combination {
+    if it.colors().all(color => colors.has(color)) {
+      legs.has((it.left_upper, it.left_lower))
+        and legs.has((it.right_upper, it.right_lower))
+        and birds.has(((it.left_upper, it.left_lower), (it.right_upper, it.right_lower)))
+    }
+  }
+
+  birds.map(((left, right)) => with_legs(left, right))
+}
+
+fn with_legs(left: Leg, right: Leg) -> Combination {
+  Combination { left_upper: left.0, left_lower: left.1, right_upper: right.0, right_lower: right.1 }
+}
+
+fn pairs_of<T: Copy + Equal + Owned>(items: [T]) -> List<(T, T)> {
+  claim every first in items {
+    every second in items { result.has((first, second)) }
+  }
+
+  var pairs = List<(T, T)>()
+  for first in items {
+    for second in items { pairs.push((first, second)) }
+  }
+
+  pairs
+}
