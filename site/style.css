@@ -57,3 +57,42 @@
   print-color-adjust: exact;
 }
 .named-band { display: inline-flex; align-items: center; gap: .5em }
+.band-row { display: inline-flex; gap: 2px; vertical-align: middle }
+.band-row > :nth-child(2) { margin-inline-end: .5em }
+.code { font-family: ui-monospace, Menlo, Consolas, monospace; letter-spacing: .04em; white-space: nowrap }
+
+/* ## The finch */
+
+.finch { width: 100%; max-width: 17rem }
+.legs { width: 5.5rem }
+.finch text, .legs text { text-anchor: middle }
+.plumage { fill: #57493f }
+.wing { fill: #42362e }
+.beak { fill: #d9a55b }
+.gape { fill: none; stroke: #8a6230; stroke-width: 1.2 }
+.eye { fill: #111; stroke: #cbb9a4; stroke-width: 1.2 }
+.leg { fill: none; stroke: #93806f; stroke-width: 5; stroke-linecap: round }
+text.side { fill: var(--muted-foreground); font-size: 10px }
+.leg-band rect { fill: var(--band); stroke: var(--foreground); stroke-opacity: .4 }
+.leg-band text { fill: var(--letter); font-size: 16px; font-weight: 700 }
+
+/* ## The kit */
+
+.kit { --column-width: 19rem; --gap: 2.5rem; align-items: start }
+.kit-cards, .packing ul { margin: 0; padding: 0; list-style: none }
+.kit-cards { display: grid; grid-template-columns: repeat(auto-fill, minmax(9.75rem, 1fr)); gap: .75rem }
+.kit-cards > li { display: grid; justify-items: center; gap: .5rem; margin: 0; padding: 1rem .5rem .75rem; text-align: center }
+.kit-cards .code { display: block; font-size: 1.15rem }
+.packing { display: grid; gap: .5rem; padding: .75rem 1rem; border-radius: var(--radius); background: var(--muted) }
+.packing h3 { font: 600 .85rem var(--font-sans); color: var(--muted-foreground) }
+.packing ul { display: flex; flex-wrap: wrap; gap: .5rem 1.5rem }
+.packing li { display: flex; align-items: center; gap: .4em; margin: 0 }
+.settle { display: flex; gap: .25rem }
+.proposals select { width: auto }
+.proposals .band-row { font-size: 1.15rem }
+
+/* ## The stock */
+
+.level { display: flex; gap: 2px; width: 100%; min-width: 8rem; height: .9rem }
+.level > span { border-radius: 3px; background: var(--band); box-shadow: inset 0 0 0 1px color-mix(in srgb, var(--foreground) 35%, transparent) }
+.level > .set-aside { background: repeating-linear-gradient(135deg, var(--band) 0 2px, transparent 2px 5px) }

@@ -1,5 +1,6 @@
 // Reserving combinations, and giving them back.
 import calls
+import fields
 import server/backend { Tx, User }
 import ../share/combinations { Combination }
 import ./access
@@ -15,8 +16,16 @@ pub data Listed {
   may_settle: Bool,
 }
 
+pub Listed is fields.Fields
+
 // Everyone's reservations, oldest first.
-export query list(user: User, db: State) -> List<Listed> {
+export query list(user: User, db: State) -> List<Listed> { list_for(user, db) }
+
+export query mine(user: User, db: State) -> List<Listed> {
+  list_for(user, db).filter(listed => listed.is_mine)
+}
+
+fn list_for(user: User, db: State) -> List<Listed> {
   db.reservations.all().to_list().map(((id, reservation)) => Listed {
     id,
     combination: reservation.combination,

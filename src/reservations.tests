@@ -1,6 +1,7 @@
 import calls { Edit, ExportCall }
 import tasks
-import server/scenarios { TestClient, anonymous }
+import test_tabs { css }
+import server/scenarios { TestClient, anonymous, becomes_true, wait }
 import ../share/combinations { bands }
 import ./account { lead, worker }
 import ./main { play }
@@ -124,5 +125,81 @@ test "a batch is saved once, even if the server crashes or its disk fails" {
     _ = simulate(() => same_call.post_call(reserving(["RY-GB", "GG-RR"])))
     same_call.send(reserving(["RY-GB", "GG-RR"]))
     expect reserved_codes() == ["RY-GB", "GG-RR"]
+  })
+}
+
+// ## Through the page
+
+test "a worker reserves what's proposed, sees what to pack, and returns one" with test_tabs {
+  play(() => {
+    stock_up([(:red, 3), (:yellow, 3), (:green, 3), (:blue, 3)])
+    tab = worker("Ann").open_tab("/")
+    expect tab.texts(css(".proposals .code")) == ["RY-GB", "RY-BG", "RG-YB"]
+    expect tab.is_visible("The free bands and combinations only stretch to 3.")
+    tab.click("Reserve RY-BG")
+    expect tab.texts(css(".kit-cards .code")) == ["RY-BG"]
+    expect tab.texts(css(".kit-cards .leg-band")) == ["R", "Y", "B", "G"]
+    tab.click("Reserve all 2")
+    expect tab.has_text(css(".proposals"), "There's nothing to propose.")
+
+    tab.click("Return RY-BG")
+    tab.click("Return it")
+    expect tab.texts(css(".kit-cards .code")) == ["RY-GB", "RG-YB"]
+  })
+}
+
+test "the packing list counts each band of my own reservations" with test_tabs {
+  play(() => {
+    stock_four_colors()
+    ann = worker("Ann")
+    ann.send(reserving(["RR-RB", "RY-BB"]))
+    worker("Bo").send(reserving(["GG-GR"]))
+    tab = ann.open_tab("/")
+    expect tab.texts(css(".packing .color-name")) == ["Red", "Yellow", "Blue"]
+    expect tab.texts(css(".packing strong")) == ["× 4", "× 1", "× 3"]
+  })
+}
+
+test "of two workers who press on the same proposal, the second is told, and offered another"
+    with test_tabs {
+  play(() => {
+    stock_four_colors()
+    (ann, bo) = (worker("Ann").open_tab("/"), worker("Bo").open_tab("/"))
+    bo.set_network(:late_request(2s))
+    bo.click("Reserve RY-GB")
+    ann.click("Reserve RY-GB")
+    expect becomes_true(10s, () => bo.is_visible("Ann has reserved RY-GB."))
+    expect becomes_true(10s, () => bo.texts(css(".proposals .code")).first() == "RY-BG")
+    expect bo.count(css(".kit-cards li")) == 0 and ann.count(css(".kit-cards li")) == 1
+  })
+}
+
+test "a batch is reserved once, whatever the network does" with test_tabs {
+  play(() => {
+    stock_four_colors()
+    tab = worker("Ann").open_tab("/")
+    tab.type("How many to propose", "3 birds")
+    tab.set_network(each(:lost_request(1), :lost_reply(1), :repeat(5s)))
+    tab.click("Reserve all 3")
+    wait(45s)
+    expect reserved_codes().size == 3 and tab.count(css(".kit-cards li")) == 3
+  })
+}
+
+test "everyone sees who holds what, but only the lead can release another's" with test_tabs {
+  play(() => {
+    stock_four_colors()
+    (ann, bo) = (worker("Ann"), worker("Bo"))
+    ann.send(reserving(["RY-GB"]))
+    bo.send(reserving(["GG-RR"]))
+    tab = bo.open_tab("/reserved")
+    expect tab.texts(css("td .holder")) == ["Ann", "Bo"]
+    expect tab.texts(css("td .band")).join("") == "RYGBGGRR"
+    expect tab.is_visible("Return GG-RR") and not tab.is_visible("Release RY-GB")
+
+    office = lead().open_tab("/reserved")
+    office.click("Release RY-GB")
+    office.click("Release it")
+    expect becomes_true(10s, () => tab.texts(css("td .holder")) == ["Bo"])
   })
 }

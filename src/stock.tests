@@ -2,6 +2,7 @@ import test_tabs { css }
 import server/scenarios { TestClient, anonymous, kill, start }
 import ./account { lead, worker }
 import ./main { play }
+import ./reservations { reserving }
 
 // Has the lead add this many bands of each color.
 pub fn stock_up(counts: [(Color, BandCount)]) {
@@ -74,5 +75,20 @@ test "the lead enters two colors, and recounts one" with scenarios, test_tabs {
     tab.click("Save the count")
     expect tab.texts(css("tbody .color-name")) == ["Red", "Blue"]
     expect tab.texts(css("td.in-stock .figure")) == ["25", "38"]
+  })
+}
+
+test "the stock shows what's free and what's reserved, in figures and to scale"
+    with scenarios, test_tabs {
+  play(() => {
+    stock_up([(:red, 10), (:blue, 5)])
+    ann = worker("Ann")
+    ann.send(reserving(["RR-RB", "RB-BB"]))
+    tab = ann.open_tab("/stock")
+    expect tab.texts(css("td.free .figure")) == ["6", "1"]
+    expect tab.texts(css("td.reserved .figure")) == ["4", "4"]
+    expect tab.texts(css(".stats dd"))[..3] == ["7", "8", "1 bird"]
+    expect tab.attribute(css(".level.color-blue > :first-child"), "style") == "width: 10%;"
+    expect tab.attribute(css(".level.color-blue > .set-aside"), "style") == "width: 40%;"
   })
 }

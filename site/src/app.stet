@@ -8,6 +8,7 @@ import ./people_screen
 import ./reset_screens
 import ./sign_in { Welcome }
 import ./stock_screen
+import ./team_screen
 
 const config = site.Config {}
 

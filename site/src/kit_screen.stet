@@ -1,7 +1,63 @@
-// The first screen.
+// The first screen has what this person has reserved, and what they might reserve next.
+import widgets/relative_time { RelativeTime }
+import ../../share/colors { Color }
+import ../../src/proposals
+import ../../src/reservations { Listed }
+import ./band_views { NamedBand }
+import ./finch { Legs }
 import ./layout { TeamLayout }
+import ./proposal_list { ProposalList }
+import ./settling { SettleButtons }
 
 view KitScreen() at "/" in TeamLayout {
-  <h1>"My kit"</h1>
-  <p class="empty">"You have nothing reserved."</p>
+  live mine = await Server.reservations.mine()
+
+  <title>"My kit"</title>
+  <header>
+    <hgroup>
+      <h1>"My kit"</h1>
+      <p>"Reserve before you go out. Afterward, mark each one as fitted or returned."</p>
+    </hgroup>
+  </header>
+  <div class="columns kit">
+    <section class="wide">
+      <h2>"Reserved for you " <span class="badge">{@mine.size}</span></h2>
+      if @mine.is_empty() {
+        <p class="empty">"You have nothing reserved. Take some of the proposals."</p>
+      } else {
+        <PackingList kit={@mine}/>
+        <ul class="kit-cards">
+          for listed in @mine { <KitCard listed={listed}/> }
+        </ul>
+      }
+    </section>
+    <ProposalList/>
+  </div>
+}
+
+view PackingList(kit: List<Listed>) {
+  <div class="packing">
+    <h3>"Bands to pack"</h3>
+    <ul>
+      for color in Color.all {
+        count = kit.sum(listed => listed.combination.needs(color))
+        if count > 0 {
+          <li><NamedBand color={color}/><strong>"× {count}"</strong></li>
+        }
+      }
+    </ul>
+  </div>
+}
+
+view KitCard(listed: Listed) {
+  <li class="card" tabindex="-1">
+    <Legs combination={listed.combination}/>
+    <div>
+      <strong class="code">{listed.combination.code()}</strong>
+      <small class="muted">
+        "Reserved " <RelativeTime at={listed.reserved_at} is_past={true}/>
+      </small>
+    </div>
+    <SettleButtons listed={listed}/>
+  </li>
 }

@@ -38,14 +38,12 @@ pub view TeamLayout(children: view()) in Layout {
 }
 
 view TeamHeader(me: Me) {
-  live section = router.segments().first() else ""
-
   <header>
     <Brand/>
     <nav>
-      <a href="/stock" aria-current={if @section == "stock" { "page" }}>
-        <Icon name={icons.boxes}/>"Stock"
-      </a>
+      <NavLink href="/" section="" icon={icons.backpack}>"My kit"</NavLink>
+      <NavLink href="/reserved" section="reserved" icon={icons.tent}>"In the field"</NavLink>
+      <NavLink href="/stock" section="stock" icon={icons.boxes}>"Stock"</NavLink>
     </nav>
     <menus.Menu class="ghost" aria-label="Your account">
       view label() {
@@ -57,6 +55,15 @@ view TeamHeader(me: Me) {
       <menus.MenuItem on.click={Server.sign_out("/")}>"Sign out"</menus.MenuItem>
     </menus.Menu>
   </header>
+}
+
+// It's marked on every screen whose path begins with `section`.
+view NavLink(href: Href, section: Str, icon: icons.Drawing, children: view()) {
+  live is_current = (router.segments().first() else "") == section
+
+  <a href={href} aria-current={if @is_current { "page" }}>
+    <Icon name={icon}/>children()
+  </a>
 }
 
 view Brand() {

@@ -1,15 +1,23 @@
 // Signing in, which loads the page afresh at the same address.
+import ../../share/combinations { Combination }
 import ../../src/account
+import ./finch { Finch }
 import ./layout { Field }
+
+const emblem = Combination {
+  left_upper: :red,
+  left_lower: :yellow,
+  right_upper: :aqua,
+  right_lower: :blue,
+}
 
 // What a visitor gets in place of any screen that needs an account.
 pub view Welcome() {
   <main class="welcome">
     <div class="stack">
+      <Finch combination={emblem}/>
       <h1>"Colors for the Next Finch"</h1>
-      <p class="muted">
-        "Four bands for each bird, chosen so that any three still tell who it is."
-      </p>
+      <p class="muted">"Four bands to a bird, and any three tell who it is."</p>
     </div>
     <SignInForm/>
   </main>

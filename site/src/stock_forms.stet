@@ -44,7 +44,9 @@ pub view RecountDialog(row: ColorStock, on.close) {
       }
     >
       <h2>"Recount {row.color.name}"</h2>
-      <p class="muted">"Count every band that isn't on a bird."</p>
+      <p class="muted">
+        "Count every band that isn't on a bird, including the {row.reserved} reserved, wherever they are."
+      </p>
       <Field label="Bands counted" value={edit @draft} inputmode="numeric" required autofocus/>
       <footer>
         <button type="button" on.click={on.close()}>"Cancel"</button>

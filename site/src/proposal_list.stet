@@ -1,0 +1,67 @@
+// The combinations that the server proposes. They change as soon as anyone else reserves.
+import calls
+import ../../share/combinations { BatchSize, Combination }
+import ../../src/proposals
+import ../../src/reservations
+import ./band_views { BandRow }
+
+var count: BatchSize = 6
+
+pub view ProposalList() {
+  live latest = Server.proposals.next(@count)
+  live shown = calls.keep_previous(@latest)
+
+  <section class="proposals">
+    <header>
+      <h2>"Proposed next"</h2>
+      <select aria-label="How many to propose" value={edit @count}>
+        for choice in [1, 3, 6, 12, combinations.max_batch] {
+          <option value={choice}>{choice.with_noun("bird", "birds")}</option>
+        }
+      </select>
+    </header>
+    if @shown.value is some(proposed) {
+      <Proposals proposed={proposed} is_short={proposed.size < @count and not @shown.is_stale}/>
+    }
+  </section>
+}
+
+view Proposals(proposed: List<Combination>, is_short: Bool) {
+  if proposed.is_empty() {
+    <p class="empty">
+      "There's nothing to propose. The lead needs to add more bands, or another color, to the "
+      <a href="/stock">"stock"</a>
+      "."
+    </p>
+    return
+  }
+
+  <ul class="list" tabindex="-1">
+    for combination in proposed key combination.code() { <ProposalRow combination={combination}/> }
+  </ul>
+  if is_short {
+    <p class="alert warning">"The free bands and combinations only stretch to {proposed.size}."</p>
+  }
+  if proposed.size > 1 {
+    <button class="primary" on.click={await Server.reservations.reserve(proposed)}>
+      "Reserve all {proposed.size}"
+    </button>
+  }
+  <p class="muted">
+    "Each differs from all the others in at least two positions. Plentiful colors come first."
+  </p>
+}
+
+view ProposalRow(combination: Combination) {
+  <li>
+    <BandRow combination={combination}/>
+    <div class="code">{combination.code()}</div>
+    <button
+      class="small"
+      aria-label="Reserve {combination}"
+      on.click={await Server.reservations.reserve([combination])}
+    >
+      "Reserve"
+    </button>
+  </li>
+}
