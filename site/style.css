@@ -96,3 +96,9 @@ text.side { fill: var(--muted-foreground); font-size: 10px }
 .level { display: flex; gap: 2px; width: 100%; min-width: 8rem; height: .9rem }
 .level > span { border-radius: 3px; background: var(--band); box-shadow: inset 0 0 0 1px color-mix(in srgb, var(--foreground) 35%, transparent) }
 .level > .set-aside { background: repeating-linear-gradient(135deg, var(--band) 0 2px, transparent 2px 5px) }
+
+/* ## Birds */
+
+.field-grid { display: grid; grid-template-columns: repeat(auto-fit, minmax(11rem, 1fr)); gap: 1rem; align-items: start }
+.fit-heading { display: flex; align-items: center; gap: 1rem }
+.fit-heading .legs { flex: none; width: 4.5rem }

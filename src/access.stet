@@ -5,6 +5,9 @@ import server/backend { Tx, User }
 import ./roles
 import ./state { Reservation, State }
 
+// The owner of every private row.
+pub const team = "team"
+
 pub fn is_lead(user: User) -> Bool { roles.is_lead(user.role) }
 
 // Whether this user may mark the reservation as fitted or returned.

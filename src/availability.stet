@@ -29,8 +29,32 @@ pub fn State.reservation_like(
   none
 }
 
+// Whether it differs in two positions from every bird that isn't retired.
+pub spec fn State.is_clear_of_birds(self, combination: Combination) -> Bool {
+  every id: Text {
+    if @birds.row(id) is some(bird) and bird.status == :active {
+      are_apart(combination, bird.combination)
+    }
+  }
+}
+
+// Finds a bird that it could be mistaken for.
+pub fn State.bird_like(self, combination: Combination) -> Bird? {
+  claim (result is none) == @is_clear_of_birds(combination)
+
+  for row in @birds.all() {
+    is_alike =
+      row.read(bird => bird.status == :active and not are_apart(combination, bird.combination))
+    if is_alike { return row.value() }
+  }
+
+  none
+}
+
+// Every combination that's reserved, or on a bird that isn't retired.
 pub fn State.taken(self) -> List<Combination> {
-  @reservations.all().map(row => row.value().combination)
+  worn = @birds.all().values().filter(bird => bird.status == :active).map(bird => bird.combination)
+  worn + @reservations.all().map(row => row.value().combination)
 }
 
 // ## Bands
@@ -54,4 +78,12 @@ pub spec fn State.has_bands_for(self, combination: Combination) -> Bool {
   every color: Color {
     combination.needs(color) == 0 or @needed(color) + combination.needs(color) <= @in_stock(color)
   }
+}
+
+pub fn State.take_from_stock(edit self, combination: Combination) {
+  claim every color: Color {
+    @in_stock(color) == old @in_stock(color) - combination.needs(color)
+  }
+
+  for color in combination.colors() { @stock[color] = @in_stock(color) - 1 }
 }

@@ -53,7 +53,9 @@ export mutation reserve(edit db: State, edit tx: Tx, wanted: List<Combination>) 
 // The rules would all hold if everything were refused, so this claims exactly what's accepted.
 fn check_can_reserve(db: State, combination: Combination) {
   claim succeeds
-    == (db.is_clear_of_reservations(combination, none) and db.has_bands_for(combination))
+    == (db.is_clear_of_reservations(combination, none)
+      and db.is_clear_of_birds(combination)
+      and db.has_bands_for(combination))
 
   if db.reservation_like(combination) is some(other) {
     holder = account.name_of(db, other.holder_id)
@@ -64,6 +66,11 @@ fn check_can_reserve(db: State, combination: Combination) {
     fail calls.invalid(
       "{combination} is too much like {other.combination}, which {holder} has reserved."
     )
+  }
+
+  if db.bird_like(combination) is some(bird) {
+    if bird.combination == combination { fail calls.invalid("A bird already wears {combination}.") }
+    fail calls.invalid("{combination} is too much like {bird.combination}, which is on a bird.")
   }
 
   for color in combination.colors() {

@@ -7,21 +7,16 @@ pub State is saved_state.Stored {
   keeps_jobs = true
   staff_role = Role.lead.rank()
 
-  // Who may change what.
+  // Who may change what. `stet prove` shows that no mutation breaks a `keeps_rule`.
   fn rules(before: State, after: State, edit tx: saved_state.Tx) {
-    State { names, stock, reservations } = after
+    State { names, stock: _, reservations, birds, field_notes } = after
     (user_id, is_lead) = (tx.user_id, roles.is_lead(tx.role))
 
     only_own_name = names.all_changes(before.names, (member_id, _, _) => member_id == user_id)
     tx.guard_rule("only a lead can set someone else's name", is_lead or only_own_name)
 
-    kept_stock = tx.keeps_rule("only a lead changes the stock", is_lead or stock == before.stock)
-    proved require kept_stock
-
-    only_own_ends =
-      reservations.all_old_rows(before.reservations, held => held.holder_id == user_id)
-    kept_ends =
-      tx.keeps_rule("only its holder or a lead ends a reservation", is_lead or only_own_ends)
+    ends_own = reservations.all_old_rows(before.reservations, held => held.holder_id == user_id)
+    kept_ends = tx.keeps_rule("only its holder or a lead ends a reservation", is_lead or ends_own)
     proved require kept_ends
 
     are_own = reservations.all_changes(before.reservations, (_, old_row, new_row) => {
@@ -32,6 +27,40 @@ pub State is saved_state.Stored {
     kept_holders = tx.keeps_rule("a reservation is made by its holder, and never altered", are_own)
     proved require kept_holders
 
+    own_birds = birds.all_changes(before.birds, (_, old_row, new_row) => {
+      is_workers_own(old_row, user_id) and is_workers_own(new_row, user_id)
+    })
+
+    kept_birds =
+      tx.keeps_rule("only a lead enters, retires or edits another's bird", is_lead or own_birds)
+    proved require kept_birds
+
+    keep_bands = birds.all_changes(before.birds, (id, old_row, new_row) => {
+      match (old_row, new_row) {
+        (none, some(bird)) => bird.holder_id is none or was_reserved(before, id, bird)
+        (some(was), some(bird)) =>
+          bird.combination == was.combination and bird.holder_id == was.holder_id
+        (_, none) => false
+      }
+    })
+
+    kept_bands = tx.keeps_rule("a bird wears what was reserved for it, for good", keep_bands)
+    proved require kept_bands
+
+    adds_up = Color.all.all(color => {
+      fitted = birds.total_change(before.birds, bird => bird.took_from_stock(color))
+      fitted == i128(before.in_stock(color) - after.in_stock(color)) or (is_lead and fitted == 0)
+    })
+
+    kept_stock = tx.keeps_rule("only a fitting or a lead changes the stock", adds_up)
+    proved require kept_stock
+
+    own_notes = field_notes.all_changes(before.field_notes, (id, _, _) => {
+      is_workers_own(before.birds.get(id), user_id) and is_workers_own(birds.get(id), user_id)
+    })
+
+    tx.guard_rule("only a lead edits the notes on another's bird", is_lead or own_notes)
+
     // No mutation even tries to break an invariant, so nobody gets an error from its guard.
     if not tx.skips_proof {
       proved require if before.is_valid() { after.is_valid() }
@@ -40,19 +69,39 @@ pub State is saved_state.Stored {
 
   // These test `is_valid` after each change, and on the rows that a new release starts with.
   fn invariants(_before: State, after: State, edit checks: saved_state.Checks) {
-    checks.guard_rule(
-      "a reservation differs from all others in two positions",
-      after.are_all_clear(),
-    )
-    checks.guard_rule("the reservations never need more bands than remain", after.are_all_covered())
+    are_clear = after.are_all_clear()
+    checks.guard_rule("a reservation differs from all others in two positions", are_clear)
+
+    are_covered = after.are_all_covered()
+    checks.guard_rule("the reservations never need more bands than remain", are_covered)
   }
 }
+
+// Whether a field worker may change a bird from this, or to it. It's none if there's no such bird.
+fn is_workers_own(row: Bird?, user_id: Str) -> Bool {
+  bird = row else return true
+  bird.holder_id == user_id and bird.status == :active
+}
+
+fn was_reserved(db: State, id: Str, bird: Bird) -> Bool {
+  held = db.reservations.get(id) else return false
+  held.combination == bird.combination and held.holder_id == bird.holder_id
+}
+
+// A bird that was entered as already banded got its bands before the stock was counted.
+fn Bird.took_from_stock(self, color: Color) -> Int {
+  if @holder_id is none { 0 } else { @combination.needs(color) }
+}
+
+// ## What's true of all the rows
 
 spec fn State.is_valid(self) -> Bool { @has_no_clashes() and @has_no_shortage() }
 
 spec fn State.has_no_clashes(self) -> Bool {
   every id: Text {
-    if @reservations.row(id) is some(held) { @is_clear_of_reservations(held.combination, id) }
+    if @reservations.row(id) is some(held) {
+      @is_clear_of_reservations(held.combination, id) and @is_clear_of_birds(held.combination)
+    }
   }
 }
 
@@ -64,7 +113,9 @@ fn State.are_all_clear(self) -> Bool {
   claim result == @has_no_clashes()
 
   for row in @reservations.all() {
-    if @reservation_like(row.value().combination, own_id: row.key()) is not none { return false }
+    combination = row.value().combination
+    if @reservation_like(combination, own_id: row.key()) is not none { return false }
+    if @bird_like(combination) is not none { return false }
   }
 
   true

@@ -3,11 +3,14 @@
 part availability
 part rules
 
+import time
 import server/members
+import server/private_rows { Private }
 import server/saved_state
 import server/store
 import ../share/colors { Color }
 import ../share/combinations { Combination, are_apart }
+import ../share/records { Place, Remarks, Ring, Sex, Species, Status }
 import ./roles { Role }
 
 // A form shows the message that follows each `where`.
@@ -15,6 +18,33 @@ pub type UserName = Text
   where not it.is_blank() and it.char_count() <= 100, "Enter a name of up to 100 characters."
 
 pub data Reservation { combination: Combination, holder_id: Text, reserved_at: Moment }
+
+// What anyone who looks a bird up may see.
+pub data Profile { species: Species, sex: Sex, ring: Ring?, banded_on: time.Date? }
+
+// What only the team may see, since it could lead someone to a nest.
+pub data FieldNotes { place: Place, remarks: Remarks }
+
+// `holder_id` is whoever had reserved its bands. It's none if a lead entered it as already banded.
+pub data Bird {
+  combination: Combination,
+  holder_id: Text?,
+  profile: Profile,
+  status: Status = :active,
+}
+
+pub data BirdIndexes { ring: store.Index<Text> }
+
+pub BirdIndexes is store.Indexes<Text, Bird> {
+  fn add_keys(edit self, _id: Text, bird: Bird) {
+    if bird.status == :active and bird.profile.ring is some(ring) {
+      @ring.add_unique(ring_key(ring))
+    }
+  }
+}
+
+// Two ways of typing a ring's number have the same key.
+pub fn ring_key(ring: Str) -> Text { ring.upper_ascii().replace(" ", "").replace("-", "") }
 
 pub type State {
   // By user id. Others are shown these, and not email addresses.
@@ -25,6 +55,10 @@ pub type State {
 
   // The combinations that are neither fitted nor returned yet, by id.
   pub reservations: store.Table<Text, Reservation> = store.Table(),
+
+  // By id. A bird that was fitted has the id that its reservation had.
+  pub birds: store.Table<Text, Bird, store.InMemory, BirdIndexes> = store.Table(),
+  pub field_notes: store.Table<Text, Private<FieldNotes>> = store.Table(),  // by the bird's id
 }
 
 pub State is store.Tables

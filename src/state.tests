@@ -2,13 +2,27 @@
 // rule were weakened or removed.
 import ../share/combinations { bands }
 
-// There are six red bands and four blue, and Ann has reserved RR-RB.
+// There are six red bands and four blue, and Ann has reserved RR-RB. She has also fitted GG-YY.
 fn sample_state() -> State {
   var sample = State {}
   sample.stock[:red] = 6
   sample.stock[:blue] = 4
   force_reserve(edit sample, "anns", "RR-RB", "ann")
+  sample.birds.put("fitted", bird("GG-YY", "ann"))
   sample
+}
+
+fn bird(code: Str, holder_id: Text?, status: Status = :active) -> Bird {
+  profile = Profile { species: :unknown, sex: :unknown, ring: none, banded_on: none }
+  Bird { combination: bands(code), holder_id, profile, status }
+}
+
+// Turns Ann's reservation into this bird, and leaves this many red bands.
+fn force_fit(edit db: State, fitted: Bird, red: Size) {
+  db.reservations.remove("anns")
+  db.birds.put("anns", fitted)
+  db.stock[:red] = red
+  db.stock[:blue] = 3
 }
 
 // Saves a reservation without any of the mutation's checks.
@@ -33,10 +47,15 @@ test "only a lead can set someone else's name" {
   expect broken_rule("bo", db => db.names.put("ann", "Ann")).contains("someone else's name")
 }
 
-test "only a lead changes the stock" {
+test "only a fitting or a lead changes the stock" {
   count = each(5, 7)
   expect broken_rule("lead", db => { db.stock[:red] = count }) == ""
   expect broken_rule("ann", db => { db.stock[:red] = count }).contains("changes the stock")
+
+  user = each("ann", "lead")
+  expect broken_rule(user, db => force_fit(edit db, bird("RR-RB", "ann"), 3)) == ""
+  expect broken_rule(user, db => force_fit(edit db, bird("RR-RB", "ann"), count))
+    .contains("changes the stock")
 }
 
 test "only its holder or a lead ends a reservation" {
@@ -64,4 +83,35 @@ test "the reservations never need more bands than remain" {
     .contains("more bands")
   expect broken_rule("lead", db => { db.stock[:red] = 3 }) == ""
   expect broken_rule("lead", db => { db.stock[:red] = 2 }).contains("more bands")
+}
+
+test "a bird can't be too much like a reservation, unless it's retired" {
+  expect broken_rule("lead", db => db.birds.put("new", bird("RK-RB", none)))
+    .contains("two positions")
+  expect broken_rule("lead", db => db.birds.put("new", bird("RK-RB", none, :dead))) == ""
+}
+
+test "only a lead enters, retires or edits another's bird" {
+  rule = "only a lead enters"
+  expect broken_rule("ann", db => db.birds.put("new", bird("KK-WW", none))).contains(rule)
+  expect broken_rule("ann", db => db.birds.put("fitted", bird("GG-YY", "ann", :dead)))
+    .contains(rule)
+
+  var female = bird("GG-YY", "ann")
+  female.profile.sex = :female
+  expect broken_rule(each("ann", "lead"), db => db.birds.put("fitted", female)) == ""
+  expect broken_rule("bo", db => db.birds.put("fitted", female)).contains(rule)
+}
+
+test "a bird wears what was reserved for it, for good" {
+  (user, rule) = (each("ann", "lead"), "wears what was reserved")
+  expect broken_rule(user, db => force_fit(edit db, bird("BR-RR", "ann"), 3)).contains(rule)
+  expect broken_rule(user, db => db.birds.put("fitted", bird("YY-GG", "ann"))).contains(rule)
+  expect broken_rule(user, db => db.birds.remove("fitted")).contains(rule)
+}
+
+test "only a lead edits the notes on another's bird" {
+  notes = Private("team", FieldNotes { place: "Crater rim", remarks: "" })
+  expect broken_rule(each("ann", "lead"), db => db.field_notes.put("fitted", notes)) == ""
+  expect broken_rule("bo", db => db.field_notes.put("fitted", notes)).contains("edits the notes")
 }
