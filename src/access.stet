@@ -2,13 +2,20 @@
 // for leads takes `Staff`. Every other test of who the user is belongs here.
 import calls
 import server/backend { Tx, User }
+import server/private_rows
 import ./roles
-import ./state { Reservation, State }
+import ./state { Bird, FieldNotes, Reservation, State }
 
 // The owner of every private row.
 pub const team = "team"
 
 pub fn is_lead(user: User) -> Bool { roles.is_lead(user.role) }
+
+pub fn check_is_lead(tx: Tx) {
+  if not roles.is_lead(tx.role) { fail calls.forbidden("Only a lead can do that.") }
+}
+
+// ## Reservations
 
 // Whether this user may mark the reservation as fitted or returned.
 pub fn may_settle(user_id: Str, rank: Int, held: Reservation) -> Bool {
@@ -25,4 +32,30 @@ pub fn reservation(db: State, tx: Tx, id: Str) -> Reservation {
   }
 
   held
+}
+
+// ## Birds
+
+pub fn bird(db: State, id: Str) -> Bird {
+  db.birds.get(id) else fail calls.not_found("That bird isn't in the register.")
+}
+
+// Whether this user may correct its record, or undo its fitting.
+pub fn may_edit(user_id: Str, rank: Int, saved: Bird) -> Bool {
+  roles.is_lead(rank) or (saved.holder_id == user_id and saved.status == :active)
+}
+
+pub fn bird_to_edit(db: State, tx: Tx, id: Str) -> Bird {
+  saved = bird(db, id)
+  if not may_edit(tx.user_id, tx.role, saved) {
+    fail calls.forbidden("Only a lead can change a bird that's someone else's, or is retired.")
+  }
+
+  saved
+}
+
+// This is the only way to read them. It takes a User, which a visitor's query doesn't have.
+pub fn field_notes(_member: User, db: State, id: Str) -> FieldNotes {
+  stored = db.field_notes.get(id) else panic("every bird is saved with its notes")
+  copy (stored.read(private_rows.read_as(team)) else panic("the team owns them all"))
 }

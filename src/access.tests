@@ -1,18 +1,24 @@
+import calls { Edit }
 import server/access_test { Customer }
 import server/scenarios { anonymous }
 import server/two_worlds
 import ../share/colors { Color }
+import ../share/records { Record }
 import ./account { lead, worker }
+import ./fitting { fitted }
 import ./main { play }
 import ./people { invited }
 import ./reservations { reserved }
 import ./stock { stock_up }
+import ./birds
 
 // This fails if a user can see or change what's another's, or use what's only for leads. It finds
 // each export by itself. What the team is meant to share is listed here.
 test "each route keeps users apart" with scenarios {
   set_time_limit(5m)
   access_test.run(play, set_up_users, [
+    :shared("/_calls/birds/list"),
+    :shared("/_calls/birds/get"),
     :shared("/_calls/proposals/*"),
     :shared("/_calls/reservations/list"),
     :shared("/_calls/reset/*"),
@@ -43,11 +49,16 @@ fn set_up_users(name: Str) -> Customer {
   expect signed_out.post("/_calls/sign_out", "").status() == 204
   (leaver, leaver_id) = invited("left-{name}", :lead)
   stock_every_color()
-  _ = reserved(user, if name == access_test.names[0] { "KK-WW" } else { "WW-KK" })
+  (held, worn) = if name == access_test.names[0] { ("KK-WW", "SS-PP") } else { ("WW-KK", "PP-SS") }
+  _ = reserved(user, held)
+  bird_id = fitted(user, worn)
+  _ = user.send(Server.birds.correct(bird_id, Edit.of(Record {}, Record { place: "{name}'s net" })))
   Customer {
     people: [user],
     staff: [copy first_lead],  // They may see every user's data.
-    staff_only: ["/_calls/people/*", "/_calls/stock/add", "/_calls/stock/recount"],
+    staff_only: [
+      "/_calls/people/*", "/_calls/stock/add", "/_calls/stock/recount", "/_calls/birds/set_status",
+    ],
     refused: [(signed_out, "/_calls/account/me")],
     leavers: [(leaver, first_lead.new_call(Server.people.set_disabled(leaver_id, true)))],
   }

@@ -51,10 +51,13 @@ pub fn State.bird_like(self, combination: Combination) -> Bird? {
   none
 }
 
-// Every combination that's reserved, or on a bird that isn't retired.
+// The combinations of the birds that aren't retired.
+pub fn State.worn(self) -> List<Combination> {
+  @birds.all().values().filter(bird => bird.status == :active).map(bird => bird.combination)
+}
+
 pub fn State.taken(self) -> List<Combination> {
-  worn = @birds.all().values().filter(bird => bird.status == :active).map(bird => bird.combination)
-  worn + @reservations.all().map(row => row.value().combination)
+  @worn() + @reservations.all().map(row => row.value().combination)
 }
 
 // ## Bands
@@ -86,4 +89,12 @@ pub fn State.take_from_stock(edit self, combination: Combination) {
   }
 
   for color in combination.colors() { @stock[color] = @in_stock(color) - 1 }
+}
+
+pub fn State.put_back_in_stock(edit self, combination: Combination) {
+  claim every color: Color {
+    @in_stock(color) == old @in_stock(color) + combination.needs(color)
+  }
+
+  for color in combination.colors() { @stock[color] = @in_stock(color) + 1 }
 }

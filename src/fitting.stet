@@ -1,9 +1,12 @@
-// Turns a reservation into a bird.
-import server/backend { Tx }
+// Turns a reservation into a bird, and back.
+import calls { Seen }
+import server/backend { Tx, User }
 import ../share/records { Record }
 import ./access
+import ./birds { ShownBird }
 import ./recording
-import ./state { Bird, State }
+import ./reservations
+import ./state { Bird, Reservation, State }
 
 // The bird keeps the reservation's id, and its holder.
 export mutation fit(edit db: State, edit tx: Tx, id: Text, record: Record) {
@@ -12,12 +15,32 @@ export mutation fit(edit db: State, edit tx: Tx, id: Text, record: Record) {
     panic("an id is a reservation's or a bird's, and never both")
   }
 
-  recording.check(db, id, record, tx.now)
+  profile = recording.profile_of(record)
+  recording.check_date(record, tx.now)
+  recording.check_ring(db, id, profile)
 
   db.reservations.remove(id)
   db.take_from_stock(held.combination)
-  profile = recording.profile_of(record)
   bird = Bird { combination: held.combination, holder_id: held.holder_id, profile }
   db.birds.insert(id, bird)
   recording.save_notes(edit db, id, record)
+}
+
+// For when the wrong reservation was marked. It's reserved again for the same holder.
+export mutation undo(user: User, edit db: State, edit tx: Tx, seen: Seen<ShownBird>) {
+  id = seen.value.id
+  bird = access.bird_to_edit(db, tx, id)
+  seen.check_unchanged(birds.shown(user, db, id, bird))
+  holder_id = bird.holder_id else fail calls.invalid("This bird's bands were never reserved here.")
+  if bird.status != :active { fail calls.invalid("This bird has been retired.") }
+
+  db.birds.remove(id)
+  db.field_notes.remove(id)
+  db.put_back_in_stock(bird.combination)
+  reservations.check_can_reserve(db, bird.combination)
+  db.reservations.insert(id, Reservation {
+    combination: bird.combination,
+    holder_id,
+    reserved_at: tx.now,
+  })
 }

@@ -51,7 +51,7 @@ export mutation reserve(edit db: State, edit tx: Tx, wanted: List<Combination>) 
 }
 
 // The rules would all hold if everything were refused, so this claims exactly what's accepted.
-fn check_can_reserve(db: State, combination: Combination) {
+pub fn check_can_reserve(db: State, combination: Combination) {
   claim succeeds
     == (db.is_clear_of_reservations(combination, none)
       and db.is_clear_of_birds(combination)

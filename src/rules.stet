@@ -19,9 +19,10 @@ pub State is saved_state.Stored {
     kept_ends = tx.keeps_rule("only its holder or a lead ends a reservation", is_lead or ends_own)
     proved require kept_ends
 
-    are_own = reservations.all_changes(before.reservations, (_, old_row, new_row) => {
+    are_own = reservations.all_changes(before.reservations, (id, old_row, new_row) => {
       held = new_row else return true
-      old_row is none and held.holder_id == user_id
+      is_undone = is_lead and are_same_bands(held, before.birds.get(id))
+      old_row is none and (held.holder_id == user_id or is_undone)
     })
 
     kept_holders = tx.keeps_rule("a reservation is made by its holder, and never altered", are_own)
@@ -37,14 +38,16 @@ pub State is saved_state.Stored {
 
     keep_bands = birds.all_changes(before.birds, (id, old_row, new_row) => {
       match (old_row, new_row) {
-        (none, some(bird)) => bird.holder_id is none or was_reserved(before, id, bird)
+        (none, some(bird)) =>
+          bird.holder_id is none or are_same_bands(before.reservations.get(id), bird)
         (some(was), some(bird)) =>
           bird.combination == was.combination and bird.holder_id == was.holder_id
-        (_, none) => false
+        (was, none) => are_same_bands(reservations.get(id), was)
       }
     })
 
-    kept_bands = tx.keeps_rule("a bird wears what was reserved for it, for good", keep_bands)
+    kept_bands =
+      tx.keeps_rule("a bird wears what was reserved for it, unless that's undone", keep_bands)
     proved require kept_bands
 
     adds_up = Color.all.all(color => {
@@ -83,8 +86,9 @@ fn is_workers_own(row: Bird?, user_id: Str) -> Bool {
   bird.holder_id == user_id and bird.status == :active
 }
 
-fn was_reserved(db: State, id: Str, bird: Bird) -> Bool {
-  held = db.reservations.get(id) else return false
+// Whether both are there, with the same combination and holder.
+fn are_same_bands(reservation_row: Reservation?, bird_row: Bird?) -> Bool {
+  (some(held), some(bird)) = (reservation_row, bird_row) else return false
   held.combination == bird.combination and held.holder_id == bird.holder_id
 }
 

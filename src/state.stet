@@ -33,13 +33,14 @@ pub data Bird {
   status: Status = :active,
 }
 
-pub data BirdIndexes { ring: store.Index<Text> }
+// These leave out retired birds.
+pub data BirdIndexes { code: store.Index<Text>, ring: store.Index<Text> }
 
 pub BirdIndexes is store.Indexes<Text, Bird> {
   fn add_keys(edit self, _id: Text, bird: Bird) {
-    if bird.status == :active and bird.profile.ring is some(ring) {
-      @ring.add_unique(ring_key(ring))
-    }
+    if bird.status != :active { return }
+    @code.add_unique(bird.combination.code())
+    if bird.profile.ring is some(ring) { @ring.add_unique(ring_key(ring)) }
   }
 }
 

@@ -103,7 +103,7 @@ test "only a lead enters, retires or edits another's bird" {
   expect broken_rule("bo", db => db.birds.put("fitted", female)).contains(rule)
 }
 
-test "a bird wears what was reserved for it, for good" {
+test "a bird wears what was reserved for it, unless that's undone" {
   (user, rule) = (each("ann", "lead"), "wears what was reserved")
   expect broken_rule(user, db => force_fit(edit db, bird("BR-RR", "ann"), 3)).contains(rule)
   expect broken_rule(user, db => db.birds.put("fitted", bird("YY-GG", "ann"))).contains(rule)

@@ -38,8 +38,9 @@ pub view SettleButtons(listed: Listed) {
 }
 
 view FitDialog(listed: Listed, on.close) {
-  var suggested = Record { banded_on: island.date_at(Clock.now()), place: @last_place }
-  var draft = Draft.of(@suggested)
+  var today = island.date_at(Clock.now())
+  var draft = Draft<Record>.blank()
+    .preset((edit new) => { new.set(Record { banded_on: @today, place: @last_place }) })
 
   <dialog.Dialog aria-label="Mark as fitted" on.close={on.close()}>
     <form edits={edit @draft} key={listed.id} on.submit={await fit(listed, form)}>

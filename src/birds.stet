@@ -1,0 +1,128 @@
+// The register of birds, and corrections to it.
+import calls { Edit, Seen }
+import fields
+import time
+import server/backend { Tx, User }
+import ../share/combinations { Combination, are_apart }
+import ../share/records { Record, Status }
+import ./access
+import ./account
+import ./recording
+import ./state { Bird, State }
+
+// A line of the register. Its words are as they're shown, so that a search finds them.
+pub data RegisterRow {
+  key id: Text,
+  combination: Combination,
+  ring: Text,
+  species: Text,
+  sex: Text,
+  banded_on: time.Date?,
+  place: Text,
+  fitted_by: Text,
+  status: Text,
+  has_look_alike: Bool,
+}
+
+pub RegisterRow is fields.Fields
+
+export query list(user: User, db: State) -> List<RegisterRow> { register(user, db) }
+
+// Newest first.
+pub fn register(user: User, db: State) -> List<RegisterRow> {
+  worn = db.worn()
+  db.birds.all().reversed().to_list().map(((id, bird)) => RegisterRow {
+    id,
+    combination: bird.combination,
+    ring: bird.profile.ring else "",
+    species: bird.profile.species.label,
+    sex: bird.profile.sex.label,
+    banded_on: bird.profile.banded_on,
+    place: access.field_notes(user, db, id).place,
+    fitted_by: fitter_of(db, bird) else "",
+    status: bird.status.label,
+    // One of those that it isn't apart from is itself.
+    has_look_alike: bird.status == :active
+      and worn.count(other => not are_apart(bird.combination, other)) > 1,
+  })
+}
+
+fn fitter_of(db: State, bird: Bird) -> Text? { account.name_of(db, try bird.holder_id) }
+
+// A bird as someone saw it when they decided to retire it, or to undo its fitting.
+pub data ShownBird { id: Text, combination: Combination, record: Record, status: Status }
+
+pub fn shown(user: User, db: State, id: Str, bird: Bird) -> ShownBird {
+  record = recording.record_of(bird.profile, access.field_notes(user, db, id))
+  ShownBird { id, combination: bird.combination, record, status: bird.status }
+}
+
+pub data LookAlike { key id: Text, combination: Combination }
+
+pub data BirdPage {
+  bird: ShownBird,
+  fitted_by: Text?,
+  look_alikes: List<LookAlike>,
+  may_edit: Bool,
+  may_retire: Bool,
+}
+
+export query get(user: User, db: State, id: Text) -> BirdPage {
+  bird = access.bird(db, id)
+  BirdPage {
+    bird: shown(user, db, id, bird),
+    fitted_by: fitter_of(db, bird),
+    look_alikes: if bird.status == :active { look_alikes(db, id, bird.combination) } else { [] },
+    may_edit: access.may_edit(user.id, user.role, bird),
+    may_retire: access.is_lead(user),
+  }
+}
+
+fn look_alikes(db: State, own_id: Str, combination: Combination) -> List<LookAlike> {
+  var found = List<LookAlike>()
+  for (id, other) in db.birds.all().to_list() {
+    if id == own_id or other.status != :active or are_apart(combination, other.combination) {
+      continue
+    }
+
+    found.push(LookAlike { id, combination: other.combination })
+  }
+
+  found
+}
+
+export mutation correct(
+  user: User,
+  edit db: State,
+  edit tx: Tx,
+  id: Text,
+  change: Edit<Record>,
+) -> Record {
+  var bird = access.bird_to_edit(db, tx, id)
+  record = change.over(shown(user, db, id, bird).record)
+  recording.check_date(record, tx.now)
+  bird.profile = recording.profile_of(record)
+  if bird.status == :active { recording.check_ring(db, id, bird.profile) }
+
+  db.birds.put(id, bird)
+  recording.save_notes(edit db, id, record)
+  record
+}
+
+// Retires a bird, or makes it active again. Its bands don't go back into the stock.
+export mutation set_status(
+  user: User,
+  edit db: State,
+  edit tx: Tx,
+  seen: Seen<ShownBird>,
+  status: Status,
+) {
+  access.check_is_lead(tx)
+  id = seen.value.id
+  var bird = access.bird(db, id)
+  seen.check_unchanged(shown(user, db, id, bird))
+  if status == :active and bird.status != :active { recording.check_can_add(db, id, bird) }
+
+  bird.status = status
+  db.birds.put(id, bird)
+}
