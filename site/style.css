@@ -102,3 +102,9 @@ text.side { fill: var(--muted-foreground); font-size: 10px }
 .field-grid { display: grid; grid-template-columns: repeat(auto-fit, minmax(11rem, 1fr)); gap: 1rem; align-items: start }
 .fit-heading { display: flex; align-items: center; gap: 1rem }
 .fit-heading .legs { flex: none; width: 4.5rem }
+.bird { display: flex; flex-wrap: wrap; align-items: start; gap: 1.5rem 3rem }
+.portrait { display: grid; place-items: center; flex: 0 1 20rem; padding: 1.5rem; border-radius: var(--radius); background: var(--muted) }
+.facts { display: grid; grid-template-columns: 7rem minmax(0, 1fr); gap: .9rem 1rem; flex: 1 1 18rem; margin: 0 }
+.facts > * { margin: 0 }
+.facts dt { color: var(--muted-foreground) }
+.facts dd { white-space: pre-line; overflow-wrap: anywhere }

@@ -1,16 +1,17 @@
 import calls { Edit }
+import time
 import server/access_test { Customer }
 import server/scenarios { anonymous }
 import server/two_worlds
 import ../share/colors { Color }
 import ../share/records { Record }
 import ./account { lead, worker }
+import ./birds { seen_bird }
 import ./fitting { fitted }
 import ./main { play }
 import ./people { invited }
 import ./reservations { reserved }
 import ./stock { stock_up }
-import ./birds
 
 // This fails if a user can see or change what's another's, or use what's only for leads. It finds
 // each export by itself. What the team is meant to share is listed here.
@@ -19,6 +20,7 @@ test "each route keeps users apart" with scenarios {
   access_test.run(play, set_up_users, [
     :shared("/_calls/birds/list"),
     :shared("/_calls/birds/get"),
+    :shared("/_calls/birds/spreadsheet"),
     :shared("/_calls/proposals/*"),
     :shared("/_calls/reservations/list"),
     :shared("/_calls/reset/*"),
@@ -50,9 +52,17 @@ fn set_up_users(name: Str) -> Customer {
   (leaver, leaver_id) = invited("left-{name}", :lead)
   stock_every_color()
   (held, worn) = if name == access_test.names[0] { ("KK-WW", "SS-PP") } else { ("WW-KK", "PP-SS") }
-  _ = reserved(user, held)
+  user.send(Server.fitting.undo(seen_bird(fitted(user, held))))
   bird_id = fitted(user, worn)
-  _ = user.send(Server.birds.correct(bird_id, Edit.of(Record {}, Record { place: "{name}'s net" })))
+  _ = user.send(
+    Server.birds.correct(
+      bird_id,
+      Edit.of(
+        Record {},
+        Record { ring: name, banded_on: time.Date.parse("2027-02-01"), place: "{name}'s net" },
+      ),
+    )
+  )
   Customer {
     people: [user],
     staff: [copy first_lead],  // They may see every user's data.

@@ -1,5 +1,6 @@
 // The register of birds, and corrections to it.
 import calls { Edit, Seen }
+import csv
 import fields
 import time
 import server/backend { Tx, User }
@@ -26,10 +27,8 @@ pub data RegisterRow {
 
 pub RegisterRow is fields.Fields
 
-export query list(user: User, db: State) -> List<RegisterRow> { register(user, db) }
-
 // Newest first.
-pub fn register(user: User, db: State) -> List<RegisterRow> {
+export query list(user: User, db: State) -> List<RegisterRow> {
   worn = db.worn()
   db.birds.all().reversed().to_list().map(((id, bird)) => RegisterRow {
     id,
@@ -125,4 +124,28 @@ export mutation set_status(
 
   bird.status = status
   db.birds.put(id, bird)
+}
+
+// The whole register as a spreadsheet, oldest first.
+export query spreadsheet(user: User, db: State) -> Text {
+  var sheet = csv.Writer.for_people(',', [:general, :words])
+  sheet.write_row([
+    "Bands", "Ring", "Species", "Sex", "Banded on", "Place", "Remarks", "Fitted by", "Status",
+  ])
+  for (id, bird) in db.birds.all().to_list() {
+    record = shown(user, db, id, bird).record
+    sheet.write_row([
+      bird.combination.code(),
+      record.ring else "",
+      record.species.label,
+      record.sex.label,
+      record.banded_on.map(day => "{day}") else "",
+      record.place,
+      record.remarks,
+      fitter_of(db, bird) else "",
+      bird.status.label,
+    ])
+  }
+
+  "\u{feff}{sheet.take_text()}"  // Excel needs this mark to read accents.
 }

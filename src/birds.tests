@@ -1,4 +1,5 @@
-import server/scenarios { TestClient, anonymous }
+import test_tabs { css }
+import server/scenarios { anonymous, wait }
 import ./account { lead, worker }
 import ./fitting { fitted }
 import ./main { play }
@@ -80,5 +81,83 @@ test "a retired bird can't come back while a look-alike is reserved, and is mark
     // Undoing would now make a reservation that's too much like a bird.
     expect ann.send(Server.fitting.undo(seen_bird(second))) fails e
       and e.message.contains("too much like RR-RB")
+  })
+}
+
+// ## Through the page
+
+const fortis = Record {
+  species: :medium_ground,
+  sex: :female,
+  ring: "JH-1042",
+  banded_on: time.Date.parse("2027-02-20"),
+  place: "Crater rim",
+  remarks: "Beak 10.2 mm, deep",
+}
+
+test "the register lists each bird, newest first, and finds one by its code" with test_tabs {
+  play(() => {
+    stock_four_colors()
+    (ann, bo) = (worker("Ann"), worker("Bo"))
+    retire(fitted(bo, "GG-RR"))
+    _ = fitted(ann, "RY-GB", fortis)
+    tab = bo.open_tab("/birds")
+    expect tab.is_visible("1 active · 1 retired")
+    expect tab.texts(css("td .band")).join("") == "RYGBGGRR"
+
+    tab.type(css("input[type=search]"), "ry-gb")
+    wait(1s)
+    expect tab.texts(css("tbody td"))[1..]
+      == ["JH-1042", "Medium ground finch", "Female", "Feb 20, 2027", "Crater rim", "Ann", "Active"]
+
+    tab.click(css("a.row-link"))
+    expect tab.texts(css(".facts dd"))[1..]
+      == ["Female", "JH-1042", "Feb 20, 2027", "Ann", "Crater rim", "Beak 10.2 mm, deep"]
+    expect tab.texts(css(".finch .leg-band")) == ["R", "Y", "G", "B"]
+    expect not tab.is_visible("Edit") and not tab.is_visible("Retire")
+  })
+}
+
+test "the download has every field of every bird" with test_tabs {
+  play(() => {
+    stock_four_colors()
+    ann = worker("Ann")
+    _ = fitted(ann, "RY-GB", fortis)
+    retire(fitted(ann, "GG-RR"))
+    tab = ann.open_tab("/birds")
+    tab.click("Download")
+    expect tab.downloads()[0].text().lines()[1..] == [
+      `RY-GB,JH-1042,Medium ground finch,Female,2027-02-20,Crater rim,"Beak 10.2 mm, deep",Ann,Active`,
+      "GG-RR,,Species not recorded,Unknown,,,,Ann,Found dead",
+    ]
+  })
+}
+
+test "a worker corrects their bird, and then undoes its fitting" with test_tabs {
+  play(() => {
+    stock_four_colors()
+    ann = worker("Ann")
+    tab = ann.open_tab("/birds/{fitted(ann, "RY-GB", fortis)}")
+    tab.click("Edit")
+    tab.type("Sex", "Male")
+    tab.click("Save")
+    expect tab.texts(css(".facts dd"))[1..3] == ["Male", "JH-1042"] and not tab.is_visible("Retire")
+
+    tab.click("Not fitted after all")
+    tab.click("Undo the fitting")
+    expect tab.address() == "/reserved" and tab.is_visible("Return RY-GB")
+  })
+}
+
+test "the lead retires a bird, and brings it back" with test_tabs {
+  play(() => {
+    stock_four_colors()
+    tab = lead().open_tab("/birds/{fitted(worker("Ann"), "RY-GB")}")
+    tab.click("Retire")
+    tab.click("Found dead")
+    tab.click("Retire it")
+    expect tab.has_text(css("main"), "Retired: found dead.")
+    tab.click("Make it active again")
+    expect not tab.has_text(css("main"), "Retired")
   })
 }

@@ -3,8 +3,10 @@ import calls { CallError }
 import site
 import ./layout { Layout }
 import ./account_screen
+import ./bird_screen
 import ./kit_screen
 import ./people_screen
+import ./register_screen
 import ./reset_screens
 import ./sign_in { Welcome }
 import ./stock_screen

@@ -42,6 +42,7 @@ view TeamHeader(me: Me) {
     <Brand/>
     <nav>
       <NavLink href="/" section="" icon={icons.backpack}>"My kit"</NavLink>
+      <NavLink href="/birds" section="birds" icon={icons.feather}>"Birds"</NavLink>
       <NavLink href="/reserved" section="reserved" icon={icons.tent}>"In the field"</NavLink>
       <NavLink href="/stock" section="stock" icon={icons.boxes}>"Stock"</NavLink>
     </nav>
