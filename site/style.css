@@ -108,3 +108,5 @@ text.side { fill: var(--muted-foreground); font-size: 10px }
 .facts > * { margin: 0 }
 .facts dt { color: var(--muted-foreground) }
 .facts dd { white-space: pre-line; overflow-wrap: anywhere }
+.entering { align-self: start }
+.entering textarea { min-height: 11rem; max-height: 24rem; white-space: pre; letter-spacing: 0 }

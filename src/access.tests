@@ -7,6 +7,7 @@ import ../share/colors { Color }
 import ../share/records { Record }
 import ./account { lead, worker }
 import ./birds { seen_bird }
+import ./entering { enter_birds }
 import ./fitting { fitted }
 import ./main { play }
 import ./people { invited }
@@ -51,7 +52,12 @@ fn set_up_users(name: Str) -> Customer {
   expect signed_out.post("/_calls/sign_out", "").status() == 204
   (leaver, leaver_id) = invited("left-{name}", :lead)
   stock_every_color()
-  (held, worn) = if name == access_test.names[0] { ("KK-WW", "SS-PP") } else { ("WW-KK", "PP-SS") }
+  (held, worn, entered) = if name == access_test.names[0] {
+    ("KK-WW", "SS-PP", "AA-VV")
+  } else {
+    ("WW-KK", "PP-SS", "VV-AA")
+  }
+
   user.send(Server.fitting.undo(seen_bird(fitted(user, held))))
   bird_id = fitted(user, worn)
   _ = user.send(
@@ -63,11 +69,13 @@ fn set_up_users(name: Str) -> Customer {
       ),
     )
   )
+  enter_birds([entered])
   Customer {
     people: [user],
     staff: [copy first_lead],  // They may see every user's data.
     staff_only: [
-      "/_calls/people/*", "/_calls/stock/add", "/_calls/stock/recount", "/_calls/birds/set_status",
+      "/_calls/people/*", "/_calls/entering/*", "/_calls/stock/add", "/_calls/stock/recount",
+      "/_calls/birds/set_status",
     ],
     refused: [(signed_out, "/_calls/account/me")],
     leavers: [(leaver, first_lead.new_call(Server.people.set_disabled(leaver_id, true)))],

@@ -4,6 +4,7 @@ import site
 import ./layout { Layout }
 import ./account_screen
 import ./bird_screen
+import ./entering_screen
 import ./kit_screen
 import ./people_screen
 import ./register_screen

@@ -4,6 +4,7 @@ import icons { Icon }
 import locale
 import extra/data_table { DataTable, Query }
 import ../../share/records { Status }
+import ../../src/account
 import ../../src/birds { RegisterRow }
 import ./band_views { BandRow }
 import ./layout { TeamLayout }
@@ -16,6 +17,7 @@ view RegisterScreen(
   edit page: Int = 1,
   edit page_size: Int = 25,
 ) at "/birds" in TeamLayout {
+  live me = await Server.account.me()
   live rows = await Server.birds.list()
   live query = Query {
     search: @search,
@@ -31,6 +33,9 @@ view RegisterScreen(
     <button class="ghost" on.click={await download()}>
       <Icon name={icons.download}/>"Download"
     </button>
+    if @me.is_lead {
+      <a class="button primary" href="/birds/enter">"Enter banded birds"</a>
+    }
   </header>
   <Register
     rows={@rows}

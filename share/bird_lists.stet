@@ -1,0 +1,99 @@
+// Reads a list of birds that's typed, or pasted from a spreadsheet.
+import csv
+import time
+import ./combinations { Combination }
+import ./records { Place, Record, Remarks, Ring, Sex, Species }
+
+// The most that can be entered at once.
+pub const max_birds = 500
+
+pub data NewBird { combination: Combination, record: Record }
+
+pub type Reading = bird(NewBird) | problem(Text)
+
+// Lines are numbered from 1, as in the text.
+pub data Line { key number: Int, reading: Reading }
+
+type Unreadable { why: Text }
+
+// Each line has a code, and may go on with a ring, species, sex, date, place and remarks. Tabs or
+// commas go between them. Blank lines are skipped, and so is a heading that begins with "Bands".
+pub fn read(text: Str) -> List<Line> {
+  var reader = if text.has('\t') { csv.reader(text, '\t') } else { csv.reader(text, ',') }
+  var lines = List<Line>()
+  loop {
+    has_row = reader.next() catch error {
+      lines.push(Line {
+        number: error.line,
+        reading: :problem("Check this line's quotation marks."),
+      })
+
+      return lines
+    }
+
+    if not has_row { return lines }
+    if reader.row.all(cell => cell.is_blank()) { continue }
+    if lines.is_empty() and reader.row[0].trim().equals_no_case_ascii("bands") { continue }
+    lines.push(Line { number: reader.line, reading: read_row(reader.row) })
+  }
+}
+
+fn read_row(cells: [Text]) -> Reading {
+  :bird(read_bird(cells) catch unreadable { return :problem(unreadable.why) })
+}
+
+fn read_bird(cells: [Text]) -> NewBird {
+  if cells.size > 7 and not cells[7..].all(cell => cell.is_blank()) {
+    fail Unreadable { why: "This line has more than seven columns." }
+  }
+
+  code = cell_at(cells, 0)
+  combination = combinations.parse(code)
+    else fail Unreadable { why: "“{code}” isn't four color letters, such as RY-GB." }
+
+  record = Record {
+    ring: read_ring(cell_at(cells, 1)),
+    species: read_species(cell_at(cells, 2)),
+    sex: read_sex(cell_at(cells, 3)),
+    banded_on: read_date(cell_at(cells, 4)),
+    place: Place.of(cell_at(cells, 5)) else fail Unreadable { why: "The place is too long." },
+    remarks: Remarks.of(cell_at(cells, 6))
+      else fail Unreadable { why: "The remarks are too long." },
+  }
+
+  NewBird { combination, record }
+}
+
+fn cell_at(cells: [Text], column: Int) -> Text { Text(cells.get(column)?.trim() else "") }
+
+fn read_ring(cell: Str) -> Ring? {
+  if cell.is_empty() { return none }
+  some(Ring.of(Text(cell)) else fail Unreadable { why: "The ring number is too long." })
+}
+
+// Takes its English name, its scientific one, or a short form such as "G. fortis" or "fortis".
+fn read_species(cell: Str) -> Species {
+  if cell.is_empty() { return :unknown }
+  typed = cell.lower_ascii()
+  Species.all.first_where(species => {
+    species.label.lower_ascii() == typed or last_word(species.scientific) == last_word(typed)
+  }) else fail Unreadable { why: "“{cell}” isn't a species that's known here." }
+}
+
+fn last_word(text: Str) -> Text { Text(text.words().list().last() else "") }
+
+fn read_sex(cell: Str) -> Sex {
+  match cell.lower_ascii() {
+    "" | "?" | "u" | "unknown" => :unknown
+    "f" | "female" => :female
+    "m" | "male" => :male
+    else => fail Unreadable { why: "“{cell}” isn't a sex. Write F, M or nothing." }
+  }
+}
+
+// No other form is guessed at, since 03/04 is March to some of a team and April to the rest.
+fn read_date(cell: Str) -> time.Date? {
+  if cell.is_empty() { return none }
+  some(time.Date.parse(cell)
+    else fail Unreadable { why: "“{cell}” isn't a date such as 2026-03-14." })
+}

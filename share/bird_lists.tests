@@ -1,0 +1,36 @@
+import ./combinations { bands }
+
+fn problem_in(text: Str) -> Text {
+  if read(text)[0].reading is :problem(why) { copy why } else { "" }
+}
+
+test "a line with every column is read, whether it has commas or tabs" {
+  line = each(
+    `ry-gb, JH-7, G. fortis, F, 2026-03-14, Crater rim,"Shy, and small"`,
+    "RYGB\tJH-7\tMedium ground finch\tfemale\t2026-03-14\tCrater rim\tShy, and small\t",
+  )
+
+  record = Record {
+    species: :medium_ground,
+    sex: :female,
+    ring: "JH-7",
+    banded_on: time.Date.parse("2026-03-14"),
+    place: "Crater rim",
+    remarks: "Shy, and small",
+  }
+
+  expect read(line)
+    == [Line { number: 1, reading: :bird(NewBird { combination: bands("RY-GB"), record }) }]
+}
+
+expect read("").is_empty()
+expect read("Bands,Ring\nRY-GB\n\n , \nGG-RR,JH-1\r\n").map(line => line.number) == [2, 5]
+
+expect problem_in("RY-GX").contains("four color letters")
+expect problem_in("RY-GB,,sparrow").contains("isn't a species")
+expect problem_in("RY-GB,,,adult").contains("isn't a sex")
+expect problem_in("RY-GB,,,,03/04/2026").contains("isn't a date")
+expect problem_in("RY-GB,,,,,,,Ann").contains("seven columns")
+expect problem_in(`RY-GB,"JH`).contains("quotation marks")
+
+test "any text can be read" (text: Text) { _ = read(text) }

@@ -1,0 +1,82 @@
+import tasks
+import test_tabs { css }
+import server/scenarios { becomes_true }
+import ../share/combinations { bands }
+import ../share/records { Record }
+import ./account { lead, worker }
+import ./birds
+import ./main { play }
+import ./reservations { reserved, reserving, stock_four_colors }
+import ./stock { stock_of, stock_up }
+import ./proposals
+
+with scenarios
+
+fn plain_birds(codes: [Str]) -> List<NewBird> {
+  codes.map(code => NewBird { combination: bands(code), record: Record {} })
+}
+
+// Has the lead enter these as already in use.
+pub fn enter_birds(codes: [Str]) { lead().send(Server.entering.enter(plain_birds(codes))) }
+
+test "a combination that's in use takes no bands, and nothing like it is proposed or reserved" {
+  play(() => {
+    stock_up([(:red, 4)])
+    ann = worker("Ann")
+    expect ann.send(Server.proposals.next(1)) == [bands("RR-RR")]
+    enter_birds(["RR-RK"])
+    expect stock_of(ann, :red).free == 4 and ann.send(Server.proposals.next(1)).is_empty()
+    expect ann.send(reserving(["RR-RR"])) fails e and e.message.contains("too much like RR-RK")
+  })
+}
+
+test "a list is entered whole or not at all, and only by a lead" {
+  play(() => {
+    ann = worker("Ann")
+    expect ann.send(Server.entering.enter(plain_birds(["RY-GB"]))) fails e and e.kind is :forbidden
+    expect ann.send(Server.entering.preview([])) fails e and e.kind is :forbidden
+    expect enter_birds(["RY-GB", "GG-RR", "RY-GB"]) fails e
+      and e.message == "A bird already wears RY-GB."
+    expect ann.send(Server.birds.list()).is_empty()
+  })
+}
+
+test "if a bird is entered as its look-alike is reserved, just one of them is saved" {
+  play(() => {
+    stock_four_colors()
+    (ann, office) = (worker("Ann"), lead())
+    simulate(only: [], () => {
+      statuses = tasks.map_index(2, i => {
+        if i == 0 { return ann.post_call(reserving(["RY-GB"])).status() }
+        office.post_call(Server.entering.enter(plain_birds(["RY-GK"]))).status()
+      })
+
+      expect statuses.sorted() == [200, 400]
+    })
+  })
+}
+
+test "the lead pastes a list, is shown what's wrong with each line, and then enters it"
+    with test_tabs {
+  play(() => {
+    stock_four_colors()
+    _ = reserved(worker("Ann"), "BB-YY")
+    tab = lead().open_tab("/birds")
+    tab.click("Enter banded birds")
+    tab.type("One bird to a line", "RY-GB, JH-1\nRY-G\nRY-GK\nBB-YR\nWW-KK, jh1")
+    expect becomes_true(5s, () => tab.is_visible("Correct or remove 3 lines first."))
+    expect tab.is_disabled("Enter 4 birds")
+    expect tab.texts(css(".verdict")) == [
+      "“RY-G” isn't four color letters, such as RY-GB.",
+      "It's one band away from RY-GB, so both will be marked.",
+      "BB-YR could be mistaken for BB-YY, which Ann has reserved. Release that first, or mark it as fitted.",
+      "Ring jh1 is already on RY-GB.",
+    ]
+
+    tab.type("One bird to a line", "RY-GB, JH-1\nRY-GK\nWW-KK")
+    tab.click("Enter 3 birds")
+    expect tab.address() == "/birds" and tab.is_visible("3 active · 2 with a look-alike")
+    tab.click("RY-GK")
+    expect tab.texts(css(".look-alikes .band")).join("") == "RYGB"
+  })
+}
