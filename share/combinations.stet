@@ -69,9 +69,13 @@ pub fn Combination.code(self) -> Text {
   "{@left_upper.letter}{@left_lower.letter}-{@right_upper.letter}{@right_lower.letter}"
 }
 
-// Reads a code. Its case doesn't matter, and nor do hyphens, slashes and spaces.
+// A code's case doesn't matter, and nor do hyphens, slashes and spaces.
+pub fn letters_of(code: Str) -> Text {
+  code.upper_ascii().replace("-", "").replace("/", "").replace(" ", "")
+}
+
 pub fn parse(code: Str) -> Combination? {
-  letters = code.upper_ascii().replace("-", "").replace("/", "").replace(" ", "")
+  letters = letters_of(code)
   if letters.size != 4 { return none }
   Combination {
     left_upper: try colors.with_letter(letters[0]),

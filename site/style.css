@@ -41,6 +41,7 @@
 .color-white  { --band: #fff;    --letter: #111 }
 .color-silver { --band: #b4b9bf; --letter: #111 }
 .color-black  { --band: #1c1c1e; --letter: #fff }
+.color-unknown { --band: var(--background); --letter: var(--muted-foreground) }
 
 .band {
   display: inline-grid;
@@ -74,6 +75,7 @@
 .leg { fill: none; stroke: #93806f; stroke-width: 5; stroke-linecap: round }
 text.side { fill: var(--muted-foreground); font-size: 10px }
 .leg-band rect { fill: var(--band); stroke: var(--foreground); stroke-opacity: .4 }
+.leg-band.color-unknown rect { stroke-dasharray: 3 2 }
 .leg-band text { fill: var(--letter); font-size: 16px; font-weight: 700 }
 
 /* ## The kit */
@@ -110,3 +112,28 @@ text.side { fill: var(--muted-foreground); font-size: 10px }
 .facts dd { white-space: pre-line; overflow-wrap: anywhere }
 .entering { align-self: start }
 .entering textarea { min-height: 11rem; max-height: 24rem; white-space: pre; letter-spacing: 0 }
+
+/* ## Looking a bird up */
+
+.lookup { display: grid; grid-template-columns: 17rem minmax(0, 26rem) minmax(17rem, 1fr); align-items: start; gap: 1.5rem 2rem }
+.pickers, .findings { display: grid; gap: .9rem }
+.picker { display: flex; flex-wrap: wrap; gap: .3rem .45rem }
+.picker > span { flex-basis: 100%; font-weight: 500 }
+.picker .band { width: 2.6rem; height: 2.3rem; min-height: 0; padding: 0; font-size: 1rem }
+.picker .band[aria-pressed=true] { box-shadow: 0 0 0 2px var(--background), 0 0 0 4px var(--foreground) }
+.picker .color-unknown { border-style: dashed; background: none }
+.typed-code { align-items: end }
+.typed-code input { width: 9rem; text-transform: uppercase }
+.findings h2 { font-size: 1.15rem }
+.findings h3 { color: var(--muted-foreground); font: 600 .9rem var(--font-sans) }
+.findings .stack { --gap: .6rem }
+.findings :is(.stack, p):empty { display: none }
+.found { display: grid; gap: .35rem; padding: 1rem }
+.found p { margin: 0 }
+.matches .found { border-color: var(--primary) }
+.matches .band-row { font-size: 1.3rem }
+
+@media (max-width: 66rem) {
+  .lookup { grid-template-columns: repeat(auto-fit, minmax(min(19rem, 100%), 1fr)) }
+  .lookup .portrait { display: none }
+}

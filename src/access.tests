@@ -5,6 +5,7 @@ import server/scenarios { anonymous }
 import server/two_worlds
 import ../share/colors { Color }
 import ../share/records { Record }
+import ../share/sightings { seen }
 import ./account { lead, worker }
 import ./birds { seen_bird }
 import ./entering { enter_birds }
@@ -13,6 +14,7 @@ import ./main { play }
 import ./people { invited }
 import ./reservations { reserved }
 import ./stock { stock_up }
+import ./lookup
 
 // This fails if a user can see or change what's another's, or use what's only for leads. It finds
 // each export by itself. What the team is meant to share is listed here.
@@ -22,6 +24,7 @@ test "each route keeps users apart" with scenarios {
     :shared("/_calls/birds/list"),
     :shared("/_calls/birds/get"),
     :shared("/_calls/birds/spreadsheet"),
+    :shared("/_calls/lookup/*"),
     :shared("/_calls/proposals/*"),
     :shared("/_calls/reservations/list"),
     :shared("/_calls/reset/*"),
@@ -43,6 +46,26 @@ test "only a lead can tell what someone's email address is" with scenarios {
       () => inviter.post_call(Server.people.invite("Ann", "ann@example.com", :worker)),
       () => inviter.post_call(Server.people.invite("Ann", "amy@example.com", :worker)),
     )
+  })
+}
+
+test "a visitor can't tell where a bird was banded, or what was remarked" with scenarios {
+  set_time_limit(5m)
+  two_worlds.run(play, worlds => {
+    ann = worker("ann")
+    stock_every_color()
+    id = reserved(ann, "KK-WW")
+    _ = worlds.secretly_either(
+      owner: ann,
+      outsiders: [anonymous()],
+      () => ann.post_call(Server.fitting.fit(id, Record {
+        place: "Crater rim",
+        remarks: "Nesting",
+      })),
+      () => ann.post_call(Server.fitting.fit(id, Record { place: "Landing", remarks: "Molting" })),
+    )
+
+    expect anonymous().send(Server.lookup.find(seen("K?-WW"))).matches.size == 1
   })
 }
 

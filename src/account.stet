@@ -10,7 +10,11 @@ pub fn name_of(db: State, user_id: Str) -> Text { db.names.get(user_id) else "" 
 
 pub data Me { name: UserName, is_lead: Bool }
 
-export query me(user: User, db: State) -> Me {
+export query me(user: User, db: State) -> Me { describe(user, db) }
+
+export query me_or_visitor(user: User?, db: State) -> Me? by anyone { describe(try user, db) }
+
+fn describe(user: User, db: State) -> Me {
   name = db.names.get(user.id) else panic("every account is made with a name")
   Me { name, is_lead: access.is_lead(user) }
 }

@@ -6,6 +6,7 @@ import ./account_mail
 import ./birds
 import ./entering
 import ./fitting
+import ./lookup
 import ./people
 import ./proposals
 import ./reservations
@@ -26,6 +27,7 @@ pub fn add(edit router: backend.Router) {
   birds.add_routes(edit router)
   entering.add_routes(edit router)
   fitting.add_routes(edit router)
+  lookup.add_routes(edit router)
   people.add_routes(edit router)
   proposals.add_routes(edit router)
   reservations.add_routes(edit router)

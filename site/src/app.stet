@@ -6,6 +6,7 @@ import ./account_screen
 import ./bird_screen
 import ./entering_screen
 import ./kit_screen
+import ./lookup_screen
 import ./people_screen
 import ./register_screen
 import ./reset_screens

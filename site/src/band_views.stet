@@ -1,6 +1,7 @@
 // How bands are drawn.
 import ../../share/colors { Color }
 import ../../share/combinations { Combination, Position }
+import ../../share/sightings { Sighting }
 
 // One band, with its letter. Its color's name has to be beside it, or in a label around it.
 pub view Band(color: Color) {
@@ -13,13 +14,17 @@ pub view NamedBand(color: Color) {
 
 // A combination on one line, in the order of its code.
 pub view BandRow(combination: Combination) {
-  <span class="band-row" role="img" aria-label={combination.code()} title={describe(combination)}>
+  <span
+    class="band-row"
+    role="img"
+    aria-label={combination.code()}
+    title={describe(Sighting.of(combination))}
+  >
     for position in Position.all { <Band color={combination.at(position)}/> }
   </span>
 }
 
-pub fn describe(combination: Combination) -> Text {
-  [left_upper, left_lower, right_upper, right_lower] =
-    combination.colors().map(it => it.name) else never
-  "Left: {left_upper} over {left_lower}. Right: {right_upper} over {right_lower}."
+pub fn describe(sighting: Sighting) -> Text {
+  names = Position.all.map(position => sighting.at(position)?.name else "unknown")
+  "Left: {names[0]} over {names[1]}. Right: {names[2]} over {names[3]}."
 }

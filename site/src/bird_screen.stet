@@ -6,6 +6,7 @@ import router
 import widgets/dialog
 import widgets/menus
 import ../../share/records { Status }
+import ../../share/sightings { Sighting }
 import ../../src/birds { BirdPage, LookAlike, ShownBird }
 import ../../src/fitting
 import ./band_views { BandRow, describe }
@@ -16,11 +17,12 @@ import ./record_fields { RecordFields }
 view BirdScreen(id: Text) at "/birds/{id}" in TeamLayout {
   live page = await Server.birds.get(id)
   live bird = @page.bird
+  live sighting = Sighting.of(@bird.combination)
 
   <title>{@bird.combination.code()}</title>
   <header>
     <hgroup>
-      <h1 class="code">{@bird.combination.code()}</h1><p>{describe(@bird.combination)}</p>
+      <h1 class="code">{@bird.combination.code()}</h1><p>{describe(@sighting)}</p>
     </hgroup>
     if @page.may_edit { <BirdButtons page={@page}/> }
   </header>
@@ -31,7 +33,7 @@ view BirdScreen(id: Text) at "/birds/{id}" in TeamLayout {
   }
   if not @page.look_alikes.is_empty() { <LookAlikes others={@page.look_alikes}/> }
   <div class="bird">
-    <div class="portrait"><Finch combination={@bird.combination}/></div>
+    <div class="portrait"><Finch sighting={@sighting}/></div>
     <Facts page={@page}/>
   </div>
 }

@@ -1,25 +1,28 @@
 // Drawings of a banded finch. The bird's left leg is on the left, as it is in a code.
 import ../../share/colors { Color }
 import ../../share/combinations { Combination }
+import ../../share/sightings { Sighting }
 import ./band_views { describe }
 
-pub view Finch(combination: Combination) {
-  <svg class="finch" viewBox="0 0 200 224" role="img" aria-label={describe(combination)}>
-    <BothLegs combination={combination}/>
+pub view Finch(sighting: Sighting) {
+  <svg class="finch" viewBox="0 0 200 224" role="img" aria-label={describe(sighting)}>
+    <BothLegs sighting={sighting}/>
     <Body/>
   </svg>
 }
 
 // Just the legs, for a card.
 pub view Legs(combination: Combination) {
-  <svg class="legs" viewBox="56 112 94 112" role="img" aria-label={describe(combination)}>
-    <BothLegs combination={combination}/>
+  live sighting = Sighting.of(combination)
+
+  <svg class="legs" viewBox="56 112 94 112" role="img" aria-label={describe(@sighting)}>
+    <BothLegs sighting={@sighting}/>
   </svg>
 }
 
-view BothLegs(combination: Combination) {
-  <Leg x={80} side="left" upper={combination.left_upper} lower={combination.left_lower}/>
-  <Leg x={126} side="right" upper={combination.right_upper} lower={combination.right_lower}/>
+view BothLegs(sighting: Sighting) {
+  <Leg x={80} side="left" upper={sighting.left_upper} lower={sighting.left_lower}/>
+  <Leg x={126} side="right" upper={sighting.right_upper} lower={sighting.right_lower}/>
 }
 
 view Body() {
@@ -33,7 +36,7 @@ view Body() {
   <circle class="eye" cx="146" cy="26" r="3.5"/>
 }
 
-view Leg(x: Int, side: Str, upper: Color, lower: Color) {
+view Leg(x: Int, side: Str, upper: Color?, lower: Color?) {
   <g transform="translate({x} 0)">
     <path class="leg" d="M0 115V194M0 194L-16 203M0 194L3 206M0 194L18 202"/>
     <LegBand y={126} color={upper}/>
@@ -42,9 +45,9 @@ view Leg(x: Int, side: Str, upper: Color, lower: Color) {
   </g>
 }
 
-view LegBand(y: Int, color: Color) {
-  <g class="leg-band color-{color.name}">
+view LegBand(y: Int, color: Color?) {
+  <g class="leg-band color-{color?.name else "unknown"}">
     <rect x="-16" y={y} width="32" height="27" rx="5"/>
-    <text y={y + 19}>{color.letter}</text>
+    <text y={y + 19}>{color?.letter else "?"}</text>
   </g>
 }

@@ -28,11 +28,29 @@ pub view Layout(children: view()) {
 pub view TeamLayout(children: view()) in Layout {
   live me = await Server.account.me()
 
+  <TeamFrame me={@me}>children()</TeamFrame>
+}
+
+// Goes around a screen that visitors may use too.
+pub view OpenLayout(children: view()) in Layout {
+  live me = await Server.account.me_or_visitor()
+
+  if @me is some(member) {
+    <TeamFrame me={member}>children()</TeamFrame>
+  } else {
+    <div class="shell">
+      <header><Brand/><a class="button ghost end" href="/">"Sign in"</a></header>
+      <main class="flow">children()</main>
+    </div>
+  }
+}
+
+view TeamFrame(me: Me, children: view()) {
   // Shows what the rest of the team does meanwhile.
   task live { await Server.follow_changes() }
 
   <div class="shell">
-    <TeamHeader me={@me}/>
+    <TeamHeader me={me}/>
     <main class="flow">children()</main>
   </div>
 }
@@ -42,6 +60,7 @@ view TeamHeader(me: Me) {
     <Brand/>
     <nav>
       <NavLink href="/" section="" icon={icons.backpack}>"My kit"</NavLink>
+      <NavLink href="/lookup" section="lookup" icon={icons.binoculars}>"Look up"</NavLink>
       <NavLink href="/birds" section="birds" icon={icons.feather}>"Birds"</NavLink>
       <NavLink href="/reserved" section="reserved" icon={icons.tent}>"In the field"</NavLink>
       <NavLink href="/stock" section="stock" icon={icons.boxes}>"Stock"</NavLink>

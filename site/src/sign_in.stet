@@ -1,10 +1,11 @@
 // Signing in, which loads the page afresh at the same address.
-import ../../share/combinations { Combination }
+import icons { Icon }
+import ../../share/sightings { Sighting }
 import ../../src/account
 import ./finch { Finch }
 import ./layout { Field }
 
-const emblem = Combination {
+const emblem = Sighting {
   left_upper: :red,
   left_lower: :yellow,
   right_upper: :aqua,
@@ -15,9 +16,13 @@ const emblem = Combination {
 pub view Welcome() {
   <main class="welcome">
     <div class="stack">
-      <Finch combination={emblem}/>
+      <Finch sighting={emblem}/>
       <h1>"Colors for the Next Finch"</h1>
       <p class="muted">"Four bands to a bird, and any three tell who it is."</p>
+      <div class="row">
+        <a class="button" href="/lookup"><Icon name={icons.binoculars}/>"Look up a bird"</a>
+        <span class="muted">"You don't need an account."</span>
+      </div>
     </div>
     <SignInForm/>
   </main>

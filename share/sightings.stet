@@ -1,0 +1,92 @@
+// What someone could make out of a bird's bands.
+import ./colors { Color }
+import ./combinations { Combination, Position, are_apart }
+
+// A band is none if it has fallen off, or couldn't be seen.
+pub data Sighting {
+  left_upper: Color? = none,
+  left_lower: Color? = none,
+  right_upper: Color? = none,
+  right_lower: Color? = none,
+}
+
+pub fn Sighting.of(combination: Combination) -> Sighting {
+  Combination { left_upper, left_lower, right_upper, right_lower } = combination
+  Sighting { left_upper, left_lower, right_upper, right_lower }
+}
+
+pub fn Sighting.at(self, position: Position) -> Color? {
+  match position {
+    :left_upper => @left_upper
+    :left_lower => @left_lower
+    :right_upper => @right_upper
+    :right_lower => @right_lower
+  }
+}
+
+pub fn Sighting.with_band(self, position: Position, color: Color?) -> Sighting {
+  match position {
+    :left_upper => Sighting { ..self, left_upper: color }
+    :left_lower => Sighting { ..self, left_lower: color }
+    :right_upper => Sighting { ..self, right_upper: color }
+    :right_lower => Sighting { ..self, right_lower: color }
+  }
+}
+
+pub fn Sighting.unknowns(self) -> Int { Position.all.count(position => @at(position) is none) }
+
+// How many of the bands that were seen aren't this combination's.
+fn Sighting.mismatches(self, combination: Combination) -> Int {
+  Position.all.count(position => @at(position) is some(color) and color != combination.at(position))
+}
+
+pub fn Sighting.fits(self, combination: Combination) -> Bool { @mismatches(combination) == 0 }
+
+// Whichever band a bird loses, it still fits what's seen, and no bird that it's apart from does.
+pub proof fn three_bands_are_enough(bird: Combination, other: Combination, lost: Position) {
+  spec seen = Sighting.of(bird).with_band(lost, none)
+  claim seen.fits(bird)
+  claim if are_apart(bird, other) { not seen.fits(other) }
+}
+
+// Whether it would fit after one likely mistake. If all four bands were seen, one may have been
+// misread. Otherwise the band that's alone on its leg may have slipped into the other place.
+pub fn Sighting.nearly_fits(self, combination: Combination) -> Bool {
+  if @unknowns() == 0 { return @mismatches(combination) == 1 }
+  not @fits(combination) and @slipped().fits(combination)
+}
+
+fn Sighting.slipped(self) -> Sighting {
+  if @left_upper is none or @left_lower is none {
+    Sighting { ..self, left_upper: @left_lower, left_lower: @left_upper }
+  } else {
+    Sighting { ..self, right_upper: @right_lower, right_lower: @right_upper }
+  }
+}
+
+// Like a combination's code, with a question mark for a band that's unknown, as in R?-GB.
+pub fn Sighting.code(self) -> Text {
+  letters = Position.all.map(position => @at(position)?.letter else "?")
+  "{letters[0]}{letters[1]}-{letters[2]}{letters[3]}"
+}
+
+// Reads a code, or the start of one.
+pub fn parse(code: Str) -> Sighting? {
+  letters = combinations.letters_of(code)
+  if letters.size > 4 { return none }
+  var sighting = Sighting {}
+  for index, letter in letters.bytes {
+    if letter == '?' { continue }
+    sighting = sighting.with_band(Position.all[index], try colors.with_letter(letter))
+  }
+
+  sighting
+}
+
+pub Sighting is Shown {
+  fn text(self) -> Text { @code() }
+}
+
+pub Sighting is FromText {
+  fn read(text: Str) -> Sighting? { parse(text) }
+}

@@ -1,0 +1,71 @@
+// The answer to a lookup.
+import locale
+import ../../share/sightings { Sighting }
+import ../../src/lookup { Found, FoundBird }
+import ./band_views { BandRow }
+
+pub view FindingsList(sighting: Sighting, is_member: Bool) {
+  live answer = Server.lookup.find(sighting)
+
+  findings = @answer else return
+
+  match findings.matches.size {
+    0 => <h2>"No bird in the study fits {sighting}"</h2>
+    1 => <h2>"One match"</h2>
+    else => <h2>"{findings.matches.size} birds fit. The fourth band would tell them apart."</h2>
+  }
+  <div class="stack matches">
+    for found in findings.matches { <FoundCard found={found} is_member={is_member}/> }
+  </div>
+  if not findings.near_misses.is_empty() {
+    <h3>
+      if sighting.unknowns() == 0 {
+        "If one color was misread"
+      } else {
+        "If the band that's alone on its leg has slipped"
+      }
+    </h3>
+    <div class="stack near-misses">
+      for found in findings.near_misses { <FoundCard found={found} is_member={is_member}/> }
+    </div>
+  }
+}
+
+view FoundCard(found: Found, is_member: Bool) {
+  <article class="card found">
+    <div class="row">
+      <BandRow combination={found.combination}/>
+      <span class="code">{found.combination.code()}</span>
+      if is_member and found.wearer is :bird(_) {
+        <a class="end" href="/birds/{found.id}" aria-label="Record of {found.combination}">
+          "Record"
+        </a>
+      }
+    </div>
+    match found.wearer {
+      :bird(bird) => {
+        <p>
+          <strong>{bird.species.label}</strong> " " <i class="muted">{bird.species.scientific}</i>
+        </p>
+        <p class="muted details">{details(bird)}</p>
+      }
+      :reserved(holder) => {
+        <p>
+          <strong>
+            if holder is some(name) { "Reserved by {name}" } else { "Reserved" }
+          </strong>
+        </p>
+        <p class="muted details">"It may have been fitted, and not recorded yet."</p>
+      }
+    }
+  </article>
+}
+
+fn details(bird: FoundBird) -> Text {
+  var parts = List<Text>()
+  if bird.sex != :unknown { parts.push(bird.sex.label) }
+  if bird.ring is some(ring) { parts.push("Ring {ring}") }
+  if bird.banded_on is some(day) { parts.push("Banded {locale.date(day)}") }
+  if not bird.place.is_blank() { parts.push(bird.place) }
+  parts.join(" · ")
+}

@@ -1,0 +1,66 @@
+// Finds a bird by its bands. This needs no account.
+import calls
+import time
+import server/backend { User }
+import ../share/colors { Color }
+import ../share/combinations { Combination }
+import ../share/records { Sex, Species }
+import ../share/sightings { Sighting }
+import ./access
+import ./account
+import ./state { Bird, Reservation, State }
+
+// `place` is "" for a visitor.
+pub data FoundBird { species: Species, sex: Sex, ring: Text?, banded_on: time.Date?, place: Text }
+
+// A reservation is listed too, since it may have been fitted this morning. A visitor isn't told its
+// holder.
+pub type Wearer = bird(FoundBird) | reserved(holder: Text?)
+
+pub data Found { key id: Text, combination: Combination, wearer: Wearer }
+
+pub data Findings { matches: List<Found>, near_misses: List<Found> }
+
+export query find(user: User?, db: State, sighting: Sighting) -> Findings by anyone {
+  if sighting.unknowns() > 1 { fail calls.invalid("Give at least three of the four bands.") }
+  Findings {
+    matches: find_where(user, db, combination => sighting.fits(combination)),
+    near_misses: find_where(user, db, combination => sighting.nearly_fits(combination)),
+  }
+}
+
+// The colors that someone could see on a bird.
+export query colors_in_use(_user: User?, db: State) -> List<Color> by anyone {
+  taken = db.taken()
+  Color.all.filter(color => taken.any(combination => combination.needs(color) > 0))
+}
+
+fn find_where(user: User?, db: State, is_wanted: fn(Combination) -> Bool) -> List<Found> {
+  var found = List<Found>()
+  for (id, bird) in db.birds.all().to_list() {
+    if bird.status == :active and is_wanted(bird.combination) {
+      found.push(found_bird(user, db, id, bird))
+    }
+  }
+
+  for (id, held) in db.reservations.all().to_list() {
+    if is_wanted(held.combination) { found.push(found_reservation(user, db, id, held)) }
+  }
+
+  found
+}
+
+fn found_bird(user: User?, db: State, id: Str, bird: Bird) -> Found {
+  state.Profile { species, sex, ring, banded_on } = bird.profile
+  place = user.map(member => access.field_notes(member, db, id).place) else ""
+  Found {
+    id,
+    combination: bird.combination,
+    wearer: :bird(FoundBird { species, sex, ring, banded_on, place }),
+  }
+}
+
+fn found_reservation(user: User?, db: State, id: Str, held: Reservation) -> Found {
+  holder = user.map(_member => account.name_of(db, held.holder_id))
+  Found { id, combination: held.combination, wearer: :reserved(holder) }
+}

@@ -1,0 +1,91 @@
+import test_tabs { css, open_tab }
+import server/scenarios { anonymous }
+import ../share/records { Record }
+import ../share/sightings { seen }
+import ./account { worker }
+import ./birds { retire }
+import ./entering { enter_birds }
+import ./fitting { fitted }
+import ./main { play }
+import ./reservations { reserving, stock_four_colors }
+import ./proposals
+
+with scenarios
+
+fn codes_matching(code: Str) -> List<Text> {
+  anonymous().send(Server.lookup.find(seen(code))).matches.map(found => found.combination.code())
+}
+
+test "among all that four colors can band, any three bands find just the one bird" {
+  play(() => {
+    stock_four_colors()
+    ann = worker("Ann")
+    issued = ann.send(Server.proposals.next(24))
+    ann.send(Server.reservations.reserve(issued))
+    for held in ann.send(Server.reservations.mine())[..10] {
+      ann.send(Server.fitting.fit(held.id, Record {}))
+    }
+
+    for code in issued.map(combination => combination.code()) {
+      for lost in [0, 1, 3, 4] {
+        expect codes_matching("{code[..lost]}?{code[lost + 1..]}") == [code]
+      }
+    }
+  })
+}
+
+test "look-alikes are both found, a retired bird isn't, and two bands are too few" {
+  play(() => {
+    stock_four_colors()
+    retire(fitted(worker("Ann"), "RY-GG"))
+    enter_birds(["RY-GB", "RY-GK"])
+    expect codes_matching("RY-G?") == ["RY-GB", "RY-GK"]
+    expect codes_matching("RY-??") fails e and e.message == "Give at least three of the four bands."
+  })
+}
+
+test "a visitor picks three bands, and sees the bird but not its place" with test_tabs {
+  play(() => {
+    stock_four_colors()
+    ann = worker("Ann")
+    _ = fitted(ann, "RY-GB", Record {
+      species: :mangrove,
+      sex: :male,
+      ring: "JH-9",
+      place: "Nest 4",
+    })
+
+    ann.send(reserving(["YR-GB"]))
+
+    tab = open_tab("/")
+    tab.click("Look up a bird")
+    tab.click("Left upper: red")
+    tab.click("Right upper: green")
+    expect tab.is_visible("Pick 1 more band to see who it is.")
+    tab.click("Right lower: blue")
+    expect tab.texts(css(".finch .leg-band")) == ["R", "?", "G", "B"]
+    expect tab.texts(css(".matches strong")) == ["Mangrove finch"]
+    expect tab.texts(css(".matches .details")) == ["Male · Ring JH-9"]
+    expect tab.texts(css(".near-misses .code")) == ["YR-GB"]
+    expect tab.texts(css(".near-misses strong")) == ["Reserved"]
+
+    // The same address shows the team more.
+    member = ann.open_tab(tab.address())
+    expect member.texts(css(".matches .details")) == ["Male · Ring JH-9 · Nest 4"]
+    expect member.texts(css(".near-misses strong")) == ["Reserved by Ann"]
+    member.click("Record of RY-GB")
+    expect member.title() == "RY-GB"
+  })
+}
+
+test "a typed code that fits nobody offers the birds that are one color away" with test_tabs {
+  play(() => {
+    enter_birds(["RY-GB", "KK-GW"])
+    tab = open_tab("/lookup")
+    tab.type("Or type the code", "rygx")
+    expect tab.has_text(css(".findings"), "A code has four color letters.")
+    tab.type("Or type the code", "rygw")
+    expect tab.is_visible("No bird in the study fits RY-GW")
+    expect tab.texts(css(".near-misses .code")) == ["RY-GB"]
+  })
+}
