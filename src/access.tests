@@ -24,6 +24,7 @@ test "each route keeps users apart" with scenarios {
     :shared("/_calls/birds/list"),
     :shared("/_calls/birds/get"),
     :shared("/_calls/birds/spreadsheet"),
+    :shared("/_calls/history/*"),
     :shared("/_calls/lookup/*"),
     :shared("/_calls/proposals/*"),
     :shared("/_calls/reservations/list"),
@@ -92,6 +93,7 @@ fn set_up_users(name: Str) -> Customer {
       ),
     )
   )
+  first_lead.send(Server.reservations.release(reserved(user, entered)))
   enter_birds([entered])
   Customer {
     people: [user],

@@ -8,6 +8,7 @@ import ../share/combinations { Combination, are_apart }
 import ../share/records { Record, Status }
 import ./access
 import ./account
+import ./history
 import ./recording
 import ./state { Bird, State }
 
@@ -105,6 +106,7 @@ export mutation correct(
 
   db.birds.put(id, bird)
   recording.save_notes(edit db, id, record)
+  history.add(edit db, edit tx, id, :corrected)
   record
 }
 
@@ -124,6 +126,7 @@ export mutation set_status(
 
   bird.status = status
   db.birds.put(id, bird)
+  history.add(edit db, edit tx, id, :status_set(status))
 }
 
 // The whole register as a spreadsheet, oldest first.

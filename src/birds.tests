@@ -156,8 +156,8 @@ test "the lead retires a bird, and brings it back" with test_tabs {
     tab.click("Retire")
     tab.click("Found dead")
     tab.click("Retire it")
-    expect tab.has_text(css("main"), "Retired: found dead.")
+    expect tab.has_text(css(".alert"), "Retired: found dead.")
     tab.click("Make it active again")
-    expect not tab.has_text(css("main"), "Retired")
+    expect tab.count(css(".alert")) == 0 and tab.is_visible("Retire")
   })
 }

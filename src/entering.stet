@@ -3,13 +3,18 @@ import calls
 import server/backend { Now, Staff, Tx }
 import ../share/bird_lists { NewBird, max_birds }
 import ../share/combinations { Combination }
+import ./history
 import ./recording
 import ./state { Bird, State }
 
 // Enters all of them, or else none.
 export mutation enter(_lead: Staff, edit db: State, edit tx: Tx, newcomers: List<NewBird>) {
   check_size(newcomers)
-  for newcomer in newcomers { add(edit db, tx.new_id(), newcomer, tx.now) }
+  for newcomer in newcomers {
+    id = tx.new_id()
+    add(edit db, id, newcomer, tx.now)
+    history.add(edit db, edit tx, id, :entered)
+  }
 }
 
 pub type Verdict = fine | looks_like(Combination) | refused(Text)

@@ -4,6 +4,7 @@ import server/backend { Tx, User }
 import ../share/records { Record }
 import ./access
 import ./birds { ShownBird }
+import ./history
 import ./recording
 import ./reservations
 import ./state { Bird, Reservation, State }
@@ -24,6 +25,7 @@ export mutation fit(edit db: State, edit tx: Tx, id: Text, record: Record) {
   bird = Bird { combination: held.combination, holder_id: held.holder_id, profile }
   db.birds.insert(id, bird)
   recording.save_notes(edit db, id, record)
+  history.add(edit db, edit tx, id, :fitted)
 }
 
 // For when the wrong reservation was marked. It's reserved again for the same holder.
@@ -43,4 +45,6 @@ export mutation undo(user: User, edit db: State, edit tx: Tx, seen: Seen<ShownBi
     holder_id,
     reserved_at: tx.now,
   })
+
+  history.add(edit db, edit tx, id, :fitting_undone)
 }

@@ -5,7 +5,8 @@ import server/backend { Tx, User }
 import ../share/combinations { Combination }
 import ./access
 import ./account
-import ./state { Reservation, State }
+import ./history
+import ./state { Recall, Reservation, State }
 
 pub data Listed {
   key id: Text,
@@ -46,7 +47,9 @@ export mutation reserve(edit db: State, edit tx: Tx, wanted: List<Combination>) 
   for combination in wanted {
     check_can_reserve(db, combination)
     reservation = Reservation { combination, holder_id: tx.user_id, reserved_at: tx.now }
-    db.reservations.insert(tx.new_id(), reservation)
+    id = tx.new_id()
+    db.reservations.insert(id, reservation)
+    history.add(edit db, edit tx, id, :reserved(combination))
   }
 }
 
@@ -82,6 +85,11 @@ pub fn check_can_reserve(db: State, combination: Combination) {
 
 // Frees the combination and its bands.
 export mutation release(edit db: State, edit tx: Tx, id: Text) {
-  _ = access.reservation(db, tx, id)
+  held = access.reservation(db, tx, id)
   db.reservations.remove(id)
+  history.add(edit db, edit tx, id, :released)
+  if held.holder_id != tx.user_id {
+    recall = Recall { combination: held.combination, lead_id: tx.user_id, at: tx.now }
+    db.recalls.put((held.holder_id, id), recall)
+  }
 }

@@ -6,9 +6,11 @@ import ./account_mail
 import ./birds
 import ./entering
 import ./fitting
+import ./history
 import ./lookup
 import ./people
 import ./proposals
+import ./recalls
 import ./reservations
 import ./reset
 import ./state { database }
@@ -27,9 +29,11 @@ pub fn add(edit router: backend.Router) {
   birds.add_routes(edit router)
   entering.add_routes(edit router)
   fitting.add_routes(edit router)
+  history.add_routes(edit router)
   lookup.add_routes(edit router)
   people.add_routes(edit router)
   proposals.add_routes(edit router)
+  recalls.add_routes(edit router)
   reservations.add_routes(edit router)
   reset.add_routes(edit router)
   stock.add_routes(edit router)

@@ -9,7 +9,7 @@ pub State is saved_state.Stored {
 
   // Who may change what. `stet prove` shows that no mutation breaks a `keeps_rule`.
   fn rules(before: State, after: State, edit tx: saved_state.Tx) {
-    State { names, stock: _, reservations, birds, field_notes } = after
+    State { names, stock: _, reservations, birds, field_notes, recalls, history } = after
     (user_id, is_lead) = (tx.user_id, roles.is_lead(tx.role))
 
     only_own_name = names.all_changes(before.names, (member_id, _, _) => member_id == user_id)
@@ -63,6 +63,16 @@ pub State is saved_state.Stored {
     })
 
     tx.guard_rule("only a lead edits the notes on another's bird", is_lead or own_notes)
+
+    own_recalls = recalls.all_changes(before.recalls, (key, old_row, _) => {
+      if old_row is none { is_lead } else { key.0 == user_id }
+    })
+
+    tx.guard_rule("a lead's warning stays until its holder dismisses it", own_recalls)
+
+    is_only_added_to = history.all_old_rows(before.history, _ => false)
+    kept_history = tx.keeps_rule("the history is never rewritten", is_only_added_to)
+    proved require kept_history
 
     // No mutation even tries to break an invariant, so nobody gets an error from its guard.
     if not tx.skips_proof {

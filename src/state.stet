@@ -47,6 +47,22 @@ pub BirdIndexes is store.Indexes<Text, Bird> {
 // Two ways of typing a ring's number have the same key.
 pub fn ring_key(ring: Str) -> Text { ring.upper_ascii().replace(" ", "").replace("-", "") }
 
+// A reservation that a lead released, which its holder may not know of yet.
+pub data Recall { combination: Combination, lead_id: Text, at: Moment }
+
+pub type Happening =
+  | reserved(Combination)
+  | released
+  | fitted
+  | fitting_undone
+  | entered
+  | corrected
+  | status_set(Status)
+  | added(color: Color, count: Int)
+  | recounted(color: Color, was: Int, now: Int)
+
+pub data Event { happening: Happening, user_id: Text, at: Moment }
+
 pub type State {
   // By user id. Others are shown these, and not email addresses.
   pub names: store.Table<Text, UserName> = store.Table(),
@@ -60,6 +76,9 @@ pub type State {
   // By id. A bird that was fitted has the id that its reservation had.
   pub birds: store.Table<Text, Bird, store.InMemory, BirdIndexes> = store.Table(),
   pub field_notes: store.Table<Text, Private<FieldNotes>> = store.Table(),  // by the bird's id
+
+  pub recalls: store.Table<(Text, Text), Recall> = store.Table(),  // by holder and reservation
+  pub history: store.Table<(Text, Text), Event> = store.Table(),   // by subject, and then in order
 }
 
 pub State is store.Tables

@@ -9,7 +9,18 @@ fn sample_state() -> State {
   sample.stock[:blue] = 4
   force_reserve(edit sample, "anns", "RR-RB", "ann")
   sample.birds.put("fitted", bird("GG-YY", "ann"))
+  sample.recalls.put(("ann", "old"), a_recall())
+  sample.history.put(("anns", "1"), Event {
+    happening: :fitted,
+    user_id: "ann",
+    at: Moment.epoch(),
+  })
+
   sample
+}
+
+fn a_recall() -> Recall {
+  Recall { combination: bands("KK-WW"), lead_id: "lead", at: Moment.epoch() }
 }
 
 fn bird(code: Str, holder_id: Text?, status: Status = :active) -> Bird {
@@ -114,4 +125,15 @@ test "only a lead edits the notes on another's bird" {
   notes = Private("team", FieldNotes { place: "Crater rim", remarks: "" })
   expect broken_rule(each("ann", "lead"), db => db.field_notes.put("fitted", notes)) == ""
   expect broken_rule("bo", db => db.field_notes.put("fitted", notes)).contains("edits the notes")
+}
+
+test "a lead's warning stays until its holder dismisses it" {
+  rule = "warning stays"
+  expect broken_rule("ann", db => db.recalls.remove(("ann", "old"))) == ""
+  expect broken_rule(each("bo", "lead"), db => db.recalls.remove(("ann", "old"))).contains(rule)
+  expect broken_rule("bo", db => db.recalls.put(("ann", "new"), a_recall())).contains(rule)
+}
+
+test "the history is never rewritten" {
+  expect broken_rule("lead", db => db.history.remove(("anns", "1"))).contains("never rewritten")
 }

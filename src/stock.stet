@@ -1,8 +1,9 @@
 // The stock of bands, which the team can see and a lead keeps.
 import calls { Edit }
 import fields
-import server/backend { Staff, User }
+import server/backend { Staff, Tx, User }
 import ../share/colors { BandCount, Color }
+import ./history
 import ./state { State }
 
 pub data ColorStock { key color: Color, in_stock: Int, reserved: Int, free: Int }
@@ -21,7 +22,7 @@ export query list(_user: User, db: State) -> List<ColorStock> {
 }
 
 // A delivery adds to whatever is there, so it can't undo a fitting that's saved at the same time.
-export mutation add(_lead: Staff, edit db: State, color: Color, count: BandCount) {
+export mutation add(_lead: Staff, edit db: State, edit tx: Tx, color: Color, count: BandCount) {
   if count == 0 {
     fail calls.invalid("Enter how many bands to add.", field: "count")
   }
@@ -30,12 +31,20 @@ export mutation add(_lead: Staff, edit db: State, color: Color, count: BandCount
     else fail calls.invalid("The stock can't have over 100,000 of one color.", field: "count")
 
   db.stock[color] = total
+  history.add(edit db, edit tx, history.the_stock, :added(color, count))
 }
 
 // This is refused if the stock has changed since the lead began counting.
-export mutation recount(_lead: Staff, edit db: State, color: Color, change: Edit<Int>) -> Int {
-  count = BandCount.of(change.over(db.in_stock(color)))
-    else fail calls.invalid("Enter a number from 0 to 100,000.")
+export mutation recount(
+  _lead: Staff,
+  edit db: State,
+  edit tx: Tx,
+  color: Color,
+  change: Edit<Int>,
+) -> Int {
+  was = db.in_stock(color)
+  count =
+    BandCount.of(change.over(was)) else fail calls.invalid("Enter a number from 0 to 100,000.")
 
   reserved = db.set_aside(color)
   if count < reserved {
@@ -45,5 +54,6 @@ export mutation recount(_lead: Staff, edit db: State, color: Color, change: Edit
   }
 
   db.stock[color] = count
+  history.add(edit db, edit tx, history.the_stock, :recounted(color, was, count))
   count
 }

@@ -9,13 +9,16 @@ import ../../share/records { Status }
 import ../../share/sightings { Sighting }
 import ../../src/birds { BirdPage, LookAlike, ShownBird }
 import ../../src/fitting
+import ../../src/history
 import ./band_views { BandRow, describe }
 import ./finch { Finch }
+import ./history_list { HistoryList }
 import ./layout { TeamLayout }
 import ./record_fields { RecordFields }
 
 view BirdScreen(id: Text) at "/birds/{id}" in TeamLayout {
   live page = await Server.birds.get(id)
+  live events = await Server.history.of_bird(id)
   live bird = @page.bird
   live sighting = Sighting.of(@bird.combination)
 
@@ -36,6 +39,7 @@ view BirdScreen(id: Text) at "/birds/{id}" in TeamLayout {
     <div class="portrait"><Finch sighting={@sighting}/></div>
     <Facts page={@page}/>
   </div>
+  <HistoryList title="History" events={@events}/>
 }
 
 view LookAlikes(others: List<LookAlike>) {

@@ -1,7 +1,7 @@
 // The first screen has what this person has reserved, and what they might reserve next.
 import widgets/relative_time { RelativeTime }
 import ../../share/colors { Color }
-import ../../src/proposals
+import ../../src/recalls { Warning }
 import ../../src/reservations { Listed }
 import ./band_views { NamedBand }
 import ./finch { Legs }
@@ -11,6 +11,7 @@ import ./settling { SettleButtons }
 
 view KitScreen() at "/" in TeamLayout {
   live mine = await Server.reservations.mine()
+  live warnings = await Server.recalls.mine()
 
   <title>"My kit"</title>
   <header>
@@ -19,6 +20,7 @@ view KitScreen() at "/" in TeamLayout {
       <p>"Reserve before you go out. Afterward, mark each one as fitted or returned."</p>
     </hgroup>
   </header>
+  for warning in @warnings { <RecallAlert warning={warning}/> }
   <div class="columns kit">
     <section class="wide">
       <h2>"Reserved for you " <span class="badge">{@mine.size}</span></h2>
@@ -32,6 +34,24 @@ view KitScreen() at "/" in TeamLayout {
       }
     </section>
     <ProposalList/>
+  </div>
+}
+
+view RecallAlert(warning: Warning) {
+  <div class="alert warning recall" role="alert">
+    <p>
+      <strong>"Don't fit {warning.combination}."</strong>
+      " {warning.lead} released it "
+      <RelativeTime at={warning.at} is_past={true}/>
+      ". If it's on a bird already, ask them to enter that bird."
+    </p>
+    <button
+      class="small"
+      aria-label="Dismiss the warning about {warning.combination}"
+      on.click={await Server.recalls.dismiss(warning.id)}
+    >
+      "Dismiss"
+    </button>
   </div>
 }
 

@@ -3,9 +3,11 @@ import icons { Icon }
 import extra/data_table
 import ../../share/colors { Color }
 import ../../src/account
+import ../../src/history
 import ../../src/proposals { Room }
 import ../../src/stock { ColorStock }
 import ./band_views { NamedBand }
+import ./history_list { HistoryList }
 import ./layout { TeamLayout }
 import ./stock_forms { AddBandsDialog, RecountDialog }
 
@@ -13,6 +15,7 @@ view StockScreen() at "/stock" in TeamLayout {
   live me = await Server.account.me()
   live rows = await Server.stock.list()
   live room = await Server.proposals.room()
+  live events = await Server.history.of_stock()
   var is_adding = false
   var recounting: Color? = none
 
@@ -31,6 +34,7 @@ view StockScreen() at "/stock" in TeamLayout {
     <Totals rows={@rows} room={@room}/>
     <StockTable rows={@rows} may_recount={@me.is_lead} on.recount={@recounting = value}/>
   }
+  <HistoryList title="Latest deliveries and recounts" events={@events}/>
 
   if @is_adding { <AddBandsDialog on.close={@is_adding = false}/> }
   if @rows.first_where(row => row.color == @recounting) is some(row) {

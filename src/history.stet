@@ -1,0 +1,42 @@
+// Who did what to a bird or to the stock, and when.
+import server/backend { Tx, User }
+import ./account
+import ./state { Event, Happening, State }
+
+// The subject of a delivery or a recount. Any other event's is a reservation's or a bird's id.
+pub const the_stock = "stock"
+
+pub fn add(edit db: State, edit tx: Tx, subject: Str, happening: Happening) {
+  db.history.insert((subject, tx.new_id()), Event { happening, user_id: tx.user_id, at: tx.now })
+}
+
+pub data Told { key id: Text, what: Text, who: Text, at: Moment }
+
+// The latest twenty, newest first.
+export query of_stock(_user: User, db: State) -> List<Told> { latest(db, the_stock, 20) }
+
+export query of_bird(_user: User, db: State, id: Text) -> List<Told> { latest(db, id, 200) }
+
+fn latest(db: State, subject: Str, count: Int) -> List<Told> {
+  db.history.all().under(subject).reversed().limit(count).to_list().map(((key, event)) => Told {
+    id: key.1,
+    what: describe(event.happening),
+    who: account.name_of(db, event.user_id),
+    at: event.at,
+  })
+}
+
+fn describe(happening: Happening) -> Text {
+  match happening {
+    :reserved(combination) => "Reserved {combination}"
+    :released => "Released"
+    :fitted => "Marked as fitted"
+    :fitting_undone => "Fitting undone"
+    :entered => "Entered as already banded"
+    :corrected => "Record corrected"
+    :status_set(:active) => "Made active again"
+    :status_set(status) => "Retired: {status.label.lower_ascii()}"
+    :added(color, count) => "Added {count} {color.name}"
+    :recounted(color, was, now) => "Recounted {color.name}, from {was} to {now}"
+  }
+}

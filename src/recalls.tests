@@ -1,0 +1,23 @@
+import test_tabs { css }
+import server/scenarios { becomes_true }
+import ./account { lead, worker }
+import ./main { play }
+import ./reservations { reserved, stock_four_colors }
+
+test "a holder is warned of what the lead released, until they dismiss that"
+    with scenarios, test_tabs {
+  play(() => {
+    stock_four_colors()
+    (ann, bo) = (worker("Ann"), worker("Bo"))
+    ann.send(Server.reservations.release(reserved(ann, "GG-RR")))
+    id = reserved(ann, "RY-GB")
+    tab = ann.open_tab("/")
+    lead().send(Server.reservations.release(id))
+    expect becomes_true(10s, () => tab.texts(css(".recall strong")) == ["Don't fit RY-GB."])
+
+    bo.send(Server.recalls.dismiss(id))
+    expect bo.send(Server.recalls.mine()).is_empty() and ann.send(Server.recalls.mine()).size == 1
+    tab.click("Dismiss the warning about RY-GB")
+    expect tab.count(css(".recall")) == 0
+  })
+}
