@@ -94,6 +94,19 @@ text.side { fill: var(--muted-foreground); font-size: 10px }
 .proposals select { width: auto }
 .proposals .band-row { font-size: 1.15rem }
 
+/* On paper the kit is a field sheet, with a row to fill in for each bird. */
+.blanks { display: none }
+
+@media print {
+  .proposals, .settle, main > header :is(button, p), .kit-cards small { display: none }
+  .kit-cards { grid-template-columns: 1fr; gap: 0 }
+  .kit-cards > li { display: flex; align-items: center; gap: 1.25rem; padding: .5rem 0; border-width: 0 0 1px; border-radius: 0; break-inside: avoid }
+  .kit-cards .legs { width: 4rem }
+  .blanks { display: grid; grid-template-columns: repeat(3, 1fr); flex: 1; gap: .25rem 1rem; text-align: start }
+  .blanks > span { padding-top: .9rem; border-bottom: 1px dotted; color: var(--muted-foreground); font-size: .75rem }
+  .blanks > :last-child { grid-column: span 2 }
+}
+
 /* ## The stock */
 
 .level { display: flex; gap: 2px; width: 100%; min-width: 8rem; height: .9rem }

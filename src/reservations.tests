@@ -203,3 +203,34 @@ test "everyone sees who holds what, but only the lead can release another's" wit
     expect becomes_true(10s, () => tab.texts(css("td .holder")) == ["Bo"])
   })
 }
+
+test "a worker's own choice is held to the same rules" with test_tabs {
+  play(() => {
+    stock_four_colors()
+    worker("Bo").send(reserving(["RY-GB"]))
+    tab = worker("Ann").open_tab("/")
+    tab.click("Choose your own")
+    for (code, refusal) in [("ry-g", "four color letters"), ("ry-gg", "too much like RY-GB")] {
+      tab.type("Code", code)
+      tab.click("Reserve this one")
+      expect tab.has_text(css("details"), refusal)
+    }
+
+    tab.type("Code", "bb-gg")
+    tab.click("Reserve this one")
+    expect tab.texts(css(".kit-cards .code")) == ["BB-GG"] and tab.value("Code") == ""
+  })
+}
+
+test "on paper, the kit has blanks to fill in and no buttons" with test_tabs {
+  play(() => {
+    stock_four_colors()
+    ann = worker("Ann")
+    ann.send(reserving(["RY-GB"]))
+    tab = ann.open_tab("/")
+    expect not tab.is_visible("Ring")
+    tab.set_printing(true)
+    expect tab.is_visible("Ring") and tab.is_visible("RY-GB")
+    expect not tab.is_visible("Return RY-GB") and not tab.is_visible("Proposed next")
+  })
+}

@@ -1,4 +1,5 @@
 // The first screen has what this person has reserved, and what they might reserve next.
+import icons { Icon }
 import widgets/relative_time { RelativeTime }
 import ../../share/colors { Color }
 import ../../src/recalls { Warning }
@@ -19,6 +20,9 @@ view KitScreen() at "/" in TeamLayout {
       <h1>"My kit"</h1>
       <p>"Reserve before you go out. Afterward, mark each one as fitted or returned."</p>
     </hgroup>
+    if not @mine.is_empty() {
+      <button class="ghost" on.click={Window.print()}><Icon name={icons.printer}/>"Print field sheet"</button>
+    }
   </header>
   for warning in @warnings { <RecallAlert warning={warning}/> }
   <div class="columns kit">
@@ -79,5 +83,8 @@ view KitCard(listed: Listed) {
       </small>
     </div>
     <SettleButtons listed={listed}/>
+    <div class="blanks">
+      for label in ["Ring", "Species", "Sex", "Date", "Place"] { <span>{label}</span> }
+    </div>
   </li>
 }

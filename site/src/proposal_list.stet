@@ -4,6 +4,7 @@ import ../../share/combinations { BatchSize, Combination }
 import ../../src/proposals
 import ../../src/reservations
 import ./band_views { BandRow }
+import ./layout { Field }
 
 var count: BatchSize = 6
 
@@ -23,7 +24,25 @@ pub view ProposalList() {
     if @shown.value is some(proposed) {
       <Proposals proposed={proposed} is_short={proposed.size < @count and not @shown.is_stale}/>
     }
+    <OwnChoiceForm/>
   </section>
+}
+
+view OwnChoiceForm() {
+  fn reserve(combination: Combination) { await Server.reservations.reserve([combination]) }
+
+  <details>
+    <summary>"Choose your own"</summary>
+    <form
+      on.submit={
+        await reserve(form)
+        form.reset()
+      }
+    >
+      <Field label="Code" name="combination" class="code" placeholder="RY-GB" autocomplete="off" required/>
+      <button>"Reserve this one"</button>
+    </form>
+  </details>
 }
 
 view Proposals(proposed: List<Combination>, is_short: Bool) {
