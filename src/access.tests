@@ -93,6 +93,7 @@ fn set_up_users(name: Str) -> Customer {
       ),
     )
   )
+  user.send(Server.reservations.release(reserved(user, entered)))
   first_lead.send(Server.reservations.release(reserved(user, entered)))
   enter_birds([entered])
   Customer {

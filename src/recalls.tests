@@ -1,8 +1,10 @@
 import test_tabs { css }
-import server/scenarios { becomes_true }
-import ./account { lead, worker }
+import server/scenarios { becomes_true, wait }
+import ./account { lead, signed_in, worker }
 import ./main { play }
 import ./reservations { reserved, stock_four_colors }
+import ./stock { stock_up }
+import ./proposals
 
 test "a holder is warned of what the lead released, until they dismiss that"
     with scenarios, test_tabs {
@@ -19,5 +21,19 @@ test "a holder is warned of what the lead released, until they dismiss that"
     expect bo.send(Server.recalls.mine()).is_empty() and ann.send(Server.recalls.mine()).size == 1
     tab.click("Dismiss the warning about RY-GB")
     expect tab.count(css(".recall")) == 0
+  })
+}
+
+test "what the lead released isn't proposed until its holder knows, or thirty days have passed"
+    with scenarios {
+  play(() => {
+    stock_up([(:red, 4)])
+    ann = worker("Ann")
+    id = reserved(ann, "RR-RR")
+    lead().send(Server.reservations.release(id))
+    wait(719h)
+    expect lead().send(Server.proposals.next(1)).is_empty()
+    if each(true, false) { signed_in("Ann").send(Server.recalls.dismiss(id)) } else { wait(1h) }
+    expect lead().send(Server.proposals.next(1)).size == 1
   })
 }

@@ -21,7 +21,9 @@ view KitScreen() at "/" in TeamLayout {
       <p>"Reserve before you go out. Afterward, mark each one as fitted or returned."</p>
     </hgroup>
     if not @mine.is_empty() {
-      <button class="ghost" on.click={Window.print()}><Icon name={icons.printer}/>"Print field sheet"</button>
+      <button class="ghost" on.click={Window.print()}>
+        <Icon name={icons.printer}/>"Print field sheet"
+      </button>
     }
   </header>
   for warning in @warnings { <RecallAlert warning={warning}/> }

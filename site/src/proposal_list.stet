@@ -39,7 +39,14 @@ view OwnChoiceForm() {
         form.reset()
       }
     >
-      <Field label="Code" name="combination" class="code" placeholder="RY-GB" autocomplete="off" required/>
+      <Field
+        label="Code"
+        name="combination"
+        class="code"
+        placeholder="RY-GB"
+        autocomplete="off"
+        required
+      />
       <button>"Reserve this one"</button>
     </form>
   </details>
