@@ -67,8 +67,8 @@
 .finch { width: 100%; max-width: 17rem }
 .legs { width: 5.5rem }
 .finch text, .legs text { text-anchor: middle }
-.plumage { fill: #57493f }
-.wing { fill: #42362e }
+.plumage { fill: #665549 }
+.wing { fill: #4d3f36 }
 .beak { fill: #d9a55b }
 .gape { fill: none; stroke: #8a6230; stroke-width: 1.2 }
 .eye { fill: #111; stroke: #cbb9a4; stroke-width: 1.2 }
@@ -98,7 +98,7 @@ text.side { fill: var(--muted-foreground); font-size: 10px }
 .blanks { display: none }
 
 @media print {
-  .proposals, .settle, main > header :is(button, p), .kit-cards small { display: none }
+  .proposals, .settle, .recall button, main > header :is(button, p), .kit-cards small { display: none }
   .kit-cards { grid-template-columns: 1fr; gap: 0 }
   .kit-cards > li { display: flex; align-items: center; gap: 1.25rem; padding: .5rem 0; border-width: 0 0 1px; border-radius: 0; break-inside: avoid }
   .kit-cards .legs { width: 4rem }
@@ -116,15 +116,19 @@ text.side { fill: var(--muted-foreground); font-size: 10px }
 /* ## Birds */
 
 .field-grid { display: grid; grid-template-columns: repeat(auto-fit, minmax(11rem, 1fr)); gap: 1rem; align-items: start }
+.kit-cards dialog { text-align: start }
 .fit-heading { display: flex; align-items: center; gap: 1rem }
 .fit-heading .legs { flex: none; width: 4.5rem }
 .bird { display: flex; flex-wrap: wrap; align-items: start; gap: 1.5rem 3rem }
-.portrait { display: grid; place-items: center; flex: 0 1 20rem; padding: 1.5rem; border-radius: var(--radius); background: var(--muted) }
+.portrait { display: grid; place-items: center; flex: 0 1 22.5rem; padding: 1.5rem; border-radius: var(--radius); background: var(--muted) }
 .facts { display: grid; grid-template-columns: 7rem minmax(0, 1fr); gap: .9rem 1rem; flex: 1 1 18rem; margin: 0 }
 .facts > * { margin: 0 }
 .facts dt { color: var(--muted-foreground) }
 .facts dd { white-space: pre-line; overflow-wrap: anywhere }
-.entering { align-self: start }
+.preview .verdict.danger { color: var(--destructive) }
+.preview .verdict.warning { color: var(--foreground); font-style: italic }
+.entering-columns { --gap: 2.5rem }
+.columns > form { align-self: start }
 .entering textarea { min-height: 11rem; max-height: 24rem; white-space: pre; letter-spacing: 0 }
 
 /* ## Looking a bird up */

@@ -92,3 +92,12 @@ test "the stock shows what's free and what's reserved, in figures and to scale"
     expect tab.attribute(css(".level.color-blue > .set-aside"), "style") == "width: 40%;"
   })
 }
+
+test "a lead is shown the first steps until there are bands" with scenarios, test_tabs {
+  play(() => {
+    expect not worker("Ann").open_tab("/").is_visible("Set up the study")
+    expect lead().open_tab("/").is_visible("Set up the study")
+    stock_up([(:red, 10)])
+    expect not lead().open_tab("/").is_visible("Set up the study")
+  })
+}

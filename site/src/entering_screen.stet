@@ -7,6 +7,7 @@ import ../../src/account
 import ../../src/entering { Verdict }
 import ./band_views { BandRow, NamedBand }
 import ./layout { TeamLayout }
+import ./record_fields { details }
 
 view EnteringScreen() at "/birds/enter" in TeamLayout {
   live me = await Server.account.me()
@@ -40,7 +41,7 @@ view ListForm() {
     router.push("/birds")
   }
 
-  <div class="columns">
+  <div class="columns entering-columns">
     <form class="entering" on.submit={enter()}>
       <label>
         "One bird to a line"
@@ -106,7 +107,9 @@ view PreviewRow(line: Line, verdict: Verdict?) {
       :bird(bird) => {
         <BandRow combination={bird.combination}/>
         <div>
-          "{bird.record.species.label} {bird.record.ring else ""}"
+          record = bird.record
+          {record.species.label}
+          <small>{details(record.sex, record.ring, record.banded_on, record.place)}</small>
           match verdict {
             some(:refused(why)) => <small class="danger verdict">{why}</small>
             some(:looks_like(other)) => <small class="warning verdict">

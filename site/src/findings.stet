@@ -1,8 +1,8 @@
 // The answer to a lookup.
-import locale
 import ../../share/sightings { Sighting }
-import ../../src/lookup { Found, FoundBird }
+import ../../src/lookup { Found }
 import ./band_views { BandRow }
+import ./record_fields { details }
 
 pub view FindingsList(sighting: Sighting, is_member: Bool) {
   live answer = Server.lookup.find(sighting)
@@ -47,7 +47,7 @@ view FoundCard(found: Found, is_member: Bool) {
         <p>
           <strong>{bird.species.label}</strong> " " <i class="muted">{bird.species.scientific}</i>
         </p>
-        <p class="muted details">{details(bird)}</p>
+        <p class="muted details">{details(bird.sex, bird.ring, bird.banded_on, bird.place)}</p>
       }
       :reserved(holder) => {
         <p>
@@ -59,13 +59,4 @@ view FoundCard(found: Found, is_member: Bool) {
       }
     }
   </article>
-}
-
-fn details(bird: FoundBird) -> Text {
-  var parts = List<Text>()
-  if bird.sex != :unknown { parts.push(bird.sex.label) }
-  if bird.ring is some(ring) { parts.push("Ring {ring}") }
-  if bird.banded_on is some(day) { parts.push("Banded {locale.date(day)}") }
-  if not bird.place.is_blank() { parts.push(bird.place) }
-  parts.join(" · ")
 }

@@ -1,9 +1,12 @@
 // The first screen has what this person has reserved, and what they might reserve next.
 import icons { Icon }
+import locale
 import widgets/relative_time { RelativeTime }
 import ../../share/colors { Color }
+import ../../src/account
 import ../../src/recalls { Warning }
 import ../../src/reservations { Listed }
+import ../../src/stock
 import ./band_views { NamedBand }
 import ./finch { Legs }
 import ./layout { TeamLayout }
@@ -11,6 +14,8 @@ import ./proposal_list { ProposalList }
 import ./settling { SettleButtons }
 
 view KitScreen() at "/" in TeamLayout {
+  live me = await Server.account.me()
+  live colors = await Server.stock.list()
   live mine = await Server.reservations.mine()
   live warnings = await Server.recalls.mine()
 
@@ -21,11 +26,12 @@ view KitScreen() at "/" in TeamLayout {
       <p>"Reserve before you go out. Afterward, mark each one as fitted or returned."</p>
     </hgroup>
     if not @mine.is_empty() {
-      <button class="ghost" on.click={Window.print()}>
+      <button class="ghost wide-only" on.click={Window.print()}>
         <Icon name={icons.printer}/>"Print field sheet"
       </button>
     }
   </header>
+  if @me.is_lead and @colors.is_empty() { <FirstSteps/> }
   for warning in @warnings { <RecallAlert warning={warning}/> }
   <div class="columns kit">
     <section class="wide">
@@ -43,13 +49,26 @@ view KitScreen() at "/" in TeamLayout {
   </div>
 }
 
+view FirstSteps() {
+  <div class="card stack first-steps">
+    <h2>"Set up the study"</h2>
+    <ol>
+      <li>
+        <a href="/birds/enter">"Enter the birds that are already banded"</a>
+        ", so that nothing like them is issued."
+      </li>
+      <li><a href="/people">"Invite the field workers"</a> "."</li>
+      <li><a href="/stock">"Add the bands that you have"</a> ", and the proposals will begin."</li>
+    </ol>
+  </div>
+}
+
 view RecallAlert(warning: Warning) {
   <div class="alert warning recall" role="alert">
     <p>
       <strong>"Don't fit {warning.combination}."</strong>
-      " {warning.lead} released it "
-      <RelativeTime at={warning.at} is_past={true}/>
-      ". If it's on a bird already, ask them to enter that bird."
+      " {warning.lead} released it on {locale.moment_date(warning.at)}."
+      " If it's on a bird already, ask them to enter that bird."
     </p>
     <button
       class="small"

@@ -1,5 +1,7 @@
-// The fields of a bird's record, for each form that has one.
+// A bird's record, as the fields of a form and as a line of text.
 import editing { Draft }
+import locale
+import time
 import ../../share/records { Record, Sex, Species }
 import ./layout { Field }
 
@@ -26,4 +28,14 @@ pub view RecordFields(edit record: Draft<Record>) {
     <textarea value={edit @record.remarks}></textarea>
   </label>
   <p class="muted">"All of these are optional. Only the team sees the place and the remarks."</p>
+}
+
+// Leaves out whatever isn't known.
+pub fn details(sex: Sex, ring: Str?, banded_on: time.Date?, place: Str) -> Text {
+  var parts = List<Text>()
+  if sex != :unknown { parts.push(sex.label) }
+  if ring is some(number) { parts.push("Ring {number}") }
+  if banded_on is some(day) { parts.push("Banded {locale.date(day)}") }
+  if not place.is_blank() { parts.push(place) }
+  parts.join(" · ")
 }

@@ -30,7 +30,7 @@ view RegisterScreen(
   <title>"Birds"</title>
   <header>
     <hgroup><h1>"Birds"</h1><p>{summary(@rows)}</p></hgroup>
-    <button class="ghost" on.click={await download()}>
+    <button on.click={await download()}>
       <Icon name={icons.download}/>"Download"
     </button>
     if @me.is_lead {
