@@ -100,3 +100,17 @@ test "the form says that a ring is on another bird, however it's typed, and keep
     expect tab.value("Place") == "Crater rim" and tab.value("Metal ring") == ""
   })
 }
+
+test "the lead records a bird from the team's list, in its holder's name" with test_tabs {
+  play(() => {
+    stock_four_colors()
+    _ = reserved(worker("Ann"), "RY-GB")
+    tab = lead().open_tab("/reserved")
+    tab.click("Mark RY-GB as fitted")
+    tab.type("Species", "Common cactus finch")
+    tab.click("Save the bird")
+    expect tab.is_visible("Nobody has anything reserved.")
+    row = copy lead().send(Server.birds.list())[0]
+    expect row.fitted_by == "Ann" and row.species == "Common cactus finch"
+  })
+}

@@ -19,8 +19,10 @@ pub data Listed {
 
 pub Listed is fields.Fields
 
-// Everyone's reservations, oldest first.
-export query list(user: User, db: State) -> List<Listed> { list_for(user, db) }
+// The user's own reservations, and then everyone else's. The oldest come first in each.
+export query list(user: User, db: State) -> List<Listed> {
+  list_for(user, db).sorted_by(listed => not listed.is_mine)
+}
 
 export query mine(user: User, db: State) -> List<Listed> {
   list_for(user, db).filter(listed => listed.is_mine)

@@ -16,7 +16,7 @@ pub fn reserving(codes: [Str]) -> ExportCall<()> {
 // Reserves one combination, and returns the reservation's id.
 pub fn reserved(holder: TestClient, code: Str) -> Text {
   holder.send(reserving([code]))
-  copy (holder.send(Server.reservations.list()).last() else panic("it was just made")).id
+  copy (holder.send(Server.reservations.mine()).last() else panic("it was just made")).id
 }
 
 pub fn reserved_codes() -> List<Text> {
@@ -193,8 +193,8 @@ test "everyone sees who holds what, but only the lead can release another's" wit
     ann.send(reserving(["RY-GB"]))
     bo.send(reserving(["GG-RR"]))
     tab = bo.open_tab("/reserved")
-    expect tab.texts(css("td .holder")) == ["Ann", "Bo"]
-    expect tab.texts(css("td .band")).join("") == "RYGBGGRR"
+    expect tab.texts(css("td .holder")) == ["Bo", "Ann"]
+    expect tab.texts(css("td .band")).join("") == "GGRRRYGB"
     expect tab.is_visible("Return GG-RR") and not tab.is_visible("Release RY-GB")
 
     office = lead().open_tab("/reserved")
