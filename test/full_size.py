@@ -1,0 +1,109 @@
+#!/usr/bin/env python3
+"""Runs the built server at the study's largest size.
+
+Twelve colors can tell 1,728 birds apart. This enters 1,500 of them, has several clients race to
+reserve the rest, and checks the result after a restart.
+"""
+import collections
+import concurrent.futures
+import itertools
+import json
+import os
+import subprocess
+import time
+import urllib.error
+import urllib.request
+
+URL = os.environ["URL"]
+COLORS = "red orange yellow lime green aqua blue violet pink white silver black".split()
+LETTERS = "ROYLGABVPWSK"
+LEAD = {"email": "lead@example.com", "password": "a-long-password"}
+
+browser = urllib.request.build_opener(
+    urllib.request.ProxyHandler({}), urllib.request.HTTPCookieProcessor()
+)
+slowest = collections.defaultdict(float)
+
+
+def call(name, **arguments):
+    headers = {"content-type": "application/json", "origin": URL}
+    request = urllib.request.Request(f"{URL}/_calls/{name}", json.dumps(arguments).encode(), headers)
+    began = time.monotonic()
+    with browser.open(request, timeout=30) as reply:
+        body = reply.read()
+    slowest[name] = max(slowest[name], time.monotonic() - began)
+    return json.loads(body or "null")
+
+
+def start():
+    settings = {"ADMIN_EMAIL": LEAD["email"], "ADMIN_PASSWORD": LEAD["password"]}
+    server = subprocess.Popen([os.environ["PROGRAM"]], env={**os.environ, **settings})
+    for _ in range(300):
+        try:
+            browser.open(f"{URL}/healthz", timeout=1).close()
+            return server
+        except OSError:
+            time.sleep(0.1)
+    server.kill()
+    raise SystemExit("the server didn't start")
+
+
+def perfect_codes():
+    """The fourth band is a checksum of the other three, so any two codes differ in two places."""
+    for a, b, c in itertools.product(range(12), repeat=3):
+        yield f"{LETTERS[a]}{LETTERS[b]}-{LETTERS[c]}{LETTERS[(a + b + c) % 12]}"
+
+
+def enter_birds(codes):
+    record = {"species": "medium_ground", "place": "p" * 80, "remarks": "r" * 1000}
+    newcomers = [{"combination": code, "record": {**record, "ring": code}} for code in codes]
+    assert set(call("entering/preview", newcomers=newcomers)) == {"fine"}
+    call("entering/enter", newcomers=newcomers)
+
+
+def reserve_until_full(_):
+    while proposals := call("proposals/next", count=24):
+        try:
+            call("reservations/reserve", wanted=proposals)
+        except urllib.error.HTTPError as refusal:
+            assert refusal.code == 400 and b"has reserved" in refusal.read(), refusal
+
+
+def check_rules():
+    reserved = [row["combination"].replace("-", "") for row in call("reservations/list")]
+    worn = [row["combination"].replace("-", "") for row in call("birds/list")]
+    assert len(worn) == 1500 and len(reserved) > 100, (len(worn), len(reserved))
+    for lost in range(4):
+        assert len({code[:lost] + code[lost + 1 :] for code in worn + reserved}) == len(worn + reserved)
+
+    needed = collections.Counter("".join(reserved))
+    for row in call("stock/list"):
+        assert row["reserved"] == needed[LETTERS[COLORS.index(row["color"])]] <= 1000, row
+
+    found = call("lookup/find", sighting="?O-YL")["matches"]
+    assert [bird["combination"] for bird in found] == ["RO-YL"], found
+
+
+server = start()
+try:
+    call("account/sign_in", **LEAD)
+    for color in COLORS:
+        call("stock/add", color=color, count=1000)
+    assert call("proposals/room")["may_be_more"]
+
+    codes = list(perfect_codes())
+    for first in range(0, 1500, 500):
+        enter_birds(codes[first : first + 500])
+    with concurrent.futures.ThreadPoolExecutor(4) as clients:
+        list(clients.map(reserve_until_full, range(4)))
+
+    server.kill()
+    server.wait()
+    server = start()
+    check_rules()
+finally:
+    server.kill()
+    server.wait()
+
+for name, seconds in slowest.items():
+    print(f"{name}: {seconds * 1000:.0f} ms at most")
