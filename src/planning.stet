@@ -3,11 +3,13 @@
 import ../share/colors { Color }
 import ../share/combinations { Combination, are_apart }
 
+const color_count = Color.all.size
+
 // How many bands of each color are free.
-pub type Supply { counts: [Size; 12] }
+pub type Supply { counts: [Size; color_count] }
 
 pub fn Supply.new(free: fn(Color) -> Size) -> Supply {
-  var counts: [Size; 12] = [0; 12]
+  var counts: [Size; color_count] = [0; color_count]
   for color in Color.all { counts[Int(color)] = free(color) }
   Supply { counts }
 }

@@ -11,6 +11,9 @@ pub table Role.rank(self) -> Int {
 
 pub fn is_lead(rank: Int) -> Bool { rank >= Role.lead.rank() }
 
+// The rules and the mutations both ask `is_lead`, so only this would notice a mistake in it.
+claim every role: Role { is_lead(role.rank()) == (role == :lead) }
+
 pub fn with_rank(rank: Int) -> Role {
   if is_lead(rank) { :lead } else { :worker }
 }
