@@ -10,11 +10,12 @@
 - A reserved combination differs in at least two positions from every other one that's reserved or on a bird, even when two people reserve at once.
 - The reservations never need more bands of a color than remain.
 - Only its holder or a lead can release a reservation, or mark it as fitted.
-- Nobody reserves in someone else's name, and a reservation never changes its colors or its holder.
+- Nobody reserves in someone else's name, and a reservation never changes its colors or its holder. Undoing a fitting gives it back to the same holder.
 - A bird's colors never change.
 - Only a lead changes the stock, except that fitting a combination uses up exactly its four bands, and undoing that gives them back.
 - Only a lead enters a bird that's already banded, or retires one.
 - The history is never rewritten.
+- No two active birds have the same combination, or the same ring number.
 
 ### Who may see and do what
 | | Visitor | Field worker | Study lead |
@@ -22,8 +23,23 @@
 | Look up a bird, and see its species, sex, ring and date | Yes | Yes | Yes |
 | See places, remarks, names, reservations and the stock | | Yes | Yes |
 | Reserve combinations | | Yes | Yes |
-| Mark one as fitted or returned, or correct its bird's record | | Their own | Anyone's |
+| Mark one as fitted or returned, or correct or undo its bird's record | | Their own | Anyone's |
 | Count the stock, and enter or retire birds | | | Yes |
 | See email addresses, invite people and give roles | | | Yes |
 
-Nobody joins without an invitation.
+Nobody joins without an invitation. There can be several leads, and each can demote or disable the others.
+
+## Other rules
+- There are twelve colors to choose from, each with its own letter. A delivery or a count can't take one over 100,000.
+- The stock counts every band that isn't on a bird, including those in someone's kit. A count below what's reserved is refused until enough has been released.
+- The first proposal is the one that leaves the most of its scarcest color. Ties go to the one whose four bands are most plentiful overall.
+- Up to 24 combinations are reserved at once, all or none. A worker may also choose their own, under the same rules.
+- "Enough for" on the stock's page is how many more birds the proposals would band, counted up to 100. Other choices might band a few more.
+- A reservation never expires, even if its holder is disabled.
+- When a lead releases someone else's reservation, its holder is warned. Nothing like it is proposed until they dismiss the warning, or for thirty days. It can still be chosen by hand.
+- Up to 500 banded birds are entered at once, all or none, and they take nothing from the stock. One that's within a band of a reservation is refused until that's released or fitted.
+- Undoing a fitting erases the bird's record. It's refused if a look-alike has been entered since.
+- A retired bird keeps its record, and only a lead can change that. Lookups leave it out, and its combination may be issued again.
+- A lookup needs three bands or four, and finds reservations as well as birds. With four, it also lists those that are one color away.
+- A banding date can't be later than today in the Galápagos.
+- Ring numbers are compared without their case, spaces or hyphens.
