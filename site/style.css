@@ -116,7 +116,8 @@ text.side { fill: var(--muted-foreground); font-size: 10px }
 /* ## Birds */
 
 .field-grid { display: grid; grid-template-columns: repeat(auto-fit, minmax(11rem, 1fr)); gap: 1rem; align-items: start }
-.kit-cards dialog { text-align: start }
+/* A dialog would otherwise inherit this from the card or the cell that opens it. */
+dialog { text-align: start }
 .fit-heading { display: flex; align-items: center; gap: 1rem }
 .fit-heading .legs { flex: none; width: 4.5rem }
 .bird { display: flex; flex-wrap: wrap; align-items: start; gap: 1.5rem 3rem }
