@@ -75,7 +75,9 @@ test "a retired bird can't come back while a look-alike is reserved, and is mark
     ann.send(Server.fitting.fit(second, Record {}))
     _ = fitted(ann, "GG-YY")
     expect ann.send(Server.birds.list()).map(row => row.has_look_alike) == [false, false, false]
+    expect ann.send(Server.birds.get(second)).look_alikes.is_empty()
     lead().send(bring_back)
+    expect ann.send(Server.birds.get(second)).look_alikes.map(other => other.id) == [first]
     expect ann.send(Server.birds.list()).map(row => row.has_look_alike) == [false, true, true]
 
     // Undoing would now make a reservation that's too much like a bird.
@@ -114,6 +116,7 @@ test "the register lists each bird, newest first, and finds one by its code" wit
     expect tab.texts(css(".facts dd"))[1..]
       == ["Female", "JH-1042", "Feb 20, 2027", "Ann", "Crater rim", "Beak 10.2 mm, deep"]
     expect tab.texts(css(".finch .leg-band")) == ["R", "Y", "G", "B"]
+    expect tab.is_visible("Left: red over yellow. Right: green over blue.")
     expect not tab.is_visible("Edit") and not tab.is_visible("Retire")
   })
 }

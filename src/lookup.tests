@@ -66,6 +66,7 @@ test "a visitor picks three bands, and sees the bird but not its place" with tes
     expect tab.texts(css(".finch .leg-band")) == ["R", "?", "G", "B"]
     expect tab.texts(css(".matches strong")) == ["Mangrove finch"]
     expect tab.texts(css(".matches .details")) == ["Male · Ring JH-9"]
+    expect tab.is_visible("If the band that's alone on its leg has slipped")
     expect tab.texts(css(".near-misses .code")) == ["YR-GB"]
     expect tab.texts(css(".near-misses strong")) == ["Reserved"]
 
@@ -86,6 +87,7 @@ test "a typed code that fits nobody offers the birds that are one color away" wi
     expect tab.has_text(css(".findings"), "A code has four color letters.")
     tab.type("Or type the code", "rygw")
     expect tab.is_visible("No bird in the study fits RY-GW")
+    expect tab.is_visible("If one color was misread")
     expect tab.texts(css(".near-misses .code")) == ["RY-GB"]
   })
 }

@@ -1,3 +1,4 @@
+import test_tabs
 import server/scenarios
 import ./account { worker }
 import ./main { play }
@@ -20,9 +21,11 @@ test "proposals can be reserved as they are, until the bands run out" {
   })
 }
 
-test "the room is counted up to a hundred birds" {
+test "the room is counted up to a hundred birds" with test_tabs {
   play(() => {
     stock_up([(:red, 99), (:yellow, 99), (:green, 99), (:blue, 99), (:white, 99), (:black, 99)])
-    expect worker("Ann").send(Server.proposals.room()) == Room { birds: 100, may_be_more: true }
+    ann = worker("Ann")
+    expect ann.send(Server.proposals.room()) == Room { birds: 100, may_be_more: true }
+    expect ann.open_tab("/stock").is_visible("100+ birds")
   })
 }
