@@ -33,27 +33,61 @@ pub fn Sighting.with_band(self, position: Position, color: Color?) -> Sighting {
   }
 }
 
-pub fn Sighting.unknowns(self) -> Int { Position.all.count(position => @at(position) is none) }
+pub fn Sighting.unknowns(self) -> Int {
+  claim result == [@left_upper, @left_lower, @right_upper, @right_lower].count(band => band is none)
+
+  Position.all.count(position => @at(position) is none)
+}
 
 // How many of the bands that were seen aren't this combination's.
 fn Sighting.mismatches(self, combination: Combination) -> Int {
   Position.all.count(position => @at(position) is some(color) and color != combination.at(position))
 }
 
-pub fn Sighting.fits(self, combination: Combination) -> Bool { @mismatches(combination) == 0 }
+pub fn Sighting.fits(self, combination: Combination) -> Bool {
+  claim result == (every position: Position {
+    @at(position) is none or @at(position) == combination.at(position)
+  })
+
+  @mismatches(combination) == 0
+}
 
 // Whichever band a bird loses, it still fits what's seen, and no bird that it's apart from does.
 pub proof fn three_bands_are_enough(bird: Combination, other: Combination, lost: Position) {
   spec seen = Sighting.of(bird).with_band(lost, none)
-  claim seen.fits(bird)
+  claim seen.unknowns() == 1 and seen.fits(bird)
   claim if are_apart(bird, other) { not seen.fits(other) }
 }
 
 // Whether it would fit after one likely mistake. If all four bands were seen, one may have been
 // misread. Otherwise the band that's alone on its leg may have slipped into the other place.
 pub fn Sighting.nearly_fits(self, combination: Combination) -> Bool {
+  claim if @unknowns() == 0 {
+    result
+      == (not @fits(combination)
+        and any misread: Position { @with_band(misread, none).fits(combination) })
+  }
+
+  claim every lost: Position {
+    if @unknowns() == 1 and @at(lost) is none {
+      alone = neighbor_of(lost)
+      put_back = @with_band(lost, @at(alone)).with_band(alone, none)
+      result == (not @fits(combination) and put_back.fits(combination))
+    }
+  }
+
   if @unknowns() == 0 { return @mismatches(combination) == 1 }
   not @fits(combination) and @slipped().fits(combination)
+}
+
+// The other place on the same leg.
+spec fn neighbor_of(position: Position) -> Position {
+  match position {
+    :left_upper => :left_lower
+    :left_lower => :left_upper
+    :right_upper => :right_lower
+    :right_lower => :right_upper
+  }
 }
 
 fn Sighting.slipped(self) -> Sighting {

@@ -22,10 +22,36 @@ pub data Found { key id: Text, combination: Combination, wearer: Wearer }
 pub data Findings { matches: List<Found>, near_misses: List<Found> }
 
 export query find(user: User?, db: State, sighting: Sighting) -> Findings by anyone {
+  claim succeeds == (sighting.unknowns() <= 1)
+  claim if succeeds {
+    lists_just(result.matches, db, combination => sighting.fits(combination))
+      and lists_just(result.near_misses, db, combination => sighting.nearly_fits(combination))
+  }
+
   if sighting.unknowns() > 1 { fail calls.invalid("Give at least three of the four bands.") }
   Findings {
     matches: find_where(user, db, combination => sighting.fits(combination)),
     near_misses: find_where(user, db, combination => sighting.nearly_fits(combination)),
+  }
+}
+
+// Whether it has each active bird and reservation that's wanted, once, and nothing else.
+spec fn lists_just(listed: [Found], db: State, is_wanted: fn(Combination) -> Bool) -> Bool {
+  birds =
+    db.birds.entries().filter(((_, bird)) => bird.status == :active and is_wanted(bird.combination))
+  reservations = db.reservations.entries().filter(((_, held)) => is_wanted(held.combination))
+  listed.map(found => found.id) == birds.map(entry => entry.0) + reservations.map(entry => entry.0)
+    and every found in listed { is_as_saved(found, db) }
+}
+
+spec fn is_as_saved(found: Found, db: State) -> Bool {
+  match found.wearer {
+    :bird(shown) => db.birds.row(found.id) is some(bird)
+      and bird.status == :active
+      and bird.combination == found.combination
+      and (shown.species, shown.sex, shown.ring, shown.banded_on)
+        == (bird.profile.species, bird.profile.sex, bird.profile.ring, bird.profile.banded_on)
+    :reserved(_) => db.reservations.row(found.id)?.combination == found.combination
   }
 }
 
@@ -36,18 +62,14 @@ export query colors_in_use(_user: User?, db: State) -> List<Color> by anyone {
 }
 
 fn find_where(user: User?, db: State, is_wanted: fn(Combination) -> Bool) -> List<Found> {
-  var found = List<Found>()
-  for (id, bird) in db.birds.all().to_list() {
-    if bird.status == :active and is_wanted(bird.combination) {
-      found.push(found_bird(user, db, id, bird))
-    }
-  }
+  claim lists_just(result, db, is_wanted)
 
-  for (id, held) in db.reservations.all().to_list() {
-    if is_wanted(held.combination) { found.push(found_reservation(user, db, id, held)) }
-  }
-
-  found
+  birds = db.birds.all()
+    .to_list()
+    .filter(((_, bird)) => bird.status == :active and is_wanted(bird.combination))
+  reservations = db.reservations.all().to_list().filter(((_, held)) => is_wanted(held.combination))
+  birds.map(((id, bird)) => found_bird(user, db, id, bird))
+    + reservations.map(((id, held)) => found_reservation(user, db, id, held))
 }
 
 fn found_bird(user: User?, db: State, id: Str, bird: Bird) -> Found {
