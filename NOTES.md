@@ -1,6 +1,7 @@
 # Notes
 
 ## Open questions
+- **May a retired bird come back after a look-alike of it has been fitted?** Retiring a bird frees its combination. If RY-GB is retired as dead, RY-GG is fitted, and RY-GB then turns up alive, two issued birds share three bands. That's the only way that they can. A lead may still make it active again, since a lookup would otherwise name the wrong bird with no warning. Both are then marked and both are found. Never issuing anything like a retired bird would rule this out, but would leave fewer combinations.
 - **Can a band slip?** The spec takes the four positions as fixed. On a real leg, a band that has lost its neighbor may slide, so that nobody can tell whether it was the upper or the lower one. RY-GB and YR-GB differ in two positions, yet would then look alike. The app issues by the spec's rule, and a lookup also lists the birds that would match if the band had slipped. Should it refuse such pairs too? Fewer combinations would be left.
 - **Is "anyone" the public?** It's taken that way, so a lookup needs no account. Visitors aren't shown places, remarks or people.
 - **May birds that were banded before the app break the rule?** They're taken to, since they exist either way. They're accepted, and marked as look-alikes.
@@ -8,6 +9,7 @@
 ## Rules that must always hold
 ### Combinations
 - A reserved combination differs in at least two positions from every other one that's reserved or on a bird, even when two people reserve at once.
+- Any three bands of a reserved or fitted combination find it, and no other that was issued, unless a lead has made one of the two birds active again.
 - The reservations never need more bands of a color than remain.
 - Only its holder or a lead can release a reservation, or mark it as fitted.
 - Nobody reserves in someone else's name, and a reservation never changes its colors or its holder. Undoing a fitting gives it back to the same holder.

@@ -7,6 +7,10 @@ import ./state { Event, Happening, State }
 pub const the_stock = "stock"
 
 pub fn add(edit db: State, edit tx: Tx, subject: Str, happening: Happening) {
+  claim every id: Text {
+    if (old db).was_brought_back(id) { db.was_brought_back(id) }
+  }
+
   db.history.insert((subject, tx.new_id()), Event { happening, user_id: tx.user_id, at: tx.now })
 }
 

@@ -3,7 +3,7 @@ import calls
 import time
 import server/backend { User }
 import ../share/colors { Color }
-import ../share/combinations { Combination }
+import ../share/combinations { Combination, Position }
 import ../share/records { Sex, Species }
 import ../share/sightings { Sighting }
 import ./access
@@ -41,7 +41,7 @@ spec fn lists_just(listed: [Found], db: State, is_wanted: fn(Combination) -> Boo
     db.birds.entries().filter(((_, bird)) => bird.status == :active and is_wanted(bird.combination))
   reservations = db.reservations.entries().filter(((_, held)) => is_wanted(held.combination))
   listed.map(found => found.id) == birds.map(entry => entry.0) + reservations.map(entry => entry.0)
-    and every found in listed { is_as_saved(found, db) }
+    and every found in listed { is_wanted(found.combination) and is_as_saved(found, db) }
 }
 
 spec fn is_as_saved(found: Found, db: State) -> Bool {
@@ -85,4 +85,47 @@ fn found_bird(user: User?, db: State, id: Str, bird: Bird) -> Found {
 fn found_reservation(user: User?, db: State, id: Str, held: Reservation) -> Found {
   holder = user.map(_member => account.name_of(db, held.holder_id))
   Found { id, combination: held.combination, wearer: :reserved(holder) }
+}
+
+// ## The study's promise
+
+// Whichever band is lost, the other three find a reservation, and nothing else.
+pub proof fn three_bands_find_a_reservation(
+  user: User?,
+  db: State,
+  id: Text,
+  held: Reservation,
+  lost: Position,
+) {
+  require db.is_valid() and db.reservations.row(id) == held
+
+  spec seen = Sighting.of(held.combination).with_band(lost, none)
+  claim if find(user, db, seen) returns findings {
+    not findings.matches.is_empty()
+      and every found in findings.matches { found.id == id and found.wearer is :reserved(_) }
+  }
+}
+
+// They find any active bird too, and no reservation. If it was fitted here, all that they can find
+// beside it is a bird that a lead entered as already banded, or made active again.
+pub proof fn three_bands_find_a_bird(user: User?, db: State, id: Text, bird: Bird, lost: Position) {
+  require db.is_valid() and db.birds.row(id) == bird and bird.status == :active
+
+  spec seen = Sighting.of(bird.combination).with_band(lost, none)
+  claim if find(user, db, seen) returns findings {
+    (any found in findings.matches { found.id == id }) and every found in findings.matches {
+      found.wearer is :bird(_)
+        and (found.id == id or not (db.is_fitted(id) and db.is_fitted(found.id)))
+    }
+  }
+
+  prove seen.fits(bird.combination)
+  prove every other: Combination {
+    if seen.fits(other) { not combinations.are_apart(bird.combination, other) }
+  }
+
+  if find(user, db, seen) returns findings {
+    prove db.birds.entries().has((id, bird))
+    prove findings.matches.map(found => found.id).has(id)
+  }
 }

@@ -2,8 +2,8 @@ import test_tabs { css, open_tab }
 import server/scenarios { anonymous }
 import ../share/records { Record }
 import ../share/sightings { seen }
-import ./account { worker }
-import ./birds { retire }
+import ./account { lead, worker }
+import ./birds { retire, seen_bird }
 import ./entering { enter_birds }
 import ./fitting { fitted }
 import ./main { play }
@@ -41,6 +41,19 @@ test "look-alikes are both found, a retired bird isn't, and two bands are too fe
     enter_birds(["RY-GB", "RY-GK"])
     expect codes_matching("RY-G?") == ["RY-GB", "RY-GK"]
     expect codes_matching("RY-??") fails e and e.message == "Give at least three of the four bands."
+  })
+}
+
+test "a bird that's made active again is found beside the one that was issued in its place" {
+  play(() => {
+    stock_four_colors()
+    ann = worker("Ann")
+    first = fitted(ann, "RY-GB")
+    retire(first)
+    _ = fitted(ann, "RY-GG")
+    expect codes_matching("RY-G?") == ["RY-GG"]
+    lead().send(Server.birds.set_status(seen_bird(first), :active))
+    expect codes_matching("RY-G?") == ["RY-GB", "RY-GG"]
   })
 }
 

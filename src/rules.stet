@@ -76,14 +76,22 @@ pub State is saved_state.Stored {
 
     // No mutation even tries to break an invariant, so nobody gets an error from its guard.
     if not tx.skips_proof {
+      proved require if before.is_valid() { after.has_no_fitted_look_alikes() }
       proved require if before.is_valid() { after.is_valid() }
     }
   }
 
   // These test `is_valid` after each change, and on the rows that a new release starts with.
-  fn invariants(_before: State, after: State, edit checks: saved_state.Checks) {
+  fn invariants(before: State, after: State, edit checks: saved_state.Checks) {
     are_clear = after.are_all_clear()
     checks.guard_rule("a reservation differs from all others in two positions", are_clear)
+
+    // Comparing every pair after each change would be slow, and at a start every row counts as new.
+    are_distinct = after.birds.all_changes(before.birds, (id, _, _) => after.stands_out(id))
+    checks.guard_rule(
+      "a fitted bird differs from all other fitted ones in two positions",
+      are_distinct,
+    )
 
     are_covered = after.are_all_covered()
     checks.guard_rule("the reservations never need more bands than remain", are_covered)
@@ -109,13 +117,45 @@ fn Bird.took_from_stock(self, color: Color) -> Int {
 
 // ## What's true of all the rows
 
-spec fn State.is_valid(self) -> Bool { @has_no_clashes() and @has_no_shortage() }
+pub spec fn State.is_valid(self) -> Bool {
+  @has_no_clashes() and @has_no_fitted_look_alikes() and @has_no_shortage()
+}
 
 spec fn State.has_no_clashes(self) -> Bool {
   every id: Text {
     if @reservations.row(id) is some(held) {
       @is_clear_of_reservations(held.combination, id) and @is_clear_of_birds(held.combination)
     }
+  }
+}
+
+// Whether this bird got its bands through a reservation, and has been active ever since. While a
+// bird is retired its combination is free, so one that's made active again may have a look-alike.
+pub spec fn State.is_fitted(self, id: Text) -> Bool {
+  @birds.row(id) is some(bird)
+    and bird.holder_id is not none
+    and bird.status == :active
+    and not @was_brought_back(id)
+}
+
+pub spec fn State.was_brought_back(self, id: Text) -> Bool {
+  any event_id: Text {
+    @history.row((id, event_id))?.happening == :status_set(:active)
+  }
+}
+
+spec fn State.are_fitted_look_alikes(self, id: Text, other_id: Text) -> Bool {
+  id != other_id
+    and @is_fitted(id)
+    and @is_fitted(other_id)
+    and @birds.row(id) is some(bird)
+    and @birds.row(other_id) is some(other)
+    and not are_apart(bird.combination, other.combination)
+}
+
+spec fn State.has_no_fitted_look_alikes(self) -> Bool {
+  every id: Text {
+    every other_id: Text { not @are_fitted_look_alikes(id, other_id) }
   }
 }
 
@@ -130,6 +170,36 @@ fn State.are_all_clear(self) -> Bool {
     combination = row.value().combination
     if @reservation_like(combination, own_id: row.key()) is not none { return false }
     if @bird_like(combination) is not none { return false }
+  }
+
+  true
+}
+
+fn State.stands_out(self, id: Text) -> Bool {
+  claim result == every other_id: Text { not @are_fitted_look_alikes(id, other_id) }
+
+  bird = @birds.get(id) else return true
+  if not @counts_as_fitted(id, bird) { return true }
+  for row in @birds.all() {
+    if row.key() == id or row.read(other => are_apart(bird.combination, other.combination)) {
+      continue
+    }
+
+    if @counts_as_fitted(row.key(), row.value()) { return false }
+  }
+
+  true
+}
+
+fn State.counts_as_fitted(self, id: Text, bird: Bird) -> Bool {
+  claim if @birds.row(id) == bird { result == @is_fitted(id) }
+
+  if bird.holder_id is none or bird.status != :active { return false }
+  for row in @history.all().under(id) {
+    if row.value().happening == :status_set(:active) {
+      prove @history.row((id, row.key().1)) == row.value()
+      return false
+    }
   }
 
   true

@@ -10,13 +10,12 @@ fn sample_state() -> State {
   force_reserve(edit sample, "anns", "RR-RB", "ann")
   sample.birds.put("fitted", bird("GG-YY", "ann"))
   sample.recalls.put(("ann", "old"), a_recall())
-  sample.history.put(("anns", "1"), Event {
-    happening: :fitted,
-    user_id: "ann",
-    at: Moment.epoch(),
-  })
-
+  sample.history.put(("anns", "1"), event(:fitted, "ann"))
   sample
+}
+
+fn event(happening: Happening, user_id: Str) -> Event {
+  Event { happening, user_id, at: Moment.epoch() }
 }
 
 fn a_recall() -> Recall {
@@ -100,6 +99,19 @@ test "a bird can't be too much like a reservation, unless it's retired" {
   expect broken_rule("lead", db => db.birds.put("new", bird("RK-RB", none)))
     .contains("two positions")
   expect broken_rule("lead", db => db.birds.put("new", bird("RK-RB", none, :dead))) == ""
+}
+
+test "a fitted bird differs from all other fitted ones, unless a lead has made it active again" {
+  var db = sample_state()
+  db.birds.put("entered", bird("GG-YB", none))
+  db.birds.put("retired", bird("GG-YR", "bo", :dead))
+  expect db.stands_out("fitted")
+
+  db.birds.put("retired", bird("GG-YR", "bo"))
+  expect not db.stands_out(each("fitted", "retired"))
+
+  db.history.put(("retired", "1"), event(:status_set(:active), "lead"))
+  expect db.stands_out("fitted") and db.stands_out("retired")
 }
 
 test "only a lead enters, retires or edits another's bird" {
