@@ -34,7 +34,7 @@ Nobody joins without an invitation. There can be several leads, and each can dem
 ## Other rules
 - There are twelve colors to choose from, each with its own letter. A delivery or a count can't take one over 100,000.
 - The stock counts every band that isn't on a bird, including those in someone's kit. A count below what's reserved is refused until enough has been released.
-- The first proposal is the one that leaves the most of its scarcest color. Ties go to the one whose four bands are most plentiful overall.
+- Each proposal is the one that leaves the most of its scarcest color, once the earlier ones in its batch are set aside. Ties go to the one whose four bands are most plentiful overall, adding up for each band what would be left of its color. After that they go by the order of the colors.
 - Up to 24 combinations are reserved at once, all or none. A worker may also choose their own, under the same rules.
 - "Enough for" on the stock's page is how many more birds the proposals would band, counted up to 100. Other choices might band a few more.
 - A reservation never expires, even if its holder is disabled.

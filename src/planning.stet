@@ -38,6 +38,13 @@ fn Supply.margin(self, combination: Combination) -> Int {
 // The higher this is, the sooner it's proposed. The scarcest color counts first, so that three
 // plentiful bands can't make up for a rare one.
 fn Supply.plenty(self, combination: Combination) -> (Int, Int) {
+  claim result.0 == @margin(combination)
+  claim result.1
+    == @left_after(combination, combination.left_upper)
+      + @left_after(combination, combination.left_lower)
+      + @left_after(combination, combination.right_upper)
+      + @left_after(combination, combination.right_lower)
+
   (@margin(combination), combination.colors().sum(color => @left_after(combination, color)))
 }
 
@@ -63,6 +70,39 @@ spec fn is_affordable(combination: Combination, earlier: [Combination], supply: 
   }
 }
 
+// What it would leave of its scarcest color if it were issued after `earlier`, and then what it
+// would leave of its four bands' colors overall.
+spec fn would_leave(
+  combination: Combination,
+  earlier: [Combination],
+  supply: Supply,
+) -> (Int, Int) {
+  Combination { left_upper, left_lower, right_upper, right_lower } = combination
+  a = left_of(left_upper, earlier, supply) - combination.needs(left_upper)
+  b = left_of(left_lower, earlier, supply) - combination.needs(left_lower)
+  c = left_of(right_upper, earlier, supply) - combination.needs(right_upper)
+  d = left_of(right_lower, earlier, supply) - combination.needs(right_lower)
+  (min(min(a, b), min(c, d)), a + b + c + d)
+}
+
+spec fn left_of(color: Color, earlier: [Combination], supply: Supply) -> Int {
+  supply.of(color) - earlier.sum(other => other.needs(color))
+}
+
+// Whether nothing else that could follow `earlier` would leave more.
+spec fn is_best(
+  chosen: Combination,
+  earlier: [Combination],
+  taken: [Combination],
+  supply: Supply,
+) -> Bool {
+  every rival: Combination {
+    if is_apart_from(rival, taken) and is_apart_from(rival, earlier) {
+      would_leave(rival, earlier, supply) <= would_leave(chosen, earlier, supply)
+    }
+  }
+}
+
 // Returns up to `count` combinations that can all be reserved together, the best first.
 pub fn propose(taken: [Combination], supply: Supply, count: Size) -> List<Combination> {
   claim result.size <= count
@@ -74,6 +114,8 @@ pub fn propose(taken: [Combination], supply: Supply, count: Size) -> List<Combin
   claim every color: Color {
     result.sum(proposal => proposal.needs(color)) <= supply.of(color)
   }
+
+  claim every i in 0..result.size { is_best(result[i], result[..i], taken, supply) }
 
   // It only stops short if there's nothing to add.
   claim result.size == count or every another: Combination {
@@ -100,7 +142,14 @@ pub fn propose(taken: [Combination], supply: Supply, count: Size) -> List<Combin
           and left.margin(another) >= 0)
     }
 
+    invariant every i in 0..proposals.size { is_best(proposals[i], proposals[..i], taken, supply) }
+
     best = most_plentiful(open, left) else break
+    prove every it: Combination { left.plenty(it) == would_leave(it, proposals, supply) } by {
+      plenty_is_what_is_left(it, proposals, supply, left)
+    }
+
+    prove is_best(best, proposals, taken, supply)
     proposals.push(best)
     left.use_up(best)
     open = open.filter(other => are_apart(other, best) and left.margin(other) >= 0)
@@ -109,10 +158,20 @@ pub fn propose(taken: [Combination], supply: Supply, count: Size) -> List<Combin
   proposals
 }
 
+proof fn plenty_is_what_is_left(
+  it: Combination,
+  earlier: [Combination],
+  supply: Supply,
+  left: Supply,
+) {
+  require every color: Color { left.of(color) == left_of(color, earlier, supply) }
+  claim left.plenty(it) == would_leave(it, earlier, supply)
+}
+
 fn most_plentiful(open: [Combination], supply: Supply) -> Combination? {
   claim (result is none) == open.is_empty()
   claim if result is some(best) {
-    open.has(best) and every other in open { supply.margin(other) <= supply.margin(best) }
+    open.has(best) and every other in open { supply.plenty(other) <= supply.plenty(best) }
   }
 
   copy open.max_by(combination => supply.plenty(combination))

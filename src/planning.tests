@@ -23,27 +23,64 @@ test "a scarce color is saved until the plentiful ones have no combination left"
   expect proposals[..8].all(code => not code.has('W')) and proposals[8].has('W')
 }
 
-type SmallCount = Int where 0 <= it <= 9
-type Hue = Int where 0 <= it <= 2
+test "of those that leave as much of their scarcest color, the most plentiful overall comes first" {
+  // RY-GB and RY-GW both leave one of their scarcest color, but there's more white than blue.
+  counts: [(Color, Size)] = [(:red, 2), (:yellow, 2), (:green, 2), (:blue, 2), (:white, 3)]
+  expect codes([], counts, 1) == ["RY-GW"]
 
-// This works on codes as text, so that it shares no arithmetic with the planner.
-test "the first proposal leaves the most of its scarcest color" (
-  counts: [SmallCount; 3],
-  birds: List<[Hue; 4]>,
-) {
-  letters = ["R", "G", "B"]
-  taken = birds.map(bird => bird.map(hue => letters[hue]).join(""))
-  var margins = Map<Text, Int>()
-  for number in 0..81 {
-    hues = [number % 3, number / 3 % 3, number / 9 % 3, number / 27]
-    code = hues.map(hue => letters[hue]).join("")
-    margin = hues.map(hue => Int(counts[hue]) - hues.count(other => other == hue)).min() else never
-    is_clear = taken.all(other => [0, 1, 2, 3].count(at => other[at] != code[at]) >= 2)
-    if is_clear and margin >= 0 { margins[code] = margin }
+  // It's what would be left that counts. RR-RR would use the last red band, as RR-YG uses the last
+  // yellow, but it would leave nothing of any band's color.
+  expect codes([], [(:red, 4), (:yellow, 1), (:green, 1)], 1) == ["RR-YG"]
+}
+
+// ## A slow model
+
+// Works out a batch from NOTES.md's words. It uses codes as text, such as "RYGB", so that it shares
+// no arithmetic with the planner. `free` has each color's letter, in the order of the colors.
+pub fn model_batch(taken: [Text], free: Map<Text, Int>, count: Int) -> List<Text> {
+  var batch = List<Text>()
+  while batch.size < count {
+    var best: Text? = none, best_score = (-1, 0)
+    for code in all_codes(free.keys()) {
+      if (taken + batch).any(other => differences(code, other) < 2) { continue }
+      used = batch.join("") + code
+      left = letters_in(code).map(letter => (free.get(letter) else 0) - times_in(used, letter))
+      score = (left.min() else never, left.sum())
+      if score.0 >= 0 and score > best_score {
+        best = code
+        best_score = score
+      }
+    }
+
+    batch.push(best else break)
   }
 
-  supply = supply_of([(:red, counts[0]), (:green, counts[1]), (:blue, counts[2])])
-  proposals = propose(taken.map(code => bands(code)), supply, 1)
-  expect proposals.map(it => margins.get(it.code().replace("-", "")) else -1).first()
-    == margins.values().max()
+  batch
+}
+
+pub fn differences(code: Str, other: Str) -> Int { [0, 1, 2, 3].count(at => code[at] != other[at]) }
+
+pub fn times_in(text: Str, letter: Str) -> Int { letters_in(text).count(other => other == letter) }
+
+fn letters_in(text: Str) -> List<Text> { text.bytes.map(byte => "{Char(byte)}") }
+
+fn all_codes(letters: [Text]) -> List<Text> {
+  legs = letters.flat_map(upper => letters.map(lower => upper + lower))
+  legs.flat_map(left => legs.map(right => left + right))
+}
+
+type SmallCount = Int where 0 <= it <= 20
+type Hue = Int where 0 <= it <= 3
+
+test "a batch is just what the slow model proposes" (
+  counts: [SmallCount; 4],
+  birds: List<[Hue; 4]>,
+  count: combinations.BatchSize,
+) {
+  letters = ["R", "G", "B", "K"]
+  taken = birds.map(bird => bird.map(hue => letters[hue]).join(""))
+  free = Map.of([0, 1, 2, 3], hue => (Text(letters[hue]), Int(counts[hue])))
+  supply = Supply(color => Size(free.get(color.letter) else 0))
+  expect propose(taken.map(code => bands(code)), supply, count)
+    == model_batch(taken, free, count).map(code => bands(code))
 }
