@@ -51,13 +51,43 @@ pub fn State.bird_like(self, combination: Combination) -> Bird? {
   none
 }
 
+pub spec fn State.is_clear(self, combination: Combination) -> Bool {
+  @is_clear_of_reservations(combination, none) and @is_clear_of_birds(combination)
+}
+
 // The combinations of the birds that aren't retired.
 pub fn State.worn(self) -> List<Combination> {
+  claim every id: Text {
+    if @birds.row(id) is some(bird) and bird.status == :active { result.has(bird.combination) }
+  }
+
+  claim every combination in result {
+    any id: Text {
+      @birds.row(id) is some(bird) and bird.status == :active and bird.combination == combination
+    }
+  }
+
   @birds.all().values().filter(bird => bird.status == :active).map(bird => bird.combination)
 }
 
+fn State.reserved(self) -> List<Combination> {
+  claim every id: Text {
+    if @reservations.row(id) is some(held) { result.has(held.combination) }
+  }
+
+  claim every combination in result {
+    any id: Text { @reservations.row(id)?.combination == combination }
+  }
+
+  @reservations.all().values().map(held => held.combination)
+}
+
 pub fn State.taken(self) -> List<Combination> {
-  @worn() + @reservations.all().map(row => row.value().combination)
+  claim every combination: Combination {
+    (every other in result { are_apart(combination, other) }) == @is_clear(combination)
+  }
+
+  @worn() + @reserved()
 }
 
 // ## Bands
@@ -97,4 +127,18 @@ pub fn State.put_back_in_stock(edit self, combination: Combination) {
   }
 
   for color in combination.colors() { @stock[color] = @in_stock(color) + 1 }
+}
+
+// ## Batches
+
+// Whether the spec's rules allow all of these to be reserved together.
+pub spec fn State.can_reserve(self, batch: [Combination]) -> Bool {
+  (every combination in batch { @is_clear(combination) })
+    and (every i in 0..batch.size {
+      every j in 0..i { are_apart(batch[i], batch[j]) }
+    })
+    and every color: Color {
+      wanted = batch.sum(combination => combination.needs(color))
+      wanted == 0 or @needed(color) + wanted <= @in_stock(color)
+    }
 }

@@ -9,12 +9,14 @@ const color_count = Color.all.size
 pub type Supply { counts: [Size; color_count] }
 
 pub fn Supply.new(free: fn(Color) -> Size) -> Supply {
+  claim every color: Color { result.of(color) == free(color) }
+
   var counts: [Size; color_count] = [0; color_count]
   for color in Color.all { counts[Int(color)] = free(color) }
   Supply { counts }
 }
 
-fn Supply.of(self, color: Color) -> Int { @counts[Int(color)] }
+pub fn Supply.of(self, color: Color) -> Int { @counts[Int(color)] }
 
 fn Supply.left_after(self, combination: Combination, color: Color) -> Int {
   @of(color) - combination.needs(color)
@@ -58,7 +60,7 @@ fn Supply.use_up(edit self, combination: Combination) {
   @counts[Int(combination.right_lower)] -= 1
 }
 
-spec fn is_apart_from(combination: Combination, others: [Combination]) -> Bool {
+pub spec fn is_apart_from(combination: Combination, others: [Combination]) -> Bool {
   every other in others { are_apart(combination, other) }
 }
 
@@ -90,7 +92,7 @@ spec fn left_of(color: Color, earlier: [Combination], supply: Supply) -> Int {
 }
 
 // Whether nothing else that could follow `earlier` would leave more.
-spec fn is_best(
+pub spec fn is_best(
   chosen: Combination,
   earlier: [Combination],
   taken: [Combination],

@@ -2,6 +2,7 @@
 import calls
 import fields
 import server/backend { Tx, User }
+import ../share/colors { Color }
 import ../share/combinations { Combination }
 import ./access
 import ./account
@@ -42,11 +43,32 @@ fn list_for(user: User, db: State) -> List<Listed> {
 // Reserves all of these, or else none. The screen that offered them may be out of date, so each is
 // checked here, against the earlier ones in the list too.
 export mutation reserve(edit db: State, edit tx: Tx, wanted: List<Combination>) {
+  // The rules would all hold if everything were refused, so this says exactly what's accepted.
+  claim succeeds == (1 <= wanted.size <= combinations.max_batch and (old db).can_reserve(wanted))
+  claim if succeeds {
+    db.reservations.entries().size == (old db).reservations.entries().size + wanted.size
+      and every combination in wanted { holds(db, tx.user_id, combination) }
+  }
+
   if not 1 <= wanted.size <= combinations.max_batch {
     fail calls.invalid("Reserve from 1 to {combinations.max_batch} combinations at a time.")
   }
 
-  for combination in wanted {
+  for done, combination in wanted {
+    invariant every earlier in wanted[..done] { holds(db, tx.user_id, earlier) }
+    invariant (old db).can_reserve(wanted[..done])
+    invariant every other: Combination {
+      db.is_clear(other)
+        == ((old db).is_clear(other)
+          and every earlier in wanted[..done] { combinations.are_apart(other, earlier) })
+    }
+
+    invariant every color: Color {
+      db.in_stock(color) == (old db).in_stock(color)
+        and db.needed(color)
+          == (old db).needed(color) + wanted[..done].sum(earlier => earlier.needs(color))
+    }
+
     check_can_reserve(db, combination)
     reservation = Reservation { combination, holder_id: tx.user_id, reserved_at: tx.now }
     id = tx.new_id()
@@ -55,7 +77,14 @@ export mutation reserve(edit db: State, edit tx: Tx, wanted: List<Combination>) 
   }
 }
 
-// The rules would all hold if everything were refused, so this claims exactly what's accepted.
+spec fn holds(db: State, user_id: Str, combination: Combination) -> Bool {
+  any id: Text {
+    db.reservations.row(id) is some(held)
+      and held.combination == combination
+      and held.holder_id == user_id
+  }
+}
+
 pub fn check_can_reserve(db: State, combination: Combination) {
   claim succeeds
     == (db.is_clear_of_reservations(combination, none)
