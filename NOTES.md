@@ -44,4 +44,4 @@ Nobody joins without an invitation. There can be several leads, and each can dem
 - A retired bird keeps its record, and only a lead can change that. Lookups leave it out, and its combination may be issued again.
 - A lookup needs three bands or four, and finds reservations as well as birds. With four, it also lists those that are one color away.
 - A banding date can't be later than today in the Galápagos.
-- Ring numbers are compared without their case, spaces or hyphens.
+- Ring numbers are compared without their case, spaces or hyphens, of whatever kind, so a no-break space or a dash makes no difference.

@@ -2,6 +2,7 @@ import tasks
 import test_tabs { css }
 import time
 import server/scenarios { TestClient, wait }
+import ../share/records { Ring }
 import ./account { lead, worker }
 import ./main { play }
 import ./reservations { reserved, reserved_codes, reserving, stock_four_colors }
@@ -73,6 +74,30 @@ test "a date can't be later than today on the island, where it's six hours earli
     expect ann.send(fit) fails e and e.message == "That date hasn't come yet on the island."
     wait(1h)
     ann.send(fit)
+  })
+}
+
+test "a ring is on one bird, whichever spaces, hyphens or capitals it's pasted with" {
+  play(() => {
+    stock_four_colors()
+    ann = worker("Ann")
+    _ = fitted(ann, "GG-RR", Record { ring: "Ñ-1042" })
+    id = reserved(ann, "RY-GB")
+    for ring in [
+      "ñ1042",
+      "N\u{303} 1042",
+      "Ñ\u{a0}1042",
+      "Ñ\u{2011}1042",
+      "Ñ–1042",
+      "Ñ−1042",
+      "Ñ-1042\t",
+      "Ñ\u{ad}1042",
+    ] {
+      expect ann.send(Server.fitting.fit(id, Record { ring: Ring.of(Text(ring)) })) fails e
+        and e.message.ends_with("is already on GG-RR.")
+    }
+
+    ann.send(Server.fitting.fit(id, Record { ring: "N-1042" }))
   })
 }
 

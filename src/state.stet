@@ -4,6 +4,7 @@ part availability
 part rules
 
 import time
+import unicode
 import server/members
 import server/private_rows { Private }
 import server/saved_state
@@ -45,7 +46,21 @@ pub BirdIndexes is store.Indexes<Text, Bird> {
 }
 
 // Two ways of typing a ring's number have the same key.
-pub fn ring_key(ring: Str) -> Text { ring.upper_ascii().replace(" ", "").replace("-", "") }
+pub fn ring_key(ring: Str) -> Text {
+  var key = ""
+  for character in unicode.name_key(ring).chars {
+    if not is_space_or_hyphen(character) { key.push_char(character) }
+  }
+
+  key
+}
+
+// A number that's pasted from a document may have a no-break space, a dash or a soft hyphen.
+fn is_space_or_hyphen(character: Char) -> Bool {
+  character.is_space()
+    or character == '\u{2212}'  // a minus sign
+    or unicode.category(character) is :space_separator | :dash_punctuation | :format
+}
 
 // A reservation that a lead released, which its holder may not know of yet.
 pub data Recall { combination: Combination, lead_id: Text, at: Moment }
