@@ -115,7 +115,8 @@ pub proof fn three_bands_find_a_bird(user: User?, db: State, id: Text, bird: Bir
   claim if find(user, db, seen) returns findings {
     (any found in findings.matches { found.id == id }) and every found in findings.matches {
       found.wearer is :bird(_)
-        and (found.id == id or not (db.is_fitted(id) and db.is_fitted(found.id)))
+        and db.birds.row(found.id) is some(other)
+        and (found.id == id or not (db.is_fitted(id, bird) and db.is_fitted(found.id, other)))
     }
   }
 

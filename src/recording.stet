@@ -15,6 +15,12 @@ pub fn check_date(record: Record, now: Moment) {
 
 // `id` is the bird's, so that its own ring doesn't count against it.
 pub fn check_ring(db: State, id: Str, profile: Profile) {
+  claim succeeds == every other_id: Text {
+    if other_id != id and db.birds.row(other_id) is some(other) and other.status == :active {
+      state.have_different_rings(profile, other.profile)
+    }
+  }
+
   ring = profile.ring else return
   (wearer_id, wearer) = db.birds.find(it => it.ring, ring_key(ring)) else return
   if wearer_id != id {
@@ -26,6 +32,14 @@ pub fn check_ring(db: State, id: Str, profile: Profile) {
 // it exists either way. But a reservation that looks like it has to be settled first.
 pub fn check_can_add(db: State, id: Str, bird: Bird) {
   claim if succeeds { db.is_clear_of_reservations(bird.combination, none) }
+  claim if succeeds {
+    every other_id: Text {
+      if other_id != id and db.birds.row(other_id) is some(other) and other.status == :active {
+        other.combination != bird.combination
+          and state.have_different_rings(bird.profile, other.profile)
+      }
+    }
+  }
 
   combination = bird.combination
   if db.reservation_like(combination) is some(held) {

@@ -74,14 +74,19 @@ pub State is saved_state.Stored {
     kept_history = tx.keeps_rule("the history is never rewritten", is_only_added_to)
     proved require kept_history
 
-    // No mutation even tries to break an invariant, so nobody gets an error from its guard.
+    // No mutation even tries to break an invariant, so nobody gets an error from its guard. Each
+    // part of `is_valid` is proved by itself first, which is much quicker.
     if not tx.skips_proof {
+      proved require if before.is_valid() { after.has_no_clashes() }
+      proved require if before.is_valid() { after.has_no_shortage() }
       proved require if before.is_valid() { after.has_no_fitted_look_alikes() }
+      proved require if before.is_valid() { after.has_no_doubles() }
       proved require if before.is_valid() { after.is_valid() }
     }
   }
 
-  // These test `is_valid` after each change, and on the rows that a new release starts with.
+  // These test `is_valid` after each change, and on the rows that a new release starts with. The
+  // birds' unique indexes do the same for `has_no_doubles`.
   fn invariants(before: State, after: State, edit checks: saved_state.Checks) {
     are_clear = after.are_all_clear()
     checks.guard_rule("a reservation differs from all others in two positions", are_clear)
@@ -118,7 +123,7 @@ fn Bird.took_from_stock(self, color: Color) -> Int {
 // ## What's true of all the rows
 
 pub spec fn State.is_valid(self) -> Bool {
-  @has_no_clashes() and @has_no_fitted_look_alikes() and @has_no_shortage()
+  @has_no_clashes() and @has_no_fitted_look_alikes() and @has_no_doubles() and @has_no_shortage()
 }
 
 spec fn State.has_no_clashes(self) -> Bool {
@@ -131,31 +136,49 @@ spec fn State.has_no_clashes(self) -> Bool {
 
 // Whether this bird got its bands through a reservation, and has been active ever since. While a
 // bird is retired its combination is free, so one that's made active again may have a look-alike.
-pub spec fn State.is_fitted(self, id: Text) -> Bool {
-  @birds.row(id) is some(bird)
-    and bird.holder_id is not none
-    and bird.status == :active
-    and not @was_brought_back(id)
+pub spec fn State.is_fitted(self, id: Str, bird: Bird) -> Bool {
+  bird.holder_id is not none and bird.status == :active and not @was_brought_back(id)
 }
 
-pub spec fn State.was_brought_back(self, id: Text) -> Bool {
-  any event_id: Text {
-    @history.row((id, event_id))?.happening == :status_set(:active)
+pub spec fn State.was_brought_back(self, id: Str) -> Bool {
+  any key: (Text, Text) {
+    key.0 == id and @history.row(key)?.happening == :status_set(:active)
   }
-}
-
-spec fn State.are_fitted_look_alikes(self, id: Text, other_id: Text) -> Bool {
-  id != other_id
-    and @is_fitted(id)
-    and @is_fitted(other_id)
-    and @birds.row(id) is some(bird)
-    and @birds.row(other_id) is some(other)
-    and not are_apart(bird.combination, other.combination)
 }
 
 spec fn State.has_no_fitted_look_alikes(self) -> Bool {
   every id: Text {
-    every other_id: Text { not @are_fitted_look_alikes(id, other_id) }
+    every other_id: Text {
+      if id != other_id
+          and @birds.row(id) is some(bird)
+          and @birds.row(other_id) is some(other)
+          and @is_fitted(id, bird)
+          and @is_fitted(other_id, other) {
+        are_apart(bird.combination, other.combination)
+      }
+    }
+  }
+}
+
+spec fn State.has_no_doubles(self) -> Bool {
+  every id: Text {
+    every other_id: Text {
+      if id != other_id
+          and @birds.row(id) is some(bird)
+          and @birds.row(other_id) is some(other)
+          and bird.status == :active
+          and other.status == :active {
+        bird.combination != other.combination and have_different_rings(bird.profile, other.profile)
+      }
+    }
+  }
+}
+
+// This is also true if either has no ring.
+pub spec fn have_different_rings(profile: Profile, other: Profile) -> Bool {
+  (some(ring), some(other_ring)) = (profile.ring, other.ring) else return true
+  if ring_key(ring) returns key {
+    if ring_key(other_ring) returns other_key { key != other_key }
   }
 }
 
@@ -176,7 +199,15 @@ fn State.are_all_clear(self) -> Bool {
 }
 
 fn State.stands_out(self, id: Text) -> Bool {
-  claim result == every other_id: Text { not @are_fitted_look_alikes(id, other_id) }
+  claim result == every other_id: Text {
+    if id != other_id
+        and @birds.row(id) is some(bird)
+        and @birds.row(other_id) is some(other)
+        and @is_fitted(id, bird)
+        and @is_fitted(other_id, other) {
+      are_apart(bird.combination, other.combination)
+    }
+  }
 
   bird = @birds.get(id) else return true
   if not @counts_as_fitted(id, bird) { return true }
@@ -192,14 +223,11 @@ fn State.stands_out(self, id: Text) -> Bool {
 }
 
 fn State.counts_as_fitted(self, id: Text, bird: Bird) -> Bool {
-  claim if @birds.row(id) == bird { result == @is_fitted(id) }
+  claim result == @is_fitted(id, bird)
 
   if bird.holder_id is none or bird.status != :active { return false }
   for row in @history.all().under(id) {
-    if row.value().happening == :status_set(:active) {
-      prove @history.row((id, row.key().1)) == row.value()
-      return false
-    }
+    if row.value().happening == :status_set(:active) { return false }
   }
 
   true

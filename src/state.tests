@@ -114,6 +114,22 @@ test "a fitted bird differs from all other fitted ones, unless a lead has made i
   expect db.stands_out("fitted") and db.stands_out("retired")
 }
 
+fn ringed(code: Str, ring: Ring, status: Status = :active) -> Bird {
+  var wearer = bird(code, none, status)
+  wearer.profile.ring = ring
+  wearer
+}
+
+test "the store refuses a second active bird with the same combination or ring" {
+  var db = State {}
+  db.birds.put("first", ringed("RY-GB", "JH-1"))
+  expect db.birds.has_conflict("second", each(ringed("RY-GB", "JH-2"), ringed("KK-WW", "jh 1")))
+  expect not db.birds.has_conflict(
+    "second",
+    each(ringed("RY-GK", "JH-2"), ringed("RY-GB", "JH-1", :dead)),
+  )
+}
+
 test "only a lead enters, retires or edits another's bird" {
   rule = "only a lead enters"
   expect broken_rule("ann", db => db.birds.put("new", bird("KK-WW", none))).contains(rule)
