@@ -11,7 +11,8 @@
 - A reserved combination differs in at least two positions from every other one that's reserved or on a bird, even when two people reserve at once.
 - Any three bands of a reserved or fitted combination find it, and no other that was issued, unless a lead has made one of the two birds active again.
 - The reservations never need more bands of a color than remain.
-- Only its holder or a lead can release a reservation, or mark it as fitted.
+- Only its holder or a lead can release a reservation, or mark it as fitted. Their release is never refused.
+- When a lead releases someone else's reservation, its holder is warned until they dismiss that themselves.
 - Nobody reserves in someone else's name, and a reservation never changes its colors or its holder. Undoing a fitting gives it back to the same holder.
 - A bird's colors never change.
 - Only a lead changes the stock, except that fitting a combination uses up exactly its four bands, and undoing that gives them back.
@@ -38,7 +39,7 @@ Nobody joins without an invitation. There can be several leads, and each can dem
 - Up to 24 combinations are reserved at once, all or none. A worker may also choose their own, under the same rules.
 - "Enough for" on the stock's page is how many more birds the proposals would band, counted up to 100. Other choices might band a few more.
 - A reservation never expires, even if its holder is disabled.
-- When a lead releases someone else's reservation, its holder is warned. Nothing like it is proposed until they dismiss the warning, or for thirty days. It can still be chosen by hand.
+- Nothing like a reservation that a lead released is proposed until its holder dismisses the warning, or for thirty days. It can still be chosen by hand.
 - Up to 500 banded birds are entered at once, all or none, and they take nothing from the stock. One that's within a band of a reservation is refused until that's released or fitted.
 - Undoing a fitting erases the bird's record. It's refused if a look-alike has been entered since.
 - A retired bird keeps its record, and only a lead can change that. Lookups leave it out, and its combination may be issued again.

@@ -8,6 +8,14 @@ import ./state { State }
 pub data Warning { key id: Text, combination: Combination, lead: Text, at: Moment }
 
 export query mine(user: User, db: State) -> List<Warning> {
+  claim succeeds and every key: (Text, Text) {
+    if key.0 == user.id and db.recalls.row(key) is some(recall) {
+      any warning in result {
+        warning.id == key.1 and warning.combination == recall.combination
+      }
+    }
+  }
+
   db.recalls.all().under(user.id).to_list().map(((key, recall)) => Warning {
     id: key.1,
     combination: recall.combination,

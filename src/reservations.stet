@@ -7,6 +7,7 @@ import ../share/combinations { Combination }
 import ./access
 import ./account
 import ./history
+import ./roles { Role }
 import ./state { Recall, Reservation, State }
 
 pub data Listed {
@@ -116,11 +117,21 @@ pub fn check_can_reserve(db: State, combination: Combination) {
 
 // Frees the combination and its bands.
 export mutation release(edit db: State, edit tx: Tx, id: Text) {
+  claim succeeds
+    == ((old db).reservations.row(id) is some(held)
+      and (held.holder_id == tx.user_id or tx.role >= Role.lead.rank()))
+  claim if succeeds {
+    db.reservations.row(id) is none
+      and db.reservations.differs_only_at((old db).reservations, id)
+      and identical(db.stock, (old db).stock)
+      and identical(db.birds, (old db).birds)
+  }
+
   held = access.reservation(db, tx, id)
   db.reservations.remove(id)
   history.add(edit db, edit tx, id, :released)
   if held.holder_id != tx.user_id {
     recall = Recall { combination: held.combination, lead_id: tx.user_id, at: tx.now }
-    db.recalls.put((held.holder_id, id), recall)
+    db.recalls.insert((held.holder_id, id), recall)  // An id is only released once.
   }
 }

@@ -68,7 +68,21 @@ pub State is saved_state.Stored {
       if old_row is none { is_lead } else { key.0 == user_id }
     })
 
-    tx.guard_rule("a lead's warning stays until its holder dismisses it", own_recalls)
+    kept_recalls =
+      tx.keeps_rule("a lead's warning stays until its holder dismisses it", own_recalls)
+    proved require kept_recalls
+
+    are_warned = reservations.all_changes(before.reservations, (id, old_row, _) => {
+      held = old_row else return true
+      warning = Recall { combination: held.combination, lead_id: user_id, at: tx.now }
+      held.holder_id == user_id
+        or are_same_bands(held, birds.get(id))
+        or recalls.get((held.holder_id, id)) == warning
+    })
+
+    kept_warned =
+      tx.keeps_rule("a holder is warned when someone else releases their reservation", are_warned)
+    proved require kept_warned
 
     is_only_added_to = history.all_old_rows(before.history, _ => false)
     kept_history = tx.keeps_rule("the history is never rewritten", is_only_added_to)

@@ -18,8 +18,8 @@ fn event(happening: Happening, user_id: Str) -> Event {
   Event { happening, user_id, at: Moment.epoch() }
 }
 
-fn a_recall() -> Recall {
-  Recall { combination: bands("KK-WW"), lead_id: "lead", at: Moment.epoch() }
+fn a_recall(code: Str = "KK-WW") -> Recall {
+  Recall { combination: bands(code), lead_id: "lead", at: Moment.epoch() }
 }
 
 fn bird(code: Str, holder_id: Text?, status: Status = :active) -> Bird {
@@ -39,6 +39,12 @@ fn force_fit(edit db: State, fitted: Bird, red: Size) {
 fn force_reserve(edit db: State, id: Str, code: Str, holder_id: Str) {
   reservation = Reservation { combination: bands(code), holder_id, reserved_at: Moment.epoch() }
   db.reservations.put(id, reservation)
+}
+
+// Ends Ann's reservation, and leaves this person a warning.
+fn force_recall(edit db: State, warned_id: Str, recall: Recall) {
+  db.reservations.remove("anns")
+  db.recalls.put((warned_id, "anns"), recall)
 }
 
 // Returns the name of the first rule that this edit breaks, or "" if it's allowed. The user "lead"
@@ -69,7 +75,8 @@ test "only a fitting or a lead changes the stock" {
 }
 
 test "only its holder or a lead ends a reservation" {
-  expect broken_rule(each("ann", "lead"), db => db.reservations.remove("anns")) == ""
+  expect broken_rule("ann", db => db.reservations.remove("anns")) == ""
+  expect broken_rule("lead", db => force_recall(edit db, "ann", a_recall(code: "RR-RB"))) == ""
   expect broken_rule("bo", db => db.reservations.remove("anns")).contains("ends a reservation")
 }
 
@@ -160,6 +167,16 @@ test "a lead's warning stays until its holder dismisses it" {
   expect broken_rule("ann", db => db.recalls.remove(("ann", "old"))) == ""
   expect broken_rule(each("bo", "lead"), db => db.recalls.remove(("ann", "old"))).contains(rule)
   expect broken_rule("bo", db => db.recalls.put(("ann", "new"), a_recall())).contains(rule)
+}
+
+test "a holder is warned when someone else releases their reservation" {
+  (rule, right) = ("is warned", a_recall(code: "RR-RB"))
+  expect broken_rule("lead", db => db.reservations.remove("anns")).contains(rule)
+  expect broken_rule("lead", db => force_recall(edit db, "lead", right)).contains(rule)
+
+  wrong =
+    each(a_recall(), Recall { ..right, lead_id: "ann" }, Recall { ..right, at: right.at - 720h })
+  expect broken_rule("lead", db => force_recall(edit db, "ann", wrong)).contains(rule)
 }
 
 test "the history is never rewritten" {
