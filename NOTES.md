@@ -17,7 +17,7 @@
 - A bird's colors never change.
 - Only a lead changes the stock, except that fitting a combination uses up exactly its four bands, and undoing that gives them back.
 - Only a lead enters a bird that's already banded, or retires one.
-- The history is never rewritten.
+- Each change to a reservation, a bird or the stock is written in the history, with what was done, by whom and when. The history is never rewritten.
 - No two active birds have the same combination, or the same ring number.
 
 ### Who may see and do what

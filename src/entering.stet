@@ -11,6 +11,8 @@ import ./state { Bird, State }
 export mutation enter(_lead: Staff, edit db: State, edit tx: Tx, newcomers: List<NewBird>) {
   check_size(newcomers)
   for newcomer in newcomers {
+    invariant db.has_told_changes_since(old db)
+
     id = tx.new_id()
     add(edit db, id, newcomer, tx.now)
     history.add(edit db, edit tx, id, :entered)

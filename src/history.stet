@@ -1,10 +1,7 @@
 // Who did what to a bird or to the stock, and when.
 import server/backend { Tx, User }
 import ./account
-import ./state { Event, Happening, State }
-
-// The subject of a delivery or a recount. Any other event's is a reservation's or a bird's id.
-pub const the_stock = "stock"
+import ./state { Event, Happening, State, the_stock }
 
 pub fn add(edit db: State, edit tx: Tx, subject: Str, happening: Happening) {
   claim every id: Text {

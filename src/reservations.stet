@@ -57,6 +57,7 @@ export mutation reserve(edit db: State, edit tx: Tx, wanted: List<Combination>) 
 
   for done, combination in wanted {
     invariant every earlier in wanted[..done] { holds(db, tx.user_id, earlier) }
+    invariant db.has_told_changes_since(old db)
     invariant (old db).can_reserve(wanted[..done])
     invariant every other: Combination {
       db.is_clear(other)

@@ -88,6 +88,36 @@ pub State is saved_state.Stored {
     kept_history = tx.keeps_rule("the history is never rewritten", is_only_added_to)
     proved require kept_history
 
+    rows_are_told = reservations.all_changes(
+      before.reservations,
+      (id, _, _) => after.tells_of(id, before),
+    )
+      and birds.all_changes(before.birds, (id, _, _) => after.tells_of(id, before))
+      and field_notes.all_changes(before.field_notes, (id, _, _) => after.tells_of(id, before))
+
+    kept_told =
+      tx.keeps_rule("each change to a reservation or a bird is in the history", rows_are_told)
+    proved require kept_told
+
+    stock_is_told = after.tells_of(the_stock, before) or Color.all.all(color => {
+      taken = before.in_stock(color) - after.in_stock(color)
+      taken == 0
+        or i128(taken) == birds.total_change(before.birds, bird => bird.took_from_stock(color))
+    })
+
+    kept_stock_told = tx.keeps_rule("each delivery and count is in the history", stock_is_told)
+    proved require kept_stock_told
+
+    are_true = history.all_changes(before.history, (key, _, new_row) => {
+      event = new_row else return true
+      event.user_id == user_id
+        and event.at == tx.now
+        and has_happened(before, after, key.0, event.happening)
+    })
+
+    kept_true = tx.keeps_rule("the history says what was done, by whom and when", are_true)
+    proved require kept_true
+
     // No mutation even tries to break an invariant, so nobody gets an error from its guard. Each
     // part of `is_valid` is proved by itself first, which is much quicker.
     if not tx.skips_proof {
@@ -132,6 +162,45 @@ fn are_same_bands(reservation_row: Reservation?, bird_row: Bird?) -> Bool {
 // A bird that was entered as already banded got its bands before the stock was counted.
 fn Bird.took_from_stock(self, color: Color) -> Int {
   if @holder_id is none { 0 } else { @combination.needs(color) }
+}
+
+// ## The history
+
+// Whether it has more about this subject than it had before.
+fn State.tells_of(self, subject: Text, before: State) -> Bool {
+  @history.count_under(subject) > before.history.count_under(subject)
+}
+
+// What a loop has to keep true, for each of its changes to be in the history when it ends.
+pub spec fn State.has_told_changes_since(self, before: State) -> Bool {
+  every id: Text {
+    added = @history.count_in(:under(id)) - before.history.count_in(:under(id))
+    added > 0
+      or (added == 0
+        and @reservations.row(id) == before.reservations.row(id)
+        and @birds.row(id) == before.birds.row(id)
+        and @field_notes.row(id) == before.field_notes.row(id))
+  }
+}
+
+// Whether that's what the change did to this reservation or bird, or to the stock.
+fn has_happened(before: State, after: State, subject: Text, happening: Happening) -> Bool {
+  (was_held, held) = (before.reservations.get(subject), after.reservations.get(subject))
+  (old_bird, bird) = (before.birds.get(subject), after.birds.get(subject))
+  match happening {
+    :reserved(combination) =>
+      was_held is none and held?.combination == combination and bird == old_bird
+    :released => was_held is not none and held is none and bird == old_bird
+    :fitted => old_bird is none and held is none and are_same_bands(was_held, bird)
+    :fitting_undone => bird is none and are_same_bands(held, old_bird)
+    :entered => old_bird is none and bird is some(entered) and entered.holder_id is none
+    :corrected => old_bird is not none and bird?.status == old_bird?.status
+    :status_set(status) => old_bird is some(was) and bird == Bird { ..was, status }
+    :added(color, count) =>
+      subject == the_stock and after.in_stock(color) - before.in_stock(color) == count
+    :recounted(color, was, now) =>
+      subject == the_stock and before.in_stock(color) == was and after.in_stock(color) == now
+  }
 }
 
 // ## What's true of all the rows

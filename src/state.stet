@@ -78,6 +78,9 @@ pub type Happening =
 
 pub data Event { happening: Happening, user_id: Text, at: Moment }
 
+// The subject of a delivery or a recount. Any other event's is a reservation's or a bird's id.
+pub const the_stock = "stock"
+
 pub type State {
   // By user id. Others are shown these, and not email addresses.
   pub names: store.Table<Text, UserName> = store.Table(),

@@ -48,12 +48,16 @@ fn force_recall(edit db: State, warned_id: Str, recall: Recall) {
 }
 
 // Returns the name of the first rule that this edit breaks, or "" if it's allowed. The user "lead"
-// is a lead, and the others are field workers.
-fn broken_rule(user_id: Str, make_edit: fn(edit State)) -> Text {
+// is a lead, and the others are field workers. `told` is what they write in the history.
+fn broken_rule(user_id: Str, make_edit: fn(edit State), told: (Text, Happening)? = none) -> Text {
   before = sample_state()
   role = if user_id == "lead" { Role.lead } else { Role.worker }
   var after = copy before, tx = saved_state.fake_tx(user_id, Moment.epoch(), role.rank())
   make_edit(edit after)
+  if told is some((subject, happening)) {
+    after.history.put((subject, "2"), event(happening, user_id))
+  }
+
   saved_state.run_rules(before, after, edit tx)
   if tx.broken_rule is some(rule) { "{rule.text()}" } else { "" }
 }
@@ -63,26 +67,54 @@ test "only a lead can set someone else's name" {
   expect broken_rule("bo", db => db.names.put("ann", "Ann")).contains("someone else's name")
 }
 
+fn recounts_red(count: Size) -> Text {
+  broken_rule(
+    "lead",
+    db => { db.stock[:red] = count },
+    told: (the_stock, :recounted(:red, 6, count)),
+  )
+}
+
+fn bo_reserves(code: Str) -> Text {
+  broken_rule(
+    "bo",
+    db => force_reserve(edit db, "new", code, "bo"),
+    told: ("new", :reserved(bands(code))),
+  )
+}
+
+fn lead_enters(entered: Bird) -> Text {
+  broken_rule("lead", db => db.birds.put("new", entered), told: ("new", :entered))
+}
+
 test "only a fitting or a lead changes the stock" {
   count = each(5, 7)
-  expect broken_rule("lead", db => { db.stock[:red] = count }) == ""
+  expect recounts_red(count) == ""
   expect broken_rule("ann", db => { db.stock[:red] = count }).contains("changes the stock")
 
   user = each("ann", "lead")
-  expect broken_rule(user, db => force_fit(edit db, bird("RR-RB", "ann"), 3)) == ""
+  expect broken_rule(
+    user,
+    db => force_fit(edit db, bird("RR-RB", "ann"), 3),
+    told: ("anns", :fitted),
+  ) == ""
   expect broken_rule(user, db => force_fit(edit db, bird("RR-RB", "ann"), count))
     .contains("changes the stock")
 }
 
 test "only its holder or a lead ends a reservation" {
-  expect broken_rule("ann", db => db.reservations.remove("anns")) == ""
-  expect broken_rule("lead", db => force_recall(edit db, "ann", a_recall(code: "RR-RB"))) == ""
+  expect broken_rule("ann", db => db.reservations.remove("anns"), told: ("anns", :released)) == ""
+  expect broken_rule(
+    "lead",
+    db => force_recall(edit db, "ann", a_recall(code: "RR-RB")),
+    told: ("anns", :released),
+  ) == ""
   expect broken_rule("bo", db => db.reservations.remove("anns")).contains("ends a reservation")
 }
 
 test "a reservation is made by its holder, and never altered" {
   rule = "made by its holder"
-  expect broken_rule("bo", db => force_reserve(edit db, "new", "BB-RB", "bo")) == ""
+  expect bo_reserves("BB-RB") == ""
   expect broken_rule(each("bo", "lead"), db => force_reserve(edit db, "new", "BB-RB", "ann"))
     .contains(rule)
   expect broken_rule("ann", db => force_reserve(edit db, "anns", "BB-RB", "ann")).contains(rule)
@@ -90,22 +122,18 @@ test "a reservation is made by its holder, and never altered" {
 }
 
 test "a reservation differs from all others in two positions" {
-  code = each("RR-RB", "BR-RB", "RR-BB")
-  expect broken_rule("bo", db => force_reserve(edit db, "new", code, "bo"))
-    .contains("two positions")
+  expect bo_reserves(each("RR-RB", "BR-RB", "RR-BB")).contains("two positions")
 }
 
 test "the reservations never need more bands than remain" {
-  expect broken_rule("bo", db => force_reserve(edit db, "new", "BB-BB", "bo"))
-    .contains("more bands")
-  expect broken_rule("lead", db => { db.stock[:red] = 3 }) == ""
-  expect broken_rule("lead", db => { db.stock[:red] = 2 }).contains("more bands")
+  expect bo_reserves("BB-BB").contains("more bands")
+  expect recounts_red(3) == ""
+  expect recounts_red(2).contains("more bands")
 }
 
 test "a bird can't be too much like a reservation, unless it's retired" {
-  expect broken_rule("lead", db => db.birds.put("new", bird("RK-RB", none)))
-    .contains("two positions")
-  expect broken_rule("lead", db => db.birds.put("new", bird("RK-RB", none, :dead))) == ""
+  expect lead_enters(bird("RK-RB", none)).contains("two positions")
+  expect lead_enters(bird("RK-RB", none, :dead)) == ""
 }
 
 test "a fitted bird differs from all other fitted ones, unless a lead has made it active again" {
@@ -145,7 +173,11 @@ test "only a lead enters, retires or edits another's bird" {
 
   var female = bird("GG-YY", "ann")
   female.profile.sex = :female
-  expect broken_rule(each("ann", "lead"), db => db.birds.put("fitted", female)) == ""
+  expect broken_rule(
+    each("ann", "lead"),
+    db => db.birds.put("fitted", female),
+    told: ("fitted", :corrected),
+  ) == ""
   expect broken_rule("bo", db => db.birds.put("fitted", female)).contains(rule)
 }
 
@@ -158,7 +190,11 @@ test "a bird wears what was reserved for it, unless that's undone" {
 
 test "only a lead edits the notes on another's bird" {
   notes = Private("team", FieldNotes { place: "Crater rim", remarks: "" })
-  expect broken_rule(each("ann", "lead"), db => db.field_notes.put("fitted", notes)) == ""
+  expect broken_rule(
+    each("ann", "lead"),
+    db => db.field_notes.put("fitted", notes),
+    told: ("fitted", :corrected),
+  ) == ""
   expect broken_rule("bo", db => db.field_notes.put("fitted", notes)).contains("edits the notes")
 }
 
@@ -181,4 +217,53 @@ test "a holder is warned when someone else releases their reservation" {
 
 test "the history is never rewritten" {
   expect broken_rule("lead", db => db.history.remove(("anns", "1"))).contains("never rewritten")
+}
+
+test "each change is in the history, under what it changed" {
+  notes = Private("team", FieldNotes { place: "Crater rim", remarks: "" })
+  rule = "is in the history"
+  expect broken_rule("ann", db => db.reservations.remove("anns")).contains(rule)
+  expect broken_rule("bo", db => force_reserve(edit db, "new", "BB-RB", "bo")).contains(rule)
+  expect broken_rule("lead", db => db.birds.put("fitted", bird("GG-YY", "ann", :dead)))
+    .contains(rule)
+  expect broken_rule("ann", db => db.field_notes.put("fitted", notes)).contains(rule)
+  expect broken_rule("lead", db => { db.stock[:red] = 7 }, told: each(none, ("fitted", :corrected)))
+    .contains(rule)
+}
+
+test "the history says what was done, by whom and when" {
+  rule = "says what was done"
+  expect broken_rule(
+    "ann",
+    db => db.reservations.remove("anns"),
+    told: ("anns", each(:fitted, :fitting_undone, :entered, :corrected)),
+  ).contains(rule)
+  expect broken_rule(
+    "ann",
+    db => force_fit(edit db, bird("RR-RB", "ann"), 3),
+    told: ("anns", each(:released, :entered)),
+  ).contains(rule)
+  expect broken_rule(
+    "bo",
+    db => force_reserve(edit db, "new", "BB-RB", "bo"),
+    told: ("new", :reserved(bands("BB-BR"))),
+  ).contains(rule)
+  expect broken_rule(
+    "lead",
+    db => db.birds.put("fitted", bird("GG-YY", "ann", :dead)),
+    told: ("fitted", each(:corrected, :status_set(:mistaken))),
+  ).contains(rule)
+  expect broken_rule(
+    "lead",
+    db => { db.stock[:red] = 8 },
+    told: (
+      the_stock,
+      each(:added(:red, 8), :added(:blue, 2), :recounted(:red, 8, 8), :recounted(:red, 6, 6)),
+    ),
+  ).contains(rule)
+
+  own = event(:corrected, "ann")
+  expect broken_rule("ann", db => db.history.put(("fitted", "2"), own)) == ""
+  forged = each(Event { ..own, user_id: "bo" }, Event { ..own, at: own.at - 1h })
+  expect broken_rule("ann", db => db.history.put(("fitted", "2"), forged)).contains(rule)
 }

@@ -4,7 +4,7 @@ import fields
 import server/backend { Staff, Tx, User }
 import ../share/colors { BandCount, Color }
 import ./history
-import ./state { State }
+import ./state { State, the_stock }
 
 pub data ColorStock { key color: Color, in_stock: Int, reserved: Int, free: Int }
 
@@ -31,7 +31,7 @@ export mutation add(_lead: Staff, edit db: State, edit tx: Tx, color: Color, cou
     else fail calls.invalid("The stock can't have over 100,000 of one color.", field: "count")
 
   db.stock[color] = total
-  history.add(edit db, edit tx, history.the_stock, :added(color, count))
+  history.add(edit db, edit tx, the_stock, :added(color, count))
 }
 
 // This is refused if the stock has changed since the lead began counting.
@@ -54,6 +54,6 @@ export mutation recount(
   }
 
   db.stock[color] = count
-  history.add(edit db, edit tx, history.the_stock, :recounted(color, was, count))
+  history.add(edit db, edit tx, the_stock, :recounted(color, was, count))
   count
 }
