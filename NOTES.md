@@ -18,6 +18,7 @@
 - Only a lead changes the stock, except that fitting a combination uses up exactly its four bands, and undoing that gives them back.
 - Only a lead enters a bird that's already banded, or retires one.
 - Each change to a reservation, a bird or the stock is written in the history, with what was done, by whom and when. The history is never rewritten.
+- Every bird has its place and remarks saved with it, even if they're blank, and they're erased when it is.
 - No two active birds have the same combination, or the same ring number.
 
 ### Who may see and do what

@@ -21,7 +21,7 @@ pub State is saved_state.Stored {
 
     are_own = reservations.all_changes(before.reservations, (id, old_row, new_row) => {
       held = new_row else return true
-      is_undone = is_lead and are_same_bands(held, before.birds.get(id))
+      is_undone = is_lead and not birds.has(id) and are_same_bands(held, before.birds.get(id))
       old_row is none and (held.holder_id == user_id or is_undone)
     })
 
@@ -62,7 +62,9 @@ pub State is saved_state.Stored {
       is_workers_own(before.birds.get(id), user_id) and is_workers_own(birds.get(id), user_id)
     })
 
-    tx.guard_rule("only a lead edits the notes on another's bird", is_lead or own_notes)
+    kept_notes =
+      tx.keeps_rule("only a lead edits the notes on another's bird", is_lead or own_notes)
+    proved require kept_notes
 
     own_recalls = recalls.all_changes(before.recalls, (key, old_row, _) => {
       if old_row is none { is_lead } else { key.0 == user_id }
@@ -141,6 +143,12 @@ pub State is saved_state.Stored {
       "a fitted bird differs from all other fitted ones in two positions",
       are_distinct,
     )
+
+    // One bird without notes would stop the register and its download for everyone.
+    have_notes = after.birds.all_changes(before.birds, (id, _, _) => after.is_paired(id))
+      and after.field_notes.all_changes(before.field_notes, (id, _, _) => after.is_paired(id))
+    kept_notes = checks.keeps_rule("a bird and its notes are saved and erased together", have_notes)
+    proved require kept_notes
 
     are_covered = after.are_all_covered()
     checks.guard_rule("the reservations never need more bands than remain", are_covered)
@@ -315,6 +323,8 @@ fn State.counts_as_fitted(self, id: Text, bird: Bird) -> Bool {
 
   true
 }
+
+fn State.is_paired(self, id: Text) -> Bool { @birds.has(id) == @field_notes.has(id) }
 
 fn State.are_all_covered(self) -> Bool {
   claim result == @has_no_shortage()

@@ -2,13 +2,15 @@
 // rule were weakened or removed.
 import ../share/combinations { bands }
 
-// There are six red bands and four blue, and Ann has reserved RR-RB. She has also fitted GG-YY.
+// There are six red bands and four blue, and Ann has reserved RR-RB. She has also fitted GG-YY,
+// and BR-BB, which has died.
 fn sample_state() -> State {
   var sample = State {}
   sample.stock[:red] = 6
   sample.stock[:blue] = 4
   force_reserve(edit sample, "anns", "RR-RB", "ann")
-  sample.birds.put("fitted", bird("GG-YY", "ann"))
+  force_add(edit sample, "fitted", bird("GG-YY", "ann"))
+  force_add(edit sample, "retired", bird("BR-BB", "ann", :dead))
   sample.recalls.put(("ann", "old"), a_recall())
   sample.history.put(("anns", "1"), event(:fitted, "ann"))
   sample
@@ -27,10 +29,15 @@ fn bird(code: Str, holder_id: Text?, status: Status = :active) -> Bird {
   Bird { combination: bands(code), holder_id, profile, status }
 }
 
+fn force_add(edit db: State, id: Str, added: Bird) {
+  db.birds.put(id, added)
+  db.field_notes.put(id, Private("team", FieldNotes { place: "", remarks: "" }))
+}
+
 // Turns Ann's reservation into this bird, and leaves this many red bands.
 fn force_fit(edit db: State, fitted: Bird, red: Size) {
   db.reservations.remove("anns")
-  db.birds.put("anns", fitted)
+  force_add(edit db, "anns", fitted)
   db.stock[:red] = red
   db.stock[:blue] = 3
 }
@@ -84,7 +91,7 @@ fn bo_reserves(code: Str) -> Text {
 }
 
 fn lead_enters(entered: Bird) -> Text {
-  broken_rule("lead", db => db.birds.put("new", entered), told: ("new", :entered))
+  broken_rule("lead", db => force_add(edit db, "new", entered), told: ("new", :entered))
 }
 
 test "only a fitting or a lead changes the stock" {
@@ -119,6 +126,9 @@ test "a reservation is made by its holder, and never altered" {
     .contains(rule)
   expect broken_rule("ann", db => force_reserve(edit db, "anns", "BB-RB", "ann")).contains(rule)
   expect broken_rule("lead", db => force_reserve(edit db, "anns", "RR-RB", "lead")).contains(rule)
+
+  // It's only an undone fitting if the bird goes.
+  expect broken_rule("lead", db => force_reserve(edit db, "retired", "BR-BB", "ann")).contains(rule)
 }
 
 test "a reservation differs from all others in two positions" {
@@ -196,6 +206,17 @@ test "only a lead edits the notes on another's bird" {
     told: ("fitted", :corrected),
   ) == ""
   expect broken_rule("bo", db => db.field_notes.put("fitted", notes)).contains("edits the notes")
+}
+
+test "a bird and its notes are saved and erased together" {
+  rule = "erased together"
+  expect broken_rule(
+    "lead",
+    db => db.birds.put("new", bird("KK-WW", none)),
+    told: ("new", :entered),
+  ).contains(rule)
+  expect broken_rule("ann", db => db.field_notes.remove("fitted"), told: ("fitted", :corrected))
+    .contains(rule)
 }
 
 test "a lead's warning stays until its holder dismisses it" {
