@@ -70,6 +70,24 @@ test "a visitor can't tell where a bird was banded, or what was remarked" with s
   })
 }
 
+test "a visitor can't tell who holds a reservation, or fitted a bird" with scenarios {
+  set_time_limit(5m)
+  two_worlds.run(play, worlds => {
+    ann = worker("ann")
+    stock_every_color()
+    _ = (reserved(ann, "KK-WW"), fitted(ann, "SS-PP"))
+    _ = worlds.secretly_either(
+      owner: ann,
+      outsiders: [anonymous()],
+      () => ann.post_call(Server.account.rename(Edit.of("ann", "Rosemary"))),
+      () => ann.post_call(Server.account.rename(Edit.of("ann", "Margaret"))),
+    )
+
+    expect anonymous().send(Server.lookup.find(seen("K?-WW"))).matches.size == 1
+    expect anonymous().send(Server.lookup.find(seen("S?-PP"))).matches.size == 1
+  })
+}
+
 // This is called for each of two users, on one server.
 fn set_up_users(name: Str) -> Customer {
   (user, signed_out, first_lead) = (worker(name), worker("old-{name}"), lead())

@@ -28,6 +28,11 @@ export query find(user: User?, db: State, sighting: Sighting) -> Findings by any
       and lists_just(result.near_misses, db, combination => sighting.nearly_fits(combination))
   }
 
+  claim if succeeds and user is none {
+    result.matches == visitors_view(db, combination => sighting.fits(combination))
+      and result.near_misses == visitors_view(db, combination => sighting.nearly_fits(combination))
+  }
+
   if sighting.unknowns() > 1 { fail calls.invalid("Give at least three of the four bands.") }
   Findings {
     matches: find_where(user, db, combination => sighting.fits(combination)),
@@ -55,6 +60,19 @@ spec fn is_as_saved(found: Found, db: State) -> Bool {
   }
 }
 
+// All that a visitor is told, which has no place, and nothing about who holds a combination.
+spec fn visitors_view(db: State, is_wanted: fn(Combination) -> Bool) -> [Found] {
+  birds = db.birds.entries().filter(((_, bird)) => bird.status == :active and is_wanted(bird.combination))
+  reservations = db.reservations.entries().filter(((_, held)) => is_wanted(held.combination))
+  birds.map(((id, bird)) => Found { id, combination: bird.combination, wearer: unplaced(bird.profile) })
+    + reservations.map(((id, held)) => Found { id, combination: held.combination, wearer: :reserved(none) })
+}
+
+spec fn unplaced(profile: state.Profile) -> Wearer {
+  state.Profile { species, sex, ring, banded_on } = profile
+  :bird(FoundBird { species, sex, ring, banded_on, place: "" })
+}
+
 // The colors that someone could see on a bird.
 export query colors_in_use(_user: User?, db: State) -> List<Color> by anyone {
   taken = db.taken()
@@ -63,6 +81,9 @@ export query colors_in_use(_user: User?, db: State) -> List<Color> by anyone {
 
 fn find_where(user: User?, db: State, is_wanted: fn(Combination) -> Bool) -> List<Found> {
   claim lists_just(result, db, is_wanted)
+  claim if user is none {
+    result == visitors_view(db, is_wanted)
+  }
 
   birds = db.birds.all()
     .to_list()

@@ -1,0 +1,26 @@
+// Proves that a visitor learns nothing of what's only for the team. Nothing calls this code.
+import ../share/sightings { Sighting }
+import ./lookup
+import ./state { State }
+
+type Outcome<T, E> = replied(T) | refused(E)
+
+fn outcome<T, E>(ask: fn() -> T fails E) -> Outcome<T, E> {
+  :replied(ask() catch refusal { return :refused(refusal) })
+}
+
+// Whatever the places, remarks, names, stock, warnings and history are, a visitor gets the same
+// replies and the same refusals. Add each new query that's `by anyone` here.
+pub fn visitor_learns_nothing(db: State, take other: State, sighting: Sighting) -> ProofOnly<Bool>
+    fails nothing {
+  claim result
+
+  changed = State { ..other, birds: copy db.birds, reservations: copy db.reservations }
+  found = outcome(() => lookup.find(none, db, sighting))
+  found_after = outcome(() => lookup.find(none, changed, sighting))
+  colors = outcome(() => lookup.colors_in_use(none, db))
+  colors_after = outcome(() => lookup.colors_in_use(none, changed))
+  prove identical(found, found_after)
+  prove identical(colors, colors_after)
+  proof_only(identical(found, found_after) and identical(colors, colors_after))
+}
