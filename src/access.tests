@@ -88,6 +88,17 @@ test "a visitor can't tell who holds a reservation, or fitted a bird" with scena
   })
 }
 
+// A visitor has to be refused every other export, even one that the team shares. Before you list a
+// query here, add it to privacy.stet.
+fn open_routes() -> Text {
+  exports = [
+    "lookup/find", "lookup/colors_in_use", "account/me_or_visitor", "account/sign_in", "reset/*",
+    "sign_out",
+  ]
+
+  exports.map(name => "/_calls/{name}").join(" ")
+}
+
 // This is called for each of two users, on one server.
 fn set_up_users(name: Str) -> Customer {
   (user, signed_out, first_lead) = (worker(name), worker("old-{name}"), lead())
@@ -121,7 +132,10 @@ fn set_up_users(name: Str) -> Customer {
       "/_calls/people/*", "/_calls/entering/*", "/_calls/stock/add", "/_calls/stock/recount",
       "/_calls/birds/set_status",
     ],
-    refused: [(signed_out, "/_calls/account/me")],
+    refused: [
+      (signed_out, "/_calls/account/me"),
+      (anonymous(), "/_calls/* except {open_routes()}"),
+    ],
     leavers: [(leaver, first_lead.new_call(Server.people.set_disabled(leaver_id, true)))],
   }
 }
