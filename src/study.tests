@@ -1,0 +1,351 @@
+// Plays random seasons on the real server, and on a model that's written from SPEC.md and NOTES.md.
+// After each step, they have to agree on whether it was accepted, and on all that the team is
+// shown.
+import calls { Edit, ExportCall }
+import random { Rng }
+import server/scenarios { TestClient, anonymous, kill, start, wait }
+import ../share/bird_lists { NewBird }
+import ../share/colors { Color }
+import ../share/combinations { Combination, bands }
+import ../share/records { Record, Ring }
+import ../share/sightings { seen }
+import ./account { lead, signed_in, worker }
+import ./birds { seen_bird }
+import ./main { play }
+import ./planning { differences, model_batch, times_in }
+import ./stock { ColorStock, stock_up }
+import ./reservations
+import ./recalls
+import ./fitting
+import ./entering
+import ./proposals
+import ./lookup
+import ./history
+
+// With so few colors and rings, steps often clash.
+const palette = [Color.red, Color.green, Color.blue]
+const rings: [Ring?] = [none, "A1", "B2", "C3"]
+
+table Who | shown: Str {
+  ann     | "Ann"
+  bo      | "Bo"
+  lead    | "Study lead"
+}
+
+type Stage = reserved | active | retired | released
+
+// A code is four letters, such as "RGBB". `told` is its history, oldest first.
+data Entry {
+  id: Text,
+  code: Text,
+  holder: Who?,
+  stage: Stage,
+  ring: Ring? = none,
+  told: List<(Text, Who)>,
+}
+
+data Warning { id: Text, code: Text, holder: Who, days_old: Int = 0 }
+
+type Study {
+  clients: List<TestClient>,
+  stock: Map<Text, Int>,
+  entries: List<Entry> = [],
+  warnings: List<Warning> = [],
+}
+
+test "the server agrees with a plain model of the study" (seed: u32) with scenarios {
+  set_time_limit(2m)
+  play(() => {
+    var rng = random.new(seed)
+    stock_up(palette.map(color => (color, 12)))
+    var study = Study {
+      clients: [worker("Ann"), worker("Bo"), lead()],
+      stock: Map.of(palette, color => (Text(color.letter), 12)),
+    }
+
+    for _ in 0..60 {
+      study.take_step(edit rng)
+      study.compare_lists()
+      study.compare_lookup(any_code(edit rng), rng.below(4))
+    }
+
+    study.compare_histories()
+  })
+}
+
+// ## The rules
+
+fn Study.codes(self, stage: Stage) -> List<Text> {
+  @entries.filter(entry => entry.stage == stage).map(entry => entry.code)
+}
+
+fn Study.taken(self) -> List<Text> { @codes(:active) + @codes(:reserved) }
+
+fn Study.set_aside(self, letter: Str) -> Int { times_in(@codes(:reserved).join(""), letter) }
+
+fn Study.free(self) -> Map<Text, Int> {
+  Map.of(@stock.keys(), letter => (letter, (@stock.get(letter) else 0) - @set_aside(letter)))
+}
+
+fn look_alikes(code: Str, others: [Text]) -> Int {
+  others.count(other => differences(code, other) < 2)
+}
+
+fn Study.allows_batch(self, batch: [Text]) -> Bool {
+  batch.all(code => look_alikes(code, @taken() + batch) == 1)
+    and @free().all((letter, free) => times_in(batch.join(""), letter) <= free)
+}
+
+fn Study.is_ring_free(self, ring: Ring?, own_id: Str) -> Bool {
+  ring is none
+    or not @entries.any(it => it.stage == :active and it.ring == ring and it.id != own_id)
+}
+
+fn Study.allows_banded(self, code: Str, ring: Ring?) -> Bool {
+  look_alikes(code, @codes(:reserved)) == 0
+    and not @codes(:active).has(code)
+    and @is_ring_free(ring, "")
+}
+
+fn Study.proposals(self, count: Int) -> List<Text> {
+  in_doubt = @warnings.filter(warning => warning.days_old < 30).map(warning => warning.code)
+  model_batch(@taken() + in_doubt, @free(), count)
+}
+
+// ## Steps
+
+fn any_code(edit rng: Rng) -> Text {
+  List.filled_by(4, _ => palette[rng.below(3)].letter).join("")
+}
+
+fn Study.take_step(edit self, edit rng: Rng) {
+  (who, ring, color) = (Who.all[rng.below(3)], rings[rng.below(4)], palette[rng.below(3)])
+  match rng.below(if @entries.is_empty() { 8 } else { 24 }) {
+    0 | 1 => @reserve(who, @proposals(1 + rng.below(3)))
+    2 | 3 => @reserve(who, List.filled_by(1 + rng.below(2), _ => any_code(edit rng)))
+    4 => @enter(who, any_code(edit rng), ring)
+    5 => @deliver(who, color, rng.below(9))
+    6 => @recount(who, color, rng.below(15))
+    7 => if rng.below(2) == 0 { @restart() } else { @wait_twenty_days() }
+    8..=11 => @fit(who, @pick(edit rng, :reserved), ring)
+    12..=14 => @release(who, @pick(edit rng, :reserved))
+    15 | 16 => @undo(who, @pick(edit rng, :active))
+    17 | 18 => @correct(who, @pick(edit rng, :active), ring)
+    19 | 20 => @set_stage(@pick(edit rng, :active), :retired)
+    21 | 22 => @set_stage(@pick(edit rng, :retired), :active)
+    else => @dismiss(who, @pick(edit rng, :released))
+  }
+}
+
+// Returns an entry's place. It's usually one at this stage, but a screen can be out of date.
+fn Study.pick(self, edit rng: Rng, stage: Stage) -> Int {
+  places = List.filled_by(@entries.size, at => at).filter(at => @entries[at].stage == stage)
+  if places.is_empty() or rng.below(5) == 0 { return rng.below(@entries.size) }
+  places[rng.below(places.size)]
+}
+
+// Makes the call, and returns `is_allowed` once the server has agreed. A refusal has to be the
+// mutation's own, and not a broken rule's 500.
+fn Study.attempt<T: Owned>(self, who: Who, call: ExportCall<T>, is_allowed: Bool) -> Bool {
+  status = @clients[Int(who)].post_call(call).status()
+  expect if is_allowed { status == 200 } else { status is 400 | 403 | 404 }
+  is_allowed
+}
+
+fn Study.move(edit self, at: Int, stage: Stage, what: Str, who: Who) {
+  @entries[at].stage = stage
+  @entries[at].told.push((what, who))
+}
+
+fn Study.use_bands(edit self, code: Str, times: Int) {
+  for letter in @stock.keys() {
+    @stock.get_or_insert(letter, 0) -= times * times_in(code, letter)
+  }
+}
+
+fn Entry.may_be_changed_by(self, who: Who) -> Bool { who == :lead or @holder == who }
+
+fn Entry.is_bird(self) -> Bool { @stage is :active | :retired }
+
+fn Study.reserve(edit self, who: Who, batch: [Text]) {
+  call = Server.reservations.reserve(batch.map(code => bands(code)))
+  if not @attempt(who, call, not batch.is_empty() and @allows_batch(batch)) { return }
+  mine = @clients[Int(who)].send(Server.reservations.mine())
+  for at, code in batch {
+    id = mine[mine.size - batch.size + at].id
+    @entries.push(Entry {
+      id,
+      code,
+      holder: who,
+      stage: :reserved,
+      told: [("Reserved {bands(code)}", who)],
+    })
+  }
+}
+
+fn Study.release(edit self, who: Who, at: Int) {
+  entry = copy @entries[at]
+  is_allowed = entry.stage == :reserved and entry.may_be_changed_by(who)
+  if not @attempt(who, Server.reservations.release(entry.id), is_allowed) { return }
+  @move(at, :released, "Released", who)
+  if entry.holder is some(holder) and holder != who {
+    @warnings.push(Warning { id: entry.id, code: entry.code, holder })
+  }
+}
+
+fn Study.dismiss(edit self, who: Who, at: Int) {
+  id = copy @entries[at].id
+  @clients[Int(who)].send(Server.recalls.dismiss(id))
+  @warnings.retain(warning => warning.id != id or warning.holder != who)
+}
+
+fn Study.fit(edit self, who: Who, at: Int, ring: Ring?) {
+  entry = copy @entries[at]
+  is_allowed =
+    entry.stage == :reserved and entry.may_be_changed_by(who) and @is_ring_free(ring, entry.id)
+  if not @attempt(who, Server.fitting.fit(entry.id, Record { ring }), is_allowed) { return }
+  @move(at, :active, "Marked as fitted", who)
+  @entries[at].ring = ring
+  @use_bands(entry.code, 1)
+}
+
+fn Study.undo(edit self, who: Who, at: Int) {
+  entry = copy @entries[at]
+  if not entry.is_bird() { return }
+  is_allowed = entry.stage == :active
+    and entry.holder is not none
+    and entry.may_be_changed_by(who)
+    and look_alikes(entry.code, @taken()) == 1
+  if not @attempt(who, Server.fitting.undo(seen_bird(entry.id)), is_allowed) { return }
+  @move(at, :reserved, "Fitting undone", who)
+  @use_bands(entry.code, -1)
+}
+
+fn Study.correct(edit self, who: Who, at: Int, ring: Ring?) {
+  entry = copy @entries[at]
+  is_allowed = match entry.stage {
+    :active => entry.may_be_changed_by(who) and @is_ring_free(ring, entry.id)
+    :retired => who == :lead
+    else => false
+  }
+
+  change = Edit.of(Record { ring: entry.ring }, Record { ring })
+  if not @attempt(who, Server.birds.correct(entry.id, change), is_allowed) { return }
+  @move(at, entry.stage, "Record corrected", who)
+  @entries[at].ring = ring
+}
+
+fn Study.set_stage(edit self, at: Int, stage: Stage) {
+  entry = copy @entries[at]
+  if not entry.is_bird() or entry.stage == stage { return }
+  call =
+    Server.birds.set_status(seen_bird(entry.id), if stage == :active { :active } else { :dead })
+  if not @attempt(:lead, call, stage == :retired or @allows_banded(entry.code, entry.ring)) {
+    return
+  }
+
+  @move(
+    at,
+    stage,
+    if stage == :active { "Made active again" } else { "Retired: found dead" },
+    :lead,
+  )
+}
+
+fn Study.enter(edit self, who: Who, code: Str, ring: Ring?) {
+  call = Server.entering.enter([NewBird { combination: bands(code), record: Record { ring } }])
+  if not @attempt(who, call, who == :lead and @allows_banded(code, ring)) { return }
+  id = copy @clients[0].send(Server.birds.list())[0].id
+  @entries.push(Entry {
+    id,
+    code,
+    holder: none,
+    stage: :active,
+    ring,
+    told: [("Entered as already banded", who)],
+  })
+}
+
+fn Study.deliver(edit self, who: Who, color: Color, count: colors.BandCount) {
+  if @attempt(who, Server.stock.add(color, count), who == :lead and count > 0) {
+    @stock.get_or_insert(color.letter, 0) += count
+  }
+}
+
+fn Study.recount(edit self, who: Who, color: Color, count: Int) {
+  call = Server.stock.recount(color, Edit.of(@stock.get(color.letter) else 0, count))
+  if @attempt(who, call, who == :lead and count >= @set_aside(color.letter)) {
+    @stock[color.letter] = count
+  }
+}
+
+fn Study.restart(self) {
+  kill()
+  start([])
+}
+
+fn Study.wait_twenty_days(edit self) {
+  wait(480h)
+  for edit warning in @warnings { warning.days_old += 20 }
+  @clients = ["Ann", "Bo", "lead"].map(name => signed_in(name))
+}
+
+// ## What people are shown
+
+fn letters(combination: Combination) -> Text { combination.code().replace("-", "") }
+
+fn Study.compare_lists(self) {
+  ann = @clients[Int(Who.ann)]
+  expect ann.send(Server.proposals.next(3)).map(letters) == @proposals(3)
+  expect ann.send(Server.stock.list())
+    == palette
+      .map(color => {
+        (in_stock, reserved) = (@stock.get(color.letter) else 0, @set_aside(color.letter))
+        ColorStock { color, in_stock, reserved, free: in_stock - reserved }
+      })
+      .filter(row => row.in_stock > 0)
+
+  expect ann.send(Server.reservations.list())
+      .map(it => (it.id, letters(it.combination), it.holder, it.may_settle))
+      .sorted()
+    == @entries
+      .filter(it => it.stage == :reserved)
+      .map(it => (it.id, it.code, Text(it.holder?.shown else ""), it.holder == :ann))
+
+  expect ann.send(Server.birds.list())
+      .reversed()
+      .map(
+        it => (it.id, letters(it.combination), it.ring, it.status == "Active", it.has_look_alike)
+      )
+    == @entries
+      .filter(it => it.is_bird())
+      .map(
+        it => (
+          it.id,
+          it.code,
+          Text(it.ring else ""),
+          it.stage == :active,
+          it.stage == :active and look_alikes(it.code, @codes(:active)) > 1,
+        )
+      )
+
+  expect ann.send(Server.recalls.mine()).map(it => (it.id, letters(it.combination)))
+    == @warnings.filter(it => it.holder == :ann).map(it => (it.id, it.code)).sorted()
+}
+
+fn Study.compare_lookup(self, code: Str, lost: Int) {
+  found = anonymous().send(Server.lookup.find(seen("{code[..lost]}?{code[lost + 1..]}")))
+  expect found.matches.map(it => letters(it.combination))
+    == @taken().filter(it => it[..lost] == code[..lost] and it[lost + 1..] == code[lost + 1..])
+  expect anonymous().send(Server.lookup.colors_in_use())
+    == palette.filter(color => @taken().join("").contains(color.letter))
+}
+
+fn Study.compare_histories(self) {
+  for entry in @entries {
+    expect @clients[0].send(Server.history.of_bird(entry.id))
+        .reversed()
+        .map(it => (it.what, it.who))
+      == entry.told.map(((what, who)) => (what, Text(who.shown)))
+  }
+}
