@@ -53,8 +53,18 @@ type Study {
   warnings: List<Warning> = [],
 }
 
-test "the server agrees with a plain model of the study" (seed: u32) with scenarios {
-  set_time_limit(2m)
+test "the server agrees with a plain model of the study" with scenarios {
+  set_time_limit(5m)
+  play_season(u32(each(0..100)))
+}
+
+// `stet test --for 5m` goes on to new seeds here.
+test "they agree in other seasons too" (seed: u32) with scenarios {
+  set_time_limit(5m)
+  play_season(seed)
+}
+
+fn play_season(seed: u32) {
   play(() => {
     var rng = random.new(seed)
     stock_up(palette.map(color => (color, 12)))
@@ -125,12 +135,13 @@ fn Study.take_step(edit self, edit rng: Rng) {
     2 | 3 => @reserve(who, List.filled_by(1 + rng.below(2), _ => any_code(edit rng)))
     4 => @enter(who, any_code(edit rng), ring)
     5 => @deliver(who, color, rng.below(9))
-    6 => @recount(who, color, rng.below(15))
+    6 => @recount(who, color, max(0, @set_aside(color.letter) + [-1, 0, 1, 8][rng.below(4)]))
     7 => if rng.below(2) == 0 { @restart() } else { @wait_twenty_days() }
     8..=11 => @fit(who, @pick(edit rng, :reserved), ring)
     12..=14 => @release(who, @pick(edit rng, :reserved))
     15 | 16 => @undo(who, @pick(edit rng, :active))
-    17 | 18 => @correct(who, @pick(edit rng, :active), ring)
+    17 => @correct(who, @pick(edit rng, :active), ring)
+    18 => @correct(who, @pick(edit rng, :retired), ring)
     19 | 20 => @set_stage(@pick(edit rng, :active), :retired)
     21 | 22 => @set_stage(@pick(edit rng, :retired), :active)
     else => @dismiss(who, @pick(edit rng, :released))
