@@ -12,6 +12,13 @@ expect are_apart(bands("RY-GB"), bands(each("YR-GB", "KY-GK", "GB-RY")))
 
 expect bands("RY-RR").needs(:red) == 3 and bands("RY-RR").needs(:blue) == 0
 
-test "every code reads back" (combination: Combination) {
-  expect parse(combination.code()) == combination
+// The proofs are about combinations, but what's sent and saved is the code. So this tries them all.
+test "every code reads back" {
+  legs = Color.all.flat_map(upper => Color.all.map(lower => (upper, lower)))
+  for (left_upper, left_lower) in legs {
+    for (right_upper, right_lower) in legs {
+      combination = Combination { left_upper, left_lower, right_upper, right_lower }
+      expect parse(combination.code()) == combination
+    }
+  }
 }

@@ -11,4 +11,13 @@ expect seen(each("Y?-GB", "?R-GB", "RY-B?", "RY-?G", "RY-GK")).nearly_fits(bands
 expect not seen(each("R?-GB", "RY-GB", "Y?-BG", "K?-GB", "YR-GB")).nearly_fits(bands("RY-GB"))
 expect not seen("R?-GB").nearly_fits(bands("RR-GB"))
 
-test "every code reads back" (sighting: Sighting) { expect parse(sighting.code()) == sighting }
+test "every code reads back" {
+  choices: List<Color?> = [none] + Color.all.map(color => some(color))
+  legs = choices.flat_map(upper => choices.map(lower => (upper, lower)))
+  for (left_upper, left_lower) in legs {
+    for (right_upper, right_lower) in legs {
+      sighting = Sighting { left_upper, left_lower, right_upper, right_lower }
+      expect parse(sighting.code()) == sighting
+    }
+  }
+}

@@ -2,7 +2,7 @@
 """Runs the built server at the study's largest size.
 
 Twelve colors can tell 1,728 birds apart. This enters 1,500 of them, has several clients race to
-reserve the rest, and checks the result after a restart.
+reserve the rest and to settle some of those, and checks the result after a restart.
 """
 import collections
 import concurrent.futures
@@ -69,16 +69,44 @@ def reserve_until_full(_):
             assert refusal.code == 400 and b"has reserved" in refusal.read(), refusal
 
 
-def check_rules():
+def is_accepted(name, arguments):
+    try:
+        call(name, **arguments)
+        return True
+    except urllib.error.HTTPError as refusal:
+        assert refusal.code == 404, refusal
+        return False
+
+
+def race_to_settle(clients, held_id):
+    """Fits and releases one reservation twice over, all at once. Returns whether it was fitted."""
+    fit, release = ("fitting/fit", {"id": held_id, "record": {}}), ("reservations/release", {"id": held_id})
+    attempts = [fit, release, release, fit]
+    accepted = list(clients.map(is_accepted, *zip(*attempts)))
+    assert accepted.count(True) == 1, accepted
+    is_fitted = attempts[accepted.index(True)] is fit
+    told = [event["what"] for event in call("history/of_bird", id=held_id)]
+    assert told[:-1] == ["Marked as fitted" if is_fitted else "Released"], told
+    return is_fitted
+
+
+def check_rules(fitted):
     reserved = [row["combination"].replace("-", "") for row in call("reservations/list")]
     worn = [row["combination"].replace("-", "") for row in call("birds/list")]
-    assert len(worn) == 1500 and len(reserved) > 100, (len(worn), len(reserved))
+    assert len(worn) == 1500 + fitted and len(reserved) > 100, (len(worn), len(reserved))
     for lost in range(4):
         assert len({code[:lost] + code[lost + 1 :] for code in worn + reserved}) == len(worn + reserved)
 
     needed = collections.Counter("".join(reserved))
     for row in call("stock/list"):
         assert row["reserved"] == needed[LETTERS[COLORS.index(row["color"])]] <= 1000, row
+
+    assert sum(row["in_stock"] for row in call("stock/list")) == 12_000 - 4 * fitted
+
+    for code in reserved + worn[:fitted]:
+        for lost in range(4):
+            found = call("lookup/find", sighting=f"{code[:lost]}?{code[lost + 1 :]}")["matches"]
+            assert [bird["combination"].replace("-", "") for bird in found] == [code], found
 
     found = call("lookup/find", sighting="?O-YL")["matches"]
     assert [bird["combination"] for bird in found] == ["RO-YL"], found
@@ -96,11 +124,12 @@ try:
         enter_birds(codes[first : first + 500])
     with concurrent.futures.ThreadPoolExecutor(4) as clients:
         list(clients.map(reserve_until_full, range(4)))
+        fitted = sum(race_to_settle(clients, held["id"]) for held in call("reservations/list")[:40])
 
     server.kill()
     server.wait()
     server = start()
-    check_rules()
+    check_rules(fitted)
 finally:
     server.kill()
     server.wait()
