@@ -57,7 +57,15 @@ fn force_recall(edit db: State, warned_id: Str, recall: Recall) {
 // Returns the name of the first rule that this edit breaks, or "" if it's allowed. The user "lead"
 // is a lead, and the others are field workers. `told` is what they write in the history.
 fn broken_rule(user_id: Str, make_edit: fn(edit State), told: (Text, Happening)? = none) -> Text {
-  before = sample_state()
+  broken_rule_after(sample_state(), user_id, make_edit, told)
+}
+
+fn broken_rule_after(
+  before: State,
+  user_id: Str,
+  make_edit: fn(edit State),
+  told: (Text, Happening)?,
+) -> Text {
   role = if user_id == "lead" { Role.lead } else { Role.worker }
   var after = copy before, tx = saved_state.fake_tx(user_id, Moment.epoch(), role.rank())
   make_edit(edit after)
@@ -157,6 +165,17 @@ test "a fitted bird differs from all other fitted ones, unless a lead has made i
 
   db.history.put(("retired", "1"), event(:status_set(:active), "lead"))
   expect db.stands_out("fitted") and db.stands_out("retired")
+}
+
+test "a fitting can't make two look-alikes, even from a reservation that shouldn't be there" {
+  var before = sample_state()
+  force_add(edit before, "alike", bird("RR-RK", "bo"))
+  expect broken_rule_after(
+    before,
+    "ann",
+    db => force_fit(edit db, bird("RR-RB", "ann"), 3),
+    ("anns", :fitted),
+  ).contains("other fitted ones")
 }
 
 fn ringed(code: Str, ring: Ring, status: Status = :active) -> Bird {
