@@ -6,6 +6,7 @@ import ../share/combinations { bands }
 import ./account { lead, worker }
 import ./main { play }
 import ./stock { ColorStock, stock_of, stock_up }
+import ./proposals
 
 with scenarios
 
@@ -50,6 +51,19 @@ test "a batch is reserved whole or not at all" {
     expect ann.send(reserving(["RY-GB", "GG-RR", "RY-GG"])) fails e and e.kind is :invalid
     expect ann.send(reserving([])) fails e and e.kind is :invalid
     expect reserved_codes().is_empty()
+  })
+}
+
+// The claim on `reserve` shares this limit with the code.
+test "24 combinations can be reserved at once, but not 25" {
+  play(() => {
+    stock_up([(:red, 99), (:yellow, 99), (:green, 99), (:blue, 99), (:black, 4)])
+    ann = worker("Ann")
+    batch = ann.send(Server.proposals.next(24))
+    expect ann.send(Server.reservations.reserve(batch + [bands("KK-KK")])) fails e
+      and e.message == "Reserve from 1 to 24 combinations at a time."
+    ann.send(Server.reservations.reserve(batch))
+    expect reserved_codes().size == 24
   })
 }
 
