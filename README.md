@@ -22,28 +22,43 @@ Open http://127.0.0.1:8081 and sign in as that lead. `stet run` prints each invi
 Start reading at share/combinations.stet, and then src/state.stet, src/rules.stet and src/access.stet. src/planning.stet chooses the proposals, and the page is in site/.
 
 ## What's proved
-These hold for every mutation, including any that's added later, and are checked again as each change is saved.
+**Of the saved data.** These hold for every mutation, including any that's added later, and are checked again as each change is saved.
 - Each reservation differs in at least two positions from every other one, and from every bird that isn't retired.
+- So do any two active birds that were fitted here, unless a lead has made one of them active again. NOTES.md asks about that case.
+- No two active birds have the same combination or ring number. Which spellings count as the same number is only tested.
 - The reservations never need more bands of a color than are in stock.
-- Only its holder or a lead ends a reservation, whether by releasing or fitting it.
+- Only its holder or a lead ends a reservation, whether by releasing or fitting it. Nobody alters one, or makes one in another's name except by undoing its fitting.
+- A lead's release of someone else's reservation leaves them a warning, which only they can remove.
 - A fitting takes exactly its four bands from the stock, and undoing it gives them back. Only a lead changes the stock in any other way.
 - A fitted bird has the combination that was reserved for it, and a bird's combination never changes.
-- Only a lead enters or retires a bird, or changes the record of someone else's.
-- Nothing in the history is changed or removed.
+- Only a lead enters or retires a bird, or changes the record of someone else's, including its place and remarks. Those are saved and erased with their bird.
+- Each change to a reservation or a bird adds to its history, and any change to the stock but a fitting or its undoing adds to the stock's. A new entry says what was really done, by whom and when. Nothing in the history is changed or removed.
 
-These are proved of single functions.
-- Two combinations count as apart just when any three of their bands tell them apart.
-- The check of a reservation accepts it exactly when it's apart from all the others and its bands are free.
-- The planner's proposals are apart from each other and from what it's told is taken, and together they fit the bands that it's told are free. It gives fewer than were asked for only if no other could be added to them.
+**Of the calls that the page makes.**
+- A lookup of three or four bands is always answered. It lists each active bird and reservation that fits, once, with the bird's own species, sex, ring and date, and nothing else. Its near misses are just those with one color misread, or one band slipped.
+- So any three bands of a reservation find it and nothing else. Any three of an active bird's find it too. If it was fitted here, all that they can find beside it is a bird that a lead entered as already banded, unless a lead has made one of the two active again.
+- A batch of 1 to 24 is reserved exactly when its combinations are apart from each other and from all that are taken, and their bands are free. Just those are then added, in the caller's name.
+- Whatever is proposed can be reserved as it is, unless the data changes first, and none of it is like a combination whose warning is under thirty days old. There are fewer than were asked for only if no other could be added.
+- Each proposal leaves the most of its scarcest color, after the earlier ones in its batch. Of those that tie, it leaves the most overall.
+- A release is accepted exactly when the reservation is still there, and the caller is its holder or a lead. It removes just that one, and a holder's list of warnings has all of theirs.
+- A visitor's lookups and their refusals, and the colors that they're offered, are the same whatever the places, remarks, names, stock, warnings and history are. A lookup tells them nothing of who holds a combination.
 
-The proofs take the store's word that changes are saved whole, one at a time.
+**Where the proofs stop.**
+- They take the store's word that changes are saved whole, one at a time, and the server library's word for who is calling.
+- They end at an export's arguments and result, so they don't cover the network or the page. They say nothing of a call that panics, of a disk that fails, or of timing.
+- They're about the changes that this release makes. What an earlier one saved is checked when this one starts, for the first four rules and for missing notes, and it doesn't start if they're broken.
+
+## What's only checked at run time
+- Only a lead sets someone else's name. That's checked as each change is saved.
 
 ## What's only tested
-- That plentiful colors come first, which is compared with a slow model, and that the planner is told the right combinations and bands.
-- That a lookup lists the right birds, and that a visitor learns nothing of places or remarks. The compiler checks that only one function reads those.
-- Who may edit a bird's place and remarks, or dismiss a warning. Those two rules are also checked as each change is saved.
+- Which fittings, corrections, retirements, entries, deliveries and counts are accepted, and the lists and histories that the team is shown. src/study.tests compares those with a plain model, over random seasons with restarts.
+- The last tie between proposals, which goes by the order of the colors. A slow model works out whole batches.
+- That a code reads back as its combination, which is tried for every one.
+- Who may read what. A visitor is refused every export but a listed few, a field worker is refused the leads', and only a lead learns an email address. The compiler checks that only one function reads places and remarks.
+- The place and the holder that a lookup shows to the team, and the "Enough for" figure.
 - Races between people, lost replies and crashes, in simulation. test/full_size.py races clients on the built server, with 1,500 birds.
-- Accounts, pasted lists, the spreadsheet, and all that the page shows.
+- Accounts, dates, pasted lists, the spreadsheet, and all that the page shows.
 
 ## The page's parts
 It uses Stet's look, data tables, dialogs, menus, toasts, avatars, icons and relative times. The species are a plain select and not a combobox, since there are only seventeen. A lookup's colors are buttons and not a menu, so that each band takes one tap.

@@ -4,6 +4,7 @@ import ./account
 import ./state { Event, Happening, State, the_stock }
 
 pub fn add(edit db: State, edit tx: Tx, subject: Str, happening: Happening) {
+  // The proof that fitted birds differ rests on this, since the history records its one exception.
   claim every id: Text {
     if (old db).was_brought_back(id) { db.was_brought_back(id) }
   }

@@ -62,10 +62,19 @@ spec fn is_as_saved(found: Found, db: State) -> Bool {
 
 // All that a visitor is told, which has no place, and nothing about who holds a combination.
 spec fn visitors_view(db: State, is_wanted: fn(Combination) -> Bool) -> [Found] {
-  birds = db.birds.entries().filter(((_, bird)) => bird.status == :active and is_wanted(bird.combination))
+  birds =
+    db.birds.entries().filter(((_, bird)) => bird.status == :active and is_wanted(bird.combination))
   reservations = db.reservations.entries().filter(((_, held)) => is_wanted(held.combination))
-  birds.map(((id, bird)) => Found { id, combination: bird.combination, wearer: unplaced(bird.profile) })
-    + reservations.map(((id, held)) => Found { id, combination: held.combination, wearer: :reserved(none) })
+  birds.map(((id, bird)) => Found {
+    id,
+    combination: bird.combination,
+    wearer: unplaced(bird.profile),
+  })
+    + reservations.map(((id, held)) => Found {
+      id,
+      combination: held.combination,
+      wearer: :reserved(none),
+    })
 }
 
 spec fn unplaced(profile: state.Profile) -> Wearer {
@@ -81,9 +90,7 @@ export query colors_in_use(_user: User?, db: State) -> List<Color> by anyone {
 
 fn find_where(user: User?, db: State, is_wanted: fn(Combination) -> Bool) -> List<Found> {
   claim lists_just(result, db, is_wanted)
-  claim if user is none {
-    result == visitors_view(db, is_wanted)
-  }
+  claim if user is none { result == visitors_view(db, is_wanted) }
 
   birds = db.birds.all()
     .to_list()
