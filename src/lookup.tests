@@ -104,3 +104,13 @@ test "a typed code that fits nobody offers the birds that are one color away" wi
     expect tab.texts(css(".near-misses .code")) == ["RY-GB"]
   })
 }
+
+test "a code with one band on its left leg finds that bird, and not one with two there"
+    with test_tabs {
+  play(() => {
+    enter_birds(["RY-GB", "RG-BK"])
+    tab = open_tab("/lookup")
+    tab.type("Or type the code", "R-GB")
+    expect tab.texts(css(".matches .code")) == ["RY-GB"]
+  })
+}
