@@ -21,3 +21,31 @@ test "every code reads back" {
     }
   }
 }
+
+// Writes each leg's letters with `within` between them, and puts `between` between the legs.
+fn written(left: Str, right: Str, within: Str, between: Str) -> Text {
+  [left, right].map(leg => leg.chars.map(letter => "{letter}").join(within)).join(between)
+}
+
+fn letters_on(upper: Color?, lower: Color?) -> Text {
+  "{upper?.letter else ""}{lower?.letter else ""}"
+}
+
+test "however the legs are written, no band is read as being on the other one" {
+  (left, right) = (each("R", "RY", "RYK"), each("G", "GB", "GBW"))
+  (within, between) = (each("", " ", "/"), each("-", " - ", "/", " "))
+  code = written(left, right, within, between)
+
+  // With the same mark everywhere, nothing says where the left leg ends.
+  if within == between and left.size + right.size == 4 and left.size != 2 { return }
+
+  if parse(code) is some(sighting) {
+    expect letters_on(sighting.left_upper, sighting.left_lower) == left
+    expect letters_on(sighting.right_upper, sighting.right_lower) == right
+  } else {
+    expect max(left.size, right.size) > 2 or (within != "" and left.size + right.size == 3)
+  }
+
+  expect combinations.parse(code)?.code()
+    == if left.size == 2 and right.size == 2 { some("RY-GB") } else { none }
+}
