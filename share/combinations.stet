@@ -69,19 +69,42 @@ pub fn Combination.code(self) -> Text {
   "{@left_upper.letter}{@left_lower.letter}-{@right_upper.letter}{@right_lower.letter}"
 }
 
-// A code's case doesn't matter, and nor do hyphens, slashes and spaces.
-pub fn letters_of(code: Str) -> Text {
-  code.upper_ascii().replace("-", "").replace("/", "").replace(" ", "")
+const marks: [u8] = ['-', '/', ' ']
+
+// Returns the letters on a code's left leg and on its right, as capitals. The legs are parted by a
+// hyphen, a slash or a space, or else after two letters. It's none if that could be in two places.
+pub fn legs_of(code: Str) -> (List<u8>, List<u8>)? {
+  capitals = code.bytes.upper_ascii()
+  letters = capitals.filter(byte => not marks.has(byte))
+  is_one_word = capitals.contains(letters)
+  partings = marks.filter_map(mark => letters_before(mark, code))
+  left_size = if letters.size == 4 and (partings.is_empty() or partings.has(2)) {
+    2
+  } else if is_one_word {
+    min(2, letters.size)
+  } else if partings.min() == partings.max() {
+    try partings.min()
+  } else {
+    return none
+  }
+
+  (copy letters[..left_size], copy letters[left_size..])
+}
+
+// It's none unless this mark divides the letters in just one place.
+fn letters_before(mark: u8, code: Str) -> Int? {
+  sizes = code.bytes.split(mark).list().map(part => part.count(byte => not marks.has(byte)))
+  [left_size, _] = sizes.filter(size => size > 0) else return none
+  left_size
 }
 
 pub fn parse(code: Str) -> Combination? {
-  letters = letters_of(code)
-  if letters.size != 4 { return none }
+  ([left_upper, left_lower], [right_upper, right_lower]) = try legs_of(code) else return none
   Combination {
-    left_upper: try colors.with_letter(letters[0]),
-    left_lower: try colors.with_letter(letters[1]),
-    right_upper: try colors.with_letter(letters[2]),
-    right_lower: try colors.with_letter(letters[3]),
+    left_upper: try colors.with_letter(left_upper),
+    left_lower: try colors.with_letter(left_lower),
+    right_upper: try colors.with_letter(right_upper),
+    right_lower: try colors.with_letter(right_lower),
   }
 }
 

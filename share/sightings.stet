@@ -104,17 +104,23 @@ pub fn Sighting.code(self) -> Text {
   "{letters[0]}{letters[1]}-{letters[2]}{letters[3]}"
 }
 
-// Reads a code, or the start of one.
+// Reads a code, or the start of one. A band that's alone on its leg, as in R-GB, is taken for the
+// upper one, and a bird that has it as the lower one nearly fits.
 pub fn parse(code: Str) -> Sighting? {
-  letters = combinations.letters_of(code)
-  if letters.size > 4 { return none }
-  var sighting = Sighting {}
-  for index, letter in letters.bytes {
-    if letter == '?' { continue }
-    sighting = sighting.with_band(Position.all[index], try colors.with_letter(letter))
+  (left, right) = try combinations.legs_of(code)
+  (left_upper, left_lower) = try parse_leg(left)
+  (right_upper, right_lower) = try parse_leg(right)
+  Sighting { left_upper, left_lower, right_upper, right_lower }
+}
+
+fn parse_leg(letters: [u8]) -> (Color?, Color?)? {
+  if letters.size > 2 { return none }
+  var bands: [Color?; 2] = [none, none]
+  for index, letter in letters {
+    if letter != '?' { bands[index] = try colors.with_letter(letter) }
   }
 
-  sighting
+  (bands[0], bands[1])
 }
 
 pub Sighting is Shown {

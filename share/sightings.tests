@@ -49,3 +49,7 @@ test "however the legs are written, no band is read as being on the other one" {
   expect combinations.parse(code)?.code()
     == if left.size == 2 and right.size == 2 { some("RY-GB") } else { none }
 }
+
+expect seen("R-GB").code() == "R?-GB" and seen(each("RY-G", "RYG")).code() == "RY-G?"
+
+test "any text can be read" (code: Text) { _ = (parse(code), combinations.parse(code)) }
