@@ -34,3 +34,9 @@ expect problem_in("RY-GB,,,,,,,Ann").contains("seven columns")
 expect problem_in(`RY-GB,"JH`).contains("quotation marks")
 
 test "any text can be read" (text: Text) { _ = read(text) }
+
+test "two ditto marks don't hide the bird between them" {
+  lines = read("RY-GB,,,,,Crater rim\nGG-RR,,,,,\"\nBB-YY,,,,,\"\nKK-WW")
+  expect lines.map(line => (line.number, line.reading is :bird(_)))
+    == [(1, true), (2, false), (4, true)]
+}
