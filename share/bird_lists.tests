@@ -40,3 +40,30 @@ test "two ditto marks don't hide the bird between them" {
   expect lines.map(line => (line.number, line.reading is :bird(_)))
     == [(1, true), (2, false), (4, true)]
 }
+
+type Cell = blank | word | ditto | opening_quote | closing_quote | quoted
+
+table Cell.text(self) -> Str {
+  :blank         => ""
+  :word          => "rim"
+  :ditto         => `"`
+  :opening_quote => `"Big Bird`
+  :closing_quote => `wing 3"`
+  :quoted        => `"Shy, and small"`
+}
+
+test "each bird of a list is read, unless a line is refused" (notes: [(Cell, Cell); 3]) {
+  (separator, codes) = (each(",", "\t"), ["RY-GB", "GG-RR", "BB-YY"])
+  var text = each("", "Bands{separator}\"\n")
+  for at, (place, remarks) in notes {
+    text.add("{codes[at]}{separator.repeat(5)}{place.text()}{separator}{remarks.text()}\n")
+  }
+
+  var found = List<Text>()
+  for line in read(text) {
+    :bird(bird) = line.reading else return
+    found.push(bird.combination.code())
+  }
+
+  expect found == ["RY-GB", "GG-RR", "BB-YY"]
+}
