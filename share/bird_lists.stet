@@ -32,10 +32,23 @@ pub fn read(text: Str) -> List<Line> {
     }
 
     if not has_row { return lines }
+    if reader.row.any(cell => hides_a_bird(cell)) {
+      why = "A quotation mark on this line would hide the birds below it."
+      lines.push(Line { number: reader.line, reading: :problem(why) })
+      continue
+    }
+
     if reader.row.all(cell => cell.is_blank()) { continue }
     if lines.is_empty() and reader.row[0].trim().equals_no_case_ascii("bands") { continue }
     lines.push(Line { number: reader.line, reading: read_row(reader.row) })
   }
+}
+
+// A cell in quotes may have several lines, as remarks from a spreadsheet do. But two stray marks,
+// such as ditto marks, also make one cell of the lines between them.
+fn hides_a_bird(cell: Str) -> Bool {
+  later_lines = cell.cut('\n').1 else return false
+  later_lines.lines().any(line => combinations.parse(line.cut('\t').0.cut(',').0) is not none)
 }
 
 fn read_row(cells: [Text]) -> Reading {

@@ -67,3 +67,9 @@ test "each bird of a list is read, unless a line is refused" (notes: [(Cell, Cel
 
   expect found == ["RY-GB", "GG-RR", "BB-YY"]
 }
+
+test "remarks in quotes may have several lines" {
+  lines = read("RY-GB,,,,,,\"Shy\nand small\"\nGG-RR")
+  expect lines.map(line => line.number) == [1, 3]
+  expect lines[0].reading is :bird(bird) and bird.record.remarks == "Shy\nand small"
+}
