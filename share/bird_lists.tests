@@ -73,3 +73,5 @@ test "remarks in quotes may have several lines" {
   expect lines.map(line => line.number) == [1, 3]
   expect lines[0].reading is :bird(bird) and bird.record.remarks == "Shy\nand small"
 }
+
+expect problem_in("RY-GB,,fortis x scandens").contains("isn't a species")
