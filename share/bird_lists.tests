@@ -75,3 +75,28 @@ test "remarks in quotes may have several lines" {
 }
 
 expect problem_in("RY-GB,,fortis x scandens").contains("isn't a species")
+
+fn species_in(cell: Str) -> Species? {
+  if read("RY-GB,,{cell}")[0].reading is :bird(bird) { bird.record.species } else { none }
+}
+
+test "a species is read by each of its names, but not once something else is said of it" {
+  for species in Species.all {
+    var names: List<Text> = [species.label]
+    if species.scientific.cut(' ') is (genus, some(epithet)) {
+      names.extend([
+        species.scientific,
+        "{genus[..1]}. {epithet}",
+        "{genus[..1]} {epithet}",
+        epithet,
+      ])
+    }
+
+    for name in names {
+      expect species_in(name) == species and species_in(name.upper_ascii()) == species
+      for other in ["fortis x", "cf.", "not", "Passer", "?"] {
+        expect species_in("{other} {name}") is none and species_in("{name} {other}") is none
+      }
+    }
+  }
+}
