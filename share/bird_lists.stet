@@ -84,16 +84,20 @@ fn read_ring(cell: Str) -> Ring? {
   some(Ring.of(Text(cell)) else fail Unreadable { why: "The ring number is too long." })
 }
 
-// Takes its English name, its scientific one, or a short form such as "G. fortis" or "fortis".
 fn read_species(cell: Str) -> Species {
   if cell.is_empty() { return :unknown }
-  typed = cell.lower_ascii()
-  Species.all.first_where(species => {
-    species.label.lower_ascii() == typed or last_word(species.scientific) == last_word(typed)
-  }) else fail Unreadable { why: "“{cell}” isn't a species that's known here." }
+  typed = cell.words().list().join(" ")
+  Species.all.first_where(
+    species => names_of(species).any(name => name.equals_no_case_ascii(typed))
+  ) else fail Unreadable { why: "“{cell}” isn't a species that's known here." }
 }
 
-fn last_word(text: Str) -> Text { Text(text.words().list().last() else "") }
+// Its English name, its scientific one, and short forms such as "G. fortis" or "fortis".
+fn names_of(species: Species) -> List<Text> {
+  (genus, some(epithet)) = species.scientific.cut(' ') else return [species.label]
+  initial = genus.first_bytes(1)
+  [species.label, species.scientific, "{initial}. {epithet}", "{initial} {epithet}", epithet]
+}
 
 fn read_sex(cell: Str) -> Sex {
   match cell.lower_ascii() {
