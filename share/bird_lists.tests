@@ -100,3 +100,7 @@ test "a species is read by each of its names, but not once something else is sai
     }
   }
 }
+
+test "no-break spaces around a cell are ignored" {
+  expect read("Bands\u{a0}\nRY-GB\u{a0},\u{a0},\u{a0}fortis") == read("Bands\nRY-GB,,fortis")
+}
