@@ -1,6 +1,7 @@
 // Reads a list of birds that's typed, or pasted from a spreadsheet.
 import csv
 import time
+import unicode
 import ./combinations { Combination }
 import ./records { Place, Record, Remarks, Ring, Sex, Species }
 
@@ -39,7 +40,7 @@ pub fn read(text: Str) -> List<Line> {
     }
 
     if reader.row.all(cell => cell.is_blank()) { continue }
-    if lines.is_empty() and reader.row[0].trim().equals_no_case_ascii("bands") { continue }
+    if lines.is_empty() and cell_at(reader.row, 0).equals_no_case_ascii("bands") { continue }
     lines.push(Line { number: reader.line, reading: read_row(reader.row) })
   }
 }
@@ -48,7 +49,10 @@ pub fn read(text: Str) -> List<Line> {
 // such as ditto marks, also make one cell of the lines between them.
 fn hides_a_bird(cell: Str) -> Bool {
   later_lines = cell.cut('\n').1 else return false
-  later_lines.lines().any(line => combinations.parse(line.cut('\t').0.cut(',').0) is not none)
+  later_lines.lines().any(line => {
+    first_cell = unicode.trim(line.cut('\t').0.cut(',').0)
+    combinations.parse(first_cell) is not none
+  })
 }
 
 fn read_row(cells: [Text]) -> Reading {
@@ -77,7 +81,7 @@ fn read_bird(cells: [Text]) -> NewBird {
   NewBird { combination, record }
 }
 
-fn cell_at(cells: [Text], column: Int) -> Text { Text(cells.get(column)?.trim() else "") }
+fn cell_at(cells: [Text], column: Int) -> Text { Text(unicode.trim(cells.get(column) else "")) }
 
 fn read_ring(cell: Str) -> Ring? {
   if cell.is_empty() { return none }
