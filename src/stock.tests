@@ -1,6 +1,7 @@
 import test_tabs { css }
-import server/scenarios { TestClient, anonymous, kill, start }
+import server/scenarios { TestClient, anonymous, kill, start, wait }
 import ./account { lead, worker }
+import ./fitting { fitted }
 import ./main { play }
 import ./reservations { reserving }
 
@@ -99,5 +100,19 @@ test "a lead is shown the first steps until there are bands" with scenarios, tes
     expect lead().open_tab("/").is_visible("Set up the study")
     stock_up([(:red, 10)])
     expect not lead().open_tab("/").is_visible("Set up the study")
+  })
+}
+
+test "a count doesn't undo a fitting that's saved while its form is open"
+    with scenarios, test_tabs {
+  play(() => {
+    stock_up([(:red, 10)])
+    (ann, tab) = (worker("Ann"), lead().open_tab("/stock"))
+    tab.click("Recount red")
+    _ = fitted(ann, "RR-RR")
+    wait(5m)
+    tab.type("Bands counted", "9")
+    tab.click("Save the count")
+    expect stock_of(ann, :red).in_stock == 6
   })
 }
