@@ -1,0 +1,77 @@
+// The proofs keep the reservations within the stock's figure. This keeps track of the real red
+// bands, and checks that a team that counts them correctly never gets a figure that's too high.
+import random { Rng }
+import test_tabs { BrowserTab }
+import server/scenarios { TestClient, wait }
+import ../share/records { Record }
+import ./account { lead, worker }
+import ./main { play }
+import ./stock { stock_of, stock_up }
+import ./fitting
+import ./proposals
+import ./reservations
+
+type Camp {
+  ann: TestClient,
+  office: BrowserTab,
+  red_bands: Int,  // Those that aren't on a bird.
+
+  // What the lead found, while their form is open, and whether the figure has changed since.
+  counted: Int? = none,
+  is_count_stale: Bool = false,
+}
+
+test "the stock never shows more bands than there are" with scenarios, test_tabs {
+  set_time_limit(5m)
+  seed = u32(each(0..30))
+  play(() => {
+    var rng = random.new(seed)
+    stock_up([(:red, 60), (:green, 40), (:blue, 40)])
+    var camp = Camp { ann: worker("Ann"), office: lead().open_tab("/stock"), red_bands: 60 }
+    for _ in 0..16 {
+      was = camp.shown()
+      camp.take_step(edit rng)
+      wait(10s)
+      if camp.counted is not none and camp.shown() != was { camp.is_count_stale = true }
+      expect camp.shown() <= camp.red_bands
+    }
+  })
+}
+
+fn Camp.shown(self) -> Int { stock_of(@ann, :red).in_stock }
+
+fn Camp.take_step(edit self, edit rng: Rng) {
+  match rng.below(4) {
+    0 => @red_bands -= @mark_one_fitted().1
+    1 => {
+      stock_up([(:red, 5)])
+      @red_bands += 5
+    }
+    else => if @counted is some(count) { @save_count(count) } else { @begin_count() }
+  }
+}
+
+// Returns the bird's id, and how many of its bands are red.
+fn Camp.mark_one_fitted(self) -> (Text, Int) {
+  @ann.send(Server.reservations.reserve(@ann.send(Server.proposals.next(1))))
+  held = copy (@ann.send(Server.reservations.mine()).last() else panic("it was just made"))
+  @ann.send(Server.fitting.fit(held.id, Record {}))
+  (held.id, held.combination.needs(:red))
+}
+
+fn Camp.begin_count(edit self) {
+  @office.click("Recount red")
+  (@counted, @is_count_stale) = (@red_bands, false)
+}
+
+// A lead who is stopped gives up on that count.
+fn Camp.save_count(edit self, count: Int) {
+  @office.type("Bands counted", "{count}")
+  @office.click("Save the count")
+  if not @is_count_stale {
+    expect @shown() == count and not @office.is_visible("Cancel")
+  }
+
+  if @office.is_visible("Cancel") { @office.click("Cancel") }
+  @counted = none
+}
