@@ -1,4 +1,4 @@
-import calls { Edit }
+import calls { Edit, Seen }
 import test_tabs { css }
 import server/scenarios
 import ../share/records { Record }
@@ -39,7 +39,7 @@ test "a bird's page says who did what to it, newest first" with test_tabs {
 test "the stock's page lists its deliveries and recounts" with test_tabs {
   play(() => {
     stock_up([(:red, 20), (:red, 5)])
-    _ = lead().send(Server.stock.recount(:red, Edit.of(25, 23)))
+    lead().send(Server.stock.recount(:red, Seen.of(25), 23))
     expect lead().open_tab("/stock").texts(css(".history .what"))
       == ["Recounted red, from 25 to 23", "Added 5 red", "Added 20 red"]
   })

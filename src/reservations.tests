@@ -1,4 +1,4 @@
-import calls { Edit, ExportCall }
+import calls { ExportCall, Seen }
 import tasks
 import test_tabs { css }
 import server/scenarios { TestClient, anonymous, becomes_true, wait }
@@ -84,9 +84,10 @@ test "the lead can't count fewer bands than are reserved" {
   play(() => {
     stock_four_colors()
     worker("Ann").send(reserving(["RR-RB"]))
-    expect lead().send(Server.stock.recount(:red, Edit.of(20, 2))) fails e
+    expect lead().send(Server.stock.recount(:red, Seen.of(20), 2)) fails e
       and e.message == "Reservations need 3 red bands. Release some of them first."
-    expect lead().send(Server.stock.recount(:red, Edit.of(20, 3))) == 3
+    lead().send(Server.stock.recount(:red, Seen.of(20), 3))
+    expect stock_of(lead(), :red).in_stock == 3
   })
 }
 

@@ -1,5 +1,5 @@
 // The stock of bands, which the team can see and a lead keeps.
-import calls { Edit }
+import calls { Seen }
 import fields
 import server/backend { Staff, Tx, User }
 import ../share/colors { BandCount, Color }
@@ -40,11 +40,13 @@ export mutation recount(
   edit db: State,
   edit tx: Tx,
   color: Color,
-  change: Edit<Int>,
-) -> Int {
+  seen: Seen<Int>,
+  counted: Int,
+) {
   was = db.in_stock(color)
-  count =
-    BandCount.of(change.over(was)) else fail calls.invalid("Enter a number from 0 to 100,000.")
+  seen.check_unchanged(was)
+  count = BandCount.of(counted)
+    else fail calls.invalid("Enter a number from 0 to 100,000.", field: "counted")
 
   reserved = db.set_aside(color)
   if count < reserved {
@@ -55,5 +57,4 @@ export mutation recount(
 
   db.stock[color] = count
   history.add(edit db, edit tx, the_stock, :recounted(color, was, count))
-  count
 }

@@ -31,9 +31,10 @@ test "a delivery is added once, even if it's sent again after the server is kill
 test "a count doesn't overwrite a change that was made while the lead was counting" with scenarios {
   play(() => {
     stock_up([(:red, 10), (:red, 5)])
-    expect lead().send(Server.stock.recount(:red, Edit.of(10, 8))) fails e
+    expect lead().send(Server.stock.recount(:red, Seen.of(10), 8)) fails e
       and e.code == "changed_elsewhere"
-    expect lead().send(Server.stock.recount(:red, Edit.of(15, 13))) == 13
+    lead().send(Server.stock.recount(:red, Seen.of(15), 13))
+    expect stock_of(lead(), :red).in_stock == 13
   })
 }
 
@@ -41,7 +42,7 @@ test "a count has to be from 0 to 100,000" with scenarios {
   play(() => {
     stock_up([(:red, 100_000)])
     expect lead().send(Server.stock.add(:red, each(0, 1))) fails e and e.kind is :invalid
-    expect lead().send(Server.stock.recount(:red, Edit.of(100_000, -1))) fails e
+    expect lead().send(Server.stock.recount(:red, Seen.of(100_000), -1)) fails e
       and e.kind is :invalid
   })
 }
@@ -55,7 +56,7 @@ test "a field worker sees the stock but can't change it, and a visitor can't see
     expect tab.is_visible("Red") and not tab.is_visible("Add bands")
     expect not tab.is_visible("Recount red")
     expect ann.send(Server.stock.add(:red, 1)) fails e and e.kind is :forbidden
-    expect ann.send(Server.stock.recount(:red, Edit.of(10, 1))) fails e and e.kind is :forbidden
+    expect ann.send(Server.stock.recount(:red, Seen.of(10), 1)) fails e and e.kind is :forbidden
     expect anonymous().send(Server.stock.list()) fails e and e.kind is :signed_out
   })
 }
@@ -114,5 +115,10 @@ test "a count doesn't undo a fitting that's saved while its form is open"
     tab.type("Bands counted", "9")
     tab.click("Save the count")
     expect stock_of(ann, :red).in_stock == 6
+    expect tab.has_text(css("dialog"), "That wasn't saved, because this has changed")
+
+    tab.type("Bands counted", "5")
+    tab.click("Save the count")
+    expect stock_of(ann, :red).in_stock == 5
   })
 }

@@ -1,7 +1,7 @@
 // Plays random seasons on the real server, and on a model that's written from SPEC.md and NOTES.md.
 // After each step, they have to agree on whether it was accepted, and on all that the team is
 // shown.
-import calls { Edit, ExportCall }
+import calls { Edit, ExportCall, Seen }
 import random { Rng }
 import server/scenarios { TestClient, anonymous, kill, start, wait }
 import ../share/bird_lists { NewBird }
@@ -284,7 +284,7 @@ fn Study.deliver(edit self, who: Who, color: Color, count: colors.BandCount) {
 }
 
 fn Study.recount(edit self, who: Who, color: Color, count: Int) {
-  call = Server.stock.recount(color, Edit.of(@stock.get(color.letter) else 0, count))
+  call = Server.stock.recount(color, Seen.of(@stock.get(color.letter) else 0), count)
   if @attempt(who, call, who == :lead and count >= @set_aside(color.letter)) {
     @stock[color.letter] = count
   }

@@ -1,5 +1,5 @@
 // The lead's two ways to change the stock.
-import editing { Draft }
+import calls
 import widgets/dialog
 import ../../share/colors { Color }
 import ../../src/stock { ColorStock }
@@ -32,22 +32,22 @@ pub view AddBandsDialog(on.close) {
 }
 
 pub view RecountDialog(row: ColorStock, on.close) {
-  var draft = Draft.of(row.in_stock)
+  // Counting takes a while, so a change matters even if it comes before anything is typed.
+  live decision = calls.deciding_on(row.in_stock)
 
   <dialog.Dialog aria-label="Recount" on.close={on.close()}>
     <form
-      edits={edit @draft}
       key={row.color}
       on.submit={
-        await Server.stock.recount(row.color, form)
+        await Server.stock.recount(row.color, @decision.seen, form)
         on.close()
       }
     >
       <h2>"Recount {row.color.name}"</h2>
       <p class="muted">
-        "Count every band that isn't on a bird, including the {row.reserved} reserved, wherever they are."
+        "The stock says {row.in_stock}. Count every band that isn't on a bird, including the {row.reserved} reserved, wherever they are."
       </p>
-      <Field label="Bands counted" value={edit @draft} inputmode="numeric" required autofocus/>
+      <Field label="Bands counted" name="counted" inputmode="numeric" required autofocus/>
       <footer>
         <button type="button" on.click={on.close()}>"Cancel"</button>
         <button class="primary">"Save the count"</button>
