@@ -4,7 +4,7 @@ import ./account { lead, worker }
 import ./fitting { fitted }
 import ./main { play }
 import ./reservations { reserved, reserving, stock_four_colors }
-import ./stock { ColorStock, stock_of }
+import ./stock { ColorStock, stock_of, stock_up }
 
 with scenarios
 
@@ -83,6 +83,18 @@ test "a retired bird can't come back while a look-alike is reserved, and is mark
     // Undoing would now make a reservation that's too much like a bird.
     expect ann.send(Server.fitting.undo(seen_bird(second))) fails e
       and e.message.contains("too much like RR-RB")
+  })
+}
+
+test "bands that were never fitted, and have been counted since, aren't added again" {
+  play(() => {
+    stock_up([(:red, 4)])
+    ann = worker("Ann")
+    id = fitted(ann, "RR-RR")
+    stock_up([(:red, 1)])
+    lead().send(Server.stock.recount(:red, Seen.of(1), 5))
+    _ = ann.post_call(Server.fitting.undo(seen_bird(id)))
+    expect stock_of(ann, :red).in_stock == 5
   })
 }
 
