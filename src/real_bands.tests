@@ -5,6 +5,7 @@ import test_tabs { BrowserTab }
 import server/scenarios { TestClient, wait }
 import ../share/records { Record }
 import ./account { lead, worker }
+import ./birds { seen_bird }
 import ./main { play }
 import ./stock { stock_of, stock_up }
 import ./fitting
@@ -14,7 +15,8 @@ import ./reservations
 type Camp {
   ann: TestClient,
   office: BrowserTab,
-  red_bands: Int,  // Those that aren't on a bird.
+  red_bands: Int,             // Those that aren't on a bird.
+  mistakes: List<Text> = [],  // The ids of birds that were marked as fitted, but never were.
 
   // What the lead found, while their form is open, and whether the figure has changed since.
   counted: Int? = none,
@@ -41,12 +43,14 @@ test "the stock never shows more bands than there are" with scenarios, test_tabs
 fn Camp.shown(self) -> Int { stock_of(@ann, :red).in_stock }
 
 fn Camp.take_step(edit self, edit rng: Rng) {
-  match rng.below(4) {
+  match rng.below(7) {
     0 => @red_bands -= @mark_one_fitted().1
     1 => {
       stock_up([(:red, 5)])
       @red_bands += 5
     }
+    2 => @mistakes.push(@mark_one_fitted().0)
+    3 => if @mistakes.pop() is some(id) { _ = @ann.post_call(Server.fitting.undo(seen_bird(id))) }
     else => if @counted is some(count) { @save_count(count) } else { @begin_count() }
   }
 }
