@@ -93,7 +93,13 @@ test "bands that were never fitted, and have been counted since, aren't added ag
     id = fitted(ann, "RR-RR")
     stock_up([(:red, 1)])
     lead().send(Server.stock.recount(:red, Seen.of(1), 5))
-    _ = ann.post_call(Server.fitting.undo(seen_bird(id)))
+    expect ann.send(Server.fitting.undo(seen_bird(id))) fails e
+      and e.message.starts_with("The red bands have been recounted since")
+    expect stock_of(ann, :red).in_stock == 5
+
+    // The way that it suggests frees the combination, and a count from before a fitting is no bar.
+    lead().send(Server.birds.set_status(seen_bird(id), :mistaken))
+    ann.send(Server.fitting.undo(seen_bird(fitted(ann, "RR-RR"))))
     expect stock_of(ann, :red).in_stock == 5
   })
 }

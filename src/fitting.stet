@@ -36,6 +36,15 @@ export mutation undo(user: User, edit db: State, edit tx: Tx, seen: Seen<ShownBi
   holder_id = bird.holder_id else fail calls.invalid("This bird's bands were never reserved here.")
   if bird.status != :active { fail calls.invalid("This bird has been retired.") }
 
+  // Bands that were never fitted were there to be counted, so the stock may have them already.
+  for color in history.recounted_since_fitting(db, id) {
+    if bird.combination.needs(color) > 0 {
+      fail calls.invalid(
+        "The {color.name} bands have been recounted since, so this could count some twice. A lead can retire this bird as entered by mistake."
+      )
+    }
+  }
+
   db.birds.remove(id)
   db.field_notes.remove(id)
   db.put_back_in_stock(bird.combination)

@@ -1,5 +1,6 @@
 // Who did what to a bird or to the stock, and when.
 import server/backend { Tx, User }
+import ../share/colors { Color }
 import ./account
 import ./state { Event, Happening, State, the_stock }
 
@@ -10,6 +11,17 @@ pub fn add(edit db: State, edit tx: Tx, subject: Str, happening: Happening) {
   }
 
   db.history.insert((subject, tx.new_id()), Event { happening, user_id: tx.user_id, at: tx.now })
+}
+
+// The colors that a lead has counted since this bird was last marked as fitted.
+pub fn recounted_since_fitting(db: State, id: Str) -> List<Color> {
+  events = db.history.all().under(id).to_list()
+  (fitting, _) = events.last_where(((_, event)) => event.happening == :fitted)
+    else panic("each fitting is in the history")
+
+  // An event's id sorts after every earlier one's, whatever their subjects.
+  later = db.history.all().under(the_stock).after((the_stock, fitting.1)).values()
+  later.filter_map(event => if event.happening is :recounted(color, _, _) { color } else { none })
 }
 
 pub data Told { key id: Text, what: Text, who: Text, at: Moment }

@@ -42,6 +42,7 @@ data Entry {
   stage: Stage,
   ring: Ring? = none,
   told: List<(Text, Who)>,
+  is_recounted: Bool = false,  // Whether one of its colors has been counted since it was fitted.
 }
 
 data Warning { id: Text, code: Text, holder: Who, days_old: Int = 0 }
@@ -217,6 +218,7 @@ fn Study.fit(edit self, who: Who, at: Int, ring: Ring?) {
   if not @attempt(who, Server.fitting.fit(entry.id, Record { ring }), is_allowed) { return }
   @move(at, :active, "Marked as fitted", who)
   @entries[at].ring = ring
+  @entries[at].is_recounted = false
   @use_bands(entry.code, 1)
 }
 
@@ -225,6 +227,7 @@ fn Study.undo(edit self, who: Who, at: Int) {
   if not entry.is_bird() { return }
   is_allowed = entry.stage == :active
     and entry.holder is not none
+    and not entry.is_recounted
     and entry.may_be_changed_by(who)
     and look_alikes(entry.code, @taken()) == 1
   if not @attempt(who, Server.fitting.undo(seen_bird(entry.id)), is_allowed) { return }
@@ -287,6 +290,9 @@ fn Study.recount(edit self, who: Who, color: Color, count: Int) {
   call = Server.stock.recount(color, Seen.of(@stock.get(color.letter) else 0), count)
   if @attempt(who, call, who == :lead and count >= @set_aside(color.letter)) {
     @stock[color.letter] = count
+    for edit entry in @entries {
+      if entry.code.contains(color.letter) { entry.is_recounted = true }
+    }
   }
 }
 
