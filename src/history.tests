@@ -36,6 +36,18 @@ test "a bird's page says who did what to it, newest first" with test_tabs {
   })
 }
 
+test "a save that changes nothing isn't in a bird's history" {
+  play(() => {
+    stock_four_colors()
+    ann = worker("Ann")
+    id = fitted(ann, "RY-GB")
+    lead().send(Server.birds.set_status(seen_bird(id), :active))
+    _ = ann.send(Server.birds.correct(id, Edit.of(Record {}, Record {})))
+    expect ann.send(Server.history.of_bird(id)).map(told => told.what)
+      == ["Marked as fitted", "Reserved RY-GB"]
+  })
+}
+
 test "the stock's page lists its deliveries and recounts" with test_tabs {
   play(() => {
     stock_up([(:red, 20), (:red, 5)])
