@@ -202,8 +202,12 @@ fn has_happened(before: State, after: State, subject: Text, happening: Happening
     :fitted => old_bird is none and held is none and are_same_bands(was_held, bird)
     :fitting_undone => bird is none and are_same_bands(held, old_bird)
     :entered => old_bird is none and bird is some(entered) and entered.holder_id is none
-    :corrected => old_bird is not none and bird?.status == old_bird?.status
-    :status_set(status) => old_bird is some(was) and bird == Bird { ..was, status }
+    :corrected => old_bird is not none
+      and bird?.status == old_bird?.status
+      and (bird != old_bird or after.field_notes.get(subject) != before.field_notes.get(subject))
+    :status_set(status) => old_bird is some(was)
+      and was.status != status
+      and bird == Bird { ..was, status }
     :added(color, count) =>
       subject == the_stock and after.in_stock(color) - before.in_stock(color) == count
     :recounted(color, was, now) =>

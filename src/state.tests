@@ -302,8 +302,16 @@ test "the history says what was done, by whom and when" {
     ),
   ).contains(rule)
 
+  expect broken_rule("lead", _ => {}, told: ("fitted", each(:corrected, :status_set(:active))))
+    .contains(rule)
+
   own = event(:corrected, "ann")
-  expect broken_rule("ann", db => db.history.put(("fitted", "2"), own)) == ""
+  expect broken_rule("ann", db => force_correct(edit db, own)) == ""
   forged = each(Event { ..own, user_id: "bo" }, Event { ..own, at: own.at - 1h })
-  expect broken_rule("ann", db => db.history.put(("fitted", "2"), forged)).contains(rule)
+  expect broken_rule("ann", db => force_correct(edit db, forged)).contains(rule)
+}
+
+fn force_correct(edit db: State, told: Event) {
+  db.field_notes.put("fitted", Private("team", FieldNotes { place: "Crater rim", remarks: "" }))
+  db.history.put(("fitted", "2"), told)
 }
