@@ -99,7 +99,10 @@ export mutation correct(
   change: Edit<Record>,
 ) -> Record {
   var bird = access.bird_to_edit(db, tx, id)
-  record = change.over(shown(user, db, id, bird).record)
+  saved = shown(user, db, id, bird).record
+  record = change.over(saved)
+  if record == saved { return record }
+
   recording.check_date(record, tx.now)
   bird.profile = recording.profile_of(record)
   if bird.status == :active { recording.check_ring(db, id, bird.profile) }
@@ -122,7 +125,8 @@ export mutation set_status(
   id = seen.value.id
   var bird = access.bird(db, id)
   seen.check_unchanged(shown(user, db, id, bird))
-  if status == :active and bird.status != :active { recording.check_can_add(db, id, bird) }
+  if status == bird.status { return }
+  if status == :active { recording.check_can_add(db, id, bird) }
 
   bird.status = status
   db.birds.put(id, bird)

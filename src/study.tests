@@ -245,18 +245,17 @@ fn Study.correct(edit self, who: Who, at: Int, ring: Ring?) {
 
   change = Edit.of(Record { ring: entry.ring }, Record { ring })
   if not @attempt(who, Server.birds.correct(entry.id, change), is_allowed) { return }
-  @move(at, entry.stage, "Record corrected", who)
+  if ring != entry.ring { @move(at, entry.stage, "Record corrected", who) }
   @entries[at].ring = ring
 }
 
 fn Study.set_stage(edit self, at: Int, stage: Stage) {
   entry = copy @entries[at]
-  if not entry.is_bird() or entry.stage == stage { return }
+  if not entry.is_bird() { return }
   call =
     Server.birds.set_status(seen_bird(entry.id), if stage == :active { :active } else { :dead })
-  if not @attempt(:lead, call, stage == :retired or @allows_banded(entry.code, entry.ring)) {
-    return
-  }
+  is_allowed = stage == :retired or entry.stage == stage or @allows_banded(entry.code, entry.ring)
+  if not @attempt(:lead, call, is_allowed) or entry.stage == stage { return }
 
   @move(
     at,
