@@ -1,6 +1,6 @@
 import tasks
 import test_tabs { css }
-import server/scenarios { becomes_true }
+import server/scenarios { becomes_true, wait }
 import ../share/combinations { bands }
 import ../share/records { Record }
 import ./account { lead, worker }
@@ -79,4 +79,20 @@ test "the lead pastes a list, is shown what's wrong with each line, and then ent
     tab.click("RY-GK")
     expect tab.texts(css(".look-alikes .band")).join("") == "RYGB"
   })
+}
+
+// Enters RY-GB over a slow link, changes the list to `typed` meanwhile, and returns what's left.
+fn left_after_typing(typed: Str) -> Text {
+  tab = lead().open_tab("/birds/enter")
+  tab.type("One bird to a line", "RY-GB\n")
+  tab.set_network(:late_request(5s))
+  tab.click("Enter 1 bird")
+  tab.type("One bird to a line", typed)
+  wait(30s)
+  expect lead().send(Server.birds.list()).map(row => row.combination) == [bands("RY-GB")]
+  if tab.address() == "/birds/enter" { tab.value("One bird to a line") } else { "" }
+}
+
+test "a bird that's typed while the list is being saved stays on the screen" with test_tabs {
+  play(() => { expect left_after_typing("RY-GB\nGG-RR") == "GG-RR" })
 }
