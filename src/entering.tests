@@ -96,3 +96,12 @@ fn left_after_typing(typed: Str) -> Text {
 test "a bird that's typed while the list is being saved stays on the screen" with test_tabs {
   play(() => { expect left_after_typing("RY-GB\nGG-RR") == "GG-RR" })
 }
+
+test "no line is cleared unless it was entered, wherever it's typed" with test_tabs {
+  play(() => {
+    lines = [each("", "KK-WW"), each("", "RY-GB", "RY-GB, JH-1"), each("", "GG-RR")]
+    typed = lines.filter(line => line != "").join("\n") + "\n"
+    left = left_after_typing(typed).lines()
+    expect lines.all(line => line is "" | "RY-GB" or left.has(line))
+  })
+}
