@@ -35,10 +35,13 @@ view ListForm() {
     skip if running
 
     count = @newcomers.size
+    sent = Set.of(@text.lines().map(line => Text(line)))
     await Server.entering.enter(@newcomers)
-    @text = ""
     toasts.show("Entered {count.with_noun("bird", "birds")}.", kind: :success)
-    router.push("/birds")
+
+    // On a slow link, they may have gone on typing.
+    @text = @text.lines().filter(line => not line.is_blank() and not sent.has(line)).join("\n")
+    if @text.is_empty() { router.push("/birds") }
   }
 
   <div class="columns entering-columns">
