@@ -51,12 +51,15 @@ export mutation reserve(edit db: State, edit tx: Tx, wanted: List<Combination>) 
       and every combination in wanted { holds(db, tx.user_id, combination) }
   }
 
+  claim keeps_reservations(old db, db)
+
   if not 1 <= wanted.size <= combinations.max_batch {
     fail calls.invalid("Reserve from 1 to {combinations.max_batch} combinations at a time.")
   }
 
   for done, combination in wanted {
     invariant every earlier in wanted[..done] { holds(db, tx.user_id, earlier) }
+    invariant keeps_reservations(old db, db)
     invariant db.has_told_changes_since(old db)
     invariant (old db).can_reserve(wanted[..done])
     invariant every other: Combination {
@@ -84,6 +87,12 @@ spec fn holds(db: State, user_id: Str, combination: Combination) -> Bool {
     db.reservations.row(id) is some(held)
       and held.combination == combination
       and held.holder_id == user_id
+  }
+}
+
+spec fn keeps_reservations(before: State, after: State) -> Bool {
+  every id: Text {
+    if before.reservations.row(id) is some(held) { after.reservations.row(id) == held }
   }
 }
 
