@@ -1,10 +1,16 @@
+import tasks
 import test_tabs { open_tab }
 import server/scenarios { TestClient, anonymous, checkpoint }
-import ./account { lead, mailed_code, signed_in }
+import ../share/records { Record }
+import ./account { lead, mailed_code, signed_in, worker }
+import ./birds { seen_bird }
+import ./fitting { fitted }
 import ./main { play }
 import ./people
+import ./reservations { reserved, stock_four_colors }
 import ./reset
 import ./roles { Role }
+import ./stock
 
 // Returns someone whom the lead has invited, and their account's id.
 pub fn invited(name: Str, role: Role = :worker) -> (TestClient, Text) {
@@ -54,5 +60,46 @@ test "a lead can disable another, even the first, but not themselves" with scena
     ann.send(Server.people.set_disabled(id_of(ann, "lead"), true))
     expect first.send(Server.people.list()) fails e and e.kind is :signed_out
     expect ann.send(Server.people.set_disabled(ann_id, true)) fails e and e.kind is :forbidden
+  })
+}
+
+test "a lead who is demoted or disabled can't use the ids that they had" with scenarios {
+  play(() => {
+    stock_four_colors()
+    ((ann, ann_id), bo) = (invited("ann", :lead), worker("bo"))
+    (held, bird) = (reserved(bo, "RY-GB"), seen_bird(fitted(bo, "GG-RR")))
+    (removal, refusal) = each(
+      (Server.people.set_role(ann_id, :worker), 403),
+      (Server.people.set_disabled(ann_id, true), 401),
+    )
+
+    lead().send(removal)
+    for call in [
+      Server.reservations.release(held),
+      Server.fitting.fit(held, Record {}),
+      Server.fitting.undo(bird),
+      Server.birds.set_status(bird, :dead),
+      Server.stock.add(:red, 1),
+    ] {
+      expect ann.post_call(call).status() == refusal
+    }
+  })
+}
+
+test "of two leads who remove each other at once, one is left" with scenarios {
+  play(() => {
+    ((ann, ann_id), first) = (invited("ann", :lead), lead())
+    first_id = id_of(first, "lead")
+    simulate(only: [], () => {
+      statuses = tasks.map_index(2, i => {
+        if i == 0 {
+          return ann.post_call(Server.people.set_role(first_id, :worker)).status()
+        }
+
+        first.post_call(Server.people.set_disabled(ann_id, true)).status()
+      })
+
+      expect statuses.count(status => status == 200) == 1
+    })
   })
 }
