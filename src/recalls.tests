@@ -16,6 +16,7 @@ test "a holder is warned of what the lead released, until they dismiss that"
     tab = ann.open_tab("/")
     lead().send(Server.reservations.release(id))
     expect becomes_true(10s, () => tab.texts(css(".recall strong")) == ["Don't fit RY-GB."])
+    expect tab.has_text(css(".recall"), "until they've entered that bird and recounted its colors")
 
     bo.send(Server.recalls.dismiss(id))
     expect bo.send(Server.recalls.mine()).is_empty() and ann.send(Server.recalls.mine()).size == 1

@@ -68,7 +68,7 @@ view RecallAlert(warning: Warning) {
     <p>
       <strong>"Don't fit {warning.combination}."</strong>
       " {warning.lead} released it on {locale.moment_date(warning.at)}."
-      " If it's on a bird already, ask them to enter that bird."
+      " If it's on a bird already, keep this until they've entered that bird and recounted its colors."
     </p>
     <button
       class="small"
