@@ -1,23 +1,28 @@
 # Notes
 
 ## Open questions
-- **May a retired bird come back after a look-alike of it has been fitted?** Retiring a bird frees its combination. If RY-GB is retired as dead, RY-GG is fitted, and RY-GB then turns up alive, two issued birds share three bands. That's the only way that they can. A lead may still make it active again, since a lookup would otherwise name the wrong bird with no warning. Both are then marked and both are found. Never issuing anything like a retired bird would rule this out, but would leave fewer combinations.
-- **Can a band slip?** The spec takes the four positions as fixed. On a real leg, a band that has lost its neighbor may slide, so that nobody can tell whether it was the upper or the lower one. RY-GB and YR-GB differ in two positions, yet would then look alike. The app issues by the spec's rule, and a lookup also lists the birds that would match if the band had slipped. Should it refuse such pairs too? Fewer combinations would be left.
+- **Should what a lead releases stay off limits until its holder answers?** The holder may have put it on a bird already, out of reach of the app. It isn't proposed meanwhile, but anyone can choose it by hand, with no warning, and two birds then wear the same bands. Its bands count as free too, and entering that bird later doesn't take them from the stock. The spec frees whatever is released, so the app does. It could refuse that combination until the holder answers, and let them still mark it as fitted.
+- **Should a worker be able to erase an old bird?** They can undo their own fitting however long ago it was, unless one of its colors has been recounted, and then return the reservation. That frees the combination of a bird that may be alive, and no lead is told. Undoing could be left to leads after a few days.
+- **May a retired bird come back after a look-alike of it has been fitted?** Retiring a bird frees its combination. If RY-GB is retired as dead, RY-GG is fitted, and RY-GB then turns up alive, two issued birds share three bands. That's the only way that they can. A lead may still make it active again, since a lookup would otherwise name the wrong bird with no warning. Both are then marked and both are found. The spec has no retiring, and says that a new combination differs from all fitted ones. Never issuing anything like a retired bird would keep to its letter and rule this out, but would leave fewer combinations.
+- **Can a band slip?** The spec takes the four positions as fixed. On a real leg, a band that has lost its neighbor may slide, so that nobody can tell whether it was the upper or the lower one. RY-GB and YR-GB differ in two positions, yet would then look alike. The app issues by the spec's rule, and a lookup also lists the birds that would match if the band had slipped. Such pairs are common: with six equal colors, each of the first 24 proposals is in one. Should it refuse them too? Fewer combinations would be left.
+- **Do plentiful colors matter more than how many birds can be banded?** Taking the most plentiful each time can use up the combinations early. With ample bands, the proposals ran out at 19 of a possible 27 for three colors, and at 168 to 192 of 216 for six. Proposing from one fixed pattern would reach them all in a new study, but would favor plentiful colors less.
 - **Is "anyone" the public?** It's taken that way, so a lookup needs no account. Visitors aren't shown places, remarks or people.
 - **May birds that were banded before the app break the rule?** They're taken to, since they exist either way. They're accepted, and marked as look-alikes.
+- **How far is the team trusted?** Anyone can take a teammate's name, and the history shows people by their present names. An invitation still works after the lead who sent it is disabled, so check the list of people then. Names could be made unique, and such invitations withdrawn.
 
 ## Rules that must always hold
 ### Combinations
 - A reserved combination differs in at least two positions from every other one that's reserved or on a bird, even when two people reserve at once.
 - Any three bands of a reserved or fitted combination find it, and no other that was issued, unless a lead has made one of the two birds active again.
 - The reservations never need more bands of a color than remain.
+- If the lead counts correctly, no count or undone fitting leaves the stock with more bands than there are.
 - Only its holder or a lead can release a reservation, or mark it as fitted. Their release is never refused.
 - When a lead releases someone else's reservation, its holder is warned until they dismiss that themselves.
 - Nobody reserves in someone else's name, and a reservation never changes its colors or its holder. Undoing a fitting gives it back to the same holder.
 - A bird's colors never change.
 - Only a lead changes the stock, except that fitting a combination uses up exactly its four bands, and undoing that gives them back.
 - Only a lead enters a bird that's already banded, or retires one.
-- Each change to a reservation, a bird or the stock is written in the history, with what was done, by whom and when. The history is never rewritten.
+- Each change to a reservation, a bird or the stock is written in the history, with what was done, by whom and when. A save that leaves a bird as it was isn't. The history is never rewritten.
 - Every bird has its place and remarks saved with it, even if they're blank, and they're erased when it is.
 - No two active birds have the same combination, or the same ring number.
 
@@ -36,14 +41,18 @@ Nobody joins without an invitation. There can be several leads, and each can dem
 ## Other rules
 - There are twelve colors to choose from, each with its own letter. A delivery or a count can't take one over 100,000.
 - The stock counts every band that isn't on a bird, including those in someone's kit. A count below what's reserved is refused until enough has been released.
+- A count is stopped once if that color's stock has changed since its form was opened. Open the form before counting.
 - Each proposal is the one that leaves the most of its scarcest color, once the earlier ones in its batch are set aside. Ties go to the one whose four bands are most plentiful overall, adding up for each band what would be left of its color. After that they go by the order of the colors.
 - Up to 24 combinations are reserved at once, all or none. A worker may also choose their own, under the same rules.
-- "Enough for" on the stock's page is how many more birds the proposals would band, counted up to 100. Other choices might band a few more.
+- "Enough for" on the stock's page is how many more birds the proposals would band, counted up to 100. Other choices might band more.
 - A reservation never expires, even if its holder is disabled.
 - Nothing like a reservation that a lead released is proposed until its holder dismisses the warning, or for thirty days. It can still be chosen by hand.
 - Up to 500 banded birds are entered at once, all or none, and they take nothing from the stock. One that's within a band of a reservation is refused until that's released or fitted.
-- Undoing a fitting erases the bird's record. It's refused if a look-alike has been entered since.
+- In such a list, a species is its English name, its scientific one, or a short form such as G. fortis or fortis. Anything more, as in fortis x scandens, is refused. So is a quotation mark that would make one cell of other birds' lines.
+- Undoing a fitting erases the bird's record. It's refused if a look-alike has been entered since, or if one of its colors has been recounted, since that count may include its bands. A lead can retire it as entered by mistake instead.
 - A retired bird keeps its record, and only a lead can change that. Lookups leave it out, and its combination may be issued again.
 - A lookup needs three bands or four, and finds reservations as well as birds. With four, it also lists those that are one color away.
+- A hyphen, a slash or a space parts a code's legs, so R-GB has one band on the left. A code is refused if it has three bands on a leg, or three in all and could be parted in two places.
+- The page shows the stock's latest 20 deliveries and counts, and a bird's latest 200 events.
 - A banding date can't be later than today in the Galápagos.
 - Ring numbers are compared without their case, spaces or hyphens, of whatever kind, so a no-break space or a dash makes no difference.

@@ -32,12 +32,12 @@ Start reading at share/combinations.stet, and then src/state.stet, src/rules.ste
 - A fitting takes exactly its four bands from the stock, and undoing it gives them back. Only a lead changes the stock in any other way.
 - A fitted bird has the combination that was reserved for it, and a bird's combination never changes.
 - Only a lead enters or retires a bird, or changes the record of someone else's, including its place and remarks. Those are saved and erased with their bird.
-- Each change to a reservation or a bird adds to its history, and any change to the stock but a fitting or its undoing adds to the stock's. A new entry says what was really done, by whom and when. Nothing in the history is changed or removed.
+- Each change to a reservation or a bird adds to its history, and any change to the stock but a fitting or its undoing adds to the stock's. A new entry says what was really done, by whom and when, and one for a correction or a status means that something changed. Nothing in the history is changed or removed.
 
 **Of the calls that the page makes.**
 - A lookup of three or four bands is always answered. It lists each active bird and reservation that fits, once, with the bird's own species, sex, ring and date, and nothing else. Its near misses are just those with one color misread, or one band slipped.
 - So any three bands of a reservation find it and nothing else. Any three of an active bird's find it too. If it was fitted here, all that they can find beside it is a bird that a lead entered as already banded, unless a lead has made one of the two active again.
-- A batch of 1 to 24 is reserved exactly when its combinations are apart from each other and from all that are taken, and their bands are free. Just those are then added, in the caller's name.
+- A batch of 1 to 24 is reserved exactly when its combinations are apart from each other and from all that are taken, and their bands are free. Just those are then added, in the caller's name, and the earlier reservations stay as they were.
 - Whatever is proposed can be reserved as it is, unless the data changes first, and none of it is like a combination whose warning is under thirty days old. There are fewer than were asked for only if no other could be added.
 - Each proposal leaves the most of its scarcest color, after the earlier ones in its batch. Of those that tie, it leaves the most overall.
 - A release is accepted exactly when the reservation is still there, and the caller is its holder or a lead. It removes just that one, and a holder's list of warnings has all of theirs.
@@ -46,15 +46,17 @@ Start reading at share/combinations.stet, and then src/state.stet, src/rules.ste
 **Where the proofs stop.**
 - They take the store's word that changes are saved whole, one at a time, and the server library's word for who is calling.
 - They end at an export's arguments and result, so they don't cover the network or the page. They say nothing of a call that panics, of a disk that fails, or of timing.
-- They're about the changes that this release makes. What an earlier one saved is checked when this one starts, for the first four rules and for missing notes, and it doesn't start if they're broken.
+- They're about the stock's figure and the birds that are recorded, and can't tell whether those match the island. NOTES.md asks about the ways that they can differ.
+- They're about the changes that this release makes. What an earlier one saved is checked when this one starts, for the first four rules and for missing notes, and it doesn't start if they're broken. If two birds' rings differ only by a kind of dash or space, its log names them, and one has to be corrected in the earlier release.
 
 ## What's only checked at run time
 - Only a lead sets someone else's name. That's checked as each change is saved.
 
 ## What's only tested
 - Which fittings, corrections, retirements, entries, deliveries and counts are accepted, and the lists and histories that the team is shown. src/study.tests compares those with a plain model, over random seasons with restarts.
+- That counts and undone fittings never leave the stock with more bands than there really are. src/real_bands.tests plays them in random orders.
 - The last tie between proposals, which goes by the order of the colors. A slow model works out whole batches.
-- That a code reads back as its combination, which is tried for every one.
+- That a code reads back as its combination, which is tried for every one, and that each band of a typed code stays on its leg.
 - Who may read what. A visitor is refused every export but a listed few, a field worker is refused the leads', and only a lead learns an email address. The compiler checks that only one function reads places and remarks.
 - The place and the holder that a lookup shows to the team, and the "Enough for" figure.
 - Races between people, lost replies and crashes, in simulation. test/full_size.py races clients on the built server, with 1,500 birds.
