@@ -15,7 +15,7 @@
 - A reserved combination differs in at least two positions from every other one that's reserved or on a bird, even when two people reserve at once.
 - Any three bands of a reserved or fitted combination find it, and no other that was issued, unless a lead has made one of the two birds active again.
 - The reservations never need more bands of a color than remain.
-- If the lead counts correctly, no count or undone fitting leaves the stock with more bands than there are.
+- Neither a correct count, made while its form is open, nor undoing a mistaken fitting leaves the stock with more bands than there are.
 - Only its holder or a lead can release a reservation, or mark it as fitted. Their release is never refused.
 - When a lead releases someone else's reservation, its holder is warned until they dismiss that themselves.
 - Nobody reserves in someone else's name, and a reservation never changes its colors or its holder. Undoing a fitting gives it back to the same holder.

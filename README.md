@@ -54,7 +54,7 @@ Start reading at share/combinations.stet, and then src/state.stet, src/rules.ste
 
 ## What's only tested
 - Which fittings, corrections, retirements, entries, deliveries and counts are accepted, and the lists and histories that the team is shown. src/study.tests compares those with a plain model, over random seasons with restarts.
-- That counts and undone fittings never leave the stock with more bands than there really are. src/real_bands.tests plays them in random orders.
+- That a correct count, or undoing a mistaken fitting, never leaves the stock with more bands than there really are. src/real_bands.tests plays them in random orders.
 - The last tie between proposals, which goes by the order of the colors. A slow model works out whole batches.
 - That a code reads back as its combination, which is tried for every one, and that each band of a typed code stays on its leg.
 - Who may read what. A visitor is refused every export but a listed few, a field worker is refused the leads', and only a lead learns an email address. The compiler checks that only one function reads places and remarks.
