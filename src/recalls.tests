@@ -2,7 +2,7 @@ import test_tabs { css }
 import server/scenarios { becomes_true, wait }
 import ./account { lead, signed_in, worker }
 import ./main { play }
-import ./reservations { reserved, stock_four_colors }
+import ./reservations { reserved, reserving, stock_four_colors }
 import ./stock { stock_up }
 import ./proposals
 
@@ -36,5 +36,25 @@ test "what the lead released isn't proposed until its holder knows, or thirty da
     expect lead().send(Server.proposals.next(1)).is_empty()
     if each(true, false) { signed_in("Ann").send(Server.recalls.dismiss(id)) } else { wait(1h) }
     expect lead().send(Server.proposals.next(1)).size == 1
+  })
+}
+
+test "nor can it be chosen by hand until then, and nor can a look-alike" with scenarios {
+  play(() => {
+    stock_up([(:red, 2), (:yellow, 2), (:green, 2), (:blue, 2)])
+    (ann, bo) = (worker("Ann"), worker("Bo"))
+    id = reserved(ann, "RY-GB")
+    lead().send(Server.reservations.release(id))
+    expect bo.send(Server.stock.list()).map(row => row.free) == [2, 2, 2, 2]
+    expect ann.send(Server.recalls.mine()).map(warning => warning.id) == [id]
+
+    why = "A lead released it, and Ann hasn't answered yet, so it may be on a bird."
+    expect bo.send(reserving(["RY-GB"])) fails e and e.message == "RY-GB is held back. {why}"
+    wait(719h)
+    expect signed_in("Bo").send(reserving(["RY-GG"])) fails e
+      and e.message == "RY-GG is too much like RY-GB, which is held back. {why}"
+
+    if each(true, false) { signed_in("Ann").send(Server.recalls.dismiss(id)) } else { wait(1h) }
+    signed_in("Bo").send(reserving([each("RY-GB", "RY-GG")]))
   })
 }
