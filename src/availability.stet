@@ -90,6 +90,43 @@ pub fn State.taken(self) -> List<Combination> {
   @worn() + @reserved()
 }
 
+// ## What a lead has released
+
+// Whether it's unlike each combination whose holder has had a warning for less than thirty days.
+pub spec fn State.is_beyond_doubt(self, combination: Combination, now: Moment) -> Bool {
+  every key: (Text, Text) {
+    if @recalls.row(key) is some(recall) and now < recall.at + 24h * 30 {
+      are_apart(combination, recall.combination)
+    }
+  }
+}
+
+// A holder who hasn't seen that their reservation was released may still fit it. One who has left
+// never will see it, so the doubt ends after thirty days.
+fn Recall.is_in_doubt(self, now: Moment) -> Bool { now < @at + 720h }
+
+pub fn State.in_doubt(self, now: Moment) -> List<Combination> {
+  claim every combination: Combination {
+    (every other in result { are_apart(combination, other) }) == @is_beyond_doubt(combination, now)
+  }
+
+  @recalls.all().values().filter(recall => recall.is_in_doubt(now)).map(it => it.combination)
+}
+
+// Finds one in doubt that it could be mistaken for, and gives its holder's id too.
+pub fn State.doubt_about(self, combination: Combination, now: Moment) -> (Combination, Text)? {
+  claim (result is none) == @is_beyond_doubt(combination, now)
+
+  for row in @recalls.all() {
+    recall = row.value()
+    if recall.is_in_doubt(now) and not are_apart(combination, recall.combination) {
+      return (recall.combination, row.key().0)
+    }
+  }
+
+  none
+}
+
 // ## Bands
 
 pub fn State.in_stock(self, color: Color) -> Size { @stock.get(color) else 0 }

@@ -1,7 +1,7 @@
 // What to reserve next.
 import server/backend { Now, User }
 import ../share/colors { Color }
-import ../share/combinations { Combination, are_apart }
+import ../share/combinations { Combination }
 import ./planning { Supply }
 import ./state { State }
 
@@ -13,10 +13,10 @@ export query next(
   count: combinations.BatchSize,
 ) -> List<Combination> {
   claim succeeds and result.size <= count and db.can_reserve(result)
-  claim succeeds and every proposal in result { is_beyond_doubt(db, now, proposal) }
+  claim succeeds and every proposal in result { db.is_beyond_doubt(proposal, now) }
   claim if succeeds and result.size < count {
     every another: Combination {
-      not (db.can_reserve(result + [another]) and is_beyond_doubt(db, now, another))
+      not (db.can_reserve(result + [another]) and db.is_beyond_doubt(another, now))
     }
   }
 
@@ -46,34 +46,14 @@ fn propose(db: State, now: Moment, count: Size) -> List<Combination> {
 fn off_limits(db: State, now: Moment) -> List<Combination> {
   claim every combination: Combination {
     planning.is_apart_from(combination, result)
-      == (db.is_clear(combination) and is_beyond_doubt(db, now, combination))
+      == (db.is_clear(combination) and db.is_beyond_doubt(combination, now))
   }
 
-  db.taken() + in_doubt(db, now)
+  db.taken() + db.in_doubt(now)
 }
 
 fn free_bands(db: State) -> Supply {
   claim every color: Color { result.of(color) == db.in_stock(color) - db.needed(color) }
 
   Supply(color => Size(db.free(color)))
-}
-
-// Whether it's unlike each combination whose holder has had a warning for less than thirty days.
-spec fn is_beyond_doubt(db: State, now: Moment, combination: Combination) -> Bool {
-  every key: (Text, Text) {
-    if db.recalls.row(key) is some(recall) and now < recall.at + 24h * 30 {
-      are_apart(combination, recall.combination)
-    }
-  }
-}
-
-// A holder who hasn't seen that their reservation was released may still fit it. One who has left
-// never will see it, so the doubt ends after thirty days.
-fn in_doubt(db: State, now: Moment) -> List<Combination> {
-  claim every combination: Combination {
-    planning.is_apart_from(combination, result) == is_beyond_doubt(db, now, combination)
-  }
-
-  recent = db.recalls.all().values().filter(recall => now < recall.at + 720h)
-  recent.map(recall => recall.combination)
 }

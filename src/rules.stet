@@ -86,6 +86,17 @@ pub State is saved_state.Stored {
       tx.keeps_rule("a holder is warned when someone else releases their reservation", are_warned)
     proved require kept_warned
 
+    // Undoing a fitting issues nothing new.
+    are_held_back = reservations.all_changes(before.reservations, (id, old_row, new_row) => {
+      (none, some(held)) = (old_row, new_row) else return true
+      are_same_bands(held, before.birds.get(id))
+        or after.doubt_about(held.combination, tx.now) is none
+    })
+
+    kept_back =
+      tx.keeps_rule("nothing is issued that a warned holder may have fitted", are_held_back)
+    proved require kept_back
+
     is_only_added_to = history.all_old_rows(before.history, _ => false)
     kept_history = tx.keeps_rule("the history is never rewritten", is_only_added_to)
     proved require kept_history

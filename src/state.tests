@@ -255,6 +255,24 @@ test "a holder is warned when someone else releases their reservation" {
   expect broken_rule("lead", db => force_recall(edit db, "ann", wrong)).contains(rule)
 }
 
+fn bo_reserves_after(recall: Recall, code: Str) -> Text {
+  var before = sample_state()
+  before.recalls.put(("ann", "recent"), recall)
+  broken_rule_after(
+    before,
+    "bo",
+    db => force_reserve(edit db, "new", code, "bo"),
+    ("new", :reserved(bands(code))),
+  )
+}
+
+test "nothing is issued that a warned holder may have fitted" {
+  recall = a_recall(code: each("BB-RB", "BB-RK"))
+  expect bo_reserves_after(recall, "BB-RB").contains("may have fitted")
+  expect bo_reserves_after(recall, "RB-BB") == ""
+  expect bo_reserves_after(Recall { ..recall, at: recall.at - 720h }, "BB-RB") == ""
+}
+
 test "the history is never rewritten" {
   expect broken_rule("lead", db => db.history.remove(("anns", "1"))).contains("never rewritten")
 }

@@ -92,6 +92,10 @@ fn Study.codes(self, stage: Stage) -> List<Text> {
 
 fn Study.taken(self) -> List<Text> { @codes(:active) + @codes(:reserved) }
 
+fn Study.in_doubt(self) -> List<Text> {
+  @warnings.filter(warning => warning.days_old < 30).map(warning => warning.code)
+}
+
 fn Study.set_aside(self, letter: Str) -> Int { times_in(@codes(:reserved).join(""), letter) }
 
 fn Study.free(self) -> Map<Text, Int> {
@@ -103,7 +107,7 @@ fn look_alikes(code: Str, others: [Text]) -> Int {
 }
 
 fn Study.allows_batch(self, batch: [Text]) -> Bool {
-  batch.all(code => look_alikes(code, @taken() + batch) == 1)
+  batch.all(code => look_alikes(code, @taken() + @in_doubt() + batch) == 1)
     and @free().all((letter, free) => times_in(batch.join(""), letter) <= free)
 }
 
@@ -119,8 +123,7 @@ fn Study.allows_banded(self, code: Str, ring: Ring?) -> Bool {
 }
 
 fn Study.proposals(self, count: Int) -> List<Text> {
-  in_doubt = @warnings.filter(warning => warning.days_old < 30).map(warning => warning.code)
-  model_batch(@taken() + in_doubt, @free(), count)
+  model_batch(@taken() + @in_doubt(), @free(), count)
 }
 
 // ## Steps
