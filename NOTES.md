@@ -1,7 +1,6 @@
 # Notes
 
 ## Open questions
-- **Should what a lead releases stay off limits until its holder answers?** The holder may have put it on a bird already, out of reach of the app. It isn't proposed meanwhile, but anyone can choose it by hand, with no warning, and two birds then wear the same bands. Its bands count as free too, and entering that bird later doesn't take them from the stock. The spec frees whatever is released, so the app does. It could refuse that combination until the holder answers, and let them still mark it as fitted.
 - **Should a worker be able to erase an old bird?** They can undo their own fitting however long ago it was, unless one of its colors has been recounted, and then return the reservation. That frees the combination of a bird that may be alive, and no lead is told. Undoing could be left to leads after a few days.
 - **May a retired bird come back after a look-alike of it has been fitted?** Retiring a bird frees its combination. If RY-GB is retired as dead, RY-GG is fitted, and RY-GB then turns up alive, two issued birds share three bands. That's the only way that they can. A lead may still make it active again, since a lookup would otherwise name the wrong bird with no warning. Both are then marked and both are found. The spec has no retiring, and says that a new combination differs from all fitted ones. Never issuing anything like a retired bird would keep to its letter and rule this out, but would leave fewer combinations.
 - **Can a band slip?** The spec takes the four positions as fixed. On a real leg, a band that has lost its neighbor may slide, so that nobody can tell whether it was the upper or the lower one. RY-GB and YR-GB differ in two positions, yet would then look alike. The app issues by the spec's rule, and a lookup also lists the birds that would match if the band had slipped. Such pairs are common: with six equal colors, each of the first 24 proposals is in one. Should it refuse them too? Fewer combinations would be left.
@@ -17,7 +16,7 @@
 - The reservations never need more bands of a color than remain.
 - Neither a correct count, made while its form is open, nor undoing a mistaken fitting leaves the stock with more bands than there are.
 - Only its holder or a lead can release a reservation, or mark it as fitted. Their release is never refused.
-- When a lead releases someone else's reservation, its holder is warned until they dismiss that themselves.
+- When a lead releases someone else's reservation, its holder is warned until they dismiss that themselves. Until then, or for thirty days, neither it nor a look-alike is proposed, or can be chosen by hand.
 - Nobody reserves in someone else's name, and a reservation never changes its colors or its holder. Undoing a fitting gives it back to the same holder.
 - A bird's colors never change.
 - Only a lead changes the stock, except that fitting a combination uses up exactly its four bands, and undoing that gives them back.
@@ -46,7 +45,7 @@ Nobody joins without an invitation. There can be several leads, and each can dem
 - Up to 24 combinations are reserved at once, all or none. A worker may also choose their own, under the same rules.
 - "Enough for" on the stock's page is how many more birds the proposals would band, counted up to 100. Other choices might band more.
 - A reservation never expires, even if its holder is disabled.
-- Nothing like a reservation that a lead released is proposed until its holder dismisses the warning, or for thirty days. It can still be chosen by hand.
+- A combination that's held back after a lead's release is refused to its old holder too, until they dismiss the warning. Its bands are free at once. It doesn't stop a lead from entering that bird, or anyone from undoing a fitting.
 - Up to 500 banded birds are entered at once, all or none, and they take nothing from the stock. One that's within a band of a reservation is refused until that's released or fitted.
 - In such a list, a species is its English name, its scientific one, or a short form such as G. fortis or fortis. Anything more, as in fortis x scandens, is refused. So is a quotation mark that would make one cell of other birds' lines.
 - Undoing a fitting erases the bird's record. It's refused if a look-alike has been entered since, or if one of its colors has been recounted, since that count may include its bands. A lead can retire it as entered by mistake instead.

@@ -45,7 +45,10 @@ fn list_for(user: User, db: State) -> List<Listed> {
 // checked here, against the earlier ones in the list too.
 export mutation reserve(edit db: State, edit tx: Tx, wanted: List<Combination>) {
   // The rules would all hold if everything were refused, so this says exactly what's accepted.
-  claim succeeds == (1 <= wanted.size <= combinations.max_batch and (old db).can_reserve(wanted))
+  claim succeeds
+    == (1 <= wanted.size <= combinations.max_batch
+      and (old db).can_reserve(wanted)
+      and every combination in wanted { (old db).is_beyond_doubt(combination, (old tx).now) })
   claim if succeeds {
     db.reservations.entries().size == (old db).reservations.entries().size + wanted.size
       and every combination in wanted { holds(db, tx.user_id, combination) }
@@ -62,6 +65,7 @@ export mutation reserve(edit db: State, edit tx: Tx, wanted: List<Combination>) 
     invariant keeps_reservations(old db, db)
     invariant db.has_told_changes_since(old db)
     invariant (old db).can_reserve(wanted[..done])
+    invariant every earlier in wanted[..done] { (old db).is_beyond_doubt(earlier, tx.now) }
     invariant every other: Combination {
       db.is_clear(other)
         == ((old db).is_clear(other)
@@ -75,6 +79,7 @@ export mutation reserve(edit db: State, edit tx: Tx, wanted: List<Combination>) 
     }
 
     check_can_reserve(db, combination)
+    check_beyond_doubt(db, combination, tx.now)
     reservation = Reservation { combination, holder_id: tx.user_id, reserved_at: tx.now }
     id = tx.new_id()
     db.reservations.insert(id, reservation)
@@ -125,7 +130,18 @@ pub fn check_can_reserve(db: State, combination: Combination) {
   }
 }
 
-// Frees the combination and its bands.
+fn check_beyond_doubt(db: State, combination: Combination, now: Moment) {
+  claim succeeds == db.is_beyond_doubt(combination, now)
+
+  (released, holder_id) = db.doubt_about(combination, now) else return
+  holder = account.name_of(db, holder_id)
+  why = "A lead released it, and {holder} hasn't answered yet, so it may be on a bird."
+  if released == combination { fail calls.invalid("{combination} is held back. {why}") }
+  fail calls.invalid("{combination} is too much like {released}, which is held back. {why}")
+}
+
+// Frees its bands. The combination is free at once if its holder returns it, and otherwise once
+// they've dismissed their warning.
 export mutation release(edit db: State, edit tx: Tx, id: Text) {
   claim succeeds
     == ((old db).reservations.row(id) is some(held)

@@ -7,6 +7,7 @@ import ./account { lead, worker }
 import ./main { play }
 import ./stock { ColorStock, stock_of, stock_up }
 import ./proposals
+import ./recalls
 
 with scenarios
 
@@ -95,12 +96,14 @@ test "only its holder or the lead releases a reservation, which frees it and its
   play(() => {
     stock_up([(:red, 4)])
     (ann, bo) = (worker("Ann"), worker("Bo"))
-    release = Server.reservations.release(reserved(ann, "RR-RR"))
+    id = reserved(ann, "RR-RR")
+    release = Server.reservations.release(id)
     expect bo.send(release) fails e
       and e.message == "Only its holder or a lead can fit or release RR-RR."
     expect anonymous().send(release) fails e and e.kind is :signed_out
 
     each(copy ann, lead()).send(release)
+    ann.send(Server.recalls.dismiss(id))
     bo.send(reserving(["RR-RR"]))
 
     // A screen that's out of date can't release the one that Bo now holds.

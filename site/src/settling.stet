@@ -76,6 +76,12 @@ fn release(listed: Listed, verb: Str) {
 
   if await dialog.confirm("{verb} {listed.combination}?", detail, accept: "{verb} it") {
     await Server.reservations.release(listed.id)
-    toasts.show("{listed.combination} and its bands are free again.")
+    toasts.show(
+      if listed.is_mine {
+        "{listed.combination} and its bands are free again."
+      } else {
+        "Its bands are free. {listed.combination} is held back until {listed.holder} answers, or for thirty days."
+      }
+    )
   }
 }
