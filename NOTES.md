@@ -16,6 +16,7 @@
 - The reservations never need more bands of a color than remain.
 - Neither a correct count, made while its form is open, nor undoing a mistaken fitting leaves the stock with more bands than there are.
 - Only its holder or a lead can release a reservation, or mark it as fitted. Their release is never refused.
+- Only a lead calls back a reservation, and only someone else's. It then keeps its bands and its distance from the others until it's fitted, returned or released.
 - When a lead releases someone else's reservation, its holder is warned until they dismiss that themselves. Until then, or for thirty days, neither it nor a look-alike is proposed, or can be chosen by hand.
 - Nobody reserves in someone else's name, and a reservation never changes its colors or its holder. Undoing a fitting gives it back to the same holder.
 - A bird's colors never change.
@@ -32,6 +33,7 @@
 | See places, remarks, names, reservations and the stock | | Yes | Yes |
 | Reserve combinations | | Yes | Yes |
 | Mark one as fitted or returned, or correct or undo its bird's record | | Their own | Anyone's |
+| Call back someone else's reservation | | | Yes |
 | Count the stock, and enter or retire birds | | | Yes |
 | See email addresses, invite people and give roles | | | Yes |
 
@@ -44,7 +46,8 @@ Nobody joins without an invitation. There can be several leads, and each can dem
 - Each proposal is the one that leaves the most of its scarcest color, once the earlier ones in its batch are set aside. Ties go to the one whose four bands are most plentiful overall, adding up for each band what would be left of its color. After that they go by the order of the colors.
 - Up to 24 combinations are reserved at once, all or none. A worker may also choose their own, under the same rules.
 - "Enough for" on the stock's page is how many more birds the proposals would band, counted up to 100. Other choices might band more.
-- A reservation never expires, even if its holder is disabled.
+- A reservation never expires, even if its holder is disabled or it's called back.
+- A call back can't be taken back, and a second one changes nothing. If its fitting is undone, it's an ordinary reservation again.
 - A combination that's held back after a lead's release is refused to its old holder too, until they dismiss the warning. Its bands are free at once. It doesn't stop a lead from entering that bird, or anyone from undoing a fitting.
 - Up to 500 banded birds are entered at once, all or none, and they take nothing from the stock. One that's within a band of a reservation is refused until that's released or fitted.
 - In such a list, a species is its English name, its scientific one, or a short form such as G. fortis or fortis. Anything more, as in fortis x scandens, is refused. So is a quotation mark that would make one cell of other birds' lines.

@@ -34,6 +34,20 @@ pub fn reservation(db: State, tx: Tx, id: Str) -> Reservation {
   held
 }
 
+pub fn may_call_back(user_id: Str, rank: Int, held: Reservation) -> Bool {
+  roles.is_lead(rank) and held.holder_id != user_id
+}
+
+pub fn reservation_to_call_back(db: State, tx: Tx, id: Str) -> Reservation {
+  check_is_lead(tx)
+  held = reservation(db, tx, id)
+  if not may_call_back(tx.user_id, tx.role, held) {
+    fail calls.forbidden("{held.combination} is your own, so return it instead.")
+  }
+
+  held
+}
+
 // ## Birds
 
 pub fn bird(db: State, id: Str) -> Bird {

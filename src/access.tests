@@ -130,7 +130,7 @@ fn set_up_users(name: Str) -> Customer {
     staff: [copy first_lead],  // They may see every user's data.
     staff_only: [
       "/_calls/people/*", "/_calls/entering/*", "/_calls/stock/add", "/_calls/stock/recount",
-      "/_calls/birds/set_status",
+      "/_calls/birds/set_status", "/_calls/reservations/call_back",
     ],
     refused: [
       (signed_out, "/_calls/account/me"),

@@ -43,6 +43,7 @@ fn latest(db: State, subject: Str, count: Int) -> List<Told> {
 fn describe(happening: Happening) -> Text {
   match happening {
     :reserved(combination) => "Reserved {combination}"
+    :called_back => "Called back"
     :released => "Released"
     :fitted => "Marked as fitted"
     :fitting_undone => "Fitting undone"

@@ -75,6 +75,7 @@ test "a lead who is demoted or disabled can't use the ids that they had" with sc
 
     lead().send(removal)
     for call in [
+      Server.reservations.call_back(held),
       Server.reservations.release(held),
       Server.fitting.fit(held, Record {}),
       Server.fitting.undo(bird),

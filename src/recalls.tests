@@ -2,7 +2,7 @@ import test_tabs { css }
 import server/scenarios { becomes_true, wait }
 import ./account { lead, signed_in, worker }
 import ./main { play }
-import ./reservations { reserved, reserving, stock_four_colors }
+import ./reservations { called_back, reserved, reserving, stock_four_colors }
 import ./stock { stock_up }
 import ./proposals
 
@@ -41,9 +41,7 @@ test "what the lead released isn't proposed until its holder knows, or thirty da
 
 test "nor can it be chosen by hand until then, and nor can a look-alike" with scenarios {
   play(() => {
-    stock_up([(:red, 2), (:yellow, 2), (:green, 2), (:blue, 2)])
-    (ann, bo) = (worker("Ann"), worker("Bo"))
-    id = reserved(ann, "RY-GB")
+    (ann, bo, id) = called_back()
     lead().send(Server.reservations.release(id))
     expect bo.send(Server.stock.list()).map(row => row.free) == [2, 2, 2, 2]
     expect ann.send(Server.recalls.mine()).map(warning => warning.id) == [id]

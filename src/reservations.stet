@@ -15,8 +15,10 @@ pub data Listed {
   combination: Combination,
   holder: Text,
   reserved_at: Moment,
+  is_called_back: Bool,
   is_mine: Bool,
   may_settle: Bool,
+  may_call_back: Bool,
 }
 
 pub Listed is fields.Fields
@@ -36,8 +38,10 @@ fn list_for(user: User, db: State) -> List<Listed> {
     combination: reservation.combination,
     holder: account.name_of(db, reservation.holder_id),
     reserved_at: reservation.reserved_at,
+    is_called_back: reservation.is_called_back,
     is_mine: reservation.holder_id == user.id,
     may_settle: access.may_settle(user.id, user.role, reservation),
+    may_call_back: access.may_call_back(user.id, user.role, reservation),
   })
 }
 
@@ -138,6 +142,33 @@ fn check_beyond_doubt(db: State, combination: Combination, now: Moment) {
   why = "A lead released it, and {holder} hasn't answered yet, so it may be on a bird."
   if released == combination { fail calls.invalid("{combination} is held back. {why}") }
   fail calls.invalid("{combination} is too much like {released}, which is held back. {why}")
+}
+
+// Asks its holder not to fit it. Their answer is to return it, or to mark it as fitted.
+export mutation call_back(edit db: State, edit tx: Tx, id: Text) {
+  claim succeeds
+    == ((old db).reservations.row(id) is some(held)
+      and held.holder_id != tx.user_id
+      and tx.role >= Role.lead.rank())
+  claim if succeeds {
+    (old db).reservations.row(id) is some(held)
+      and db.reservations.row(id) == Reservation { ..held, is_called_back: true }
+  }
+
+  // It frees nothing, since it may be on a bird.
+  claim every combination: Combination {
+    db.is_clear(combination) == (old db).is_clear(combination)
+  }
+
+  claim every color: Color {
+    db.in_stock(color) == (old db).in_stock(color) and db.needed(color) == (old db).needed(color)
+  }
+
+  var held = access.reservation_to_call_back(db, tx, id)
+  if held.is_called_back { return }
+  held.is_called_back = true
+  db.reservations.put(id, held)
+  history.add(edit db, edit tx, id, :called_back)
 }
 
 // Frees its bands. The combination is free at once if its holder returns it, and otherwise once

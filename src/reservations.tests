@@ -3,11 +3,16 @@ import tasks
 import test_tabs { css }
 import server/scenarios { TestClient, anonymous, becomes_true, wait }
 import ../share/combinations { bands }
-import ./account { lead, worker }
+import ../share/records { Record }
+import ../share/sightings { seen }
+import ./account { lead, signed_in, worker }
 import ./main { play }
 import ./stock { ColorStock, stock_of, stock_up }
 import ./proposals
 import ./recalls
+import ./lookup
+import ./fitting
+import ./birds
 
 with scenarios
 
@@ -143,6 +148,86 @@ test "a batch is saved once, even if the server crashes or its disk fails" {
     _ = simulate(() => same_call.post_call(reserving(["RY-GB", "GG-RR"])))
     same_call.send(reserving(["RY-GB", "GG-RR"]))
     expect reserved_codes() == ["RY-GB", "GG-RR"]
+  })
+}
+
+// ## Calling one back
+
+// There are two each of four colors, and Ann's RY-GB has been called back. Returns Ann, Bo and its
+// id.
+pub fn called_back() -> (TestClient, TestClient, Text) {
+  stock_up([(:red, 2), (:yellow, 2), (:green, 2), (:blue, 2)])
+  (ann, bo) = (worker("Ann"), worker("Bo"))
+  id = reserved(ann, "RY-GB")
+  lead().send(Server.reservations.call_back(id))
+  (ann, bo, id)
+}
+
+fn free_counts() -> List<Int> { lead().send(Server.stock.list()).map(row => row.free) }
+
+test "what's called back stays reserved in every way, however long it waits" {
+  play(() => {
+    (_, _, id) = called_back()
+    wait(each(0h, 1_000h))
+    bo = signed_in("Bo")
+    expect free_counts() == [1, 1, 1, 1]
+    expect bo.send(reserving([each("RY-GB", "RY-GG")])) fails e
+      and e.message.contains("Ann has reserved")
+    expect bo.send(Server.reservations.list()).map(listed => listed.is_called_back) == [true]
+    expect anonymous().send(Server.lookup.find(seen("RY-G?"))).matches.map(it => it.id) == [id]
+  })
+}
+
+test "only a lead calls back, and only what someone else holds" {
+  play(() => {
+    stock_four_colors()
+    (ann, bo) = (worker("Ann"), worker("Bo"))
+    (anns, leads) = (reserved(ann, "RY-GB"), reserved(lead(), "GG-RR"))
+    for (caller, id) in [(bo, copy anns), (ann, anns), (lead(), leads)] {
+      expect caller.send(Server.reservations.call_back(id)) fails e and e.kind is :forbidden
+    }
+  })
+}
+
+test "marking it as fitted ends the request, and the history tells of that request once" {
+  play(() => {
+    (ann, _, id) = called_back()
+    lead().send(Server.reservations.call_back(id))
+    each(copy ann, lead()).send(Server.fitting.fit(id, Record {}))
+    expect ann.send(Server.birds.get(id)).fitted_by == "Ann"
+    expect ann.send(Server.stock.list()).map(row => row.in_stock) == [1, 1, 1, 1]
+    expect reserved_codes().is_empty() and ann.send(Server.recalls.mine()).is_empty()
+    expect ann.send(Server.history.of_bird(id)).map(told => (told.what, told.who))[1..]
+      == [("Called back", "Study lead"), ("Reserved RY-GB", "Ann")]
+  })
+}
+
+test "returning it ends the request, and frees it at once" {
+  play(() => {
+    (ann, bo, id) = called_back()
+    ann.send(Server.reservations.release(id))
+    expect free_counts() == [2, 2, 2, 2] and ann.send(Server.recalls.mine()).is_empty()
+    bo.send(reserving(["RY-GB"]))
+  })
+}
+
+test "if the lead calls it back as its holder fits it, it's a bird and no request is left" {
+  play(() => {
+    stock_four_colors()
+    (ann, office) = (worker("Ann"), lead())
+    id = reserved(ann, "RY-GB")
+    simulate(only: [], () => {
+      statuses = tasks.map_index(2, i => {
+        if i == 0 {
+          return ann.post_call(Server.fitting.fit(id, Record {})).status()
+        }
+
+        office.post_call(Server.reservations.call_back(id)).status()
+      })
+
+      expect statuses[0] == 200 and statuses[1] is 200 | 404
+      expect reserved_codes().is_empty() and ann.send(Server.birds.list()).size == 1
+    })
   })
 }
 

@@ -22,11 +22,20 @@ pub State is saved_state.Stored {
     are_own = reservations.all_changes(before.reservations, (id, old_row, new_row) => {
       held = new_row else return true
       is_undone = is_lead and not birds.has(id) and are_same_bands(held, before.birds.get(id))
-      old_row is none and (held.holder_id == user_id or is_undone)
+      was = old_row else return held.holder_id == user_id or is_undone
+      held == was.called_back()
     })
 
-    kept_holders = tx.keeps_rule("a reservation is made by its holder, and never altered", are_own)
+    kept_holders =
+      tx.keeps_rule("a reservation is made by its holder, and only altered by a call back", are_own)
     proved require kept_holders
+
+    leads_call_back = reservations.all_changes(before.reservations, (_, old_row, new_row) => {
+      new_row?.is_called_back != true or (is_lead and old_row is not none)
+    })
+
+    kept_call_backs = tx.keeps_rule("only a lead calls a reservation back", leads_call_back)
+    proved require kept_call_backs
 
     own_birds = birds.all_changes(before.birds, (_, old_row, new_row) => {
       is_workers_own(old_row, user_id) and is_workers_own(new_row, user_id)
@@ -74,8 +83,8 @@ pub State is saved_state.Stored {
       tx.keeps_rule("a lead's warning stays until its holder dismisses it", own_recalls)
     proved require kept_recalls
 
-    are_warned = reservations.all_changes(before.reservations, (id, old_row, _) => {
-      held = old_row else return true
+    are_warned = reservations.all_changes(before.reservations, (id, old_row, new_row) => {
+      (some(held), none) = (old_row, new_row) else return true
       warning = Recall { combination: held.combination, lead_id: user_id, at: tx.now }
       held.holder_id == user_id
         or are_same_bands(held, birds.get(id))
@@ -172,6 +181,8 @@ fn is_workers_own(row: Bird?, user_id: Str) -> Bool {
   bird.holder_id == user_id and bird.status == :active
 }
 
+fn Reservation.called_back(self) -> Reservation { Reservation { ..self, is_called_back: true } }
+
 // Whether both are there, with the same combination and holder.
 fn are_same_bands(reservation_row: Reservation?, bird_row: Bird?) -> Bool {
   (some(held), some(bird)) = (reservation_row, bird_row) else return false
@@ -209,6 +220,7 @@ fn has_happened(before: State, after: State, subject: Text, happening: Happening
   match happening {
     :reserved(combination) =>
       was_held is none and held?.combination == combination and bird == old_bird
+    :called_back => was_held is some(was) and not was.is_called_back and held == was.called_back()
     :released => was_held is not none and held is none and bird == old_bird
     :fitted => old_bird is none and held is none and are_same_bands(was_held, bird)
     :fitting_undone => bird is none and are_same_bands(held, old_bird)

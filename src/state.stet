@@ -18,7 +18,12 @@ import ./roles { Role }
 pub type UserName = Text
   where not it.is_blank() and it.char_count() <= 100, "Enter a name of up to 100 characters."
 
-pub data Reservation { combination: Combination, holder_id: Text, reserved_at: Moment }
+pub data Reservation {
+  combination: Combination,
+  holder_id: Text,
+  reserved_at: Moment,
+  is_called_back: Bool = false,  // A lead has asked for it. It's still reserved in every way.
+}
 
 // What anyone who looks a bird up may see.
 pub data Profile { species: Species, sex: Sex, ring: Ring?, banded_on: time.Date? }
@@ -75,6 +80,7 @@ pub type Happening =
   | status_set(Status)
   | added(color: Color, count: Int)
   | recounted(color: Color, was: Int, now: Int)
+  | called_back
 
 pub data Event { happening: Happening, user_id: Text, at: Moment }
 

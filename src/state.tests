@@ -127,7 +127,7 @@ test "only its holder or a lead ends a reservation" {
   expect broken_rule("bo", db => db.reservations.remove("anns")).contains("ends a reservation")
 }
 
-test "a reservation is made by its holder, and never altered" {
+test "a reservation is made by its holder, and only altered by a call back" {
   rule = "made by its holder"
   expect bo_reserves("BB-RB") == ""
   expect broken_rule(each("bo", "lead"), db => force_reserve(edit db, "new", "BB-RB", "ann"))
@@ -137,6 +137,32 @@ test "a reservation is made by its holder, and never altered" {
 
   // It's only an undone fitting if the bird goes.
   expect broken_rule("lead", db => force_reserve(edit db, "retired", "BR-BB", "ann")).contains(rule)
+}
+
+fn force_call_back(edit db: State, id: Str, is_called_back: Bool = true) {
+  _ = db.reservations.update(id, held => { held.is_called_back = is_called_back })
+}
+
+test "only a lead calls a reservation back, and nobody takes that back" {
+  rule = "calls a reservation back"
+  told: (Text, Happening) = ("anns", :called_back)
+  expect broken_rule("lead", db => force_call_back(edit db, "anns"), told: told) == ""
+  expect broken_rule("ann", db => force_call_back(edit db, "anns"), told: told).contains(rule)
+  expect broken_rule("lead", db => force_call_back(edit db, "anns")).contains("is in the history")
+  expect broken_rule("lead", db => {
+    force_reserve(edit db, "new", "BB-RB", "lead")
+    force_call_back(edit db, "new")
+  }).contains(rule)
+
+  var before = sample_state()
+  force_call_back(edit before, "anns")
+  expect broken_rule_after(before, "lead", _ => {}, told).contains("says what was done")
+  expect broken_rule_after(
+    before,
+    each("ann", "lead"),
+    db => force_call_back(edit db, "anns", is_called_back: false),
+    none,
+  ).contains("only altered by a call back")
 }
 
 test "a reservation differs from all others in two positions" {
@@ -294,7 +320,7 @@ test "the history says what was done, by whom and when" {
   expect broken_rule(
     "ann",
     db => db.reservations.remove("anns"),
-    told: ("anns", each(:fitted, :fitting_undone, :entered, :corrected)),
+    told: ("anns", each(:called_back, :fitted, :fitting_undone, :entered, :corrected)),
   ).contains(rule)
   expect broken_rule(
     "ann",

@@ -42,6 +42,7 @@ data Entry {
   stage: Stage,
   ring: Ring? = none,
   told: List<(Text, Who)>,
+  is_called_back: Bool = false,
   is_recounted: Bool = false,  // Whether one of its colors has been counted since it was fitted.
 }
 
@@ -134,7 +135,7 @@ fn any_code(edit rng: Rng) -> Text {
 
 fn Study.take_step(edit self, edit rng: Rng) {
   (who, ring, color) = (Who.all[rng.below(3)], rings[rng.below(4)], palette[rng.below(3)])
-  match rng.below(if @entries.is_empty() { 8 } else { 24 }) {
+  match rng.below(if @entries.is_empty() { 8 } else { 27 }) {
     0 | 1 => @reserve(who, @proposals(1 + rng.below(3)))
     2 | 3 => @reserve(who, List.filled_by(1 + rng.below(2), _ => any_code(edit rng)))
     4 => @enter(who, any_code(edit rng), ring)
@@ -148,6 +149,7 @@ fn Study.take_step(edit self, edit rng: Rng) {
     18 => @correct(who, @pick(edit rng, :retired), ring)
     19 | 20 => @set_stage(@pick(edit rng, :active), :retired)
     21 | 22 => @set_stage(@pick(edit rng, :retired), :active)
+    23..=25 => @call_back(who, @pick(edit rng, :reserved))
     else => @dismiss(who, @pick(edit rng, :released))
   }
 }
@@ -198,6 +200,14 @@ fn Study.reserve(edit self, who: Who, batch: [Text]) {
   }
 }
 
+fn Study.call_back(edit self, who: Who, at: Int) {
+  entry = copy @entries[at]
+  is_allowed = entry.stage == :reserved and who == :lead and entry.holder != who
+  if not @attempt(who, Server.reservations.call_back(entry.id), is_allowed) { return }
+  if not entry.is_called_back { @move(at, :reserved, "Called back", who) }
+  @entries[at].is_called_back = true
+}
+
 fn Study.release(edit self, who: Who, at: Int) {
   entry = copy @entries[at]
   is_allowed = entry.stage == :reserved and entry.may_be_changed_by(who)
@@ -221,6 +231,7 @@ fn Study.fit(edit self, who: Who, at: Int, ring: Ring?) {
   if not @attempt(who, Server.fitting.fit(entry.id, Record { ring }), is_allowed) { return }
   @move(at, :active, "Marked as fitted", who)
   @entries[at].ring = ring
+  @entries[at].is_called_back = false
   @entries[at].is_recounted = false
   @use_bands(entry.code, 1)
 }
@@ -325,11 +336,13 @@ fn Study.compare_lists(self) {
       .filter(row => row.in_stock > 0)
 
   expect ann.send(Server.reservations.list())
-      .map(it => (it.id, letters(it.combination), it.holder, it.may_settle))
+      .map(it => (it.id, letters(it.combination), it.holder, it.may_settle, it.is_called_back))
       .sorted()
     == @entries
       .filter(it => it.stage == :reserved)
-      .map(it => (it.id, it.code, Text(it.holder?.shown else ""), it.holder == :ann))
+      .map(
+        it => (it.id, it.code, Text(it.holder?.shown else ""), it.holder == :ann, it.is_called_back)
+      )
 
   expect ann.send(Server.birds.list())
       .reversed()
