@@ -2,7 +2,7 @@
 
 A finch study's stock of colored leg bands. It issues four-band combinations that stay recognizable if one band falls off.
 
-- **The study lead** enters the stock and the birds that are already banded, and invites the team.
+- **The study lead** enters the stock and the birds that are already banded, invites the team, and can call a reservation back.
 - **Field workers** reserve what's proposed, print a field sheet, and later mark each combination as fitted or returned.
 - **Anyone** can look a bird up by three of its bands, with no account.
 

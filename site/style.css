@@ -91,6 +91,7 @@ text.side { fill: var(--muted-foreground); font-size: 10px }
 .packing li { display: flex; align-items: center; gap: .4em; margin: 0 }
 .recall { display: flex; align-items: center; justify-content: space-between; gap: 1rem }
 .settle { display: flex; gap: .25rem }
+td .settle { padding-block: .15rem }
 .proposals select { width: auto }
 .proposals .band-row { font-size: 1.15rem }
 
@@ -101,6 +102,7 @@ text.side { fill: var(--muted-foreground); font-size: 10px }
   .proposals, .settle, .recall button, main > header :is(button, p), .kit-cards small { display: none }
   .kit-cards { grid-template-columns: 1fr; gap: 0 }
   .kit-cards > li { display: flex; align-items: center; gap: 1.25rem; padding: .5rem 0; border-width: 0 0 1px; border-radius: 0; break-inside: avoid }
+  .call-back, .kit-cards > .called-back, .kit:has(.called-back) h2 .badge { display: none }
   .kit-cards .legs { width: 4rem }
   .blanks { display: grid; grid-template-columns: repeat(3, 1fr); flex: 1; gap: .25rem 1rem; text-align: start }
   .blanks > span { padding-top: .9rem; border-bottom: 1px dotted; color: var(--muted-foreground); font-size: .75rem }

@@ -298,12 +298,67 @@ test "everyone sees who holds what, but only the lead can release another's" wit
     tab = bo.open_tab("/reserved")
     expect tab.texts(css("td .holder")) == ["Bo", "Ann"]
     expect tab.texts(css("td .band")).join("") == "GGRRRYGB"
-    expect tab.is_visible("Return GG-RR") and not tab.is_visible("Release RY-GB")
+    expect tab.is_visible("Return GG-RR") and not tab.is_visible("Release RY-GB now")
+    expect not tab.is_visible("Call back RY-GB")
 
     office = lead().open_tab("/reserved")
-    office.click("Release RY-GB")
-    office.click("Release it")
+    office.click("Release RY-GB now")
+    office.click("It isn't on a bird")
     expect becomes_true(10s, () => tab.texts(css("td .holder")) == ["Bo"])
+  })
+}
+
+test "a lead calls one back, the team sees that, and its holder answers" with test_tabs {
+  play(() => {
+    stock_four_colors()
+    ann = worker("Ann")
+    _ = (reserved(lead(), "GG-RR"), reserved(ann, "RY-GB"))
+    (office, kit) = (lead().open_tab("/reserved"), ann.open_tab("/"))
+    expect office.texts(css(".settle button"))
+      == ["Fitted", "Return", "Fitted", "Call back", "Release now"]
+
+    office.click("Call back RY-GB")
+    expect office.is_disabled("Call back RY-GB")
+    team = worker("Bo").open_tab("/reserved")
+    expect team.count(css("td .badge")) == 1
+      and team.has_text(css("tr", showing: "Ann"), "Called back")
+    expect becomes_true(10s, () => kit.texts(css(".call-back strong")) == ["Don't fit RY-GB."])
+    expect kit.count(css(".packing")) == 0 and not kit.is_visible("Print field sheet")
+
+    for button in each(["Return RY-GB", "Return it"], ["Mark RY-GB as fitted", "Save the bird"]) {
+      kit.click(button)
+    }
+
+    expect kit.count(css(".call-back")) == 0
+    expect becomes_true(10s, () => team.count(css("td .badge")) == 0)
+  })
+}
+
+test "a call back doesn't close the form in which its holder is recording the bird" with test_tabs {
+  play(() => {
+    stock_four_colors()
+    ann = worker("Ann")
+    (id, tab) = (reserved(ann, "RY-GB"), ann.open_tab("/"))
+    tab.click("Mark RY-GB as fitted")
+    tab.type("Metal ring", "JH-1")
+    lead().send(Server.reservations.call_back(id))
+    expect becomes_true(10s, () => tab.count(css(".call-back")) == 1)
+    tab.click("Save the bird")
+    expect ann.send(Server.birds.get(id)).bird.record.ring == "JH-1"
+  })
+}
+
+test "what's called back is left off the field sheet and the bands to pack" with test_tabs {
+  play(() => {
+    stock_four_colors()
+    ann = worker("Ann")
+    ann.send(reserving(["GG-RR"]))
+    lead().send(Server.reservations.call_back(reserved(ann, "RY-GB")))
+    tab = ann.open_tab("/")
+    tab.set_printing(true)
+    expect tab.texts(css(".packing .color-name")) == ["Red", "Green"]
+    expect tab.texts(css(".packing strong")) == ["× 2", "× 2"]
+    expect tab.is_visible("GG-RR") and not tab.screen().contains("RY-GB")
   })
 }
 

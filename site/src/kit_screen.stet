@@ -18,6 +18,7 @@ view KitScreen() at "/" in TeamLayout {
   live colors = await Server.stock.list()
   live mine = await Server.reservations.mine()
   live warnings = await Server.recalls.mine()
+  live kit = @mine.filter(listed => not listed.is_called_back)
 
   <title>"My kit"</title>
   <header>
@@ -25,7 +26,7 @@ view KitScreen() at "/" in TeamLayout {
       <h1>"My kit"</h1>
       <p>"Reserve before you go out. Afterward, mark each one as fitted or returned."</p>
     </hgroup>
-    if not @mine.is_empty() {
+    if not @kit.is_empty() {
       <button class="ghost wide-only" on.click={Window.print()}>
         <Icon name={icons.printer}/>"Print field sheet"
       </button>
@@ -33,13 +34,14 @@ view KitScreen() at "/" in TeamLayout {
   </header>
   if @me.is_lead and @colors.is_empty() { <FirstSteps/> }
   for warning in @warnings { <RecallAlert warning={warning}/> }
+  for listed in @mine if listed.is_called_back { <CallBackAlert listed={listed}/> }
   <div class="columns kit">
     <section class="wide">
       <h2>"Reserved for you " <span class="badge">{@mine.size}</span></h2>
       if @mine.is_empty() {
         <p class="empty">"You have nothing reserved. Take some of the proposals."</p>
       } else {
-        <PackingList kit={@mine}/>
+        if not @kit.is_empty() { <PackingList kit={@kit}/> }
         <ul class="kit-cards">
           for listed in @mine { <KitCard listed={listed}/> }
         </ul>
@@ -80,6 +82,15 @@ view RecallAlert(warning: Warning) {
   </div>
 }
 
+view CallBackAlert(listed: Listed) {
+  <div class="alert warning call-back" role="alert">
+    <p>
+      <strong>"Don't fit {listed.combination}."</strong>
+      " A lead has called it back. Return it, or mark it as fitted if it's on a bird already."
+    </p>
+  </div>
+}
+
 view PackingList(kit: List<Listed>) {
   <div class="packing">
     <h3>"Bands to pack"</h3>
@@ -95,13 +106,17 @@ view PackingList(kit: List<Listed>) {
 }
 
 view KitCard(listed: Listed) {
-  <li class="card" tabindex="-1">
+  <li class="card" class.called-back={listed.is_called_back} tabindex="-1">
     <Legs combination={listed.combination}/>
     <div>
       <strong class="code">{listed.combination.code()}</strong>
-      <small class="muted">
-        "Reserved " <RelativeTime at={listed.reserved_at} is_past={true}/>
-      </small>
+      if listed.is_called_back {
+        <span class="badge warning">"Called back"</span>
+      } else {
+        <small class="muted">
+          "Reserved " <RelativeTime at={listed.reserved_at} is_past={true}/>
+        </small>
+      }
     </div>
     <SettleButtons listed={listed}/>
     <div class="blanks">

@@ -1,4 +1,5 @@
-// The buttons that end a reservation. One never changes, so its id says what the person saw.
+// The buttons that end a reservation, or ask for it back. Its colors and holder never change, so
+// its id says what the person saw.
 import editing { Draft }
 import widgets/dialog
 import widgets/toasts
@@ -13,7 +14,6 @@ import ./record_fields { RecordFields }
 var last_place: records.Place = ""
 
 pub view SettleButtons(listed: Listed) {
-  live verb = if listed.is_mine { "Return" } else { "Release" }
   var is_fitting = false
 
   <div class="settle">
@@ -24,13 +24,33 @@ pub view SettleButtons(listed: Listed) {
     >
       "Fitted"
     </button>
-    <button
-      class="small ghost"
-      aria-label="{@verb} {listed.combination}"
-      on.click={await release(listed, @verb)}
-    >
-      {@verb}
-    </button>
+    if listed.may_call_back {
+      <button
+        class="small"
+        aria-label="Call back {listed.combination}"
+        disabled={listed.is_called_back}
+        on.click={await call_back(listed)}
+      >
+        "Call back"
+      </button>
+    }
+    if listed.is_mine {
+      <button
+        class="small ghost"
+        aria-label="Return {listed.combination}"
+        on.click={await give_back(listed)}
+      >
+        "Return"
+      </button>
+    } else {
+      <button
+        class="small ghost"
+        aria-label="Release {listed.combination} now"
+        on.click={await release_now(listed)}
+      >
+        "Release now"
+      </button>
+    }
   </div>
   if @is_fitting {
     <FitDialog listed={listed} on.close={@is_fitting = false}/>
@@ -67,21 +87,26 @@ fn fit(listed: Listed, record: Record) {
   toasts.show("{listed.combination} has been saved as fitted.", kind: :success)
 }
 
-fn release(listed: Listed, verb: Str) {
-  detail: Text = if listed.is_mine {
-    "Only do this if it isn't on a bird. Someone else may be given it next."
-  } else {
-    "Make sure that {listed.holder} hasn't put it on a bird. Someone else may be given it next."
-  }
+fn call_back(listed: Listed) {
+  await Server.reservations.call_back(listed.id)
+  toasts.show("{listed.holder} is asked not to fit {listed.combination}.")
+}
 
-  if await dialog.confirm("{verb} {listed.combination}?", detail, accept: "{verb} it") {
+fn give_back(listed: Listed) {
+  detail = "Only do this if it isn't on a bird. Someone else may be given it next."
+  if await dialog.confirm("Return {listed.combination}?", detail, accept: "Return it") {
     await Server.reservations.release(listed.id)
+    toasts.show("{listed.combination} and its bands are free again.")
+  }
+}
+
+fn release_now(listed: Listed) {
+  Listed { id, combination, holder, .. } = listed
+  detail = "Only do this if you know that {holder} hasn't put it on a bird. Otherwise call it back, and wait for the answer."
+  if await dialog.confirm("Release {combination} now?", detail, accept: "It isn't on a bird") {
+    await Server.reservations.release(id)
     toasts.show(
-      if listed.is_mine {
-        "{listed.combination} and its bands are free again."
-      } else {
-        "Its bands are free. {listed.combination} is held back until {listed.holder} answers, or for thirty days."
-      }
+      "Its bands are free. {combination} is held back until {holder} answers, or for thirty days."
     )
   }
 }

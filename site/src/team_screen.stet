@@ -12,7 +12,7 @@ view TeamScreen() at "/reserved" in TeamLayout {
     data_table.column("combination", "Bands", cell_class: "card-top"),
     data_table.column("holder", "Held by", filter: true),
     data_table.column("reserved_at", "Reserved"),
-    data_table.actions_column("Settle", width: 190),
+    data_table.actions_column("Settle", width: 310),
   ]
   live table = data_table.table(@everything, listed => listed.id, @columns)
 
@@ -26,7 +26,10 @@ view TeamScreen() at "/reserved" in TeamLayout {
   <DataTable table={@table} label="Reservations" empty="Nobody has anything reserved.">
     view cell(listed, field) {
       match field {
-        "combination" => <BandRow combination={listed.combination}/>
+        "combination" => <span class="row">
+          <BandRow combination={listed.combination}/>
+          if listed.is_called_back { <span class="badge warning">"Called back"</span> }
+        </span>
         "reserved_at" => <RelativeTime at={listed.reserved_at} is_past={true}/>
         "actions" => if listed.may_settle { <SettleButtons listed={listed}/> }
         else => <span class="holder">{listed.holder}</span>
