@@ -104,3 +104,43 @@ test "of two leads who remove each other at once, one is left" with scenarios {
     })
   })
 }
+
+// ## Invitations that are waiting when a lead goes
+
+// Has them invited, and returns the code in their link.
+fn code_for(name: Str, role: Role, inviter: TestClient) -> Text {
+  since = checkpoint()
+  inviter.send(Server.people.invite(name, "{name.lower_ascii()}@example.com", role))
+  mailed_code(name, since)
+}
+
+fn accepts(code: Str) -> Bool {
+  status = anonymous().post_call(Server.reset.set_password(code, "a-password")).status()
+  expect status is 200 | 400
+  status == 200
+}
+
+fn waiting() -> List<Text> {
+  lead().send(Server.people.list()).filter(person => person.is_invited).map(person => person.name)
+}
+
+test "disabling or demoting a lead withdraws every invitation, whoever sent it" with scenarios {
+  play(() => {
+    ((cy, cy_id), (_, bo_id)) = (invited("Cy", :lead), invited("Bo"))
+    (cys_code, dees_code) = (code_for("Cy2", :lead, cy), code_for("Dee", :worker, lead()))
+    lead().send(Server.people.set_disabled(bo_id, true))
+    expect waiting() == ["Cy2", "Dee"]
+
+    for call in each(
+      [Server.people.set_disabled(cy_id, true), Server.people.set_disabled(cy_id, false)],
+      [Server.people.set_role(cy_id, :worker), Server.people.set_role(cy_id, :lead)],
+    ) {
+      lead().send(call)
+      expect not accepts(cys_code) and not accepts(dees_code) and waiting().is_empty()
+    }
+
+    new_code = code_for("Dee", :worker, lead())
+    expect not accepts(dees_code) and accepts(new_code)
+    expect signed_in("Dee").send(Server.account.me()).name == "Dee"
+  })
+}
