@@ -20,7 +20,7 @@ pub fn invited(name: Str, role: Role = :worker) -> (TestClient, Text) {
   (signed_in(name), id_of(inviter, name))
 }
 
-fn id_of(asker: TestClient, name: Str) -> Text {
+pub fn id_of(asker: TestClient, name: Str) -> Text {
   everyone = asker.send(Server.people.list())
   address = "{name.lower_ascii()}@example.com"
   copy (everyone.first_where(it => it.email == address) else panic("not listed")).id
@@ -108,13 +108,13 @@ test "of two leads who remove each other at once, one is left" with scenarios {
 // ## Invitations that are waiting when a lead goes
 
 // Has them invited, and returns the code in their link.
-fn code_for(name: Str, role: Role, inviter: TestClient) -> Text {
+pub fn code_for(name: Str, role: Role, inviter: TestClient) -> Text {
   since = checkpoint()
   inviter.send(Server.people.invite(name, "{name.lower_ascii()}@example.com", role))
   mailed_code(name, since)
 }
 
-fn accepts(code: Str) -> Bool {
+pub fn accepts(code: Str) -> Bool {
   status = anonymous().post_call(Server.reset.set_password(code, "a-password")).status()
   expect status is 200 | 400
   status == 200
