@@ -7,7 +7,6 @@
 - **Do plentiful colors matter more than how many birds can be banded?** Taking the most plentiful each time can use up the combinations early. With ample bands, the proposals ran out at 19 of a possible 27 for three colors, and at 168 to 192 of 216 for six. Proposing from one fixed pattern would reach them all in a new study, but would favor plentiful colors less.
 - **Is "anyone" the public?** It's taken that way, so a lookup needs no account. Visitors aren't shown places, remarks or people.
 - **May birds that were banded before the app break the rule?** They're taken to, since they exist either way. They're accepted, and marked as look-alikes.
-- **How far is the team trusted?** Anyone can take a teammate's name, and the history shows people by their present names. An invitation still works after the lead who sent it is disabled, so check the list of people then. Names could be made unique, and such invitations withdrawn.
 
 ## Rules that must always hold
 ### Combinations
@@ -37,7 +36,7 @@
 | Count the stock, and enter or retire birds | | | Yes |
 | See email addresses, invite people and give roles | | | Yes |
 
-Nobody joins without an invitation. There can be several leads, and each can demote or disable the others.
+Nobody joins without an invitation. There can be several leads, and each can demote or disable the others. No invitation that was waiting when a lead was disabled or demoted ever lets anyone in, whoever sent it.
 
 ## Other rules
 - There are twelve colors to choose from, each with its own letter. A delivery or a count can't take one over 100,000.
@@ -58,3 +57,6 @@ Nobody joins without an invitation. There can be several leads, and each can dem
 - The page shows the stock's latest 20 deliveries and counts, and a bird's latest 200 events.
 - A banding date can't be later than today in the Galápagos.
 - Ring numbers are compared without their case, spaces or hyphens, of whatever kind, so a no-break space or a dash makes no difference.
+- Someone who is only invited as a lead counts as one, so disabling or demoting them withdraws every invitation, theirs too. Deleting their invitation, or sending it again with another role, leaves the others alone.
+- The lead who removes another is shown whose invitations were withdrawn, until they're sent again, or that lead dismisses the list or reloads the page.
+- Anyone can take a teammate's name, and the history shows people by their present names.

@@ -89,7 +89,7 @@ text.side { fill: var(--muted-foreground); font-size: 10px }
 .packing h3 { font: 600 .85rem var(--font-sans); color: var(--muted-foreground) }
 .packing ul { display: flex; flex-wrap: wrap; gap: .5rem 1.5rem }
 .packing li { display: flex; align-items: center; gap: .4em; margin: 0 }
-.recall { display: flex; align-items: center; justify-content: space-between; gap: 1rem }
+.recall, .withdrawn { display: flex; align-items: center; justify-content: space-between; gap: 1rem }
 .settle { display: flex; gap: .25rem }
 td .settle { padding-block: .15rem }
 .proposals select { width: auto }

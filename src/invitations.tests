@@ -45,7 +45,7 @@ fn Team.take_step(edit self, edit rng: Rng) {
   was = copy @accounts.get(name) else return @invite(caller, name, role)
   match rng.below(9) {
     0 => if not was.has_joined and not was.is_disabled { @invite(caller, name, role) }
-    1 => if not was.has_joined and not was.is_disabled { @ask_for_link(name) }
+    1 => if not was.has_joined { @ask_for_link(name) }
     2 => if was.code is some(code) { @try_link(code) }
     3 => @try_link(copy @mailed[rng.below(@mailed.size)])
     4 | 5 => @set_role(caller, name, role)
@@ -77,9 +77,16 @@ fn Team.invite(edit self, caller: TestClient, name: Str, role: Role) {
 }
 
 // Someone who has lost their invitation can ask for another link, as if for a forgotten password.
+// Disabling them ends it, even if they're enabled again.
 fn Team.ask_for_link(edit self, name: Str) {
   since = checkpoint()
   anonymous().send(Server.reset.send_link("{name.lower_ascii()}@example.com"))
+  if @account(name).code is none {
+    wait(1m)
+    expect since.outgoing_calls("MAIL").is_empty()
+    return
+  }
+
   code = mailed_code(name, since)
   @mailed.push(code)
   @account(name).code = code

@@ -55,7 +55,7 @@ export mutation invite(_: Staff, name: UserName, email: Text, role: Role) -> Aft
   After(Invitation { name, email, role })
 }
 
-data Invitation { name: UserName, email: Text, role: Role }
+pub data Invitation { name: UserName, key email: Text, role: Role }
 
 Invitation is backend.Change {
   fn save(self, staff: Staff, edit db: State, edit tx: Tx) {
@@ -67,25 +67,58 @@ Invitation is backend.Change {
 
 // Removes someone who hasn't accepted, which ends their link and frees their address.
 export mutation withdraw(staff: Staff, edit db: State, edit tx: Tx, id: Text) {
+  remove_invitee(staff, edit db, edit tx, id)
+}
+
+fn remove_invitee(staff: Staff, edit db: State, edit tx: Tx, id: Str) {
   members.withdraw_invitation(edit tx, id, members.as_staff(staff), database)
   db.names.remove(id)
 }
 
-export mutation set_role(staff: Staff, edit _db: State, edit tx: Tx, id: Text, role: Role) {
+// Returns the invitations that this has withdrawn.
+export mutation set_role(
+  staff: Staff,
+  edit db: State,
+  edit tx: Tx,
+  id: Text,
+  role: Role,
+) -> List<Invitation> {
+  is_demotion = is_lead(tx, id) and role != :lead
   members.set_role(edit tx, id, role.rank(), members.as_staff(staff), database)
+  if is_demotion { withdraw_all(staff, edit db, edit tx) } else { [] }
 }
 
-// For someone who has left. They're signed out and can't sign in, and their rows stay.
+// For someone who has left. They're signed out and can't sign in, and their rows stay. Returns the
+// invitations that this has withdrawn.
 export mutation set_disabled(
   staff: Staff,
-  edit _db: State,
+  edit db: State,
   edit tx: Tx,
   id: Text,
   is_disabled: Bool,
-) {
-  if is_disabled {
-    members.disable(edit tx, id, members.as_staff(staff), database)
-  } else {
+) -> List<Invitation> {
+  if not is_disabled {
     members.enable(edit tx, id, members.as_staff(staff), database)
+    return []
   }
+
+  members.disable(edit tx, id, members.as_staff(staff), database)
+  if is_lead(tx, id) { withdraw_all(staff, edit db, edit tx) } else { [] }
+}
+
+fn is_lead(tx: Tx, id: Str) -> Bool {
+  tx.members.get(id) is some(member) and roles.is_lead(member.role)
+}
+
+// A lead who is removed could come back by any invitation whose mail they can read, whoever sent
+// it.
+fn withdraw_all(staff: Staff, edit db: State, edit tx: Tx) -> List<Invitation> {
+  var withdrawn = List<Invitation>()
+  for member in tx.members.list().items.filter(member => member.invited) {
+    name = db.names.get(member.id) else panic("every account is made with a name")
+    withdrawn.push(Invitation { name, email: member.name, role: roles.with_rank(member.role) })
+    remove_invitee(staff, edit db, edit tx, member.id)
+  }
+
+  withdrawn
 }

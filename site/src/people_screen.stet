@@ -1,6 +1,6 @@
 // The leads' list of accounts. For anyone else the query is refused, and they get the error page.
 import avatar { Avatar }
-import ../../src/people { Person }
+import ../../src/people { Invitation, Person }
 import ../../src/roles { Role }
 import ./layout { Field, TeamLayout }
 
@@ -9,11 +9,21 @@ table title_of(role: Role) -> Str {
   :lead   => "Study lead"
 }
 
+// The invitations that went when a lead was removed from this page.
+var withdrawn: List<Invitation> = []
+
+fn note_withdrawn(latest: [Invitation]) {
+  @withdrawn.retain(earlier => not latest.any(it => it.email == earlier.email))
+  @withdrawn.extend(latest)
+}
+
 view PeopleScreen() at "/people" in TeamLayout {
   live everyone = await Server.people.list()
+  live unsent = @withdrawn.filter(it => not @everyone.any(person => person.email == it.email))
 
   <title>"People"</title>
   <h1>"People"</h1>
+  if not @unsent.is_empty() { <WithdrawnAlert invitations={@unsent}/> }
   <div class="columns">
     <section class="wide">
       <h2>"The team"</h2>
@@ -22,6 +32,23 @@ view PeopleScreen() at "/people" in TeamLayout {
       </ul>
     </section>
     <section><h2>"Invite someone"</h2><InviteForm/></section>
+  </div>
+}
+
+view WithdrawnAlert(invitations: List<Invitation>) {
+  <div class="alert warning withdrawn" role="alert">
+    <div class="stack">
+      <p>
+        <strong>"These invitations were withdrawn, because a lead was disabled or demoted."</strong>
+        " Send them again to those who should still join."
+      </p>
+      <ul>
+        for invitation in invitations {
+          <li>"{invitation.name} · {title_of(invitation.role)} · {invitation.email}"</li>
+        }
+      </ul>
+    </div>
+    <button class="small" on.click={@withdrawn.clear()}>"Dismiss"</button>
   </div>
 }
 
@@ -60,7 +87,7 @@ view PersonButtons(person: Person) {
     <button
       class="small ghost"
       aria-label="Make {person.email} a {title_of(role).lower_ascii()}"
-      on.click={await Server.people.set_role(person.id, role)}
+      on.click={note_withdrawn(await Server.people.set_role(person.id, role))}
     >
       "Make {title_of(role).lower_ascii()}"
     </button>
@@ -71,7 +98,7 @@ view PersonButtons(person: Person) {
   <button
     class="small ghost"
     aria-label="{verb} {person.email}"
-    on.click={await Server.people.set_disabled(person.id, not person.is_disabled)}
+    on.click={note_withdrawn(await Server.people.set_disabled(person.id, not person.is_disabled))}
   >
     {verb}
   </button>
