@@ -1,6 +1,6 @@
 import test_tabs { css }
 import server/scenarios { anonymous, wait }
-import ./account { lead, worker }
+import ./account { lead, signed_in, worker }
 import ./fitting { fitted }
 import ./main { play }
 import ./reservations { reserved, reserving, stock_four_colors }
@@ -101,6 +101,42 @@ test "bands that were never fitted, and have been counted since, aren't added ag
     lead().send(Server.birds.set_status(seen_bird(id), :mistaken))
     ann.send(Server.fitting.undo(seen_bird(fitted(ann, "RR-RR"))))
     expect stock_of(ann, :red).in_stock == 5
+  })
+}
+
+test "a worker undoes a fitting for 48 hours, and after that only a lead does" {
+  play(() => {
+    stock_four_colors()
+    ann = worker("Ann")
+    (first, second) = (fitted(ann, "RY-GB"), fitted(ann, "GG-RR"))
+    _ = ann.send(Server.birds.correct(first, Edit.of(Record {}, Record { ring: "JH-1" })))
+    wait(47h)
+    signed_in("Ann").send(Server.fitting.undo(seen_bird(first)))
+
+    // Her own correction doesn't give her longer.
+    _ = signed_in("Ann")
+      .send(Server.birds.correct(second, Edit.of(Record {}, Record { sex: :male })))
+    wait(2h)
+    undo = Server.fitting.undo(seen_bird(second))
+    expect signed_in("Ann").send(undo) fails e and e.message.starts_with("Ask a lead")
+    lead().send(undo)
+    expect lead().send(Server.birds.list()).is_empty()
+  })
+}
+
+test "a worker can't undo a bird that someone else has changed, but can still correct it" {
+  play(() => {
+    stock_four_colors()
+    ann = worker("Ann")
+    id = fitted(ann, "RY-GB")
+    wait(1m)
+    limps = lead().send(Server.birds.correct(id, Edit.of(Record {}, Record { remarks: "Limps" })))
+    expect ann.send(Server.fitting.undo(seen_bird(id))) fails e
+      and e.message.starts_with("Ask a lead")
+    _ = ann.send(Server.birds.correct(id, Edit.of(limps, Record { ..limps, sex: :male })))
+    expect ann.send(Server.fitting.undo(seen_bird(id))) fails e
+      and e.message.starts_with("Ask a lead")
+    expect seen_bird(id).value.record == Record { remarks: "Limps", sex: :male }
   })
 }
 
