@@ -45,6 +45,16 @@ pub State is saved_state.Stored {
       tx.keeps_rule("only a lead enters, retires or edits another's bird", is_lead or own_birds)
     proved require kept_birds
 
+    are_fresh = birds.all_changes(before.birds, (id, _, new_row) => {
+      new_row is not none or before.is_fresh_fitting_by(user_id, id, tx.now)
+    })
+
+    kept_fresh = tx.keeps_rule(
+      "a worker only erases a new bird that's all their own work",
+      is_lead or are_fresh,
+    )
+    proved require kept_fresh
+
     keep_bands = birds.all_changes(before.birds, (id, old_row, new_row) => {
       match (old_row, new_row) {
         (none, some(bird)) =>
@@ -199,6 +209,30 @@ fn Bird.took_from_stock(self, color: Color) -> Int {
 // Whether it has more about this subject than it had before.
 fn State.tells_of(self, subject: Text, before: State) -> Bool {
   @history.count_under(subject) > before.history.count_under(subject)
+}
+
+// Whether this user marked the bird as fitted up to 48 hours ago, and nobody else has changed it
+// since. What came before that fitting was about a record that has been erased.
+pub fn State.is_fresh_fitting_by(self, user_id: Str, id: Text, now: Moment) -> Bool {
+  claim result == any key: (Text, Text) {
+    key.0 == id
+      and @history.row(key) is some(fitting)
+      and (fitting.happening, fitting.user_id) == (:fitted, user_id)
+      and now <= fitting.at + 24h * 2
+      and every later: (Text, Text) {
+        if later.0 == id and later > key and @history.row(later) is some(event) {
+          event.user_id == user_id and event.happening != :fitted
+        }
+      }
+  }
+
+  for row in @history.all().under(id).reversed() {
+    event = row.value()
+    if event.user_id != user_id { return false }
+    if event.happening == :fitted { return now <= event.at + 48h }
+  }
+
+  false
 }
 
 // What a loop has to keep true, for each of its changes to be in the history when it ends.

@@ -13,6 +13,7 @@ fn sample_state() -> State {
   force_add(edit sample, "retired", bird("BR-BB", "ann", :dead))
   sample.recalls.put(("ann", "old"), a_recall())
   sample.history.put(("anns", "1"), event(:fitted, "ann"))
+  sample.history.put(("fitted", "1"), event(:fitted, "ann"))
   sample
 }
 
@@ -234,6 +235,35 @@ test "only a lead enters, retires or edits another's bird" {
     told: ("fitted", :corrected),
   ) == ""
   expect broken_rule("bo", db => db.birds.put("fitted", female)).contains(rule)
+}
+
+// Undoes the fitting of Ann's GG-YY, which has this history.
+fn undoes_after(user_id: Str, events: [Event]) -> Text {
+  var before = sample_state()
+  for order, earlier in events { before.history.put(("fitted", "1{order}"), earlier) }
+  broken_rule_after(before, user_id, db => {
+    db.birds.remove("fitted")
+    db.field_notes.remove("fitted")
+    db.put_back_in_stock(bands("GG-YY"))
+    force_reserve(edit db, "fitted", "GG-YY", "ann")
+  }, ("fitted", :fitting_undone))
+}
+
+test "a worker only erases a new bird that's all their own work" {
+  (fitted, corrected) = (event(:fitted, "ann"), event(:corrected, "ann"))
+  allowed = each<List<Event>>(
+    [Event { ..fitted, at: fitted.at - 48h }, corrected],
+    [fitted, event(:corrected, "lead"), event(:fitting_undone, "lead"), fitted],
+  )
+  expect undoes_after("ann", allowed) == ""
+
+  refused = each<List<Event>>(
+    [Event { ..fitted, at: fitted.at - 48h - 1ms }, corrected],
+    [fitted, event(:corrected, "lead"), corrected],
+    [fitted, event(:status_set(:dead), "lead"), event(:status_set(:active), "lead")],
+    [event(:fitted, "lead")],
+  )
+  expect undoes_after("ann", refused).contains("own work") and undoes_after("lead", refused) == ""
 }
 
 test "a bird wears what was reserved for it, unless that's undone" {

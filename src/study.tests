@@ -44,9 +44,11 @@ data Entry {
   told: List<(Text, Who)>,
   is_called_back: Bool = false,
   is_recounted: Bool = false,  // Whether one of its colors has been counted since it was fitted.
+  hours_fitted: Int = 0,
+  authors: List<Who> = [],  // Who has saved or changed it, from its latest fitting on.
 }
 
-data Warning { id: Text, code: Text, holder: Who, days_old: Int = 0 }
+data Warning { id: Text, code: Text, holder: Who, hours_old: Int = 0 }
 
 type Study {
   clients: List<TestClient>,
@@ -94,7 +96,7 @@ fn Study.codes(self, stage: Stage) -> List<Text> {
 fn Study.taken(self) -> List<Text> { @codes(:active) + @codes(:reserved) }
 
 fn Study.in_doubt(self) -> List<Text> {
-  @warnings.filter(warning => warning.days_old < 30).map(warning => warning.code)
+  @warnings.filter(warning => warning.hours_old < 30 * 24).map(warning => warning.code)
 }
 
 fn Study.set_aside(self, letter: Str) -> Int { times_in(@codes(:reserved).join(""), letter) }
@@ -135,13 +137,13 @@ fn any_code(edit rng: Rng) -> Text {
 
 fn Study.take_step(edit self, edit rng: Rng) {
   (who, ring, color) = (Who.all[rng.below(3)], rings[rng.below(4)], palette[rng.below(3)])
-  match rng.below(if @entries.is_empty() { 8 } else { 27 }) {
+  match rng.below(if @entries.is_empty() { 8 } else { 29 }) {
     0 | 1 => @reserve(who, @proposals(1 + rng.below(3)))
     2 | 3 => @reserve(who, List.filled_by(1 + rng.below(2), _ => any_code(edit rng)))
     4 => @enter(who, any_code(edit rng), ring)
     5 => @deliver(who, color, rng.below(9))
     6 => @recount(who, color, max(0, @set_aside(color.letter) + [-1, 0, 1, 8][rng.below(4)]))
-    7 => if rng.below(2) == 0 { @restart() } else { @wait_twenty_days() }
+    7 => if rng.below(2) == 0 { @restart() } else { @wait_hours(20 * 24) }
     8..=11 => @fit(who, @pick(edit rng, :reserved), ring)
     12..=14 => @release(who, @pick(edit rng, :reserved))
     15 | 16 => @undo(who, @pick(edit rng, :active))
@@ -150,6 +152,8 @@ fn Study.take_step(edit self, edit rng: Rng) {
     19 | 20 => @set_stage(@pick(edit rng, :active), :retired)
     21 | 22 => @set_stage(@pick(edit rng, :retired), :active)
     23..=25 => @call_back(who, @pick(edit rng, :reserved))
+    26 => @wait_hours([2, 47][rng.below(2)])
+    27 => @undo(who, @pick(edit rng, :active))
     else => @dismiss(who, @pick(edit rng, :released))
   }
 }
@@ -172,6 +176,7 @@ fn Study.attempt<T: Owned>(self, who: Who, call: ExportCall<T>, is_allowed: Bool
 fn Study.move(edit self, at: Int, stage: Stage, what: Str, who: Who) {
   @entries[at].stage = stage
   @entries[at].told.push((what, who))
+  @entries[at].authors.push(who)
 }
 
 fn Study.use_bands(edit self, code: Str, times: Int) {
@@ -233,6 +238,8 @@ fn Study.fit(edit self, who: Who, at: Int, ring: Ring?) {
   @entries[at].ring = ring
   @entries[at].is_called_back = false
   @entries[at].is_recounted = false
+  @entries[at].hours_fitted = 0
+  @entries[at].authors = [who]
   @use_bands(entry.code, 1)
 }
 
@@ -243,6 +250,7 @@ fn Study.undo(edit self, who: Who, at: Int) {
     and entry.holder is not none
     and not entry.is_recounted
     and entry.may_be_changed_by(who)
+    and (who == :lead or (entry.hours_fitted < 48 and entry.authors.all(author => author == who)))
     and look_alikes(entry.code, @taken()) == 1
   if not @attempt(who, Server.fitting.undo(seen_bird(entry.id)), is_allowed) { return }
   @move(at, :reserved, "Fitting undone", who)
@@ -314,9 +322,10 @@ fn Study.restart(self) {
   start([])
 }
 
-fn Study.wait_twenty_days(edit self) {
-  wait(480h)
-  for edit warning in @warnings { warning.days_old += 20 }
+fn Study.wait_hours(edit self, hours: Int) {
+  wait(1h * hours)
+  for edit warning in @warnings { warning.hours_old += hours }
+  for edit entry in @entries { entry.hours_fitted += hours }
   @clients = ["Ann", "Bo", "lead"].map(name => signed_in(name))
 }
 
