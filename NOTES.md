@@ -1,7 +1,7 @@
 # Notes
 
 ## Open questions
-- **Should a worker be able to erase an old bird?** They can undo their own fitting however long ago it was, unless one of its colors has been recounted, and then return the reservation. That frees the combination of a bird that may be alive, and no lead is told. Undoing could be left to leads after a few days.
+- **May a worker undo a fitting that a lead saved for them?** Saving it is taken as a change by someone else, since undoing would erase what the lead wrote. So the worker has to ask a lead.
 - **May a retired bird come back after a look-alike of it has been fitted?** Retiring a bird frees its combination. If RY-GB is retired as dead, RY-GG is fitted, and RY-GB then turns up alive, two issued birds share three bands. That's the only way that they can. A lead may still make it active again, since a lookup would otherwise name the wrong bird with no warning. Both are then marked and both are found. The spec has no retiring, and says that a new combination differs from all fitted ones. Never issuing anything like a retired bird would keep to its letter and rule this out, but would leave fewer combinations.
 - **Can a band slip?** The spec takes the four positions as fixed. On a real leg, a band that has lost its neighbor may slide, so that nobody can tell whether it was the upper or the lower one. RY-GB and YR-GB differ in two positions, yet would then look alike. The app issues by the spec's rule, and a lookup also lists the birds that would match if the band had slipped. Such pairs are common: with six equal colors, each of the first 24 proposals is in one. Should it refuse them too? Fewer combinations would be left.
 - **Do plentiful colors matter more than how many birds can be banded?** Taking the most plentiful each time can use up the combinations early. With ample bands, the proposals ran out at 19 of a possible 27 for three colors, and at 168 to 192 of 216 for six. Proposing from one fixed pattern would reach them all in a new study, but would favor plentiful colors less.
@@ -19,6 +19,7 @@
 - When a lead releases someone else's reservation, its holder is warned until they dismiss that themselves. Until then, or for thirty days, neither it nor a look-alike is proposed, or can be chosen by hand.
 - Nobody reserves in someone else's name, and a reservation never changes its colors or its holder. Undoing a fitting gives it back to the same holder.
 - A bird's colors never change.
+- A field worker never erases a bird that was saved over 48 hours ago, or that someone else has changed.
 - Only a lead changes the stock, except that fitting a combination uses up exactly its four bands, and undoing that gives them back.
 - Only a lead enters a bird that's already banded, or retires one.
 - Each change to a reservation, a bird or the stock is written in the history, with what was done, by whom and when. A save that leaves a bird as it was isn't. The history is never rewritten.
@@ -31,7 +32,8 @@
 | Look up a bird, and see its species, sex, ring and date | Yes | Yes | Yes |
 | See places, remarks, names, reservations and the stock | | Yes | Yes |
 | Reserve combinations | | Yes | Yes |
-| Mark one as fitted or returned, or correct or undo its bird's record | | Their own | Anyone's |
+| Mark one as fitted or returned, or correct its bird's record | | Their own | Anyone's |
+| Undo a fitting | | Their own, for 48 hours, unless someone else has changed the bird | Anyone's |
 | Call back someone else's reservation | | | Yes |
 | Count the stock, and enter or retire birds | | | Yes |
 | See email addresses, invite people and give roles | | | Yes |
@@ -51,6 +53,7 @@ Nobody joins without an invitation. There can be several leads, and each can dem
 - Up to 500 banded birds are entered at once, all or none, and they take nothing from the stock. One that's within a band of a reservation is refused until that's released or fitted.
 - In such a list, a species is its English name, its scientific one, or a short form such as G. fortis or fortis. Anything more, as in fortis x scandens, is refused. So is a quotation mark that would make one cell of other birds' lines.
 - Undoing a fitting erases the bird's record. It's refused if a look-alike has been entered since, or if one of its colors has been recounted, since that count may include its bands. A lead can retire it as entered by mistake instead.
+- A worker's 48 hours run from when the fitting was last saved, whatever its banding date. Retiring a bird and making it active again count as changes, but a call back before its fitting doesn't.
 - A retired bird keeps its record, and only a lead can change that. Lookups leave it out, and its combination may be issued again.
 - A lookup needs three bands or four, and finds reservations as well as birds. With four, it also lists those that are one color away.
 - A hyphen, a slash or a space parts a code's legs, so R-GB has one band on the left. A code is refused if it has three bands on a leg, or three in all and could be parted in two places.

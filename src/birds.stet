@@ -3,7 +3,7 @@ import calls { Edit, Seen }
 import csv
 import fields
 import time
-import server/backend { Tx, User }
+import server/backend { Now, Tx, User }
 import ../share/combinations { Combination, are_apart }
 import ../share/records { Record, Status }
 import ./access
@@ -64,16 +64,19 @@ pub data BirdPage {
   fitted_by: Text?,
   look_alikes: List<LookAlike>,
   may_edit: Bool,
+  may_undo: Bool,
   may_retire: Bool,
 }
 
-export query get(user: User, db: State, id: Text) -> BirdPage {
+export query get(user: User, db: State, now: Now, id: Text) -> BirdPage {
   bird = access.bird(db, id)
+  may_edit = access.may_edit(user.id, user.role, bird)
   BirdPage {
     bird: shown(user, db, id, bird),
     fitted_by: fitter_of(db, bird),
     look_alikes: if bird.status == :active { look_alikes(db, id, bird.combination) } else { [] },
-    may_edit: access.may_edit(user.id, user.role, bird),
+    may_edit,
+    may_undo: may_edit and access.may_undo(user.id, user.role, db, id, now),
     may_retire: access.is_lead(user),
   }
 }

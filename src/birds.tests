@@ -206,6 +206,22 @@ test "a worker corrects their bird, and then undoes its fitting" with test_tabs 
   })
 }
 
+test "a worker who can no longer undo a fitting is told to ask a lead" with test_tabs {
+  play(() => {
+    stock_four_colors()
+    id = fitted(worker("Ann"), "RY-GB")
+    wait(47h + 59m)
+    tab = signed_in("Ann").open_tab("/birds/{id}")
+    expect tab.count(css(".ask-a-lead")) == 0
+    expect tab.is_visible("Not fitted after all")
+
+    wait(2m)
+    expect tab.has_text(css(".ask-a-lead"), "Ask a lead")
+    expect tab.texts(css("main > header button")) == ["Edit"]
+    expect lead().open_tab("/birds/{id}").is_visible("Not fitted after all")
+  })
+}
+
 test "the lead retires a bird, and brings it back" with test_tabs {
   play(() => {
     stock_four_colors()

@@ -31,7 +31,7 @@ export mutation fit(edit db: State, edit tx: Tx, id: Text, record: Record) {
 // For when the wrong reservation was marked. It's reserved again for the same holder.
 export mutation undo(user: User, edit db: State, edit tx: Tx, seen: Seen<ShownBird>) {
   id = seen.value.id
-  bird = access.bird_to_edit(db, tx, id)
+  bird = access.bird_to_undo(db, tx, id)
   seen.check_unchanged(birds.shown(user, db, id, bird))
   holder_id = bird.holder_id else fail calls.invalid("This bird's bands were never reserved here.")
   if bird.status != :active { fail calls.invalid("This bird has been retired.") }

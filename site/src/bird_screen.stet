@@ -34,6 +34,11 @@ view BirdScreen(id: Text) at "/birds/{id}" in TeamLayout {
       "Retired: {@bird.status.label.lower_ascii()}. Its combination may be issued again."
     </p>
   }
+  if @page.may_edit and not @page.may_undo {
+    <p class="muted ask-a-lead">
+      "Not fitted after all? Ask a lead to undo it. It was saved over 48 hours ago, or someone else has worked on its record."
+    </p>
+  }
   if not @page.look_alikes.is_empty() { <LookAlikes others={@page.look_alikes}/> }
   <div class="bird">
     <div class="portrait"><Finch sighting={@sighting}/></div>
@@ -105,7 +110,7 @@ view BirdButtons(page: BirdPage) {
   }
 
   <div class="row">
-    if @is_active and page.fitted_by is not none {
+    if page.may_undo and @is_active and page.fitted_by is not none {
       <button class="ghost" on.click={undo()}>"Not fitted after all"</button>
     }
     if page.may_retire and @is_active {
