@@ -3,7 +3,6 @@
 ## Open questions
 - **May a worker undo a fitting that a lead saved for them?** Saving it is taken as a change by someone else, since undoing would erase what the lead wrote. So the worker has to ask a lead.
 - **May a retired bird come back after a look-alike of it has been fitted?** Retiring a bird frees its combination. If RY-GB is retired as dead, RY-GG is fitted, and RY-GB then turns up alive, two issued birds share three bands. That's the only way that they can. A lead may still make it active again, since a lookup would otherwise name the wrong bird with no warning. Both are then marked and both are found. The spec has no retiring, and says that a new combination differs from all fitted ones. Never issuing anything like a retired bird would keep to its letter and rule this out, but would leave fewer combinations.
-- **Can a band slip?** The spec takes the four positions as fixed. On a real leg, a band that has lost its neighbor may slide, so that nobody can tell whether it was the upper or the lower one. RY-GB and YR-GB differ in two positions, yet would then look alike. The app issues by the spec's rule, and a lookup also lists the birds that would match if the band had slipped. Such pairs are common: with six equal colors, each of the first 24 proposals is in one. Should it refuse them too? Fewer combinations would be left.
 - **Do plentiful colors matter more than how many birds can be banded?** Taking the most plentiful each time can use up the combinations early. With ample bands, the proposals ran out at 19 of a possible 27 for three colors, and at 168 to 192 of 216 for six. Proposing from one fixed pattern would reach them all in a new study, but would favor plentiful colors less.
 - **Is "anyone" the public?** It's taken that way, so a lookup needs no account. Visitors aren't shown places, remarks or people.
 - **May birds that were banded before the app break the rule?** They're taken to, since they exist either way. They're accepted, and marked as look-alikes.
@@ -44,7 +43,8 @@ Nobody joins without an invitation. There can be several leads, and each can dem
 - There are twelve colors to choose from, each with its own letter. A delivery or a count can't take one over 100,000.
 - The stock counts every band that isn't on a bird, including those in someone's kit. A count below what's reserved is refused until enough has been released.
 - A count is stopped once if that color's stock has changed since its form was opened. Open the form before counting.
-- Each proposal is the one that leaves the most of its scarcest color, once the earlier ones in its batch are set aside. Ties go to the one whose four bands are most plentiful overall, adding up for each band what would be left of its color. After that they go by the order of the colors.
+- Two combinations are twins if one leg is the same on both, and their other legs share a color. Those with no twin among the active birds, the reservations and the batch's earlier proposals are proposed first. A twin can still be reserved. A retired bird or a released reservation isn't anyone's twin.
+- Among those with no twin, and then among the rest, each proposal is the one that leaves the most of its scarcest color, once the earlier ones in its batch are set aside. Ties go to the one whose four bands are most plentiful overall, adding up for each band what would be left of its color. After that they go by the order of the colors.
 - Up to 24 combinations are reserved at once, all or none. A worker may also choose their own, under the same rules.
 - "Enough for" on the stock's page is how many more birds the proposals would band, counted up to 100. Other choices might band more.
 - A reservation never expires, even if its holder is disabled or it's called back.

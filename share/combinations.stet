@@ -60,6 +60,19 @@ pub fn are_apart(a: Combination, b: Combination) -> Bool {
   differences >= 2
 }
 
+// Whether one leg is the same on both, and their other legs share a color. A band that has lost its
+// neighbor slides, so the two could then look the same.
+pub fn are_twins(a: Combination, b: Combination) -> Bool {
+  is_left_same = a.left_upper == b.left_upper and a.left_lower == b.left_lower
+  is_right_same = a.right_upper == b.right_upper and a.right_lower == b.right_lower
+  (is_left_same and share_a_color((a.right_upper, a.right_lower), (b.right_upper, b.right_lower)))
+    or (is_right_same and share_a_color((a.left_upper, a.left_lower), (b.left_upper, b.left_lower)))
+}
+
+fn share_a_color(leg: (Color, Color), other: (Color, Color)) -> Bool {
+  leg.0 == other.0 or leg.0 == other.1 or leg.1 == other.0 or leg.1 == other.1
+}
+
 fn one_if(condition: Bool) -> Int {
   if condition { 1 } else { 0 }
 }

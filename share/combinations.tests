@@ -10,6 +10,9 @@ expect parse(each("", "RY-G", "RY-GBB", "RY-GX", "RY-G?", "RYé")) is none
 expect not are_apart(bands("RY-GB"), bands(each("RY-GB", "KY-GB", "RK-GB", "RY-KB", "RY-GK")))
 expect are_apart(bands("RY-GB"), bands(each("YR-GB", "KY-GK", "GB-RY")))
 
+expect are_twins(bands("RY-GB"), bands(each("YR-GB", "YB-GB", "KR-GB", "RY-BG", "RY-KG")))
+expect not are_twins(bands("RY-GB"), bands(each("KW-GB", "RY-RY", "YR-BG", "GB-RY", "RK-GK")))
+
 expect bands("RY-RR").needs(:red) == 3 and bands("RY-RR").needs(:blue) == 0
 
 // The proofs are about combinations, but what's sent and saved is the code. So this tries them all.

@@ -59,6 +59,15 @@ pub proof fn three_bands_are_enough(bird: Combination, other: Combination, lost:
   claim if are_apart(bird, other) { not seen.fits(other) }
 }
 
+// Twins are just the birds that could be mistaken for each other once one of them has lost a band,
+// whether or not its neighbor has slipped.
+pub proof fn only_twins_are_confused(bird: Combination, other: Combination) {
+  claim combinations.are_twins(bird, other) == any lost: Position {
+    seen = Sighting.of(bird).with_band(lost, none)
+    seen.fits(other) or seen.nearly_fits(other)
+  }
+}
+
 // Whether it would fit after one likely mistake. If all four bands were seen, one may have been
 // misread. Otherwise the band that's alone on its leg may have slipped into the other place.
 pub fn Sighting.nearly_fits(self, combination: Combination) -> Bool {

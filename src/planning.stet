@@ -1,7 +1,7 @@
 // Chooses the combinations to propose. It only suggests, since each is checked again when it's
 // reserved.
 import ../share/colors { Color }
-import ../share/combinations { Combination, are_apart }
+import ../share/combinations { Combination, are_apart, are_twins }
 
 const color_count = Color.all.size
 
@@ -64,6 +64,10 @@ pub spec fn is_apart_from(combination: Combination, others: [Combination]) -> Bo
   every other in others { are_apart(combination, other) }
 }
 
+pub spec fn has_twin_in(combination: Combination, others: [Combination]) -> Bool {
+  any other in others { are_twins(combination, other) }
+}
+
 // Whether it could be issued after `earlier`, without running out of any color.
 spec fn is_affordable(combination: Combination, earlier: [Combination], supply: Supply) -> Bool {
   every color: Color {
@@ -91,22 +95,37 @@ spec fn left_of(color: Color, earlier: [Combination], supply: Supply) -> Int {
   supply.of(color) - earlier.sum(other => other.needs(color))
 }
 
-// Whether nothing else that could follow `earlier` would leave more.
+// Whether nothing else that could follow `earlier` should come first. One that has no twin comes
+// before one that has, and after that it's the one that would leave more.
 pub spec fn is_best(
   chosen: Combination,
   earlier: [Combination],
   taken: [Combination],
+  in_use: [Combination],
   supply: Supply,
 ) -> Bool {
+  is_twin = has_twin_in(chosen, in_use) or has_twin_in(chosen, earlier)
   every rival: Combination {
-    if is_apart_from(rival, taken) and is_apart_from(rival, earlier) {
-      would_leave(rival, earlier, supply) <= would_leave(chosen, earlier, supply)
+    if is_apart_from(rival, taken)
+        and is_apart_from(rival, earlier)
+        and is_affordable(rival, earlier, supply) {
+      if (has_twin_in(rival, in_use) or has_twin_in(rival, earlier)) == is_twin {
+        would_leave(rival, earlier, supply) <= would_leave(chosen, earlier, supply)
+      } else {
+        not is_twin
+      }
     }
   }
 }
 
-// Returns up to `count` combinations that can all be reserved together, the best first.
-pub fn propose(taken: [Combination], supply: Supply, count: Size) -> List<Combination> {
+// Returns up to `count` combinations that can all be reserved together, the best first. They're
+// apart from all that's `taken`, and twins of what's `in_use` come last.
+pub fn propose(
+  taken: [Combination],
+  in_use: [Combination],
+  supply: Supply,
+  count: Size,
+) -> List<Combination> {
   claim result.size <= count
   claim every proposal in result { is_apart_from(proposal, taken) }
   claim every i in 0..result.size {
@@ -117,7 +136,7 @@ pub fn propose(taken: [Combination], supply: Supply, count: Size) -> List<Combin
     result.sum(proposal => proposal.needs(color)) <= supply.of(color)
   }
 
-  claim every i in 0..result.size { is_best(result[i], result[..i], taken, supply) }
+  claim every i in 0..result.size { is_best(result[i], result[..i], taken, in_use, supply) }
 
   // It only stops short if there's nothing to add.
   claim result.size == count or every another: Combination {
@@ -126,7 +145,9 @@ pub fn propose(taken: [Combination], supply: Supply, count: Size) -> List<Combin
       and is_affordable(another, result, supply))
   }
 
-  var open = open_combinations(taken, supply), left = copy supply
+  open_at_first = open_combinations(taken, supply)
+  var open = open_at_first.filter(it => not in_use.any(other => are_twins(it, other)))
+  var allows_twins = false, left = copy supply
   var proposals = List<Combination>()
   while proposals.size < count {
     invariant every color: Color {
@@ -138,23 +159,38 @@ pub fn propose(taken: [Combination], supply: Supply, count: Size) -> List<Combin
     }
 
     invariant every another: Combination {
-      open.has(another)
-        == (is_apart_from(another, taken)
-          and is_apart_from(another, proposals)
-          and left.margin(another) >= 0)
+      could_follow = is_apart_from(another, taken)
+        and is_apart_from(another, proposals)
+        and left.margin(another) >= 0
+      is_twin = has_twin_in(another, in_use) or has_twin_in(another, proposals)
+      open.has(another) == (could_follow and is_twin == allows_twins)
+        and (if could_follow and allows_twins { is_twin })
     }
 
-    invariant every i in 0..proposals.size { is_best(proposals[i], proposals[..i], taken, supply) }
+    invariant every i in 0..proposals.size {
+      is_best(proposals[i], proposals[..i], taken, in_use, supply)
+    }
+
+    if open.is_empty() and not allows_twins {
+      allows_twins = true
+      open = open_at_first.filter(
+        it => left.margin(it) >= 0 and proposals.all(other => are_apart(it, other))
+      )
+    }
 
     best = most_plentiful(open, left) else break
     prove every it: Combination { left.plenty(it) == would_leave(it, proposals, supply) } by {
       plenty_is_what_is_left(it, proposals, supply, left)
     }
 
-    prove is_best(best, proposals, taken, supply)
+    prove is_best(best, proposals, taken, in_use, supply)
     proposals.push(best)
     left.use_up(best)
-    open = open.filter(other => are_apart(other, best) and left.margin(other) >= 0)
+    open = open.filter(other => {
+      are_apart(other, best)
+        and left.margin(other) >= 0
+        and (allows_twins or not are_twins(other, best))
+    })
   }
 
   proposals

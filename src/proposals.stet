@@ -21,7 +21,7 @@ export query next(
   }
 
   claim succeeds and every i in 0..result.size {
-    planning.is_best(result[i], result[..i], off_limits(db, now), free_bands(db))
+    planning.is_best(result[i], result[..i], off_limits(db, now), db.taken(), free_bands(db))
   }
 
   propose(db, now, count)
@@ -39,7 +39,7 @@ export query room(_user: User, db: State, now: Now) -> Room {
 }
 
 fn propose(db: State, now: Moment, count: Size) -> List<Combination> {
-  planning.propose(off_limits(db, now), free_bands(db), count)
+  planning.propose(off_limits(db, now), db.taken(), free_bands(db), count)
 }
 
 // What the proposals have to differ from.

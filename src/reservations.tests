@@ -237,17 +237,17 @@ test "a worker reserves what's proposed, sees what to pack, and returns one" wit
   play(() => {
     stock_up([(:red, 3), (:yellow, 3), (:green, 3), (:blue, 3)])
     tab = worker("Ann").open_tab("/")
-    expect tab.texts(css(".proposals .code")) == ["RY-GB", "RY-BG", "RG-YB"]
+    expect tab.texts(css(".proposals .code")) == ["RY-GB", "RG-YB", "RB-YG"]
     expect tab.is_visible("The free bands and combinations only stretch to 3.")
-    tab.click("Reserve RY-BG")
-    expect tab.texts(css(".kit-cards .code")) == ["RY-BG"]
-    expect tab.texts(css(".kit-cards .leg-band")) == ["R", "Y", "B", "G"]
+    tab.click("Reserve RG-YB")
+    expect tab.texts(css(".kit-cards .code")) == ["RG-YB"]
+    expect tab.texts(css(".kit-cards .leg-band")) == ["R", "G", "Y", "B"]
     tab.click("Reserve all 2")
     expect tab.has_text(css(".proposals"), "There's nothing to propose.")
 
-    tab.click("Return RY-BG")
+    tab.click("Return RG-YB")
     tab.click("Return it")
-    expect tab.texts(css(".kit-cards .code")) == ["RY-GB", "RG-YB"]
+    expect tab.texts(css(".kit-cards .code")) == ["RY-GB", "RB-YG"]
   })
 }
 
@@ -272,7 +272,7 @@ test "of two workers who press on the same proposal, the second is told, and off
     bo.click("Reserve RY-GB")
     ann.click("Reserve RY-GB")
     expect becomes_true(10s, () => bo.is_visible("Ann has reserved RY-GB."))
-    expect becomes_true(10s, () => bo.texts(css(".proposals .code")).first() == "RY-BG")
+    expect becomes_true(10s, () => bo.texts(css(".proposals .code")).first() == "RG-YB")
     expect bo.count(css(".kit-cards li")) == 0 and ann.count(css(".kit-cards li")) == 1
   })
 }

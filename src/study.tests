@@ -126,7 +126,7 @@ fn Study.allows_banded(self, code: Str, ring: Ring?) -> Bool {
 }
 
 fn Study.proposals(self, count: Int) -> List<Text> {
-  model_batch(@taken() + @in_doubt(), @free(), count)
+  model_batch(@taken(), @in_doubt(), @free(), count)
 }
 
 // ## Steps
