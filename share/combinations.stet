@@ -69,6 +69,15 @@ pub fn are_twins(a: Combination, b: Combination) -> Bool {
     or (is_right_same and share_a_color((a.left_upper, a.left_lower), (b.left_upper, b.left_lower)))
 }
 
+pub fn twin_among(others: [Combination], combination: Combination) -> Combination? {
+  claim match result {
+    some(twin) => others.has(twin) and are_twins(combination, twin)
+    none => every other in others { not are_twins(combination, other) }
+  }
+
+  copy others.first_where(other => are_twins(combination, other))
+}
+
 fn share_a_color(leg: (Color, Color), other: (Color, Color)) -> Bool {
   leg.0 == other.0 or leg.0 == other.1 or leg.1 == other.0 or leg.1 == other.1
 }

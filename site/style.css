@@ -93,6 +93,8 @@ text.side { fill: var(--muted-foreground); font-size: 10px }
 .settle { display: flex; gap: .25rem }
 td .settle { padding-block: .15rem }
 .proposals select { width: auto }
+.proposals li { flex-wrap: wrap; row-gap: .25rem }
+.proposals .twin { flex-basis: 100%; font-size: .9em }
 .proposals .band-row { font-size: 1.15rem }
 
 /* On paper the kit is a field sheet, with a row to fill in for each bird. */

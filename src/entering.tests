@@ -8,7 +8,7 @@ import ./birds
 import ./main { play }
 import ./reservations { reserved, reserving, stock_four_colors }
 import ./stock { stock_of, stock_up }
-import ./proposals
+import ./proposals { proposed }
 
 with scenarios
 
@@ -23,7 +23,7 @@ test "a combination that's in use takes no bands, and nothing like it is propose
   play(() => {
     stock_up([(:red, 4)])
     ann = worker("Ann")
-    expect ann.send(Server.proposals.next(1)) == [bands("RR-RR")]
+    expect proposed(ann, 1) == [bands("RR-RR")]
     enter_birds(["RR-RK"])
     expect stock_of(ann, :red).free == 4 and ann.send(Server.proposals.next(1)).is_empty()
     expect ann.send(reserving(["RR-RR"])) fails e and e.message.contains("too much like RR-RK")

@@ -8,7 +8,7 @@ import ./entering { enter_birds }
 import ./fitting { fitted }
 import ./main { play }
 import ./reservations { reserving, stock_four_colors }
-import ./proposals
+import ./proposals { proposed }
 
 with scenarios
 
@@ -20,7 +20,7 @@ test "among all that four colors can band, any three bands find just the one bir
   play(() => {
     stock_four_colors()
     ann = worker("Ann")
-    issued = ann.send(Server.proposals.next(24))
+    issued = proposed(ann, 24)
     ann.send(Server.reservations.reserve(issued))
     for held in ann.send(Server.reservations.mine())[..10] {
       ann.send(Server.fitting.fit(held.id, Record {}))

@@ -1,9 +1,12 @@
 // What to reserve next.
 import server/backend { Now, User }
 import ../share/colors { Color }
-import ../share/combinations { Combination }
+import ../share/combinations { Combination, twin_among }
 import ./planning { Supply }
 import ./state { State }
+
+// `twin` is an active bird's combination or a reservation's, or else an earlier proposal.
+pub data Proposal { combination: Combination, twin: Combination? }
 
 // Gives fewer than `count` if that's all that there are.
 export query next(
@@ -11,20 +14,34 @@ export query next(
   db: State,
   now: Now,
   count: combinations.BatchSize,
-) -> List<Combination> {
-  claim succeeds and result.size <= count and db.can_reserve(result)
-  claim succeeds and every proposal in result { db.is_beyond_doubt(proposal, now) }
-  claim if succeeds and result.size < count {
-    every another: Combination {
-      not (db.can_reserve(result + [another]) and db.is_beyond_doubt(another, now))
+) -> List<Proposal> {
+  claim succeeds and is_next_batch(result.map(proposal => proposal.combination), db, now, count)
+  claim succeeds and every i, proposal in result {
+    others = db.taken() + result.map(it => it.combination)[..i]
+    match proposal.twin {
+      some(twin) => others.has(twin) and combinations.are_twins(proposal.combination, twin)
+      none => not planning.has_twin_in(proposal.combination, others)
     }
   }
 
-  claim succeeds and every i in 0..result.size {
-    planning.is_best(result[i], result[..i], off_limits(db, now), db.taken(), free_bands(db))
-  }
+  batch = propose(db, now, count)
+  taken = db.taken()
+  List.filled_by(batch.size, i => Proposal {
+    combination: batch[i],
+    twin: twin_among(taken, batch[i]) else twin_among(batch[..i], batch[i]),
+  })
+}
 
-  propose(db, now, count)
+spec fn is_next_batch(batch: [Combination], db: State, now: Moment, count: Int) -> Bool {
+  batch.size <= count
+    and db.can_reserve(batch)
+    and (every proposal in batch { db.is_beyond_doubt(proposal, now) })
+    and (batch.size == count or every another: Combination {
+      not (db.can_reserve(batch + [another]) and db.is_beyond_doubt(another, now))
+    })
+    and every i in 0..batch.size {
+      planning.is_best(batch[i], batch[..i], off_limits(db, now), db.taken(), free_bands(db))
+    }
 }
 
 // The most birds that `room` counts, which keeps it quick.

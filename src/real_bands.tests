@@ -9,7 +9,7 @@ import ./birds { seen_bird }
 import ./main { play }
 import ./stock { stock_of, stock_up }
 import ./fitting
-import ./proposals
+import ./proposals { proposed }
 import ./reservations
 
 type Camp {
@@ -57,7 +57,7 @@ fn Camp.take_step(edit self, edit rng: Rng) {
 
 // Returns the bird's id, and how many of its bands are red.
 fn Camp.mark_one_fitted(self) -> (Text, Int) {
-  @ann.send(Server.reservations.reserve(@ann.send(Server.proposals.next(1))))
+  @ann.send(Server.reservations.reserve(proposed(@ann, 1)))
   held = copy (@ann.send(Server.reservations.mine()).last() else panic("it was just made"))
   @ann.send(Server.fitting.fit(held.id, Record {}))
   (held.id, held.combination.needs(:red))

@@ -8,7 +8,7 @@ import ../share/sightings { seen }
 import ./account { lead, signed_in, worker }
 import ./main { play }
 import ./stock { ColorStock, stock_of, stock_up }
-import ./proposals
+import ./proposals { proposed }
 import ./recalls
 import ./lookup
 import ./fitting
@@ -65,7 +65,7 @@ test "24 combinations can be reserved at once, but not 25" {
   play(() => {
     stock_up([(:red, 99), (:yellow, 99), (:green, 99), (:blue, 99), (:black, 4)])
     ann = worker("Ann")
-    batch = ann.send(Server.proposals.next(24))
+    batch = proposed(ann, 24)
     expect ann.send(Server.reservations.reserve(batch + [bands("KK-KK")])) fails e
       and e.message == "Reserve from 1 to 24 combinations at a time."
     ann.send(Server.reservations.reserve(batch))

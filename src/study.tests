@@ -12,7 +12,7 @@ import ../share/sightings { seen }
 import ./account { lead, signed_in, worker }
 import ./birds { seen_bird }
 import ./main { play }
-import ./planning { differences, model_batch, times_in }
+import ./planning { differences, model_batch, times_in, twins_of }
 import ./stock { ColorStock, stock_up }
 import ./reservations
 import ./recalls
@@ -335,7 +335,13 @@ fn letters(combination: Combination) -> Text { combination.code().replace("-", "
 
 fn Study.compare_lists(self) {
   ann = @clients[Int(Who.ann)]
-  expect ann.send(Server.proposals.next(3)).map(letters) == @proposals(3)
+  (proposed, batch) = (ann.send(Server.proposals.next(3)), @proposals(3))
+  expect proposed.map(it => letters(it.combination)) == batch
+  for at, proposal in proposed {
+    twins = twins_of(batch[at], @taken() + batch[..at])
+    expect if proposal.twin is some(twin) { twins.has(letters(twin)) } else { twins.is_empty() }
+  }
+
   expect ann.send(Server.stock.list())
     == palette
       .map(color => {

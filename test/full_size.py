@@ -64,7 +64,7 @@ def enter_birds(codes):
 def reserve_until_full(_):
     while proposals := call("proposals/next", count=24):
         try:
-            call("reservations/reserve", wanted=proposals)
+            call("reservations/reserve", wanted=[it["combination"] for it in proposals])
         except urllib.error.HTTPError as refusal:
             assert refusal.code == 400 and b"has reserved" in refusal.read(), refusal
 

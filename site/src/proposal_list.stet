@@ -1,7 +1,7 @@
 // The combinations that the server proposes. They change as soon as anyone else reserves.
 import calls
 import ../../share/combinations { BatchSize, Combination }
-import ../../src/proposals
+import ../../src/proposals { Proposal }
 import ../../src/reservations
 import ./band_views { BandRow }
 import ./layout { Field }
@@ -29,13 +29,13 @@ pub view ProposalList() {
 }
 
 view OwnChoiceForm() {
-  fn reserve(combination: Combination) { await Server.reservations.reserve([combination]) }
+  fn choose(combination: Combination) { await Server.reservations.reserve([combination]) }
 
   <details>
     <summary>"Choose your own"</summary>
     <form
       on.submit={
-        await reserve(form)
+        await choose(form)
         form.reset()
       }
     >
@@ -52,7 +52,7 @@ view OwnChoiceForm() {
   </details>
 }
 
-view Proposals(proposed: List<Combination>, is_short: Bool) {
+view Proposals(proposed: List<Proposal>, is_short: Bool) {
   if proposed.is_empty() {
     <p class="empty">
       "There's nothing to propose. The lead needs to add more bands, or another color, to the "
@@ -63,31 +63,36 @@ view Proposals(proposed: List<Combination>, is_short: Bool) {
   }
 
   <ul class="list" tabindex="-1">
-    for combination in proposed key combination.code() { <ProposalRow combination={combination}/> }
+    for proposal in proposed key proposal.combination.code() { <ProposalRow proposal={proposal}/> }
   </ul>
   if is_short {
     <p class="alert warning">"The free bands and combinations only stretch to {proposed.size}."</p>
   }
   if proposed.size > 1 {
-    <button class="primary" on.click={await Server.reservations.reserve(proposed)}>
+    <button class="primary" on.click={await reserve(proposed)}>
       "Reserve all {proposed.size}"
     </button>
   }
   <p class="muted">
-    "Each differs from all the others in at least two positions. Plentiful colors come first."
+    "Each differs from all the others in at least two positions. Those that a slipped band couldn't confuse come first, and then plentiful colors."
   </p>
 }
 
-view ProposalRow(combination: Combination) {
+view ProposalRow(proposal: Proposal) {
+  live combination = proposal.combination
+
   <li>
-    <BandRow combination={combination}/>
-    <div class="code">{combination.code()}</div>
-    <button
-      class="small"
-      aria-label="Reserve {combination}"
-      on.click={await Server.reservations.reserve([combination])}
-    >
+    <BandRow combination={@combination}/>
+    <div class="code">{@combination.code()}</div>
+    <button class="small" aria-label="Reserve {@combination}" on.click={await reserve([proposal])}>
       "Reserve"
     </button>
+    if proposal.twin is some(twin) { <span class="twin warning">{twin_warning(twin)}</span> }
   </li>
+}
+
+fn twin_warning(twin: Combination) -> Text { "A slipped band could confuse it with {twin}." }
+
+fn reserve(shown: [Proposal]) {
+  await Server.reservations.reserve(shown.map(proposal => proposal.combination))
 }
