@@ -44,6 +44,7 @@ Nobody joins without an invitation. There can be several leads, and each can dem
 - The stock counts every band that isn't on a bird, including those in someone's kit. A count below what's reserved is refused until enough has been released.
 - A count is stopped once if that color's stock has changed since its form was opened. Open the form before counting.
 - Two combinations are twins if one leg is the same on both, and their other legs share a color. Those with no twin among the active birds, the reservations and the batch's earlier proposals are proposed first. A twin can still be reserved. A retired bird or a released reservation isn't anyone's twin.
+- Wherever a twin is proposed or chosen by hand, one of its twins is named before it's reserved. If one appears while the request is on its way, nothing is reserved, and the person is told.
 - Among those with no twin, and then among the rest, each proposal is the one that leaves the most of its scarcest color, once the earlier ones in its batch are set aside. Ties go to the one whose four bands are most plentiful overall, adding up for each band what would be left of its color. After that they go by the order of the colors.
 - Up to 24 combinations are reserved at once, all or none. A worker may also choose their own, under the same rules.
 - "Enough for" on the stock's page is how many more birds the proposals would band, counted up to 100. Other choices might band more.

@@ -28,6 +28,7 @@ test "each route keeps users apart" with scenarios {
     :shared("/_calls/lookup/*"),
     :shared("/_calls/proposals/*"),
     :shared("/_calls/reservations/list"),
+    :shared("/_calls/reservations/twin_of"),
     :shared("/_calls/reset/*"),
     :shared("/_calls/stock/list"),
   ])

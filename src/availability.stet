@@ -82,7 +82,22 @@ fn State.reserved(self) -> List<Combination> {
   @reservations.all().values().map(held => held.combination)
 }
 
+// Whether it's on an active bird, or reserved.
+pub spec fn State.is_taken(self, combination: Combination) -> Bool {
+  any id: Text {
+    @reservations.row(id)?.combination == combination
+      or (@birds.row(id) is some(bird)
+        and bird.status == :active
+        and bird.combination == combination)
+  }
+}
+
+pub spec fn State.has_twin_of(self, combination: Combination) -> Bool {
+  any other: Combination { @is_taken(other) and are_twins(combination, other) }
+}
+
 pub fn State.taken(self) -> List<Combination> {
+  claim every combination: Combination { result.has(combination) == @is_taken(combination) }
   claim every combination: Combination {
     (every other in result { are_apart(combination, other) }) == @is_clear(combination)
   }

@@ -1,9 +1,9 @@
 // Reserving combinations, and giving them back.
 import calls
 import fields
-import server/backend { Tx, User }
+import server/backend { Now, Tx, User }
 import ../share/colors { Color }
-import ../share/combinations { Combination }
+import ../share/combinations { Combination, twin_among }
 import ./access
 import ./account
 import ./history
@@ -47,12 +47,24 @@ fn list_for(user: User, db: State) -> List<Listed> {
 
 // Reserves all of these, or else none. The screen that offered them may be out of date, so each is
 // checked here, against the earlier ones in the list too.
-export mutation reserve(edit db: State, edit tx: Tx, wanted: List<Combination>) {
+//
+// `twinless` has those that the screen showed with no twin. If one has gained a twin since, it's
+// refused, so that the person hears of that first.
+export mutation reserve(
+  edit db: State,
+  edit tx: Tx,
+  wanted: List<Combination>,
+  twinless: List<Combination> = [],
+) {
   // The rules would all hold if everything were refused, so this says exactly what's accepted.
   claim succeeds
     == (1 <= wanted.size <= combinations.max_batch
       and (old db).can_reserve(wanted)
-      and every combination in wanted { (old db).is_beyond_doubt(combination, (old tx).now) })
+      and every combination in wanted {
+        (old db).is_beyond_doubt(combination, (old tx).now)
+          and not (twinless.has(combination) and (old db).has_twin_of(combination))
+      })
+
   claim if succeeds {
     db.reservations.entries().size == (old db).reservations.entries().size + wanted.size
       and every combination in wanted { holds(db, tx.user_id, combination) }
@@ -64,12 +76,17 @@ export mutation reserve(edit db: State, edit tx: Tx, wanted: List<Combination>) 
     fail calls.invalid("Reserve from 1 to {combinations.max_batch} combinations at a time.")
   }
 
+  taken = db.taken()
   for done, combination in wanted {
     invariant every earlier in wanted[..done] { holds(db, tx.user_id, earlier) }
     invariant keeps_reservations(old db, db)
     invariant db.has_told_changes_since(old db)
     invariant (old db).can_reserve(wanted[..done])
-    invariant every earlier in wanted[..done] { (old db).is_beyond_doubt(earlier, tx.now) }
+    invariant every earlier in wanted[..done] {
+      (old db).is_beyond_doubt(earlier, tx.now)
+        and not (twinless.has(earlier) and (old db).has_twin_of(earlier))
+    }
+
     invariant every other: Combination {
       db.is_clear(other)
         == ((old db).is_clear(other)
@@ -84,11 +101,32 @@ export mutation reserve(edit db: State, edit tx: Tx, wanted: List<Combination>) 
 
     check_can_reserve(db, combination)
     check_beyond_doubt(db, combination, tx.now)
+    if twinless.has(combination) and twin_among(taken, combination) is some(twin) {
+      fail calls.invalid(
+        "{twin} has just been taken, and a slipped band could confuse {combination} with it. Nothing was reserved, so choose again."
+      )
+    }
+
     reservation = Reservation { combination, holder_id: tx.user_id, reserved_at: tx.now }
     id = tx.new_id()
     db.reservations.insert(id, reservation)
     history.add(edit db, edit tx, id, :reserved(combination))
   }
+}
+
+// Names a twin of someone's own choice, before they reserve it. It's refused if that would be.
+export query twin_of(_user: User, db: State, now: Now, combination: Combination) -> Combination? {
+  claim succeeds == (db.can_reserve([combination]) and db.is_beyond_doubt(combination, now))
+  claim if succeeds {
+    match result {
+      some(twin) => db.is_taken(twin) and combinations.are_twins(combination, twin)
+      none => not db.has_twin_of(combination)
+    }
+  }
+
+  check_can_reserve(db, combination)
+  check_beyond_doubt(db, combination, now)
+  twin_among(db.taken(), combination)
 }
 
 spec fn holds(db: State, user_id: Str, combination: Combination) -> Bool {

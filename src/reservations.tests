@@ -129,6 +129,22 @@ test "of four workers who ask for look-alikes at once, exactly one gets theirs" 
   })
 }
 
+test "of two workers who ask for twins at once, and were told of none, one is stopped" {
+  play(() => {
+    stock_four_colors()
+    workers = ["Ann", "Bo"].map(name => worker(name))
+    twins = [bands("RY-GB"), bands("YR-GB")]
+    simulate(only: [], () => {
+      replies = tasks.map_index(
+        2,
+        i => workers[i].post_call(Server.reservations.reserve([twins[i]], [twins[i]])),
+      )
+      expect replies.map(reply => reply.status()).sorted() == [200, 400]
+        and reserved_codes().size == 1
+    })
+  })
+}
+
 test "of three workers who race for the last two red bands, exactly two get one" {
   play(() => {
     stock_up([(:red, 2), (:blue, 20)])
@@ -377,6 +393,37 @@ test "a worker's own choice is held to the same rules" with test_tabs {
     tab.type("Code", "bb-gg")
     tab.click("Reserve this one")
     expect tab.texts(css(".kit-cards .code")) == ["BB-GG"] and tab.value("Code") == ""
+  })
+}
+
+test "a twin that's chosen by hand is named first, and can still be reserved" with test_tabs {
+  play(() => {
+    stock_up([(:red, 500), (:yellow, 500), (:green, 500), (:blue, 500)])
+    worker("Ann").send(reserving(["RY-GB"]))
+    tab = worker("Bo").open_tab("/")
+    tab.click("Choose your own")
+    tab.type("Code", "YB-GB")
+    tab.click("Reserve this one")
+    expect tab.has_text(css("dialog"), "A slipped band could confuse it with RY-GB.")
+    tab.click("Cancel")
+    expect reserved_codes() == ["RY-GB"] and tab.value("Code") == "YB-GB"
+
+    tab.click("Reserve this one")
+    tab.click("Reserve it anyway")
+    expect tab.texts(css(".kit-cards .code")) == ["YB-GB"] and tab.value("Code") == ""
+  })
+}
+
+test "a proposal that gains a twin on its way isn't reserved without a word" with test_tabs {
+  play(() => {
+    stock_four_colors()
+    (ann, tab) = (worker("Ann"), worker("Bo").open_tab("/"))
+    tab.set_network(:late_request(2s))
+    tab.click(each("Reserve RY-GB", "Reserve all 6"))
+    ann.send(reserving(["YB-GB"]))
+    warning = "YB-GB has just been taken, and a slipped band could confuse RY-GB with it."
+    expect becomes_true(10s, () => tab.screen().contains(warning))
+    expect reserved_codes() == ["YB-GB"]
   })
 }
 

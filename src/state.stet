@@ -10,7 +10,7 @@ import server/private_rows { Private }
 import server/saved_state
 import server/store
 import ../share/colors { Color }
-import ../share/combinations { Combination, are_apart }
+import ../share/combinations { Combination, are_apart, are_twins }
 import ../share/records { Place, Remarks, Ring, Sex, Species, Status }
 import ./roles { Role }
 

@@ -1,5 +1,6 @@
 // The combinations that the server proposes. They change as soon as anyone else reserves.
 import calls
+import widgets/dialog
 import ../../share/combinations { BatchSize, Combination }
 import ../../src/proposals { Proposal }
 import ../../src/reservations
@@ -29,16 +30,9 @@ pub view ProposalList() {
 }
 
 view OwnChoiceForm() {
-  fn choose(combination: Combination) { await Server.reservations.reserve([combination]) }
-
   <details>
     <summary>"Choose your own"</summary>
-    <form
-      on.submit={
-        await choose(form)
-        form.reset()
-      }
-    >
+    <form on.submit={if await choose(form) { form.reset() }}>
       <Field
         label="Code"
         name="combination"
@@ -50,6 +44,20 @@ view OwnChoiceForm() {
       <button>"Reserve this one"</button>
     </form>
   </details>
+}
+
+// Returns false if they thought better of it.
+fn choose(combination: Combination) -> Bool {
+  twin = await Server.reservations.twin_of(combination)
+  if twin is some(other) {
+    question = "Reserve {combination}?"
+    if not await dialog.confirm(question, twin_warning(other), accept: "Reserve it anyway") {
+      return false
+    }
+  }
+
+  await reserve([Proposal { combination, twin }])
+  true
 }
 
 view Proposals(proposed: List<Proposal>, is_short: Bool) {
@@ -94,5 +102,6 @@ view ProposalRow(proposal: Proposal) {
 fn twin_warning(twin: Combination) -> Text { "A slipped band could confuse it with {twin}." }
 
 fn reserve(shown: [Proposal]) {
-  await Server.reservations.reserve(shown.map(proposal => proposal.combination))
+  twinless = shown.filter(it => it.twin is none).map(it => it.combination)
+  await Server.reservations.reserve(shown.map(it => it.combination), twinless)
 }
