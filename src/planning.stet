@@ -64,8 +64,25 @@ pub spec fn is_apart_from(combination: Combination, others: [Combination]) -> Bo
   every other in others { are_apart(combination, other) }
 }
 
-pub spec fn has_twin_in(combination: Combination, others: [Combination]) -> Bool {
-  any other in others { are_twins(combination, other) }
+pub spec fn is_twin(
+  combination: Combination,
+  earlier: [Combination],
+  in_use: [Combination],
+) -> Bool {
+  (any other in earlier { are_twins(combination, other) })
+    or any other in in_use { are_twins(combination, other) }
+}
+
+// `left` is what there would be after `earlier`.
+spec fn can_follow(
+  combination: Combination,
+  earlier: [Combination],
+  taken: [Combination],
+  left: Supply,
+) -> Bool {
+  is_apart_from(combination, taken)
+    and is_apart_from(combination, earlier)
+    and left.margin(combination) >= 0
 }
 
 // Whether it could be issued after `earlier`, without running out of any color.
@@ -104,15 +121,14 @@ pub spec fn is_best(
   in_use: [Combination],
   supply: Supply,
 ) -> Bool {
-  is_twin = has_twin_in(chosen, in_use) or has_twin_in(chosen, earlier)
   every rival: Combination {
     if is_apart_from(rival, taken)
         and is_apart_from(rival, earlier)
         and is_affordable(rival, earlier, supply) {
-      if (has_twin_in(rival, in_use) or has_twin_in(rival, earlier)) == is_twin {
+      if is_twin(rival, earlier, in_use) == is_twin(chosen, earlier, in_use) {
         would_leave(rival, earlier, supply) <= would_leave(chosen, earlier, supply)
       } else {
-        not is_twin
+        not is_twin(chosen, earlier, in_use)
       }
     }
   }
@@ -154,17 +170,22 @@ pub fn propose(
       left.of(color) == supply.of(color) - proposals.sum(proposal => proposal.needs(color))
     }
 
+    invariant every it: Combination { left.margin(it) <= supply.margin(it) }
+
     invariant every i in 0..proposals.size {
       every j in 0..i { are_apart(proposals[i], proposals[j]) }
     }
 
     invariant every another: Combination {
-      could_follow = is_apart_from(another, taken)
-        and is_apart_from(another, proposals)
-        and left.margin(another) >= 0
-      is_twin = has_twin_in(another, in_use) or has_twin_in(another, proposals)
-      open.has(another) == (could_follow and is_twin == allows_twins)
-        and (if could_follow and allows_twins { is_twin })
+      open.has(another)
+        == (can_follow(another, proposals, taken, left)
+          and (allows_twins or not is_twin(another, proposals, in_use)))
+    }
+
+    invariant every another: Combination {
+      if allows_twins and can_follow(another, proposals, taken, left) {
+        is_twin(another, proposals, in_use)
+      }
     }
 
     invariant every i in 0..proposals.size {
@@ -176,6 +197,7 @@ pub fn propose(
       open = open_at_first.filter(
         it => left.margin(it) >= 0 and proposals.all(other => are_apart(it, other))
       )
+      prove every it: Combination { open.has(it) == can_follow(it, proposals, taken, left) }
     }
 
     best = most_plentiful(open, left) else break

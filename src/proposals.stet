@@ -1,7 +1,7 @@
 // What to reserve next.
 import server/backend { Now, User }
 import ../share/colors { Color }
-import ../share/combinations { Combination, twin_among }
+import ../share/combinations { Combination, are_twins, twin_among }
 import ./planning { Supply }
 import ./state { State }
 
@@ -16,20 +16,9 @@ export query next(
   count: combinations.BatchSize,
 ) -> List<Proposal> {
   claim succeeds and is_next_batch(result.map(proposal => proposal.combination), db, now, count)
-  claim succeeds and every i, proposal in result {
-    others = db.taken() + result.map(it => it.combination)[..i]
-    match proposal.twin {
-      some(twin) => others.has(twin) and combinations.are_twins(proposal.combination, twin)
-      none => not planning.has_twin_in(proposal.combination, others)
-    }
-  }
+  claim succeeds and names_twins(result, db.taken())
 
-  batch = propose(db, now, count)
-  taken = db.taken()
-  List.filled_by(batch.size, i => Proposal {
-    combination: batch[i],
-    twin: twin_among(taken, batch[i]) else twin_among(batch[..i], batch[i]),
-  })
+  with_twins(propose(db, now, count), db.taken())
 }
 
 spec fn is_next_batch(batch: [Combination], db: State, now: Moment, count: Int) -> Bool {
@@ -44,6 +33,28 @@ spec fn is_next_batch(batch: [Combination], db: State, now: Moment, count: Int) 
     }
 }
 
+// Whether each names a twin that's in use or comes earlier, unless it has none.
+spec fn names_twins(listed: [Proposal], in_use: [Combination]) -> Bool {
+  every i, proposal in listed {
+    earlier = listed.map(it => it.combination)[..i]
+    match proposal.twin {
+      some(twin) =>
+        (in_use.has(twin) or earlier.has(twin)) and are_twins(proposal.combination, twin)
+      none => not planning.is_twin(proposal.combination, earlier, in_use)
+    }
+  }
+}
+
+fn with_twins(batch: [Combination], in_use: [Combination]) -> List<Proposal> {
+  claim result.map(proposal => proposal.combination) == batch
+  claim names_twins(result, in_use)
+
+  List.filled_by(batch.size, i => Proposal {
+    combination: batch[i],
+    twin: twin_among(in_use, batch[i]) else twin_among(batch[..i], batch[i]),
+  })
+}
+
 // The most birds that `room` counts, which keeps it quick.
 const most_counted = 100
 
@@ -56,6 +67,8 @@ export query room(_user: User, db: State, now: Now) -> Room {
 }
 
 fn propose(db: State, now: Moment, count: Size) -> List<Combination> {
+  claim is_next_batch(result, db, now, count)
+
   planning.propose(off_limits(db, now), db.taken(), free_bands(db), count)
 }
 
