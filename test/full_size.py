@@ -122,6 +122,9 @@ try:
     codes = list(perfect_codes())
     for first in range(0, 1500, 500):
         enter_birds(codes[first : first + 500])
+
+    first = call("proposals/next", count=1)[0]
+    assert first.get("twin") == call("reservations/twin_of", combination=first["combination"]), first
     with concurrent.futures.ThreadPoolExecutor(4) as clients:
         list(clients.map(reserve_until_full, range(4)))
         fitted = sum(race_to_settle(clients, held["id"]) for held in call("reservations/list")[:40])
