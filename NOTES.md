@@ -2,10 +2,8 @@
 
 ## Open questions
 - **May a worker undo a fitting that a lead saved for them?** Saving it is taken as a change by someone else, since undoing would erase what the lead wrote. So the worker has to ask a lead.
-- **May a retired bird come back after a look-alike of it has been fitted?** Retiring a bird frees its combination. If RY-GB is retired as dead, RY-GG is fitted, and RY-GB then turns up alive, two issued birds share three bands. That's the only way that they can. A lead may still make it active again, since a lookup would otherwise name the wrong bird with no warning. Both are then marked and both are found. The spec has no retiring, and says that a new combination differs from all fitted ones. Never issuing anything like a retired bird would keep to its letter and rule this out, but would leave fewer combinations.
-- **Do plentiful colors matter more than how many birds can be banded?** Taking the most plentiful each time can use up the combinations early. With ample bands, the proposals ran out at 19 of a possible 27 for three colors, and at 168 to 192 of 216 for six. Proposing from one fixed pattern would reach them all in a new study, but would favor plentiful colors less.
-- **Is "anyone" the public?** It's taken that way, so a lookup needs no account. Visitors aren't shown places, remarks or people.
-- **May birds that were banded before the app break the rule?** They're taken to, since they exist either way. They're accepted, and marked as look-alikes.
+- **Is someone who is only invited as a lead already one?** They're taken to be, so disabling or demoting them withdraws every invitation, theirs too. They can't have sent any, so that could be left out. Deleting their invitation, or sending it again with another role, leaves the others alone.
+- **Was a lead removed in the week before this release?** Earlier releases didn't record when that happened, so an invitation that outlived such a lead still works until its week is up. Delete those on the People page.
 
 ## Rules that must always hold
 ### Combinations
@@ -45,22 +43,21 @@ Nobody joins without an invitation. There can be several leads, and each can dem
 - A count is stopped once if that color's stock has changed since its form was opened. Open the form before counting.
 - Two combinations are twins if one leg is the same on both, and their other legs share a color. Those with no twin among the active birds, the reservations and the batch's earlier proposals are proposed first. A twin can still be reserved. A retired bird or a released reservation isn't anyone's twin.
 - Wherever a twin is proposed or chosen by hand, one of its twins is named before it's reserved. If one appears while the request is on its way, nothing is reserved, and the person is told.
-- Among those with no twin, and then among the rest, each proposal is the one that leaves the most of its scarcest color, once the earlier ones in its batch are set aside. Ties go to the one whose four bands are most plentiful overall, adding up for each band what would be left of its color. After that they go by the order of the colors.
+- Among those with no twin, and then among the rest, each proposal is the one that leaves the most of its scarcest color, once the earlier ones in its batch are set aside. Ties go to the one whose four bands are most plentiful overall, adding up for each band what would be left of its color. After that they go by the order of the colors. A fixed pattern might band more birds, but plenty comes first.
 - Up to 24 combinations are reserved at once, all or none. A worker may also choose their own, under the same rules.
 - "Enough for" on the stock's page is how many more birds the proposals would band, counted up to 100. Other choices might band more.
 - A reservation never expires, even if its holder is disabled or it's called back.
 - A call back can't be taken back, and a second one changes nothing. If its fitting is undone, it's an ordinary reservation again.
 - A combination that's held back after a lead's release is refused to its old holder too, until they dismiss the warning. Its bands are free at once. It doesn't stop a lead from entering that bird, or anyone from undoing a fitting.
-- Up to 500 banded birds are entered at once, all or none, and they take nothing from the stock. One that's within a band of a reservation is refused until that's released or fitted.
+- Up to 500 banded birds are entered at once, all or none, and they take nothing from the stock. They may be look-alikes of other birds, and are then marked. One that's within a band of a reservation is refused until that's released or fitted.
 - In such a list, a species is its English name, its scientific one, or a short form such as G. fortis or fortis. Anything more, as in fortis x scandens, is refused. So is a quotation mark that would make one cell of other birds' lines.
 - Undoing a fitting erases the bird's record. It's refused if a look-alike has been entered since, or if one of its colors has been recounted, since that count may include its bands. A lead can retire it as entered by mistake instead.
 - A worker's 48 hours run from when the fitting was last saved, whatever its banding date. Retiring a bird and making it active again count as changes, but a call back before its fitting doesn't.
-- A retired bird keeps its record, and only a lead can change that. Lookups leave it out, and its combination may be issued again.
+- A retired bird keeps its record, and only a lead can change that. Lookups leave it out, and its combination may be issued again. A lead may make it active again beside a look-alike, and both are then marked.
 - A lookup needs three bands or four, and finds reservations as well as birds. With four, it also lists those that are one color away.
 - A hyphen, a slash or a space parts a code's legs, so R-GB has one band on the left. A code is refused if it has three bands on a leg, or three in all and could be parted in two places.
 - The page shows the stock's latest 20 deliveries and counts, and a bird's latest 200 events.
 - A banding date can't be later than today in the Galápagos.
 - Ring numbers are compared without their case, spaces or hyphens, of whatever kind, so a no-break space or a dash makes no difference.
-- Someone who is only invited as a lead counts as one, so disabling or demoting them withdraws every invitation, theirs too. Deleting their invitation, or sending it again with another role, leaves the others alone.
 - The lead who removes another is shown whose invitations were withdrawn, until they're sent again, or that lead dismisses the list or reloads the page.
 - Anyone can take a teammate's name, and the history shows people by their present names.
