@@ -161,6 +161,7 @@ pub fn propose(
       and is_affordable(another, result, supply))
   }
 
+  // `open` has only those with no twin, until they run out. It's then filled with the rest.
   open_at_first = open_combinations(taken, supply)
   var open = open_at_first.filter(it => not in_use.any(other => are_twins(it, other)))
   var allows_twins = false, left = copy supply
