@@ -1,41 +1,53 @@
 # Notes
 
 ## Open questions
-- **May a worker undo a fitting that a lead saved for them?** Saving it is taken as a change by someone else, since undoing would erase what the lead wrote. So the worker has to ask a lead.
-- **Is someone who is only invited as a lead already one?** They're taken to be, so disabling or demoting them withdraws every invitation, theirs too. They can't have sent any, so that could be left out. Deleting their invitation, or sending it again with another role, leaves the others alone.
-- **Was a lead removed in the week before this release?** Earlier releases didn't record when that happened, so an invitation that outlived such a lead still works until its week is up. Delete those on the People page.
+- **Should a replacement that's typed up after a count take its band again?** It does, since each one takes a band when it's saved. If that count had already left the band out, the stock shows one too few until the next count.
+- **Should a band that was taken from someone's spares be theirs again when its sighting is struck out?** It comes back as a free band, as the ticket says. So someone who strikes out a replacement that never happened has a spare in their pocket that others can reserve, until they reserve it again.
 
 ## Rules that must always hold
 ### Combinations
 - A reserved combination differs in at least two positions from every other one that's reserved or on a bird, even when two people reserve at once.
 - Any three bands of a reserved or fitted combination find it, and no other that was issued, unless a lead has made one of the two birds active again.
-- The reservations never need more bands of a color than remain.
+- The reservations and spares together never need more bands of a color than remain.
 - Neither a correct count, made while its form is open, nor undoing a mistaken fitting leaves the stock with more bands than there are.
 - Only its holder or a lead can release a reservation, or mark it as fitted. Their release is never refused.
 - Only a lead calls back a reservation, and only someone else's. It then keeps its bands and its distance from the others until it's fitted, returned or released.
 - When a lead releases someone else's reservation, its holder is warned until they dismiss that themselves. Until then, or for thirty days, neither it nor a look-alike is proposed, or can be chosen by hand.
 - Nobody reserves in someone else's name, and a reservation never changes its colors or its holder. Undoing a fitting gives it back to the same holder.
 - A bird's colors never change.
-- A field worker never erases a bird that was saved over 48 hours ago, or that someone else has changed.
-- Only a lead changes the stock, except that fitting a combination uses up exactly its four bands, and undoing that gives them back.
+- A field worker never erases a bird that was saved over 48 hours ago, or that someone else has changed or recorded a sighting of, even one that's struck out.
+- Only a lead changes the stock, except that a fitting or a replacement uses up exactly its own bands, and undoing it or striking it out gives them back.
 - Only a lead enters a bird that's already banded, or retires one.
-- Each change to a reservation, a bird or the stock is written in the history, with what was done, by whom and when. A save that leaves a bird as it was isn't. The history is never rewritten.
+- Each change to a reservation, a bird, the stock or someone's spares is written in the history, and so is each replacement and striking, with what was done, by whom and when. A save that leaves a bird as it was isn't. The history is never rewritten.
 - Every bird has its place and remarks saved with it, even if they're blank, and they're erased when it is.
 - No two active birds have the same combination, or the same ring number.
+
+### Sightings and spares
+- Which bands are missing depends only on the sightings that stand, never on the order in which they were saved. For each band, take the latest date on which it was seen, gone or replaced. It's missing if it was gone that day and not also replaced.
+- A missing band frees nothing. The bird keeps its whole combination, and lookups find the same birds.
+- A sighting is of an active bird, in its observer's own name, and never for a date after today in the Galápagos. One that stands is never before its bird's banding date.
+- A sighting is never edited. It can be struck out, for good, and then counts for nothing.
+- No fitting is undone while its bird has a sighting that stands. Struck ones are erased with the bird, and in no other way.
+- A replacement takes one of its observer's spares of that color, or else a free band, and never one that's reserved for a combination or for someone else. If any can't be had, nothing is saved.
+- Striking a sighting out puts its replacements back as free bands, except for a color that has been recounted since it was saved.
+- Nobody reserves spares in someone else's name, and only their holder or a lead returns them.
+- A visitor never learns a sighting's place, remarks or observer.
 
 ### Who may see and do what
 | | Visitor | Field worker | Study lead |
 |-|-|-|-|
-| Look up a bird, and see its species, sex, ring and date | Yes | Yes | Yes |
-| See places, remarks, names, reservations and the stock | | Yes | Yes |
-| Reserve combinations | | Yes | Yes |
+| Look up a bird, and see its species, sex, ring, date, missing bands and when it was last seen | Yes | Yes | Yes |
+| See places, remarks, names, sightings, reservations, spares and the stock | | Yes | Yes |
+| Reserve combinations and spares, and record sightings | | Yes | Yes |
+| Return spares | | Their own | Anyone's |
+| Strike a sighting out | | Their own, unless the bird is retired | Anyone's |
 | Mark one as fitted or returned, or correct its bird's record | | Their own | Anyone's |
 | Undo a fitting | | Their own, for 48 hours, unless someone else has changed the bird | Anyone's |
 | Call back someone else's reservation | | | Yes |
 | Count the stock, and enter or retire birds | | | Yes |
 | See email addresses, invite people and give roles | | | Yes |
 
-Nobody joins without an invitation. There can be several leads, and each can demote or disable the others. No invitation that was waiting when a lead was disabled or demoted ever lets anyone in, whoever sent it.
+Nobody joins without an invitation. There can be several leads, and each can demote or disable the others. No invitation that was waiting when a lead was disabled or demoted ever lets anyone in, whoever sent it. Someone who is only invited as a lead counts as one for that.
 
 ## Other rules
 - There are twelve colors to choose from, each with its own letter. A delivery or a count can't take one over 100,000.
@@ -52,12 +64,18 @@ Nobody joins without an invitation. There can be several leads, and each can dem
 - Up to 500 banded birds are entered at once, all or none, and they take nothing from the stock. They may be look-alikes of other birds, and are then marked. One that's within a band of a reservation is refused until that's released or fitted.
 - In such a list, a species is its English name, its scientific one, or a short form such as G. fortis or fortis. Anything more, as in fortis x scandens, is refused. So is a quotation mark that would make one cell of other birds' lines.
 - Undoing a fitting erases the bird's record. It's refused if a look-alike has been entered since, or if one of its colors has been recounted, since that count may include its bands. A lead can retire it as entered by mistake instead.
-- A worker's 48 hours run from when the fitting was last saved, whatever its banding date. Retiring a bird and making it active again count as changes, but a call back before its fitting doesn't.
-- A retired bird keeps its record, and only a lead can change that. Lookups leave it out, and its combination may be issued again. A lead may make it active again beside a look-alike, and both are then marked.
+- A worker's 48 hours run from when the fitting was last saved, whatever its banding date. Retiring a bird and making it active again count as changes, and so does a lead's saving the fitting for them or striking out their sighting, but a call back before its fitting doesn't.
+- A retired bird keeps its record and its sightings, and only a lead can change those. Lookups leave it out, and its combination may be issued again. A lead may make it active again beside a look-alike, and both are then marked.
 - A lookup needs three bands or four, and finds reservations as well as birds. With four, it also lists those that are one color away.
 - A hyphen, a slash or a space parts a code's legs, so R-GB has one band on the left. A code is refused if it has three bands on a leg, or three in all and could be parted in two places.
-- The page shows the stock's latest 20 deliveries and counts, and a bird's latest 200 events.
+- The page shows the stock's latest 20 deliveries and counts, its latest 20 spares and replacements, and a bird's latest 200 events. A sighting that replaces nothing is in the bird's list of sightings, and not in its history.
+- A sighting's place and remarks have a bird's limits. From a lookup, the bands that match start as seen, and any other as not read. A band can be replaced without having been missing.
+- A bird was last seen on the latest date of a sighting that stands, even if no band was read. Its page lists them all, newest first, and of two on one date, the one that was saved later comes first.
+- The download of sightings has every one that stands, oldest first, including those of retired birds.
+- "Needs a band" lists the active birds with missing bands: those missing the most first, and then the latest seen. It's on the field sheet too.
+- Spares are reserved 1 to 24 of a color at a time, from the free bands. They count as reserved bands everywhere, are among the bands to pack, and never expire. Returning some or all leaves no warning, and is stopped once if their number has changed since it was shown.
 - A banding date can't be later than today in the Galápagos.
 - Ring numbers are compared without their case, spaces or hyphens, of whatever kind, so a no-break space or a dash makes no difference.
+- An invitation that outlived a lead who was removed in an earlier release, before removals withdrew them, works until its week is up.
 - The lead who removes another is shown whose invitations were withdrawn, until they're sent again, or that lead dismisses the list or reloads the page.
 - Anyone can take a teammate's name, and the history shows people by their present names.
