@@ -5,7 +5,7 @@ import server/scenarios { anonymous }
 import server/two_worlds
 import ../share/colors { Color }
 import ../share/records { Record }
-import ../share/sightings { seen }
+import ../share/glimpses { seen }
 import ./account { lead, worker }
 import ./birds { seen_bird }
 import ./entering { enter_birds }

@@ -5,7 +5,7 @@ import server/backend { User }
 import ../share/colors { Color }
 import ../share/combinations { Combination, Position }
 import ../share/records { Sex, Species }
-import ../share/sightings { Sighting }
+import ../share/glimpses { Glimpse }
 import ./access
 import ./account
 import ./state { Bird, Reservation, State }
@@ -21,7 +21,7 @@ pub data Found { key id: Text, combination: Combination, wearer: Wearer }
 
 pub data Findings { matches: List<Found>, near_misses: List<Found> }
 
-export query find(user: User?, db: State, sighting: Sighting) -> Findings by anyone {
+export query find(user: User?, db: State, sighting: Glimpse) -> Findings by anyone {
   claim succeeds == (sighting.unknowns() <= 1)
   claim if succeeds {
     lists_just(result.matches, db, combination => sighting.fits(combination))
@@ -127,7 +127,7 @@ pub proof fn three_bands_find_a_reservation(
 ) {
   require db.is_valid() and db.reservations.row(id) == held
 
-  spec seen = Sighting.of(held.combination).with_band(lost, none)
+  spec seen = Glimpse.of(held.combination).with_band(lost, none)
   claim if find(user, db, seen) returns findings {
     not findings.matches.is_empty()
       and every found in findings.matches { found.id == id and found.wearer is :reserved(_) }
@@ -139,7 +139,7 @@ pub proof fn three_bands_find_a_reservation(
 pub proof fn three_bands_find_a_bird(user: User?, db: State, id: Text, bird: Bird, lost: Position) {
   require db.is_valid() and db.birds.row(id) == bird and bird.status == :active
 
-  spec seen = Sighting.of(bird.combination).with_band(lost, none)
+  spec seen = Glimpse.of(bird.combination).with_band(lost, none)
   claim if find(user, db, seen) returns findings {
     (any found in findings.matches { found.id == id }) and every found in findings.matches {
       found.wearer is :bird(_)

@@ -1,7 +1,7 @@
 import test_tabs { css, open_tab }
 import server/scenarios { anonymous }
 import ../share/records { Record }
-import ../share/sightings { seen }
+import ../share/glimpses { seen }
 import ./account { lead, worker }
 import ./birds { retire, seen_bird }
 import ./entering { enter_birds }

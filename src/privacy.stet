@@ -1,5 +1,5 @@
 // Proves that a visitor learns nothing of what's only for the team. Nothing calls this code.
-import ../share/sightings { Sighting }
+import ../share/glimpses { Glimpse }
 import ./lookup
 import ./state { State }
 
@@ -11,13 +11,13 @@ fn outcome<T, E>(ask: fn() -> T fails E) -> Outcome<T, E> {
 
 // Whatever the places, remarks, names, stock, warnings and history are, a visitor gets the same
 // replies and the same refusals. Add each new query that's `by anyone` here.
-pub fn visitor_learns_nothing(db: State, take other: State, sighting: Sighting) -> ProofOnly<Bool>
+pub fn visitor_learns_nothing(db: State, take other: State, glimpse: Glimpse) -> ProofOnly<Bool>
     fails nothing {
   claim result
 
   changed = State { ..other, birds: copy db.birds, reservations: copy db.reservations }
-  found = outcome(() => lookup.find(none, db, sighting))
-  found_after = outcome(() => lookup.find(none, changed, sighting))
+  found = outcome(() => lookup.find(none, db, glimpse))
+  found_after = outcome(() => lookup.find(none, changed, glimpse))
   colors = outcome(() => lookup.colors_in_use(none, db))
   colors_after = outcome(() => lookup.colors_in_use(none, changed))
   prove identical(found, found_after)

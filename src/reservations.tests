@@ -4,7 +4,7 @@ import test_tabs { css }
 import server/scenarios { TestClient, anonymous, becomes_true, wait }
 import ../share/combinations { bands }
 import ../share/records { Record }
-import ../share/sightings { seen }
+import ../share/glimpses { seen }
 import ./account { lead, signed_in, worker }
 import ./main { play }
 import ./stock { ColorStock, stock_of, stock_up }

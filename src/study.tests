@@ -8,7 +8,7 @@ import ../share/bird_lists { NewBird }
 import ../share/colors { Color }
 import ../share/combinations { Combination, bands }
 import ../share/records { Record, Ring }
-import ../share/sightings { seen }
+import ../share/glimpses { seen }
 import ./account { lead, signed_in, worker }
 import ./birds { seen_bird }
 import ./main { play }

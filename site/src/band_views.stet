@@ -1,7 +1,7 @@
 // How bands are drawn.
 import ../../share/colors { Color }
 import ../../share/combinations { Combination, Position }
-import ../../share/sightings { Sighting }
+import ../../share/glimpses { Glimpse }
 
 // One band, with its letter. Its color's name has to be beside it, or in a label around it.
 pub view Band(color: Color) {
@@ -18,13 +18,13 @@ pub view BandRow(combination: Combination) {
     class="band-row"
     role="img"
     aria-label={combination.code()}
-    title={describe(Sighting.of(combination))}
+    title={describe(Glimpse.of(combination))}
   >
     for position in Position.all { <Band color={combination.at(position)}/> }
   </span>
 }
 
-pub fn describe(sighting: Sighting) -> Text {
-  names = Position.all.map(position => sighting.at(position)?.name else "unknown")
+pub fn describe(glimpse: Glimpse) -> Text {
+  names = Position.all.map(position => glimpse.at(position)?.name else "unknown")
   "Left: {names[0]} over {names[1]}. Right: {names[2]} over {names[3]}."
 }

@@ -6,7 +6,7 @@ import router
 import widgets/dialog
 import widgets/menus
 import ../../share/records { Status }
-import ../../share/sightings { Sighting }
+import ../../share/glimpses { Glimpse }
 import ../../src/birds { BirdPage, LookAlike, ShownBird }
 import ../../src/fitting
 import ../../src/history
@@ -20,12 +20,12 @@ view BirdScreen(id: Text) at "/birds/{id}" in TeamLayout {
   live page = await Server.birds.get(id)
   live events = await Server.history.of_bird(id)
   live bird = @page.bird
-  live sighting = Sighting.of(@bird.combination)
+  live glimpse = Glimpse.of(@bird.combination)
 
   <title>{@bird.combination.code()}</title>
   <header>
     <hgroup>
-      <h1 class="code">{@bird.combination.code()}</h1><p>{describe(@sighting)}</p>
+      <h1 class="code">{@bird.combination.code()}</h1><p>{describe(@glimpse)}</p>
     </hgroup>
     if @page.may_edit { <BirdButtons page={@page}/> }
   </header>
@@ -41,7 +41,7 @@ view BirdScreen(id: Text) at "/birds/{id}" in TeamLayout {
   }
   if not @page.look_alikes.is_empty() { <LookAlikes others={@page.look_alikes}/> }
   <div class="bird">
-    <div class="portrait"><Finch sighting={@sighting}/></div>
+    <div class="portrait"><Finch glimpse={@glimpse}/></div>
     <Facts page={@page}/>
   </div>
   <HistoryList title="History" events={@events}/>

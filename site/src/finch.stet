@@ -1,28 +1,28 @@
 // Drawings of a banded finch. The bird's left leg is on the left, as it is in a code.
 import ../../share/colors { Color }
 import ../../share/combinations { Combination }
-import ../../share/sightings { Sighting }
+import ../../share/glimpses { Glimpse }
 import ./band_views { describe }
 
-pub view Finch(sighting: Sighting) {
-  <svg class="finch" viewBox="0 0 200 224" role="img" aria-label={describe(sighting)}>
-    <BothLegs sighting={sighting}/>
+pub view Finch(glimpse: Glimpse) {
+  <svg class="finch" viewBox="0 0 200 224" role="img" aria-label={describe(glimpse)}>
+    <BothLegs glimpse={glimpse}/>
     <Body/>
   </svg>
 }
 
 // Just the legs, for a card.
 pub view Legs(combination: Combination) {
-  live sighting = Sighting.of(combination)
+  live glimpse = Glimpse.of(combination)
 
-  <svg class="legs" viewBox="56 112 94 112" role="img" aria-label={describe(@sighting)}>
-    <BothLegs sighting={@sighting}/>
+  <svg class="legs" viewBox="56 112 94 112" role="img" aria-label={describe(@glimpse)}>
+    <BothLegs glimpse={@glimpse}/>
   </svg>
 }
 
-view BothLegs(sighting: Sighting) {
-  <Leg x={80} side="left" upper={sighting.left_upper} lower={sighting.left_lower}/>
-  <Leg x={126} side="right" upper={sighting.right_upper} lower={sighting.right_lower}/>
+view BothLegs(glimpse: Glimpse) {
+  <Leg x={80} side="left" upper={glimpse.left_upper} lower={glimpse.left_lower}/>
+  <Leg x={126} side="right" upper={glimpse.right_upper} lower={glimpse.right_lower}/>
 }
 
 view Body() {

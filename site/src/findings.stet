@@ -1,16 +1,16 @@
 // The answer to a lookup.
-import ../../share/sightings { Sighting }
+import ../../share/glimpses { Glimpse }
 import ../../src/lookup { Found }
 import ./band_views { BandRow }
 import ./record_fields { details }
 
-pub view FindingsList(sighting: Sighting, is_member: Bool) {
-  live answer = Server.lookup.find(sighting)
+pub view FindingsList(glimpse: Glimpse, is_member: Bool) {
+  live answer = Server.lookup.find(glimpse)
 
   findings = @answer else return
 
   match findings.matches.size {
-    0 => <h2>"No bird in the study fits {sighting}"</h2>
+    0 => <h2>"No bird in the study fits {glimpse}"</h2>
     1 => <h2>"One match"</h2>
     else => <h2>"{findings.matches.size} birds fit. The fourth band would tell them apart."</h2>
   }
@@ -19,7 +19,7 @@ pub view FindingsList(sighting: Sighting, is_member: Bool) {
   </div>
   if not findings.near_misses.is_empty() {
     <h3>
-      if sighting.unknowns() == 0 {
+      if glimpse.unknowns() == 0 {
         "If one color was misread"
       } else {
         "If the band that's alone on its leg has slipped"

@@ -1,19 +1,19 @@
 // Anyone picks the bands that they saw, and is told which bird that is.
 import ../../share/colors { Color }
 import ../../share/combinations { Position }
-import ../../share/sightings { Sighting }
+import ../../share/glimpses { Glimpse }
 import ../../src/account
 import ../../src/lookup
 import ./finch { Finch }
 import ./findings { FindingsList }
 import ./layout { OpenLayout }
 
-// The code is in the address, so that a sighting can be sent to someone as a link.
+// The code is in the address, so that a glimpse can be sent to someone as a link.
 view LookupScreen(edit bands: Text = "") at "/lookup" in OpenLayout {
   live me = await Server.account.me_or_visitor()
   live in_use = await Server.lookup.colors_in_use()
-  live typed = sightings.parse(@bands)
-  live sighting = @typed else Sighting {}
+  live typed = glimpses.parse(@bands)
+  live glimpse = @typed else Glimpse {}
 
   <title>"Look up a bird"</title>
   <header>
@@ -23,14 +23,14 @@ view LookupScreen(edit bands: Text = "") at "/lookup" in OpenLayout {
     </hgroup>
   </header>
   <div class="lookup">
-    <div class="portrait"><Finch sighting={@sighting}/></div>
+    <div class="portrait"><Finch glimpse={@glimpse}/></div>
     <div class="pickers">
       for position in Position.all {
         <BandPicker
           position={position}
           colors={@in_use}
-          chosen={@sighting.at(position)}
-          on.pick={@bands = @sighting.with_band(position, value).code()}
+          chosen={@glimpse.at(position)}
+          on.pick={@bands = @glimpse.with_band(position, value).code()}
         />
       }
       <div class="row typed-code">
@@ -51,12 +51,12 @@ view LookupScreen(edit bands: Text = "") at "/lookup" in OpenLayout {
     <div class="findings" aria-live="polite">
       if @typed is none {
         <p class="empty">"A code has four color letters. Put ? for a band that's unknown."</p>
-      } else if @sighting.unknowns() > 1 {
+      } else if @glimpse.unknowns() > 1 {
         <p class="empty">
-          "Pick {(@sighting.unknowns() - 1).with_noun("more band", "more bands")} to see who it is."
+          "Pick {(@glimpse.unknowns() - 1).with_noun("more band", "more bands")} to see who it is."
         </p>
       } else {
-        <FindingsList sighting={@sighting} is_member={@me is not none}/>
+        <FindingsList glimpse={@glimpse} is_member={@me is not none}/>
       }
     </div>
   </div>

@@ -1,11 +1,11 @@
 // Signing in, which loads the page afresh at the same address.
 import icons { Icon }
-import ../../share/sightings { Sighting }
+import ../../share/glimpses { Glimpse }
 import ../../src/account
 import ./finch { Finch }
 import ./layout { Field }
 
-const emblem = Sighting {
+const emblem = Glimpse {
   left_upper: :red,
   left_lower: :yellow,
   right_upper: :aqua,
@@ -16,7 +16,7 @@ const emblem = Sighting {
 pub view Welcome() {
   <main class="welcome">
     <div class="stack">
-      <Finch sighting={emblem}/>
+      <Finch glimpse={emblem}/>
       <h1>"Colors for the Next Finch"</h1>
       <p class="muted">"Four bands to a bird, and any three tell who it is."</p>
       <div class="row">

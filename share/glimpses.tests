@@ -1,8 +1,8 @@
 import ./combinations { bands }
 
-pub fn seen(code: Str) -> Sighting { parse(code) else panic("{code} isn't a sighting") }
+pub fn seen(code: Str) -> Glimpse { parse(code) else panic("{code} isn't a glimpse") }
 
-expect seen("r?gb") == Sighting { left_upper: :red, right_upper: :green, right_lower: :blue }
+expect seen("r?gb") == Glimpse { left_upper: :red, right_upper: :green, right_lower: :blue }
 expect seen("RY").code() == "RY-??" and seen("").unknowns() == 4
 expect parse(each("RY-GBB", "RX")) is none
 
@@ -16,8 +16,8 @@ test "every code reads back" {
   legs = choices.flat_map(upper => choices.map(lower => (upper, lower)))
   for (left_upper, left_lower) in legs {
     for (right_upper, right_lower) in legs {
-      sighting = Sighting { left_upper, left_lower, right_upper, right_lower }
-      expect parse(sighting.code()) == sighting
+      glimpse = Glimpse { left_upper, left_lower, right_upper, right_lower }
+      expect parse(glimpse.code()) == glimpse
     }
   }
 }
@@ -39,9 +39,9 @@ test "however the legs are written, no band is read as being on the other one" {
   // With the same mark everywhere, nothing says where the left leg ends.
   if within == between and left.size + right.size == 4 and left.size != 2 { return }
 
-  if parse(code) is some(sighting) {
-    expect letters_on(sighting.left_upper, sighting.left_lower) == left
-    expect letters_on(sighting.right_upper, sighting.right_lower) == right
+  if parse(code) is some(glimpse) {
+    expect letters_on(glimpse.left_upper, glimpse.left_lower) == left
+    expect letters_on(glimpse.right_upper, glimpse.right_lower) == right
   } else {
     expect max(left.size, right.size) > 2 or (within != "" and left.size + right.size == 3)
   }
