@@ -23,6 +23,9 @@ claim every a: Color {
 // A number of bands, as a lead types it.
 pub type BandCount = Int where 0 <= it <= 100_000, "Enter a number from 0 to 100,000."
 
+// How many spares of one color can be reserved at a time.
+pub type SpareCount = Int where 1 <= it <= 24, "Reserve 1 to 24 spares at a time."
+
 pub fn with_letter(letter: u8) -> Color? {
   Color.all.first_where(color => color.letter.bytes == [letter])
 }

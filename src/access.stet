@@ -3,6 +3,7 @@
 import calls
 import server/backend { Tx, User }
 import server/private_rows
+import ../share/colors { Color }
 import ./roles
 import ./state { Bird, FieldNotes, Reservation, State }
 
@@ -46,6 +47,21 @@ pub fn reservation_to_call_back(db: State, tx: Tx, id: Str) -> Reservation {
   }
 
   held
+}
+
+// ## Spares
+
+pub fn may_return_spares(user_id: Str, rank: Int, holder_id: Str) -> Bool {
+  holder_id == user_id or roles.is_lead(rank)
+}
+
+// Returns how many they hold, if the user who is making this change may return them.
+pub fn spares_to_return(db: State, tx: Tx, holder_id: Str, color: Color) -> Size {
+  if not may_return_spares(tx.user_id, tx.role, holder_id) {
+    fail calls.forbidden("Only their holder or a lead can return spares.")
+  }
+
+  db.spares_of(holder_id, color)
 }
 
 // ## Birds

@@ -1,4 +1,4 @@
-import calls { Edit }
+import calls { Edit, Seen }
 import time
 import server/access_test { Customer }
 import server/scenarios { anonymous }
@@ -13,6 +13,7 @@ import ./fitting { fitted }
 import ./main { play }
 import ./people { invited }
 import ./reservations { reserved }
+import ./spares { returning }
 import ./stock { stock_up }
 import ./lookup
 
@@ -30,6 +31,7 @@ test "each route keeps users apart" with scenarios {
     :shared("/_calls/reservations/list"),
     :shared("/_calls/reservations/twin_of"),
     :shared("/_calls/reset/*"),
+    :shared("/_calls/spares/list"),
     :shared("/_calls/stock/list"),
   ])
 }
@@ -42,6 +44,9 @@ test "only a lead can tell what someone's email address is" with scenarios {
     (inviter, bo) = (lead(), worker("bo"))
     stock_every_color()
     _ = reserved(bo, "KK-WW")
+    bo.send(Server.spares.reserve(:red, 9))
+    bo.send(returning(bo, :red, 1))
+    inviter.send(Server.stock.recount(:blue, Seen.of(40), 40))
     _ = worlds.secretly_either(
       owner: inviter,
       outsiders: [bo, anonymous()],
@@ -125,6 +130,8 @@ fn set_up_users(name: Str) -> Customer {
   )
   user.send(Server.reservations.release(reserved(user, entered)))
   first_lead.send(Server.reservations.release(reserved(user, entered)))
+  user.send(Server.spares.reserve(:red, 9))
+  user.send(returning(user, :red, 1))
   enter_birds([entered])
   Customer {
     people: [user],

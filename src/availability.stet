@@ -146,15 +146,32 @@ pub fn State.doubt_about(self, combination: Combination, now: Moment) -> (Combin
 
 pub fn State.in_stock(self, color: Color) -> Size { @stock.get(color) else 0 }
 
-pub spec fn State.needed(self, color: Color) -> Int {
-  @reservations.entries().sum(entry => entry.1.combination.needs(color))
+pub fn State.spares_of(self, holder_id: Str, color: Color) -> Size {
+  @spares.get(holder_id)?.get(color) else 0
 }
 
-// How many bands of this color the reservations need.
+pub fn State.set_spares(edit self, holder_id: Str, color: Color, count: Size) {
+  var held = @spares.get(holder_id) else Map()
+  held[color] = count
+  @spares.put(holder_id, held)
+}
+
+// How many bands of this color anyone holds as spares.
+pub fn State.held_as_spares(self, color: Color) -> Int {
+  @spares.all().to_list().sum(entry => entry.1.get(color) else 0)
+}
+
+pub spec fn State.needed(self, color: Color) -> Int {
+  @reservations.entries().sum(entry => entry.1.combination.needs(color))
+    + @spares.entries().sum(entry => entry.1.get(color) else 0)
+}
+
+// How many bands of this color the reservations and spares need.
 pub fn State.set_aside(self, color: Color) -> Int {
   claim result == @needed(color)
 
   @reservations.all().to_list().sum(entry => entry.1.combination.needs(color))
+    + @held_as_spares(color)
 }
 
 pub fn State.free(self, color: Color) -> Int { @in_stock(color) - @set_aside(color) }

@@ -26,21 +26,40 @@ pub fn recounted_since_fitting(db: State, id: Str) -> List<Color> {
 
 pub data Told { key id: Text, what: Text, who: Text, at: Moment }
 
-// The latest twenty, newest first.
-export query of_stock(_user: User, db: State) -> List<Told> { latest(db, the_stock, 20) }
-
-export query of_bird(_user: User, db: State, id: Text) -> List<Told> { latest(db, id, 200) }
-
-fn latest(db: State, subject: Str, count: Int) -> List<Told> {
-  db.history.all().under(subject).reversed().limit(count).to_list().map(((key, event)) => Told {
-    id: key.1,
-    what: describe(event.happening),
-    who: account.name_of(db, event.user_id),
-    at: event.at,
-  })
+// The latest twenty deliveries and recounts, newest first.
+export query of_stock(_user: User, db: State) -> List<Told> {
+  latest(db, the_stock, 20, happening => is_stocktaking(happening))
 }
 
-fn describe(happening: Happening) -> Text {
+// The rest of the stock's history is listed apart, since there's far more of it.
+export query of_spares(_user: User, db: State) -> List<Told> {
+  latest(db, the_stock, 20, happening => not is_stocktaking(happening))
+}
+
+export query of_bird(_user: User, db: State, id: Text) -> List<Told> {
+  latest(db, id, 200, _ => true)
+}
+
+fn is_stocktaking(happening: Happening) -> Bool { happening is :added(_, _) | :recounted(_, _, _) }
+
+fn latest(db: State, subject: Str, count: Int, is_wanted: fn(Happening) -> Bool) -> List<Told> {
+  var found = List<Told>()
+  for row in db.history.all().under(subject).reversed() {
+    if found.size == count { break }
+    Event { happening, user_id, at } = row.value()
+    if not is_wanted(happening) { continue }
+    found.push(Told {
+      id: row.key().1,
+      what: describe(db, happening),
+      who: account.name_of(db, user_id),
+      at,
+    })
+  }
+
+  found
+}
+
+fn describe(db: State, happening: Happening) -> Text {
   match happening {
     :reserved(combination) => "Reserved {combination}"
     :called_back => "Called back"
@@ -53,5 +72,12 @@ fn describe(happening: Happening) -> Text {
     :status_set(status) => "Retired: {status.label.lower_ascii()}"
     :added(color, count) => "Added {count} {color.name}"
     :recounted(color, was, now) => "Recounted {color.name}, from {was} to {now}"
+    :spares_reserved(color, count) => "Reserved {spares_text(color, count)}"
+    :spares_returned(holder_id, color, count) =>
+      "Returned {spares_text(color, count)} that {account.name_of(db, holder_id)} held"
   }
+}
+
+fn spares_text(color: Color, count: Int) -> Text {
+  count.with_noun("{color.name} spare", "{color.name} spares")
 }

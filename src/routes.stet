@@ -13,6 +13,7 @@ import ./proposals
 import ./recalls
 import ./reservations
 import ./reset
+import ./spares
 import ./state { database }
 import ./stock
 
@@ -36,6 +37,7 @@ pub fn add(edit router: backend.Router) {
   recalls.add_routes(edit router)
   reservations.add_routes(edit router)
   reset.add_routes(edit router)
+  spares.add_routes(edit router)
   stock.add_routes(edit router)
   backend.add_sign_out(edit router, database)
   router.background(() => account_mail.send_links(database))

@@ -9,7 +9,7 @@ pub State is saved_state.Stored {
 
   // Who may change what. `stet prove` shows that no mutation breaks a `keeps_rule`.
   fn rules(before: State, after: State, edit tx: saved_state.Tx) {
-    State { names, stock: _, reservations, birds, field_notes, recalls, history } = after
+    State { names, stock: _, spares, reservations, birds, field_notes, recalls, history } = after
     (user_id, is_lead) = (tx.user_id, roles.is_lead(tx.role))
 
     only_own_name = names.all_changes(before.names, (member_id, _, _) => member_id == user_id)
@@ -36,6 +36,19 @@ pub State is saved_state.Stored {
 
     kept_call_backs = tx.keeps_rule("only a lead calls a reservation back", leads_call_back)
     proved require kept_call_backs
+
+    own_spares = spares.all_changes(before.spares, (holder_id, _, _) => {
+      are_returned = Color.all.all(
+        color => after.spares_of(holder_id, color) <= before.spares_of(holder_id, color)
+      )
+      holder_id == user_id or (is_lead and are_returned)
+    })
+
+    kept_spares = tx.keeps_rule(
+      "spares are their holder's to change, though a lead may return them",
+      own_spares,
+    )
+    proved require kept_spares
 
     own_birds = birds.all_changes(before.birds, (_, old_row, new_row) => {
       is_workers_own(old_row, user_id) and is_workers_own(new_row, user_id)
@@ -140,11 +153,14 @@ pub State is saved_state.Stored {
     kept_stock_told = tx.keeps_rule("each delivery and count is in the history", stock_is_told)
     proved require kept_stock_told
 
+    spares_are_told =
+      spares.all_changes(before.spares, (_, _, _) => after.tells_of(the_stock, before))
+    kept_spares_told = tx.keeps_rule("each change to spares is in the history", spares_are_told)
+    proved require kept_spares_told
+
     are_true = history.all_changes(before.history, (key, _, new_row) => {
       event = new_row else return true
-      event.user_id == user_id
-        and event.at == tx.now
-        and has_happened(before, after, key.0, event.happening)
+      event.user_id == user_id and event.at == tx.now and has_happened(before, after, key.0, event)
     })
 
     kept_true = tx.keeps_rule("the history says what was done, by whom and when", are_true)
@@ -181,7 +197,7 @@ pub State is saved_state.Stored {
     proved require kept_notes
 
     are_covered = after.are_all_covered()
-    checks.guard_rule("the reservations never need more bands than remain", are_covered)
+    checks.guard_rule("the reservations and spares never need more bands than remain", are_covered)
   }
 }
 
@@ -248,10 +264,10 @@ pub spec fn State.has_told_changes_since(self, before: State) -> Bool {
 }
 
 // Whether that's what the change did to this reservation or bird, or to the stock.
-fn has_happened(before: State, after: State, subject: Text, happening: Happening) -> Bool {
+fn has_happened(before: State, after: State, subject: Text, event: Event) -> Bool {
   (was_held, held) = (before.reservations.get(subject), after.reservations.get(subject))
   (old_bird, bird) = (before.birds.get(subject), after.birds.get(subject))
-  match happening {
+  match event.happening {
     :reserved(combination) =>
       was_held is none and held?.combination == combination and bird == old_bird
     :called_back => was_held is some(was) and not was.is_called_back and held == was.called_back()
@@ -269,6 +285,10 @@ fn has_happened(before: State, after: State, subject: Text, happening: Happening
       subject == the_stock and after.in_stock(color) - before.in_stock(color) == count
     :recounted(color, was, now) =>
       subject == the_stock and before.in_stock(color) == was and after.in_stock(color) == now
+    :spares_reserved(color, count) => subject == the_stock
+      and after.spares_of(event.user_id, color) - before.spares_of(event.user_id, color) == count
+    :spares_returned(holder_id, color, count) => subject == the_stock
+      and before.spares_of(holder_id, color) - after.spares_of(holder_id, color) == count
   }
 }
 

@@ -81,18 +81,22 @@ pub type Happening =
   | added(color: Color, count: Int)
   | recounted(color: Color, was: Int, now: Int)
   | called_back
+  | spares_reserved(color: Color, count: Int)
+  | spares_returned(holder_id: Text, color: Color, count: Int)
 
 pub data Event { happening: Happening, user_id: Text, at: Moment }
 
-// The subject of a delivery or a recount. Any other event's is a reservation's or a bird's id.
+// The subject of an event about loose bands. Any other event's is a reservation's or a bird's id.
 pub const the_stock = "stock"
 
 pub type State {
   // By user id. Others are shown these, and not email addresses.
   pub names: store.Table<Text, UserName> = store.Table(),
 
-  // The bands that aren't on a bird, including those that are set aside for a reservation.
+  // The bands that aren't on a bird, including those that are set aside for a reservation or as
+  // spares.
   pub stock: Map<Color, Size> = Map(),
+  pub spares: store.Table<Text, Map<Color, Size>> = store.Table(),  // by holder
 
   // The combinations that are neither fitted nor returned yet, by id.
   pub reservations: store.Table<Text, Reservation> = store.Table(),

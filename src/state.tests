@@ -176,6 +176,33 @@ test "the reservations never need more bands than remain" {
   expect recounts_red(2).contains("more bands")
 }
 
+// Ann has two red spares, and this leaves her with `count`.
+fn sets_anns_spares(user_id: Str, count: Size, happening: Happening?) -> Text {
+  var before = sample_state()
+  before.set_spares("ann", :red, 2)
+  told = happening.map(it => (Text(the_stock), it))
+  broken_rule_after(before, user_id, db => db.set_spares("ann", :red, count), told)
+}
+
+test "spares are their holder's to change, though a lead may return them" {
+  rule = "their holder's to change"
+  expect sets_anns_spares("ann", 3, :spares_reserved(:red, 1)) == ""
+  expect sets_anns_spares(each("ann", "lead"), 0, :spares_returned("ann", :red, 2)) == ""
+  expect sets_anns_spares("lead", 3, none).contains(rule)
+  expect sets_anns_spares("bo", each(1, 3), none).contains(rule)
+}
+
+test "spares are counted with the reservations, and are in the history" {
+  expect sets_anns_spares("ann", 4, :spares_reserved(:red, 2)).contains("more bands")
+  expect sets_anns_spares("ann", each(1, 3), none).contains("is in the history")
+  untrue = each<Happening>(
+    :spares_reserved(:red, 1),
+    :spares_returned("ann", :red, 2),
+    :spares_returned("bo", :red, 1),
+  )
+  expect sets_anns_spares("ann", 1, untrue).contains("says what was done")
+}
+
 test "a bird can't be too much like a reservation, unless it's retired" {
   expect lead_enters(bird("RK-RB", none)).contains("two positions")
   expect lead_enters(bird("RK-RB", none, :dead)) == ""

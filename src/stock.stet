@@ -50,8 +50,9 @@ export mutation recount(
 
   reserved = db.set_aside(color)
   if count < reserved {
+    who = if db.held_as_spares(color) > 0 { "Reservations and spares" } else { "Reservations" }
     fail calls.invalid(
-      "Reservations need {reserved.with_noun("{color.name} band", "{color.name} bands")}. Release some of them first."
+      "{who} need {reserved.with_noun("{color.name} band", "{color.name} bands")}. Release some of them first."
     )
   }
 

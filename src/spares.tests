@@ -1,0 +1,114 @@
+import calls { ExportCall }
+import tasks
+import server/scenarios { TestClient, anonymous }
+import ./account { lead, worker }
+import ./main { play }
+import ./proposals { proposed }
+import ./recalls
+import ./reservations { reserving, stock_four_colors }
+import ./stock { ColorStock, stock_of, stock_up }
+
+with scenarios
+
+// The call that returns this many of someone's spares, as they're shown now.
+pub fn returning(holder: TestClient, color: Color, count: Int) -> ExportCall<()> {
+  rows = holder.send(Server.spares.mine())
+  row = rows.first_where(it => it.color == color) else panic("they have none")
+  Server.spares.give_back(
+    Seen.of(Holding { holder_id: row.holder_id, color, count: row.count }),
+    count,
+  )
+}
+
+pub fn spares_held() -> List<Text> {
+  lead().send(Server.spares.list()).map(row => "{row.holder} {row.count} {row.color.name}")
+}
+
+test "spares count as reserved bands everywhere" {
+  play(() => {
+    stock_up([(:red, 4), (:yellow, 4), (:green, 4), (:blue, 4)])
+    (ann, bo) = (worker("Ann"), worker("Bo"))
+    bo.send(Server.spares.reserve(:blue, 4))
+    expect stock_of(ann, :blue) == ColorStock { color: :blue, in_stock: 4, reserved: 4, free: 0 }
+    expect each(copy ann, copy bo).send(Server.spares.reserve(:blue, 1)) fails e
+      and e.message.starts_with("There aren't enough free blue bands.")
+    expect proposed(bo, 24).map(it => it.needs(:blue)) == [0, 0, 0]
+    expect bo.send(Server.proposals.room()).birds == 3
+    expect bo.send(reserving(["BB-RY"])) fails e and e.message.contains("free blue")
+    expect lead().send(Server.stock.recount(:blue, Seen.of(4), 3)) fails e
+      and e.message == "Reservations and spares need 4 blue bands. Release some of them first."
+  })
+}
+
+test "spares are reserved 1 to 24 at a time, and add up" {
+  play(() => {
+    stock_up([(:red, 99)])
+    bo = worker("Bo")
+    for (count, status) in [(0, 400), (25, 400), (24, 200), (1, 200)] {
+      expect bo.post("/_calls/spares/reserve", `{"color":"red","count":` + "{count}}").status()
+        == status
+    }
+
+    expect spares_held() == ["Bo 25 red"]
+    bo.send(returning(bo, :red, 25))
+    expect spares_held().is_empty()
+  })
+}
+
+test "only their holder or a lead returns spares, some or all, and that leaves no warning" {
+  play(() => {
+    stock_four_colors()
+    (ann, bo) = (worker("Ann"), worker("Bo"))
+    bo.send(Server.spares.reserve(:blue, 4))
+    ann.send(Server.spares.reserve(:blue, 2))
+    expect ann.send(returning(bo, :blue, 1)) fails e and e.kind is :forbidden
+    expect anonymous().send(returning(bo, :blue, 1)) fails e and e.kind is :signed_out
+    expect bo.send(returning(bo, :blue, each(-1, 0, 5))) fails e and e.kind is :invalid
+
+    returner = each(copy bo, lead())
+    returner.send(returning(bo, :blue, 1))
+    expect spares_held().sorted() == ["Ann 2 blue", "Bo 3 blue"]
+    returner.send(returning(bo, :blue, 3))
+    expect spares_held() == ["Ann 2 blue"] and bo.send(Server.recalls.mine()).is_empty()
+    expect stock_of(ann, :blue) == ColorStock { color: :blue, in_stock: 20, reserved: 2, free: 18 }
+  })
+}
+
+test "if their holder and the lead record the same return at once, it's counted once" {
+  play(() => {
+    stock_four_colors()
+    callers = [worker("Bo"), lead()]
+    callers[0].send(Server.spares.reserve(:blue, 4))
+    call = returning(callers[0], :blue, 1)
+    simulate(only: [], () => {
+      replies = tasks.map_index(2, i => callers[i].post_call(call))
+      expect replies.count(reply => reply.status() == 200) == 1 and spares_held() == ["Bo 3 blue"]
+    })
+  })
+}
+
+test "of two workers who race for the last blue band, as a spare or in a combination, one gets it" {
+  play(() => {
+    stock_up([(:red, 9), (:blue, 1)])
+    workers = [worker("Ann"), worker("Bo")]
+    requests = [Server.spares.reserve(:blue, 1), reserving(["RR-RB"])]
+    simulate(only: [], () => {
+      replies = tasks.map_index(2, i => workers[i].post_call(requests[i]))
+      expect replies.map(reply => reply.status()).sorted() == [200, 400]
+    })
+  })
+}
+
+test "the history records spares, which don't crowd out the deliveries" {
+  play(() => {
+    stock_up([(:blue, 30)])
+    bo = worker("Bo")
+    for _ in 0..20 { bo.send(Server.spares.reserve(:blue, 1)) }
+    lead().send(returning(bo, :blue, 2))
+    told = bo.send(Server.history.of_spares()).map(it => (it.what, it.who))
+    expect told.size == 20
+    expect told[..2]
+      == [("Returned 2 blue spares that Bo held", "Study lead"), ("Reserved 1 blue spare", "Bo")]
+    expect bo.send(Server.history.of_stock()).map(it => it.what) == ["Added 30 blue"]
+  })
+}
