@@ -101,7 +101,7 @@ td .settle { padding-block: .15rem }
 .blanks { display: none }
 
 @media print {
-  .proposals, .settle, .recall button, main > header :is(button, p), .kit-cards small { display: none }
+  .proposals, .settle, .spares button, .kit .empty, .kit .spares:not(:has(li)), .recall button, main > header :is(button, p), .kit-cards small { display: none }
   .kit-cards { grid-template-columns: 1fr; gap: 0 }
   .kit-cards > li { display: flex; align-items: center; gap: 1.25rem; padding: .5rem 0; border-width: 0 0 1px; border-radius: 0; break-inside: avoid }
   .call-back, .kit-cards > .called-back, .kit:has(.called-back) h2 .badge { display: none }

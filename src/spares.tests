@@ -1,5 +1,6 @@
 import calls { ExportCall }
 import tasks
+import test_tabs { css }
 import server/scenarios { TestClient, anonymous }
 import ./account { lead, worker }
 import ./main { play }
@@ -110,5 +111,60 @@ test "the history records spares, which don't crowd out the deliveries" {
     expect told[..2]
       == [("Returned 2 blue spares that Bo held", "Study lead"), ("Reserved 1 blue spare", "Bo")]
     expect bo.send(Server.history.of_stock()).map(it => it.what) == ["Added 30 blue"]
+  })
+}
+
+// ## Through the page
+
+test "a worker reserves spares, has them to pack, and returns some" with test_tabs {
+  play(() => {
+    stock_four_colors()
+    bo = worker("Bo")
+    worker("Ann").send(Server.spares.reserve(:red, 1))
+    tab = bo.open_tab("/")
+    tab.click("Reserve spares")
+    tab.type("Color", "Blue")
+    for (count, refusal) in [("25", "Reserve 1 to 24 spares"), ("21", "enough free blue bands")] {
+      tab.type("How many", count)
+      tab.click("Reserve them")
+      expect tab.has_text(css("dialog"), refusal)
+    }
+
+    tab.type("How many", "3")
+    tab.click("Reserve them")
+    expect tab.texts(css(".packing .color-name")) == ["Blue"]
+    expect tab.texts(css(".packing strong")) == ["× 3"] and tab.is_visible("Print field sheet")
+
+    bo.send(reserving(["GG-GB"]))
+    tab.click("Return your blue spares")
+    expect tab.value("How many") == "3"
+    tab.type("How many", "2")
+    tab.click("Return them")
+    expect tab.texts(css(".spares strong")) == ["× 1"]
+    expect tab.texts(css(".packing strong")) == ["× 3", "× 2"]
+
+    tab.visit("/stock")
+    expect tab.texts(css("td.reserved .figure")) == ["1", "0", "3", "2"]
+    expect tab.texts(css(".history .what"))[4..]
+      == ["Returned 2 blue spares that Bo held", "Reserved 3 blue spares", "Reserved 1 red spare"]
+  })
+}
+
+test "the team sees who holds what spares, and the lead returns another's" with test_tabs {
+  play(() => {
+    stock_four_colors()
+    (ann, bo) = (worker("Ann"), worker("Bo"))
+    ann.send(Server.spares.reserve(:red, 2))
+    bo.send(Server.spares.reserve(:blue, 4))
+    tab = bo.open_tab("/reserved")
+    expect tab.texts(css(".spares .color-name")) == ["Blue", "Red"]
+    expect tab.texts(css(".spares .fact")) == ["Bo", "4", "Ann", "2"]
+    expect tab.is_visible("Return your blue spares")
+      and not tab.is_visible("Return Ann's red spares")
+
+    office = lead().open_tab("/reserved")
+    office.click("Return Ann's red spares")
+    office.click("Return them")
+    expect spares_held() == ["Bo 4 blue"]
   })
 }

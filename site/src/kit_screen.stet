@@ -6,19 +6,23 @@ import ../../share/colors { Color }
 import ../../src/account
 import ../../src/recalls { Warning }
 import ../../src/reservations { Listed }
+import ../../src/spares { SpareRow }
 import ../../src/stock
 import ./band_views { NamedBand }
 import ./finch { Legs }
 import ./layout { TeamLayout }
 import ./proposal_list { ProposalList }
 import ./settling { SettleButtons }
+import ./spare_forms { MySpares }
 
 view KitScreen() at "/" in TeamLayout {
   live me = await Server.account.me()
   live colors = await Server.stock.list()
   live mine = await Server.reservations.mine()
   live warnings = await Server.recalls.mine()
+  live my_spares = await Server.spares.mine()
   live kit = @mine.filter(listed => not listed.is_called_back)
+  live has_bands_to_pack = not @kit.is_empty() or not @my_spares.is_empty()
 
   <title>"My kit"</title>
   <header>
@@ -26,7 +30,7 @@ view KitScreen() at "/" in TeamLayout {
       <h1>"My kit"</h1>
       <p>"Reserve before you go out. Afterward, mark each one as fitted or returned."</p>
     </hgroup>
-    if not @kit.is_empty() {
+    if @has_bands_to_pack {
       <button class="ghost wide-only" on.click={Window.print()}>
         <Icon name={icons.printer}/>"Print field sheet"
       </button>
@@ -38,14 +42,15 @@ view KitScreen() at "/" in TeamLayout {
   <div class="columns kit">
     <section class="wide">
       <h2>"Reserved for you " <span class="badge">{@mine.size}</span></h2>
+      if @has_bands_to_pack { <PackingList kit={@kit} loose={@my_spares}/> }
       if @mine.is_empty() {
-        <p class="empty">"You have nothing reserved. Take some of the proposals."</p>
+        <p class="empty">"You have no combinations reserved. Take some of the proposals."</p>
       } else {
-        if not @kit.is_empty() { <PackingList kit={@kit}/> }
         <ul class="kit-cards">
           for listed in @mine { <KitCard listed={listed}/> }
         </ul>
       }
+      <MySpares rows={@my_spares} in_stock={@colors.map(row => row.color)}/>
     </section>
     <ProposalList/>
   </div>
@@ -91,12 +96,13 @@ view CallBackAlert(listed: Listed) {
   </div>
 }
 
-view PackingList(kit: List<Listed>) {
+view PackingList(kit: List<Listed>, loose: List<SpareRow>) {
   <div class="packing">
     <h3>"Bands to pack"</h3>
     <ul>
       for color in Color.all {
         count = kit.sum(listed => listed.combination.needs(color))
+          + loose.filter(row => row.color == color).sum(row => row.count)
         if count > 0 {
           <li><NamedBand color={color}/><strong>"× {count}"</strong></li>
         }

@@ -16,6 +16,7 @@ view StockScreen() at "/stock" in TeamLayout {
   live rows = await Server.stock.list()
   live room = await Server.proposals.room()
   live events = await Server.history.of_stock()
+  live spare_events = await Server.history.of_spares()
   var is_adding = false
   var recounting: Color? = none
 
@@ -35,6 +36,7 @@ view StockScreen() at "/stock" in TeamLayout {
     <StockTable rows={@rows} may_recount={@me.is_lead} on.recount={@recounting = value}/>
   }
   <HistoryList title="Latest deliveries and recounts" events={@events}/>
+  <HistoryList title="Latest spares and replacements" events={@spare_events}/>
 
   if @is_adding { <AddBandsDialog on.close={@is_adding = false}/> }
   if @rows.first_where(row => row.color == @recounting) is some(row) {

@@ -2,12 +2,15 @@
 import extra/data_table { DataTable }
 import widgets/relative_time { RelativeTime }
 import ../../src/reservations { Listed }
-import ./band_views { BandRow }
+import ../../src/spares { SpareRow }
+import ./band_views { BandRow, NamedBand }
 import ./layout { TeamLayout }
 import ./settling { SettleButtons }
+import ./spare_forms { ReturnSparesButton }
 
 view TeamScreen() at "/reserved" in TeamLayout {
   live everything = await Server.reservations.list()
+  live all_spares = await Server.spares.list()
   live columns = [
     data_table.column("combination", "Bands", cell_class: "card-top"),
     data_table.column("holder", "Held by", filter: true),
@@ -36,4 +39,29 @@ view TeamScreen() at "/reserved" in TeamLayout {
       }
     }
   </DataTable>
+  if not @all_spares.is_empty() { <SparesTable rows={@all_spares}/> }
+}
+
+view SparesTable(rows: List<SpareRow>) {
+  live columns = [
+    data_table.column("color", "Color", cell_class: "card-top"),
+    data_table.column("holder", "Held by"),
+    data_table.column("count", "Spares"),
+    data_table.actions_column("Return", width: 110),
+  ]
+  live table = data_table.table(rows, row => row.id, @columns)
+
+  <section class="spares">
+    <h2>"Spares"</h2>
+    <data_table.Table table={@table} label="Spares">
+      view cell(row, field) {
+        match field {
+          "color" => <NamedBand color={row.color}/>
+          "actions" => if row.may_return { <ReturnSparesButton row={row}/> }
+          else => <span class="fact">{@table.cell_text(row, field)}</span>
+        }
+      }
+    </data_table.Table>
+    <data_table.Footer table={@table}/>
+  </section>
 }
