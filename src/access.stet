@@ -2,10 +2,10 @@
 // for leads takes `Staff`. Every other test of who the user is belongs here.
 import calls
 import server/backend { Tx, User }
-import server/private_rows
+import server/private_rows { Private }
 import ../share/colors { Color }
 import ./roles
-import ./state { Bird, FieldNotes, Reservation, State }
+import ./state { Bird, FieldNotes, Reservation, Sighting, State }
 
 // The owner of every private row.
 pub const team = "team"
@@ -86,7 +86,8 @@ pub fn bird_to_edit(db: State, tx: Tx, id: Str) -> Bird {
 
 // Whether someone who may edit this bird may also undo its fitting, which erases its record.
 pub fn may_undo(user_id: Str, rank: Int, db: State, id: Text, now: Moment) -> Bool {
-  roles.is_lead(rank) or db.is_fresh_fitting_by(user_id, id, now)
+  roles.is_lead(rank)
+    or (db.is_fresh_fitting_by(user_id, id, now) and db.is_only_sighted_by(user_id, id))
 }
 
 pub fn bird_to_undo(db: State, tx: Tx, id: Text) -> Bird {
@@ -100,8 +101,28 @@ pub fn bird_to_undo(db: State, tx: Tx, id: Text) -> Bird {
   saved
 }
 
+// ## Sightings
+
+pub fn may_strike(user_id: Str, rank: Int, seen: Bird, sighting: Sighting) -> Bool {
+  roles.is_lead(rank) or (sighting.observer_id == user_id and seen.status == :active)
+}
+
+pub fn sighting_to_strike(db: State, tx: Tx, bird_id: Str, id: Str) -> Sighting {
+  sighting = db.sightings.get((bird_id, id)) else fail calls.not_found("There's no such sighting.")
+  if not may_strike(tx.user_id, tx.role, bird(db, bird_id), sighting) {
+    fail calls.forbidden("Only a lead can strike out someone else's sighting, or a retired bird's.")
+  }
+
+  sighting
+}
+
+// ## Places and remarks
+
+pub fn field_notes(member: User, db: State, id: Str) -> FieldNotes {
+  read_notes(member, db.field_notes.get(id) else panic("every bird is saved with its notes"))
+}
+
 // This is the only way to read them. It takes a User, which a visitor's query doesn't have.
-pub fn field_notes(_member: User, db: State, id: Str) -> FieldNotes {
-  stored = db.field_notes.get(id) else panic("every bird is saved with its notes")
+pub fn read_notes(_member: User, stored: Private<FieldNotes>) -> FieldNotes {
   copy (stored.read(private_rows.read_as(team)) else panic("the team owns them all"))
 }

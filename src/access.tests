@@ -4,7 +4,10 @@ import server/access_test { Customer }
 import server/scenarios { anonymous }
 import server/two_worlds
 import ../share/colors { Color }
+import ../share/combinations { bands }
+import ../share/island
 import ../share/records { Record }
+import ../share/sightings { Report, june, states }
 import ../share/glimpses { seen }
 import ./account { lead, worker }
 import ./birds { seen_bird }
@@ -13,6 +16,7 @@ import ./fitting { fitted }
 import ./main { play }
 import ./people { invited }
 import ./reservations { reserved }
+import ./sighting_log { first_bird }
 import ./spares { returning }
 import ./stock { stock_up }
 import ./lookup
@@ -31,6 +35,8 @@ test "each route keeps users apart" with scenarios {
     :shared("/_calls/reservations/list"),
     :shared("/_calls/reservations/twin_of"),
     :shared("/_calls/reset/*"),
+    :shared("/_calls/sighting_log/record"),
+    :shared("/_calls/sighting_log/of_bird"),
     :shared("/_calls/spares/list"),
     :shared("/_calls/stock/list"),
   ])
@@ -73,6 +79,30 @@ test "a visitor can't tell where a bird was banded, or what was remarked" with s
     )
 
     expect anonymous().send(Server.lookup.find(seen("K?-WW"))).matches.size == 1
+  })
+}
+
+test "a visitor can't tell a sighting's place, remarks or observer" with scenarios {
+  set_time_limit(5m)
+  two_worlds.run(play, worlds => {
+    (ann, bo, bird) = first_bird()
+    report = Report { seen_on: june(10), bands: states("sssg") }
+    _ = worlds.secretly_either(
+      owner: ann,
+      outsiders: [anonymous()],
+      () => ann.post_call(Server.sighting_log.record(bird, Report {
+        ..report,
+        place: "Crater rim",
+        remarks: "Nesting",
+      })),
+      () => bo.post_call(Server.sighting_log.record(bird, Report {
+        ..report,
+        place: "Landing",
+        remarks: "Molting",
+      })),
+    )
+
+    expect anonymous().send(Server.lookup.find(seen("RY-G?"))).matches.size == 1
   })
 }
 
@@ -130,8 +160,21 @@ fn set_up_users(name: Str) -> Customer {
   )
   user.send(Server.reservations.release(reserved(user, entered)))
   first_lead.send(Server.reservations.release(reserved(user, entered)))
+  report = Report {
+    seen_on: island.date_at(Clock.now()),
+    bands: states("sssg"),
+    place: "{name}'s hide",
+  }
+
+  sighting_ids = [0, 1].map(_ => user.send(Server.sighting_log.record(bird_id, report)))
+  user.send(Server.sighting_log.strike(bird_id, sighting_ids[0]))
   user.send(Server.spares.reserve(:red, 9))
   user.send(returning(user, :red, 1))
+  _ = user.send(Server.reservations.twin_of(bands("OO-LL")))
+  for row in user.send(Server.stock.list()) {
+    first_lead.send(Server.stock.recount(row.color, Seen.of(row.in_stock), row.in_stock))
+  }
+
   enter_birds([entered])
   Customer {
     people: [user],

@@ -107,6 +107,7 @@ export mutation correct(
   if record == saved { return record }
 
   recording.check_date(record, tx.now)
+  check_not_seen_before(db, id, record.banded_on)
   bird.profile = recording.profile_of(record)
   if bird.status == :active { recording.check_ring(db, id, bird.profile) }
 
@@ -114,6 +115,16 @@ export mutation correct(
   recording.save_notes(edit db, id, record)
   history.add(edit db, edit tx, id, :corrected)
   record
+}
+
+fn check_not_seen_before(db: State, id: Text, banded_on: time.Date?) {
+  first = db.standing(id).map(it => it.seen_on).min() else return
+  if banded_on is some(day) and first < day {
+    fail calls.invalid(
+      "It was seen on {first}, so it can't have been banded later.",
+      field: "banded_on",
+    )
+  }
 }
 
 // Retires a bird, or makes it active again. Its bands don't go back into the stock.

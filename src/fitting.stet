@@ -35,6 +35,11 @@ export mutation undo(user: User, edit db: State, edit tx: Tx, seen: Seen<ShownBi
   seen.check_unchanged(birds.shown(user, db, id, bird))
   holder_id = bird.holder_id else fail calls.invalid("This bird's bands were never reserved here.")
   if bird.status != :active { fail calls.invalid("This bird has been retired.") }
+  if not db.standing(id).is_empty() {
+    fail calls.invalid(
+      "This bird has a sighting that stands. Strike that out first, if it's wrong."
+    )
+  }
 
   // Bands that were never fitted were there to be counted, so the stock may have them already.
   for color in history.recounted_since_fitting(db, id) {
@@ -47,6 +52,7 @@ export mutation undo(user: User, edit db: State, edit tx: Tx, seen: Seen<ShownBi
 
   db.birds.remove(id)
   db.field_notes.remove(id)
+  _ = db.sightings.remove_range(:under(id))
   db.put_back_in_stock(bird.combination)
   reservations.check_can_reserve(db, bird.combination)
   db.reservations.insert(id, Reservation {

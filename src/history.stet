@@ -75,6 +75,7 @@ fn describe(db: State, happening: Happening) -> Text {
     :spares_reserved(color, count) => "Reserved {spares_text(color, count)}"
     :spares_returned(holder_id, color, count) =>
       "Returned {spares_text(color, count)} that {account.name_of(db, holder_id)} held"
+    :struck(_, seen_on) => "Struck out a sighting of {seen_on}"
   }
 }
 

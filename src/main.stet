@@ -18,8 +18,8 @@ import ./privacy
 import ./routes
 import ./state { database }
 
-// Only this function can look inside a bird's field notes.
-claim never uses private_rows.read_as except [access.field_notes]
+// Only this function can look inside a bird's field notes, or a sighting's.
+claim never uses private_rows.read_as except [access.read_notes]
 
 fn main() {
   system.private_file_modes()  // so that this machine's other users can't read what it saves

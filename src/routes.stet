@@ -13,6 +13,7 @@ import ./proposals
 import ./recalls
 import ./reservations
 import ./reset
+import ./sighting_log
 import ./spares
 import ./state { database }
 import ./stock
@@ -37,6 +38,7 @@ pub fn add(edit router: backend.Router) {
   recalls.add_routes(edit router)
   reservations.add_routes(edit router)
   reset.add_routes(edit router)
+  sighting_log.add_routes(edit router)
   spares.add_routes(edit router)
   stock.add_routes(edit router)
   backend.add_sign_out(edit router, database)

@@ -9,7 +9,18 @@ pub State is saved_state.Stored {
 
   // Who may change what. `stet prove` shows that no mutation breaks a `keeps_rule`.
   fn rules(before: State, after: State, edit tx: saved_state.Tx) {
-    State { names, stock: _, spares, reservations, birds, field_notes, recalls, history } = after
+    State {
+      names,
+      stock: _,
+      spares,
+      reservations,
+      birds,
+      field_notes,
+      sightings,
+      recalls,
+      history,
+    } = after
+
     (user_id, is_lead) = (tx.user_id, roles.is_lead(tx.role))
 
     only_own_name = names.all_changes(before.names, (member_id, _, _) => member_id == user_id)
@@ -98,6 +109,35 @@ pub State is saved_state.Stored {
       tx.keeps_rule("only a lead edits the notes on another's bird", is_lead or own_notes)
     proved require kept_notes
 
+    are_own_sightings = sightings.all_changes(before.sightings, (key, old_row, new_row) => {
+      (none, some(sighting)) = (old_row, new_row) else return true
+      sighting.observer_id == user_id
+        and not sighting.is_struck
+        and sighting.observation.seen_on <= island.date_at(tx.now)
+        and birds.get(key.0) is some(bird)
+        and bird.status == :active
+        and bird.combination == sighting.combination
+    })
+
+    kept_sightings = tx.keeps_rule(
+      "a new sighting is its observer's, of an active bird, and not in the future",
+      are_own_sightings,
+    )
+    proved require kept_sightings
+
+    are_only_struck = sightings.all_changes(before.sightings, (key, old_row, new_row) => {
+      was = old_row else return true
+      is_own = was.observer_id == user_id and before.birds.get(key.0)?.status == :active
+      is_erased = was.is_struck and new_row is none and not birds.has(key.0)
+      (is_lead or is_own) and (new_row == was.struck() or is_erased)
+    })
+
+    kept_struck = tx.keeps_rule(
+      "a sighting is only struck out by its observer or a lead, and then erased with its bird",
+      are_only_struck,
+    )
+    proved require kept_struck
+
     own_recalls = recalls.all_changes(before.recalls, (key, old_row, _) => {
       if old_row is none { is_lead } else { key.0 == user_id }
     })
@@ -139,6 +179,10 @@ pub State is saved_state.Stored {
     )
       and birds.all_changes(before.birds, (id, _, _) => after.tells_of(id, before))
       and field_notes.all_changes(before.field_notes, (id, _, _) => after.tells_of(id, before))
+      and sightings.all_changes(
+        before.sightings,
+        (key, old_row, _) => old_row is none or after.tells_of(key.0, before),
+      )
 
     kept_told =
       tx.keeps_rule("each change to a reservation or a bird is in the history", rows_are_told)
@@ -196,6 +240,20 @@ pub State is saved_state.Stored {
     kept_notes = checks.keeps_rule("a bird and its notes are saved and erased together", have_notes)
     proved require kept_notes
 
+    are_in_order = after.sightings.all_changes(before.sightings, (key, _, new_row) => {
+      sighting = new_row else return true
+      after.birds.get(key.0) is some(bird) and bird.could_have(sighting)
+    })
+      and after.birds.all_changes(before.birds, (id, old_row, new_row) => {
+        old_row is none or after.sightings.all()
+          .under(id)
+          .values()
+          .all(sighting => { new_row is some(bird) and bird.could_have(sighting) })
+      })
+
+    kept_order = checks.keeps_rule("a sighting has a bird, which was banded by then", are_in_order)
+    proved require kept_order
+
     are_covered = after.are_all_covered()
     checks.guard_rule("the reservations and spares never need more bands than remain", are_covered)
   }
@@ -213,6 +271,11 @@ fn Reservation.called_back(self) -> Reservation { Reservation { ..self, is_calle
 fn are_same_bands(reservation_row: Reservation?, bird_row: Bird?) -> Bool {
   (some(held), some(bird)) = (reservation_row, bird_row) else return false
   held.combination == bird.combination and held.holder_id == bird.holder_id
+}
+
+fn Bird.could_have(self, sighting: Sighting) -> Bool {
+  banded_on = @profile.banded_on else return true
+  sighting.is_struck or banded_on <= sighting.observation.seen_on
 }
 
 // A bird that was entered as already banded got its bands before the stock was counted.
@@ -289,6 +352,10 @@ fn has_happened(before: State, after: State, subject: Text, event: Event) -> Boo
       and after.spares_of(event.user_id, color) - before.spares_of(event.user_id, color) == count
     :spares_returned(holder_id, color, count) => subject == the_stock
       and before.spares_of(holder_id, color) - after.spares_of(holder_id, color) == count
+    :struck(id, seen_on) => before.sightings.get((subject, id)) is some(was)
+      and not was.is_struck
+      and was.observation.seen_on == seen_on
+      and after.sightings.get((subject, id)) == was.struck()
   }
 }
 

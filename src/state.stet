@@ -1,6 +1,7 @@
 // What the server saves. Rows are held in memory, and each change is synced to a log on disk before
 // the reply is sent.
 part availability
+part observed
 part rules
 
 import time
@@ -11,7 +12,9 @@ import server/saved_state
 import server/store
 import ../share/colors { Color }
 import ../share/combinations { Combination, are_apart, are_twins }
+import ../share/island
 import ../share/records { Place, Remarks, Ring, Sex, Species, Status }
+import ../share/sightings { Condition, Observation, condition }
 import ./roles { Role }
 
 // A form shows the message that follows each `where`.
@@ -67,6 +70,15 @@ fn is_space_or_hyphen(character: Char) -> Bool {
     or unicode.category(character) is :space_separator | :dash_punctuation | :format
 }
 
+// `combination` is its bird's.
+pub data Sighting {
+  combination: Combination,
+  observation: Observation,
+  observer_id: Text,
+  notes: Private<FieldNotes>,
+  is_struck: Bool = false,
+}
+
 // A reservation that a lead released, which its holder may not know of yet.
 pub data Recall { combination: Combination, lead_id: Text, at: Moment }
 
@@ -83,6 +95,7 @@ pub type Happening =
   | called_back
   | spares_reserved(color: Color, count: Int)
   | spares_returned(holder_id: Text, color: Color, count: Int)
+  | struck(sighting_id: Text, seen_on: time.Date)
 
 pub data Event { happening: Happening, user_id: Text, at: Moment }
 
@@ -104,6 +117,7 @@ pub type State {
   // By id. A bird that was fitted has the id that its reservation had.
   pub birds: store.Table<Text, Bird, store.InMemory, BirdIndexes> = store.Table(),
   pub field_notes: store.Table<Text, Private<FieldNotes>> = store.Table(),  // by the bird's id
+  pub sightings: store.Table<(Text, Text), Sighting> = store.Table(),  // by bird, and then as saved
 
   pub recalls: store.Table<(Text, Text), Recall> = store.Table(),  // by holder and reservation
   pub history: store.Table<(Text, Text), Event> = store.Table(),   // by subject, and then in order

@@ -1,6 +1,7 @@
 // These tests break each rule on purpose. The mutations never do, so nothing else would notice if a
 // rule were weakened or removed.
 import ../share/combinations { bands }
+import ../share/sightings { states }
 
 // There are six red bands and four blue, and Ann has reserved RR-RB. She has also fitted GG-YY,
 // and BR-BB, which has died.
@@ -268,12 +269,14 @@ test "only a lead enters, retires or edits another's bird" {
 fn undoes_after(user_id: Str, events: [Event]) -> Text {
   var before = sample_state()
   for order, earlier in events { before.history.put(("fitted", "1{order}"), earlier) }
-  broken_rule_after(before, user_id, db => {
-    db.birds.remove("fitted")
-    db.field_notes.remove("fitted")
-    db.put_back_in_stock(bands("GG-YY"))
-    force_reserve(edit db, "fitted", "GG-YY", "ann")
-  }, ("fitted", :fitting_undone))
+  broken_rule_after(before, user_id, db => force_undo(edit db), ("fitted", :fitting_undone))
+}
+
+fn force_undo(edit db: State) {
+  db.birds.remove("fitted")
+  db.field_notes.remove("fitted")
+  db.put_back_in_stock(bands("GG-YY"))
+  force_reserve(edit db, "fitted", "GG-YY", "ann")
 }
 
 test "a worker only erases a new bird that's all their own work" {
@@ -415,4 +418,97 @@ test "the history says what was done, by whom and when" {
 fn force_correct(edit db: State, told: Event) {
   db.field_notes.put("fitted", Private("team", FieldNotes { place: "Crater rim", remarks: "" }))
   db.history.put(("fitted", "2"), told)
+}
+
+// ## Sightings
+
+const sighting_key: (Text, Text) = ("fitted", "1")
+
+// It's of Ann's GG-YY. Today on the island is the last day of 1969.
+fn a_sighting(observer_id: Str, letters: Str = "ssss", days_ago: Int = 0) -> Sighting {
+  seen_on = island.date_at(Moment.epoch() - 24h * days_ago)
+  Sighting {
+    combination: bands("GG-YY"),
+    observation: Observation { seen_on, bands: states(letters) },
+    observer_id,
+    notes: Private("team", FieldNotes { place: "", remarks: "" }),
+  }
+}
+
+fn with_sighting(sighting: Sighting) -> State {
+  var sample = sample_state()
+  sample.sightings.put(sighting_key, sighting)
+  sample
+}
+
+test "a new sighting is its observer's, of an active bird, and not in the future" {
+  (rule, good) = ("a new sighting is", a_sighting("bo"))
+  expect broken_rule("bo", db => db.sightings.put(sighting_key, good)) == ""
+  (bird_id, bad) = each<(Text, Sighting)>(
+    ("fitted", a_sighting("ann")),
+    ("fitted", a_sighting("bo", days_ago: -1)),
+    ("fitted", good.struck()),
+    ("fitted", Sighting { ..good, combination: bands("BR-BB") }),
+    ("retired", Sighting { ..good, combination: bands("BR-BB") }),
+    ("anns", Sighting { ..good, combination: bands("RR-RB") }),
+  )
+  expect broken_rule("bo", db => db.sightings.put((bird_id, "1"), bad)).contains(rule)
+}
+
+// Puts this in place of a sighting, and tells the history that it was struck out.
+fn rewrites(before: State, user_id: Str, rewritten: Sighting) -> Text {
+  told: (Text, Happening) = ("fitted", :struck("1", rewritten.observation.seen_on))
+  broken_rule_after(before, user_id, db => db.sightings.put(sighting_key, rewritten), told)
+}
+
+test "a sighting is only struck out, for good, by its observer or a lead" {
+  (rule, bos) = ("only struck out", a_sighting("bo"))
+  var before = with_sighting(bos)
+  expect rewrites(before, each("bo", "lead"), bos.struck()) == ""
+  expect rewrites(before, "ann", bos.struck()).contains(rule)
+  expect rewrites(before, "lead", a_sighting("bo", letters: "sssg").struck()).contains(rule)
+  expect rewrites(with_sighting(bos.struck()), "lead", bos).contains(rule)
+  expect rewrites(with_sighting(bos.struck()), "lead", bos.struck()).contains("says what was done")
+  expect broken_rule_after(before, "bo", db => db.sightings.put(sighting_key, bos.struck()), none)
+    .contains("is in the history")
+
+  before.birds.put("fitted", bird("GG-YY", "ann", :dead))
+  expect rewrites(before, "bo", bos.struck()).contains(rule)
+  expect rewrites(before, "lead", bos.struck()) == ""
+}
+
+fn undoes_with(user_id: Str, sighting: Sighting, erases_it: Bool = true) -> Text {
+  broken_rule_after(with_sighting(sighting), user_id, db => {
+    force_undo(edit db)
+    if erases_it { db.sightings.remove(sighting_key) }
+  }, ("fitted", :fitting_undone))
+}
+
+test "just the struck sightings are erased, with their bird, and by a worker only their own" {
+  (rule, anns, bos) = ("erased with its bird", a_sighting("ann"), a_sighting("bo"))
+  expect undoes_with("ann", anns.struck()) == "" and undoes_with("lead", bos.struck()) == ""
+  expect undoes_with("ann", bos.struck()).contains(rule)
+  expect undoes_with(each("ann", "lead"), anns).contains(rule)
+  expect undoes_with("lead", anns.struck(), erases_it: false).contains("a sighting has a bird")
+  expect broken_rule_after(
+    with_sighting(anns.struck()),
+    "lead",
+    db => db.sightings.remove(sighting_key),
+    none,
+  ).contains(rule)
+}
+
+test "a sighting that stands is never before its bird's banding date" {
+  (rule, early) = ("banded by then", a_sighting("ann", days_ago: 1))
+  var dated = bird("GG-YY", "ann")
+  dated.profile.banded_on = island.date_at(Moment.epoch())
+  told: (Text, Happening) = ("fitted", :corrected)
+  expect broken_rule_after(with_sighting(early), "ann", db => db.birds.put("fitted", dated), told)
+    .contains(rule)
+
+  var before = with_sighting(each(early.struck(), a_sighting("ann")))
+  expect broken_rule_after(before, "ann", db => db.birds.put("fitted", dated), told) == ""
+  before.birds.put("fitted", dated)
+  expect broken_rule_after(before, "ann", db => db.sightings.put(("fitted", "2"), early), none)
+    .contains(rule)
 }

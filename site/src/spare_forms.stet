@@ -30,7 +30,9 @@ pub view MySpares(rows: List<SpareRow>, in_stock: List<Color>) {
       </ul>
     }
   </section>
-  if @is_reserving { <ReserveDialog in_stock={in_stock} on.close={@is_reserving = false}/> }
+  if @is_reserving {
+    <ReserveDialog in_stock={in_stock} on.close={@is_reserving = false}/>
+  }
 }
 
 view ReserveDialog(in_stock: List<Color>, on.close) {

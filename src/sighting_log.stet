@@ -1,0 +1,83 @@
+// Recording sightings, striking them out, and listing them for the team.
+import calls
+import fields
+import time
+import server/backend { Tx, User }
+import server/private_rows { Private }
+import ../share/island
+import ../share/sightings { BandStates, Observation, Report }
+import ./access
+import ./account
+import ./history
+import ./state { Bird, FieldNotes, Sighting, State }
+
+// Returns the sighting's id.
+export mutation record(edit db: State, edit tx: Tx, bird_id: Text, report: Report) -> Text {
+  bird = access.bird(db, bird_id)
+  if bird.status != :active { fail calls.invalid("This bird has been retired.") }
+  Report { seen_on, bands, place, remarks } = report
+  check_date(bird, seen_on, tx.now)
+
+  sighting = Sighting {
+    combination: bird.combination,
+    observation: Observation { seen_on, bands },
+    observer_id: tx.user_id,
+    notes: Private(access.team, FieldNotes { place, remarks }),
+  }
+
+  id = tx.new_id()
+  db.sightings.insert((bird_id, id), sighting)
+  id
+}
+
+fn check_date(bird: Bird, seen_on: time.Date, now: Moment) {
+  if seen_on > island.date_at(now) {
+    fail calls.invalid("That date hasn't come yet on the island.", field: "seen_on")
+  }
+
+  if bird.profile.banded_on is some(day) and seen_on < day {
+    fail calls.invalid("This bird wasn't banded until {day}.", field: "seen_on")
+  }
+}
+
+// A sighting is never edited, so its id says what the person saw.
+export mutation strike(edit db: State, edit tx: Tx, bird_id: Text, id: Text) {
+  sighting = access.sighting_to_strike(db, tx, bird_id, id)
+  if sighting.is_struck { return }
+
+  db.sightings.put((bird_id, id), sighting.struck())
+  history.add(edit db, edit tx, bird_id, :struck(id, sighting.observation.seen_on))
+}
+
+pub data SightingRow {
+  key id: Text,
+  seen_on: time.Date,
+  bands: BandStates,
+  place: Text,
+  remarks: Text,
+  observer: Text,
+  is_struck: Bool,
+  may_strike: Bool,
+}
+
+pub SightingRow is fields.Fields
+
+// By date, newest first. Of two on one date, the one that was saved later comes first.
+export query of_bird(user: User, db: State, bird_id: Text) -> List<SightingRow> {
+  bird = access.bird(db, bird_id)
+  rows = db.sightings.all().under(bird_id).to_list().map(((key, sighting)) => {
+    notes = access.read_notes(user, sighting.notes)
+    SightingRow {
+      id: key.1,
+      seen_on: sighting.observation.seen_on,
+      bands: sighting.observation.bands,
+      place: notes.place,
+      remarks: notes.remarks,
+      observer: account.name_of(db, sighting.observer_id),
+      is_struck: sighting.is_struck,
+      may_strike: access.may_strike(user.id, user.role, bird, sighting),
+    }
+  })
+
+  rows.sorted_by(row => row.seen_on).reversed()
+}

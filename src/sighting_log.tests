@@ -1,0 +1,164 @@
+import calls { Edit, ExportCall }
+import tasks
+import server/scenarios { TestClient, anonymous, wait }
+import ../share/records { Record }
+import ../share/sightings { june, states }
+import ./account { lead, worker }
+import ./birds { retire, seen_bird }
+import ./fitting { fitted }
+import ./main { play }
+import ./stock { stock_up }
+
+with scenarios
+
+// There were five each of four colors, and Ann has just saved RY-GB as banded on 1 June 2026.
+// Returns Ann, Bo and that bird's id.
+pub fn first_bird() -> (TestClient, TestClient, Text) {
+  stock_up([(:red, 5), (:yellow, 5), (:green, 5), (:blue, 5)])
+  (ann, bo) = (worker("Ann"), worker("Bo"))
+  id = fitted(ann, "RY-GB", Record { banded_on: june(1) })
+  (ann, bo, id)
+}
+
+// The call that records one on this day of June. `states` says what the letters mean.
+pub fn sighting_of(bird_id: Str, day: Int, letters: Str) -> ExportCall<Text> {
+  Server.sighting_log.record(bird_id, Report { seen_on: june(day), bands: states(letters) })
+}
+
+pub fn listed(bird_id: Str) -> List<SightingRow> {
+  lead().send(Server.sighting_log.of_bird(bird_id))
+}
+
+pub fn counts_in_stock() -> List<Int> { lead().send(Server.stock.list()).map(row => row.in_stock) }
+
+test "anyone on the team records a sighting, which leaves the stock alone, but a visitor can't" {
+  play(() => {
+    (_, bo, bird) = first_bird()
+    report = Report {
+      seen_on: june(10),
+      bands: states("ssg?"),
+      place: "Crater rim",
+      remarks: "Sang",
+    }
+
+    expect anonymous().send(Server.sighting_log.record(bird, report)) fails e
+      and e.kind is :signed_out
+    _ = bo.send(Server.sighting_log.record(bird, report))
+    expect listed(bird).map(it => (it.seen_on, it.bands, it.place, it.remarks, it.observer))
+      == [(june(10), states("ssg?"), "Crater rim", "Sang", "Bo")]
+    expect counts_in_stock() == [4, 4, 4, 4]
+  })
+}
+
+fn dated(bird_id: Str, date: Str) -> ExportCall<Text> {
+  seen_on = time.Date.parse(date) else panic("that isn't a date")
+  Server.sighting_log.record(bird_id, Report { seen_on, bands: states("ssss") })
+}
+
+test "a sighting's date is from its bird's banding date to today on the island" {
+  play(() => {
+    (_, bo, bird) = first_bird()
+    expect bo.send(dated(bird, "2026-05-31")) fails e
+      and e.message == "This bird wasn't banded until 2026-06-01."
+    _ = bo.send(dated(bird, "2026-06-01"))
+
+    wait(20h)  // It's now 05:00 on March 2 in UTC.
+    expect bo.send(dated(bird, "2027-03-02")) fails e and e.message.contains("hasn't come yet")
+    wait(1h)
+    _ = bo.send(dated(bird, "2027-03-02"))
+  })
+}
+
+fn rebanding(bird_id: Str, day: time.Date?) -> ExportCall<Record> {
+  Server.birds.correct(bird_id, Edit.of(seen_bird(bird_id).value.record, Record { banded_on: day }))
+}
+
+test "a banding date can't be corrected to after a sighting that stands" {
+  play(() => {
+    (ann, bo, bird) = first_bird()
+    _ = bo.send(sighting_of(bird, 20, "ssss"))
+    first = bo.send(sighting_of(bird, 10, "sss?"))
+    if each(false, true) { _ = ann.send(rebanding(bird, none)) }
+    expect ann.send(rebanding(bird, june(11))) fails e
+      and e.message == "It was seen on 2026-06-10, so it can't have been banded later."
+    _ = ann.send(rebanding(bird, june(10)))
+
+    bo.send(Server.sighting_log.strike(bird, first))
+    _ = ann.send(rebanding(bird, june(11)))
+  })
+}
+
+test "only its observer or a lead strikes a sighting out, once, and it stays listed" {
+  play(() => {
+    (ann, bo, bird) = first_bird()
+    ids = [10, 20, 5, 10].map(day => bo.send(sighting_of(bird, day, "ssss")))
+    striking = Server.sighting_log.strike(bird, ids[0])
+    expect ann.send(striking) fails e and e.kind is :forbidden
+    (striker, name) = each((copy bo, "Bo"), (lead(), "Study lead"))
+    striker.send(striking)
+    bo.send(striking)
+    expect listed(bird).map(it => (it.id, it.is_struck))
+      == [(ids[1], false), (ids[3], false), (ids[0], true), (ids[2], false)]
+    expect ann.send(Server.history.of_bird(bird)).map(it => (it.what, it.who))[..2]
+      == [("Struck out a sighting of 2026-06-10", name), ("Marked as fitted", "Ann")]
+  })
+}
+
+test "a retired bird keeps its sightings and takes no more, and only a lead strikes them" {
+  play(() => {
+    (_, bo, bird) = first_bird()
+    id = bo.send(sighting_of(bird, 10, "ssss"))
+    retire(bird)
+    expect each(copy bo, lead()).send(sighting_of(bird, 11, "ssss")) fails e
+      and e.message == "This bird has been retired."
+    expect bo.send(Server.sighting_log.strike(bird, id)) fails e and e.kind is :forbidden
+    lead().send(Server.sighting_log.strike(bird, id))
+    expect listed(bird).map(it => it.is_struck) == [true]
+  })
+}
+
+test "a fitting isn't undone while a sighting stands, and struck ones are erased with the bird" {
+  play(() => {
+    (ann, bo, bird) = first_bird()
+    id = bo.send(sighting_of(bird, 10, "ssss"))
+    undo = Server.fitting.undo(seen_bird(bird))
+    expect ann.send(undo) fails e and e.message.starts_with("Ask a lead")
+    expect lead().send(undo) fails e and e.message.contains("has a sighting that stands")
+
+    bo.send(Server.sighting_log.strike(bird, id))
+    expect ann.send(undo) fails e and e.message.starts_with("Ask a lead")
+    lead().send(undo)
+    expect bo.send(sighting_of(bird, 10, "ssss")) fails e and e.kind is :not_found
+    ann.send(Server.fitting.fit(bird, Record {}))
+    expect listed(bird).is_empty()
+  })
+}
+
+test "a worker who strikes out their own sighting can still undo their fitting" {
+  play(() => {
+    (ann, _, bird) = first_bird()
+    id = ann.send(sighting_of(bird, 10, "ssss"))
+    undo = Server.fitting.undo(seen_bird(bird))
+    expect ann.send(undo) fails e and e.message.contains("has a sighting that stands")
+    ann.send(Server.sighting_log.strike(bird, id))
+    ann.send(undo)
+  })
+}
+
+test "if a sighting is saved as its bird's fitting is undone, just one of them succeeds" {
+  play(() => {
+    (ann, bo, bird) = first_bird()
+    undo = Server.fitting.undo(seen_bird(bird))
+    simulate(only: [], () => {
+      statuses = tasks.map_index(2, i => {
+        if i == 0 {
+          ann.post_call(undo).status()
+        } else {
+          bo.post_call(sighting_of(bird, 9, "ssss")).status()
+        }
+      })
+
+      expect statuses == [200, 404] or statuses == [403, 200]
+    })
+  })
+}
