@@ -190,12 +190,26 @@ pub fn State.take_from_stock(edit self, combination: Combination) {
   for color in combination.colors() { @stock[color] = @in_stock(color) - 1 }
 }
 
-pub fn State.put_back_in_stock(edit self, combination: Combination) {
+// Takes one of this person's spares, or else a free band.
+pub fn State.use_band(edit self, user_id: Str, color: Color) {
+  held = @spares_of(user_id, color)
+  if held > 0 { @set_spares(user_id, color, held - 1) }
+  @stock[color] = @in_stock(color) - 1
+}
+
+pub fn State.put_back_in_stock(edit self, returned: [Color]) {
   claim every color: Color {
-    @in_stock(color) == old @in_stock(color) + combination.needs(color)
+    @in_stock(color) == old @in_stock(color) + returned.count(it => it == color)
   }
 
-  for color in combination.colors() { @stock[color] = @in_stock(color) + 1 }
+  for color in returned { @stock[color] = @in_stock(color) + 1 }
+}
+
+// The colors that a lead has counted since this id was made. An id sorts after every earlier one,
+// whatever they're for.
+pub fn State.recounted_since(self, id: Text) -> List<Color> {
+  later = @history.all().under(the_stock).after((the_stock, id)).values()
+  later.filter_map(event => if event.happening is :recounted(color, _, _) { color } else { none })
 }
 
 // ## Batches

@@ -1,6 +1,7 @@
 // Who did what to a bird or to the stock, and when.
 import server/backend { Tx, User }
 import ../share/colors { Color }
+import ../share/sightings { name_bands }
 import ./account
 import ./state { Event, Happening, State, the_stock }
 
@@ -19,9 +20,7 @@ pub fn recounted_since_fitting(db: State, id: Str) -> List<Color> {
   (fitting, _) = events.last_where(((_, event)) => event.happening == :fitted)
     else panic("each fitting is in the history")
 
-  // An event's id sorts after every earlier one's, whatever their subjects.
-  later = db.history.all().under(the_stock).after((the_stock, fitting.1)).values()
-  later.filter_map(event => if event.happening is :recounted(color, _, _) { color } else { none })
+  db.recounted_since(fitting.1)
 }
 
 pub data Told { key id: Text, what: Text, who: Text, at: Moment }
@@ -75,7 +74,11 @@ fn describe(db: State, happening: Happening) -> Text {
     :spares_reserved(color, count) => "Reserved {spares_text(color, count)}"
     :spares_returned(holder_id, color, count) =>
       "Returned {spares_text(color, count)} that {account.name_of(db, holder_id)} held"
+    :replaced(_, combination, positions) =>
+      "Replaced on {combination}: {name_bands(combination, positions)}"
     :struck(_, seen_on) => "Struck out a sighting of {seen_on}"
+    :put_back(returned) =>
+      "Put back from a struck sighting: {returned.map(color => color.name).join(", ")}"
   }
 }
 

@@ -3,6 +3,17 @@ part of state
 
 pub fn Sighting.struck(self) -> Sighting { Sighting { ..self, is_struck: true } }
 
+pub fn Sighting.replaced(self) -> List<Position> {
+  Position.all.filter(position => @observation.bands.at(position) == :replaced)
+}
+
+// How many bands of this color were replaced.
+pub fn Sighting.uses(self, color: Color) -> Int {
+  Position.all.count(position => {
+    @observation.bands.at(position) == :replaced and @combination.at(position) == color
+  })
+}
+
 // Whether a sighting of this bird that hasn't been struck out says that.
 pub spec fn State.stands(self, bird_id: Text, observation: Observation) -> Bool {
   any key: (Text, Text) {

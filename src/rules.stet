@@ -95,11 +95,28 @@ pub State is saved_state.Stored {
 
     adds_up = Color.all.all(color => {
       fitted = birds.total_change(before.birds, bird => bird.took_from_stock(color))
-      fitted == i128(before.in_stock(color) - after.in_stock(color)) or (is_lead and fitted == 0)
+      replaced = sightings.total_change(before.sightings, it => it.took_from_stock(color))
+      taken = i128(before.in_stock(color) - after.in_stock(color))
+      taken == fitted + replaced
+        or (is_lead and fitted == 0 and replaced == 0)
+        or (replaced < 0 and taken == fitted)  // The next rule says when bands aren't put back.
     })
 
-    kept_stock = tx.keeps_rule("only a fitting or a lead changes the stock", adds_up)
+    kept_stock = tx.keeps_rule("only a fitting, a replacement or a lead changes the stock", adds_up)
     proved require kept_stock
+
+    are_put_back = sightings.all_changes(before.sightings, (key, old_row, new_row) => {
+      (some(was), some(_)) = (old_row, new_row) else return true
+      recounted = before.recounted_since(key.1)
+      Color.all.all(color => {
+        gained = after.in_stock(color) - before.in_stock(color)
+        gained == if recounted.has(color) { 0 } else { was.uses(color) }
+      })
+    })
+
+    kept_put_back =
+      tx.keeps_rule("a striking puts back the bands that haven't been recounted", are_put_back)
+    proved require kept_put_back
 
     own_notes = field_notes.all_changes(before.field_notes, (id, _, _) => {
       is_workers_own(before.birds.get(id), user_id) and is_workers_own(birds.get(id), user_id)
@@ -181,7 +198,8 @@ pub State is saved_state.Stored {
       and field_notes.all_changes(before.field_notes, (id, _, _) => after.tells_of(id, before))
       and sightings.all_changes(
         before.sightings,
-        (key, old_row, _) => old_row is none or after.tells_of(key.0, before),
+        (key, old_row, new_row) => after.tells_of(key.0, before)
+          or (old_row is none and new_row is some(sighting) and sighting.replaced().is_empty()),
       )
 
     kept_told =
@@ -283,6 +301,10 @@ fn Bird.took_from_stock(self, color: Color) -> Int {
   if @holder_id is none { 0 } else { @combination.needs(color) }
 }
 
+fn Sighting.took_from_stock(self, color: Color) -> Int {
+  if @is_struck { 0 } else { @uses(color) }
+}
+
 // ## The history
 
 // Whether it has more about this subject than it had before.
@@ -352,6 +374,14 @@ fn has_happened(before: State, after: State, subject: Text, event: Event) -> Boo
       and after.spares_of(event.user_id, color) - before.spares_of(event.user_id, color) == count
     :spares_returned(holder_id, color, count) => subject == the_stock
       and before.spares_of(holder_id, color) - after.spares_of(holder_id, color) == count
+    :replaced(key, combination, positions) => (subject == key.0 or subject == the_stock)
+      and not before.sightings.has(key)
+      and after.sightings.get(key) is some(sighting)
+      and sighting.combination == combination
+      and sighting.replaced() == positions
+    :put_back(returned) => subject == the_stock and Color.all.all(color => {
+      after.in_stock(color) - before.in_stock(color) == returned.count(it => it == color)
+    })
     :struck(id, seen_on) => before.sightings.get((subject, id)) is some(was)
       and not was.is_struck
       and was.observation.seen_on == seen_on

@@ -9,6 +9,7 @@ import ../share/sightings { BandStates, Observation, Report }
 import ./access
 import ./account
 import ./history
+import ./replacing
 import ./state { Bird, FieldNotes, Sighting, State }
 
 // Returns the sighting's id.
@@ -27,6 +28,7 @@ export mutation record(edit db: State, edit tx: Tx, bird_id: Text, report: Repor
 
   id = tx.new_id()
   db.sightings.insert((bird_id, id), sighting)
+  replacing.take_bands(edit db, edit tx, (bird_id, id), sighting)
   id
 }
 
@@ -46,6 +48,7 @@ export mutation strike(edit db: State, edit tx: Tx, bird_id: Text, id: Text) {
   if sighting.is_struck { return }
 
   db.sightings.put((bird_id, id), sighting.struck())
+  replacing.put_bands_back(edit db, edit tx, id, sighting)
   history.add(edit db, edit tx, bird_id, :struck(id, sighting.observation.seen_on))
 }
 

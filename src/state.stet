@@ -11,7 +11,7 @@ import server/private_rows { Private }
 import server/saved_state
 import server/store
 import ../share/colors { Color }
-import ../share/combinations { Combination, are_apart, are_twins }
+import ../share/combinations { Combination, Position, are_apart, are_twins }
 import ../share/island
 import ../share/records { Place, Remarks, Ring, Sex, Species, Status }
 import ../share/sightings { Condition, Observation, condition }
@@ -95,7 +95,9 @@ pub type Happening =
   | called_back
   | spares_reserved(color: Color, count: Int)
   | spares_returned(holder_id: Text, color: Color, count: Int)
+  | replaced(sighting_key: (Text, Text), combination: Combination, positions: List<Position>)
   | struck(sighting_id: Text, seen_on: time.Date)
+  | put_back(List<Color>)
 
 pub data Event { happening: Happening, user_id: Text, at: Moment }
 

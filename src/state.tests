@@ -104,7 +104,7 @@ fn lead_enters(entered: Bird) -> Text {
   broken_rule("lead", db => force_add(edit db, "new", entered), told: ("new", :entered))
 }
 
-test "only a fitting or a lead changes the stock" {
+test "only a fitting, a replacement or a lead changes the stock" {
   count = each(5, 7)
   expect recounts_red(count) == ""
   expect broken_rule("ann", db => { db.stock[:red] = count }).contains("changes the stock")
@@ -275,7 +275,7 @@ fn undoes_after(user_id: Str, events: [Event]) -> Text {
 fn force_undo(edit db: State) {
   db.birds.remove("fitted")
   db.field_notes.remove("fitted")
-  db.put_back_in_stock(bands("GG-YY"))
+  db.put_back_in_stock(bands("GG-YY").colors())
   force_reserve(edit db, "fitted", "GG-YY", "ann")
 }
 
@@ -511,4 +511,56 @@ test "a sighting that stands is never before its bird's banding date" {
   before.birds.put("fitted", dated)
   expect broken_rule_after(before, "ann", db => db.sightings.put(("fitted", "2"), early), none)
     .contains(rule)
+}
+
+// Saves a sighting with both green bands replaced, out of five, and leaves this many.
+fn replaces_greens(
+  user_id: Str,
+  left: Size,
+  subjects: [Str],
+  positions: [Position] = [:left_upper, :left_lower],
+) -> Text {
+  var before = sample_state()
+  before.stock[:green] = 5
+  replaced = event(:replaced(sighting_key, bands("GG-YY"), positions), user_id)
+  broken_rule_after(before, user_id, db => {
+    db.sightings.put(sighting_key, a_sighting(user_id, letters: "rr??"))
+    db.stock[:green] = left
+    for subject in subjects { db.history.put((subject, "2"), replaced) }
+  }, none)
+}
+
+test "a replacement takes exactly its own bands, and is in the bird's history and the stock's" {
+  (user, both) = (each("bo", "lead"), ["fitted", the_stock])
+  expect replaces_greens(user, 3, both) == ""
+  expect replaces_greens(user, each(2, 4, 5), both).contains("changes the stock")
+  expect replaces_greens(user, 3, [each("fitted", the_stock)]).contains("is in the history")
+  expect replaces_greens(user, 3, both + ["anns"]).contains("says what was done")
+  expect replaces_greens(user, 3, both, positions: [:left_upper]).contains("says what was done")
+}
+
+// Strikes out a replacement of two green bands, whose id is "1". Green was counted as `count_id`.
+fn strikes_greens(user_id: Str, count_id: Str, gained: Size, told: Size) -> Text {
+  sighting = a_sighting("bo", letters: "rr??")
+  var before = with_sighting(sighting)
+  before.history.put((the_stock, count_id), event(:recounted(:green, 0, 0), "lead"))
+  broken_rule_after(
+    before,
+    user_id,
+    db => {
+      db.sightings.put(sighting_key, sighting.struck())
+      db.stock[:green] = gained
+      db.history.put((the_stock, "3"), event(:put_back(List.filled(told, Color.green)), user_id))
+    },
+    ("fitted", :struck("1", sighting.observation.seen_on)),
+  )
+}
+
+test "a striking puts back the bands that haven't been recounted" {
+  (user, rule) = (each("bo", "lead"), "a striking puts back")
+  expect strikes_greens(user, "0", 2, 2) == "" and strikes_greens(user, "2", 0, 0) == ""
+  expect strikes_greens(user, "0", 0, 0).contains(rule)
+  expect strikes_greens(user, "2", 2, 2).contains(rule)
+  expect strikes_greens(user, "0", 3, 3).contains("changes the stock")
+  expect strikes_greens(user, "0", 2, 1).contains("says what was done")
 }
