@@ -31,12 +31,14 @@ test "each route keeps users apart" with scenarios {
     :shared("/_calls/birds/spreadsheet"),
     :shared("/_calls/history/*"),
     :shared("/_calls/lookup/*"),
+    :shared("/_calls/lost_bands/list"),
     :shared("/_calls/proposals/*"),
     :shared("/_calls/reservations/list"),
     :shared("/_calls/reservations/twin_of"),
     :shared("/_calls/reset/*"),
     :shared("/_calls/sighting_log/record"),
     :shared("/_calls/sighting_log/of_bird"),
+    :shared("/_calls/sighting_log/spreadsheet"),
     :shared("/_calls/spares/list"),
     :shared("/_calls/stock/list"),
   ])

@@ -6,6 +6,7 @@ import time
 import server/backend { Now, Tx, User }
 import ../share/combinations { Combination, are_apart }
 import ../share/records { Record, Status }
+import ../share/sightings { Condition, name_bands }
 import ./access
 import ./account
 import ./history
@@ -20,6 +21,8 @@ pub data RegisterRow {
   species: Text,
   sex: Text,
   banded_on: time.Date?,
+  last_seen: time.Date?,
+  missing: Text,
   place: Text,
   fitted_by: Text,
   status: Text,
@@ -31,19 +34,24 @@ pub RegisterRow is fields.Fields
 // Newest first.
 export query list(user: User, db: State) -> List<RegisterRow> {
   worn = db.worn()
-  db.birds.all().reversed().to_list().map(((id, bird)) => RegisterRow {
-    id,
-    combination: bird.combination,
-    ring: bird.profile.ring else "",
-    species: bird.profile.species.label,
-    sex: bird.profile.sex.label,
-    banded_on: bird.profile.banded_on,
-    place: access.field_notes(user, db, id).place,
-    fitted_by: fitter_of(db, bird) else "",
-    status: bird.status.label,
-    // One of those that it isn't apart from is itself.
-    has_look_alike: bird.status == :active
-      and worn.count(other => not are_apart(bird.combination, other)) > 1,
+  db.birds.all().reversed().to_list().map(((id, bird)) => {
+    condition = db.condition_of(id)
+    RegisterRow {
+      id,
+      combination: bird.combination,
+      ring: bird.profile.ring else "",
+      species: bird.profile.species.label,
+      sex: bird.profile.sex.label,
+      banded_on: bird.profile.banded_on,
+      last_seen: condition.last_seen,
+      missing: name_bands(bird.combination, condition.missing),
+      place: access.field_notes(user, db, id).place,
+      fitted_by: fitter_of(db, bird) else "",
+      status: bird.status.label,
+      // One of those that it isn't apart from is itself.
+      has_look_alike: bird.status == :active
+        and worn.count(other => not are_apart(bird.combination, other)) > 1,
+    }
   })
 }
 
@@ -62,6 +70,7 @@ pub data LookAlike { key id: Text, combination: Combination }
 pub data BirdPage {
   bird: ShownBird,
   fitted_by: Text?,
+  condition: Condition,
   look_alikes: List<LookAlike>,
   may_edit: Bool,
   may_undo: Bool,
@@ -74,6 +83,7 @@ export query get(user: User, db: State, now: Now, id: Text) -> BirdPage {
   BirdPage {
     bird: shown(user, db, id, bird),
     fitted_by: fitter_of(db, bird),
+    condition: db.condition_of(id),
     look_alikes: if bird.status == :active { look_alikes(db, id, bird.combination) } else { [] },
     may_edit,
     may_undo: may_edit and access.may_undo(user.id, user.role, db, id, now),
@@ -152,9 +162,11 @@ export query spreadsheet(user: User, db: State) -> Text {
   var sheet = csv.Writer.for_people(',', [:general, :words])
   sheet.write_row([
     "Bands", "Ring", "Species", "Sex", "Banded on", "Place", "Remarks", "Fitted by", "Status",
+    "Last seen", "Missing",
   ])
   for (id, bird) in db.birds.all().to_list() {
     record = shown(user, db, id, bird).record
+    condition = db.condition_of(id)
     sheet.write_row([
       bird.combination.code(),
       record.ring else "",
@@ -165,6 +177,8 @@ export query spreadsheet(user: User, db: State) -> Text {
       record.remarks,
       fitter_of(db, bird) else "",
       bird.status.label,
+      condition.last_seen.map(day => "{day}") else "",
+      name_bands(bird.combination, condition.missing),
     ])
   }
 

@@ -184,8 +184,8 @@ test "the download has every field of every bird" with test_tabs {
     tab = ann.open_tab("/birds")
     tab.click("Download")
     expect tab.downloads()[0].text().lines()[1..] == [
-      `RY-GB,JH-1042,Medium ground finch,Female,2027-02-20,Crater rim,"Beak 10.2 mm, deep",Ann,Active`,
-      "GG-RR,,Species not recorded,Unknown,,,,Ann,Found dead",
+      `RY-GB,JH-1042,Medium ground finch,Female,2027-02-20,Crater rim,"Beak 10.2 mm, deep",Ann,Active,,`,
+      "GG-RR,,Species not recorded,Unknown,,,,Ann,Found dead,,",
     ]
   })
 }

@@ -6,12 +6,20 @@ import ../share/colors { Color }
 import ../share/combinations { Combination, Position }
 import ../share/records { Sex, Species }
 import ../share/glimpses { Glimpse }
+import ../share/sightings { Condition }
 import ./access
 import ./account
 import ./state { Bird, Reservation, State }
 
 // `place` is "" for a visitor.
-pub data FoundBird { species: Species, sex: Sex, ring: Text?, banded_on: time.Date?, place: Text }
+pub data FoundBird {
+  species: Species,
+  sex: Sex,
+  ring: Text?,
+  banded_on: time.Date?,
+  condition: Condition,
+  place: Text,
+}
 
 // A reservation is listed too, since it may have been fitted this morning. A visitor isn't told its
 // holder.
@@ -56,6 +64,7 @@ spec fn is_as_saved(found: Found, db: State) -> Bool {
       and bird.combination == found.combination
       and (shown.species, shown.sex, shown.ring, shown.banded_on)
         == (bird.profile.species, bird.profile.sex, bird.profile.ring, bird.profile.banded_on)
+      and shown.condition == db.condition_of(found.id)
     :reserved(_) => db.reservations.row(found.id)?.combination == found.combination
   }
 }
@@ -68,7 +77,7 @@ spec fn visitors_view(db: State, is_wanted: fn(Combination) -> Bool) -> [Found] 
   birds.map(((id, bird)) => Found {
     id,
     combination: bird.combination,
-    wearer: unplaced(bird.profile),
+    wearer: unplaced(bird.profile, db.condition_of(id)),
   })
     + reservations.map(((id, held)) => Found {
       id,
@@ -77,9 +86,9 @@ spec fn visitors_view(db: State, is_wanted: fn(Combination) -> Bool) -> [Found] 
     })
 }
 
-spec fn unplaced(profile: state.Profile) -> Wearer {
+spec fn unplaced(profile: state.Profile, condition: Condition) -> Wearer {
   state.Profile { species, sex, ring, banded_on } = profile
-  :bird(FoundBird { species, sex, ring, banded_on, place: "" })
+  :bird(FoundBird { species, sex, ring, banded_on, condition, place: "" })
 }
 
 // The colors that someone could see on a bird.
@@ -106,7 +115,14 @@ fn found_bird(user: User?, db: State, id: Str, bird: Bird) -> Found {
   Found {
     id,
     combination: bird.combination,
-    wearer: :bird(FoundBird { species, sex, ring, banded_on, place }),
+    wearer: :bird(FoundBird {
+      species,
+      sex,
+      ring,
+      banded_on,
+      condition: db.condition_of(id),
+      place,
+    }),
   }
 }
 

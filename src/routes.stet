@@ -8,6 +8,7 @@ import ./entering
 import ./fitting
 import ./history
 import ./lookup
+import ./lost_bands
 import ./people
 import ./proposals
 import ./recalls
@@ -33,6 +34,7 @@ pub fn add(edit router: backend.Router) {
   fitting.add_routes(edit router)
   history.add_routes(edit router)
   lookup.add_routes(edit router)
+  lost_bands.add_routes(edit router)
   people.add_routes(edit router)
   proposals.add_routes(edit router)
   recalls.add_routes(edit router)

@@ -1,9 +1,11 @@
 // Recording sightings, striking them out, and listing them for the team.
 import calls
+import csv
 import fields
 import time
 import server/backend { Tx, User }
 import server/private_rows { Private }
+import ../share/combinations { Position }
 import ../share/island
 import ../share/sightings { BandStates, Observation, Report }
 import ./access
@@ -83,4 +85,44 @@ export query of_bird(user: User, db: State, bird_id: Text) -> List<SightingRow> 
   })
 
   rows.sorted_by(row => row.seen_on).reversed()
+}
+
+// Every sighting that stands, oldest first. A retired bird's combination may have been issued
+// again, so each has its bird's ring and status too.
+export query spreadsheet(user: User, db: State) -> Text {
+  var standing = List<(time.Date, Text, Text)>()
+  for row in db.sightings.all() {
+    if row.read(it => it.is_struck) { continue }
+    (bird_id, id) = row.key()
+    standing.push((row.read(it => it.observation.seen_on), id, bird_id))
+  }
+
+  var sheet = csv.Writer.for_people(',', [:general, :general, :words])
+  sheet.write_row(
+    ["Date", "Bands", "Ring", "Status"]
+      + Position.all.map(it => it.label)
+      + ["Place", "Remarks", "Observer"]
+  )
+
+  for (seen_on, id, bird_id) in standing.sorted() {
+    sighting = db.sightings.get((bird_id, id)) else panic("it was just listed")
+    bird = db.birds.get(bird_id) else panic("a sighting is erased with its bird")
+    notes = access.read_notes(user, sighting.notes)
+    BandStates { left_upper, left_lower, right_upper, right_lower } = sighting.observation.bands
+    sheet.write_row([
+      "{seen_on}",
+      bird.combination.code(),
+      bird.profile.ring else "",
+      bird.status.label,
+      left_upper.label,
+      left_lower.label,
+      right_upper.label,
+      right_lower.label,
+      notes.place,
+      notes.remarks,
+      account.name_of(db, sighting.observer_id),
+    ])
+  }
+
+  "\u{feff}{sheet.take_text()}"  // Excel needs this mark to read accents.
 }

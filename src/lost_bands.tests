@@ -1,0 +1,116 @@
+import server/scenarios { anonymous }
+import ../share/glimpses { seen }
+import ../share/sightings { Condition, Report, june, states }
+import ./account { lead }
+import ./birds { retire }
+import ./main { play }
+import ./replacing { entered }
+import ./reservations { reserving }
+import ./sighting_log { first_bird, sighting_of }
+import ./lookup
+import ./spares
+
+with scenarios
+
+// What a visitor's lookup says of RY-GB. Its page has to agree, whichever bands are looked up.
+pub fn shown_condition(bird_id: Str) -> Condition {
+  condition = lead().send(Server.birds.get(bird_id)).condition
+  for code in ["RY-GB", "RY-G?", "?Y-GB"] {
+    [found] = anonymous().send(Server.lookup.find(seen(code))).matches else panic("it's one bird")
+    expect found.wearer is :bird(bird) and bird.condition == condition
+  }
+
+  condition
+}
+
+test "dates decide which bands are missing, in whatever order the sightings are saved" {
+  play(() => {
+    (ann, bo, bird) = first_bird()
+    expect shown_condition(bird) == Condition {}
+    var notebook: List<(Int, Str)> = [(5, "???s"), (10, "???g"), (10, "???s"), (20, "????")]
+    for at in [each(0..4), each(0..3), each(0..2), 0] {
+      (day, letters) = notebook.remove(at)
+      _ = bo.send(sighting_of(bird, day, letters))
+    }
+
+    lost_blue = Condition { last_seen: june(20), missing: [:right_lower] }
+    expect shown_condition(bird) == lost_blue
+    expect ann.send(reserving(["RY-GG"])) fails e and e.message.contains("too much like RY-GB")
+
+    fifth = bo.send(sighting_of(bird, 15, "???s"))
+    expect shown_condition(bird) == Condition { last_seen: june(20) }
+    bo.send(Server.sighting_log.strike(bird, fifth))
+    expect shown_condition(bird) == lost_blue
+  })
+}
+
+test "a band that's gone on the day that it's replaced isn't missing, but is if it's gone the next" {
+  play(() => {
+    (ann, bo, bird) = first_bird()
+    bo.send(Server.spares.reserve(:blue, 2))
+    _ = bo.send(sighting_of(bird, 12, "???r"))
+    _ = ann.send(sighting_of(bird, 12, "???g"))
+    expect shown_condition(bird).missing.is_empty()
+    _ = ann.send(sighting_of(bird, 13, "???g"))
+    expect shown_condition(bird).missing == [:right_lower]
+  })
+}
+
+test "a bird whose only sighting is struck out has no date last seen" {
+  play(() => {
+    (ann, _, bird) = first_bird()
+    ann.send(Server.sighting_log.strike(bird, ann.send(sighting_of(bird, 12, "rg?r"))))
+    expect shown_condition(bird) == Condition {}
+  })
+}
+
+// Three birds lose bands. Returns the id of GG-GG, which has lost two.
+fn lose_bands() -> Text {
+  (_, bo, bird) = first_bird()
+  (green, yellow) = (entered("GG-GG"), entered("YY-RR"))
+  report = Report {
+    seen_on: june(10),
+    bands: states("sssg"),
+    place: "Crater rim",
+    remarks: "=1, or 2",
+  }
+
+  _ = bo.send(Server.sighting_log.record(bird, report))
+  _ = lead().send(sighting_of(yellow, 20, "g???"))
+  _ = bo.send(sighting_of(green, 5, "gg?s"))
+  bo.send(Server.sighting_log.strike(bird, bo.send(sighting_of(bird, 25, "gggg"))))
+  green
+}
+
+fn needy_codes() -> List<Text> {
+  lead().send(Server.lost_bands.list()).map(needy => needy.combination.code())
+}
+
+test "the active birds that are missing the most need a band first, and then the latest seen" {
+  play(() => {
+    green = lose_bands()
+    _ = lead().send(sighting_of(entered("BB-YY"), 30, "ssss"))
+    expect needy_codes() == ["GG-GG", "YY-RR", "RY-GB"]
+    retire(green)
+    expect needy_codes() == ["YY-RR", "RY-GB"]
+  })
+}
+
+test "the downloads have each bird's condition, and every sighting that stands, oldest first" {
+  play(() => {
+    retire(lose_bands())
+    expect lead().send(Server.birds.spreadsheet()).lines() == [
+      "Bands,Ring,Species,Sex,Banded on,Place,Remarks,Fitted by,Status,Last seen,Missing",
+      "RY-GB,,Species not recorded,Unknown,2026-06-01,,,Ann,Active,2026-06-10,right lower blue",
+      `GG-GG,,Species not recorded,Unknown,,,,,Found dead,2026-06-05,"left upper green, left lower green"`,
+      "YY-RR,,Species not recorded,Unknown,,,,,Active,2026-06-20,left upper yellow",
+    ]
+
+    expect lead().send(Server.sighting_log.spreadsheet()).lines() == [
+      "Date,Bands,Ring,Status,Left upper,Left lower,Right upper,Right lower,Place,Remarks,Observer",
+      "2026-06-05,GG-GG,,Found dead,Gone,Gone,Not read,Seen,,,Bo",
+      `"2026-06-10","RY-GB","","Active","Seen","Seen","Seen","Gone","Crater rim","'=1, or 2","Bo"`,
+      "2026-06-20,YY-RR,,Active,Gone,Not read,Not read,Not read,,,Study lead",
+    ]
+  })
+}
