@@ -167,8 +167,10 @@ test "the register lists each bird, newest first, and finds one by its code" wit
       == ["JH-1042", "Medium ground finch", "Female", "Feb 20, 2027", "Crater rim", "Ann", "Active"]
 
     tab.click(css("a.row-link"))
-    expect tab.texts(css(".facts dd"))[1..]
-      == ["Female", "JH-1042", "Feb 20, 2027", "Ann", "Crater rim", "Beak 10.2 mm, deep"]
+    expect tab.texts(css(".facts dd"))[1..] == [
+      "Female", "JH-1042", "Feb 20, 2027", "Ann", "Crater rim", "Beak 10.2 mm, deep",
+      "Not recorded",
+    ]
     expect tab.texts(css(".finch .leg-band")) == ["R", "Y", "G", "B"]
     expect tab.is_visible("Left: red over yellow. Right: green over blue.")
     expect not tab.is_visible("Edit") and not tab.is_visible("Retire")
@@ -217,7 +219,7 @@ test "a worker who can no longer undo a fitting is told to ask a lead" with test
 
     wait(2m)
     expect tab.has_text(css(".ask-a-lead"), "Ask a lead")
-    expect tab.texts(css("main > header button")) == ["Edit"]
+    expect tab.texts(css("main > header button")) == ["Record a sighting", "Edit"]
     expect lead().open_tab("/birds/{id}").is_visible("Not fitted after all")
   })
 }

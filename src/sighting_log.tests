@@ -1,5 +1,6 @@
 import calls { Edit, ExportCall }
 import tasks
+import test_tabs { BrowserTab, css, open_tab }
 import server/scenarios { TestClient, anonymous, wait }
 import ../share/records { Record }
 import ../share/sightings { june, states }
@@ -8,6 +9,7 @@ import ./birds { retire, seen_bird }
 import ./fitting { fitted }
 import ./main { play }
 import ./stock { stock_up }
+import ./spares
 
 with scenarios
 
@@ -160,5 +162,130 @@ test "if a sighting is saved as its bird's fitting is undone, just one of them s
 
       expect statuses == [200, 404] or statuses == [403, 200]
     })
+  })
+}
+
+// ## Through the page
+
+fn chosen(tab: BrowserTab) -> List<Text> { tab.texts(css(".band-choices label:has(:checked)")) }
+
+test "a worker records a sighting from a lookup, and a visitor is only told its date"
+    with test_tabs {
+  play(() => {
+    (_, bo, bird) = first_bird()
+    tab = bo.open_tab("/lookup")
+    tab.type("Or type the code", "RY-G?")
+    tab.click("Record a sighting of RY-GB")
+    expect chosen(tab) == ["Seen", "Seen", "Seen", "Not read"]
+    tab.type("Place", "Crater rim")
+    for (date, refusal) in [
+      ("2026-05-31", "wasn't banded until"),
+      ("2027-03-02", "hasn't come yet"),
+    ] {
+      tab.type("Date", date)
+      tab.click("Save the sighting")
+      expect tab.has_text(css("dialog .field-error"), refusal)
+    }
+
+    tab.type("Date", "2026-06-10")
+    tab.click("Save the sighting")
+    expect listed(bird).map(it => (it.seen_on, it.bands, it.place, it.observer))
+      == [(june(10), states("sss?"), "Crater rim", "Bo")]
+    expect tab.is_visible("Last seen Jun 10, 2026") and tab.count(css(".missing-bands")) == 0
+
+    visitor = open_tab(tab.address(), browser: "phone")
+    expect visitor.is_visible("Last seen Jun 10, 2026")
+    for secret in ["Crater rim", "Bo", "Record a sighting"] {
+      expect not visitor.screen().contains(secret)
+    }
+  })
+}
+
+test "a near miss's misread band starts as not read, and the date as today on the island"
+    with test_tabs {
+  play(() => {
+    (_, bo, _) = first_bird()
+    wait(20h)  // It's now 05:00 on March 2 in UTC.
+    tab = bo.open_tab("/lookup")
+    for (code, start) in [
+      ("RK-GB", "Seen Not read Seen Seen"),
+      ("Y?-GB", "Not read Not read Seen Seen"),
+    ] {
+      tab.type("Or type the code", code)
+      tab.click("Record a sighting of RY-GB")
+      expect chosen(tab).join(" ") == start and tab.value("Date") == "2027-03-01"
+      tab.click("Right lower blue: replaced")
+      tab.click("Cancel")
+    }
+  })
+}
+
+test "a bird's page takes a sighting, marks the band that's gone, and strikes it out"
+    with test_tabs {
+  play(() => {
+    (ann, bo, bird) = first_bird()
+    _ = bo.send(sighting_of(bird, 20, "ss??"))
+    tab = ann.open_tab("/birds/{bird}")
+    tab.click("Record a sighting of RY-GB")
+    expect chosen(tab) == ["Not read", "Not read", "Not read", "Not read"]
+    tab.type("Date", "2026-06-10")
+    tab.click("Left upper red: replaced")
+    tab.click("Right lower blue: gone")
+    tab.type("Remarks", "Limps")
+    tab.click("Save the sighting")
+    expect tab.texts(css(".sightings .fact")) == [
+      "Jun 20, 2026",
+      "Seen: left upper red, left lower yellow",
+      "Bo",
+      "Jun 10, 2026",
+      "Gone: right lower blue Replaced: left upper red",
+      "Ann",
+      "Limps",
+    ]
+    expect tab.texts(css(".facts dd")).last() == "Jun 20, 2026"
+    expect tab.is_visible("Missing: right lower blue")
+    expect tab.texts(css(".finch .missing")) == ["B"] and counts_in_stock() == [3, 4, 4, 4]
+
+    visitor = open_tab("/lookup?bands=RY-G%3F", browser: "phone")
+    expect visitor.is_visible("Missing: right lower blue")
+    expect visitor.texts(css(".matches .band.missing")) == ["B"]
+
+    expect not tab.is_visible("Strike out Bo's sighting of Jun 20, 2026")
+    tab.click("Strike out Ann's sighting of Jun 10, 2026")
+    tab.click("Strike it out")
+    expect tab.has_text(css(".sightings tr", showing: "Limps"), "Struck out")
+    expect tab.count(css(".missing")) == 0 and counts_in_stock() == [4, 4, 4, 4]
+  })
+}
+
+test "a form whose replacement can't be had names the color, and keeps what was entered"
+    with test_tabs {
+  play(() => {
+    (ann, bo, bird) = first_bird()
+    bo.send(Server.spares.reserve(:blue, 4))
+    tab = ann.open_tab("/birds/{bird}")
+    tab.click("Record a sighting of RY-GB")
+    tab.click("Right lower blue: replaced")
+    tab.click("Save the sighting")
+    expect tab.has_text(css("dialog"), "There aren't enough blue bands")
+    expect chosen(tab).last() == "Replaced" and listed(bird).is_empty()
+  })
+}
+
+test "a bird's page says why its fitting can't be undone, and a retired one takes no sighting"
+    with test_tabs {
+  play(() => {
+    (ann, bo, bird) = first_bird()
+    _ = bo.send(sighting_of(bird, 10, "ssss"))
+    office = lead().open_tab("/birds/{bird}")
+    expect office.count(css(".was-seen")) == 1 and not office.is_visible("Not fitted after all")
+    office.click("Strike out Bo's sighting of Jun 10, 2026")
+    office.click("Strike it out")
+    expect office.count(css(".was-seen")) == 0 and office.is_visible("Not fitted after all")
+    expect ann.open_tab("/birds/{bird}").has_text(css(".ask-a-lead"), "Ask a lead")
+
+    retire(bird)
+    office.reload()
+    expect office.is_visible("Struck out") and not office.is_visible("Record a sighting of RY-GB")
   })
 }

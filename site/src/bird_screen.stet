@@ -7,26 +7,36 @@ import widgets/dialog
 import widgets/menus
 import ../../share/records { Status }
 import ../../share/glimpses { Glimpse }
+import ../../share/sightings { BandStates }
 import ../../src/birds { BirdPage, LookAlike, ShownBird }
 import ../../src/fitting
 import ../../src/history
-import ./band_views { BandRow, describe }
+import ../../src/sighting_log
+import ./band_views { BandRow, MissingBands, describe }
 import ./finch { Finch }
 import ./history_list { HistoryList }
 import ./layout { TeamLayout }
 import ./record_fields { RecordFields }
+import ./sighting_form { SightingButton }
+import ./sighting_list { SightingTable }
 
 view BirdScreen(id: Text) at "/birds/{id}" in TeamLayout {
   live page = await Server.birds.get(id)
   live events = await Server.history.of_bird(id)
+  live sighting_rows = await Server.sighting_log.of_bird(id)
   live bird = @page.bird
+  live missing = @page.condition.missing
   live glimpse = Glimpse.of(@bird.combination)
 
   <title>{@bird.combination.code()}</title>
   <header>
     <hgroup>
       <h1 class="code">{@bird.combination.code()}</h1><p>{describe(@glimpse)}</p>
+      <MissingBands combination={@bird.combination} missing={@missing}/>
     </hgroup>
+    if @bird.status == :active {
+      <SightingButton bird_id={id} combination={@bird.combination} start={BandStates {}} class="primary"/>
+    }
     if @page.may_edit { <BirdButtons page={@page}/> }
   </header>
   if @bird.status != :active {
@@ -38,13 +48,24 @@ view BirdScreen(id: Text) at "/birds/{id}" in TeamLayout {
     <p class="muted ask-a-lead">
       "Not fitted after all? Ask a lead to undo it. It was saved over 48 hours ago, or someone else has worked on its record."
     </p>
+  } else if is_undoable(@page) and @page.condition.last_seen is not none {
+    <p class="muted was-seen">"Its fitting can't be undone while it has a sighting that stands."</p>
   }
   if not @page.look_alikes.is_empty() { <LookAlikes others={@page.look_alikes}/> }
   <div class="bird">
-    <div class="portrait"><Finch glimpse={@glimpse}/></div>
+    <div class="portrait"><Finch glimpse={@glimpse} missing={@missing}/></div>
     <Facts page={@page}/>
   </div>
+  <section class="sightings">
+    <h2>"Sightings"</h2>
+    <SightingTable bird_id={id} combination={@bird.combination} rows={@sighting_rows}/>
+  </section>
   <HistoryList title="History" events={@events}/>
+}
+
+// Whether this person could undo its fitting, if no sighting stood.
+fn is_undoable(page: BirdPage) -> Bool {
+  page.may_undo and page.bird.status == :active and page.fitted_by is not none
 }
 
 view LookAlikes(others: List<LookAlike>) {
@@ -70,6 +91,7 @@ view Facts(page: BirdPage) {
     <Fact label="Fitted by" text={page.fitted_by else "Entered as already banded"}/>
     <Fact label="Place" text={@record.place}/>
     <Fact label="Remarks" text={@record.remarks}/>
+    <Fact label="Last seen" text={page.condition.last_seen.map(day => locale.date(day)) else ""}/>
   </dl>
 }
 
@@ -110,7 +132,7 @@ view BirdButtons(page: BirdPage) {
   }
 
   <div class="row">
-    if page.may_undo and @is_active and page.fitted_by is not none {
+    if is_undoable(page) and page.condition.last_seen is none {
       <button class="ghost" on.click={undo()}>"Not fitted after all"</button>
     }
     if page.may_retire and @is_active {
@@ -125,7 +147,7 @@ view BirdButtons(page: BirdPage) {
         "Make it active again"
       </button>
     }
-    <button class="primary" on.click={@is_editing = true}>"Edit"</button>
+    <button on.click={@is_editing = true}>"Edit"</button>
   </div>
   if @is_editing {
     <EditDialog bird={page.bird} on.close={@is_editing = false}/>

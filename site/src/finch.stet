@@ -1,12 +1,12 @@
 // Drawings of a banded finch. The bird's left leg is on the left, as it is in a code.
 import ../../share/colors { Color }
-import ../../share/combinations { Combination }
+import ../../share/combinations { Combination, Position }
 import ../../share/glimpses { Glimpse }
 import ./band_views { describe }
 
-pub view Finch(glimpse: Glimpse) {
+pub view Finch(glimpse: Glimpse, missing: List<Position> = []) {
   <svg class="finch" viewBox="0 0 200 224" role="img" aria-label={describe(glimpse)}>
-    <BothLegs glimpse={glimpse}/>
+    <BothLegs glimpse={glimpse} missing={missing}/>
     <Body/>
   </svg>
 }
@@ -20,9 +20,15 @@ pub view Legs(combination: Combination) {
   </svg>
 }
 
-view BothLegs(glimpse: Glimpse) {
-  <Leg x={80} side="left" upper={glimpse.left_upper} lower={glimpse.left_lower}/>
-  <Leg x={126} side="right" upper={glimpse.right_upper} lower={glimpse.right_lower}/>
+view BothLegs(glimpse: Glimpse, missing: List<Position> = []) {
+  <Leg x={80} side="left">
+    <LegBand y={126} color={glimpse.left_upper} is_missing={missing.has(:left_upper)}/>
+    <LegBand y={156} color={glimpse.left_lower} is_missing={missing.has(:left_lower)}/>
+  </Leg>
+  <Leg x={126} side="right">
+    <LegBand y={126} color={glimpse.right_upper} is_missing={missing.has(:right_upper)}/>
+    <LegBand y={156} color={glimpse.right_lower} is_missing={missing.has(:right_lower)}/>
+  </Leg>
 }
 
 view Body() {
@@ -36,17 +42,16 @@ view Body() {
   <circle class="eye" cx="146" cy="26" r="3.5"/>
 }
 
-view Leg(x: Int, side: Str, upper: Color?, lower: Color?) {
+view Leg(x: Int, side: Str, children: view()) {
   <g transform="translate({x} 0)">
     <path class="leg" d="M0 115V194M0 194L-16 203M0 194L3 206M0 194L18 202"/>
-    <LegBand y={126} color={upper}/>
-    <LegBand y={156} color={lower}/>
+    children()
     <text class="side" y="221">{side}</text>
   </g>
 }
 
-view LegBand(y: Int, color: Color?) {
-  <g class="leg-band color-{color?.name else "unknown"}">
+view LegBand(y: Int, color: Color?, is_missing: Bool) {
+  <g class="leg-band color-{color?.name else "unknown"}" class.missing={is_missing}>
     <rect x="-16" y={y} width="32" height="27" rx="5"/>
     <text y={y + 19}>{color?.letter else "?"}</text>
   </g>

@@ -1,8 +1,11 @@
 // The answer to a lookup.
+import locale
 import ../../share/glimpses { Glimpse }
+import ../../share/sightings { BandStates }
 import ../../src/lookup { Found }
-import ./band_views { BandRow }
+import ./band_views { BandRow, MissingBands }
 import ./record_fields { details }
+import ./sighting_form { SightingButton }
 
 pub view FindingsList(glimpse: Glimpse, is_member: Bool) {
   live answer = Server.lookup.find(glimpse)
@@ -15,7 +18,7 @@ pub view FindingsList(glimpse: Glimpse, is_member: Bool) {
     else => <h2>"{findings.matches.size} birds fit. The fourth band would tell them apart."</h2>
   }
   <div class="stack matches">
-    for found in findings.matches { <FoundCard found={found} is_member={is_member}/> }
+    for found in findings.matches { <FoundCard found={found} glimpse={glimpse} is_member={is_member}/> }
   </div>
   if not findings.near_misses.is_empty() {
     <h3>
@@ -26,15 +29,17 @@ pub view FindingsList(glimpse: Glimpse, is_member: Bool) {
       }
     </h3>
     <div class="stack near-misses">
-      for found in findings.near_misses { <FoundCard found={found} is_member={is_member}/> }
+      for found in findings.near_misses { <FoundCard found={found} glimpse={glimpse} is_member={is_member}/> }
     </div>
   }
 }
 
-view FoundCard(found: Found, is_member: Bool) {
+view FoundCard(found: Found, glimpse: Glimpse, is_member: Bool) {
+  live missing = if found.wearer is :bird(bird) { copy bird.condition.missing } else { [] }
+
   <article class="card found">
     <div class="row">
-      <BandRow combination={found.combination}/>
+      <BandRow combination={found.combination} missing={@missing}/>
       <span class="code">{found.combination.code()}</span>
       if is_member and found.wearer is :bird(_) {
         <a class="end" href="/birds/{found.id}" aria-label="Record of {found.combination}">
@@ -48,6 +53,17 @@ view FoundCard(found: Found, is_member: Bool) {
           <strong>{bird.species.label}</strong> " " <i class="muted">{bird.species.scientific}</i>
         </p>
         <p class="muted details">{details(bird.sex, bird.ring, bird.banded_on, bird.place)}</p>
+        if bird.condition.last_seen is some(day) {
+          <p class="last-seen">"Last seen {locale.date(day)}"</p>
+        }
+        <MissingBands combination={found.combination} missing={@missing}/>
+        if is_member {
+          <SightingButton
+            bird_id={found.id}
+            combination={found.combination}
+            start={BandStates.matching(glimpse, found.combination)}
+          />
+        }
       }
       :reserved(holder) => {
         <p>
