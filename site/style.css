@@ -57,7 +57,7 @@
   line-height: 1;
   print-color-adjust: exact;
 }
-.band.missing { border: 2px dashed var(--band); outline: 1px solid var(--border); background: none; color: var(--foreground); text-decoration: line-through }
+.band.missing { border: 2px dashed var(--band); outline: 1px solid var(--border); background: none; color: var(--foreground) }
 .named-band { display: inline-flex; align-items: center; gap: .5em }
 .band-row { display: inline-flex; gap: 2px; vertical-align: middle }
 .band-row > :nth-child(2) { margin-inline-end: .5em }
@@ -78,7 +78,7 @@ text.side { fill: var(--muted-foreground); font-size: 10px }
 .leg-band rect { fill: var(--band); stroke: var(--foreground); stroke-opacity: .4 }
 .leg-band.color-unknown rect { stroke-dasharray: 3 2 }
 .leg-band.missing rect { fill: color-mix(in srgb, var(--band) 15%, var(--background)); stroke-opacity: 1; stroke-dasharray: 3 2 }
-.leg-band.missing text { fill: var(--foreground); text-decoration: line-through }
+.leg-band.missing text { fill: var(--foreground) }
 .leg-band text { fill: var(--letter); font-size: 16px; font-weight: 700 }
 
 /* ## The kit */
@@ -93,6 +93,7 @@ text.side { fill: var(--muted-foreground); font-size: 10px }
 .packing ul { display: flex; flex-wrap: wrap; gap: .5rem 1.5rem }
 .packing li { display: flex; align-items: center; gap: .4em; margin: 0 }
 .recall, .withdrawn { display: flex; align-items: center; justify-content: space-between; gap: 1rem }
+.kit .spares { margin-top: 1.5rem }
 .settle { display: flex; gap: .25rem }
 td .settle { padding-block: .15rem }
 .proposals select { width: auto }
@@ -141,7 +142,9 @@ dialog { text-align: start }
 
 /* ## Sightings */
 
-.missing-bands { font-weight: 600 }
+.missing-bands { margin: 0; font-weight: 600 }
+.needy > li { break-inside: avoid }
+.needy > li > a { flex: none; text-decoration: none }
 .sightings .wrap .fact { white-space: pre-line; overflow-wrap: anywhere }
 .sightings tr:has(.struck) .fact { color: var(--muted-foreground); text-decoration: line-through }
 
@@ -151,9 +154,9 @@ dialog { text-align: start }
 /* Each choice is a whole button, for a thumb. */
 .band-choices { display: grid; grid-template-columns: repeat(4, 1fr); gap: .25rem; margin: 0; padding: 0; border: 0 }
 .band-choices legend { margin-bottom: .25rem; padding: 0 }
-.band-choices label { position: relative; display: flex; align-items: center; justify-content: center; min-height: 2.75rem; margin: 0; border: 1px solid var(--border); border-radius: var(--radius); font-size: .9rem; cursor: pointer }
+.band-choices label { position: relative; display: flex; align-items: center; justify-content: center; min-height: 2.75rem; margin: 0; border: 1px solid var(--border); border-radius: var(--radius); font-size: .85rem; cursor: pointer }
 .band-choices input { position: absolute; inset: 0; width: 100%; height: 100%; margin: 0; opacity: 0; cursor: inherit }
-.band-choices label:has(:checked) { border-color: var(--primary); background: var(--primary); color: var(--primary-foreground); font-weight: 600 }
+.band-choices label:has(:checked) { border-color: var(--primary); background: var(--primary); color: var(--primary-foreground) }
 .band-choices label:has(:focus-visible) { outline: 2px solid var(--foreground); outline-offset: 1px }
 
 /* ## Looking a bird up */

@@ -163,8 +163,17 @@ test "the register lists each bird, newest first, and finds one by its code" wit
 
     tab.type(css("input[type=search]"), "ry-gb")
     wait(1s)
-    expect tab.texts(css("tbody td"))[1..]
-      == ["JH-1042", "Medium ground finch", "Female", "Feb 20, 2027", "Crater rim", "Ann", "Active"]
+    expect tab.texts(css("tbody td"))[1..] == [
+      "JH-1042",
+      "Medium ground finch",
+      "Female",
+      "Feb 20, 2027",
+      "",
+      "",
+      "Crater rim",
+      "Ann",
+      "Active",
+    ]
 
     tab.click(css("a.row-link"))
     expect tab.texts(css(".facts dd"))[1..] == [

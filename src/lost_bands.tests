@@ -1,7 +1,8 @@
+import test_tabs { css }
 import server/scenarios { anonymous }
 import ../share/glimpses { seen }
 import ../share/sightings { Condition, Report, june, states }
-import ./account { lead }
+import ./account { lead, worker }
 import ./birds { retire }
 import ./main { play }
 import ./replacing { entered }
@@ -112,5 +113,50 @@ test "the downloads have each bird's condition, and every sighting that stands, 
       `"2026-06-10","RY-GB","","Active","Seen","Seen","Seen","Gone","Crater rim","'=1, or 2","Bo"`,
       "2026-06-20,YY-RR,,Active,Gone,Not read,Not read,Not read,,,Study lead",
     ]
+  })
+}
+
+// ## Through the page
+
+test "the team sees which birds need which bands, on a screen and on the field sheet"
+    with test_tabs {
+  play(() => {
+    tab = worker("Cy").open_tab("/birds")
+    tab.click("Needs a band")
+    expect tab.is_visible("No bird is known to be missing a band.")
+    _ = lose_bands()
+    expect anonymous().send(Server.lost_bands.list()) fails e and e.kind is :signed_out
+    if each(false, true) {
+      tab.visit("/")
+      expect tab.is_visible("Print field sheet")
+      tab.set_printing(true)
+    } else {
+      tab.reload()
+    }
+
+    expect tab.texts(css(".needy .band")).join("") == "GGGGYYRRRYGB"
+    expect tab.texts(css(".needy .band.missing")) == ["G", "G", "Y", "B"]
+    expect tab.texts(css(".needy .missing-bands")) == [
+      "Missing: left upper green, left lower green",
+      "Missing: left upper yellow",
+      "Missing: right lower blue",
+    ]
+    expect tab.is_visible("Last seen Jun 20, 2026")
+  })
+}
+
+test "the register sorts by the date last seen, and offers the sightings to download"
+    with test_tabs {
+  play(() => {
+    _ = lose_bands()
+    tab = lead().open_tab("/birds")
+    tab.click(css("th button", text: "Last seen"))
+    expect tab.texts(css("tbody td:nth-child(6)"))
+      == ["Jun 5, 2026", "Jun 10, 2026", "Jun 20, 2026"]
+    expect tab.texts(css("tbody td:nth-child(7)"))
+      == ["left upper green, left lower green", "right lower blue", "left upper yellow"]
+
+    tab.click("Download sightings")
+    expect tab.downloads()[0].text().lines().size == 4
   })
 }

@@ -7,6 +7,7 @@ import ./bird_screen
 import ./entering_screen
 import ./kit_screen
 import ./lookup_screen
+import ./needs_screen
 import ./people_screen
 import ./register_screen
 import ./reset_screens

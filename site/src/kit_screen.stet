@@ -4,6 +4,7 @@ import locale
 import widgets/relative_time { RelativeTime }
 import ../../share/colors { Color }
 import ../../src/account
+import ../../src/lost_bands
 import ../../src/recalls { Warning }
 import ../../src/reservations { Listed }
 import ../../src/spares { SpareRow }
@@ -11,6 +12,7 @@ import ../../src/stock
 import ./band_views { NamedBand }
 import ./finch { Legs }
 import ./layout { TeamLayout }
+import ./needs_screen { NeedyList }
 import ./proposal_list { ProposalList }
 import ./settling { SettleButtons }
 import ./spare_forms { MySpares }
@@ -21,6 +23,7 @@ view KitScreen() at "/" in TeamLayout {
   live mine = await Server.reservations.mine()
   live warnings = await Server.recalls.mine()
   live my_spares = await Server.spares.mine()
+  live needy = await Server.lost_bands.list()
   live kit = @mine.filter(listed => not listed.is_called_back)
   live has_bands_to_pack = not @kit.is_empty() or not @my_spares.is_empty()
 
@@ -30,7 +33,7 @@ view KitScreen() at "/" in TeamLayout {
       <h1>"My kit"</h1>
       <p>"Reserve before you go out. Afterward, mark each one as fitted or returned."</p>
     </hgroup>
-    if @has_bands_to_pack {
+    if @has_bands_to_pack or not @needy.is_empty() {
       <button class="ghost wide-only" on.click={Window.print()}>
         <Icon name={icons.printer}/>"Print field sheet"
       </button>
@@ -54,6 +57,9 @@ view KitScreen() at "/" in TeamLayout {
     </section>
     <ProposalList/>
   </div>
+  if not @needy.is_empty() {
+    <section><h2>"Needs a band"</h2><NeedyList birds={@needy}/></section>
+  }
 }
 
 view FirstSteps() {

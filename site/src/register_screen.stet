@@ -6,6 +6,7 @@ import extra/data_table { DataTable, Query }
 import ../../share/records { Status }
 import ../../src/account
 import ../../src/birds { RegisterRow }
+import ../../src/sighting_log
 import ./band_views { BandRow }
 import ./layout { TeamLayout }
 
@@ -30,8 +31,12 @@ view RegisterScreen(
   <title>"Birds"</title>
   <header>
     <hgroup><h1>"Birds"</h1><p>{summary(@rows)}</p></hgroup>
+    <a class="button" href="/birds/needs-a-band">"Needs a band"</a>
     <button on.click={await download()}>
       <Icon name={icons.download}/>"Download"
+    </button>
+    <button on.click={await download_sightings()}>
+      <Icon name={icons.download}/>"Download sightings"
     </button>
     if @me.is_lead {
       <a class="button primary" href="/birds/enter">"Enter banded birds"</a>
@@ -47,6 +52,11 @@ view RegisterScreen(
 fn download() {
   sheet = await Server.birds.spreadsheet()
   Files.download(File([sheet], "birds.csv"))
+}
+
+fn download_sightings() {
+  sheet = await Server.sighting_log.spreadsheet()
+  Files.download(File([sheet], "sightings.csv"))
 }
 
 fn summary(rows: [RegisterRow]) -> Text {
@@ -65,6 +75,8 @@ view Register(rows: List<RegisterRow>, query: Query, on.query: Query) {
     data_table.column("species", "Species", filter: true),
     data_table.column("sex", "Sex", filter: true, cell_class: "wide-only"),
     data_table.column("banded_on", "Banded"),
+    data_table.column("last_seen", "Last seen"),
+    data_table.column("missing", "Missing", cell_class: "wrap"),
     data_table.column("place", "Place", cell_class: "wrap"),
     data_table.column("fitted_by", "Fitted by", cell_class: "wide-only"),
     data_table.column("status", "Status", filter: true, cell_class: "card-top"),
@@ -82,6 +94,7 @@ view Register(rows: List<RegisterRow>, query: Query, on.query: Query) {
           <BandRow combination={row.combination}/>
         </a>
         "banded_on" => "{row.banded_on.map(day => locale.date(day)) else ""}"
+        "last_seen" => "{row.last_seen.map(day => locale.date(day)) else ""}"
         "status" => <StatusCell row={row}/>
         else => "{@table.cell_text(row, field)}"
       }
