@@ -3,16 +3,20 @@
 // shown.
 import calls { Edit, ExportCall, Seen }
 import random { Rng }
+import time
 import server/scenarios { TestClient, anonymous, kill, start, wait }
 import ../share/bird_lists { NewBird }
 import ../share/colors { Color }
-import ../share/combinations { Combination, bands }
+import ../share/combinations { Combination, Position, bands }
 import ../share/records { Record, Ring }
 import ../share/glimpses { seen }
+import ../share/sightings { Condition, june, states }
 import ./account { lead, signed_in, worker }
 import ./birds { seen_bird }
 import ./main { play }
 import ./planning { differences, model_batch, times_in, twins_of }
+import ./sighting_log { sighting_of }
+import ./spares { Holding }
 import ./stock { ColorStock, stock_up }
 import ./reservations
 import ./recalls
@@ -21,6 +25,7 @@ import ./entering
 import ./proposals
 import ./lookup
 import ./history
+import ./lost_bands
 
 // With so few colors and rings, steps often clash.
 const palette = [Color.red, Color.green, Color.blue]
@@ -34,6 +39,16 @@ table Who | shown: Str {
 
 type Stage = reserved | active | retired | released
 
+// A sighting on this day of June. It has a letter for each band, as `states` reads them.
+data Note {
+  id: Text,
+  day: Int,
+  letters: Text,
+  observer: Who,
+  is_struck: Bool = false,
+  recounted: Text = "",  // The colors that have been counted since it was saved.
+}
+
 // A code is four letters, such as "RGBB". `told` is its history, oldest first.
 data Entry {
   id: Text,
@@ -41,6 +56,8 @@ data Entry {
   holder: Who?,
   stage: Stage,
   ring: Ring? = none,
+  banded_day: Int? = none,
+  notes: List<Note> = [],
   told: List<(Text, Who)>,
   is_called_back: Bool = false,
   is_recounted: Bool = false,  // Whether one of its colors has been counted since it was fitted.
@@ -55,6 +72,7 @@ type Study {
   stock: Map<Text, Int>,
   entries: List<Entry> = [],
   warnings: List<Warning> = [],
+  spares: List<(Who, Text)> = [],  // One for each band.
 }
 
 test "the server agrees with a plain model of the study" with scenarios {
@@ -79,7 +97,9 @@ fn play_season(seed: u32) {
 
     for _ in 0..60 {
       study.take_step(edit rng)
+      if rng.below(3) > 0 { study.take_field_step(edit rng) }
       study.compare_lists()
+      study.compare_sightings()
       study.compare_lookup(any_code(edit rng), rng.below(4))
     }
 
@@ -99,7 +119,13 @@ fn Study.in_doubt(self) -> List<Text> {
   @warnings.filter(warning => warning.hours_old < 30 * 24).map(warning => warning.code)
 }
 
-fn Study.set_aside(self, letter: Str) -> Int { times_in(@codes(:reserved).join(""), letter) }
+fn Study.set_aside(self, letter: Str) -> Int {
+  times_in(@codes(:reserved).join(""), letter) + @spares.count(spare => spare.1 == letter)
+}
+
+fn Study.spares_of(self, who: Who, letter: Str) -> Int {
+  @spares.count(spare => spare.0 == who and spare.1 == letter)
+}
 
 fn Study.free(self) -> Map<Text, Int> {
   Map.of(@stock.keys(), letter => (letter, (@stock.get(letter) else 0) - @set_aside(letter)))
@@ -129,6 +155,30 @@ fn Study.proposals(self, count: Int) -> List<Text> {
   model_batch(@taken(), @in_doubt(), @free(), count)
 }
 
+fn Entry.standing(self) -> List<Note> { @notes.filter(note => not note.is_struck) }
+
+// Goes through the month a day at a time.
+fn Entry.condition(self) -> Condition {
+  var last_seen: time.Date? = none, is_missing = [false; 4]
+  for day in 1..=30 {
+    notes = @standing().filter(note => note.day == day)
+    if not notes.is_empty() { last_seen = june(day) }
+    for band in 0..4 {
+      said = notes.map(note => note.letters[band])
+      if said.any(letter => letter != '?') {
+        is_missing[band] = said.has('g') and not said.has('r')
+      }
+    }
+  }
+
+  Condition { last_seen, missing: Position.all.filter(position => is_missing[Int(position)]) }
+}
+
+// The colors of the bands that were replaced.
+fn replaced_in(code: Str, letters: Str) -> List<Text> {
+  [0, 1, 2, 3].filter(band => letters[band] == 'r').map(band => Text(code[band..band + 1]))
+}
+
 // ## Steps
 
 fn any_code(edit rng: Rng) -> Text {
@@ -147,14 +197,27 @@ fn Study.take_step(edit self, edit rng: Rng) {
     8..=11 => @fit(who, @pick(edit rng, :reserved), ring)
     12..=14 => @release(who, @pick(edit rng, :reserved))
     15 | 16 => @undo(who, @pick(edit rng, :active))
-    17 => @correct(who, @pick(edit rng, :active), ring)
-    18 => @correct(who, @pick(edit rng, :retired), ring)
+    17 => @correct(who, @pick(edit rng, :active), ring, none)
+    18 => @correct(who, @pick(edit rng, :retired), ring, 1 + rng.below(4))
     19 | 20 => @set_stage(@pick(edit rng, :active), :retired)
     21 | 22 => @set_stage(@pick(edit rng, :retired), :active)
     23..=25 => @call_back(who, @pick(edit rng, :reserved))
     26 => @wait_hours([2, 47][rng.below(2)])
     27 => @undo(who, @pick(edit rng, :active))
     else => @dismiss(who, @pick(edit rng, :released))
+  }
+}
+
+// With so few dates, sightings often share one.
+fn Study.take_field_step(edit self, edit rng: Rng) {
+  (who, color, day) = (Who.all[rng.below(3)], palette[rng.below(3)], 1 + rng.below(4))
+  letters = List.filled_by(4, _ => ["s", "g", "g", "r", "?", "?"][rng.below(6)]).join("")
+  match rng.below(if @entries.is_empty() { 2 } else { 10 }) {
+    0 => @reserve_spares(who, color, [1, 2, 4][rng.below(3)])
+    1 => @return_spares(who, Who.all[rng.below(3)], color, rng.below(4))
+    2..=4 => @sight(who, @pick(edit rng, :active), day, letters)
+    5 => @correct(who, @pick(edit rng, :active), none, day)
+    else => @strike(who, @pick(edit rng, [Stage.active, :active, :retired][rng.below(3)]), edit rng)
   }
 }
 
@@ -237,6 +300,7 @@ fn Study.fit(edit self, who: Who, at: Int, ring: Ring?) {
   @move(at, :active, "Marked as fitted", who)
   @entries[at].ring = ring
   @entries[at].is_called_back = false
+  @entries[at].banded_day = none
   @entries[at].is_recounted = false
   @entries[at].hours_fitted = 0
   @entries[at].authors = [who]
@@ -249,15 +313,17 @@ fn Study.undo(edit self, who: Who, at: Int) {
   is_allowed = entry.stage == :active
     and entry.holder is not none
     and not entry.is_recounted
+    and entry.standing().is_empty()
     and entry.may_be_changed_by(who)
     and (who == :lead or (entry.hours_fitted < 48 and entry.authors.all(author => author == who)))
     and look_alikes(entry.code, @taken()) == 1
   if not @attempt(who, Server.fitting.undo(seen_bird(entry.id)), is_allowed) { return }
   @move(at, :reserved, "Fitting undone", who)
+  @entries[at].notes = []
   @use_bands(entry.code, -1)
 }
 
-fn Study.correct(edit self, who: Who, at: Int, ring: Ring?) {
+fn Study.correct(edit self, who: Who, at: Int, ring: Ring?, banded_day: Int?) {
   entry = copy @entries[at]
   is_allowed = match entry.stage {
     :active => entry.may_be_changed_by(who) and @is_ring_free(ring, entry.id)
@@ -265,10 +331,68 @@ fn Study.correct(edit self, who: Who, at: Int, ring: Ring?) {
     else => false
   }
 
-  change = Edit.of(Record { ring: entry.ring }, Record { ring })
-  if not @attempt(who, Server.birds.correct(entry.id, change), is_allowed) { return }
-  if ring != entry.ring { @move(at, entry.stage, "Record corrected", who) }
-  @entries[at].ring = ring
+  is_in_order = entry.standing().all(note => note.day >= (banded_day else 0))
+  was = Record { ring: entry.ring, banded_on: entry.banded_day.map(day => june(day)) }
+  record = Record { ring, banded_on: banded_day.map(day => june(day)) }
+  call = Server.birds.correct(entry.id, Edit.of(was, record))
+  if not @attempt(who, call, is_allowed and is_in_order) { return }
+  if record != was { @move(at, entry.stage, "Record corrected", who) }
+  (@entries[at].ring, @entries[at].banded_day) = (ring, banded_day)
+}
+
+fn Study.sight(edit self, who: Who, at: Int, day: Int, letters: Str) {
+  entry = copy @entries[at]
+  replaced = replaced_in(entry.code, letters)
+  is_allowed = entry.stage == :active
+    and day >= (entry.banded_day else 0)
+    and @free()
+      .all((letter, free) => replaced.count(it => it == letter) <= free + @spares_of(who, letter))
+  if not @attempt(who, sighting_of(entry.id, day, letters), is_allowed) { return }
+
+  ids = @clients[0].send(Server.sighting_log.of_bird(entry.id)).map(row => row.id)
+  id = ids.max() else panic("it was just saved")
+  @entries[at].notes.push(Note { id, day, letters, observer: who })
+  @entries[at].authors.push(who)
+  if replaced.is_empty() { return }
+
+  @use_bands(replaced.join(""), 1)
+  for letter in replaced { @drop_spare(who, letter) }
+  positions = Position.all.filter(position => letters[Int(position)] == 'r')
+  names = sightings.name_bands(bands(entry.code), positions)
+  @move(at, :active, "Replaced on {bands(entry.code)}: {names}", who)
+}
+
+fn Study.strike(edit self, who: Who, at: Int, edit rng: Rng) {
+  entry = copy @entries[at]
+  if entry.notes.is_empty() { return }
+  which = rng.below(entry.notes.size)
+  note = entry.notes[which]
+  is_allowed = who == :lead or (note.observer == who and entry.stage == :active)
+  if not @attempt(who, Server.sighting_log.strike(entry.id, note.id), is_allowed) { return }
+  if note.is_struck { return }
+
+  @entries[at].notes[which].is_struck = true
+  @move(at, entry.stage, "Struck out a sighting of {june(note.day)}", who)
+  returned = replaced_in(entry.code, note.letters).filter(it => not note.recounted.contains(it))
+  @use_bands(returned.join(""), -1)
+}
+
+fn Study.reserve_spares(edit self, who: Who, color: Color, count: colors.SpareCount) {
+  is_allowed = count <= (@free().get(color.letter) else 0)
+  if not @attempt(who, Server.spares.reserve(color, count), is_allowed) { return }
+  for _ in 0..count { @spares.push((who, color.letter)) }
+}
+
+fn Study.return_spares(edit self, who: Who, holder: Who, color: Color, count: Int) {
+  holder_id = @clients[Int(holder)].send(Server.spares.mine()).first()?.holder_id else return
+  held = @spares_of(holder, color.letter)
+  call = Server.spares.give_back(Seen.of(Holding { holder_id, color, count: held }), count)
+  if not @attempt(who, call, (who == holder or who == :lead) and 1 <= count <= held) { return }
+  for _ in 0..count { @drop_spare(holder, color.letter) }
+}
+
+fn Study.drop_spare(edit self, who: Who, letter: Text) {
+  if @spares.find((who, letter)) is some(at) { _ = @spares.remove(at) }
 }
 
 fn Study.set_stage(edit self, at: Int, stage: Stage) {
@@ -313,6 +437,7 @@ fn Study.recount(edit self, who: Who, color: Color, count: Int) {
     @stock[color.letter] = count
     for edit entry in @entries {
       if entry.code.contains(color.letter) { entry.is_recounted = true }
+      for edit note in entry.notes { note.recounted += color.letter }
     }
   }
 }
@@ -380,10 +505,36 @@ fn Study.compare_lists(self) {
     == @warnings.filter(it => it.holder == :ann).map(it => (it.id, it.code)).sorted()
 }
 
+fn Study.compare_sightings(self) {
+  ann = @clients[Int(Who.ann)]
+  expect ann.send(Server.spares.list())
+      .flat_map(row => List.filled(row.count, "{row.holder} {row.color.letter}"))
+      .sorted()
+    == @spares.map(((who, letter)) => "{who.shown} {letter}").sorted()
+
+  birds = @entries.filter(it => it.is_bird())
+  expect ann.send(Server.birds.list()).reversed().map(it => (it.last_seen, it.missing))
+    == birds.map(
+      it => (it.condition().last_seen, sightings.name_bands(bands(it.code), it.condition().missing))
+    )
+
+  needy = birds
+    .filter(it => it.stage == :active and not it.condition().missing.is_empty())
+    .sorted_by(it => -(it.standing().map(note => note.day).max() else 0))
+    .sorted_by(it => -it.condition().missing.size)
+  expect ann.send(Server.lost_bands.list()).map(it => (it.id, it.missing))
+    == needy.map(it => (it.id, it.condition().missing))
+}
+
 fn Study.compare_lookup(self, code: Str, lost: Int) {
   found = anonymous().send(Server.lookup.find(seen("{code[..lost]}?{code[lost + 1..]}")))
   expect found.matches.map(it => letters(it.combination))
     == @taken().filter(it => it[..lost] == code[..lost] and it[lost + 1..] == code[lost + 1..])
+  for one in found.matches {
+    :bird(bird) = one.wearer else continue
+    expect @entries.any(it => it.id == one.id and it.condition() == bird.condition)
+  }
+
   expect anonymous().send(Server.lookup.colors_in_use())
     == palette.filter(color => @taken().join("").contains(color.letter))
 }
@@ -394,5 +545,12 @@ fn Study.compare_histories(self) {
         .reversed()
         .map(it => (it.what, it.who))
       == entry.told.map(((what, who)) => (what, Text(who.shown)))
+    if not entry.is_bird() { continue }
+    expect @clients[0].send(Server.sighting_log.of_bird(entry.id))
+        .reversed()
+        .map(it => (it.seen_on, it.bands, it.observer, it.is_struck))
+      == entry.notes
+        .sorted_by(note => note.day)
+        .map(it => (june(it.day), states(it.letters), Text(it.observer.shown), it.is_struck))
   }
 }
