@@ -52,7 +52,7 @@ Nobody joins without an invitation. There can be several leads, and each can dem
 ## Other rules
 - There are twelve colors to choose from, each with its own letter. A delivery or a count can't take one over 100,000.
 - The stock counts every band that isn't on a bird, including those in someone's kit. A count below what's reserved is refused until enough has been released.
-- A count is stopped once if that color's stock has changed since its form was opened. Open the form before counting.
+- A count is stopped once if that color's stock has changed since its form was opened, even if it has changed back. Open the form before counting.
 - Two combinations are twins if one leg is the same on both, and their other legs share a color. Those with no twin among the active birds, the reservations and the batch's earlier proposals are proposed first. A twin can still be reserved. A retired bird or a released reservation isn't anyone's twin.
 - Wherever a twin is proposed or chosen by hand, one of its twins is named before it's reserved. If one appears while the request is on its way, nothing is reserved, and the person is told.
 - Among those with no twin, and then among the rest, each proposal is the one that leaves the most of its scarcest color, once the earlier ones in its batch are set aside. Ties go to the one whose four bands are most plentiful overall, adding up for each band what would be left of its color. After that they go by the order of the colors. A fixed pattern might band more birds, but plenty comes first.

@@ -6,7 +6,7 @@ import server/two_worlds
 import ../share/colors { Color }
 import ../share/combinations { bands }
 import ../share/island
-import ../share/records { Record }
+import ../share/records { Record, Status }
 import ../share/sightings { Report, june, states }
 import ../share/glimpses { seen }
 import ./account { lead, worker }
@@ -18,7 +18,7 @@ import ./people { invited }
 import ./reservations { reserved }
 import ./sighting_log { first_bird }
 import ./spares { returning }
-import ./stock { stock_up }
+import ./stock { counting, stock_up }
 import ./lookup
 
 // This fails if a user can see or change what's another's, or use what's only for leads. It finds
@@ -41,6 +41,7 @@ test "each route keeps users apart" with scenarios {
     :shared("/_calls/sighting_log/spreadsheet"),
     :shared("/_calls/spares/list"),
     :shared("/_calls/stock/list"),
+    :shared("/_calls/stock/tallies"),
   ])
 }
 
@@ -54,7 +55,7 @@ test "only a lead can tell what someone's email address is" with scenarios {
     _ = reserved(bo, "KK-WW")
     bo.send(Server.spares.reserve(:red, 9))
     bo.send(returning(bo, :red, 1))
-    inviter.send(Server.stock.recount(:blue, Seen.of(40), 40))
+    inviter.send(counting(:blue, 40))
     _ = worlds.secretly_either(
       owner: inviter,
       outsiders: [bo, anonymous()],
@@ -173,10 +174,17 @@ fn set_up_users(name: Str) -> Customer {
   user.send(Server.spares.reserve(:red, 9))
   user.send(returning(user, :red, 1))
   _ = user.send(Server.reservations.twin_of(bands("OO-LL")))
-  for row in user.send(Server.stock.list()) {
-    first_lead.send(Server.stock.recount(row.color, Seen.of(row.in_stock), row.in_stock))
+  for tally in user.send(Server.stock.tallies()) {
+    first_lead.send(Server.stock.recount(Seen.of(tally), tally.in_stock))
   }
 
+  for status in Status.all.reversed() {
+    first_lead.send(
+      Server.birds.set_status(Seen.of(user.send(Server.birds.get(bird_id)).bird), status)
+    )
+  }
+
+  _ = first_lead.send(Server.entering.preview([]))
   enter_birds([entered])
   Customer {
     people: [user],

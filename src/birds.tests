@@ -4,7 +4,7 @@ import ./account { lead, signed_in, worker }
 import ./fitting { fitted }
 import ./main { play }
 import ./reservations { reserved, reserving, stock_four_colors }
-import ./stock { ColorStock, stock_of, stock_up }
+import ./stock { ColorStock, counting, stock_of, stock_up }
 
 with scenarios
 
@@ -92,7 +92,7 @@ test "bands that were never fitted, and have been counted since, aren't added ag
     ann = worker("Ann")
     id = fitted(ann, "RR-RR")
     stock_up([(:red, 1)])
-    lead().send(Server.stock.recount(:red, Seen.of(1), 5))
+    lead().send(counting(:red, 5))
     expect ann.send(Server.fitting.undo(seen_bird(id))) fails e
       and e.message.starts_with("The red bands have been recounted since")
     expect stock_of(ann, :red).in_stock == 5

@@ -1,4 +1,4 @@
-import calls { Edit, Seen }
+import calls { Edit }
 import test_tabs { css }
 import server/scenarios
 import ../share/records { Record }
@@ -7,7 +7,7 @@ import ./birds { retire, seen_bird }
 import ./fitting { fitted }
 import ./main { play }
 import ./reservations { stock_four_colors }
-import ./stock { stock_up }
+import ./stock { counting, stock_up }
 
 with scenarios
 
@@ -51,7 +51,7 @@ test "a save that changes nothing isn't in a bird's history" {
 test "the stock's page lists its deliveries and recounts" with test_tabs {
   play(() => {
     stock_up([(:red, 20), (:red, 5)])
-    lead().send(Server.stock.recount(:red, Seen.of(25), 23))
+    lead().send(counting(:red, 23))
     expect lead().open_tab("/stock").texts(css(".history .what"))
       == ["Recounted red, from 25 to 23", "Added 5 red", "Added 20 red"]
   })

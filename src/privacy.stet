@@ -10,8 +10,8 @@ fn outcome<T, E>(ask: fn() -> T fails E) -> Outcome<T, E> {
 }
 
 // Whatever the places, remarks, names, stock, warnings and history are, a visitor gets the same
-// replies and the same refusals. So they do whatever the sightings are, as long as each bird has the
-// same date last seen and the same bands missing. Add each new query that's `by anyone` here.
+// replies and the same refusals. So they do whatever the sightings are, as long as each bird has
+// the same date last seen and the same bands missing. Add each new query that's `by anyone` here.
 pub fn visitor_learns_nothing(db: State, take other: State, glimpse: Glimpse) -> ProofOnly<Bool>
     fails nothing {
   proved require every id: Text { db.condition_of(id) == other.condition_of(id) }

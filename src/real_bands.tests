@@ -7,6 +7,8 @@ import ../share/records { Record }
 import ./account { lead, worker }
 import ./birds { seen_bird }
 import ./main { play }
+import ./replacing { entered }
+import ./sighting_log { sighting_of }
 import ./stock { stock_of, stock_up }
 import ./fitting
 import ./proposals { proposed }
@@ -15,8 +17,10 @@ import ./reservations
 type Camp {
   ann: TestClient,
   office: BrowserTab,
-  red_bands: Int,             // Those that aren't on a bird.
-  mistakes: List<Text> = [],  // The ids of birds that were marked as fitted, but never were.
+  old_bird: Text,                    // Its left upper band is red.
+  red_bands: Int,                    // Those that aren't on a bird.
+  mistakes: List<Text> = [],         // The ids of birds that were marked as fitted, but never were.
+  false_sightings: List<Text> = [],  // The ids of those whose replacement never happened.
 
   // What the lead found, while their form is open, and whether the figure has changed since.
   counted: Int? = none,
@@ -29,8 +33,14 @@ test "the stock never shows more bands than there are" with scenarios, test_tabs
   play(() => {
     var rng = random.new(seed)
     stock_up([(:red, 60), (:green, 40), (:blue, 40)])
-    var camp = Camp { ann: worker("Ann"), office: lead().open_tab("/stock"), red_bands: 60 }
-    for _ in 0..16 {
+    var camp = Camp {
+      ann: worker("Ann"),
+      office: lead().open_tab("/stock"),
+      old_bird: entered("RK-KK"),
+      red_bands: 60,
+    }
+
+    for _ in 0..24 {
       was = camp.shown()
       camp.take_step(edit rng)
       wait(10s)
@@ -43,7 +53,7 @@ test "the stock never shows more bands than there are" with scenarios, test_tabs
 fn Camp.shown(self) -> Int { stock_of(@ann, :red).in_stock }
 
 fn Camp.take_step(edit self, edit rng: Rng) {
-  match rng.below(7) {
+  match rng.below(11) {
     0 => @red_bands -= @mark_one_fitted().1
     1 => {
       stock_up([(:red, 5)])
@@ -51,6 +61,14 @@ fn Camp.take_step(edit self, edit rng: Rng) {
     }
     2 => @mistakes.push(@mark_one_fitted().0)
     3 => if @mistakes.pop() is some(id) { _ = @ann.post_call(Server.fitting.undo(seen_bird(id))) }
+    4 => {
+      _ = @mark_one_replaced()
+      @red_bands -= 1
+    }
+    5 => @false_sightings.push(@mark_one_replaced())
+    6 => if @false_sightings.pop() is some(id) {
+      @ann.send(Server.sighting_log.strike(@old_bird, id))
+    }
     else => if @counted is some(count) { @save_count(count) } else { @begin_count() }
   }
 }
@@ -62,6 +80,8 @@ fn Camp.mark_one_fitted(self) -> (Text, Int) {
   @ann.send(Server.fitting.fit(held.id, Record {}))
   (held.id, held.combination.needs(:red))
 }
+
+fn Camp.mark_one_replaced(self) -> Text { @ann.send(sighting_of(@old_bird, 1, "r???")) }
 
 fn Camp.begin_count(edit self) {
   @office.click("Recount red")
@@ -78,4 +98,33 @@ fn Camp.save_count(edit self, count: Int) {
 
   if @office.is_visible("Cancel") { @office.click("Cancel") }
   @counted = none
+}
+
+test "a count is stopped if a replacement and a striking have left the figure as it was"
+    with scenarios, test_tabs {
+  play(() => {
+    stock_up([(:red, 10)])
+    var camp = Camp {
+      ann: worker("Ann"),
+      office: lead().open_tab("/stock"),
+      old_bird: entered("RK-KK"),
+      red_bands: 10,
+    }
+
+    mistake = camp.mark_one_replaced()
+    wait(10s)
+    camp.begin_count()
+    camp.office.set_network(each(:ok, :offline))
+    _ = camp.mark_one_replaced()
+    wait(10s)
+    camp.ann.send(Server.sighting_log.strike(camp.old_bird, mistake))
+    camp.office.set_network(:ok)
+    wait(2m)
+    camp.is_count_stale = true
+    camp.save_count(10)
+    expect camp.shown() == 9
+
+    camp.begin_count()
+    camp.save_count(8)
+  })
 }

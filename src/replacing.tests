@@ -1,4 +1,3 @@
-import calls { Seen }
 import tasks
 import server/scenarios { kill, start }
 import ./account { lead }
@@ -8,7 +7,7 @@ import ./main { play }
 import ./reservations { reserving }
 import ./sighting_log { counts_in_stock, first_bird, listed, sighting_of }
 import ./spares { returning, spares_held }
-import ./stock { ColorStock, stock_of, stock_up }
+import ./stock { ColorStock, counting, stock_of }
 import ./fitting
 
 with scenarios
@@ -19,9 +18,7 @@ pub fn entered(code: Str) -> Text {
   copy lead().send(Server.birds.list())[0].id
 }
 
-fn recount(color: Color, count: Int) {
-  lead().send(Server.stock.recount(color, Seen.of(stock_of(lead(), color).in_stock), count))
-}
+fn recount(color: Color, count: Int) { lead().send(counting(color, count)) }
 
 test "a replacement takes its observer's spare, or else a free band, and is struck back as free" {
   play(() => {

@@ -1,4 +1,4 @@
-import calls { ExportCall, Seen }
+import calls { ExportCall }
 import tasks
 import test_tabs { css }
 import server/scenarios { TestClient, anonymous, becomes_true, wait }
@@ -7,7 +7,7 @@ import ../share/records { Record }
 import ../share/glimpses { seen }
 import ./account { lead, signed_in, worker }
 import ./main { play }
-import ./stock { ColorStock, stock_of, stock_up }
+import ./stock { ColorStock, counting, stock_of, stock_up }
 import ./proposals { proposed }
 import ./recalls
 import ./lookup
@@ -90,9 +90,9 @@ test "the lead can't count fewer bands than are reserved" {
   play(() => {
     stock_four_colors()
     worker("Ann").send(reserving(["RR-RB"]))
-    expect lead().send(Server.stock.recount(:red, Seen.of(20), 2)) fails e
+    expect lead().send(counting(:red, 2)) fails e
       and e.message == "Reservations need 3 red bands. Release some of them first."
-    lead().send(Server.stock.recount(:red, Seen.of(20), 3))
+    lead().send(counting(:red, 3))
     expect stock_of(lead(), :red).in_stock == 3
   })
 }

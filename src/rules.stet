@@ -7,11 +7,20 @@ pub State is saved_state.Stored {
   keeps_jobs = true
   staff_role = Role.lead.rank()
 
+  fn add_to_change(before: State, edit after: State, edit _tx: saved_state.Tx) {
+    for color in Color.all {
+      if after.in_stock(color) != before.in_stock(color) {
+        after.stock_revisions.get_or_insert(color, 0) += 1
+      }
+    }
+  }
+
   // Who may change what. `stet prove` shows that no mutation breaks a `keeps_rule`.
   fn rules(before: State, after: State, edit tx: saved_state.Tx) {
     State {
       names,
       stock: _,
+      stock_revisions: _,
       spares,
       reservations,
       birds,

@@ -7,7 +7,7 @@ import ./main { play }
 import ./proposals { proposed }
 import ./recalls
 import ./reservations { reserving, stock_four_colors }
-import ./stock { ColorStock, stock_of, stock_up }
+import ./stock { ColorStock, counting, stock_of, stock_up }
 
 with scenarios
 
@@ -36,7 +36,7 @@ test "spares count as reserved bands everywhere" {
     expect proposed(bo, 24).map(it => it.needs(:blue)) == [0, 0, 0]
     expect bo.send(Server.proposals.room()).birds == 3
     expect bo.send(reserving(["BB-RY"])) fails e and e.message.contains("free blue")
-    expect lead().send(Server.stock.recount(:blue, Seen.of(4), 3)) fails e
+    expect lead().send(counting(:blue, 3)) fails e
       and e.message == "Reservations and spares need 4 blue bands. Release some of them first."
   })
 }

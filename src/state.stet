@@ -111,6 +111,10 @@ pub type State {
   // The bands that aren't on a bird, including those that are set aside for a reservation or as
   // spares.
   pub stock: Map<Color, Size> = Map(),
+
+  // How often each color's figure has changed, since it can change and then change back.
+  pub stock_revisions: Map<Color, Size> = Map(),
+
   pub spares: store.Table<Text, Map<Color, Size>> = store.Table(),  // by holder
 
   // The combinations that are neither fitted nor returned yet, by id.

@@ -34,17 +34,29 @@ export mutation add(_lead: Staff, edit db: State, edit tx: Tx, color: Color, cou
   history.add(edit db, edit tx, the_stock, :added(color, count))
 }
 
-// This is refused if the stock has changed since the lead began counting.
+// A color's figure, as it was when a lead began counting.
+pub data Tally { key color: Color, in_stock: Int, revision: Int }
+
+export query tallies(_user: User, db: State) -> List<Tally> {
+  Color.all.map(color => tally(db, color))
+}
+
+fn tally(db: State, color: Color) -> Tally {
+  Tally { color, in_stock: db.in_stock(color), revision: db.stock_revisions.get(color) else 0 }
+}
+
+// This is refused if the stock has changed since the lead began counting, even if a replacement and
+// a striking have left its figure as it was.
 export mutation recount(
   _lead: Staff,
   edit db: State,
   edit tx: Tx,
-  color: Color,
-  seen: Seen<Int>,
+  seen: Seen<Tally>,
   counted: Int,
 ) {
+  color = seen.value.color
   was = db.in_stock(color)
-  seen.check_unchanged(was)
+  seen.check_unchanged(tally(db, color))
   count = BandCount.of(counted)
     else fail calls.invalid("Enter a number from 0 to 100,000.", field: "counted")
 

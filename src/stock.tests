@@ -1,3 +1,4 @@
+import calls { ExportCall }
 import test_tabs { css }
 import server/scenarios { TestClient, anonymous, kill, start, wait }
 import ./account { lead, worker }
@@ -16,6 +17,11 @@ pub fn stock_of(asker: TestClient, color: Color) -> ColorStock {
   copy (rows.first_where(row => row.color == color) else panic("that color isn't listed"))
 }
 
+// The call that saves a count which begins now.
+pub fn counting(color: Color, count: Int) -> ExportCall<()> {
+  Server.stock.recount(Seen.of(lead().send(Server.stock.tallies())[Int(color)]), count)
+}
+
 test "a delivery is added once, even if it's sent again after the server is killed" with scenarios {
   play(() => {
     stock_up([(:red, 5)])
@@ -30,10 +36,13 @@ test "a delivery is added once, even if it's sent again after the server is kill
 
 test "a count doesn't overwrite a change that was made while the lead was counting" with scenarios {
   play(() => {
-    stock_up([(:red, 10), (:red, 5)])
-    expect lead().send(Server.stock.recount(:red, Seen.of(10), 8)) fails e
-      and e.code == "changed_elsewhere"
-    lead().send(Server.stock.recount(:red, Seen.of(15), 13))
+    stock_up([(:red, 10)])
+    stale = counting(:red, 8)
+    stock_up([(:red, 5)])
+    expect lead().send(stale) fails e and e.code == "changed_elsewhere"
+    fresh = counting(:red, 13)
+    stock_up([(:blue, 5)])
+    lead().send(fresh)
     expect stock_of(lead(), :red).in_stock == 13
   })
 }
@@ -42,8 +51,7 @@ test "a count has to be from 0 to 100,000" with scenarios {
   play(() => {
     stock_up([(:red, 100_000)])
     expect lead().send(Server.stock.add(:red, each(0, 1))) fails e and e.kind is :invalid
-    expect lead().send(Server.stock.recount(:red, Seen.of(100_000), -1)) fails e
-      and e.kind is :invalid
+    expect lead().send(counting(:red, -1)) fails e and e.kind is :invalid
   })
 }
 
@@ -56,7 +64,7 @@ test "a field worker sees the stock but can't change it, and a visitor can't see
     expect tab.is_visible("Red") and not tab.is_visible("Add bands")
     expect not tab.is_visible("Recount red")
     expect ann.send(Server.stock.add(:red, 1)) fails e and e.kind is :forbidden
-    expect ann.send(Server.stock.recount(:red, Seen.of(10), 1)) fails e and e.kind is :forbidden
+    expect ann.send(counting(:red, 1)) fails e and e.kind is :forbidden
     expect anonymous().send(Server.stock.list()) fails e and e.kind is :signed_out
   })
 }

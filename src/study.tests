@@ -432,7 +432,7 @@ fn Study.deliver(edit self, who: Who, color: Color, count: colors.BandCount) {
 }
 
 fn Study.recount(edit self, who: Who, color: Color, count: Int) {
-  call = Server.stock.recount(color, Seen.of(@stock.get(color.letter) else 0), count)
+  call = Server.stock.recount(Seen.of(@clients[0].send(Server.stock.tallies())[Int(color)]), count)
   if @attempt(who, call, who == :lead and count >= @set_aside(color.letter)) {
     @stock[color.letter] = count
     for edit entry in @entries {

@@ -6,14 +6,17 @@ import ../../share/sightings { name_bands }
 
 // One band, with its letter. Its color's name has to be beside it, or in a label around it.
 pub view Band(color: Color, is_missing: Bool = false) {
-  <span class="band color-{color.name}" class.missing={is_missing} aria-hidden="true">{color.letter}</span>
+  <span class="band color-{color.name}" class.missing={is_missing} aria-hidden="true">
+    {color.letter}
+  </span>
 }
 
 pub view NamedBand(color: Color) {
   <span class="named-band"><Band color={color}/><span class="color-name">{color.label}</span></span>
 }
 
-// A combination on one line, in the order of its code. What's `missing` has to be named beside it too.
+// A combination on one line, in the order of its code. What's `missing` has to be named beside it
+// too.
 pub view BandRow(combination: Combination, missing: List<Position> = []) {
   <span
     class="band-row"

@@ -35,7 +35,12 @@ view BirdScreen(id: Text) at "/birds/{id}" in TeamLayout {
       <MissingBands combination={@bird.combination} missing={@missing}/>
     </hgroup>
     if @bird.status == :active {
-      <SightingButton bird_id={id} combination={@bird.combination} start={BandStates {}} class="primary"/>
+      <SightingButton
+        bird_id={id}
+        combination={@bird.combination}
+        start={BandStates {}}
+        class="primary"
+      />
     }
     if @page.may_edit { <BirdButtons page={@page}/> }
   </header>

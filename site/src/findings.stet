@@ -18,7 +18,9 @@ pub view FindingsList(glimpse: Glimpse, is_member: Bool) {
     else => <h2>"{findings.matches.size} birds fit. The fourth band would tell them apart."</h2>
   }
   <div class="stack matches">
-    for found in findings.matches { <FoundCard found={found} glimpse={glimpse} is_member={is_member}/> }
+    for found in findings.matches {
+      <FoundCard found={found} glimpse={glimpse} is_member={is_member}/>
+    }
   </div>
   if not findings.near_misses.is_empty() {
     <h3>
@@ -29,7 +31,9 @@ pub view FindingsList(glimpse: Glimpse, is_member: Bool) {
       }
     </h3>
     <div class="stack near-misses">
-      for found in findings.near_misses { <FoundCard found={found} glimpse={glimpse} is_member={is_member}/> }
+      for found in findings.near_misses {
+        <FoundCard found={found} glimpse={glimpse} is_member={is_member}/>
+      }
     </div>
   }
 }

@@ -42,9 +42,15 @@ view SightingDialog(bird_id: Text, combination: Combination, start: BandStates, 
       <h2>"A sighting of {combination}"</h2>
       <Field label="Date" type="date" name="seen_on" value={@today} required/>
       for position in Position.all {
-        <BandChoices position={position} color={combination.at(position)} start={start.at(position)}/>
+        <BandChoices
+          position={position}
+          color={combination.at(position)}
+          start={start.at(position)}
+        />
       }
-      <p class="muted">"Each replaced band is taken from your spares, or else from the free ones."</p>
+      <p class="muted">
+        "Each replaced band is taken from your spares, or else from the free ones."
+      </p>
       <Field label="Place" name="place"/>
       <label>"Remarks" <textarea name="remarks"></textarea></label>
       <p class="muted">"The place and the remarks are optional, and only the team sees them."</p>

@@ -2,7 +2,7 @@
 import calls
 import widgets/dialog
 import ../../share/colors { Color }
-import ../../src/stock { ColorStock }
+import ../../src/stock { ColorStock, Tally }
 import ./layout { Field }
 
 pub view AddBandsDialog(on.close) {
@@ -31,15 +31,15 @@ pub view AddBandsDialog(on.close) {
   </dialog.Dialog>
 }
 
-pub view RecountDialog(row: ColorStock, on.close) {
+pub view RecountDialog(row: ColorStock, tally: Tally, on.close) {
   // Counting takes a while, so a change matters even if it comes before anything is typed.
-  live decision = calls.deciding_on(row.in_stock)
+  live decision = calls.deciding_on(tally)
 
   <dialog.Dialog aria-label="Recount" on.close={on.close()}>
     <form
       key={row.color}
       on.submit={
-        await Server.stock.recount(row.color, @decision.seen, form)
+        await Server.stock.recount(@decision.seen, form)
         on.close()
       }
     >

@@ -14,6 +14,7 @@ import ./stock_forms { AddBandsDialog, RecountDialog }
 view StockScreen() at "/stock" in TeamLayout {
   live me = await Server.account.me()
   live rows = await Server.stock.list()
+  live tallies = await Server.stock.tallies()
   live room = await Server.proposals.room()
   live events = await Server.history.of_stock()
   live spare_events = await Server.history.of_spares()
@@ -40,7 +41,7 @@ view StockScreen() at "/stock" in TeamLayout {
 
   if @is_adding { <AddBandsDialog on.close={@is_adding = false}/> }
   if @rows.first_where(row => row.color == @recounting) is some(row) {
-    <RecountDialog row={row} on.close={@recounting = none}/>
+    <RecountDialog row={row} tally={@tallies[Int(row.color)]} on.close={@recounting = none}/>
   }
 }
 
