@@ -2,7 +2,8 @@
 """Runs the built server at the study's largest size.
 
 Twelve colors can tell 1,728 birds apart. This enters 1,500 of them, has several clients race to
-reserve the rest and to settle some of those, and checks the result after a restart.
+reserve the rest, to settle some of those and to record sightings, and checks the result after a
+restart. SIGHTINGS sets how many of those there are.
 """
 import collections
 import concurrent.futures
@@ -17,6 +18,8 @@ import urllib.request
 URL = os.environ["URL"]
 COLORS = "red orange yellow lime green aqua blue violet pink white silver black".split()
 LETTERS = "ROYLGABVPWSK"
+POSITIONS = "left_upper left_lower right_upper right_lower".split()
+SIGHTINGS = int(os.environ.get("SIGHTINGS", 3000))
 LEAD = {"email": "lead@example.com", "password": "a-long-password"}
 
 browser = urllib.request.build_opener(
@@ -90,6 +93,58 @@ def race_to_settle(clients, held_id):
     return is_fitted
 
 
+def record_sightings(clients):
+    """One bird gets a third of them. Each says that its left upper band is gone."""
+    birds = [bird["id"] for bird in call("birds/list")]
+    bands = {**dict.fromkeys(POSITIONS, "seen"), "left_upper": "gone"}
+
+    def record(number):
+        day = f"2026-06-{1 + number % 30:02}"
+        report = {"seen_on": day, "bands": bands, "place": "p" * 80, "remarks": "r" * 1000}
+        bird_id = birds[0] if number % 3 == 0 else birds[number % len(birds)]
+        call("sighting_log/record", bird_id=bird_id, report=report)
+        return bird_id
+
+    return collections.Counter(clients.map(record, range(SIGHTINGS)))
+
+
+def race_to_replace(clients, bird):
+    """Forty replacements go for thirty bands, of which 24 are spares. Each is then struck out twice."""
+    color = COLORS[LETTERS.index(bird["combination"][0])]
+
+    def stock():
+        return next(row for row in call("stock/list") if row["color"] == color)
+
+    def count(bands):
+        call("stock/recount", seen=call("stock/tallies")[COLORS.index(color)], counted=bands)
+
+    def replace(_):
+        bands = {**dict.fromkeys(POSITIONS, "not_read"), "left_upper": "replaced"}
+        try:
+            return call("sighting_log/record", bird_id=bird["id"], report={"seen_on": "2026-07-01", "bands": bands})
+        except urllib.error.HTTPError as refusal:
+            assert refusal.code == 400 and color.encode() in refusal.read(), refusal
+
+    before = stock()
+    count(before["reserved"] + 30)
+    call("spares/reserve", color=color, count=24)
+    saved = [sighting_id for sighting_id in clients.map(replace, range(40)) if sighting_id]
+    assert len(saved) == 30 and not call("spares/list"), saved
+    list(clients.map(lambda it: call("sighting_log/strike", bird_id=bird["id"], id=it), sorted(saved * 2)))
+    assert stock()["free"] == 30, stock()
+    count(before["in_stock"])
+
+
+def check_sightings(counts):
+    needy = call("lost_bands/list")
+    assert {bird["id"]: bird["missing"] for bird in needy} == dict.fromkeys(counts, ["left_upper"])
+    dates = [line[:10] for line in call("sighting_log/spreadsheet").splitlines()[1:]]
+    assert len(dates) == SIGHTINGS and dates == sorted(dates)
+    assert call("birds/spreadsheet").count("left upper") == len(counts)
+    bird_id, count = counts.most_common(1)[0]
+    assert sum(not row["is_struck"] for row in call("sighting_log/of_bird", bird_id=bird_id)) == count
+
+
 def check_rules(fitted):
     reserved = [row["combination"].replace("-", "") for row in call("reservations/list")]
     worn = [row["combination"].replace("-", "") for row in call("birds/list")]
@@ -128,11 +183,14 @@ try:
     with concurrent.futures.ThreadPoolExecutor(4) as clients:
         list(clients.map(reserve_until_full, range(4)))
         fitted = sum(race_to_settle(clients, held["id"]) for held in call("reservations/list")[:40])
+        counts = record_sightings(clients)
+        race_to_replace(clients, call("birds/list")[0])
 
     server.kill()
     server.wait()
     server = start()
     check_rules(fitted)
+    check_sightings(counts)
 finally:
     server.kill()
     server.wait()
