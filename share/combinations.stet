@@ -31,6 +31,8 @@ pub fn Combination.at(self, position: Position) -> Color {
 }
 
 pub fn Combination.colors(self) -> [Color; 4] {
+  claim every color: Color { result.count(it => it == color) == @needs(color) }
+
   [@left_upper, @left_lower, @right_upper, @right_lower]
 }
 

@@ -82,10 +82,29 @@ fn is_missing(observations: [Observation], position: Position) -> Bool {
     }
   }
 
-  were_read = observations.filter(it => it.bands.at(position) != :not_read)
-  latest = were_read.map(it => it.seen_on).max() else return false
-  that_day = were_read.filter(it => it.seen_on == latest).map(it => it.bands.at(position))
-  that_day.has(:gone) and not that_day.has(:replaced)
+  last_gone = last_day(observations, position, :gone) else return false
+  if last_day(observations, position, :seen) is some(day) and day > last_gone { return false }
+  if last_day(observations, position, :replaced) is some(day) and day >= last_gone { return false }
+  true
+}
+
+fn last_day(observations: [Observation], position: Position, state: BandState) -> time.Date? {
+  claim match result {
+    some(day) => (any it in observations { it.bands.at(position) == state and it.seen_on == day })
+      and every it in observations { it.bands.at(position) != state or it.seen_on <= day }
+    none => every it in observations { it.bands.at(position) != state }
+  }
+
+  observations.filter(it => it.bands.at(position) == state).map(it => it.seen_on).max()
+}
+
+pub proof fn order_is_irrelevant(these: [Observation], those: [Observation]) {
+  require (every it in these { those.has(it) }) and every it in those { these.has(it) }
+  claim if condition(these) returns one {
+    if condition(those) returns another { one == another }
+  }
+
+  prove every position: Position { is_missing(these, position) == is_missing(those, position) }
 }
 
 // As in "left upper red, right lower blue".

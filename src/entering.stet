@@ -12,6 +12,10 @@ export mutation enter(_lead: Staff, edit db: State, edit tx: Tx, newcomers: List
   check_size(newcomers)
   for newcomer in newcomers {
     invariant db.has_told_changes_since(old db)
+    invariant db.has_told_truly_since(old db, tx.user_id, tx.now)
+    invariant every id: Text {
+      if (old db).birds.row(id) is not none { db.birds.row(id) is not none }
+    }
 
     id = tx.new_id()
     add(edit db, id, newcomer, tx.now)

@@ -52,7 +52,7 @@ export mutation undo(user: User, edit db: State, edit tx: Tx, seen: Seen<ShownBi
 
   db.birds.remove(id)
   db.field_notes.remove(id)
-  _ = db.sightings.remove_range(:under(id))
+  db.erase_sightings(id)
   db.put_back_in_stock(bird.combination.colors())
   reservations.check_can_reserve(db, bird.combination)
   db.reservations.insert(id, Reservation {

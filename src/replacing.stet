@@ -2,6 +2,7 @@
 import calls
 import server/backend { Tx }
 import ../share/colors { Color }
+import ../share/combinations { Position }
 import ./history
 import ./state { Sighting, State, the_stock }
 
@@ -23,7 +24,7 @@ pub fn take_bands(edit db: State, edit tx: Tx, key: (Text, Text), sighting: Sigh
     )
   }
 
-  for position in positions { db.use_band(user_id, sighting.combination.at(position)) }
+  db.use_bands(user_id, sighting)
 
   // It's news of both the bird and the stock.
   history.add(edit db, edit tx, key.0, :replaced(key, sighting.combination, positions))
@@ -32,12 +33,25 @@ pub fn take_bands(edit db: State, edit tx: Tx, key: (Text, Text), sighting: Sigh
 
 // They come back as free bands. But if they were never used, a count since may have them already.
 pub fn put_bands_back(edit db: State, edit tx: Tx, id: Text, sighting: Sighting) {
-  recounted = db.recounted_since(id)
-  returned = sighting.replaced()
-    .map(position => sighting.combination.at(position))
-    .filter(color => not recounted.has(color))
+  returned = bands_to_return(sighting, db.recounted_since(id))
   if returned.is_empty() { return }
 
   db.put_back_in_stock(returned)
   history.add(edit db, edit tx, the_stock, :put_back(returned))
+}
+
+fn bands_to_return(sighting: Sighting, recounted: [Color]) -> List<Color> {
+  claim every color: Color {
+    result.count(it => it == color) == if recounted.has(color) { 0 } else { sighting.uses(color) }
+  }
+
+  var returned = List<Color>()
+  for position in Position.all {
+    color = sighting.combination.at(position)
+    if sighting.observation.bands.at(position) == :replaced and not recounted.has(color) {
+      returned.push(color)
+    }
+  }
+
+  returned
 }

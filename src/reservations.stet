@@ -81,6 +81,7 @@ export mutation reserve(
     invariant every earlier in wanted[..done] { holds(db, tx.user_id, earlier) }
     invariant keeps_reservations(old db, db)
     invariant db.has_told_changes_since(old db)
+    invariant db.has_told_truly_since(old db, tx.user_id, tx.now)
     invariant (old db).can_reserve(wanted[..done])
     invariant every earlier in wanted[..done] {
       (old db).is_beyond_doubt(earlier, tx.now)

@@ -8,11 +8,7 @@ pub State is saved_state.Stored {
   staff_role = Role.lead.rank()
 
   fn add_to_change(before: State, edit after: State, edit _tx: saved_state.Tx) {
-    for color in Color.all {
-      if after.in_stock(color) != before.in_stock(color) {
-        after.stock_revisions.get_or_insert(color, 0) += 1
-      }
-    }
+    after.stock_revisions = revisions_after(before, after)
   }
 
   // Who may change what. `stet prove` shows that no mutation breaks a `keeps_rule`.
@@ -104,7 +100,7 @@ pub State is saved_state.Stored {
 
     adds_up = Color.all.all(color => {
       fitted = birds.total_change(before.birds, bird => bird.took_from_stock(color))
-      replaced = sightings.total_change(before.sightings, it => it.took_from_stock(color))
+      replaced = after.replaced_since(before, color)
       taken = i128(before.in_stock(color) - after.in_stock(color))
       taken == fitted + replaced
         or (is_lead and fitted == 0 and replaced == 0)
@@ -269,13 +265,14 @@ pub State is saved_state.Stored {
 
     are_in_order = after.sightings.all_changes(before.sightings, (key, _, new_row) => {
       sighting = new_row else return true
-      after.birds.get(key.0) is some(bird) and bird.could_have(sighting)
+      after.birds.get(key.0) is some(bird)
+        and (sighting.is_struck or bird.was_banded_by(sighting.observation.seen_on))
     })
       and after.birds.all_changes(before.birds, (id, old_row, new_row) => {
-        old_row is none or after.sightings.all()
-          .under(id)
-          .values()
-          .all(sighting => { new_row is some(bird) and bird.could_have(sighting) })
+        was = old_row else return true
+        bird = new_row else return after.sightings.count_under(id) == 0
+        bird.profile.banded_on == was.profile.banded_on
+          or after.standing(id).all(it => bird.was_banded_by(it.seen_on))
       })
 
     kept_order = checks.keeps_rule("a sighting has a bird, which was banded by then", are_in_order)
@@ -284,6 +281,15 @@ pub State is saved_state.Stored {
     are_covered = after.are_all_covered()
     checks.guard_rule("the reservations and spares never need more bands than remain", are_covered)
   }
+}
+
+fn revisions_after(before: State, after: State) -> Map<Color, Size> {
+  var revisions = copy before.stock_revisions
+  for color in Color.all {
+    if after.in_stock(color) != before.in_stock(color) { revisions.get_or_insert(color, 0) += 1 }
+  }
+
+  revisions
 }
 
 // Whether a field worker may change a bird from this, or to it. It's none if there's no such bird.
@@ -300,14 +306,16 @@ fn are_same_bands(reservation_row: Reservation?, bird_row: Bird?) -> Bool {
   held.combination == bird.combination and held.holder_id == bird.holder_id
 }
 
-fn Bird.could_have(self, sighting: Sighting) -> Bool {
-  banded_on = @profile.banded_on else return true
-  sighting.is_struck or banded_on <= sighting.observation.seen_on
-}
+fn Bird.was_banded_by(self, day: time.Date) -> Bool { (@profile.banded_on else day) <= day }
 
 // A bird that was entered as already banded got its bands before the stock was counted.
 fn Bird.took_from_stock(self, color: Color) -> Int {
   if @holder_id is none { 0 } else { @combination.needs(color) }
+}
+
+// How many more bands of this color the sightings that stand have replaced.
+fn State.replaced_since(self, before: State, color: Color) -> i128 {
+  @sightings.total_change(before.sightings, it => it.took_from_stock(color))
 }
 
 fn Sighting.took_from_stock(self, color: Color) -> Int {
@@ -354,6 +362,18 @@ pub spec fn State.has_told_changes_since(self, before: State) -> Bool {
         and @reservations.row(id) == before.reservations.row(id)
         and @birds.row(id) == before.birds.row(id)
         and @field_notes.row(id) == before.field_notes.row(id))
+  }
+}
+
+// And for each of its entries to be true, if it reserves combinations or enters birds.
+pub spec fn State.has_told_truly_since(self, before: State, user_id: Str, now: Moment) -> Bool {
+  every key: (Text, Text) {
+    identical(@history.row(key), before.history.row(key))
+      or (before.history.row(key) is none
+        and @history.row(key) is some(event)
+        and (event.user_id, event.at) == (user_id, now)
+        and event.happening is :reserved(_) | :entered
+        and has_happened(before, self, key.0, event))
   }
 }
 

@@ -12,10 +12,23 @@ import ./access
 import ./account
 import ./history
 import ./replacing
+import ./roles { Role }
 import ./state { Bird, FieldNotes, Sighting, State }
+import ../share/colors { Color }
 
 // Returns the sighting's id.
 export mutation record(edit db: State, edit tx: Tx, bird_id: Text, report: Report) -> Text {
+  // The rules would all hold if everything were refused, so this says exactly what's accepted.
+  claim succeeds == can_record(old db, (old tx).user_id, (old tx).now, bird_id, report)
+  claim if succeeds {
+    db.sightings.differs_only_at((old db).sightings, (bird_id, result))
+      and db.sightings.row((bird_id, result)) is some(saved)
+      and saved.observation == Observation { seen_on: report.seen_on, bands: report.bands }
+      and db.has_used_bands(old db, tx.user_id, saved)
+  }
+
+  claim frees_no_combination(old db, db)
+
   bird = access.bird(db, bird_id)
   if bird.status != :active { fail calls.invalid("This bird has been retired.") }
   Report { seen_on, bands, place, remarks } = report
@@ -34,6 +47,23 @@ export mutation record(edit db: State, edit tx: Tx, bird_id: Text, report: Repor
   id
 }
 
+spec fn can_record(db: State, user_id: Str, now: Moment, bird_id: Text, report: Report) -> Bool {
+  bird = db.birds.row(bird_id) else return false
+  bird.status == :active
+    and (bird.profile.banded_on else report.seen_on) <= report.seen_on <= island.date_at(now)
+    and every color: Color {
+      wanted = Position.all.count(
+        it => report.bands.at(it) == :replaced and bird.combination.at(it) == color
+      )
+      wanted == 0 or wanted <= db.spares_of(user_id, color) + db.in_stock(color) - db.needed(color)
+    }
+}
+
+// What's issued, and which birds a lookup finds, go by these alone.
+spec fn frees_no_combination(before: State, after: State) -> Bool {
+  identical(after.birds, before.birds) and identical(after.reservations, before.reservations)
+}
+
 fn check_date(bird: Bird, seen_on: time.Date, now: Moment) {
   if seen_on > island.date_at(now) {
     fail calls.invalid("That date hasn't come yet on the island.", field: "seen_on")
@@ -46,11 +76,22 @@ fn check_date(bird: Bird, seen_on: time.Date, now: Moment) {
 
 // A sighting is never edited, so its id says what the person saw.
 export mutation strike(edit db: State, edit tx: Tx, bird_id: Text, id: Text) {
+  spec was = (old db).sightings.row((bird_id, id))
+  claim succeeds
+    == (was is some(saved)
+      and (old db).birds.row(bird_id) is some(bird)
+      and (tx.role >= Role.lead.rank()
+        or (saved.observer_id == tx.user_id and bird.status == :active)))
+  claim if succeeds { db.sightings.row((bird_id, id))?.is_struck == true }
+  claim if was?.is_struck == true { identical(db, old db) }
+  claim db.sightings.differs_only_at((old db).sightings, (bird_id, id))
+  claim frees_no_combination(old db, db) and identical(db.spares, (old db).spares)
+
   sighting = access.sighting_to_strike(db, tx, bird_id, id)
   if sighting.is_struck { return }
 
-  db.sightings.put((bird_id, id), sighting.struck())
   replacing.put_bands_back(edit db, edit tx, id, sighting)
+  db.sightings.put((bird_id, id), sighting.struck())
   history.add(edit db, edit tx, bird_id, :struck(id, sighting.observation.seen_on))
 }
 

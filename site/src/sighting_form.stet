@@ -31,6 +31,7 @@ view SightingDialog(bird_id: Text, combination: Combination, start: BandStates, 
   var today = island.date_at(Clock.now())
 
   <dialog.Dialog class="sighting-form" aria-label="New sighting" on.close={on.close()}>
+    // allow(unchecked-edit): it only adds, and its fields start from today and from the lookup
     <form
       key={bird_id}
       on.submit={
