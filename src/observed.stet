@@ -32,8 +32,20 @@ pub fn State.standing(self, bird_id: Text) -> List<Observation> {
     }
   }
 
-  rows = @sightings.all().under(bird_id).to_list()
-  rows.filter(((_, it)) => not it.is_struck).map(((_, it)) => it.observation)
+  var found = List<Observation>()
+  for row in @sightings.all().under(bird_id) {
+    invariant every observation in found { @stands(bird_id, observation) }
+    invariant every key: (Text, Text) {
+      if key.0 == bird_id and @sightings.row(key) is some(sighting) and not sighting.is_struck {
+        _rest.rows_left().has(key) or found.has(sighting.observation)
+      }
+    }
+
+    // This doesn't copy the remarks, which matters when every bird is listed.
+    if not row.read(it => it.is_struck) { found.push(row.read(it => it.observation)) }
+  }
+
+  found
 }
 
 pub fn State.condition_of(self, bird_id: Text) -> Condition { condition(@standing(bird_id)) }
