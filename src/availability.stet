@@ -194,7 +194,14 @@ pub fn State.take_from_stock(edit self, combination: Combination) {
     @in_stock(color) == old @in_stock(color) - combination.needs(color)
   }
 
-  for color in combination.colors() { @stock[color] = @in_stock(color) - 1 }
+  taken = combination.colors()
+  for done, color in taken {
+    invariant every other: Color {
+      @in_stock(other) == old @in_stock(other) - taken[..done].count(it => it == other)
+    }
+
+    @stock[color] = @in_stock(color) - 1
+  }
 }
 
 // Takes the bands that this person replaced, from their spares as far as those go.

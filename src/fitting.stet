@@ -1,6 +1,7 @@
 // Turns a reservation into a bird, and back.
 import calls { Seen }
 import server/backend { Tx, User }
+import ../share/colors { Color }
 import ../share/records { Record }
 import ./access
 import ./birds { ShownBird }
@@ -30,6 +31,13 @@ export mutation fit(edit db: State, edit tx: Tx, id: Text, record: Record) {
 
 // For when the wrong reservation was marked. It's reserved again for the same holder.
 export mutation undo(user: User, edit db: State, edit tx: Tx, seen: Seen<ShownBird>) {
+  // Its bands go back into the stock, and are all set aside again.
+  claim if succeeds {
+    every color: Color {
+      db.in_stock(color) - db.needed(color) == (old db).in_stock(color) - (old db).needed(color)
+    }
+  }
+
   id = seen.value.id
   bird = access.bird_to_undo(db, tx, id)
   seen.check_unchanged(birds.shown(user, db, id, bird))

@@ -6,15 +6,16 @@ import ../share/combinations { Position }
 import ./history
 import ./state { Sighting, State, the_stock }
 
-// Each is one of the observer's spares, or else a free band. `key` is the sighting's.
-pub fn take_bands(edit db: State, edit tx: Tx, key: (Text, Text), sighting: Sighting) {
-  positions = sighting.replaced()
-  if positions.is_empty() { return }
+// Each has to be one of the observer's spares, or else a free band.
+pub fn check_has_bands(db: State, sighting: Sighting) {
+  claim succeeds == every color: Color {
+    at_hand = db.spares_of(sighting.observer_id, color) + db.in_stock(color) - db.needed(color)
+    sighting.uses(color) == 0 or sighting.uses(color) <= at_hand
+  }
 
-  user_id = copy tx.user_id
   lacking = Color.all.filter(color => {
     wanted = sighting.uses(color)
-    wanted > 0 and wanted > db.spares_of(user_id, color) + db.free(color)
+    wanted > 0 and wanted > db.spares_of(sighting.observer_id, color) + db.free(color)
   })
 
   if not lacking.is_empty() {
@@ -23,8 +24,27 @@ pub fn take_bands(edit db: State, edit tx: Tx, key: (Text, Text), sighting: Sigh
       "There aren't enough {names} bands, among your spares and the free ones. Nothing was saved."
     )
   }
+}
 
-  db.use_bands(user_id, sighting)
+// `key` is the sighting's.
+pub fn take_bands(edit db: State, edit tx: Tx, key: (Text, Text), sighting: Sighting) {
+  claim db.has_used_bands(old db, sighting.observer_id, sighting)
+
+  // The rules on fitted birds and on the history rest on these.
+  claim every id: Text {
+    if (old db).was_brought_back(id) { db.was_brought_back(id) }
+  }
+
+  claim if sighting.replaced().is_empty() {
+    identical(db, old db)
+  } else {
+    db.history.count_in(:under(the_stock)) > (old db).history.count_in(:under(the_stock))
+      and db.history.count_in(:under(key.0)) > (old db).history.count_in(:under(key.0))
+  }
+
+  positions = sighting.replaced()
+  if positions.is_empty() { return }
+  db.use_bands(sighting.observer_id, sighting)
 
   // It's news of both the bird and the stock.
   history.add(edit db, edit tx, key.0, :replaced(key, sighting.combination, positions))

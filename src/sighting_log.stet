@@ -41,6 +41,7 @@ export mutation record(edit db: State, edit tx: Tx, bird_id: Text, report: Repor
     notes: Private(access.team, FieldNotes { place, remarks }),
   }
 
+  replacing.check_has_bands(db, sighting)
   id = tx.new_id()
   db.sightings.insert((bird_id, id), sighting)
   replacing.take_bands(edit db, edit tx, (bird_id, id), sighting)
