@@ -1,24 +1,28 @@
 # Notes
 
 ## Open questions
-- **Should a replacement that's typed up after a count take its band again?** It does, since each one takes a band when it's saved. If that count had already left the band out, the stock shows one too few until the next count.
-- **Should a band that was taken from someone's spares be theirs again when its sighting is struck out?** It comes back as a free band, as the ticket says. So someone who strikes out a replacement that never happened has a spare in their pocket that others can reserve, until they reserve it again.
+- **What should happen when the order that a bird wears is within a band of another bird, or of someone's reservation?** The ticket doesn't say, and saving it would break the rule that issued combinations differ in two positions. So it's refused, and the person is told to keep the reservation and ask a lead. It can be saved once the other reservation is returned. Beside another bird, even one that a lead entered, a lead still has to enter it and recount.
+- **Should undoing a fitting in another order be refused if the order that was reserved has been taken since?** It is, by the same rule, since that order was free at once. So the bird can't be rearranged while that one or a look-alike is reserved or on a bird. A lead can retire it as entered by mistake, and enter it as it is.
+- **Should a combination that's held back after a lead's release stop those two as well?** It does, since it may be on a bird. It still doesn't stop an ordinary fitting from being undone.
 
 ## Rules that must always hold
 ### Combinations
 - A reserved combination differs in at least two positions from every other one that's reserved or on a bird, even when two people reserve at once.
 - Any three bands of a reserved or fitted combination find it, and no other that was issued, unless a lead has made one of the two birds active again.
+- A fitting takes exactly the four bands that were reserved, in whatever order they went on.
+- An order that wasn't the reserved one counts as newly issued, and so does the reserved one when that fitting is undone. Each has to differ in two positions from every other reservation, every active bird and whatever is held back.
 - The reservations and spares together never need more bands of a color than remain.
 - Neither a correct count, made while its form is open, nor undoing a mistaken fitting leaves the stock with more bands than there are.
 - Only its holder or a lead can release a reservation, or mark it as fitted. Their release is never refused.
 - Only a lead calls back a reservation, and only someone else's. It then keeps its bands and its distance from the others until it's fitted, returned or released.
 - When a lead releases someone else's reservation, its holder is warned until they dismiss that themselves. Until then, or for thirty days, neither it nor a look-alike is proposed, or can be chosen by hand.
-- Nobody reserves in someone else's name, and a reservation never changes its colors or its holder. Undoing a fitting gives it back to the same holder.
-- A bird's colors never change.
+- Nobody reserves in someone else's name, and a reservation never changes its colors or its holder. Undoing a fitting gives it back to the same holder, in the order that was reserved.
+- A bird's colors never change, and nor does their order. To rearrange them, its fitting has to be undone and saved again.
 - A field worker never erases a bird that was saved over 48 hours ago, or that someone else has changed or recorded a sighting of, even one that's struck out.
 - Only a lead changes the stock, except that a fitting or a replacement uses up exactly its own bands, and undoing it or striking it out gives them back.
 - Only a lead enters a bird that's already banded, or retires one.
 - Each change to a reservation, a bird, the stock or someone's spares is written in the history, and so is each replacement and striking, with what was done, by whom and when. A save that leaves a bird as it was isn't. The history is never rewritten.
+- The history truly says which order was reserved and which was fitted.
 - Every bird has its place and remarks saved with it, even if they're blank, and they're erased when it is.
 - No two active birds have the same combination, or the same ring number.
 
@@ -60,11 +64,13 @@ Nobody joins without an invitation. There can be several leads, and each can dem
 - "Enough for" on the stock's page is how many more birds the proposals would band, counted up to 100. Other choices might band more.
 - A reservation never expires, even if its holder is disabled or it's called back.
 - A call back can't be taken back, and a second one changes nothing. If its fitting is undone, it's an ordinary reservation again.
-- A combination that's held back after a lead's release is refused to its old holder too, until they dismiss the warning. Its bands are free at once. It doesn't stop a lead from entering that bird, or anyone from undoing a fitting.
+- A combination that's held back after a lead's release is refused to its old holder too, until they dismiss the warning. Its bands are free at once. It doesn't stop a lead from entering that bird, or anyone from undoing an ordinary fitting.
+- Whoever may save a fitting may save its four bands in another order, even a twin's. The bird has that order everywhere, and is still its holder's. The order that was reserved is free at once, and only the history has both. Leaving the order as it was makes an ordinary fitting.
 - Up to 500 banded birds are entered at once, all or none, and they take nothing from the stock. They may be look-alikes of other birds, and are then marked. One that's within a band of a reservation is refused until that's released or fitted.
 - In such a list, a species is its English name, its scientific one, or a short form such as G. fortis or fortis. Anything more, as in fortis x scandens, is refused. So is a quotation mark that would make one cell of other birds' lines.
 - Undoing a fitting erases the bird's record. It's refused if a look-alike has been entered since, or if one of its colors has been recounted, since that count may include its bands. A lead can retire it as entered by mistake instead.
 - A worker's 48 hours run from when the fitting was last saved, whatever its banding date. Retiring a bird and making it active again count as changes, and so does a lead's saving the fitting for them or striking out their sighting, but a call back before its fitting doesn't.
+- A bird's page says why its fitting can't be undone at the top of its history.
 - A retired bird keeps its record and its sightings, and only a lead can change those. Lookups leave it out, and its combination may be issued again. A lead may make it active again beside a look-alike, and both are then marked.
 - A lookup needs three bands or four, and finds reservations as well as birds. With four, it also lists those that are one color away.
 - A hyphen, a slash or a space parts a code's legs, so R-GB has one band on the left. A code is refused if it has three bands on a leg, or three in all and could be parted in two places.
@@ -73,6 +79,7 @@ Nobody joins without an invitation. There can be several leads, and each can dem
 - A bird was last seen on the latest date of a sighting that stands, even if no band was read. Its page lists them all, newest first, and of two on one date, the one that was saved later comes first.
 - The download of sightings has every one that stands, oldest first, including those of retired birds.
 - "Needs a band" lists the active birds with missing bands: those missing the most first, and then the latest seen. It's on the field sheet too.
+- A replacement takes its band when it's saved, even if it's typed up after a count. A struck one comes back as a free band, even if it was someone's spare.
 - Spares are reserved 1 to 24 of a color at a time, from the free bands. They count as reserved bands everywhere, are among the bands to pack, and never expire. Returning some or all leaves no warning, and is stopped once if their number has changed since it was shown.
 - A banding date can't be later than today in the Galápagos.
 - Ring numbers are compared without their case, spaces or hyphens, of whatever kind, so a no-break space or a dash makes no difference.
