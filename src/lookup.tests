@@ -87,7 +87,8 @@ test "a visitor picks three bands, and sees the bird but not its place" with tes
     member = ann.open_tab(tab.address())
     expect member.texts(css(".matches .details")) == ["Male · Ring JH-9 · Nest 4"]
     expect member.texts(css(".near-misses strong")) == ["Reserved by Ann"]
-    member.click("Record of RY-GB")
+    expect member.texts(css(".matches a")) == ["Bird's page"]
+    member.click("Bird's page for RY-GB")
     expect member.title() == "RY-GB"
   })
 }

@@ -46,8 +46,8 @@ view FoundCard(found: Found, glimpse: Glimpse, is_member: Bool) {
       <BandRow combination={found.combination} missing={@missing}/>
       <span class="code">{found.combination.code()}</span>
       if is_member and found.wearer is :bird(_) {
-        <a class="end" href="/birds/{found.id}" aria-label="Record of {found.combination}">
-          "Record"
+        <a class="end" href="/birds/{found.id}" aria-label="Bird's page for {found.combination}">
+          "Bird's page"
         </a>
       }
     </div>
