@@ -227,7 +227,7 @@ test "a worker who can no longer undo a fitting is told to ask a lead" with test
     expect tab.is_visible("Not fitted after all")
 
     wait(2m)
-    expect tab.has_text(css(".ask-a-lead"), "Ask a lead")
+    expect tab.has_text(css(".history .ask-a-lead"), "Ask a lead")
     expect tab.texts(css("main > header button")) == ["Record a sighting", "Edit"]
     expect lead().open_tab("/birds/{id}").is_visible("Not fitted after all")
   })

@@ -278,7 +278,8 @@ test "a bird's page says why its fitting can't be undone, and a retired one take
     (ann, bo, bird) = first_bird()
     _ = bo.send(sighting_of(bird, 10, "ssss"))
     office = lead().open_tab("/birds/{bird}")
-    expect office.count(css(".was-seen")) == 1 and not office.is_visible("Not fitted after all")
+    expect office.count(css(".history .was-seen")) == 1
+      and not office.is_visible("Not fitted after all")
     office.click("Strike out Bo's sighting of Jun 10, 2026")
     office.click("Strike it out")
     expect office.count(css(".was-seen")) == 0 and office.is_visible("Not fitted after all")

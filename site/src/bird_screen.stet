@@ -49,13 +49,6 @@ view BirdScreen(id: Text) at "/birds/{id}" in TeamLayout {
       "Retired: {@bird.status.label.lower_ascii()}. Its combination may be issued again."
     </p>
   }
-  if @page.may_edit and not @page.may_undo {
-    <p class="muted ask-a-lead">
-      "Not fitted after all? Ask a lead to undo it. It was saved over 48 hours ago, or someone else has worked on its record."
-    </p>
-  } else if is_undoable(@page) and @page.condition.last_seen is not none {
-    <p class="muted was-seen">"Its fitting can't be undone while it has a sighting that stands."</p>
-  }
   if not @page.look_alikes.is_empty() { <LookAlikes others={@page.look_alikes}/> }
   <div class="bird">
     <div class="portrait"><Finch glimpse={@glimpse} missing={@missing}/></div>
@@ -65,7 +58,17 @@ view BirdScreen(id: Text) at "/birds/{id}" in TeamLayout {
     <h2>"Sightings"</h2>
     <SightingTable bird_id={id} combination={@bird.combination} rows={@sighting_rows}/>
   </section>
-  <HistoryList title="History" events={@events}/>
+  <HistoryList title="History" events={@events}><WhyNotUndoable page={@page}/></HistoryList>
+}
+
+view WhyNotUndoable(page: BirdPage) {
+  if page.may_edit and not page.may_undo {
+    <p class="muted ask-a-lead">
+      "Not fitted after all? Ask a lead to undo it. It was saved over 48 hours ago, or someone else has worked on its record."
+    </p>
+  } else if is_undoable(page) and page.condition.last_seen is not none {
+    <p class="muted was-seen">"Its fitting can't be undone while it has a sighting that stands."</p>
+  }
 }
 
 // Whether this person could undo its fitting, if no sighting stood.

@@ -1,11 +1,12 @@
 import locale
 import ../../src/history { Told }
 
-pub view HistoryList(title: Str, events: List<Told>) {
+pub view HistoryList(title: Str, events: List<Told>, children: view() = view() {}) {
   if events.is_empty() { return }
 
   <section class="history">
     <h2>{title}</h2>
+    children()
     <ul class="list">
       for event in events {
         <li>
