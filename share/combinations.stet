@@ -46,6 +46,13 @@ pub fn Combination.needs(self, color: Color) -> Int {
     + one_if(@right_lower == color)
 }
 
+// Whether they're the same four bands, in whatever order.
+pub fn have_same_colors(a: Combination, b: Combination) -> Bool {
+  claim result == every color: Color { a.needs(color) == b.needs(color) }
+
+  a.colors().all(color => a.needs(color) == b.needs(color))
+}
+
 // Whether the two differ in at least two positions.
 pub fn are_apart(a: Combination, b: Combination) -> Bool {
   claim result == (Position.all.count(position => a.at(position) != b.at(position)) >= 2)

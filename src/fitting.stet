@@ -2,6 +2,7 @@
 import calls { Seen }
 import server/backend { Tx, User }
 import ../share/colors { Color }
+import ../share/combinations { Combination, have_same_colors }
 import ../share/records { Record }
 import ./access
 import ./birds { ShownBird }
@@ -10,8 +11,15 @@ import ./recording
 import ./reservations
 import ./state { Bird, Reservation, State }
 
-// The bird keeps the reservation's id, and its holder.
-export mutation fit(edit db: State, edit tx: Tx, id: Text, record: Record) {
+// The bird keeps the reservation's id, and its holder. `order` is how the bands went on, and none
+// means as they were reserved.
+export mutation fit(
+  edit db: State,
+  edit tx: Tx,
+  id: Text,
+  record: Record,
+  order: Combination? = none,
+) {
   held = access.reservation(db, tx, id)
   if db.birds.has(id) {
     panic("an id is a reservation's or a bird's, and never both")
@@ -22,14 +30,39 @@ export mutation fit(edit db: State, edit tx: Tx, id: Text, record: Record) {
   recording.check_ring(db, id, profile)
 
   db.reservations.remove(id)
+  worn = order else held.combination
+  reserved_as = if worn == held.combination { none } else { some(held.combination) }
+  if reserved_as is some(reserved) { check_other_order(db, reserved, worn, tx.now) }
+
   db.take_from_stock(held.combination)
-  bird = Bird { combination: held.combination, holder_id: held.holder_id, profile }
-  db.birds.insert(id, bird)
+  db.birds.insert(id, Bird { combination: worn, holder_id: held.holder_id, profile, reserved_as })
   recording.save_notes(edit db, id, record)
-  history.add(edit db, edit tx, id, :fitted)
+  history.add(edit db, edit tx, id, match reserved_as {
+    some(reserved) => :fitted_in_another_order(reserved, worn)
+    none => :fitted
+  })
 }
 
-// For when the wrong reservation was marked. It's reserved again for the same holder.
+fn check_other_order(db: State, reserved: Combination, worn: Combination, now: Moment) {
+  if not have_same_colors(reserved, worn) {
+    fail calls.invalid("{worn} isn't the four bands of {reserved}. Only their order can differ.")
+  }
+
+  check_can_issue(db, worn, now) catch refusal {
+    fail calls.invalid(
+      "{refusal.message} If your bird does wear this order, keep its reservation and ask a lead."
+    )
+  }
+}
+
+// For an order that no reservation or bird has kept clear, which is as good as newly issued.
+fn check_can_issue(db: State, combination: Combination, now: Moment) {
+  reservations.check_is_clear(db, combination)
+  reservations.check_beyond_doubt(db, combination, now)
+}
+
+// For when the wrong reservation or order was marked. It's reserved again as it was, for the same
+// holder.
 export mutation undo(user: User, edit db: State, edit tx: Tx, seen: Seen<ShownBird>) {
   // Its bands go back into the stock, and are all set aside again.
   claim if succeeds {
@@ -62,12 +95,14 @@ export mutation undo(user: User, edit db: State, edit tx: Tx, seen: Seen<ShownBi
   db.field_notes.remove(id)
   db.erase_sightings(id)
   db.put_back_in_stock(bird.combination.colors())
-  reservations.check_can_reserve(db, bird.combination)
-  db.reservations.insert(id, Reservation {
-    combination: bird.combination,
-    holder_id,
-    reserved_at: tx.now,
-  })
+  if bird.reserved_as is some(reserved) {
+    check_can_issue(db, reserved, tx.now) catch refusal {
+      fail calls.invalid("Undoing this would reserve {reserved} again. {refusal.message}")
+    }
+  }
 
+  combination = bird.reserved_order()
+  reservations.check_can_reserve(db, combination)
+  db.reservations.insert(id, Reservation { combination, holder_id, reserved_at: tx.now })
   history.add(edit db, edit tx, id, :fitting_undone)
 }

@@ -17,7 +17,7 @@ pub fn add(edit db: State, edit tx: Tx, subject: Str, happening: Happening) {
 // The colors that a lead has counted since this bird was last marked as fitted.
 pub fn recounted_since_fitting(db: State, id: Str) -> List<Color> {
   events = db.history.all().under(id).to_list()
-  (fitting, _) = events.last_where(((_, event)) => event.happening == :fitted)
+  (fitting, _) = events.last_where(((_, event)) => event.happening.is_fitting())
     else panic("each fitting is in the history")
 
   db.recounted_since(fitting.1)
@@ -64,6 +64,8 @@ fn describe(db: State, happening: Happening) -> Text {
     :called_back => "Called back"
     :released => "Released"
     :fitted => "Marked as fitted"
+    :fitted_in_another_order(reserved, worn) =>
+      "Marked as fitted in another order: {reserved} was reserved, and {worn} was fitted"
     :fitting_undone => "Fitting undone"
     :entered => "Entered as already banded"
     :corrected => "Record corrected"

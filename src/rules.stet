@@ -88,8 +88,9 @@ pub State is saved_state.Stored {
       match (old_row, new_row) {
         (none, some(bird)) =>
           bird.holder_id is none or are_same_bands(before.reservations.get(id), bird)
-        (some(was), some(bird)) =>
-          bird.combination == was.combination and bird.holder_id == was.holder_id
+        (some(was), some(bird)) => bird.combination == was.combination
+          and bird.reserved_as == was.reserved_as
+          and bird.holder_id == was.holder_id
         (was, none) => are_same_bands(reservations.get(id), was)
       }
     })
@@ -180,16 +181,29 @@ pub State is saved_state.Stored {
       tx.keeps_rule("a holder is warned when someone else releases their reservation", are_warned)
     proved require kept_warned
 
-    // Undoing a fitting issues nothing new.
+    // Undoing an ordinary fitting issues nothing new.
     are_held_back = reservations.all_changes(before.reservations, (id, old_row, new_row) => {
       (none, some(held)) = (old_row, new_row) else return true
-      are_same_bands(held, before.birds.get(id))
+      undone = before.birds.get(id)
+      (are_same_bands(held, undone) and undone?.reserved_as is none)
         or after.doubt_about(held.combination, tx.now) is none
     })
 
     kept_back =
       tx.keeps_rule("nothing is issued that a warned holder may have fitted", are_held_back)
     proved require kept_back
+
+    // The invariants keep it apart from the reservations.
+    are_distinct = birds.all_changes(before.birds, (_, old_row, new_row) => {
+      (none, some(bird)) = (old_row, new_row) else return true
+      bird.reserved_as is none
+        or (before.bird_like(bird.combination) is none
+          and after.doubt_about(bird.combination, tx.now) is none)
+    })
+
+    kept_distinct =
+      tx.keeps_rule("another order is unlike every bird, and all that's held back", are_distinct)
+    proved require kept_distinct
 
     is_only_added_to = history.all_old_rows(before.history, _ => false)
     kept_history = tx.keeps_rule("the history is never rewritten", is_only_added_to)
@@ -300,10 +314,11 @@ fn is_workers_own(row: Bird?, user_id: Str) -> Bool {
 
 fn Reservation.called_back(self) -> Reservation { Reservation { ..self, is_called_back: true } }
 
-// Whether both are there, with the same combination and holder.
+// Whether both are there, and that's the reservation from which the bird's bands came. A Bird's
+// type says that it wears those same four.
 fn are_same_bands(reservation_row: Reservation?, bird_row: Bird?) -> Bool {
   (some(held), some(bird)) = (reservation_row, bird_row) else return false
-  held.combination == bird.combination and held.holder_id == bird.holder_id
+  held.combination == bird.reserved_order() and held.holder_id == bird.holder_id
 }
 
 fn Bird.was_banded_by(self, day: time.Date) -> Bool { (@profile.banded_on else day) <= day }
@@ -335,11 +350,12 @@ pub fn State.is_fresh_fitting_by(self, user_id: Str, id: Text, now: Moment) -> B
   claim result == any key: (Text, Text) {
     key.0 == id
       and @history.row(key) is some(fitting)
-      and (fitting.happening, fitting.user_id) == (:fitted, user_id)
+      and fitting.happening.is_fitting()
+      and fitting.user_id == user_id
       and now <= fitting.at + 24h * 2
       and every later: (Text, Text) {
         if later.0 == id and later > key and @history.row(later) is some(event) {
-          event.user_id == user_id and event.happening != :fitted
+          event.user_id == user_id and not event.happening.is_fitting()
         }
       }
   }
@@ -347,7 +363,7 @@ pub fn State.is_fresh_fitting_by(self, user_id: Str, id: Text, now: Moment) -> B
   for row in @history.all().under(id).reversed() {
     event = row.value()
     if event.user_id != user_id { return false }
-    if event.happening == :fitted { return now <= event.at + 48h }
+    if event.happening.is_fitting() { return now <= event.at + 48h }
   }
 
   false
@@ -381,12 +397,17 @@ pub spec fn State.has_told_truly_since(self, before: State, user_id: Str, now: M
 fn has_happened(before: State, after: State, subject: Text, event: Event) -> Bool {
   (was_held, held) = (before.reservations.get(subject), after.reservations.get(subject))
   (old_bird, bird) = (before.birds.get(subject), after.birds.get(subject))
+  is_fitting = old_bird is none and held is none and are_same_bands(was_held, bird)
   match event.happening {
     :reserved(combination) =>
       was_held is none and held?.combination == combination and bird == old_bird
     :called_back => was_held is some(was) and not was.is_called_back and held == was.called_back()
     :released => was_held is not none and held is none and bird == old_bird
-    :fitted => old_bird is none and held is none and are_same_bands(was_held, bird)
+    :fitted => is_fitting and bird?.combination == was_held?.combination
+    :fitted_in_another_order(reserved, worn) => is_fitting
+      and reserved != worn
+      and was_held?.combination == reserved
+      and bird?.combination == worn
     :fitting_undone => bird is none and are_same_bands(held, old_bird)
     :entered => old_bird is none and bird is some(entered) and entered.holder_id is none
     :corrected => old_bird is not none

@@ -11,7 +11,7 @@ import server/private_rows { Private }
 import server/saved_state
 import server/store
 import ../share/colors { Color }
-import ../share/combinations { Combination, Position, are_apart, are_twins }
+import ../share/combinations { Combination, Position, are_apart, are_twins, have_same_colors }
 import ../share/island
 import ../share/records { Place, Remarks, Ring, Sex, Species, Status }
 import ../share/sightings { Condition, Observation, condition }
@@ -40,7 +40,15 @@ pub data Bird {
   holder_id: Text?,
   profile: Profile,
   status: Status = :active,
+  reserved_as: Combination? = none,  // It's none unless the bands went on in another order.
 }
+  where reserved_as is none
+    or (reserved_as is some(reserved)
+      and reserved != combination
+      and have_same_colors(reserved, combination))
+
+// What its holder had reserved, and gets back if the fitting is undone.
+pub fn Bird.reserved_order(self) -> Combination { @reserved_as else @combination }
 
 // These leave out retired birds.
 pub data BirdIndexes { code: store.Index<Text>, ring: store.Index<Text> }
@@ -98,6 +106,9 @@ pub type Happening =
   | replaced(sighting_key: (Text, Text), combination: Combination, positions: List<Position>)
   | struck(sighting_id: Text, seen_on: time.Date)
   | put_back(List<Color>)
+  | fitted_in_another_order(reserved: Combination, worn: Combination)
+
+pub fn Happening.is_fitting(self) -> Bool { self is :fitted | :fitted_in_another_order(_, _) }
 
 pub data Event { happening: Happening, user_id: Text, at: Moment }
 

@@ -1,0 +1,269 @@
+// Bands that went on in another order than the one that was reserved.
+import calls { ExportCall }
+import tasks
+import server/scenarios { TestClient, anonymous, wait }
+import ../share/combinations { bands }
+import ../share/glimpses { seen }
+import ../share/records { Record }
+import ./account { lead, signed_in, worker }
+import ./birds { retire, seen_bird }
+import ./entering { enter_birds }
+import ./fitting { fitted }
+import ./main { play }
+import ./reservations { reserved, reserved_codes, reserving }
+import ./sighting_log { counts_in_stock, sighting_of }
+import ./stock { counting, stock_up }
+import ./history
+import ./lookup
+import ./lost_bands
+import ./recalls
+import ../share/sightings
+import ../share/colors
+
+with scenarios
+
+// There are five each of four colors, and Ann has just reserved RY-GB. Returns Ann, Bo and its id.
+fn first_reservation() -> (TestClient, TestClient, Text) {
+  stock_up([(:red, 5), (:yellow, 5), (:green, 5), (:blue, 5)])
+  (ann, bo) = (worker("Ann"), worker("Bo"))
+  id = reserved(ann, "RY-GB")
+  (ann, bo, id)
+}
+
+fn fitting_as(id: Str, code: Str) -> ExportCall<()> {
+  Server.fitting.fit(id, Record {}, bands(code))
+}
+
+fn undoing(id: Str) -> ExportCall<()> { Server.fitting.undo(seen_bird(id)) }
+
+// How many of each color are in stock, and how many of those are reserved.
+fn levels() -> List<(Int, Int)> {
+  lead().send(Server.stock.list()).map(row => (row.in_stock, row.reserved))
+}
+
+fn register() -> List<Text> {
+  lead().send(Server.birds.list()).map(row => "{row.combination} by {row.fitted_by}")
+}
+
+fn found_by(code: Str) -> List<Text> {
+  anonymous().send(Server.lookup.find(seen(code))).matches.map(found => found.id)
+}
+
+fn told(id: Str) -> List<Text> { lead().send(Server.history.of_bird(id)).map(it => it.what) }
+
+test "a bird is saved with the order that it wears, and its history gives both" {
+  play(() => {
+    (ann, _, id) = first_reservation()
+    ann.send(fitting_as(id, "YR-GB"))
+    expect reserved_codes().is_empty() and levels() == [(4, 0); 4]
+    expect register() == ["YR-GB by Ann"]
+    expect ann.send(Server.birds.spreadsheet()).lines()[1]
+      == "YR-GB,,Species not recorded,Unknown,,,,Ann,Active,,"
+    expect found_by("YR-G?") == [id] and found_by("RY-G?").is_empty()
+    expect told(id) == [
+      "Marked as fitted in another order: RY-GB was reserved, and YR-GB was fitted",
+      "Reserved RY-GB",
+    ]
+  })
+}
+
+test "the order that's worn is taken, and the one that was reserved is free at once" {
+  play(() => {
+    (ann, bo, id) = first_reservation()
+    ann.send(fitting_as(id, "GB-RY"))
+    expect bo.send(reserving(["GB-RY"])) fails e and e.message == "A bird already wears GB-RY."
+    bo.send(reserving(["RY-GB"]))
+  })
+}
+
+test "other colors are refused, and the reserved order makes an ordinary fitting" {
+  play(() => {
+    (ann, _, id) = first_reservation()
+    for code in ["RY-GG", "RY-GW"] {
+      expect ann.send(fitting_as(id, code)) fails e
+        and e.message == "{code} isn't the four bands of RY-GB. Only their order can differ."
+    }
+
+    expect reserved_codes() == ["RY-GB"] and levels() == [(5, 1); 4]
+    ann.send(fitting_as(id, "RY-GB"))
+    expect told(id) == ["Marked as fitted", "Reserved RY-GB"]
+  })
+}
+
+test "there have to be as many of each color as were reserved" {
+  play(() => {
+    (_, bo, _) = first_reservation()
+    id = reserved(bo, "RR-YY")
+    expect bo.send(fitting_as(id, "YR-YY")) fails e and e.kind is :invalid
+    bo.send(fitting_as(id, "YR-RY"))
+    expect levels() == [(3, 1), (3, 1), (5, 1), (5, 1)]
+  })
+}
+
+test "only its holder or a lead saves it in any order, and it stays its holder's bird" {
+  play(() => {
+    (_, bo, id) = first_reservation()
+    for code in ["RY-GB", "YR-GB", "GB-RY"] {
+      expect bo.send(fitting_as(id, code)) fails e and e.kind is :forbidden
+    }
+
+    lead().send(Server.reservations.call_back(id))
+    lead().send(fitting_as(id, "GB-RY"))
+    expect register() == ["GB-RY by Ann"]
+  })
+}
+
+test "undoing gives back the order that was reserved, which is the only way to rearrange a bird" {
+  play(() => {
+    (ann, _, id) = first_reservation()
+    ann.send(fitting_as(id, "RY-BG"))
+    expect lead().send(fitting_as(id, "YR-GB")) fails e and e.kind is :not_found
+
+    each(copy ann, lead()).send(undoing(id))
+    expect ann.send(Server.reservations.mine()).map(it => it.combination) == [bands("RY-GB")]
+    expect levels() == [(5, 1); 4] and found_by("RY-BG").is_empty()
+
+    ann.send(fitting_as(id, "YR-GB"))
+    expect register() == ["YR-GB by Ann"]
+    expect told(id) == [
+      "Marked as fitted in another order: RY-GB was reserved, and YR-GB was fitted",
+      "Fitting undone",
+      "Marked as fitted in another order: RY-GB was reserved, and RY-BG was fitted",
+      "Reserved RY-GB",
+    ]
+  })
+}
+
+test "sightings and replacements go by the order that's worn" {
+  play(() => {
+    (ann, bo, id) = first_reservation()
+    ann.send(fitting_as(id, "GB-RY"))
+    _ = bo.send(sighting_of(id, 10, "sssg"))
+    expect bo.send(Server.lost_bands.list())
+        .map(it => sightings.name_bands(it.combination, it.missing))
+      == ["right lower yellow"]
+
+    _ = bo.send(sighting_of(id, 10, "sssr"))
+    expect counts_in_stock() == [4, 3, 4, 4] and bo.send(Server.lost_bands.list()).is_empty()
+    expect bo.send(Server.sighting_log.spreadsheet()).lines()[1].contains("GB-RY")
+  })
+}
+
+test "a worker's 48 hours, and the counts that stop an undoing, run from the latest fitting" {
+  play(() => {
+    (ann, _, id) = first_reservation()
+    ann.send(fitting_as(id, "RY-GB"))
+    wait(47h)
+    lead().send(undoing(id))
+    lead().send(counting(:red, 5))
+    signed_in("Ann").send(fitting_as(id, "YR-GB"))
+    wait(47h)
+    signed_in("Ann").send(undoing(id))
+
+    signed_in("Ann").send(fitting_as(id, "GB-RY"))
+    wait(49h)
+    expect signed_in("Ann").send(undoing(id)) fails e and e.message.starts_with("Ask a lead")
+    lead().send(counting(:red, 5))
+    expect lead().send(undoing(id)) fails e and e.message.contains("have been recounted since")
+  })
+}
+
+// ## Where another order would look like something else
+
+test "an order that's within a band of a reservation is refused until that's returned" {
+  play(() => {
+    (ann, bo, id) = first_reservation()
+    other = reserved(each(copy ann, copy bo), each("GB-RY", "GB-RR"))
+    before = levels()
+    expect ann.send(fitting_as(id, "GB-RY")) fails e
+      and e.message.contains("has reserved")
+      and e.message.ends_with("keep its reservation and ask a lead.")
+    expect reserved_codes().size == 2 and levels() == before and told(id) == ["Reserved RY-GB"]
+
+    lead().send(Server.reservations.release(other))
+    for holder in [copy ann, copy bo] { holder.send(Server.recalls.dismiss(other)) }
+    ann.send(fitting_as(id, "GB-RY"))
+  })
+}
+
+test "an order that's within a band of a bird is refused, unless that one is retired" {
+  play(() => {
+    (ann, bo, id) = first_reservation()
+    code = each("GB-RY", "GB-RR")
+    if each(true, false) { enter_birds([code]) } else { _ = fitted(bo, code) }
+    expect lead().send(fitting_as(id, "GB-RY")) fails e
+      and e.kind is :invalid
+      and e.message.contains(code)
+
+    retire(ann.send(Server.birds.list())[0].id)
+    ann.send(fitting_as(id, "GB-RY"))
+  })
+}
+
+test "an order that's like one that's held back is refused for thirty days" {
+  play(() => {
+    (ann, bo, id) = first_reservation()
+    lead().send(Server.reservations.release(reserved(bo, each("GB-RY", "GB-RR"))))
+    expect ann.send(fitting_as(id, "GB-RY")) fails e and e.message.contains("is held back")
+    wait(24h * 30)
+    signed_in("Ann").send(fitting_as(id, "GB-RY"))
+  })
+}
+
+test "a twin is no bar, and nor is having no band to spare" {
+  play(() => {
+    (ann, bo, id) = first_reservation()
+    _ = fitted(bo, "GB-YR")
+    for color in [colors.Color.red, :yellow, :green, :blue] { lead().send(counting(color, 1)) }
+    ann.send(fitting_as(id, "GB-RY"))
+    ann.send(undoing(id))
+    expect levels() == [(1, 1); 4]
+  })
+}
+
+test "it can't be undone while the order that was reserved is taken or held back" {
+  play(() => {
+    (ann, bo, id) = first_reservation()
+    ann.send(fitting_as(id, "GB-RY"))
+    other = reserved(bo, each("RY-GB", "RY-GG"))
+    expect ann.send(undoing(id)) fails e
+      and e.message.starts_with("Undoing this would reserve RY-GB again.")
+      and e.message.contains("Bo has reserved")
+
+    bo.send(Server.fitting.fit(other, Record {}))
+    expect lead().send(undoing(id)) fails e and e.kind is :invalid and e.message.contains(" bird")
+
+    bo.send(undoing(other))
+    lead().send(Server.reservations.release(other))
+    expect ann.send(undoing(id)) fails e and e.message.contains("is held back")
+    expect register() == ["GB-RY by Ann"] and levels() == [(4, 0); 4]
+
+    bo.send(Server.recalls.dismiss(other))
+    ann.send(undoing(id))
+    expect reserved_codes() == ["RY-GB"]
+  })
+}
+
+test "if two people go for one order at once, just one of them gets it" {
+  play(() => {
+    (ann, bo, id) = first_reservation()
+    rival = match each(0..3) {
+      0 => reserving(["GB-RY"])
+      1 => fitting_as(reserved(bo, "YR-BG"), "GB-RY")
+      else => {
+        ann.send(fitting_as(id, "GB-RY"))
+        reserving(["RY-GB"])
+      }
+    }
+
+    own = if register().is_empty() { fitting_as(id, "GB-RY") } else { undoing(id) }
+    simulate(only: [], () => {
+      statuses = tasks.map_index(2, i => {
+        if i == 0 { ann.post_call(own).status() } else { bo.post_call(rival).status() }
+      })
+
+      expect statuses.sorted() == [200, 400]
+      expect found_by("GB-R?").size <= 1 and found_by("RY-G?").size <= 1
+    })
+  })
+}
