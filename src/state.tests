@@ -303,6 +303,67 @@ test "a bird wears what was reserved for it, unless that's undone" {
   expect broken_rule(user, db => db.birds.remove("fitted")).contains(rule)
 }
 
+fn rearranged(reserved: Str, worn: Str) -> Bird {
+  Bird { ..bird(worn, "ann"), reserved_as: bands(reserved) }
+}
+
+fn in_another_order(reserved: Str, worn: Str) -> Happening {
+  :fitted_in_another_order(bands(reserved), bands(worn))
+}
+
+// Ann turns her RR-RB into this bird.
+fn ann_fits(before: State, fitted: Bird, told: Happening) -> Text {
+  broken_rule_after(before, "ann", db => force_fit(edit db, fitted, 3), ("anns", told))
+}
+
+test "the history truly says which order was reserved and which was fitted" {
+  (rule, swapped) = ("says what was done", rearranged("RR-RB", "RB-RR"))
+  expect ann_fits(sample_state(), swapped, in_another_order("RR-RB", "RB-RR")) == ""
+  untrue = each<Happening>(
+    :fitted,
+    in_another_order("RB-RR", "RR-RB"),
+    in_another_order("BR-RR", "RB-RR"),
+    in_another_order("RR-RB", "BR-RR"),
+  )
+  expect ann_fits(sample_state(), swapped, untrue).contains(rule)
+  expect ann_fits(sample_state(), bird("RR-RB", "ann"), in_another_order("RR-RB", "RR-RB"))
+    .contains(rule)
+}
+
+test "a bird keeps the order that was really reserved, and an undoing gives that one back" {
+  rule = "wears what was reserved"
+  expect ann_fits(sample_state(), rearranged("BR-RR", "RB-RR"), :fitted).contains(rule)
+  expect broken_rule("lead", db => db.birds.put("fitted", rearranged("YY-GG", "GG-YY")))
+    .contains(rule)
+
+  var before = sample_state()
+  told: (Text, Happening) = ("fitted", :fitting_undone)
+  before.birds.put("fitted", rearranged("GG-YY", "YY-GG"))
+  expect broken_rule_after(before, "ann", db => force_undo(edit db), told) == ""
+  before.birds.put("fitted", rearranged("YY-GG", "GG-YY"))
+  expect broken_rule_after(before, "ann", db => force_undo(edit db), told).contains(rule)
+}
+
+test "another order is unlike every bird and reservation, and all that's held back" {
+  (swapped, told) = (rearranged("RR-RB", "RB-RR"), in_another_order("RR-RB", "RB-RR"))
+  var with_bird = sample_state(), with_recall = sample_state(), with_reservation = sample_state()
+  force_add(edit with_bird, "alike", bird("RB-RK", none))
+  with_recall.recalls.put(("bo", "recent"), a_recall(code: "RB-RK"))
+  force_reserve(edit with_reservation, "alike", "RB-RB", "bo")
+  expect ann_fits(each(with_bird, with_recall), swapped, told).contains("another order is unlike")
+  expect ann_fits(with_reservation, swapped, told).contains("two positions")
+}
+
+test "what's held back only stops an undoing if the bands went on in another order" {
+  var before = sample_state()
+  before.recalls.put(("bo", "recent"), a_recall(code: "GG-YK"))
+  told: (Text, Happening) = ("fitted", :fitting_undone)
+  expect broken_rule_after(before, "ann", db => force_undo(edit db), told) == ""
+  before.birds.put("fitted", rearranged("GG-YY", "YY-GG"))
+  expect broken_rule_after(before, "ann", db => force_undo(edit db), told)
+    .contains("may have fitted")
+}
+
 test "only a lead edits the notes on another's bird" {
   notes = Private("team", FieldNotes { place: "Crater rim", remarks: "" })
   expect broken_rule(

@@ -53,6 +53,7 @@ data Note {
 data Entry {
   id: Text,
   code: Text,
+  reserved_code: Text = "",  // What it was when it was last marked as fitted.
   holder: Who?,
   stage: Stage,
   ring: Ring? = none,
@@ -140,6 +141,13 @@ fn Study.allows_batch(self, batch: [Text]) -> Bool {
     and @free().all((letter, free) => times_in(batch.join(""), letter) <= free)
 }
 
+// Whether it may have this order, as it turns from a reservation into a bird or back.
+fn Study.allows_order(self, entry: Entry, order: Str) -> Bool {
+  others = @entries.filter(it => it.id != entry.id and it.stage is :active | :reserved)
+  look_alikes(order, others.map(it => it.code)) == 0
+    and (order == entry.code or look_alikes(order, @in_doubt()) == 0)
+}
+
 fn Study.is_ring_free(self, ring: Ring?, own_id: Str) -> Bool {
   ring is none
     or not @entries.any(it => it.stage == :active and it.ring == ring and it.id != own_id)
@@ -185,6 +193,18 @@ fn any_code(edit rng: Rng) -> Text {
   List.filled_by(4, _ => palette[rng.below(3)].letter).join("")
 }
 
+// It's usually the same four bands, and often in the same order.
+fn any_order(code: Str, edit rng: Rng) -> Text {
+  var order = List.filled_by(4, band => Text(code[band..band + 1]))
+  match rng.below(8) {
+    0..=2 => {}
+    3 => order[rng.below(4)] = palette[rng.below(3)].letter
+    else => rng.shuffle(edit order)
+  }
+
+  order.join("")
+}
+
 fn Study.take_step(edit self, edit rng: Rng) {
   (who, ring, color) = (Who.all[rng.below(3)], rings[rng.below(4)], palette[rng.below(3)])
   match rng.below(if @entries.is_empty() { 8 } else { 29 }) {
@@ -194,7 +214,10 @@ fn Study.take_step(edit self, edit rng: Rng) {
     5 => @deliver(who, color, rng.below(9))
     6 => @recount(who, color, max(0, @set_aside(color.letter) + [-1, 0, 1, 8][rng.below(4)]))
     7 => if rng.below(2) == 0 { @restart() } else { @wait_hours(20 * 24) }
-    8..=11 => @fit(who, @pick(edit rng, :reserved), ring)
+    8..=11 => {
+      at = @pick(edit rng, :reserved)
+      @fit(who, at, ring, any_order(@entries[at].code, edit rng))
+    }
     12..=14 => @release(who, @pick(edit rng, :reserved))
     15 | 16 => @undo(who, @pick(edit rng, :active))
     17 => @correct(who, @pick(edit rng, :active), ring, none)
@@ -292,12 +315,18 @@ fn Study.dismiss(edit self, who: Who, at: Int) {
   @warnings.retain(warning => warning.id != id or warning.holder != who)
 }
 
-fn Study.fit(edit self, who: Who, at: Int, ring: Ring?) {
+fn Study.fit(edit self, who: Who, at: Int, ring: Ring?, order: Text) {
   entry = copy @entries[at]
-  is_allowed =
-    entry.stage == :reserved and entry.may_be_changed_by(who) and @is_ring_free(ring, entry.id)
-  if not @attempt(who, Server.fitting.fit(entry.id, Record { ring }), is_allowed) { return }
-  @move(at, :active, "Marked as fitted", who)
+  is_allowed = entry.stage == :reserved
+    and entry.may_be_changed_by(who)
+    and @is_ring_free(ring, entry.id)
+    and order.bytes.sorted() == entry.code.bytes.sorted()
+    and @allows_order(entry, order)
+  call = Server.fitting.fit(entry.id, Record { ring }, bands(order))
+  if not @attempt(who, call, is_allowed) { return }
+  both = " in another order: {bands(entry.code)} was reserved, and {bands(order)} was fitted"
+  @move(at, :active, "Marked as fitted{if order == entry.code { "" } else { both }}", who)
+  (@entries[at].code, @entries[at].reserved_code) = (order, entry.code)
   @entries[at].ring = ring
   @entries[at].is_called_back = false
   @entries[at].banded_day = none
@@ -316,9 +345,10 @@ fn Study.undo(edit self, who: Who, at: Int) {
     and entry.standing().is_empty()
     and entry.may_be_changed_by(who)
     and (who == :lead or (entry.hours_fitted < 48 and entry.authors.all(author => author == who)))
-    and look_alikes(entry.code, @taken()) == 1
+    and @allows_order(entry, entry.reserved_code)
   if not @attempt(who, Server.fitting.undo(seen_bird(entry.id)), is_allowed) { return }
   @move(at, :reserved, "Fitting undone", who)
+  @entries[at].code = entry.reserved_code
   @entries[at].notes = []
   @use_bands(entry.code, -1)
 }
