@@ -65,7 +65,7 @@ Nobody joins without an invitation. There can be several leads, and each can dem
 - A reservation never expires, even if its holder is disabled or it's called back.
 - A call back can't be taken back, and a second one changes nothing. If its fitting is undone, it's an ordinary reservation again.
 - A combination that's held back after a lead's release is refused to its old holder too, until they dismiss the warning. Its bands are free at once. It doesn't stop a lead from entering that bird, or anyone from undoing an ordinary fitting.
-- Whoever may save a fitting may save its four bands in another order, even a twin's. The bird has that order everywhere, and is still its holder's. The order that was reserved is free at once, and only the history has both. Leaving the order as it was makes an ordinary fitting.
+- Whoever may save a fitting may save its four bands in another order, even a twin's. The bird has that order everywhere, and is still its holder's. The order that was reserved is free at once. Leaving the order as it was makes an ordinary fitting.
 - Up to 500 banded birds are entered at once, all or none, and they take nothing from the stock. They may be look-alikes of other birds, and are then marked. One that's within a band of a reservation is refused until that's released or fitted.
 - In such a list, a species is its English name, its scientific one, or a short form such as G. fortis or fortis. Anything more, as in fortis x scandens, is refused. So is a quotation mark that would make one cell of other birds' lines.
 - Undoing a fitting erases the bird's record. It's refused if a look-alike of what was reserved has been entered since, or if one of its colors has been recounted, since that count may include its bands. A lead can retire it as entered by mistake instead.

@@ -53,6 +53,17 @@ pub fn have_same_colors(a: Combination, b: Combination) -> Bool {
   a.colors().all(color => a.needs(color) == b.needs(color))
 }
 
+pub fn Combination.with_swapped(self, one: Position, other: Position) -> Combination {
+  claim result.at(one) == @at(other) and result.at(other) == @at(one)
+  claim every it: Position { it == one or it == other or result.at(it) == @at(it) }
+  claim have_same_colors(self, result)
+
+  var bands = @colors()
+  bands.swap(Int(one), Int(other))
+  [left_upper, left_lower, right_upper, right_lower] = bands
+  Combination { left_upper, left_lower, right_upper, right_lower }
+}
+
 // Whether the two differ in at least two positions.
 pub fn are_apart(a: Combination, b: Combination) -> Bool {
   claim result == (Position.all.count(position => a.at(position) != b.at(position)) >= 2)

@@ -18,6 +18,8 @@ expect bands("RY-RR").needs(:red) == 3 and bands("RY-RR").needs(:blue) == 0
 expect have_same_colors(bands("RR-YB"), bands(each("RR-YB", "RR-BY", "YB-RR", "BR-YR")))
 expect not have_same_colors(bands("RR-YB"), bands(each("RY-YB", "RR-YY", "RR-YW", "RR-RR")))
 
+expect bands("RY-GB").with_swapped(:right_lower, :left_upper) == bands("BY-GR")
+
 // The proofs are about combinations, but what's sent and saved is the code. So this tries them all.
 test "every code reads back" {
   legs = Color.all.flat_map(upper => Color.all.map(lower => (upper, lower)))

@@ -128,6 +128,12 @@ td .settle { padding-block: .15rem }
 dialog { text-align: start }
 .fit-heading { display: flex; align-items: center; gap: 1rem }
 .fit-heading .legs { flex: none; width: 4.5rem }
+.arranger { display: grid; gap: .5rem }
+.arranger p { margin: 0 }
+.arranger .positions { display: grid; grid-auto-flow: column; grid-template: 1fr 1fr / 1fr 1fr; gap: .5rem }
+.arranger button { min-height: 2.75rem }
+.arranger .band { flex: none; font-size: 1.1rem }
+.arranger [aria-pressed=true] { border-color: var(--primary); background: var(--primary); color: var(--primary-foreground) }
 .bird { display: flex; flex-wrap: wrap; align-items: start; gap: 1.5rem 3rem }
 .portrait { display: grid; place-items: center; flex: 0 1 22.5rem; padding: 1.5rem; border-radius: var(--radius); background: var(--muted) }
 .facts { display: grid; grid-template-columns: 7rem minmax(0, 1fr); gap: .9rem 1rem; flex: 1 1 18rem; margin: 0 }

@@ -70,6 +70,7 @@ pub data LookAlike { key id: Text, combination: Combination }
 pub data BirdPage {
   bird: ShownBird,
   fitted_by: Text?,
+  reserved_as: Combination?,
   condition: Condition,
   look_alikes: List<LookAlike>,
   may_edit: Bool,
@@ -83,6 +84,7 @@ export query get(user: User, db: State, now: Now, id: Text) -> BirdPage {
   BirdPage {
     bird: shown(user, db, id, bird),
     fitted_by: fitter_of(db, bird),
+    reserved_as: bird.reserved_as,
     condition: db.condition_of(id),
     look_alikes: if bird.status == :active { look_alikes(db, id, bird.combination) } else { [] },
     may_edit,

@@ -1,6 +1,7 @@
 // Bands that went on in another order than the one that was reserved.
 import calls { ExportCall }
 import tasks
+import test_tabs { BrowserTab, css }
 import server/scenarios { TestClient, anonymous, wait }
 import ../share/combinations { bands }
 import ../share/glimpses { seen }
@@ -265,5 +266,99 @@ test "if two people go for one order at once, just one of them gets it" {
       expect statuses.sorted() == [200, 400]
       expect found_by("GB-R?").size <= 1 and found_by("RY-G?").size <= 1
     })
+  })
+}
+
+// ## The form
+
+const another_order = "The bands went on in another order"
+
+fn arranging(holder: TestClient) -> BrowserTab {
+  tab = holder.open_tab("/")
+  tab.click("Mark RY-GB as fitted")
+  expect not tab.is_visible("Swap the legs")
+  tab.click(another_order)
+  tab
+}
+
+fn drawn_legs(tab: BrowserTab) -> Text? { tab.attribute(css("dialog .legs"), "aria-label") }
+
+test "Ann swaps two bands, sees the legs drawn that way, and saves the bird" with test_tabs {
+  play(() => {
+    (ann, _, id) = first_reservation()
+    tab = arranging(ann)
+    expect drawn_legs(tab) == "Left: red over yellow. Right: green over blue."
+    tab.click("Left upper: red")
+    expect tab.attribute("Left upper: red", "aria-pressed") == "true"
+    tab.click("Left lower: yellow")
+    expect drawn_legs(tab) == "Left: yellow over red. Right: green over blue."
+    expect tab.texts(css("dialog .leg-band")) == ["Y", "R", "G", "B"]
+    expect tab.is_visible("YR-GB is on a bird") and tab.count(css("[aria-pressed=true]")) == 0
+
+    tab.click("Save the bird")
+    expect tab.is_visible("YR-GB has been saved as fitted.") and tab.count(css(".kit-cards")) == 0
+    expect register() == ["YR-GB by Ann"]
+
+    tab.visit("/birds/{id}")
+    expect tab.texts(css("h1")) == ["YR-GB"]
+    expect tab.texts(css(".history .what"))[0]
+      == "Marked as fitted in another order: RY-GB was reserved, and YR-GB was fitted"
+    tab.click("Not fitted after all")
+    expect tab.has_text(css("dialog"), "It goes back to being reserved as RY-GB, and")
+    tab.click("Undo the fitting")
+    expect tab.is_visible("Return RY-GB")
+  })
+}
+
+test "the form makes an ordinary fitting if the order is left alone, or the box is cleared"
+    with test_tabs {
+  play(() => {
+    (ann, _, id) = first_reservation()
+    tab = arranging(ann)
+    for target in each<List<Text>>(
+      [],
+      ["Left upper: red", "Left upper: red"],
+      ["Swap the legs", another_order],
+    ) {
+      tab.click(target)
+    }
+
+    expect drawn_legs(tab) == "Left: red over yellow. Right: green over blue."
+    tab.click("Save the bird")
+    expect told(id) == ["Marked as fitted", "Reserved RY-GB"]
+  })
+}
+
+test "the lead swaps the legs of a call back from the team's list, once, though a reply is lost"
+    with test_tabs {
+  play(() => {
+    _ = first_reservation()
+    tab = lead().open_tab("/reserved")
+    tab.click("Call back RY-GB")
+    tab.click("Mark RY-GB as fitted")
+    tab.click(another_order)
+    tab.click("Swap the legs")
+    tab.set_network(:lost_reply(1))
+    tab.click("Save the bird")
+    wait(1m)
+    expect tab.is_visible("Nobody has anything reserved.")
+    expect register() == ["GB-RY by Ann"] and levels() == [(4, 0); 4]
+  })
+}
+
+test "the form says why an order is refused, and keeps it and the record" with test_tabs {
+  play(() => {
+    (ann, bo, _) = first_reservation()
+    tab = arranging(ann)
+    tab.click("Swap the legs")
+    tab.type("Metal ring", "JH-7")
+    other = reserved(bo, "GB-RR")
+    tab.click("Save the bird")
+    expect tab.has_text(css("dialog"), "GB-RY is too much like GB-RR, which Bo has reserved.")
+
+    bo.send(Server.reservations.release(other))
+    tab.click("Save the bird")
+    expect ann.send(Server.birds.list()).map(row => "{row.combination} {row.ring}")
+      == ["GB-RY JH-7"]
   })
 }

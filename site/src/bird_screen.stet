@@ -118,7 +118,8 @@ view BirdButtons(page: BirdPage) {
   action undo() {
     skip if running
 
-    detail = "It goes back to being reserved, and what's recorded about the bird is erased."
+    order = page.reserved_as.map(reserved => " as {reserved}") else ""
+    detail = "It goes back to being reserved{order}, and what's recorded about the bird is erased."
     if await dialog.confirm(
       "Was it never fitted?",
       detail,

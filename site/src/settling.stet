@@ -3,10 +3,12 @@
 import editing { Draft }
 import widgets/dialog
 import widgets/toasts
+import ../../share/combinations { Combination }
 import ../../share/island
 import ../../share/records { Record }
 import ../../src/fitting
 import ../../src/reservations { Listed }
+import ./arranging { Arranger }
 import ./finch { Legs }
 import ./record_fields { RecordFields }
 
@@ -61,16 +63,23 @@ view FitDialog(listed: Listed, on.close) {
   var today = island.date_at(Clock.now())
   var draft = Draft<Record>.blank()
     .preset((edit new) => { new.set(Record { banded_on: @today, place: @last_place }) })
+  var is_rearranged = false
+  var arranged = listed.combination
+  live worn = if @is_rearranged { @arranged } else { listed.combination }
 
   <dialog.Dialog aria-label="Mark as fitted" on.close={on.close()}>
-    <form edits={edit @draft} key={listed.id} on.submit={await fit(listed, form)}>
+    <form edits={edit @draft} key={listed.id} on.submit={await fit(listed, @worn, form)}>
       <div class="fit-heading">
-        <Legs combination={listed.combination}/>
+        <Legs combination={@worn}/>
         <hgroup>
-          <h2>"{listed.combination} is on a bird"</h2>
+          <h2 aria-live="polite">"{@worn} is on a bird"</h2>
           <p>"Its four bands will be taken from the stock."</p>
         </hgroup>
       </div>
+      <label>
+        <input type="checkbox" checked={edit @is_rearranged}/>"The bands went on in another order"
+      </label>
+      if @is_rearranged { <Arranger order={edit @arranged}/> }
       <RecordFields record={edit @draft}/>
       <footer>
         <button type="button" on.click={on.close()}>"Cancel"</button>
@@ -81,10 +90,10 @@ view FitDialog(listed: Listed, on.close) {
 }
 
 // The dialog then goes with its reservation.
-fn fit(listed: Listed, record: Record) {
-  await Server.fitting.fit(listed.id, record)
+fn fit(listed: Listed, worn: Combination, record: Record) {
+  await Server.fitting.fit(listed.id, record, worn)
   @last_place = record.place
-  toasts.show("{listed.combination} has been saved as fitted.", kind: :success)
+  toasts.show("{worn} has been saved as fitted.", kind: :success)
 }
 
 fn call_back(listed: Listed) {
