@@ -76,6 +76,7 @@ Nobody joins without an invitation. There can be several leads, and each can dem
 - A hyphen, a slash or a space parts a code's legs, so R-GB has one band on the left. A code is refused if it has three bands on a leg, or three in all and could be parted in two places.
 - The page shows the stock's latest 20 deliveries and counts, its latest 20 spares and replacements, and a bird's latest 200 events. A sighting that replaces nothing is in the bird's list of sightings, and not in its history.
 - A sighting's place and remarks have a bird's limits. From a lookup, the bands that match start as seen, and any other as not read. A band can be replaced without having been missing.
+- A sighting is refused if its bird has been saved again in another order since its form was opened.
 - A bird was last seen on the latest date of a sighting that stands, even if no band was read. Its page lists them all, newest first, and of two on one date, the one that was saved later comes first.
 - The download of sightings has every one that stands, oldest first, including those of retired birds.
 - "Needs a band" lists the active birds with missing bands: those missing the most first, and then the latest seen. It's on the field sheet too.

@@ -12,7 +12,7 @@ import ./entering { enter_birds }
 import ./fitting { fitted }
 import ./main { play }
 import ./reservations { reserved, reserved_codes, reserving }
-import ./sighting_log { counts_in_stock, sighting_of }
+import ./sighting_log { counts_in_stock, listed, sighting_of }
 import ./stock { counting, stock_up }
 import ./history
 import ./lookup
@@ -360,5 +360,37 @@ test "the form says why an order is refused, and keeps it and the record" with t
     tab.click("Save the bird")
     expect ann.send(Server.birds.list()).map(row => "{row.combination} {row.ring}")
       == ["GB-RY JH-7"]
+  })
+}
+
+test "a sighting isn't saved from a form that showed the bird's bands in an earlier order"
+    with test_tabs {
+  play(() => {
+    (ann, bo, id) = first_reservation()
+    ann.send(fitting_as(id, "RY-GB"))
+    tab = bo.open_tab("/birds/{id}")
+    tab.click("Record a sighting of RY-GB")
+    tab.click("Right lower blue: replaced")
+    tab.set_network(:offline)
+    ann.send(undoing(id))
+    ann.send(fitting_as(id, "GB-RY"))
+    if each(true, false) {
+      tab.click("Save the sighting")
+      tab.set_network(:ok)
+      wait(2m)
+    } else {
+      tab.set_network(:ok)
+      wait(2m)
+      tab.click("Save the sighting")
+    }
+
+    expect counts_in_stock() == [4, 4, 4, 4] and listed(id).is_empty()
+    expect tab.has_text(css("dialog"), "This bird has been saved again, as GB-RY.")
+
+    tab.click("Cancel")
+    tab.click("Record a sighting of GB-RY")
+    tab.click("Left lower blue: replaced")
+    tab.click("Save the sighting")
+    expect counts_in_stock() == [4, 4, 4, 3]
   })
 }

@@ -5,7 +5,7 @@ import fields
 import time
 import server/backend { Tx, User }
 import server/private_rows { Private }
-import ../share/combinations { Position }
+import ../share/combinations { Combination, Position }
 import ../share/island
 import ../share/sightings { BandStates, Observation, Report }
 import ./access
@@ -16,10 +16,19 @@ import ./roles { Role }
 import ./state { Bird, FieldNotes, Sighting, State }
 import ../share/colors { Color }
 
-// Returns the sighting's id.
-export mutation record(edit db: State, edit tx: Tx, bird_id: Text, report: Report) -> Text {
+// Returns the sighting's id. `shown` is the bird's combination as the form showed it, since a
+// fitting that's undone may be saved again in another order, under the same id.
+export mutation record(
+  edit db: State,
+  edit tx: Tx,
+  bird_id: Text,
+  report: Report,
+  shown: Combination? = none,
+) -> Text {
   // The rules would all hold if everything were refused, so this says exactly what's accepted.
-  claim succeeds == can_record(old db, (old tx).user_id, (old tx).now, bird_id, report)
+  claim succeeds
+    == (can_record(old db, (old tx).user_id, (old tx).now, bird_id, report)
+      and (shown is none or shown == (old db).birds.row(bird_id)?.combination))
   claim if succeeds {
     db.sightings.differs_only_at((old db).sightings, (bird_id, result))
       and db.sightings.row((bird_id, result)) is some(saved)
@@ -31,6 +40,12 @@ export mutation record(edit db: State, edit tx: Tx, bird_id: Text, report: Repor
 
   bird = access.bird(db, bird_id)
   if bird.status != :active { fail calls.invalid("This bird has been retired.") }
+  if shown is some(order) and order != bird.combination {
+    fail calls.invalid(
+      "This bird has been saved again, as {bird.combination}. Close this form, and begin the sighting again."
+    )
+  }
+
   Report { seen_on, bands, place, remarks } = report
   check_date(bird, seen_on, tx.now)
 

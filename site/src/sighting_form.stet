@@ -5,7 +5,7 @@ import widgets/toasts
 import ../../share/colors { Color }
 import ../../share/combinations { Combination, Position }
 import ../../share/island
-import ../../share/sightings { BandState, BandStates }
+import ../../share/sightings { BandState, BandStates, Report }
 import ../../src/sighting_log
 import ./band_views { Band }
 import ./layout { Field }
@@ -29,23 +29,23 @@ pub view SightingButton(bird_id: Text, combination: Combination, start: BandStat
 
 view SightingDialog(bird_id: Text, combination: Combination, start: BandStates, on.close) {
   var today = island.date_at(Clock.now())
+  var shown = combination  // The colors mustn't move under the choices that have been made.
+
+  fn save(report: Report) {
+    _ = await Server.sighting_log.record(bird_id, report, @shown)
+    toasts.show("Your sighting of {@shown} has been saved.", kind: :success)
+    await on.close()
+  }
 
   <dialog.Dialog class="sighting-form" aria-label="New sighting" on.close={on.close()}>
     // allow(unchecked-edit): it only adds, and its fields start from today and from the lookup
-    <form
-      key={bird_id}
-      on.submit={
-        _ = await Server.sighting_log.record(bird_id, form)
-        toasts.show("Your sighting of {combination} has been saved.", kind: :success)
-        on.close()
-      }
-    >
-      <h2>"A sighting of {combination}"</h2>
+    <form key={bird_id} on.submit={await save(form)}>
+      <h2>"A sighting of {@shown}"</h2>
       <Field label="Date" type="date" name="seen_on" value={@today} required/>
       for position in Position.all {
         <BandChoices
           position={position}
-          color={combination.at(position)}
+          color={@shown.at(position)}
           start={start.at(position)}
         />
       }
