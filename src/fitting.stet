@@ -2,14 +2,16 @@
 import calls { Seen }
 import server/backend { Tx, User }
 import ../share/colors { Color }
-import ../share/combinations { Combination, have_same_colors }
+import ../share/combinations { Combination, are_apart, have_same_colors }
+import ../share/island
 import ../share/records { Record }
 import ./access
 import ./birds { ShownBird }
 import ./history
 import ./recording
 import ./reservations
-import ./state { Bird, Reservation, State }
+import ./roles { Role }
+import ./state { Bird, Happening, Reservation, State }
 
 // The bird keeps the reservation's id, and its holder. `order` is how the bands went on, and none
 // means as they were reserved.
@@ -20,6 +22,37 @@ export mutation fit(
   record: Record,
   order: Combination? = none,
 ) {
+  // The rules would all hold if everything were refused, so this says exactly what's accepted.
+  spec was = (old db).reservations.row(id)
+  claim succeeds
+    == (was is some(held)
+      and (held.holder_id == tx.user_id or tx.role >= Role.lead.rank())
+      and allows_record(old db, id, record, (old tx).now)
+      and allows_order(old db, id, held.combination, order else held.combination, (old tx).now))
+
+  claim if succeeds and was is some(held) {
+    db.birds.row(id) is some(bird)
+      and bird.combination == (order else held.combination)
+      and bird.holder_id == held.holder_id
+      and db.reservations.row(id) is none
+      and tells_of_fitting(db, old db, id, held.combination, bird.combination)
+      and every color: Color {
+        db.in_stock(color) == (old db).in_stock(color) - held.combination.needs(color)
+          and bird.combination.needs(color) == held.combination.needs(color)
+      }
+  }
+
+  // Whatever its order, the new bird can't be taken for anything else once it has lost a band.
+  claim if succeeds and (old db).is_valid() and db.birds.row(id) is some(bird) {
+    (old db).is_clear_of_birds(bird.combination)
+      and db.is_clear_of_reservations(bird.combination, none)
+  }
+
+  // An order that didn't go on is free at once.
+  claim if succeeds and (old db).is_valid() and was is some(held) and order is some(worn) {
+    worn == held.combination or db.is_clear(held.combination)
+  }
+
   held = access.reservation(db, tx, id)
   if db.birds.has(id) {
     panic("an id is a reservation's or a bird's, and never both")
@@ -41,6 +74,47 @@ export mutation fit(
     some(reserved) => :fitted_in_another_order(reserved, worn)
     none => :fitted
   })
+}
+
+spec fn allows_record(db: State, id: Text, record: Record, now: Moment) -> Bool {
+  (record.banded_on else island.date_at(now)) <= island.date_at(now) and every other_id: Text {
+    if other_id != id and db.birds.row(other_id) is some(other) and other.status == :active {
+      state.have_different_rings(recording.profile_of(record), other.profile)
+    }
+  }
+}
+
+spec fn allows_order(
+  db: State,
+  id: Text,
+  reserved: Combination,
+  worn: Combination,
+  now: Moment,
+) -> Bool {
+  worn == reserved
+    or ((every color: Color { worn.needs(color) == reserved.needs(color) })
+      and db.is_clear_of_reservations(worn, id)
+      and db.is_clear_of_birds(worn)
+      and db.is_beyond_doubt(worn, now))
+}
+
+// Whether the bird's history has gained an entry that gives these two orders.
+spec fn tells_of_fitting(
+  db: State,
+  before: State,
+  id: Text,
+  reserved: Combination,
+  worn: Combination,
+) -> Bool {
+  told: Happening = if worn == reserved {
+    :fitted
+  } else {
+    :fitted_in_another_order(reserved, worn)
+  }
+
+  any key: (Text, Text) {
+    key.0 == id and before.history.row(key) is none and db.history.row(key)?.happening == told
+  }
 }
 
 fn check_other_order(db: State, reserved: Combination, worn: Combination, now: Moment) {

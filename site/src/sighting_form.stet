@@ -43,11 +43,7 @@ view SightingDialog(bird_id: Text, combination: Combination, start: BandStates, 
       <h2>"A sighting of {@shown}"</h2>
       <Field label="Date" type="date" name="seen_on" value={@today} required/>
       for position in Position.all {
-        <BandChoices
-          position={position}
-          color={@shown.at(position)}
-          start={start.at(position)}
-        />
+        <BandChoices position={position} color={@shown.at(position)} start={start.at(position)}/>
       }
       <p class="muted">
         "Each replaced band is taken from your spares, or else from the free ones."
