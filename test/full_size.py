@@ -93,6 +93,36 @@ def race_to_settle(clients, held_id):
     return is_fitted
 
 
+def try_every_order(held):
+    """Saves each order that's unlike all the rest, and undoes it. Returns those orders."""
+    rows = call("reservations/list") + call("birds/list")
+    others = [row["combination"].replace("-", "") for row in rows if row["id"] != held["id"]]
+    accepted = []
+    for order in sorted(set(itertools.permutations(held["combination"].replace("-", "")))):
+        code = "{}{}-{}{}".format(*order)
+        is_apart = all(sum(a != b for a, b in zip(order, other)) >= 2 for other in others)
+        try:
+            call("fitting/fit", id=held["id"], record={}, order=code)
+        except urllib.error.HTTPError as refusal:
+            assert refusal.code == 400 and not is_apart, (code, refusal)
+            continue
+        bird = call("birds/get", id=held["id"])["bird"]
+        assert is_apart and bird["combination"] == code, bird
+        call("fitting/undo", seen=bird)
+        accepted.append(code)
+    assert held in [{**row, "reserved_at": held["reserved_at"]} for row in call("reservations/list")]
+    return accepted
+
+
+def fit_in_another_order():
+    """Returns the bird's id. Both orders are perfect codes, and neither was entered."""
+    call("reservations/reserve", wanted=["KY-LG"])
+    [held] = call("reservations/list")
+    assert "KL-YG" in try_every_order(held)
+    call("fitting/fit", id=held["id"], record={}, order="KL-YG")
+    return held["id"]
+
+
 def record_sightings(clients):
     """One bird gets a third of them. Each says that its left upper band is gone."""
     birds = [bird["id"] for bird in call("birds/list")]
@@ -178,11 +208,14 @@ try:
     for first in range(0, 1500, 500):
         enter_birds(codes[first : first + 500])
 
+    rearranged = fit_in_another_order()
     first = call("proposals/next", count=1)[0]
     assert first.get("twin") == call("reservations/twin_of", combination=first["combination"]), first
     with concurrent.futures.ThreadPoolExecutor(4) as clients:
         list(clients.map(reserve_until_full, range(4)))
-        fitted = sum(race_to_settle(clients, held["id"]) for held in call("reservations/list")[:40])
+        for held in call("reservations/list")[-10:]:
+            assert held["combination"] in try_every_order(held)
+        fitted = 1 + sum(race_to_settle(clients, held["id"]) for held in call("reservations/list")[:40])
         counts = record_sightings(clients)
         race_to_replace(clients, call("birds/list")[0])
 
@@ -191,6 +224,8 @@ try:
     server = start()
     check_rules(fitted)
     check_sightings(counts)
+    told = [event["what"] for event in call("history/of_bird", id=rearranged)]
+    assert told[0].endswith("KY-LG was reserved, and KL-YG was fitted"), told
 finally:
     server.kill()
     server.wait()
