@@ -16,7 +16,7 @@ import ./fitting { fitted }
 import ./main { play }
 import ./people { invited }
 import ./reservations { reserved }
-import ./sighting_log { first_bird }
+import ./sighting_log { first_bird, sighting_of }
 import ./spares { returning }
 import ./stock { counting, stock_up }
 import ./lookup
@@ -52,7 +52,9 @@ test "only a lead can tell what someone's email address is" with scenarios {
   two_worlds.run(play, worlds => {
     (inviter, bo) = (lead(), worker("bo"))
     stock_every_color()
-    _ = reserved(bo, "KK-WW")
+    bo.send(Server.fitting.undo(seen_bird(fitted(bo, "KK-WW"))))
+    _ = fitted(bo, "AA-VV")
+    _ = bo.send(sighting_of(fitted(bo, "SS-PP"), 10, "ssss"))
     bo.send(Server.spares.reserve(:red, 9))
     bo.send(returning(bo, :red, 1))
     inviter.send(counting(:blue, 40))

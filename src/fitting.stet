@@ -122,17 +122,31 @@ fn check_other_order(db: State, reserved: Combination, worn: Combination, now: M
     fail calls.invalid("{worn} isn't the four bands of {reserved}. Only their order can differ.")
   }
 
-  check_can_issue(db, worn, now) catch refusal {
+  if clash(db, worn, now) is some(why) {
     fail calls.invalid(
-      "{refusal.message} If your bird does wear this order, keep its reservation and ask a lead."
+      "{why} If your bird does wear this order, keep its reservation and ask a lead."
     )
   }
 }
 
-// For an order that no reservation or bird has kept clear, which is as good as newly issued.
-fn check_can_issue(db: State, combination: Combination, now: Moment) {
-  reservations.check_is_clear(db, combination)
-  reservations.check_beyond_doubt(db, combination, now)
+// An order that no reservation or bird has kept clear is as good as newly issued. This says why it
+// can't be, if it can't.
+fn clash(db: State, order: Combination, now: Moment) -> Text? {
+  claim (result is none) == (db.is_clear(order) and db.is_beyond_doubt(order, now))
+
+  (other, use) = if db.reservation_like(order) is some(held) {
+    (held.combination, "reserved")
+  } else if db.bird_like(order) is some(bird) {
+    (bird.combination, "on a bird")
+  } else {
+    ((try db.doubt_about(order, now)).0, "held back after a lead's release")
+  }
+
+  if other == order {
+    "{order} is {use}."
+  } else {
+    "{order} is too much like {other}, which is {use}."
+  }
 }
 
 // For when the wrong reservation or order was marked. It's reserved again as it was, for the same
@@ -169,10 +183,8 @@ export mutation undo(user: User, edit db: State, edit tx: Tx, seen: Seen<ShownBi
   db.field_notes.remove(id)
   db.erase_sightings(id)
   db.put_back_in_stock(bird.combination.colors())
-  if bird.reserved_as is some(reserved) {
-    check_can_issue(db, reserved, tx.now) catch refusal {
-      fail calls.invalid("Undoing this would reserve {reserved} again. {refusal.message}")
-    }
+  if bird.reserved_as is some(reserved) and clash(db, reserved, tx.now) is some(why) {
+    fail calls.invalid("Undoing this would reserve {reserved} again, but {why}")
   }
 
   combination = bird.reserved_order()

@@ -177,7 +177,7 @@ test "an order that's within a band of a reservation is refused until that's ret
     other = reserved(each(copy ann, copy bo), each("GB-RY", "GB-RR"))
     before = levels()
     expect ann.send(fitting_as(id, "GB-RY")) fails e
-      and e.message.contains("has reserved")
+      and e.message.contains("is reserved.")
       and e.message.ends_with("keep its reservation and ask a lead.")
     expect reserved_codes().size == 2 and levels() == before and told(id) == ["Reserved RY-GB"]
 
@@ -228,11 +228,11 @@ test "it can't be undone while the order that was reserved is taken or held back
     ann.send(fitting_as(id, "GB-RY"))
     other = reserved(bo, each("RY-GB", "RY-GG"))
     expect ann.send(undoing(id)) fails e
-      and e.message.starts_with("Undoing this would reserve RY-GB again.")
-      and e.message.contains("Bo has reserved")
+      and e.message.starts_with("Undoing this would reserve RY-GB again, but RY-GB is")
+      and e.message.ends_with("is reserved.")
 
     bo.send(Server.fitting.fit(other, Record {}))
-    expect lead().send(undoing(id)) fails e and e.kind is :invalid and e.message.contains(" bird")
+    expect lead().send(undoing(id)) fails e and e.message.ends_with("is on a bird.")
 
     bo.send(undoing(other))
     lead().send(Server.reservations.release(other))
@@ -354,7 +354,7 @@ test "the form says why an order is refused, and keeps it and the record" with t
     tab.type("Metal ring", "JH-7")
     other = reserved(bo, "GB-RR")
     tab.click("Save the bird")
-    expect tab.has_text(css("dialog"), "GB-RY is too much like GB-RR, which Bo has reserved.")
+    expect tab.has_text(css("dialog"), "GB-RY is too much like GB-RR, which is reserved.")
 
     bo.send(Server.reservations.release(other))
     tab.click("Save the bird")

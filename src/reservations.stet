@@ -150,17 +150,6 @@ pub fn check_can_reserve(db: State, combination: Combination) {
       and db.is_clear_of_birds(combination)
       and db.has_bands_for(combination))
 
-  check_is_clear(db, combination)
-  for color in combination.colors() {
-    if combination.needs(color) > db.free(color) {
-      fail calls.invalid("There aren't enough free {color.name} bands for {combination}.")
-    }
-  }
-}
-
-pub fn check_is_clear(db: State, combination: Combination) {
-  claim succeeds == db.is_clear(combination)
-
   if db.reservation_like(combination) is some(other) {
     holder = account.name_of(db, other.holder_id)
     if other.combination == combination {
@@ -176,9 +165,15 @@ pub fn check_is_clear(db: State, combination: Combination) {
     if bird.combination == combination { fail calls.invalid("A bird already wears {combination}.") }
     fail calls.invalid("{combination} is too much like {bird.combination}, which is on a bird.")
   }
+
+  for color in combination.colors() {
+    if combination.needs(color) > db.free(color) {
+      fail calls.invalid("There aren't enough free {color.name} bands for {combination}.")
+    }
+  }
 }
 
-pub fn check_beyond_doubt(db: State, combination: Combination, now: Moment) {
+fn check_beyond_doubt(db: State, combination: Combination, now: Moment) {
   claim succeeds == db.is_beyond_doubt(combination, now)
 
   (released, holder_id) = db.doubt_about(combination, now) else return
