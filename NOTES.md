@@ -1,7 +1,7 @@
 # Notes
 
 ## Open questions
-- **What should happen when the order that a bird wears is within a band of another bird, or of someone's reservation?** The ticket doesn't say, and saving it would break the rule that issued combinations differ in two positions. So it's refused, and the person is told to keep the reservation and ask a lead. It can be saved once the other reservation is returned. Beside another bird, even one that a lead entered, a lead still has to enter it and recount.
+- **What should happen when the order that a bird wears is within a band of another bird, or of someone's reservation?** The ticket doesn't say, and saving it would break the rule that issued combinations differ in two positions. So it's refused, and the person is told to keep the reservation and ask a lead. It can be saved once the other reservation is returned. Beside another bird, even one that a lead entered, a lead still has to enter it and recount, and two active birds can never have the very same order.
 - **Should undoing a fitting in another order be refused if the order that was reserved has been taken since?** It is, by the same rule, since that order was free at once. So the bird can't be rearranged while that one or a look-alike is reserved or on a bird. A lead can retire it as entered by mistake, and enter it as it is.
 - **Should a combination that's held back after a lead's release stop those two as well?** It does, since it may be on a bird. It still doesn't stop an ordinary fitting from being undone.
 
