@@ -22,45 +22,77 @@ Open http://127.0.0.1:8081 and sign in as that lead. `stet run` prints each invi
 Start reading at share/combinations.stet, and then src/state.stet, src/rules.stet and src/access.stet. src/planning.stet chooses the proposals, share/sightings.stet says which bands are missing, and the page is in site/.
 
 ## What's proved
-**Of the saved data.** These hold for every mutation, including any that's added later, and are checked again as each change is saved.
-- Each reservation differs in at least two positions from every other one, and from every bird that isn't retired.
-- So do any two active birds that were fitted here, unless a lead has made one of them active again.
-- No two active birds have the same combination or ring number. Which spellings count as the same number is only tested.
+A few words first:
+- Two combinations are *apart* if they differ in at least two positions.
+- They're *twins* if a lookup could confuse them once one has lost a band, and its neighbor may have slipped.
+- When a lead releases someone else's reservation, its holder gets a warning. That combination is *held back* until they dismiss it, or for thirty days.
+- A sighting *stands* until it's struck out.
+
+### Of the saved data
+These hold for every change, including any kind that's added later, and are checked again as each is saved.
+
+**Combinations and bands**
+- Each reservation is apart from every other one, and from every active bird.
+- Any two active birds that were fitted here are apart, unless a lead has retired one and made it active again.
+- No two active birds have the same combination or ring number.
 - The reservations and spares together never need more bands of a color than are in stock.
-- Only its holder or a lead ends a reservation, whether by releasing or fitting it. Nobody makes one in another's name except by undoing its fitting.
-- Only a lead calls a reservation back, and nothing else alters one. So it keeps its bands and its distance until it ends.
-- A lead's release of someone else's reservation leaves them a warning, which only they can remove. While that's there and under thirty days old, nothing like it is reserved, except by undoing an ordinary fitting.
-- A fitting takes exactly its four bands from the stock, and undoing it gives them back. A sighting takes exactly the bands that it replaced, and striking it out gives them back, except for a color that the history shows was recounted since. Only a lead changes the stock in any other way.
+- Nothing is reserved unless it's apart from all that's held back, except by undoing a fitting that kept the reserved order.
+- A fitted bird wears the four bands that were reserved for it, in some order. Another order is only saved if it's apart from every bird that's then active, even one that a lead entered, and from all that's held back.
+- A saved bird's combination never changes. Undoing its fitting gives its holder back the order that was reserved.
+- A fitting takes exactly its four bands from the stock, and undoing it gives them back.
+- A sighting takes exactly the bands that it replaced. Striking it out gives them back, except for a color that has been recounted since.
+
+**Who may change what**
+- Only its holder or a lead releases a reservation, or marks it as fitted. Nobody makes one in another's name, except by undoing its fitting.
+- Only a lead calls a reservation back, and nothing else alters one.
+- A lead's release of someone else's reservation always leaves a warning, which only its holder can remove.
+- Only a lead changes the stock, other than by fittings and replacements, and by taking those back.
 - Nobody adds to someone else's spares, and only their holder or a lead takes from them.
+- Only a lead enters or retires a bird, or changes the record of someone else's.
+- A field worker only erases a bird that they marked as fitted up to 48 hours ago, and that nobody else has changed since. It must have no sighting by anyone else, even a struck one.
+
+**Sightings and the history**
 - A new sighting is of an active bird, in the name of whoever saves it, and for no date after today on the island. One that stands is never before its bird's banding date, even after a correction.
-- A sighting is never edited, and stays struck once it's struck out. Only a lead does that, or its observer while the bird is active. No bird is erased while a sighting of it stands, and the struck ones are erased with it, and in no other way.
-- A fitted bird wears the four bands that were reserved for it, in some order, and undoing it gives its holder back the order that was reserved. A bird's combination never changes.
-- When a bird is saved in another order, that differs in two positions from every active bird, even one that a lead entered, and from any combination whose warning is under thirty days old.
-- Only a lead enters or retires a bird, or changes the record of someone else's, including its place and remarks. Those are saved and erased with their bird.
-- A field worker only erases a bird if the history shows that they marked it as fitted up to 48 hours ago, and that nobody else has changed it since. Nor do they if it has anyone else's sighting, even a struck one.
-- Each change to a reservation or a bird adds to its history, as does a replacement or a striking. Any change to spares, or to the stock but a fitting or its undoing, adds to the stock's. A new entry says what was really done, by whom and when, and one for a correction or a status means that something changed. One for a fitting gives the order that was reserved and the one that was fitted, exactly when they differ. Nothing in the history is changed or removed.
+- A sighting is never edited, and striking it out is for good. Only a lead does that, or its observer while the bird is active.
+- No bird is erased while a sighting of it stands. Its place and remarks are erased with it. So are its struck sightings, which nothing else erases.
+- The history gains an entry for each change to a reservation, a bird, the stock or spares, and for each replacement and striking.
+- A new entry says what was really done, by whom and when. For a fitting in another order, it gives both orders. No entry is ever changed or removed.
 
-**Of the calls that the page makes.**
-- A lookup of three or four bands is always answered. It lists each active bird and reservation that fits, once, with the bird's own species, sex, ring, date, missing bands and date last seen, and nothing else. Its near misses are just those with one color misread, or one band slipped.
-- So any three bands of a reservation find it and nothing else. Any three of an active bird's find it too. If it was fitted here, all that they can find beside it is a bird that a lead entered as already banded, unless a lead has made one of the two active again.
-- A batch of 1 to 24 is reserved exactly when its combinations are apart from each other, from all that are taken and from any whose warning is under thirty days old, their bands are free, and none that the page showed without a twin now has one that's taken. Just those are then added, in the caller's name, and the earlier reservations stay as they were.
-- Whatever is proposed can be reserved as it is, unless the data changes first, and none of it is like a combination whose warning is under thirty days old. There are fewer than were asked for only if no other could be added.
-- A proposal has a twin among the active birds, the reservations or the earlier ones in its batch only if every other that could be proposed has one too. Within that, it leaves the most of its scarcest color, after those earlier ones. Of those that tie, it leaves the most overall.
-- A proposal or a choice by hand is given the name of a real twin exactly when it has one. Twins are just the pairs that could be confused once one has lost a band, whether or not its neighbor has slipped.
-- A fitting is accepted exactly when the reservation is still there, the caller is its holder or a lead, and its date and ring are allowed. Another order also has to be the same four bands, and apart from every other reservation, every active bird and any combination whose warning is under thirty days old. The bird is saved with that order, as its holder's, and the history gains an entry that says so. An order that didn't go on is then clear of every bird and reservation.
-- A call back is accepted exactly when the reservation is still there, and the caller is a lead who isn't its holder. It marks that one, and frees no combination and no band.
-- A release is accepted exactly when the reservation is still there, and the caller is its holder or a lead. It removes just that one, and a holder's list of warnings has all of theirs.
-- A bird was last seen on the latest date of its sightings that stand. A band is missing exactly when it was gone on a day after which it wasn't seen, and on or after which it wasn't replaced. So the order of saving and the struck sightings make no difference.
-- A sighting is accepted exactly when its bird is active and still has the order that the form showed, its date is allowed, and each replaced band is among its observer's spares or the free ones. It's saved with that date and those bands. Their spares are used first, and nobody else's spares, no reservation and no bird are changed.
-- A striking is accepted exactly when the sighting and its bird are there, and the caller may strike it. It changes no other sighting and no spares, and a second one changes nothing.
-- Spares are reserved exactly when that many are free. They're returned exactly when the caller is their holder or a lead, their number is still as it was shown, and there are that many. Just those move between free and reserved, and no warning is left.
-- A visitor's lookups and their refusals, and the colors that they're offered, are the same whatever the places, remarks, names, stock, spares, warnings and history are. They're the same whatever the sightings are too, so long as each bird has the same date last seen and the same bands missing. A lookup tells them nothing of who holds a combination.
+### Of the calls that the page makes
+**Looking up**
+- A lookup of three or four bands is always answered. Its matches are just the active birds and reservations that have those bands in those positions, each listed once. A bird comes with its own species, sex, ring, banding date, missing bands and date last seen.
+- With four bands, its near misses are just those with one color different. With three, they're just those that fit if the lone band has slipped, so a misread color isn't allowed for.
+- Any three bands of a reservation, in their right positions, match it and nothing else. The same goes for an active bird, unless it or the other match was entered by a lead, or retired and made active again.
+- A bird was last seen on the latest date of its sightings that stand.
+- Whether a band is missing goes by the latest day on which a sighting that stands has it as seen, gone or replaced. It's missing exactly when it was gone that day, and not also replaced. The order of saving makes no difference.
+- A visitor's lookups, and the colors that they're offered, don't depend on places, remarks, names, the stock, spares, warnings or the history. Of sightings, they reveal only the date last seen and the missing bands. A lookup doesn't tell a visitor who holds a combination.
 
-**Where the proofs stop.**
-- They take the store's word that changes are saved whole, one at a time, that a later id sorts after an earlier one, and the server library's word for who is calling.
-- They end at an export's arguments and result, so they don't cover the network or the page. They say nothing of a call that panics, of a disk that fails, or of timing.
-- They're about the stock's figure and the birds that are recorded, and can't tell whether those match the island.
-- They're about the changes that this release makes. What an earlier one saved is checked when this one starts, for the first four rules, for missing notes and for sightings that have no bird or come before its banding, and it doesn't start if they're broken. If two birds' rings differ only by a kind of dash or space, its log names them, and one has to be corrected in the earlier release.
+**Proposing and reserving**
+- A batch of 1 to 24 is reserved exactly when all of these hold. Just that batch is then added, in the caller's name.
+  - Its combinations are apart from each other, and from every reservation, every active bird and all that's held back.
+  - Their bands are free.
+  - None that the page showed without a twin now has one that's reserved or on an active bird.
+- Whatever is proposed can be reserved as it is, unless the data changes first. There are fewer than were asked for only if no other could be added.
+- Proposals with no twin among the active birds, the reservations and the earlier proposals come first. Within each group, the next is the one that leaves the most of its scarcest color, and then the most of its four bands' colors together.
+- A proposal or a choice by hand comes with the name of a real twin exactly when it has one.
+- Spares are reserved exactly when that many are free. They're returned exactly when the caller is their holder or a lead, their number is still as it was shown, and there are that many. Just those move, and no warning is left.
+
+**Fitting and releasing**
+- A fitting is accepted exactly when the reservation is still there, the caller is its holder or a lead, its date isn't in the future, and its ring isn't on an active bird. Another order also has to be the same four bands, and apart from every other reservation, every active bird and all that's held back.
+- The bird is saved as its holder's, in the order that was sent, and the history says so. After a fitting in another order, no bird or reservation stands in the way of the order that was reserved.
+- A call back is accepted exactly when the reservation is still there, and the caller is a lead who isn't its holder. It frees no combination and no band.
+- A release is accepted exactly when the reservation is still there, and the caller is its holder or a lead. It removes just that one. A holder's list of warnings has all of theirs.
+
+**Recording sightings**
+- A sighting is accepted exactly when its bird is active and still has the order that the form showed, its date is allowed, and each replaced band is among its observer's spares or the free ones.
+- It's saved with that date and those bands, and uses its observer's spares first. It changes no bird, no reservation and nobody else's spares.
+- A striking is accepted exactly when the sighting is there, and the caller may strike it. It changes no other sighting and no spares, and a second one changes nothing.
+
+### Where the proofs stop
+- They cover only what's recorded, and can't tell whether that matches the island. A bird whose order was refused, or that a pasted list left out, isn't recorded, so a look-alike of it can still be issued.
+- They begin once a call has reached the server, and end with its answer. So they don't cover the network or the page, which includes reading a typed code or a pasted list. They say nothing of a call that panics, of a disk that fails, or of timing.
+- They take the store's word that changes are saved whole and one at a time, and that a later id sorts after an earlier one. They take the server library's word for who is calling.
+- They're about the changes that this release makes. What an earlier one saved is checked when this one starts, for the first four rules under "Combinations and bands", for missing notes, and for sightings that have no bird or come before its banding. It doesn't start if those are broken. If two birds' rings differ only by a kind of dash or space, its log names them, and one has to be corrected in the earlier release.
 
 ## What's only checked at run time
 - Only a lead sets someone else's name. That's checked as each change is saved.
@@ -72,7 +104,8 @@ Start reading at share/combinations.stet, and then src/state.stet, src/rules.ste
 - The last tie between proposals, which goes by the order of the colors. A slow model works out whole batches.
 - That a code reads back as its combination, which is tried for every one, and that each band of a typed code stays on its leg.
 - Who may read what. A visitor is refused every export but a listed few, a field worker is refused the leads', and only a lead learns an email address. The compiler checks that only one function reads places and remarks.
-- That a sighting keeps the place and remarks that were sent, the limit of 24 spares at a time, and the island's date.
+- That a bird keeps the species, sex, ring, date, place and remarks that were sent, and a sighting its place and remarks.
+- Which spellings count as the same ring number, the limits of 24 at a time, and the island's date.
 - The place and the holder that a lookup shows to the team, and the "Enough for" figure.
 - Races between people, lost replies and crashes, in simulation. test/full_size.py races clients on the built server, with 1,500 birds and 3,000 sightings.
 - Accounts, dates, pasted lists, the two downloads, and all that the page shows, including its warnings of twins, the history's wording, the legs that are drawn as bands are arranged, and what's left off the field sheet.
