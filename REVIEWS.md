@@ -42,3 +42,37 @@ These follow NOTES.md or README.md, but could hurt someone. I saw each of them.
 - **A lookup doesn't find a combination that's held back,** though it's held back because it may be on a bird.
 - **Anyone can take a teammate's name.** When Bo renamed himself Ann, a bird's list showed his sightings and hers alike as Ann's.
 - **Inviting an invited lead again, as a field worker, withdraws no other invitation.** Another invitee's link still worked. NOTES.md counts an invited lead as a lead when they're demoted, and doesn't say whether this is a demotion.
+
+## 2027-01-09, a second review, at b3ffdf8
+
+The code is as it was, so the bugs above still stand. I ran the built server and Chromium, and looked where that review didn't:
+- Counts and spares, as teammates save and on a slow link, and a color that runs out.
+- Two leads removing each other at once, odd invitations, a new ADMIN_EMAIL, and a mail relay that's down.
+- A shared device, a session that ends under an open form, two people editing one bird, double clicks, and replies lost for over a minute.
+- The field sheet, the register's search and sorting, headings in pasted lists, and numbers typed in Spanish.
+- Upgrading data from two earlier releases with their pages still open, a second server on one folder, and a data file cut short.
+- 10,000 birds and 50,000 sightings. The sightings' download was 71 MB and whole, and took the server a second. The other queries that I timed took under 0.1 s.
+
+### Bugs, worst first
+
+**1. A color whose figure is 0 can't be recounted, and the stock can then gain a band that doesn't exist.**
+- Input: the stock has 1 red, and 5 each of yellow, green and blue. Ann marks RY-GB as fitted by mistake. The lead counts the bands, finds the 1 red, and goes to "Stock" to save that.
+- Right answer: they can save a count of 1 red, and the stock never shows more than 1. NOTES.md lets a lead count the stock, and says that neither a correct count nor undoing a mistaken fitting leaves it with more bands than there are. With 2 red to begin with, the count is saved and the undoing is refused.
+- What it did: red had no row, and so no "Recount". The only way to record that band was "Add bands". Ann's undoing was then accepted, and red showed 2. She held RY-GB, and Bo reserved the proposal RG-YB, with one red band between them. Striking out a mistaken replacement of the last red also left 2.
+- Also: if a fitting takes the last red while "Recount red" is open, the form vanishes, and a notice quotes the number. It opens again by itself when red is next added.
+
+**2. A bird's page doesn't say that a recount has stopped its fitting from being undone.** This one is small.
+- Input: with 20 of each color, Ann saves RY-GB as fitted. The lead counts 19 red, and Ann opens the bird's page.
+- Right answer: the reason heads its history. NOTES.md says that "a bird's page says why its fitting can't be undone at the top of its history".
+- What it did: the history had no note, and the page offered "Not fitted after all". The reason only came once she had confirmed the undoing.
+
+### For the owner to decide
+These may be deliberate, but could hurt someone. I saw each of them.
+
+- **A tap just outside a form throws away all that's in it, with no question or notice.** On a phone, the fitting's form leaves 19 pixels on each side. One tap there lost the order, species, ring and remarks, and the form opened again with the reserved order. A sighting and a correction go the same way. It's how Stet's dialog closes. Should a form that has been filled in ask first?
+- **A pasted list's heading is skipped unread, so a place can become public.** Under the heading "Bands, Place", "Nest 4, north cliff" was entered as the bird's ring, and a visitor's lookup showed it. The preview did call it a ring. Likewise `RY-GB, GG-WR` passes as one bird, whose ring is GG-WR. Should a heading with other columns be refused?
+- **Rearranging a saved bird loses its record.** Undoing the fitting is the only way, and the form then opens with no ring, species, place or remarks, and with today's date in place of the banding date. The question warns of the erasing, but asks "Was it never fitted?".
+- **A count that was stopped is saved by a second press.** The lead typed 10 red, and Ann then saved a fitting. The message asked them to check it and try again, but not to count again, and the 10 stayed in its field. A second press changed the figure from 9 to 10.
+- **A worker can cancel a lead's call back,** by marking it as fitted and undoing that. It's then an ordinary reservation.
+- **A bird that has lost two bands can't be looked up,** even if sightings say which two. `?Y-G?` only asks for another band.
+- **The register's search is stricter than the rest.** It finds nothing for RYGB or RY/GB, which are codes elsewhere, or for JH9 when a bird has JH-9, which counts as the same ring.
