@@ -1,5 +1,5 @@
 import tasks
-import test_tabs { css }
+import test_tabs { BrowserTab, css }
 import server/scenarios { becomes_true, wait }
 import ../share/combinations { bands }
 import ../share/records { Record }
@@ -103,5 +103,50 @@ test "no line is cleared unless it was entered, wherever it's typed" with test_t
     typed = lines.filter(line => line != "").join("\n") + "\n"
     left = left_after_typing(typed).lines()
     expect lines.all(line => line is "" | "RY-GB" or left.has(line))
+  })
+}
+
+// The lead's screen, once they've pasted this.
+fn pasted(list: Str) -> BrowserTab {
+  tab = lead().open_tab("/birds/enter")
+  tab.type("One bird to a line", list)
+  wait(5s)
+  tab
+}
+
+// Whether the preview starts with a problem on line 1 that says this, and nothing can be entered.
+fn refuses_first_line(tab: BrowserTab, why: Str) -> Bool {
+  tab.texts(css(".preview li:first-child .number")) == ["1"]
+    and tab.texts(css(".preview li:first-child .danger")).any(verdict => verdict.contains(why))
+    and tab.is_disabled(css(".entering button"))
+}
+
+test "a cell that runs over several lines is refused where it starts, whatever it holds"
+    with test_tabs {
+  play(() => {
+    codes = ["RB–YG", "R?-YG", "RB-YX", "RB-YG?", "RB-YG"]
+    ditto_marks = codes.map(code => "YR-BG,JH-2,,,,,\"\n{code},JH-3,,,,,\"")
+    for list in ditto_marks + ["RY-GB,,,,,,\"Shy\nand small\""] {
+      expect refuses_first_line(pasted(list), "several lines")
+    }
+  })
+}
+
+test "without their ditto marks both birds are entered, and the second can't be reserved"
+    with test_tabs {
+  play(() => {
+    stock_four_colors()
+    pasted("YR-BG,JH-2,,,,,\nRB-YG,JH-3,,,,,").click("Enter 2 birds")
+    expect worker("Ann").send(reserving(["RB-YG"])) fails e
+      and e.message == "A bird already wears RB-YG."
+  })
+}
+
+test "a cell in quotes may have commas" with test_tabs {
+  play(() => {
+    pasted(`RY-GB,JH-1,,,,"Rim, north side","Sings, loudly"`).click("Enter 1 bird")
+    [row] = lead().send(Server.birds.list()) else panic("there should be one bird")
+    expect lead().send(Server.birds.get(row.id)).bird.record
+      == Record { ring: "JH-1", place: "Rim, north side", remarks: "Sings, loudly" }
   })
 }
