@@ -68,6 +68,34 @@ test "each bird of a list is read, unless a line is refused" (notes: [(Cell, Cel
   expect found == ["RY-GB", "GG-RR", "BB-YY"]
 }
 
+type Code = readable | en_dash | unknown_band | wrong_letter | left_out
+
+table Code.text(self) -> Str {
+  :readable     => "RB-YG"
+  :en_dash      => "RB–YG"
+  :unknown_band => "R?-YG"
+  :wrong_letter => "RB-YX"
+  :left_out     => ""
+}
+
+test "each line that isn't blank is one bird or one problem, whatever is on the others" (
+  rows: List<(Code, Cell, Cell)>,
+) {
+  (separator, ending) = (each(",", "\t"), each("\n", "\r\n"))
+  var text = "", expected = List<(Int, Bool)>()
+  for at, (code, place, remarks) in rows {
+    text.add("{code.text()}{separator.repeat(5)}{place.text()}{separator}{remarks.text()}{ending}")
+    if code == :left_out and place == :blank and remarks == :blank { continue }
+
+    // A mark that opens the place may be closed at the end of the same line.
+    are_closed = (place is :blank | :word | :quoted and remarks is :blank | :word | :quoted)
+      or (place is :ditto | :opening_quote and remarks is :ditto | :closing_quote)
+    expected.push((at + 1, code == :readable and are_closed))
+  }
+
+  expect read(text).map(line => (line.number, line.reading is :bird(_))) == expected
+}
+
 test "remarks in quotes may have several lines" {
   lines = read("RY-GB,,,,,,\"Shy\nand small\"\nGG-RR")
   expect lines.map(line => line.number) == [1, 3]
