@@ -21,6 +21,7 @@
 - A field worker never erases a bird that was saved over 48 hours ago, or that someone else has changed or recorded a sighting of, even one that's struck out.
 - Only a lead changes the stock, except that a fitting or a replacement uses up exactly its own bands, and undoing it or striking it out gives them back.
 - Only a lead enters a bird that's already banded, or retires one.
+- When a list is entered, each line that isn't blank or its heading becomes exactly one bird.
 - Each change to a reservation, a bird, the stock or someone's spares is written in the history, and so is each replacement and striking, with what was done, by whom and when. A save that leaves a bird as it was isn't. The history is never rewritten.
 - The history truly says which order was reserved and which was fitted.
 - Every bird has its place and remarks saved with it, even if they're blank, and they're erased when it is.
@@ -67,7 +68,7 @@ Nobody joins without an invitation. There can be several leads, and each can dem
 - A combination that's held back after a lead's release is refused to its old holder too, until they dismiss the warning. Its bands are free at once. It doesn't stop a lead from entering that bird, or anyone from undoing an ordinary fitting.
 - Whoever may save a fitting may save its four bands in another order, even a twin's. The bird has that order everywhere, and is still its holder's. The order that was reserved is free at once. Leaving the order as it was makes an ordinary fitting.
 - Up to 500 banded birds are entered at once, all or none, and they take nothing from the stock. They may be look-alikes of other birds, and are then marked. One that's within a band of a reservation is refused until that's released or fitted.
-- In such a list, a species is its English name, its scientific one, or a short form such as G. fortis or fortis. Anything more, as in fortis x scandens, is refused. So is a quotation mark that would make one cell of other birds' lines.
+- In such a list, a species is its English name, its scientific one, or a short form such as G. fortis or fortis. Anything more, as in fortis x scandens, is refused.
 - Undoing a fitting erases the bird's record. It's refused if a look-alike of what was reserved has been entered since, or if one of its colors has been recounted, since that count may include its bands. A lead can retire it as entered by mistake instead.
 - A worker's 48 hours run from when the fitting was last saved, whatever its banding date. Retiring a bird and making it active again count as changes, and so does a lead's saving the fitting for them or striking out their sighting, but a call back before its fitting doesn't.
 - A bird's page says why its fitting can't be undone at the top of its history.

@@ -8,6 +8,8 @@ A finch study's stock of colored leg bands. It issues four-band combinations tha
 
 A code such as RY-GB is the left leg from the top down, and then the right. NOTES.md has the rules, and the open questions.
 
+Birds that are already banded are typed or pasted as a list, always one bird to a line. A cell that runs over several lines is refused, remarks included, and the preview names the line where it starts. Remarks of several lines can be typed on the bird's page.
+
 ## Starting it
 
     ADMIN_EMAIL=you@example.com ADMIN_PASSWORD=a-long-password stet run --watch

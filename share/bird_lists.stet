@@ -20,47 +20,45 @@ type Unreadable { why: Text }
 // Each line has a code, and may go on with a ring, species, sex, date, place and remarks. Tabs or
 // commas go between them. Blank lines are skipped, and so is a heading that begins with "Bands".
 pub fn read(text: Str) -> List<Line> {
-  var reader = if text.has('\t') { csv.reader(text, '\t') } else { csv.reader(text, ',') }
+  separator: csv.Separator = if text.has('\t') { '\t' } else { ',' }
   var lines = List<Line>()
-  loop {
-    has_row = reader.next() catch error {
-      lines.push(Line {
-        number: error.line,
-        reading: :problem("Check this line's quotation marks."),
-      })
-
-      return lines
-    }
-
-    if not has_row { return lines }
-    if reader.row.any(cell => hides_a_bird(cell)) {
-      why = "A quotation mark on this line would hide the birds below it."
-      lines.push(Line { number: reader.line, reading: :problem(why) })
+  for at, line in text.lines() {
+    cells = cells_of(line, separator) else {
+      why = "A cell can't run over several lines. Check this line's quotation marks."
+      lines.push(Line { number: at + 1, reading: :problem(why) })
       continue
     }
 
-    if reader.row.all(cell => cell.is_blank()) { continue }
-    if lines.is_empty() and cell_at(reader.row, 0).equals_no_case_ascii("bands") { continue }
-    lines.push(Line { number: reader.line, reading: read_row(reader.row) })
+    if are_blank(cells) { continue }
+    if lines.is_empty() and cell_at(cells, 0).equals_no_case_ascii("bands") { continue }
+    lines.push(Line { number: at + 1, reading: read_row(cells) })
   }
+
+  lines
 }
 
-// A cell in quotes may have several lines, as remarks from a spreadsheet do. But two stray marks,
-// such as ditto marks, also make one cell of the lines between them.
-fn hides_a_bird(cell: Str) -> Bool {
-  later_lines = cell.cut('\n').1 else return false
-  later_lines.lines().any(line => {
-    first_cell = unicode.trim(line.cut('\t').0.cut(',').0)
-    combinations.parse(first_cell) is not none
-  })
+// What else ends a line in text that's pasted from a word processor or a database.
+const other_line_breaks: [Str] = ["\r", "\u{b}", "\u{c}", "\u{85}", "\u{2028}", "\u{2029}"]
+
+// Each line is split by itself, since two stray quotation marks, such as ditto marks, would make
+// one cell of the lines between them. It's none unless its marks pair up and its cells are on one
+// line.
+fn cells_of(line: Str, separator: csv.Separator) -> List<Text>? {
+  rows = csv.rows(line, separator) catch _ { return none }
+  cells = rows.first() else return []
+  if cells.any(cell => other_line_breaks.any(it => unicode.trim(cell).contains(it))) { return none }
+  copy cells
 }
+
+// A tab is only in a cell if there are quotation marks around it, as two ditto marks would be.
+fn are_blank(cells: [Text]) -> Bool { cells.all(cell => cell.is_blank() and not cell.has('\t')) }
 
 fn read_row(cells: [Text]) -> Reading {
   :bird(read_bird(cells) catch unreadable { return :problem(unreadable.why) })
 }
 
 fn read_bird(cells: [Text]) -> NewBird {
-  if cells.size > 7 and not cells[7..].all(cell => cell.is_blank()) {
+  if cells.size > 7 and not are_blank(cells[7..]) {
     fail Unreadable { why: "This line has more than seven columns." }
   }
 

@@ -32,13 +32,14 @@ expect problem_in("RY-GB,,,adult").contains("isn't a sex")
 expect problem_in("RY-GB,,,,03/04/2026").contains("isn't a date")
 expect problem_in("RY-GB,,,,,,,Ann").contains("seven columns")
 expect problem_in(`RY-GB,"JH`).contains("quotation marks")
+expect problem_in("\t\"\t\"").contains("four color letters")
 
 test "any text can be read" (text: Text) { _ = read(text) }
 
 test "two ditto marks don't hide the bird between them" {
   lines = read("RY-GB,,,,,Crater rim\nGG-RR,,,,,\"\nBB-YY,,,,,\"\nKK-WW")
   expect lines.map(line => (line.number, line.reading is :bird(_)))
-    == [(1, true), (2, false), (4, true)]
+    == [(1, true), (2, false), (3, false), (4, true)]
 }
 
 type Cell = blank | word | ditto | opening_quote | closing_quote | quoted
@@ -96,10 +97,11 @@ test "each line that isn't blank is one bird or one problem, whatever is on the 
   expect read(text).map(line => (line.number, line.reading is :bird(_))) == expected
 }
 
-test "remarks in quotes may have several lines" {
-  lines = read("RY-GB,,,,,,\"Shy\nand small\"\nGG-RR")
-  expect lines.map(line => line.number) == [1, 3]
-  expect lines[0].reading is :bird(bird) and bird.record.remarks == "Shy\nand small"
+test "remarks can't have several lines, whatever ends the first" {
+  ending = each("\n", "\r\n", "\r", "\u{b}", "\u{c}", "\u{85}", "\u{2028}", "\u{2029}")
+  lines = read("GG-RR\nRY-GB,,,,,,\"Shy{ending}and small\"")
+  expect lines[1].number == 2
+  expect lines[1].reading is :problem(why) and why.contains("several lines")
 }
 
 expect problem_in("RY-GB,,fortis x scandens").contains("isn't a species")
