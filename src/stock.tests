@@ -2,9 +2,12 @@ import calls { ExportCall }
 import test_tabs { css }
 import server/scenarios { TestClient, anonymous, kill, start, wait }
 import ./account { lead, worker }
+import ./birds { seen_bird }
 import ./fitting { fitted }
 import ./main { play }
+import ./replacing { entered }
 import ./reservations { reserving }
+import ./sighting_log { sighting_of }
 
 // Has the lead add this many bands of each color.
 pub fn stock_up(counts: [(Color, BandCount)]) {
@@ -128,5 +131,47 @@ test "a count doesn't undo a fitting that's saved while its form is open"
     tab.type("Bands counted", "5")
     tab.click("Save the count")
     expect stock_of(ann, :red).in_stock == 5
+  })
+}
+
+fn stock_one_red() { stock_up([(:red, 1), (:yellow, 5), (:green, 5), (:blue, 5)]) }
+
+test "a color that has run out keeps its row, and its count stops a fitting from being undone"
+    with scenarios, test_tabs {
+  play(() => {
+    stock_one_red()
+    ann = worker("Ann")
+    id = fitted(ann, "RY-GB")
+    tab = lead().open_tab("/stock")
+    expect tab.texts(css("tbody .color-name")) == ["Red", "Yellow", "Green", "Blue"]
+    expect tab.texts(css("tbody tr:first-child .figure")) == ["0", "0", "0"]
+
+    tab.click("Recount red")
+    tab.type("Bands counted", "1")
+    tab.click("Save the count")
+    expect ann.send(Server.fitting.undo(seen_bird(id))) fails e
+      and e.message.contains("The red bands have been recounted since")
+    expect stock_of(ann, :red).in_stock == 1
+  })
+}
+
+test "a count stays open when the last band goes, and a striking then adds nothing to it"
+    with scenarios, test_tabs {
+  play(() => {
+    stock_one_red()
+    (bo, bird, tab) = (worker("Bo"), entered("RY-GB"), lead().open_tab("/stock"))
+    tab.click("Recount red")
+    tab.type("Bands counted", "1")
+    mistake = bo.send(sighting_of(bird, 1, "r???"))
+    wait(10s)
+    expect tab.has_text(css("dialog"), "The stock says 0.") and tab.value("Bands counted") == "1"
+
+    tab.click("Save the count")
+    expect tab.has_text(css("dialog"), "That wasn't saved, because this has changed")
+    expect stock_of(bo, :red).in_stock == 0
+    tab.click("Save the count")
+    expect stock_of(bo, :red).in_stock == 1
+    bo.send(Server.sighting_log.strike(bird, mistake))
+    expect stock_of(bo, :red).in_stock == 1
   })
 }
