@@ -3,6 +3,7 @@
 import random { Rng }
 import test_tabs { BrowserTab }
 import server/scenarios { TestClient, wait }
+import ../share/colors { Color }
 import ../share/records { Record }
 import ./account { lead, worker }
 import ./birds { seen_bird }
@@ -10,7 +11,7 @@ import ./main { play }
 import ./replacing { entered }
 import ./sighting_log { sighting_of }
 import ./stock { stock_of, stock_up }
-import ./fitting
+import ./fitting { fitted }
 import ./proposals { proposed }
 import ./reservations
 
@@ -43,11 +44,38 @@ test "the stock never shows more bands than there are" with scenarios, test_tabs
     for _ in 0..24 {
       was = camp.shown()
       camp.take_step(edit rng)
-      wait(10s)
-      if camp.counted is not none and camp.shown() != was { camp.is_count_stale = true }
-      expect camp.shown() <= camp.red_bands
+      camp.check_after_step(was)
     }
   })
+}
+
+test "nor does it when a color keeps running out, and the lead can always count that color"
+    with scenarios, test_tabs {
+  set_time_limit(5m)
+  seed = u32(each(0..30))
+  play(() => {
+    var rng = random.new(seed)
+    stock_up([(:red, 1)])
+    stock_up(plentiful.map(color => (color, 40)))
+    var camp = Camp {
+      ann: worker("Ann"),
+      office: lead().open_tab("/stock"),
+      old_bird: entered("RK-KK"),
+      red_bands: 1,
+    }
+
+    for turn in 0..24 {
+      was = camp.shown()
+      camp.take_scarce_step(edit rng, turn)
+      camp.check_after_step(was)
+    }
+  })
+}
+
+fn Camp.check_after_step(edit self, shown_before: Int) {
+  wait(10s)
+  if @counted is not none and @shown() != shown_before { @is_count_stale = true }
+  expect @shown() <= @red_bands
 }
 
 fn Camp.shown(self) -> Int { stock_of(@ann, :red).in_stock }
@@ -66,6 +94,34 @@ fn Camp.take_step(edit self, edit rng: Rng) {
       @red_bands -= 1
     }
     5 => @false_sightings.push(@mark_one_replaced())
+    6 => if @false_sightings.pop() is some(id) {
+      @ann.send(Server.sighting_log.strike(@old_bird, id))
+    }
+    else => if @counted is some(count) { @save_count(count) } else { @begin_count() }
+  }
+}
+
+const plentiful = [Color.yellow, Color.green, Color.blue, Color.white, Color.pink]
+
+// Red only comes one band at a time. The proposals would spare it, so Ann chooses by hand, and each
+// turn's combination is apart from the others.
+fn Camp.take_scarce_step(edit self, edit rng: Rng, turn: Int) {
+  has_red = stock_of(@ann, :red).free > 0
+  code = "R" + [turn / 5, turn, turn / 5 + turn].map(it => plentiful[it % 5].letter).join("")
+  match rng.below(10) {
+    0 => if has_red {
+      _ = if rng.below(2) == 0 { fitted(@ann, code) } else { @mark_one_replaced() }
+      @red_bands -= 1
+    } else {
+      stock_up([(:red, 1)])
+      @red_bands += 1
+    }
+    1 | 2 => if has_red { @mistakes.push(fitted(@ann, code)) }
+    3 => if @mistakes.pop() is some(id) {
+      is_undone = @ann.post_call(Server.fitting.undo(seen_bird(id))).status() == 200
+      if is_undone { @ann.send(Server.reservations.release(id)) }
+    }
+    4 | 5 => if has_red { @false_sightings.push(@mark_one_replaced()) }
     6 => if @false_sightings.pop() is some(id) {
       @ann.send(Server.sighting_log.strike(@old_bird, id))
     }

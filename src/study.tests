@@ -497,13 +497,10 @@ fn Study.compare_lists(self) {
     expect if proposal.twin is some(twin) { twins.has(letters(twin)) } else { twins.is_empty() }
   }
 
-  expect ann.send(Server.stock.list())
-    == palette
-      .map(color => {
-        (in_stock, reserved) = (@stock.get(color.letter) else 0, @set_aside(color.letter))
-        ColorStock { color, in_stock, reserved, free: in_stock - reserved }
-      })
-      .filter(row => row.in_stock > 0)
+  expect ann.send(Server.stock.list()) == palette.map(color => {
+    (in_stock, reserved) = (@stock.get(color.letter) else 0, @set_aside(color.letter))
+    ColorStock { color, in_stock, reserved, free: in_stock - reserved }
+  })
 
   expect ann.send(Server.reservations.list())
       .map(it => (it.id, letters(it.combination), it.holder, it.may_settle, it.is_called_back))
