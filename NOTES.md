@@ -12,7 +12,7 @@
 - A fitting takes exactly the four bands that were reserved, in whatever order they went on.
 - An order that wasn't the reserved one counts as newly issued, and so does the reserved one when that fitting is undone. Each has to differ in two positions from every other reservation, every active bird and whatever is held back.
 - The reservations and spares together never need more bands of a color than remain.
-- Neither a correct count, made while its form is open, nor undoing a mistaken fitting leaves the stock with more bands than there are.
+- A lead can save a correct count of any color that was ever stocked. Neither that count, made while its form is open, nor undoing a mistaken fitting or striking out a mistaken replacement leaves the stock with more bands than there are.
 - Only its holder or a lead can release a reservation, or mark it as fitted. Their release is never refused.
 - Only a lead calls back a reservation, and only someone else's. It then keeps its bands and its distance from the others until it's fitted, returned or released.
 - When a lead releases someone else's reservation, its holder is warned until they dismiss that themselves. Until then, or for thirty days, neither it nor a look-alike is proposed, or can be chosen by hand.
@@ -57,6 +57,7 @@ Nobody joins without an invitation. There can be several leads, and each can dem
 ## Other rules
 - There are twelve colors to choose from, each with its own letter. A delivery or a count can't take one over 100,000.
 - The stock counts every band that isn't on a bird, including those in someone's kit. A count below what's reserved is refused until enough has been released.
+- A color that has ever been in stock keeps its row on "Stock" at 0, and an open count stays open when its last band goes. A color that was never stocked has no row. Spares are only offered in colors that have bands.
 - A count is stopped once if that color's stock has changed since its form was opened, even if it has changed back. Open the form before counting.
 - Two combinations are twins if one leg is the same on both, and their other legs share a color. Those with no twin among the active birds, the reservations and the batch's earlier proposals are proposed first. A twin can still be reserved. A retired bird or a released reservation isn't anyone's twin.
 - Wherever a twin is proposed or chosen by hand, one of its twins is named before it's reserved. If one appears while the request is on its way, nothing is reserved, and the person is told.

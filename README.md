@@ -101,7 +101,7 @@ These hold for every change, including any kind that's added later, and are chec
 
 ## What's only tested
 - Which undoings, corrections, retirements, entries, deliveries and counts are accepted, and the lists and histories that the team is shown, including a bird's sightings, the spares and "Needs a band". src/study.tests compares those with a plain model, over random seasons with restarts.
-- That a correct count, or undoing a mistaken fitting or replacement, never leaves the stock with more bands than there really are. src/real_bands.tests plays them in random orders.
+- That a lead can count a color even when it has run out, and that a correct count, or undoing a mistaken fitting or replacement, never leaves the stock with more bands than there really are. src/real_bands.tests plays them in random orders.
 - That no invitation outlives the disabling or demoting of a lead. src/invitations.tests tries every link that was mailed, over random changes to the team.
 - The last tie between proposals, which goes by the order of the colors. A slow model works out whole batches.
 - That a code reads back as its combination, which is tried for every one, and that each band of a typed code stays on its leg.

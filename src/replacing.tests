@@ -104,7 +104,7 @@ test "four bands of one color take a spare and three free ones, if there are tha
 
     ann.send(returning(ann, :green, 1))
     _ = bo.send(replacing)
-    expect bo.send(Server.stock.list()).map(row => row.color) == [:red, :yellow, :blue]
+    expect counts_in_stock() == [4, 4, 0, 4]
     expect spares_held().is_empty()
   })
 }

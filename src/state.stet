@@ -120,7 +120,7 @@ pub type State {
   pub names: store.Table<Text, UserName> = store.Table(),
 
   // The bands that aren't on a bird, including those that are set aside for a reservation or as
-  // spares.
+  // spares. It has each color that was ever stocked, even at 0.
   pub stock: Map<Color, Size> = Map(),
 
   // How often each color's figure has changed, since it can change and then change back.

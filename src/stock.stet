@@ -10,15 +10,14 @@ pub data ColorStock { key color: Color, in_stock: Int, reserved: Int, free: Int 
 
 pub ColorStock is fields.Fields
 
+// A color that has run out is still listed, since its figure may be wrong and need a count.
 export query list(_user: User, db: State) -> List<ColorStock> {
-  Color.all
-    .map(color => ColorStock {
-      color,
-      in_stock: db.in_stock(color),
-      reserved: db.set_aside(color),
-      free: db.free(color),
-    })
-    .filter(row => row.in_stock > 0)
+  Color.all.filter(color => db.stock.has(color)).map(color => ColorStock {
+    color,
+    in_stock: db.in_stock(color),
+    reserved: db.set_aside(color),
+    free: db.free(color),
+  })
 }
 
 // A delivery adds to whatever is there, so it can't undo a fitting that's saved at the same time.
@@ -68,6 +67,7 @@ export mutation recount(
     )
   }
 
-  db.stock[color] = count
+  // Finding none of a color that was never stocked doesn't give it a row.
+  if count != was { db.stock[color] = count }
   history.add(edit db, edit tx, the_stock, :recounted(color, was, count))
 }

@@ -175,3 +175,27 @@ test "a count stays open when the last band goes, and a striking then adds nothi
     expect stock_of(bo, :red).in_stock == 1
   })
 }
+
+test "a color that's counted as 0 keeps its row through a restart, unless it was never stocked"
+    with scenarios, test_tabs {
+  play(() => {
+    stock_up([(:red, 3)])
+    for color in [Color.red, :white] { lead().send(counting(color, 0)) }
+    kill()
+    start([])
+    tab = lead().open_tab("/stock")
+    expect tab.texts(css("tbody .color-name")) == ["Red"]
+    expect tab.texts(css(".stats dd"))[..3] == ["0", "0", "0 birds"]
+  })
+}
+
+test "spares aren't offered in a color that has run out" with scenarios, test_tabs {
+  play(() => {
+    stock_one_red()
+    ann = worker("Ann")
+    _ = fitted(ann, "RY-GB")
+    tab = ann.open_tab("/")
+    tab.click("Reserve spares")
+    expect tab.texts(css("dialog option")) == ["Yellow", "Green", "Blue"]
+  })
+}

@@ -19,11 +19,12 @@ import ./spare_forms { MySpares }
 
 view KitScreen() at "/" in TeamLayout {
   live me = await Server.account.me()
-  live colors = await Server.stock.list()
+  live stock_rows = await Server.stock.list()
   live mine = await Server.reservations.mine()
   live warnings = await Server.recalls.mine()
   live my_spares = await Server.spares.mine()
   live needy = await Server.lost_bands.list()
+  live colors = @stock_rows.filter(row => row.in_stock > 0).map(row => row.color)
   live kit = @mine.filter(listed => not listed.is_called_back)
   live has_bands_to_pack = not @kit.is_empty() or not @my_spares.is_empty()
 
@@ -53,7 +54,7 @@ view KitScreen() at "/" in TeamLayout {
           for listed in @mine { <KitCard listed={listed}/> }
         </ul>
       }
-      <MySpares rows={@my_spares} in_stock={@colors.map(row => row.color)}/>
+      <MySpares rows={@my_spares} in_stock={@colors}/>
     </section>
     <ProposalList/>
   </div>
