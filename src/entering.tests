@@ -150,3 +150,40 @@ test "a cell in quotes may have commas" with test_tabs {
       == Record { ring: "JH-1", place: "Rim, north side", remarks: "Sings, loudly" }
   })
 }
+
+const column_order = "Bands, Ring, Species, Sex, Banded on (or Date), Place, Remarks"
+
+test "a list is refused if its heading has other columns, so a place doesn't become a ring"
+    with test_tabs {
+  separator = each(",", "\t")
+  play(() => {
+    for heading in ["Bands, Place", "Bands, Species, Ring", "Bands, , Species"] {
+      list = "{heading}\nRY-GB, JH-1".replace(",", separator)
+      expect refuses_first_line(pasted(list), column_order)
+    }
+  })
+}
+
+test "a heading may name the first few columns, or all of them" with test_tabs {
+  heading = each("Bands", "bands , RING,,", "Bands, Ring, Species, Sex, Date, Place, Remarks")
+  list = "{heading}\nRY-GB, JH-1".replace(",", each(",", "\t"))
+  play(() => {
+    pasted(list).click("Enter 1 bird")
+    expect register() == ["RY-GB JH-1"]
+  })
+}
+
+test "a second code on a line isn't taken for a ring" with test_tabs {
+  play(() => {
+    for list in ["RY-GB, GG-WR", "RY-GB, ggwr"] {
+      expect refuses_first_line(pasted(list), "reads as a combination")
+    }
+
+    pasted("RY-GB, GG-12").click("Enter 1 bird")
+    expect register() == ["RY-GB GG-12"]
+  })
+}
+
+fn register() -> List<Text> {
+  lead().send(Server.birds.list()).map(row => "{row.combination} {row.ring}")
+}
