@@ -134,3 +134,49 @@ test "a species is read by each of its names, but not once something else is sai
 test "no-break spaces around a cell are ignored" {
   expect read("Bands\u{a0}\nRY-GB\u{a0},\u{a0},\u{a0}fortis") == read("Bands\nRY-GB,,fortis")
 }
+
+// What someone might write in a heading, the column that it means, and what they'd put under it.
+table Title | word: Str   | column: Int? | value: Str {
+  bands     | "Bands"     | 0            | "RY-GB"
+  ring      | "Ring"      | 1            | "JH-1"
+  species   | "Species"   | 2            | "fortis"
+  sex       | "Sex"       | 3            | "F"
+  banded_on | "Banded on" | 4            | "2026-03-14"
+  date      | "Date"      | 4            | "2026-03-14"
+  place     | "Place"     | 5            | "Nest 4"
+  remarks   | "Remarks"   | 6            | "Shy"
+  code      | "Code"      | none         | "RY-GB"
+  nest      | "Nest"      | none         | "Nest 4"
+  blank     | ""          | none         | ""
+}
+
+test "a heading is accepted just if each name is over its own column" (ending: List<Title>) {
+  in_order = [Title.bands, :ring, :species, :sex, each(Title.banded_on, :date), :place, :remarks]
+  var titles = in_order[..each(0..=7)] + ending
+  separator = each(",", "\t")
+  heading = titles.map(title => " {title.word} ").join(separator)
+  row = titles.map(title => title.value).join(separator)
+  lines = read("\n{each(copy heading, heading.upper_ascii())}\n{row}")
+
+  while titles.last() == :blank { _ = titles.pop() }
+  if titles.is_empty() {
+    expect lines.is_empty()
+  } else if titles.map(title => title.column) == List.filled_by(titles.size, at => some(at)) {
+    expect lines.map(line => (line.number, line.reading is :bird(_))) == [(3, true)]
+  } else {
+    expect lines[0].number == 2
+      and lines[0].reading is :problem(why)
+      and why.contains("Bands, Ring, Species, Sex, Banded on (or Date), Place, Remarks")
+  }
+}
+
+test "only the first line that isn't blank can be a heading" {
+  lines = read(each("Bands\nBands, Ring", "RY-GB\nBands, Ring"))
+  expect lines.last() is some(line) and line.number == 2 and line.reading is :problem(_)
+}
+
+test "no way of writing a second bird's code passes as a ring" (second: Combination) {
+  code = second.code().replace("-", each("-", "", " ", "/", " - ", "–", "\u{2011}", "\u{a0}"))
+  expect problem_in("RY-GB, {each(copy code, code.lower_ascii())}").contains("combination")
+  expect read("RY-GB, {code}1")[0].reading is :bird(_)
+}
