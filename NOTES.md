@@ -70,6 +70,8 @@ Nobody joins without an invitation. There can be several leads, and each can dem
 - Whoever may save a fitting may save its four bands in another order, even a twin's. The bird has that order everywhere, and is still its holder's. The order that was reserved is free at once. Leaving the order as it was makes an ordinary fitting.
 - Up to 500 banded birds are entered at once, all or none, and they take nothing from the stock. They may be look-alikes of other birds, and are then marked. One that's within a band of a reservation is refused until that's released or fitted.
 - In such a list, a species is its English name, its scientific one, or a short form such as G. fortis or fortis. Anything more, as in fortis x scandens, is refused.
+- A list needs no heading. If it has one, that's its first line that isn't blank, and names the columns in their order, or the first few of them: Bands, Ring, Species, Sex, Banded on (or Date), Place, Remarks. Case, spaces around a name and blank cells at the end don't matter. Any other first line without a code is refused, with a message that gives that order.
+- In a list, a ring that reads as a whole combination is refused, even with a dash for its hyphen. A bird that really has such a ring can be given it on its own page.
 - Undoing a fitting erases the bird's record. It's refused if a look-alike of what was reserved has been entered since, or if one of its colors has been recounted, since that count may include its bands. A lead can retire it as entered by mistake instead.
 - A worker's 48 hours run from when the fitting was last saved, whatever its banding date. Retiring a bird and making it active again count as changes, and so does a lead's saving the fitting for them or striking out their sighting, but a call back before its fitting doesn't.
 - A bird's page says why its fitting can't be undone at the top of its history.

@@ -18,10 +18,10 @@ pub data Line { key number: Int, reading: Reading }
 type Unreadable { why: Text }
 
 // Each line has a code, and may go on with a ring, species, sex, date, place and remarks. Tabs or
-// commas go between them. Blank lines are skipped, and so is a heading that begins with "Bands".
+// commas go between them. Blank lines are skipped, and so is a heading that names those columns.
 pub fn read(text: Str) -> List<Line> {
   separator: csv.Separator = if text.has('\t') { '\t' } else { ',' }
-  var lines = List<Line>()
+  var lines = List<Line>(), has_heading = false
   for at, line in text.lines() {
     cells = cells_of(line, separator) else {
       why = "A cell can't run over several lines. Check this line's quotation marks."
@@ -30,8 +30,14 @@ pub fn read(text: Str) -> List<Line> {
     }
 
     if are_blank(cells) { continue }
-    if lines.is_empty() and cell_at(cells, 0).equals_no_case_ascii("bands") { continue }
-    lines.push(Line { number: at + 1, reading: read_row(cells) })
+    is_first = lines.is_empty() and not has_heading
+    if is_first and is_heading(cells) {
+      has_heading = true
+      continue
+    }
+
+    reading = if is_first { read_first_row(cells) } else { read_row(cells) }
+    lines.push(Line { number: at + 1, reading })
   }
 
   lines
@@ -53,6 +59,40 @@ fn cells_of(line: Str, separator: csv.Separator) -> List<Text>? {
 // A tab is only in a cell if there are quotation marks around it, as two ditto marks would be.
 fn are_blank(cells: [Text]) -> Bool { cells.all(cell => cell.is_blank() and not cell.has('\t')) }
 
+table column_named(name: Str) -> Int? {
+  "bands"               => 0
+  "ring"                => 1
+  "species"             => 2
+  "sex"                 => 3
+  "banded on" or "date" => 4
+  "place"               => 5
+  "remarks"             => 6
+  else                  => none
+}
+
+// Cells are read by their position, so a heading in any other order could make a place public.
+fn is_heading(cells: [Text]) -> Bool {
+  for column, cell in cells {
+    if column_named(unicode.trim(cell).lower_ascii()) != column {
+      return are_blank(cells[column..])
+    }
+  }
+
+  true
+}
+
+const heading_rule = "A heading has to name these columns, or the first few, in this order: Bands, Ring, Species, Sex, Banded on (or Date), Place, Remarks."
+
+// Without a code, it may have been meant as a heading.
+fn read_first_row(cells: [Text]) -> Reading {
+  code = cell_at(cells, 0)
+  if combinations.parse(code) is not none { return read_row(cells) }
+  if column_named(code.lower_ascii()) is not none { return :problem(heading_rule) }
+  :problem("{not_a_code(code)} {heading_rule}")
+}
+
+fn not_a_code(cell: Str) -> Text { "“{cell}” isn't four color letters, such as RY-GB." }
+
 fn read_row(cells: [Text]) -> Reading {
   :bird(read_bird(cells) catch unreadable { return :problem(unreadable.why) })
 }
@@ -63,8 +103,7 @@ fn read_bird(cells: [Text]) -> NewBird {
   }
 
   code = cell_at(cells, 0)
-  combination = combinations.parse(code)
-    else fail Unreadable { why: "“{code}” isn't four color letters, such as RY-GB." }
+  combination = combinations.parse(code) else fail Unreadable { why: not_a_code(code) }
 
   record = Record {
     ring: read_ring(cell_at(cells, 1)),
@@ -83,7 +122,24 @@ fn cell_at(cells: [Text], column: Int) -> Text { Text(unicode.trim(cells.get(col
 
 fn read_ring(cell: Str) -> Ring? {
   if cell.is_empty() { return none }
+  if combinations.parse(with_plain_marks(cell)) is not none {
+    fail Unreadable {
+      why: "“{cell}” reads as a combination, and not as a ring. Give each bird its own line.",
+    }
+  }
+
   some(Ring.of(Text(cell)) else fail Unreadable { why: "The ring number is too long." })
+}
+
+// A word processor may have turned a code's hyphen into a dash, or its space into a no-break one.
+fn with_plain_marks(cell: Str) -> Text {
+  var plain = ""
+  for character in cell.chars {
+    is_dash = character is '\u{2010}'..='\u{2015}' | '\u{2212}'
+    plain.push_char(if is_dash { '-' } else if character.is_space() { ' ' } else { character })
+  }
+
+  plain
 }
 
 fn read_species(cell: Str) -> Species {
