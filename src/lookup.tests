@@ -1,4 +1,4 @@
-import test_tabs { css, open_tab }
+import test_tabs { BrowserTab, css, open_tab }
 import server/scenarios { anonymous }
 import ../share/records { Record }
 import ../share/glimpses { seen }
@@ -113,5 +113,45 @@ test "a code with one band on its left leg finds that bird, and not one with two
     tab = open_tab("/lookup")
     tab.type("Or type the code", "R-GB")
     expect tab.texts(css(".matches .code")) == ["RY-GB"]
+  })
+}
+
+// A visitor's screen once they've typed this, in a study of RY-GB and YG-BW.
+fn looking_up(code: Str) -> BrowserTab {
+  enter_birds(["RY-GB", "YG-BW"])
+  tab = open_tab("/lookup")
+  tab.type("Or type the code", code)
+  tab
+}
+
+test "a code with three bands on a leg is refused, even if the other leg has none" with test_tabs {
+  play(() => {
+    tab = looking_up(each("-YGB", "/YGB", "RYG-", "R-YGB"))
+    expect tab.texts(css(".found .code")).is_empty()
+    expect tab.has_text(css(".findings"), "A code has four color letters.")
+  })
+}
+
+test "bands after a leading hyphen are drawn on the right leg" with test_tabs {
+  play(() => {
+    tab = looking_up("-GB")
+    expect tab.texts(css(".finch .leg-band")) == ["?", "?", "G", "B"]
+    expect tab.is_visible("Pick 1 more band to see who it is.")
+  })
+}
+
+test "a question mark, a code's start and a code with spaces around it all find the bird"
+    with test_tabs {
+  play(() => {
+    expect looking_up(each("?YGB", "RYG", " RY-GB ")).texts(css(".matches .code")) == ["RY-GB"]
+  })
+}
+
+test "a lower band that's typed alone on its leg may have slipped" with test_tabs {
+  play(() => {
+    tab = looking_up("Y-GB")
+    expect tab.texts(css(".matches .code")).is_empty()
+    expect tab.is_visible("If the band that's alone on its leg has slipped")
+    expect tab.texts(css(".near-misses .code")) == ["RY-GB"]
   })
 }
