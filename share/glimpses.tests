@@ -50,6 +50,44 @@ test "however the legs are written, no band is read as being on the other one" {
     == if left.size == 2 and right.size == 2 { some("RY-GB") } else { none }
 }
 
+test "a leg that's left empty gets none of the other's bands" {
+  (leg, within) = (each("G", "GB", "GBW", "GBWK"), each("", " ", "/"))
+  (between, around) = (each("-", " - ", "/", "--"), each("", " "))
+  (left, right) = each((leg, ""), ("", leg))
+  code = "{around}{written(left, right, within, between)}{around}"
+  if parse(code) is some(glimpse) {
+    expect letters_on(glimpse.left_upper, glimpse.left_lower) == left
+    expect letters_on(glimpse.right_upper, glimpse.right_lower) == right
+  } else {
+    expect leg.size > 2 or (within != "" and leg.size == 2)
+  }
+}
+
+type Gap = nothing | hyphen | slash | space
+
+table Gap.text(self) -> Str {
+  :nothing => ""
+  :hyphen  => "-"
+  :slash   => "/"
+  :space   => " "
+}
+
+test "whatever is put around and between the bands, the legs are only parted at a mark" {
+  letters = "RYGB"[..each(1..=4)]
+  gaps = List.filled_by(letters.size + 1, _ => Gap.all[each(0..4)])
+  var code = Text(gaps[0].text()), marked = List<Int>()
+  for at in 0..letters.size { code.add("{letters[at..at + 1]}{gaps[at + 1].text()}") }
+  for at, gap in gaps {
+    if gap is :hyphen | :slash or (gap == :space and 0 < at < letters.size) { marked.push(at) }
+  }
+
+  expect parse(code) == parse(code.trim())
+  glimpse = parse(code) else return
+  left = letters_on(glimpse.left_upper, glimpse.left_lower)
+  expect left + letters_on(glimpse.right_upper, glimpse.right_lower) == letters
+  expect if marked.is_empty() { left.size == min(2, letters.size) } else { marked.has(left.size) }
+}
+
 expect seen("R-GB").code() == "R?-GB" and seen(each("RY-G", "RYG")).code() == "RY-G?"
 
 test "any text can be read" (code: Text) { _ = (parse(code), combinations.parse(code)) }
