@@ -9,6 +9,7 @@
 ### Combinations
 - A reserved combination differs in at least two positions from every other one that's reserved or on a bird, even when two people reserve at once.
 - Any three bands of a reserved or fitted combination find it, and no other that was issued, unless a lead has made one of the two birds active again.
+- A typed band is never read as being on the other leg.
 - A fitting takes exactly the four bands that were reserved, in whatever order they went on.
 - An order that wasn't the reserved one counts as newly issued, and so does the reserved one when that fitting is undone. Each has to differ in two positions from every other reservation, every active bird and whatever is held back.
 - The reservations and spares together never need more bands of a color than remain.
@@ -77,7 +78,7 @@ Nobody joins without an invitation. There can be several leads, and each can dem
 - A bird's page says why its fitting can't be undone at the top of its history.
 - A retired bird keeps its record and its sightings, and only a lead can change those. Lookups leave it out, and its combination may be issued again. A lead may make it active again beside a look-alike, and both are then marked.
 - A lookup needs three bands or four, and finds reservations as well as birds. With four, it also lists those that are one color away.
-- A hyphen, a slash or a space parts a code's legs, so R-GB has one band on the left. A code is refused if it has three bands on a leg, or three in all and could be parted in two places.
+- A hyphen, a slash or a space parts a code's legs, so R-GB has one band on the left, and -GB has none. Spaces around a code count for nothing. A code is refused if it has three bands on a leg, as -YGB and RYG- do, or fewer than four in all and could be parted in two places, as -Y-GB could.
 - The page shows the stock's latest 20 deliveries and counts, its latest 20 spares and replacements, and a bird's latest 200 events. A sighting that replaces nothing is in the bird's list of sightings, and not in its history.
 - A sighting's place and remarks have a bird's limits. From a lookup, the bands that match start as seen, and any other as not read. A band can be replaced without having been missing.
 - A sighting is refused if its bird has been saved again in another order since its form was opened.

@@ -116,14 +116,12 @@ const marks: [u8] = ['-', '/', ' ']
 // Returns the letters on a code's left leg and on its right, as capitals. The legs are parted by a
 // hyphen, a slash or a space, or else after two letters. It's none if that could be in two places.
 pub fn legs_of(code: Str) -> (List<u8>, List<u8>)? {
-  capitals = code.bytes.upper_ascii()
-  letters = capitals.filter(byte => not marks.has(byte))
-  is_one_word = capitals.contains(letters)
-  partings = marks.filter_map(mark => letters_before(mark, code))
-  left_size = if letters.size == 4 and (partings.is_empty() or partings.has(2)) {
-    2
-  } else if is_one_word {
+  letters = code.bytes.upper_ascii().filter(byte => not marks.has(byte))
+  partings = partings_in(code, letters.size)
+  left_size = if partings.is_empty() {
     min(2, letters.size)
+  } else if letters.size == 4 and partings.has(2) {
+    2
   } else if partings.min() == partings.max() {
     try partings.min()
   } else {
@@ -133,11 +131,30 @@ pub fn legs_of(code: Str) -> (List<u8>, List<u8>)? {
   (copy letters[..left_size], copy letters[left_size..])
 }
 
-// It's none unless this mark divides the letters in just one place.
-fn letters_before(mark: u8, code: Str) -> Int? {
-  sizes = code.bytes.split(mark).list().map(part => part.count(byte => not marks.has(byte)))
-  [left_size, _] = sizes.filter(size => size > 0) else return none
-  left_size
+// Where the marks might part the legs, as numbers of letters on the left one.
+fn partings_in(code: Str, letter_count: Int) -> List<Int> {
+  places = marks.map(mark => places_between_letters(mark, code))
+  var partings = places.filter(it => it.size == 1).map(it => it[0])
+
+  // At either end, a hyphen or a slash leaves a leg empty, but a space counts for nothing.
+  written = code.bytes.filter(byte => byte != ' ')
+  if written.first() is some('-' | '/') { partings.push(0) }
+  if written.last() is some('-' | '/') { partings.push(letter_count) }
+
+  // A mark that's in several places, as the space is in R Y - G B, only counts if no other does.
+  if partings.is_empty() { places.flat_map(it => it) } else { partings }
+}
+
+// How many letters come before each place where this mark has letters on both sides.
+fn places_between_letters(mark: u8, code: Str) -> List<Int> {
+  var places = List<Int>(), before = 0
+  for part in code.bytes.split(mark) {
+    size = part.count(byte => not marks.has(byte))
+    if before > 0 and size > 0 { places.push(before) }
+    before += size
+  }
+
+  places
 }
 
 pub fn parse(code: Str) -> Combination? {

@@ -89,5 +89,7 @@ test "whatever is put around and between the bands, the legs are only parted at 
 }
 
 expect seen("R-GB").code() == "R?-GB" and seen(each("RY-G", "RYG")).code() == "RY-G?"
+expect parse(each("R-YG-B", "-RYGB", "-Y-GB", "RY-G-")) is none
+expect seen(each("- RY-GB", "RY-GB/", "R-Y-G-B")).code() == "RY-GB"
 
 test "any text can be read" (code: Text) { _ = (parse(code), combinations.parse(code)) }
