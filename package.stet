@@ -13,6 +13,8 @@ limits src/main.stet
 // The sites that the page may load from or send to. It checks each address against this as it runs (stet doc NEEDS, Pages).
 limits site
   may connect to self
+  // These close on a tap outside them, and a form would lose what's in it. Use layout.FormDialog.
+  nobody may use widgets/dialog.Dialog, widgets/dialog.Sheet
 
 ui site/
 shared share/  // Both the server and the page may import these files, so anyone can read them.
