@@ -79,6 +79,7 @@ Nobody joins without an invitation. There can be several leads, and each can dem
 - A retired bird keeps its record and its sightings, and only a lead can change those. Lookups leave it out, and its combination may be issued again. A lead may make it active again beside a look-alike, and both are then marked.
 - A lookup needs three bands or four, and finds reservations as well as birds. With four, it also lists those that are one color away.
 - A hyphen, a slash or a space parts a code's legs, so R-GB has one band on the left, and -GB has none. Spaces around a code count for nothing. A code is refused if it has three bands on a leg, as -YGB and RYG- do, or fewer than four in all and could be parted in two places, as -Y-GB could.
+- A tap or a click outside an open form leaves it open, with all that's in it. Cancel and Escape close it, and save nothing.
 - The page shows the stock's latest 20 deliveries and counts, its latest 20 spares and replacements, and a bird's latest 200 events. A sighting that replaces nothing is in the bird's list of sightings, and not in its history.
 - A sighting's place and remarks have a bird's limits. From a lookup, the bands that match start as seen, and any other as not read. A band can be replaced without having been missing.
 - A sighting is refused if its bird has been saved again in another order since its form was opened.

@@ -113,7 +113,7 @@ These hold for every change, including any kind that's added later, and are chec
 - Accounts, dates, pasted lists, the two downloads, and all that the page shows, including its warnings of twins, the history's wording, the legs that are drawn as bands are arranged, and what's left off the field sheet.
 
 ## The page's parts
-It uses Stet's look, data tables, dialogs, menus, toasts, avatars, icons and relative times. The species are a plain select and not a combobox, since there are only seventeen. A lookup's colors are buttons and not a menu, so that each band takes one tap, and a sighting's bands are radio buttons for the same reason. "Needs a band" and the kit's spares are plain lists, since they're printed whole and a data table shows a page at a time. Bands are put in another order by tapping two, and not with extra/sortable, since that shifts the rows in between, and so would move a band to the other leg when two have only traded places.
+It uses Stet's look, data tables, dialogs, menus, toasts, avatars, icons and relative times. A form opens in the kind of dialog that a tap outside doesn't close, and package.stet forbids the others. The species are a plain select and not a combobox, since there are only seventeen. A lookup's colors are buttons and not a menu, so that each band takes one tap, and a sighting's bands are radio buttons for the same reason. "Needs a band" and the kit's spares are plain lists, since they're printed whole and a data table shows a page at a time. Bands are put in another order by tapping two, and not with extra/sortable, since that shifts the rows in between, and so would move a band to the other leg when two have only traded places.
 
 ## Putting it online
 Stet's pages are experimental, and `stet doc KNOWN.pages` lists their known bugs.

@@ -15,7 +15,7 @@ import ../../src/sighting_log
 import ./band_views { BandRow, MissingBands, describe }
 import ./finch { Finch }
 import ./history_list { HistoryList }
-import ./layout { TeamLayout }
+import ./layout { FormDialog, TeamLayout }
 import ./record_fields { RecordFields }
 import ./sighting_form { SightingButton }
 import ./sighting_list { SightingTable }
@@ -166,7 +166,7 @@ view BirdButtons(page: BirdPage) {
 view EditDialog(bird: ShownBird, on.close) {
   var draft = Draft.of(bird.record)
 
-  <dialog.Dialog aria-label="Edit the record" on.close={on.close()}>
+  <FormDialog aria-label="Edit the record" on.close={on.close()}>
     <form
       edits={edit @draft}
       key={bird.id}
@@ -182,5 +182,5 @@ view EditDialog(bird: ShownBird, on.close) {
         <button class="primary">"Save"</button>
       </footer>
     </form>
-  </dialog.Dialog>
+  </FormDialog>
 }

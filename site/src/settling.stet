@@ -10,6 +10,7 @@ import ../../src/fitting
 import ../../src/reservations { Listed }
 import ./arranging { Arranger }
 import ./finch { Legs }
+import ./layout { FormDialog }
 import ./record_fields { RecordFields }
 
 // Birds tend to come from one net in a row, so each form starts with the last one's place.
@@ -67,7 +68,7 @@ view FitDialog(listed: Listed, on.close) {
   var arranged = listed.combination
   live worn = if @is_rearranged { @arranged } else { listed.combination }
 
-  <dialog.Dialog aria-label="Mark as fitted" on.close={on.close()}>
+  <FormDialog aria-label="Mark as fitted" on.close={on.close()}>
     <form edits={edit @draft} key={listed.id} on.submit={await fit(listed, @worn, form)}>
       <div class="fit-heading">
         <Legs combination={@worn}/>
@@ -86,7 +87,7 @@ view FitDialog(listed: Listed, on.close) {
         <button class="primary">"Save the bird"</button>
       </footer>
     </form>
-  </dialog.Dialog>
+  </FormDialog>
 }
 
 // The dialog then goes with its reservation.

@@ -1,6 +1,5 @@
 // Recording a sighting, from a bird's page or from a lookup.
 import icons { Icon }
-import widgets/dialog
 import widgets/toasts
 import ../../share/colors { Color }
 import ../../share/combinations { Combination, Position }
@@ -8,7 +7,7 @@ import ../../share/island
 import ../../share/sightings { BandState, BandStates, Report }
 import ../../src/sighting_log
 import ./band_views { Band }
-import ./layout { Field }
+import ./layout { Field, FormDialog }
 
 // `start` is how the form's bands begin.
 pub view SightingButton(bird_id: Text, combination: Combination, start: BandStates, ...button) {
@@ -37,7 +36,7 @@ view SightingDialog(bird_id: Text, combination: Combination, start: BandStates, 
     await on.close()
   }
 
-  <dialog.Dialog class="sighting-form" aria-label="New sighting" on.close={on.close()}>
+  <FormDialog class="sighting-form" aria-label="New sighting" on.close={on.close()}>
     // allow(unchecked-edit): it only adds, and its fields start from today and from the lookup
     <form key={bird_id} on.submit={await save(form)}>
       <h2>"A sighting of {@shown}"</h2>
@@ -56,7 +55,7 @@ view SightingDialog(bird_id: Text, combination: Combination, start: BandStates, 
         <button class="primary">"Save the sighting"</button>
       </footer>
     </form>
-  </dialog.Dialog>
+  </FormDialog>
 }
 
 view BandChoices(position: Position, color: Color, start: BandState) {

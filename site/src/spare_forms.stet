@@ -1,10 +1,9 @@
 // Reserving spares, and returning them.
 import calls
-import widgets/dialog
 import ../../share/colors { Color }
 import ../../src/spares { Holding, SpareRow }
 import ./band_views { NamedBand }
-import ./layout { Field }
+import ./layout { Field, FormDialog }
 
 // `in_stock` has the colors that can be asked for.
 pub view MySpares(rows: List<SpareRow>, in_stock: List<Color>) {
@@ -36,7 +35,7 @@ pub view MySpares(rows: List<SpareRow>, in_stock: List<Color>) {
 }
 
 view ReserveDialog(in_stock: List<Color>, on.close) {
-  <dialog.Dialog aria-label="Spares to reserve" on.close={on.close()}>
+  <FormDialog aria-label="Spares to reserve" on.close={on.close()}>
     <form
       on.submit={
         await Server.spares.reserve(form)
@@ -56,7 +55,7 @@ view ReserveDialog(in_stock: List<Color>, on.close) {
         <button class="primary">"Reserve them"</button>
       </footer>
     </form>
-  </dialog.Dialog>
+  </FormDialog>
 }
 
 pub view ReturnSparesButton(row: SpareRow) {
@@ -68,7 +67,7 @@ pub view ReturnSparesButton(row: SpareRow) {
 
   <button class="small ghost" aria-label={@title} on.click={@is_returning = true}>"Return"</button>
   if @is_returning {
-    <dialog.Dialog aria-label="Spares to return" on.close={@is_returning = false}>
+    <FormDialog aria-label="Spares to return" on.close={@is_returning = false}>
       <form
         key={row.id}
         on.submit={
@@ -84,6 +83,6 @@ pub view ReturnSparesButton(row: SpareRow) {
           <button class="primary">"Return them"</button>
         </footer>
       </form>
-    </dialog.Dialog>
+    </FormDialog>
   }
 }

@@ -1,12 +1,11 @@
 // The lead's two ways to change the stock.
 import calls
-import widgets/dialog
 import ../../share/colors { Color }
 import ../../src/stock { ColorStock, Tally }
-import ./layout { Field }
+import ./layout { Field, FormDialog }
 
 pub view AddBandsDialog(on.close) {
-  <dialog.Dialog aria-label="Add bands" on.close={on.close()}>
+  <FormDialog aria-label="Add bands" on.close={on.close()}>
     <form
       on.submit={
         await Server.stock.add(form)
@@ -28,14 +27,14 @@ pub view AddBandsDialog(on.close) {
         <button class="primary">"Add to the stock"</button>
       </footer>
     </form>
-  </dialog.Dialog>
+  </FormDialog>
 }
 
 pub view RecountDialog(row: ColorStock, tally: Tally, on.close) {
   // Counting takes a while, so a change matters even if it comes before anything is typed.
   live decision = calls.deciding_on(tally)
 
-  <dialog.Dialog aria-label="Recount" on.close={on.close()}>
+  <FormDialog aria-label="Recount" on.close={on.close()}>
     <form
       key={row.color}
       on.submit={
@@ -53,5 +52,5 @@ pub view RecountDialog(row: ColorStock, tally: Tally, on.close) {
         <button class="primary">"Save the count"</button>
       </footer>
     </form>
-  </dialog.Dialog>
+  </FormDialog>
 }
