@@ -1,9 +1,7 @@
 # Notes
 
 ## Open questions
-- **What should happen when the order that a bird wears is within a band of another bird, or of someone's reservation?** The ticket doesn't say, and saving it would break the rule that issued combinations differ in two positions. So it's refused, and the person is told to keep the reservation and ask a lead. It can be saved once the other reservation is returned. Beside another bird, even one that a lead entered, a lead still has to enter it and recount, and two active birds can never have the very same order.
-- **Should undoing a fitting in another order be refused if the order that was reserved has been taken since?** It is, by the same rule, since that order was free at once. So the bird can't be rearranged while that one or a look-alike is reserved or on a bird. A lead can retire it as entered by mistake, and enter it as it is.
-- **Should a combination that's held back after a lead's release stop those two as well?** It does, since it may be on a bird. It still doesn't stop an ordinary fitting from being undone.
+There are none.
 
 ## Rules that must always hold
 ### Combinations
@@ -69,6 +67,7 @@ Nobody joins without an invitation. There can be several leads, and each can dem
 - A call back can't be taken back, and a second one changes nothing. If its fitting is undone, it's an ordinary reservation again.
 - A combination that's held back after a lead's release is refused to its old holder too, until they dismiss the warning. Its bands are free at once. It doesn't stop a lead from entering that bird, or anyone from undoing an ordinary fitting.
 - Whoever may save a fitting may save its four bands in another order, even a twin's. The bird has that order everywhere, and is still its holder's. The order that was reserved is free at once. Leaving the order as it was makes an ordinary fitting.
+- Another order is refused if it's within a band of an active bird, another reservation or whatever is held back, and the person is told to keep the reservation and ask a lead. Undoing such a fitting is refused if the same goes for the order that was reserved.
 - Up to 500 banded birds are entered at once, all or none, and they take nothing from the stock. They may be look-alikes of other birds, and are then marked. One that's within a band of a reservation is refused until that's released or fitted.
 - In such a list, a species is its English name, its scientific one, or a short form such as G. fortis or fortis. Anything more, as in fortis x scandens, is refused.
 - A list needs no heading. If it has one, that's its first line that isn't blank, and names the columns in their order, or the first few of them: Bands, Ring, Species, Sex, Banded on (or Date), Place, Remarks. Case, spaces around a name and blank cells at the end don't matter. Any other first line without a code is refused, with a message that gives that order.
