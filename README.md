@@ -90,9 +90,12 @@ These hold for every change, including any kind that's added later, and are chec
 - It's saved with that date and those bands, and uses its observer's spares first. It changes no bird, no reservation and nobody else's spares.
 - A striking is accepted exactly when the sighting is there, and the caller may strike it. It changes no other sighting and no spares, and a second one changes nothing.
 
+### Of a pasted list
+- Each line is read as exactly one bird or one problem, unless it's blank, or it's the first that isn't and is a heading. Splitting a line into cells, telling a blank line or a heading, reading its bird, and the page's entering nothing while there's a problem are only tested.
+
 ### Where the proofs stop
-- They cover only what's recorded, and can't tell whether that matches the island. A bird whose order was refused, or that a pasted list left out, isn't recorded, so a look-alike of it can still be issued.
-- They begin once a call has reached the server, and end with its answer. So they don't cover the network or the page, which includes reading a typed code or a pasted list. They say nothing of a call that panics, of a disk that fails, or of timing.
+- They cover only what's recorded, and can't tell whether that matches the island. A bird whose order was refused isn't recorded, so a look-alike of it can still be issued.
+- Apart from that one on a list's lines, they begin once a call has reached the server, and end with its answer. So they don't cover the network or the page, which includes reading a typed code. They say nothing of a call that panics, of a disk that fails, or of timing.
 - They take the store's word that changes are saved whole and one at a time, and that a later id sorts after an earlier one. They take the server library's word for who is calling.
 - They're about the changes that this release makes. What an earlier one saved is checked when this one starts, for the first four rules under "Combinations and bands", for missing notes, and for sightings that have no bird or come before its banding. It doesn't start if those are broken. If two birds' rings differ only by a kind of dash or space, its log names them, and one has to be corrected in the earlier release.
 
@@ -104,7 +107,9 @@ These hold for every change, including any kind that's added later, and are chec
 - That a lead can count a color even when it has run out, and that a correct count, or undoing a mistaken fitting or replacement, never leaves the stock with more bands than there really are. src/real_bands.tests plays them in random orders.
 - That no invitation outlives the disabling or demoting of a lead. src/invitations.tests tries every link that was mailed, over random changes to the team.
 - The last tie between proposals, which goes by the order of the colors. A slow model works out whole batches.
-- That a code reads back as its combination, which is tried for every one, and that each band of a typed code stays on its leg.
+- That a code reads back as its combination, which is tried for every one, and that each band of a typed code stays on its leg, which is tried with each mark in every gap and at both ends.
+- Which headings a list may have, and that a ring in a list isn't a combination. Only the page checks those.
+- That a form stays open through a tap or a click outside it. src/forms.tests tries each one in Chromium.
 - Who may read what. A visitor is refused every export but a listed few, a field worker is refused the leads', and only a lead learns an email address. The compiler checks that only one function reads places and remarks.
 - That a bird keeps the species, sex, ring, date, place and remarks that were sent, and a sighting its place and remarks.
 - Which spellings count as the same ring number, the limits of 24 at a time, and the island's date.

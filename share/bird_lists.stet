@@ -20,9 +20,21 @@ type Unreadable { why: Text }
 // Each line has a code, and may go on with a ring, species, sex, date, place and remarks. Tabs or
 // commas go between them. Blank lines are skipped, and so is a heading that names those columns.
 pub fn read(text: Str) -> List<Line> {
-  separator: csv.Separator = if text.has('\t') { '\t' } else { ',' }
+  // No line is lost, or read twice.
+  claim every at in 0..text.lines().size {
+    result.count(it => it.number == at + 1) == if is_skipped(text, at) { 0 } else { 1 }
+  }
+
+  separator = separator_of(text)
   var lines = List<Line>(), has_heading = false
   for at, line in text.lines() {
+    invariant every it in lines { it.number <= at }
+    invariant (lines.is_empty() and not has_heading)
+      == every above in 0..at { is_blank_line(text, above) }
+    invariant every above in 0..at {
+      lines.count(it => it.number == above + 1) == if is_skipped(text, above) { 0 } else { 1 }
+    }
+
     cells = cells_of(line, separator) else {
       why = "A cell can't run over several lines. Check this line's quotation marks."
       lines.push(Line { number: at + 1, reading: :problem(why) })
@@ -41,6 +53,21 @@ pub fn read(text: Str) -> List<Line> {
   }
 
   lines
+}
+
+spec fn is_skipped(text: Str, at: Int) -> Bool {
+  is_blank_line(text, at)
+    or ((every above in 0..at { is_blank_line(text, above) })
+      and cells_of(text.lines()[at], separator_of(text)) is some(cells)
+      and is_heading(cells))
+}
+
+spec fn is_blank_line(text: Str, at: Int) -> Bool {
+  cells_of(text.lines()[at], separator_of(text)) is some(cells) and are_blank(cells)
+}
+
+fn separator_of(text: Str) -> csv.Separator {
+  if text.has('\t') { '\t' } else { ',' }
 }
 
 // What else ends a line in text that's pasted from a word processor or a database.
