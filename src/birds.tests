@@ -3,6 +3,7 @@ import server/scenarios { anonymous, wait }
 import ./account { lead, signed_in, worker }
 import ./fitting { fitted }
 import ./main { play }
+import ./replacing { entered }
 import ./reservations { reserved, reserving, stock_four_colors }
 import ./stock { ColorStock, counting, stock_of, stock_up }
 
@@ -230,6 +231,22 @@ test "a worker who can no longer undo a fitting is told to ask a lead" with test
     expect tab.has_text(css(".history .ask-a-lead"), "Ask a lead")
     expect tab.texts(css("main > header button")) == ["Record a sighting", "Edit"]
     expect lead().open_tab("/birds/{id}").is_visible("Not fitted after all")
+  })
+}
+
+test "a bird that was entered has no fitting to undo, and its ring can be like a code"
+    with test_tabs {
+  play(() => {
+    id = entered("RY-GB")
+    tab = lead().open_tab("/birds/{id}")
+    expect not tab.is_visible("Not fitted after all")
+    expect lead().send(Server.fitting.undo(seen_bird(id))) fails e
+      and e.message == "This bird's bands were never reserved here."
+
+    tab.click("Edit")
+    tab.type("Metal ring", "GG-WR")
+    tab.click("Save")
+    expect seen_bird(id).value.record.ring == "GG-WR"
   })
 }
 

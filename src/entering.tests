@@ -1,6 +1,7 @@
 import tasks
 import test_tabs { BrowserTab, css }
 import server/scenarios { becomes_true, wait }
+import ../share/colors { Color }
 import ../share/combinations { bands }
 import ../share/records { Record }
 import ./account { lead, worker }
@@ -109,7 +110,7 @@ test "no line is cleared unless it was entered, wherever it's typed" with test_t
 // The lead's screen, once they've pasted this.
 fn pasted(list: Str) -> BrowserTab {
   tab = lead().open_tab("/birds/enter")
-  tab.type("One bird to a line", list)
+  tab.paste("One bird to a line", list)
   wait(5s)
   tab
 }
@@ -139,6 +140,36 @@ test "without their ditto marks both birds are entered, and the second can't be 
     pasted("YR-BG,JH-2,,,,,\nRB-YG,JH-3,,,,,").click("Enter 2 birds")
     expect worker("Ann").send(reserving(["RB-YG"])) fails e
       and e.message == "A bird already wears RB-YG."
+  })
+}
+
+test "500 birds can be entered at once, but not 501" with test_tabs {
+  letters = Color.all.map(color => color.letter)
+  codes = List.filled_by(501, n => "R{letters[n / 144]}-{letters[n / 12 % 12]}{letters[n % 12]}")
+  too_many = "Enter up to 500 birds at a time."
+  play(() => {
+    tab = pasted(codes.join("\n"))
+    expect tab.is_visible(too_many) and tab.is_disabled(css(".entering button"))
+    expect enter_birds(codes.map(code => code[..])) fails e and e.message == too_many
+    expect register().is_empty()
+
+    pasted(codes[..500].join("\n")).click("Enter 500 birds")
+    expect register().size == 500
+  })
+}
+
+// A line whose ring, place and remarks have this many characters.
+fn line_of_sizes(ring: Size, place: Size, remarks: Size) -> Text {
+  "RY-GB,{"1".repeat(ring)},,,,{"p".repeat(place)},{"r".repeat(remarks)}"
+}
+
+test "a line's ring, place and remarks can be as long as a form's, and no longer" with test_tabs {
+  play(() => {
+    expect refuses_first_line(pasted(line_of_sizes(21, 80, 1_000)), "The ring number is too long.")
+    expect refuses_first_line(pasted(line_of_sizes(20, 81, 1_000)), "The place is too long.")
+    expect refuses_first_line(pasted(line_of_sizes(20, 80, 1_001)), "The remarks are too long.")
+    pasted(line_of_sizes(20, 80, 1_000)).click("Enter 1 bird")
+    expect register().size == 1
   })
 }
 

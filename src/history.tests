@@ -6,6 +6,7 @@ import ./account { lead, worker }
 import ./birds { retire, seen_bird }
 import ./fitting { fitted }
 import ./main { play }
+import ./replacing { entered }
 import ./reservations { stock_four_colors }
 import ./stock { counting, stock_up }
 
@@ -54,5 +55,28 @@ test "the stock's page lists its deliveries and recounts" with test_tabs {
     lead().send(counting(:red, 23))
     expect lead().open_tab("/stock").texts(css(".history .what"))
       == ["Recounted red, from 25 to 23", "Added 5 red", "Added 20 red"]
+  })
+}
+
+test "the stock's page lists just its latest 20 deliveries" with test_tabs {
+  play(() => {
+    for count in 1..=21 { stock_up([(:red, count)]) }
+    tab = lead().open_tab("/stock")
+    expect tab.texts(css("td.in-stock .figure")) == ["231"]
+    expect tab.texts(css(".history .what")) == List.filled_by(20, at => "Added {21 - at} red")
+  })
+}
+
+test "a bird's page lists just its latest 200 events" with test_tabs {
+  set_time_limit(2m)
+  play(() => {
+    id = entered("RY-GB")
+    for _ in 0..100 {
+      retire(id)
+      lead().send(Server.birds.set_status(seen_bird(id), :active))
+    }
+
+    expect lead().open_tab("/birds/{id}").texts(css(".history .what"))
+      == List.filled_by(200, at => Text(["Made active again", "Retired: found dead"][at % 2]))
   })
 }

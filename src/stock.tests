@@ -58,6 +58,18 @@ test "a count has to be from 0 to 100,000" with scenarios {
   })
 }
 
+test "deliveries can take a color to 100,000, and one that's refused isn't in the history"
+    with scenarios {
+  play(() => {
+    stock_up([(:red, 99_999), (:red, 1)])
+    expect stock_up([(:red, 1)]) fails e
+      and e.message == "The stock can't have over 100,000 of one color."
+    expect stock_up([(:red, 0)]) fails e and e.message == "Enter how many bands to add."
+    expect stock_of(lead(), :red).in_stock == 100_000
+    expect lead().send(Server.history.of_stock()).size == 2
+  })
+}
+
 test "a field worker sees the stock but can't change it, and a visitor can't see it"
     with scenarios, test_tabs {
   play(() => {
