@@ -150,19 +150,6 @@ pub fn State.spares_of(self, holder_id: Str, color: Color) -> Size {
   @spares.get(holder_id)?.get(color) else 0
 }
 
-pub fn State.set_spares(edit self, holder_id: Str, color: Color, count: Size) {
-  claim @spares.differs_only_at(old @spares, holder_id)
-  claim every other: Color {
-    more = if other == color { count - old @spares_of(holder_id, color) } else { 0 }
-    @spares_of(holder_id, other) == old @spares_of(holder_id, other) + more
-      and @needed(other) == (old self).needed(other) + more
-  }
-
-  var held = @spares.get(holder_id) else Map()
-  held[color] = count
-  @spares.put(holder_id, held)
-}
-
 // How many bands of this color anyone holds as spares.
 pub fn State.held_as_spares(self, color: Color) -> Int {
   @spares.all().to_list().sum(entry => entry.1.get(color) else 0)
@@ -187,91 +174,6 @@ pub spec fn State.has_bands_for(self, combination: Combination) -> Bool {
   every color: Color {
     combination.needs(color) == 0 or @needed(color) + combination.needs(color) <= @in_stock(color)
   }
-}
-
-pub fn State.take_from_stock(edit self, combination: Combination) {
-  claim every color: Color {
-    @in_stock(color) == old @in_stock(color) - combination.needs(color)
-  }
-
-  taken = combination.colors()
-  for done, color in taken {
-    invariant every other: Color {
-      @in_stock(other) == old @in_stock(other) - taken[..done].count(it => it == other)
-    }
-
-    @stock[color] = @in_stock(color) - 1
-  }
-}
-
-// Takes the bands that this person replaced, from their spares as far as those go.
-pub fn State.use_bands(edit self, user_id: Text, sighting: Sighting) {
-  claim @has_used_bands(old self, user_id, sighting)
-
-  for done, color in Color.all {
-    invariant @spares.differs_only_at(old @spares, user_id)
-    invariant every other: Color {
-      @has_used(old self, user_id, other, if Int(other) < done { sighting.uses(other) } else { 0 })
-    }
-
-    (wanted, held) = (sighting.uses(color), @spares_of(user_id, color))
-    if wanted == 0 { continue }
-    if held > 0 { @set_spares(user_id, color, held - min(wanted, held)) }
-    @stock[color] = @in_stock(color) - wanted
-  }
-}
-
-// Whether their spares went first, and all else that was reserved still is.
-pub spec fn State.has_used_bands(self, before: State, user_id: Text, sighting: Sighting) -> Bool {
-  @spares.differs_only_at(before.spares, user_id)
-    and every color: Color { @has_used(before, user_id, color, sighting.uses(color)) }
-}
-
-spec fn State.has_used(self, before: State, user_id: Text, color: Color, count: Int) -> Bool {
-  from_spares = min(count, before.spares_of(user_id, color))
-  @in_stock(color) == before.in_stock(color) - count
-    and @spares_of(user_id, color) == before.spares_of(user_id, color) - from_spares
-    and @needed(color) == before.needed(color) - from_spares
-}
-
-pub fn State.put_back_in_stock(edit self, returned: [Color]) {
-  claim every color: Color {
-    @in_stock(color) == old @in_stock(color) + returned.count(it => it == color)
-  }
-
-  for color in returned { @stock[color] = @in_stock(color) + 1 }
-}
-
-// The colors that a lead has counted since this id was made. An id sorts after every earlier one,
-// whatever they're for.
-pub fn State.recounted_since(self, id: Text) -> List<Color> {
-  claim every color: Color { result.has(color) == @was_recounted_since(id, color) }
-
-  Color.all.filter(color => @finds_count_since(id, color))
-}
-
-pub spec fn State.was_recounted_since(self, id: Text, color: Color) -> Bool {
-  any key: (Text, Text) {
-    key.0 == the_stock
-      and key > (the_stock, id)
-      and @history.row(key) is some(event)
-      and event.is_count_of(color)
-  }
-}
-
-fn State.finds_count_since(self, id: Text, color: Color) -> Bool {
-  claim result == @was_recounted_since(id, color)
-
-  for row in @history.all().under(the_stock).reversed() {
-    if row.key() <= (the_stock, id) { return false }
-    if row.value().is_count_of(color) { return true }
-  }
-
-  false
-}
-
-fn Event.is_count_of(self, color: Color) -> Bool {
-  @happening is :recounted(counted, _, _) and counted == color
 }
 
 // ## Batches

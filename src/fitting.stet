@@ -171,7 +171,7 @@ export mutation undo(user: User, edit db: State, edit tx: Tx, seen: Seen<ShownBi
   }
 
   // Bands that were never fitted were there to be counted, so the stock may have them already.
-  for color in history.recounted_since_fitting(db, id) {
+  for color in db.recounted_since_fitting(id) {
     if bird.combination.needs(color) > 0 {
       fail calls.invalid(
         "The {color.name} bands have been recounted since, so this could count some twice. A lead can retire this bird as entered by mistake."

@@ -14,15 +14,6 @@ pub fn add(edit db: State, edit tx: Tx, subject: Str, happening: Happening) {
   db.history.insert((subject, tx.new_id()), Event { happening, user_id: tx.user_id, at: tx.now })
 }
 
-// The colors that a lead has counted since this bird was last marked as fitted.
-pub fn recounted_since_fitting(db: State, id: Str) -> List<Color> {
-  events = db.history.all().under(id).to_list()
-  (fitting, _) = events.last_where(((_, event)) => event.happening.is_fitting())
-    else panic("each fitting is in the history")
-
-  db.recounted_since(fitting.1)
-}
-
 pub data Told { key id: Text, what: Text, who: Text, at: Moment }
 
 // The latest twenty deliveries and recounts, newest first.

@@ -297,15 +297,6 @@ pub State is saved_state.Stored {
   }
 }
 
-fn revisions_after(before: State, after: State) -> Map<Color, Size> {
-  var revisions = copy before.stock_revisions
-  for color in Color.all {
-    if after.in_stock(color) != before.in_stock(color) { revisions.get_or_insert(color, 0) += 1 }
-  }
-
-  revisions
-}
-
 // Whether a field worker may change a bird from this, or to it. It's none if there's no such bird.
 fn is_workers_own(row: Bird?, user_id: Str) -> Bool {
   bird = row else return true
@@ -342,31 +333,6 @@ fn Sighting.took_from_stock(self, color: Color) -> Int {
 // Whether it has more about this subject than it had before.
 fn State.tells_of(self, subject: Text, before: State) -> Bool {
   @history.count_under(subject) > before.history.count_under(subject)
-}
-
-// Whether this user marked the bird as fitted up to 48 hours ago, and nobody else has changed it
-// since. What came before that fitting was about a record that has been erased.
-pub fn State.is_fresh_fitting_by(self, user_id: Str, id: Text, now: Moment) -> Bool {
-  claim result == any key: (Text, Text) {
-    key.0 == id
-      and @history.row(key) is some(fitting)
-      and fitting.happening.is_fitting()
-      and fitting.user_id == user_id
-      and now <= fitting.at + 24h * 2
-      and every later: (Text, Text) {
-        if later.0 == id and later > key and @history.row(later) is some(event) {
-          event.user_id == user_id and not event.happening.is_fitting()
-        }
-      }
-  }
-
-  for row in @history.all().under(id).reversed() {
-    event = row.value()
-    if event.user_id != user_id { return false }
-    if event.happening.is_fitting() { return now <= event.at + 48h }
-  }
-
-  false
 }
 
 // What a loop has to keep true, for each of its changes to be in the history when it ends.
@@ -457,12 +423,6 @@ spec fn State.has_no_clashes(self) -> Bool {
 // bird is retired its combination is free, so one that's made active again may have a look-alike.
 pub spec fn State.is_fitted(self, id: Str, bird: Bird) -> Bool {
   bird.holder_id is not none and bird.status == :active and not @was_brought_back(id)
-}
-
-pub spec fn State.was_brought_back(self, id: Str) -> Bool {
-  any key: (Text, Text) {
-    key.0 == id and @history.row(key)?.happening == :status_set(:active)
-  }
 }
 
 spec fn State.has_no_fitted_look_alikes(self) -> Bool {

@@ -1,8 +1,10 @@
 // What the server saves. Rows are held in memory, and each change is synced to a log on disk before
 // the reply is sent.
 part availability
+part history_search
 part observed
 part rules
+part stock_changes
 
 import time
 import unicode
