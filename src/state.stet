@@ -4,6 +4,7 @@ part availability
 part history_search
 part observed
 part rules
+part rules/birds, rules/held_back, rules/history, rules/reservations, rules/sightings, rules/stock
 part stock_changes
 
 import time
