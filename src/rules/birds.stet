@@ -1,4 +1,4 @@
-// Who may add, change and erase a bird, and which bands it wears.
+// Who may add, change and erase a bird, which bands it wears, and how birds differ.
 part of state
 
 fn keep_bird_rules(before: State, after: State, edit tx: saved_state.Tx) {
@@ -70,3 +70,95 @@ fn are_same_bands(reservation_row: Reservation?, bird_row: Bird?) -> Bool {
   (some(held), some(bird)) = (reservation_row, bird_row) else return false
   held.combination == bird.reserved_order() and held.holder_id == bird.holder_id
 }
+
+// ## What's true of all the rows
+
+spec fn State.has_no_doubles(self) -> Bool {
+  every id: Text {
+    every other_id: Text {
+      if id != other_id
+          and @birds.row(id) is some(bird)
+          and @birds.row(other_id) is some(other)
+          and bird.status == :active
+          and other.status == :active {
+        bird.combination != other.combination and have_different_rings(bird.profile, other.profile)
+      }
+    }
+  }
+}
+
+// This is also true if either has no ring.
+pub spec fn have_different_rings(profile: Profile, other: Profile) -> Bool {
+  (some(ring), some(other_ring)) = (profile.ring, other.ring) else return true
+  if ring_key(ring) returns key {
+    if ring_key(other_ring) returns other_key { key != other_key }
+  }
+}
+
+// Whether this bird got its bands through a reservation, and has been active ever since. While a
+// bird is retired its combination is free, so one that's made active again may have a look-alike.
+pub spec fn State.is_fitted(self, id: Str, bird: Bird) -> Bool {
+  bird.holder_id is not none and bird.status == :active and not @was_brought_back(id)
+}
+
+spec fn State.has_no_fitted_look_alikes(self) -> Bool {
+  every id: Text {
+    every other_id: Text {
+      if id != other_id
+          and @birds.row(id) is some(bird)
+          and @birds.row(other_id) is some(other)
+          and @is_fitted(id, bird)
+          and @is_fitted(other_id, other) {
+        are_apart(bird.combination, other.combination)
+      }
+    }
+  }
+}
+
+// Comparing every pair after each change would be slow, and at a start every row counts as new.
+fn State.do_changed_birds_stand_out(self, before: State) -> Bool {
+  @birds.all_changes(before.birds, (id, _, _) => @stands_out(id))
+}
+
+fn State.stands_out(self, id: Text) -> Bool {
+  claim result == every other_id: Text {
+    if id != other_id
+        and @birds.row(id) is some(bird)
+        and @birds.row(other_id) is some(other)
+        and @is_fitted(id, bird)
+        and @is_fitted(other_id, other) {
+      are_apart(bird.combination, other.combination)
+    }
+  }
+
+  bird = @birds.get(id) else return true
+  if not @counts_as_fitted(id, bird) { return true }
+  for row in @birds.all() {
+    if row.key() == id or row.read(other => are_apart(bird.combination, other.combination)) {
+      continue
+    }
+
+    if @counts_as_fitted(row.key(), row.value()) { return false }
+  }
+
+  true
+}
+
+fn State.counts_as_fitted(self, id: Text, bird: Bird) -> Bool {
+  claim result == @is_fitted(id, bird)
+
+  if bird.holder_id is none or bird.status != :active { return false }
+  for row in @history.all().under(id) {
+    if row.value().happening == :status_set(:active) { return false }
+  }
+
+  true
+}
+
+// One bird without notes would stop the register and its download for everyone.
+fn State.do_birds_have_notes(self, before: State) -> Bool {
+  @birds.all_changes(before.birds, (id, _, _) => @is_paired(id))
+    and @field_notes.all_changes(before.field_notes, (id, _, _) => @is_paired(id))
+}
+
+fn State.is_paired(self, id: Text) -> Bool { @birds.has(id) == @field_notes.has(id) }

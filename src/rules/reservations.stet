@@ -1,4 +1,4 @@
-// Who may make, alter and end a reservation.
+// Who may make, alter and end a reservation, and what it has to differ from.
 part of state
 
 fn keep_reservation_rules(before: State, after: State, edit tx: saved_state.Tx) {
@@ -29,3 +29,25 @@ fn keep_reservation_rules(before: State, after: State, edit tx: saved_state.Tx) 
 }
 
 fn Reservation.called_back(self) -> Reservation { Reservation { ..self, is_called_back: true } }
+
+// ## What's true of all the rows
+
+spec fn State.has_no_clashes(self) -> Bool {
+  every id: Text {
+    if @reservations.row(id) is some(held) {
+      @is_clear_of_reservations(held.combination, id) and @is_clear_of_birds(held.combination)
+    }
+  }
+}
+
+fn State.are_all_clear(self) -> Bool {
+  claim result == @has_no_clashes()
+
+  for row in @reservations.all() {
+    combination = row.value().combination
+    if @reservation_like(combination, own_id: row.key()) is not none { return false }
+    if @bird_like(combination) is not none { return false }
+  }
+
+  true
+}

@@ -1,4 +1,4 @@
-// Who may record a sighting, strike it out and erase it.
+// Who may record a sighting, strike it out and erase it, and which dates it can have.
 part of state
 
 fn keep_sighting_rules(before: State, after: State, edit tx: saved_state.Tx) {
@@ -33,3 +33,21 @@ fn keep_sighting_rules(before: State, after: State, edit tx: saved_state.Tx) {
   )
   proved require sighting_is_only_struck
 }
+
+// ## What's true of all the rows
+
+fn State.do_sightings_follow_banding(self, before: State) -> Bool {
+  @sightings.all_changes(before.sightings, (key, _, new_row) => {
+    sighting = new_row else return true
+    @birds.get(key.0) is some(bird)
+      and (sighting.is_struck or bird.was_banded_by(sighting.observation.seen_on))
+  })
+    and @birds.all_changes(before.birds, (id, old_row, new_row) => {
+      was = old_row else return true
+      bird = new_row else return @sightings.count_under(id) == 0
+      bird.profile.banded_on == was.profile.banded_on
+        or @standing(id).all(it => bird.was_banded_by(it.seen_on))
+    })
+}
+
+fn Bird.was_banded_by(self, day: time.Date) -> Bool { (@profile.banded_on else day) <= day }

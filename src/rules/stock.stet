@@ -1,4 +1,4 @@
-// What may change the stock, and people's spares.
+// What may change the stock and people's spares, and that there are bands for all that's reserved.
 part of state
 
 fn keep_stock_rules(before: State, after: State, edit tx: saved_state.Tx) {
@@ -59,4 +59,16 @@ fn State.replaced_since(self, before: State, color: Color) -> i128 {
 
 fn Sighting.took_from_stock(self, color: Color) -> Int {
   if @is_struck { 0 } else { @uses(color) }
+}
+
+// ## What's true of all the rows
+
+spec fn State.has_no_shortage(self) -> Bool {
+  every color: Color { @needed(color) <= @in_stock(color) }
+}
+
+fn State.are_all_covered(self) -> Bool {
+  claim result == @has_no_shortage()
+
+  Color.all.all(color => @free(color) >= 0)
 }
