@@ -92,7 +92,7 @@ text.side { fill: var(--muted-foreground); font-size: 10px }
 .packing h3 { font: 600 .85rem var(--font-sans); color: var(--muted-foreground) }
 .packing ul { display: flex; flex-wrap: wrap; gap: .5rem 1.5rem }
 .packing li { display: flex; align-items: center; gap: .4em; margin: 0 }
-.recall, .withdrawn { display: flex; align-items: center; justify-content: space-between; gap: 1rem }
+.held-back, .withdrawn { display: flex; align-items: center; justify-content: space-between; gap: 1rem }
 .kit .spares { margin-top: 1.5rem }
 .settle { display: flex; gap: .25rem }
 td .settle { padding-block: .15rem }
@@ -105,7 +105,7 @@ td .settle { padding-block: .15rem }
 .blanks { display: none }
 
 @media print {
-  .proposals, .settle, .spares button, .kit .empty, .kit .spares:not(:has(li)), .recall button, main > header :is(button, p), .kit-cards small { display: none }
+  .proposals, .settle, .spares button, .kit .empty, .kit .spares:not(:has(li)), .held-back button, main > header :is(button, p), .kit-cards small { display: none }
   .kit-cards { grid-template-columns: 1fr; gap: 0 }
   .kit-cards > li { display: flex; align-items: center; gap: 1.25rem; padding: .5rem 0; border-width: 0 0 1px; border-radius: 0; break-inside: avoid }
   .call-back, .kit-cards > .called-back, .kit:has(.called-back) h2 .badge { display: none }

@@ -105,37 +105,38 @@ pub fn State.taken(self) -> List<Combination> {
   @worn() + @reserved()
 }
 
-// ## What a lead has released
+// ## What's held back
 
 // Whether it's unlike each combination whose holder has had a warning for less than thirty days.
-pub spec fn State.is_beyond_doubt(self, combination: Combination, now: Moment) -> Bool {
+pub spec fn State.is_clear_of_held_back(self, combination: Combination, now: Moment) -> Bool {
   every key: (Text, Text) {
-    if @recalls.row(key) is some(recall) and now < recall.at + 24h * 30 {
-      are_apart(combination, recall.combination)
+    if @held_back.row(key) is some(released) and now < released.at + 24h * 30 {
+      are_apart(combination, released.combination)
     }
   }
 }
 
 // A holder who hasn't seen that their reservation was released may still fit it. One who has left
-// never will see it, so the doubt ends after thirty days.
-fn Recall.is_in_doubt(self, now: Moment) -> Bool { now < @at + 720h }
+// never will see it, so it's only held back for thirty days.
+fn HeldBack.lasts_at(self, now: Moment) -> Bool { now < @at + 720h }
 
-pub fn State.in_doubt(self, now: Moment) -> List<Combination> {
+pub fn State.held_back_at(self, now: Moment) -> List<Combination> {
   claim every combination: Combination {
-    (every other in result { are_apart(combination, other) }) == @is_beyond_doubt(combination, now)
+    (every other in result { are_apart(combination, other) })
+      == @is_clear_of_held_back(combination, now)
   }
 
-  @recalls.all().values().filter(recall => recall.is_in_doubt(now)).map(it => it.combination)
+  @held_back.all().values().filter(released => released.lasts_at(now)).map(it => it.combination)
 }
 
-// Finds one in doubt that it could be mistaken for, and gives its holder's id too.
-pub fn State.doubt_about(self, combination: Combination, now: Moment) -> (Combination, Text)? {
-  claim (result is none) == @is_beyond_doubt(combination, now)
+// Finds one that's held back which it could be mistaken for, and gives its holder's id too.
+pub fn State.held_back_like(self, combination: Combination, now: Moment) -> (Combination, Text)? {
+  claim (result is none) == @is_clear_of_held_back(combination, now)
 
-  for row in @recalls.all() {
-    recall = row.value()
-    if recall.is_in_doubt(now) and not are_apart(combination, recall.combination) {
-      return (recall.combination, row.key().0)
+  for row in @held_back.all() {
+    released = row.value()
+    if released.lasts_at(now) and not are_apart(combination, released.combination) {
+      return (released.combination, row.key().0)
     }
   }
 

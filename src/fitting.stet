@@ -95,7 +95,7 @@ spec fn allows_order(
     or ((every color: Color { worn.needs(color) == reserved.needs(color) })
       and db.is_clear_of_reservations(worn, id)
       and db.is_clear_of_birds(worn)
-      and db.is_beyond_doubt(worn, now))
+      and db.is_clear_of_held_back(worn, now))
 }
 
 // Whether the bird's history has gained an entry that gives these two orders.
@@ -132,14 +132,14 @@ fn check_other_order(db: State, reserved: Combination, worn: Combination, now: M
 // An order that no reservation or bird has kept clear is as good as newly issued. This says why it
 // can't be, if it can't.
 fn clash(db: State, order: Combination, now: Moment) -> Text? {
-  claim (result is none) == (db.is_clear(order) and db.is_beyond_doubt(order, now))
+  claim (result is none) == (db.is_clear(order) and db.is_clear_of_held_back(order, now))
 
   (other, use) = if db.reservation_like(order) is some(held) {
     (held.combination, "reserved")
   } else if db.bird_like(order) is some(bird) {
     (bird.combination, "on a bird")
   } else {
-    ((try db.doubt_about(order, now)).0, "held back after a lead's release")
+    ((try db.held_back_like(order, now)).0, "held back after a lead's release")
   }
 
   if other == order {

@@ -29,6 +29,8 @@ pub data Found { key id: Text, combination: Combination, wearer: Wearer }
 
 pub data Findings { matches: List<Found>, near_misses: List<Found> }
 
+// `sighting` is only a glimpse, and not a recorded Sighting. It keeps that name because it's sent,
+// and a page that's still open from an earlier release goes on sending it.
 export query find(user: User?, db: State, sighting: Glimpse) -> Findings by anyone {
   claim succeeds == (sighting.unknowns() <= 1)
   claim if succeeds {

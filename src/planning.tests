@@ -46,7 +46,7 @@ test "of those that leave as much of their scarcest color, the most plentiful ov
 // no arithmetic with the planner. `free` has each color's letter, in the order of the colors.
 pub fn model_batch(
   taken: [Text],
-  in_doubt: [Text],
+  held_back: [Text],
   free: Map<Text, Int>,
   count: Int,
 ) -> List<Text> {
@@ -54,7 +54,7 @@ pub fn model_batch(
   while batch.size < count {
     var best: Text? = none, best_score = (false, -1, 0)
     for code in all_codes(free.keys()) {
-      if (taken + in_doubt + batch).any(other => differences(code, other) < 2) { continue }
+      if (taken + held_back + batch).any(other => differences(code, other) < 2) { continue }
       used = batch.join("") + code
       left = letters_in(code).map(letter => (free.get(letter) else 0) - times_in(used, letter))
       score = (twins_of(code, taken + batch).is_empty(), left.min() else never, left.sum())
@@ -99,7 +99,7 @@ test "a batch is just what the slow model proposes" (
 ) {
   letters = ["R", "G", "B", "K"]
   taken = birds.map(bird => bird.map(hue => letters[hue]).join(""))
-  in_doubt: List<Text> = if released is some(it) {
+  held_back: List<Text> = if released is some(it) {
     [it.map(hue => letters[hue]).join("")]
   } else {
     []
@@ -108,9 +108,9 @@ test "a batch is just what the slow model proposes" (
   free = Map.of([0, 1, 2, 3], hue => (Text(letters[hue]), Int(counts[hue])))
   supply = Supply(color => Size(free.get(color.letter) else 0))
   expect propose(
-    (taken + in_doubt).map(code => bands(code)),
+    (taken + held_back).map(code => bands(code)),
     taken.map(code => bands(code)),
     supply,
     count,
-  ) == model_batch(taken, in_doubt, free, count).map(code => bands(code))
+  ) == model_batch(taken, held_back, free, count).map(code => bands(code))
 }

@@ -9,9 +9,10 @@ fn outcome<T, E>(ask: fn() -> T fails E) -> Outcome<T, E> {
   :replied(ask() catch refusal { return :refused(refusal) })
 }
 
-// Whatever the places, remarks, names, stock, warnings and history are, a visitor gets the same
-// replies and the same refusals. So they do whatever the sightings are, as long as each bird has
-// the same date last seen and the same bands missing. Add each new query that's `by anyone` here.
+// Whatever the places, remarks, names, stock and history are, and whatever is held back, a visitor
+// gets the same replies and refusals. So they do whatever the sightings are, as long as each bird
+// has the same date last seen and the same bands missing. Add each new query that's `by anyone`
+// here.
 pub fn visitor_learns_nothing(db: State, take other: State, glimpse: Glimpse) -> ProofOnly<Bool>
     fails nothing {
   proved require every id: Text { db.condition_of(id) == other.condition_of(id) }

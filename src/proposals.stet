@@ -24,9 +24,9 @@ export query next(
 spec fn is_next_batch(batch: [Combination], db: State, now: Moment, count: Int) -> Bool {
   batch.size <= count
     and db.can_reserve(batch)
-    and (every proposal in batch { db.is_beyond_doubt(proposal, now) })
+    and (every proposal in batch { db.is_clear_of_held_back(proposal, now) })
     and (batch.size == count or every another: Combination {
-      not (db.can_reserve(batch + [another]) and db.is_beyond_doubt(another, now))
+      not (db.can_reserve(batch + [another]) and db.is_clear_of_held_back(another, now))
     })
     and every i in 0..batch.size {
       planning.is_best(batch[i], batch[..i], off_limits(db, now), db.taken(), free_bands(db))
@@ -76,10 +76,10 @@ fn propose(db: State, now: Moment, count: Size) -> List<Combination> {
 fn off_limits(db: State, now: Moment) -> List<Combination> {
   claim every combination: Combination {
     planning.is_apart_from(combination, result)
-      == (db.is_clear(combination) and db.is_beyond_doubt(combination, now))
+      == (db.is_clear(combination) and db.is_clear_of_held_back(combination, now))
   }
 
-  db.taken() + db.in_doubt(now)
+  db.taken() + db.held_back_at(now)
 }
 
 fn free_bands(db: State) -> Supply {

@@ -15,13 +15,16 @@ test "a holder is warned of what the lead released, until they dismiss that"
     id = reserved(ann, "RY-GB")
     tab = ann.open_tab("/")
     lead().send(Server.reservations.release(id))
-    expect becomes_true(10s, () => tab.texts(css(".recall strong")) == ["Don't fit RY-GB."])
-    expect tab.has_text(css(".recall"), "until they've entered that bird and recounted its colors")
+    expect becomes_true(10s, () => tab.texts(css(".held-back strong")) == ["Don't fit RY-GB."])
+    expect tab.has_text(
+      css(".held-back"),
+      "until they've entered that bird and recounted its colors",
+    )
 
     bo.send(Server.recalls.dismiss(id))
     expect bo.send(Server.recalls.mine()).is_empty() and ann.send(Server.recalls.mine()).size == 1
     tab.click("Dismiss the warning about RY-GB")
-    expect tab.count(css(".recall")) == 0
+    expect tab.count(css(".held-back")) == 0
   })
 }
 

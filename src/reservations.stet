@@ -8,7 +8,7 @@ import ./access
 import ./account
 import ./history
 import ./roles { Role }
-import ./state { Recall, Reservation, State }
+import ./state { HeldBack, Reservation, State }
 
 pub data Listed {
   key id: Text,
@@ -61,7 +61,7 @@ export mutation reserve(
     == (1 <= wanted.size <= combinations.max_batch
       and (old db).can_reserve(wanted)
       and every combination in wanted {
-        (old db).is_beyond_doubt(combination, (old tx).now)
+        (old db).is_clear_of_held_back(combination, (old tx).now)
           and not (twinless.has(combination) and (old db).has_twin_of(combination))
       })
 
@@ -84,7 +84,7 @@ export mutation reserve(
     invariant db.has_told_truly_since(old db, tx.user_id, tx.now)
     invariant (old db).can_reserve(wanted[..done])
     invariant every earlier in wanted[..done] {
-      (old db).is_beyond_doubt(earlier, tx.now)
+      (old db).is_clear_of_held_back(earlier, tx.now)
         and not (twinless.has(earlier) and (old db).has_twin_of(earlier))
     }
 
@@ -101,7 +101,7 @@ export mutation reserve(
     }
 
     check_can_reserve(db, combination)
-    check_beyond_doubt(db, combination, tx.now)
+    check_not_held_back(db, combination, tx.now)
     if twinless.has(combination) and twin_among(taken, combination) is some(twin) {
       fail calls.invalid(
         "{twin} has just been taken, and a slipped band could confuse {combination} with it. Nothing was reserved, so choose again."
@@ -117,7 +117,7 @@ export mutation reserve(
 
 // Names a twin of someone's own choice, before they reserve it. It's refused if that would be.
 export query twin_of(_user: User, db: State, now: Now, combination: Combination) -> Combination? {
-  claim succeeds == (db.can_reserve([combination]) and db.is_beyond_doubt(combination, now))
+  claim succeeds == (db.can_reserve([combination]) and db.is_clear_of_held_back(combination, now))
   claim if succeeds {
     match result {
       some(twin) => db.is_taken(twin) and combinations.are_twins(combination, twin)
@@ -126,7 +126,7 @@ export query twin_of(_user: User, db: State, now: Now, combination: Combination)
   }
 
   check_can_reserve(db, combination)
-  check_beyond_doubt(db, combination, now)
+  check_not_held_back(db, combination, now)
   twin_among(db.taken(), combination)
 }
 
@@ -173,10 +173,10 @@ pub fn check_can_reserve(db: State, combination: Combination) {
   }
 }
 
-fn check_beyond_doubt(db: State, combination: Combination, now: Moment) {
-  claim succeeds == db.is_beyond_doubt(combination, now)
+fn check_not_held_back(db: State, combination: Combination, now: Moment) {
+  claim succeeds == db.is_clear_of_held_back(combination, now)
 
-  (released, holder_id) = db.doubt_about(combination, now) else return
+  (released, holder_id) = db.held_back_like(combination, now) else return
   holder = account.name_of(db, holder_id)
   why = "A lead released it, and {holder} hasn't answered yet, so it may be on a bird."
   if released == combination { fail calls.invalid("{combination} is held back. {why}") }
@@ -227,7 +227,7 @@ export mutation release(edit db: State, edit tx: Tx, id: Text) {
   db.reservations.remove(id)
   history.add(edit db, edit tx, id, :released)
   if held.holder_id != tx.user_id {
-    recall = Recall { combination: held.combination, lead_id: tx.user_id, at: tx.now }
-    db.recalls.insert((held.holder_id, id), recall)  // An id is only released once.
+    released = HeldBack { combination: held.combination, lead_id: tx.user_id, at: tx.now }
+    db.held_back.insert((held.holder_id, id), released)  // An id is only released once.
   }
 }

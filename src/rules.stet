@@ -23,7 +23,7 @@ pub State is saved_state.Stored {
       birds: _,
       field_notes: _,
       sightings: _,
-      recalls: _,
+      held_back: _,
       history: _,
     } = after
 

@@ -95,7 +95,7 @@ spec fn moves_spares(
 ) -> Bool {
   after.spares.differs_only_at(before.spares, holder_id)
     and identical(after.stock, before.stock)
-    and identical(after.recalls, before.recalls)
+    and identical(after.held_back, before.held_back)
     and every color: Color {
       more = if color == moved { count } else { 0 }
       after.spares_of(holder_id, color) == before.spares_of(holder_id, color) + more

@@ -90,8 +90,9 @@ pub data Sighting {
   is_struck: Bool = false,
 }
 
-// A reservation that a lead released, which its holder may not know of yet.
-pub data Recall { combination: Combination, lead_id: Text, at: Moment }
+// A reservation that a lead released, which its holder may not know of yet, and so may still fit.
+// It's kept until they dismiss its warning, but only holds its combination back for thirty days.
+pub data HeldBack { combination: Combination, lead_id: Text, at: Moment }
 
 pub type Happening =
   | reserved(Combination)
@@ -139,11 +140,12 @@ pub type State {
   pub field_notes: store.Table<Text, Private<FieldNotes>> = store.Table(),  // by the bird's id
   pub sightings: store.Table<(Text, Text), Sighting> = store.Table(),  // by bird, and then as saved
 
-  pub recalls: store.Table<(Text, Text), Recall> = store.Table(),  // by holder and reservation
-  pub history: store.Table<(Text, Text), Event> = store.Table(),   // by subject, and then in order
+  pub held_back: store.Table<(Text, Text), HeldBack> = store.Table(),  // by holder and reservation
+  pub history: store.Table<(Text, Text), Event> = store.Table(),  // by subject, and then in order
 }
 
-pub State is store.Tables
+// A table keeps the name that it was first saved under, so that older data opens as it is.
+pub State is store.Tables { held_back as "recalls" }
 
 pub const database = saved_state.Database<State>.new()
 

@@ -12,7 +12,7 @@ fn sample_state() -> State {
   force_reserve(edit sample, "anns", "RR-RB", "ann")
   force_add(edit sample, "fitted", bird("GG-YY", "ann"))
   force_add(edit sample, "retired", bird("BR-BB", "ann", :dead))
-  sample.recalls.put(("ann", "old"), a_recall())
+  sample.held_back.put(("ann", "old"), a_held_back())
   sample.history.put(("anns", "1"), event(:fitted, "ann"))
   sample.history.put(("fitted", "1"), event(:fitted, "ann"))
   sample
@@ -22,8 +22,8 @@ fn event(happening: Happening, user_id: Str) -> Event {
   Event { happening, user_id, at: Moment.epoch() }
 }
 
-fn a_recall(code: Str = "KK-WW") -> Recall {
-  Recall { combination: bands(code), lead_id: "lead", at: Moment.epoch() }
+fn a_held_back(code: Str = "KK-WW") -> HeldBack {
+  HeldBack { combination: bands(code), lead_id: "lead", at: Moment.epoch() }
 }
 
 fn bird(code: Str, holder_id: Text?, status: Status = :active) -> Bird {
@@ -51,9 +51,9 @@ fn force_reserve(edit db: State, id: Str, code: Str, holder_id: Str) {
 }
 
 // Ends Ann's reservation, and leaves this person a warning.
-fn force_recall(edit db: State, warned_id: Str, recall: Recall) {
+fn force_hold_back(edit db: State, warned_id: Str, released: HeldBack) {
   db.reservations.remove("anns")
-  db.recalls.put((warned_id, "anns"), recall)
+  db.held_back.put((warned_id, "anns"), released)
 }
 
 // Returns the name of the first rule that this edit breaks, or "" if it's allowed. The user "lead"
@@ -123,7 +123,7 @@ test "only its holder or a lead ends a reservation" {
   expect broken_rule("ann", db => db.reservations.remove("anns"), told: ("anns", :released)) == ""
   expect broken_rule(
     "lead",
-    db => force_recall(edit db, "ann", a_recall(code: "RR-RB")),
+    db => force_hold_back(edit db, "ann", a_held_back(code: "RR-RB")),
     told: ("anns", :released),
   ) == ""
   expect broken_rule("bo", db => db.reservations.remove("anns")).contains("ends a reservation")
@@ -346,17 +346,18 @@ test "a bird keeps the order that was really reserved, and an undoing gives that
 
 test "another order is unlike every bird and reservation, and all that's held back" {
   (swapped, told) = (rearranged("RR-RB", "RB-RR"), in_another_order("RR-RB", "RB-RR"))
-  var with_bird = sample_state(), with_recall = sample_state(), with_reservation = sample_state()
+  var with_bird = sample_state(), with_held_back = sample_state(), with_reservation = sample_state()
   force_add(edit with_bird, "alike", bird("RB-RK", none))
-  with_recall.recalls.put(("bo", "recent"), a_recall(code: "RB-RK"))
+  with_held_back.held_back.put(("bo", "recent"), a_held_back(code: "RB-RK"))
   force_reserve(edit with_reservation, "alike", "RB-RB", "bo")
-  expect ann_fits(each(with_bird, with_recall), swapped, told).contains("another order is unlike")
+  expect ann_fits(each(with_bird, with_held_back), swapped, told)
+    .contains("another order is unlike")
   expect ann_fits(with_reservation, swapped, told).contains("two positions")
 }
 
 test "what's held back only stops an undoing if the bands went on in another order" {
   var before = sample_state()
-  before.recalls.put(("bo", "recent"), a_recall(code: "GG-YK"))
+  before.held_back.put(("bo", "recent"), a_held_back(code: "GG-YK"))
   told: (Text, Happening) = ("fitted", :fitting_undone)
   expect broken_rule_after(before, "ann", db => force_undo(edit db), told) == ""
   before.birds.put("fitted", rearranged("GG-YY", "YY-GG"))
@@ -387,24 +388,27 @@ test "a bird and its notes are saved and erased together" {
 
 test "a lead's warning stays until its holder dismisses it" {
   rule = "warning stays"
-  expect broken_rule("ann", db => db.recalls.remove(("ann", "old"))) == ""
-  expect broken_rule(each("bo", "lead"), db => db.recalls.remove(("ann", "old"))).contains(rule)
-  expect broken_rule("bo", db => db.recalls.put(("ann", "new"), a_recall())).contains(rule)
+  expect broken_rule("ann", db => db.held_back.remove(("ann", "old"))) == ""
+  expect broken_rule(each("bo", "lead"), db => db.held_back.remove(("ann", "old"))).contains(rule)
+  expect broken_rule("bo", db => db.held_back.put(("ann", "new"), a_held_back())).contains(rule)
 }
 
 test "a holder is warned when someone else releases their reservation" {
-  (rule, right) = ("is warned", a_recall(code: "RR-RB"))
+  (rule, right) = ("is warned", a_held_back(code: "RR-RB"))
   expect broken_rule("lead", db => db.reservations.remove("anns")).contains(rule)
-  expect broken_rule("lead", db => force_recall(edit db, "lead", right)).contains(rule)
+  expect broken_rule("lead", db => force_hold_back(edit db, "lead", right)).contains(rule)
 
-  wrong =
-    each(a_recall(), Recall { ..right, lead_id: "ann" }, Recall { ..right, at: right.at - 720h })
-  expect broken_rule("lead", db => force_recall(edit db, "ann", wrong)).contains(rule)
+  wrong = each(
+    a_held_back(),
+    HeldBack { ..right, lead_id: "ann" },
+    HeldBack { ..right, at: right.at - 720h },
+  )
+  expect broken_rule("lead", db => force_hold_back(edit db, "ann", wrong)).contains(rule)
 }
 
-fn bo_reserves_after(recall: Recall, code: Str) -> Text {
+fn bo_reserves_after(released: HeldBack, code: Str) -> Text {
   var before = sample_state()
-  before.recalls.put(("ann", "recent"), recall)
+  before.held_back.put(("ann", "recent"), released)
   broken_rule_after(
     before,
     "bo",
@@ -414,10 +418,10 @@ fn bo_reserves_after(recall: Recall, code: Str) -> Text {
 }
 
 test "nothing is issued that a warned holder may have fitted" {
-  recall = a_recall(code: each("BB-RB", "BB-RK"))
-  expect bo_reserves_after(recall, "BB-RB").contains("may have fitted")
-  expect bo_reserves_after(recall, "RB-BB") == ""
-  expect bo_reserves_after(Recall { ..recall, at: recall.at - 720h }, "BB-RB") == ""
+  released = a_held_back(code: each("BB-RB", "BB-RK"))
+  expect bo_reserves_after(released, "BB-RB").contains("may have fitted")
+  expect bo_reserves_after(released, "RB-BB") == ""
+  expect bo_reserves_after(HeldBack { ..released, at: released.at - 720h }, "BB-RB") == ""
 }
 
 test "the history is never rewritten" {

@@ -66,13 +66,13 @@ data Entry {
   authors: List<Who> = [],  // Who has saved or changed it, from its latest fitting on.
 }
 
-data Warning { id: Text, code: Text, holder: Who, hours_old: Int = 0 }
+data HeldBack { id: Text, code: Text, holder: Who, hours_old: Int = 0 }
 
 type Study {
   clients: List<TestClient>,
   stock: Map<Text, Int>,
   entries: List<Entry> = [],
-  warnings: List<Warning> = [],
+  held_back: List<HeldBack> = [],
   spares: List<(Who, Text)> = [],  // One for each band.
 }
 
@@ -116,8 +116,8 @@ fn Study.codes(self, stage: Stage) -> List<Text> {
 
 fn Study.taken(self) -> List<Text> { @codes(:active) + @codes(:reserved) }
 
-fn Study.in_doubt(self) -> List<Text> {
-  @warnings.filter(warning => warning.hours_old < 30 * 24).map(warning => warning.code)
+fn Study.still_held_back(self) -> List<Text> {
+  @held_back.filter(it => it.hours_old < 30 * 24).map(it => it.code)
 }
 
 fn Study.set_aside(self, letter: Str) -> Int {
@@ -137,7 +137,7 @@ fn look_alikes(code: Str, others: [Text]) -> Int {
 }
 
 fn Study.allows_batch(self, batch: [Text]) -> Bool {
-  batch.all(code => look_alikes(code, @taken() + @in_doubt() + batch) == 1)
+  batch.all(code => look_alikes(code, @taken() + @still_held_back() + batch) == 1)
     and @free().all((letter, free) => times_in(batch.join(""), letter) <= free)
 }
 
@@ -145,7 +145,7 @@ fn Study.allows_batch(self, batch: [Text]) -> Bool {
 fn Study.allows_order(self, entry: Entry, order: Str) -> Bool {
   others = @entries.filter(it => it.id != entry.id and it.stage is :active | :reserved)
   look_alikes(order, others.map(it => it.code)) == 0
-    and (order == entry.code or look_alikes(order, @in_doubt()) == 0)
+    and (order == entry.code or look_alikes(order, @still_held_back()) == 0)
 }
 
 fn Study.is_ring_free(self, ring: Ring?, own_id: Str) -> Bool {
@@ -160,7 +160,7 @@ fn Study.allows_banded(self, code: Str, ring: Ring?) -> Bool {
 }
 
 fn Study.proposals(self, count: Int) -> List<Text> {
-  model_batch(@taken(), @in_doubt(), @free(), count)
+  model_batch(@taken(), @still_held_back(), @free(), count)
 }
 
 fn Entry.standing(self) -> List<Note> { @notes.filter(note => not note.is_struck) }
@@ -305,14 +305,14 @@ fn Study.release(edit self, who: Who, at: Int) {
   if not @attempt(who, Server.reservations.release(entry.id), is_allowed) { return }
   @move(at, :released, "Released", who)
   if entry.holder is some(holder) and holder != who {
-    @warnings.push(Warning { id: entry.id, code: entry.code, holder })
+    @held_back.push(HeldBack { id: entry.id, code: entry.code, holder })
   }
 }
 
 fn Study.dismiss(edit self, who: Who, at: Int) {
   id = copy @entries[at].id
   @clients[Int(who)].send(Server.recalls.dismiss(id))
-  @warnings.retain(warning => warning.id != id or warning.holder != who)
+  @held_back.retain(it => it.id != id or it.holder != who)
 }
 
 fn Study.fit(edit self, who: Who, at: Int, ring: Ring?, order: Text) {
@@ -479,7 +479,7 @@ fn Study.restart(self) {
 
 fn Study.wait_hours(edit self, hours: Int) {
   wait(1h * hours)
-  for edit warning in @warnings { warning.hours_old += hours }
+  for edit it in @held_back { it.hours_old += hours }
   for edit entry in @entries { entry.hours_fitted += hours }
   @clients = ["Ann", "Bo", "lead"].map(name => signed_in(name))
 }
@@ -529,7 +529,7 @@ fn Study.compare_lists(self) {
       )
 
   expect ann.send(Server.recalls.mine()).map(it => (it.id, letters(it.combination)))
-    == @warnings.filter(it => it.holder == :ann).map(it => (it.id, it.code)).sorted()
+    == @held_back.filter(it => it.holder == :ann).map(it => (it.id, it.code)).sorted()
 }
 
 fn Study.compare_sightings(self) {

@@ -5,7 +5,7 @@ import widgets/relative_time { RelativeTime }
 import ../../share/colors { Color }
 import ../../src/account
 import ../../src/lost_bands
-import ../../src/recalls { Warning }
+import ../../src/recalls { HeldBackRow }
 import ../../src/reservations { Listed }
 import ../../src/spares { SpareRow }
 import ../../src/stock
@@ -21,7 +21,7 @@ view KitScreen() at "/" in TeamLayout {
   live me = await Server.account.me()
   live stock_rows = await Server.stock.list()
   live mine = await Server.reservations.mine()
-  live warnings = await Server.recalls.mine()
+  live held_back = await Server.recalls.mine()
   live my_spares = await Server.spares.mine()
   live needy = await Server.lost_bands.list()
   live colors = @stock_rows.filter(row => row.in_stock > 0).map(row => row.color)
@@ -41,7 +41,7 @@ view KitScreen() at "/" in TeamLayout {
     }
   </header>
   if @me.is_lead and @colors.is_empty() { <FirstSteps/> }
-  for warning in @warnings { <RecallAlert warning={warning}/> }
+  for row in @held_back { <HeldBackAlert row={row}/> }
   for listed in @mine if listed.is_called_back { <CallBackAlert listed={listed}/> }
   <div class="columns kit">
     <section class="wide">
@@ -77,17 +77,17 @@ view FirstSteps() {
   </div>
 }
 
-view RecallAlert(warning: Warning) {
-  <div class="alert warning recall" role="alert">
+view HeldBackAlert(row: HeldBackRow) {
+  <div class="alert warning held-back" role="alert">
     <p>
-      <strong>"Don't fit {warning.combination}."</strong>
-      " {warning.lead} released it on {locale.moment_date(warning.at)}."
+      <strong>"Don't fit {row.combination}."</strong>
+      " {row.lead} released it on {locale.moment_date(row.at)}."
       " If it's on a bird already, keep this until they've entered that bird and recounted its colors."
     </p>
     <button
       class="small"
-      aria-label="Dismiss the warning about {warning.combination}"
-      on.click={await Server.recalls.dismiss(warning.id)}
+      aria-label="Dismiss the warning about {row.combination}"
+      on.click={await Server.recalls.dismiss(row.id)}
     >
       "Dismiss"
     </button>

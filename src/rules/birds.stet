@@ -50,7 +50,7 @@ fn keep_bird_rules(before: State, after: State, edit tx: saved_state.Tx) {
     (none, some(bird)) = (old_row, new_row) else return true
     bird.reserved_as is none
       or (before.bird_like(bird.combination) is none
-        and after.doubt_about(bird.combination, tx.now) is none)
+        and after.held_back_like(bird.combination, tx.now) is none)
   })
 
   other_order_is_distinct =

@@ -1,10 +1,10 @@
-// What follows when a lead releases someone else's reservation.
+// When a lead releases someone else's reservation, it's held back, and its holder is warned.
 part of state
 
 fn keep_held_back_rules(before: State, after: State, edit tx: saved_state.Tx) {
-  State { reservations, birds, recalls, .. } = after
+  State { reservations, birds, held_back, .. } = after
 
-  stay_until_dismissed = recalls.all_changes(before.recalls, (key, old_row, _) => {
+  stay_until_dismissed = held_back.all_changes(before.held_back, (key, old_row, _) => {
     if old_row is none { is_lead(tx) } else { key.0 == tx.user_id }
   })
 
@@ -14,10 +14,10 @@ fn keep_held_back_rules(before: State, after: State, edit tx: saved_state.Tx) {
 
   are_warned = reservations.all_changes(before.reservations, (id, old_row, new_row) => {
     (some(held), none) = (old_row, new_row) else return true
-    warning = Recall { combination: held.combination, lead_id: tx.user_id, at: tx.now }
+    expected = HeldBack { combination: held.combination, lead_id: tx.user_id, at: tx.now }
     held.holder_id == tx.user_id
       or are_same_bands(held, birds.get(id))
-      or recalls.get((held.holder_id, id)) == warning
+      or held_back.get((held.holder_id, id)) == expected
   })
 
   holder_is_warned =
@@ -29,7 +29,7 @@ fn keep_held_back_rules(before: State, after: State, edit tx: saved_state.Tx) {
     (none, some(held)) = (old_row, new_row) else return true
     undone = before.birds.get(id)
     (are_same_bands(held, undone) and undone?.reserved_as is none)
-      or after.doubt_about(held.combination, tx.now) is none
+      or after.held_back_like(held.combination, tx.now) is none
   })
 
   nothing_held_back_is_issued =
