@@ -2,14 +2,14 @@
 import calls { Seen }
 import server/backend { Tx, User }
 import ../share/colors { Color }
-import ../share/combinations { Combination, are_apart, have_same_colors }
+import ../share/combinations { Combination, have_same_colors }
 import ../share/island
 import ../share/records { Record }
 import ./access
 import ./birds { ShownBird }
 import ./history
+import ./obstacles
 import ./recording
-import ./reservations
 import ./roles { Role }
 import ./state { Bird, Happening, Reservation, State }
 
@@ -122,30 +122,11 @@ fn check_other_order(db: State, reserved: Combination, worn: Combination, now: M
     fail calls.invalid("{worn} isn't the four bands of {reserved}. Only their order can differ.")
   }
 
-  if clash(db, worn, now) is some(why) {
+  // No reservation has kept this order clear, so it's as good as newly issued.
+  if obstacles.find(db, worn, now) is some(obstacle) {
     fail calls.invalid(
-      "{why} If your bird does wear this order, keep its reservation and ask a lead."
+      "{obstacle.in_brief()} If your bird does wear this order, keep its reservation and ask a lead."
     )
-  }
-}
-
-// An order that no reservation or bird has kept clear is as good as newly issued. This says why it
-// can't be, if it can't.
-fn clash(db: State, order: Combination, now: Moment) -> Text? {
-  claim (result is none) == (db.is_clear(order) and db.is_clear_of_held_back(order, now))
-
-  (other, use) = if db.reservation_like(order) is some(held) {
-    (held.combination, "reserved")
-  } else if db.bird_like(order) is some(bird) {
-    (bird.combination, "on a bird")
-  } else {
-    ((try db.held_back_like(order, now)).0, "held back after a lead's release")
-  }
-
-  if other == order {
-    "{order} is {use}."
-  } else {
-    "{order} is too much like {other}, which is {use}."
   }
 }
 
@@ -183,12 +164,25 @@ export mutation undo(user: User, edit db: State, edit tx: Tx, seen: Seen<ShownBi
   db.field_notes.remove(id)
   db.erase_sightings(id)
   db.put_back_in_stock(bird.combination.colors())
-  if bird.reserved_as is some(reserved) and clash(db, reserved, tx.now) is some(why) {
-    fail calls.invalid("Undoing this would reserve {reserved} again, but {why}")
-  }
 
+  // This comes after the erasing, or else the bird would be in its own way. A refusal saves
+  // nothing.
+  check_can_reserve_again(db, bird, tx.now)
   combination = bird.reserved_order()
-  reservations.check_can_reserve(db, combination)
   db.reservations.insert(id, Reservation { combination, holder_id, reserved_at: tx.now })
   history.add(edit db, edit tx, id, :fitting_undone)
+}
+
+// Its bands need no check, since they're the four that it gives back.
+fn check_can_reserve_again(db: State, bird: Bird, now: Moment) {
+  reserved = bird.reserved_order()
+  obstacle = obstacles.find(db, reserved, now) else return
+
+  // The reserved order was freed when another went on, so it's as good as newly issued.
+  if bird.reserved_as is not none {
+    fail calls.invalid("Undoing this would reserve {reserved} again, but {obstacle.in_brief()}")
+  }
+
+  // An ordinary fitting issues nothing new when it's undone, so what's held back is no bar.
+  if not obstacle.is_only_held_back() { fail calls.invalid(obstacle.in_full(db)) }
 }

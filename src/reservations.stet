@@ -7,6 +7,7 @@ import ../share/combinations { Combination, twin_among }
 import ./access
 import ./account
 import ./history
+import ./obstacles
 import ./roles { Role }
 import ./state { HeldBack, Reservation, State }
 
@@ -100,8 +101,7 @@ export mutation reserve(
           == (old db).needed(color) + wanted[..done].sum(earlier => earlier.needs(color))
     }
 
-    check_can_reserve(db, combination)
-    check_not_held_back(db, combination, tx.now)
+    check_can_reserve(db, combination, tx.now)
     if twinless.has(combination) and twin_among(taken, combination) is some(twin) {
       fail calls.invalid(
         "{twin} has just been taken, and a slipped band could confuse {combination} with it. Nothing was reserved, so choose again."
@@ -125,8 +125,7 @@ export query twin_of(_user: User, db: State, now: Now, combination: Combination)
     }
   }
 
-  check_can_reserve(db, combination)
-  check_not_held_back(db, combination, now)
+  check_can_reserve(db, combination, now)
   twin_among(db.taken(), combination)
 }
 
@@ -144,43 +143,27 @@ spec fn keeps_reservations(before: State, after: State) -> Bool {
   }
 }
 
-pub fn check_can_reserve(db: State, combination: Combination) {
+// A lack of bands is told after a reservation or a bird, but before what's held back.
+fn check_can_reserve(db: State, combination: Combination, now: Moment) {
   claim succeeds
-    == (db.is_clear_of_reservations(combination, none)
-      and db.is_clear_of_birds(combination)
-      and db.has_bands_for(combination))
+    == (db.is_clear(combination)
+      and db.has_bands_for(combination)
+      and db.is_clear_of_held_back(combination, now))
 
-  if db.reservation_like(combination) is some(other) {
-    holder = account.name_of(db, other.holder_id)
-    if other.combination == combination {
-      fail calls.invalid("{holder} has reserved {combination}.")
-    }
+  obstacle = obstacles.find(db, combination, now)
+  is_taken = obstacle is some(first) and not first.is_only_held_back()
+  if not is_taken { check_has_bands(db, combination) }
+  if obstacle is some(found) { fail calls.invalid(found.in_full(db)) }
+}
 
-    fail calls.invalid(
-      "{combination} is too much like {other.combination}, which {holder} has reserved."
-    )
-  }
-
-  if db.bird_like(combination) is some(bird) {
-    if bird.combination == combination { fail calls.invalid("A bird already wears {combination}.") }
-    fail calls.invalid("{combination} is too much like {bird.combination}, which is on a bird.")
-  }
+fn check_has_bands(db: State, combination: Combination) {
+  claim succeeds == db.has_bands_for(combination)
 
   for color in combination.colors() {
     if combination.needs(color) > db.free(color) {
       fail calls.invalid("There aren't enough free {color.name} bands for {combination}.")
     }
   }
-}
-
-fn check_not_held_back(db: State, combination: Combination, now: Moment) {
-  claim succeeds == db.is_clear_of_held_back(combination, now)
-
-  (released, holder_id) = db.held_back_like(combination, now) else return
-  holder = account.name_of(db, holder_id)
-  why = "A lead released it, and {holder} hasn't answered yet, so it may be on a bird."
-  if released == combination { fail calls.invalid("{combination} is held back. {why}") }
-  fail calls.invalid("{combination} is too much like {released}, which is held back. {why}")
 }
 
 // Asks its holder not to fit it. Their answer is to return it, or to mark it as fitted.
