@@ -75,30 +75,18 @@ pub fn may_edit(user_id: Str, rank: Int, saved: Bird) -> Bool {
   roles.is_lead(rank) or (saved.holder_id == user_id and saved.status == :active)
 }
 
+pub const why_not_editable = "Only a lead can change a bird that's someone else's, or is retired."
+
 pub fn bird_to_edit(db: State, tx: Tx, id: Str) -> Bird {
   saved = bird(db, id)
-  if not may_edit(tx.user_id, tx.role, saved) {
-    fail calls.forbidden("Only a lead can change a bird that's someone else's, or is retired.")
-  }
-
+  if not may_edit(tx.user_id, tx.role, saved) { fail calls.forbidden(why_not_editable) }
   saved
 }
 
-// Whether someone who may edit this bird may also undo its fitting, which erases its record.
-pub fn may_undo(user_id: Str, rank: Int, db: State, id: Text, now: Moment) -> Bool {
+// Whether someone who may edit this bird may also erase its record, as undoing a fitting does.
+pub fn may_erase(user_id: Str, rank: Int, db: State, id: Text, now: Moment) -> Bool {
   roles.is_lead(rank)
     or (db.is_fresh_fitting_by(user_id, id, now) and db.is_only_sighted_by(user_id, id))
-}
-
-pub fn bird_to_undo(db: State, tx: Tx, id: Text) -> Bird {
-  saved = bird_to_edit(db, tx, id)
-  if not may_undo(tx.user_id, tx.role, db, id, tx.now) {
-    fail calls.forbidden(
-      "Ask a lead to undo this fitting. It was saved over 48 hours ago, or someone else has worked on its record."
-    )
-  }
-
-  saved
 }
 
 // ## Sightings

@@ -12,6 +12,7 @@ import ./account
 import ./history
 import ./recording
 import ./state { Bird, State }
+import ./undoing
 
 // A line of the register. Its words are as they're shown, so that a search finds them.
 pub data RegisterRow {
@@ -74,22 +75,27 @@ pub data BirdPage {
   condition: Condition,
   look_alikes: List<LookAlike>,
   may_edit: Bool,
-  may_undo: Bool,
   may_retire: Bool,
+  bar_to_undoing: undoing.Bar?,
+
+  // Only a page that's still open from an earlier release reads this, and it's refused without it.
+  // It says that the user is no bar, though the bird may be.
+  may_undo: Bool,
 }
 
 export query get(user: User, db: State, now: Now, id: Text) -> BirdPage {
   bird = access.bird(db, id)
-  may_edit = access.may_edit(user.id, user.role, bird)
+  bar_to_undoing = undoing.bar_to(user.id, user.role, db, id, bird, now)
   BirdPage {
     bird: shown(user, db, id, bird),
     fitted_by: fitter_of(db, bird),
     reserved_as: bird.reserved_as,
     condition: db.condition_of(id),
     look_alikes: if bird.status == :active { look_alikes(db, id, bird.combination) } else { [] },
-    may_edit,
-    may_undo: may_edit and access.may_undo(user.id, user.role, db, id, now),
+    may_edit: access.may_edit(user.id, user.role, bird),
     may_retire: access.is_lead(user),
+    bar_to_undoing,
+    may_undo: bar_to_undoing?.is_about_user() != true,
   }
 }
 

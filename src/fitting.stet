@@ -12,6 +12,7 @@ import ./obstacles
 import ./recording
 import ./roles { Role }
 import ./state { Bird, Happening, Reservation, State }
+import ./undoing
 
 // The bird keeps the reservation's id, and its holder. `order` is how the bands went on, and none
 // means as they were reserved.
@@ -141,24 +142,12 @@ export mutation undo(user: User, edit db: State, edit tx: Tx, seen: Seen<ShownBi
   }
 
   id = seen.value.id
-  bird = access.bird_to_undo(db, tx, id)
+  bird = access.bird(db, id)
+  bar = undoing.bar_to(tx.user_id, tx.role, db, id, bird, tx.now)
+  if bar is some(it) and it.is_about_user() { fail calls.forbidden(it.why()) }
   seen.check_unchanged(birds.shown(user, db, id, bird))
-  holder_id = bird.holder_id else fail calls.invalid("This bird's bands were never reserved here.")
-  if bird.status != :active { fail calls.invalid("This bird has been retired.") }
-  if not db.standing(id).is_empty() {
-    fail calls.invalid(
-      "This bird has a sighting that stands. Strike that out first, if it's wrong."
-    )
-  }
-
-  // Bands that were never fitted were there to be counted, so the stock may have them already.
-  for color in db.recounted_since_fitting(id) {
-    if bird.combination.needs(color) > 0 {
-      fail calls.invalid(
-        "The {color.name} bands have been recounted since, so this could count some twice. A lead can retire this bird as entered by mistake."
-      )
-    }
-  }
+  if bar is some(it) { fail calls.invalid(it.why()) }
+  undoing.check_not_recounted(db, id, bird)
 
   db.birds.remove(id)
   db.field_notes.remove(id)
@@ -167,22 +156,9 @@ export mutation undo(user: User, edit db: State, edit tx: Tx, seen: Seen<ShownBi
 
   // This comes after the erasing, or else the bird would be in its own way. A refusal saves
   // nothing.
-  check_can_reserve_again(db, bird, tx.now)
+  undoing.check_can_reserve_again(db, bird, tx.now)
+  holder_id = bird.holder_id else panic("a bird with no holder has a bar")
   combination = bird.reserved_order()
   db.reservations.insert(id, Reservation { combination, holder_id, reserved_at: tx.now })
   history.add(edit db, edit tx, id, :fitting_undone)
-}
-
-// Its bands need no check, since they're the four that it gives back.
-fn check_can_reserve_again(db: State, bird: Bird, now: Moment) {
-  reserved = bird.reserved_order()
-  obstacle = obstacles.find(db, reserved, now) else return
-
-  // The reserved order was freed when another went on, so it's as good as newly issued.
-  if bird.reserved_as is not none {
-    fail calls.invalid("Undoing this would reserve {reserved} again, but {obstacle.in_brief()}")
-  }
-
-  // An ordinary fitting issues nothing new when it's undone, so what's held back is no bar.
-  if not obstacle.is_only_held_back() { fail calls.invalid(obstacle.in_full(db)) }
 }

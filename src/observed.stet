@@ -48,6 +48,18 @@ pub fn State.standing(self, bird_id: Text) -> List<Observation> {
   found
 }
 
+pub fn State.has_standing_sighting(self, bird_id: Text) -> Bool {
+  claim result == any key: (Text, Text) {
+    key.0 == bird_id and @sightings.row(key) is some(sighting) and not sighting.is_struck
+  }
+
+  for row in @sightings.all().under(bird_id) {
+    if not row.read(it => it.is_struck) { return true }
+  }
+
+  false
+}
+
 pub fn State.condition_of(self, bird_id: Text) -> Condition { condition(@standing(bird_id)) }
 
 // Whether it has no sighting by anyone else, even one that's struck out.

@@ -12,6 +12,7 @@ import ../../src/birds { BirdPage, LookAlike, ShownBird }
 import ../../src/fitting
 import ../../src/history
 import ../../src/sighting_log
+import ../../src/undoing { Bar }
 import ./band_views { BandRow, MissingBands, describe }
 import ./finch { Finch }
 import ./history_list { HistoryList }
@@ -58,22 +59,19 @@ view BirdScreen(id: Text) at "/birds/{id}" in TeamLayout {
     <h2>"Sightings"</h2>
     <SightingTable bird_id={id} combination={@bird.combination} rows={@sighting_rows}/>
   </section>
-  <HistoryList title="History" events={@events}><WhyNotUndoable page={@page}/></HistoryList>
+  <HistoryList title="History" events={@events}><WhyNotUndoable bar={@page.bar_to_undoing}/></HistoryList>
 }
 
-view WhyNotUndoable(page: BirdPage) {
-  if page.may_edit and not page.may_undo {
-    <p class="muted ask-a-lead">
+view WhyNotUndoable(bar: Bar?) {
+  match bar {
+    some(:needs_a_lead) => <p class="muted ask-a-lead">
       "Not fitted after all? Ask a lead to undo it. It was saved over 48 hours ago, or someone else has worked on its record."
     </p>
-  } else if is_undoable(page) and page.condition.last_seen is not none {
-    <p class="muted was-seen">"Its fitting can't be undone while it has a sighting that stands."</p>
+    some(:sighting_stands) => <p class="muted was-seen">
+      "Its fitting can't be undone while it has a sighting that stands."
+    </p>
+    else => {}
   }
-}
-
-// Whether this person could undo its fitting, if no sighting stood.
-fn is_undoable(page: BirdPage) -> Bool {
-  page.may_undo and page.bird.status == :active and page.fitted_by is not none
 }
 
 view LookAlikes(others: List<LookAlike>) {
@@ -141,7 +139,7 @@ view BirdButtons(page: BirdPage) {
   }
 
   <div class="row">
-    if is_undoable(page) and page.condition.last_seen is none {
+    if page.bar_to_undoing is none {
       <button class="ghost" on.click={undo()}>"Not fitted after all"</button>
     }
     if page.may_retire and @is_active {
