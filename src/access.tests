@@ -10,16 +10,19 @@ import ../share/records { Record, Status }
 import ../share/sightings { Report, june, states }
 import ../share/glimpses { seen }
 import ./account { lead, worker }
-import ./birds { seen_bird }
-import ./entering { enter_birds }
-import ./fitting { fitted }
+import ./birds
+import ./entering
+import ./fitting
+import ./helpers {
+  counting, enter_birds, first_bird, fitted, reserved, returning, seen_bird, sighting_of, stock_up,
+}
+import ./lookup
 import ./main { play }
 import ./people { invited }
-import ./reservations { reserved }
-import ./sighting_log { first_bird, sighting_of }
-import ./spares { returning }
-import ./stock { counting, stock_up }
-import ./lookup
+import ./reservations
+import ./sighting_log
+import ./spares
+import ./stock
 
 // This fails if a user can see or change what's another's, or use what's only for leads. It finds
 // each export by itself. What the team is meant to share is listed here.

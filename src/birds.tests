@@ -1,17 +1,16 @@
 import test_tabs { css }
 import server/scenarios { anonymous, wait }
 import ./account { lead, signed_in, worker }
-import ./fitting { fitted }
+import ./fitting
+import ./helpers {
+  counting, entered, fitted, reserved, reserving, retire, seen_bird, stock_four_colors, stock_of,
+  stock_up,
+}
 import ./main { play }
-import ./replacing { entered }
-import ./reservations { reserved, reserving, stock_four_colors }
-import ./stock { ColorStock, counting, stock_of, stock_up }
+import ./reservations
+import ./stock { ColorStock }
 
 with scenarios
-
-pub fn seen_bird(id: Str) -> Seen<ShownBird> { Seen.of(lead().send(Server.birds.get(id)).bird) }
-
-pub fn retire(id: Str) { lead().send(Server.birds.set_status(seen_bird(id), :dead)) }
 
 test "only whoever fitted a bird, or the lead, corrects it or undoes the fitting" {
   play(() => {

@@ -6,19 +6,13 @@ import ../share/combinations { bands }
 import ../share/records { Record }
 import ./account { lead, worker }
 import ./birds
+import ./helpers {
+  enter_birds, plain_birds, proposed, reserved, reserving, stock_four_colors, stock_of, stock_up,
+}
 import ./main { play }
-import ./reservations { reserved, reserving, stock_four_colors }
-import ./stock { stock_of, stock_up }
-import ./proposals { proposed }
+import ./proposals
 
 with scenarios
-
-fn plain_birds(codes: [Str]) -> List<NewBird> {
-  codes.map(code => NewBird { combination: bands(code), record: Record {} })
-}
-
-// Has the lead enter these as already in use.
-pub fn enter_birds(codes: [Str]) { lead().send(Server.entering.enter(plain_birds(codes))) }
 
 test "a combination that's in use takes no bands, and nothing like it is proposed or reserved" {
   play(() => {

@@ -4,18 +4,12 @@ import time
 import server/scenarios { TestClient, wait }
 import ../share/records { Ring }
 import ./account { lead, worker }
+import ./helpers { fitted, reserved, reserved_codes, reserving, stock_four_colors, stock_of }
 import ./main { play }
-import ./reservations { reserved, reserved_codes, reserving, stock_four_colors }
-import ./stock { ColorStock, stock_of }
+import ./reservations
+import ./stock { ColorStock }
 
 with scenarios
-
-// Reserves a combination and fits it, and returns the bird's id.
-pub fn fitted(holder: TestClient, code: Str, record: Record = Record {}) -> Text {
-  id = reserved(holder, code)
-  holder.send(Server.fitting.fit(id, record))
-  id
-}
 
 test "fitting uses up a combination's bands once, and keeps it taken" {
   play(() => {

@@ -2,13 +2,10 @@
 import test_tabs { BrowserTab, css }
 import server/scenarios { TestClient }
 import ./account { lead, worker }
-import ./fitting { fitted }
-import ./main { play }
-import ./reservations { reserved }
-import ./sighting_log { listed }
-import ./stock { stock_up }
 import ./birds
+import ./helpers { fitted, listed, reserved, stock_up }
 import ./history
+import ./main { play }
 import ./spares
 
 with scenarios, test_tabs

@@ -3,12 +3,10 @@ import test_tabs { css }
 import server/scenarios
 import ../share/records { Record }
 import ./account { lead, worker }
-import ./birds { retire, seen_bird }
-import ./fitting { fitted }
+import ./birds
+import ./fitting
+import ./helpers { counting, entered, fitted, retire, seen_bird, stock_four_colors, stock_up }
 import ./main { play }
-import ./replacing { entered }
-import ./reservations { stock_four_colors }
-import ./stock { counting, stock_up }
 
 with scenarios
 

@@ -3,12 +3,11 @@ import server/scenarios { anonymous }
 import ../share/records { Record }
 import ../share/glimpses { seen }
 import ./account { lead, worker }
-import ./birds { retire, seen_bird }
-import ./entering { enter_birds }
-import ./fitting { fitted }
+import ./birds
+import ./fitting
+import ./helpers { enter_birds, fitted, proposed, reserving, retire, seen_bird, stock_four_colors }
 import ./main { play }
-import ./reservations { reserving, stock_four_colors }
-import ./proposals { proposed }
+import ./reservations
 
 with scenarios
 

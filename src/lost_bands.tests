@@ -3,12 +3,11 @@ import server/scenarios { anonymous }
 import ../share/glimpses { seen }
 import ../share/sightings { Condition, Report, june, states }
 import ./account { lead, worker }
-import ./birds { retire }
-import ./main { play }
-import ./replacing { entered }
-import ./reservations { reserving }
-import ./sighting_log { first_bird, sighting_of }
+import ./birds
+import ./helpers { entered, first_bird, reserving, retire, sighting_of }
 import ./lookup
+import ./main { play }
+import ./sighting_log
 import ./spares
 
 with scenarios

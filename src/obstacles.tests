@@ -4,12 +4,10 @@ import server/scenarios { TestClient }
 import ../share/combinations { bands }
 import ../share/records { Record }
 import ./account { lead, worker }
-import ./birds { retire }
 import ./fitting
+import ./helpers { entered, reserved, reserving, retire, stock_up }
 import ./main { play }
-import ./replacing { entered }
-import ./reservations { reserved, reserving }
-import ./stock { stock_up }
+import ./reservations
 
 with scenarios
 

@@ -7,39 +7,26 @@ import ../share/combinations { bands }
 import ../share/glimpses { seen }
 import ../share/records { Record }
 import ./account { lead, signed_in, worker }
-import ./birds { retire, seen_bird }
-import ./entering { enter_birds }
-import ./fitting { fitted }
-import ./main { play }
-import ./reservations { reserved, reserved_codes, reserving }
-import ./sighting_log { counts_in_stock, listed, sighting_of }
-import ./stock { counting, stock_up }
+import ./birds
+import ./fitting
+import ./helpers {
+  counting, counts_in_stock, enter_birds, first_reservation, fitted, levels, listed, reserved,
+  reserved_codes, reserving, retire, sighting_of, undoing,
+}
 import ./history
 import ./lookup
 import ./lost_bands
+import ./main { play }
 import ./recalls
+import ./reservations
+import ./sighting_log
 import ../share/sightings
 import ../share/colors
 
 with scenarios
 
-// There are five each of four colors, and Ann has just reserved RY-GB. Returns Ann, Bo and its id.
-fn first_reservation() -> (TestClient, TestClient, Text) {
-  stock_up([(:red, 5), (:yellow, 5), (:green, 5), (:blue, 5)])
-  (ann, bo) = (worker("Ann"), worker("Bo"))
-  id = reserved(ann, "RY-GB")
-  (ann, bo, id)
-}
-
 fn fitting_as(id: Str, code: Str) -> ExportCall<()> {
   Server.fitting.fit(id, Record {}, bands(code))
-}
-
-fn undoing(id: Str) -> ExportCall<()> { Server.fitting.undo(seen_bird(id)) }
-
-// How many of each color are in stock, and how many of those are reserved.
-fn levels() -> List<(Int, Int)> {
-  lead().send(Server.stock.list()).map(row => (row.in_stock, row.reserved))
 }
 
 fn register() -> List<Text> {

@@ -3,11 +3,12 @@ import test_tabs { css, open_tab }
 import server/scenarios { TestClient, anonymous, checkpoint, wait }
 import ../share/records { Record }
 import ./account { lead, mailed_code, signed_in, worker }
-import ./birds { seen_bird }
-import ./fitting { fitted }
+import ./birds
+import ./fitting
+import ./helpers { fitted, reserved, seen_bird, stock_four_colors }
 import ./main { play }
 import ./people
-import ./reservations { reserved, stock_four_colors }
+import ./reservations
 import ./reset
 import ./roles { Role }
 import ./stock

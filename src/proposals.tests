@@ -1,15 +1,11 @@
 import test_tabs { css }
 import server/scenarios { TestClient }
 import ./account { worker }
+import ./helpers { proposed, stock_up }
 import ./main { play }
-import ./stock { stock_up }
 import ./reservations
 
 with scenarios
-
-pub fn proposed(asker: TestClient, count: combinations.BatchSize) -> List<Combination> {
-  asker.send(Server.proposals.next(count)).map(proposal => proposal.combination)
-}
 
 test "proposals can be reserved as they are, until the bands run out" {
   play(() => {

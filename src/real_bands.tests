@@ -6,14 +6,11 @@ import server/scenarios { TestClient, wait }
 import ../share/colors { Color }
 import ../share/records { Record }
 import ./account { lead, worker }
-import ./birds { seen_bird }
+import ./fitting
+import ./helpers { entered, fitted, proposed, seen_bird, sighting_of, stock_of, stock_up }
 import ./main { play }
-import ./replacing { entered }
-import ./sighting_log { sighting_of }
-import ./stock { stock_of, stock_up }
-import ./fitting { fitted }
-import ./proposals { proposed }
 import ./reservations
+import ./sighting_log
 
 type Camp {
   ann: TestClient,

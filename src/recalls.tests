@@ -1,10 +1,11 @@
 import test_tabs { css }
 import server/scenarios { becomes_true, wait }
 import ./account { lead, signed_in, worker }
+import ./helpers { called_back, reserved, reserving, stock_four_colors, stock_up }
 import ./main { play }
-import ./reservations { called_back, reserved, reserving, stock_four_colors }
-import ./stock { stock_up }
 import ./proposals
+import ./reservations
+import ./stock
 
 test "a holder is warned of what the lead released, until they dismiss that"
     with scenarios, test_tabs {

@@ -1,22 +1,17 @@
 import tasks
 import server/scenarios { kill, start }
 import ./account { lead }
-import ./birds { seen_bird }
-import ./entering { enter_birds }
-import ./main { play }
-import ./reservations { reserving }
-import ./sighting_log { counts_in_stock, first_bird, listed, sighting_of }
-import ./spares { returning, spares_held }
-import ./stock { ColorStock, counting, stock_of }
 import ./fitting
+import ./helpers {
+  counting, counts_in_stock, entered, first_bird, listed, reserving, returning, seen_bird,
+  sighting_of, spares_held, stock_of,
+}
+import ./main { play }
+import ./sighting_log
+import ./spares
+import ./stock { ColorStock }
 
 with scenarios
-
-// Has the lead enter this as already banded, and returns its id.
-pub fn entered(code: Str) -> Text {
-  enter_birds([code])
-  copy lead().send(Server.birds.list())[0].id
-}
 
 fn recount(color: Color, count: Int) { lead().send(counting(color, count)) }
 

@@ -6,34 +6,18 @@ import ../share/combinations { bands }
 import ../share/records { Record }
 import ../share/glimpses { seen }
 import ./account { lead, signed_in, worker }
-import ./main { play }
-import ./stock { ColorStock, counting, stock_of, stock_up }
-import ./proposals { proposed }
-import ./recalls
-import ./lookup
-import ./fitting
 import ./birds
+import ./fitting
+import ./helpers {
+  called_back, counting, free_counts, proposed, reserved, reserved_codes, reserving,
+  stock_four_colors, stock_of, stock_up,
+}
+import ./lookup
+import ./main { play }
+import ./recalls
+import ./stock { ColorStock }
 
 with scenarios
-
-pub fn reserving(codes: [Str]) -> ExportCall<()> {
-  Server.reservations.reserve(codes.map(code => bands(code)))
-}
-
-// Reserves one combination, and returns the reservation's id.
-pub fn reserved(holder: TestClient, code: Str) -> Text {
-  holder.send(reserving([code]))
-  copy (holder.send(Server.reservations.mine()).last() else panic("it was just made")).id
-}
-
-pub fn reserved_codes() -> List<Text> {
-  lead().send(Server.reservations.list()).map(listed => listed.combination.code())
-}
-
-// Twenty each of red, yellow, green and blue.
-pub fn stock_four_colors() {
-  stock_up([(:red, 20), (:yellow, 20), (:green, 20), (:blue, 20)])
-}
 
 test "a combination is refused unless it differs from each reserved one in two positions" {
   play(() => {
@@ -168,18 +152,6 @@ test "a batch is saved once, even if the server crashes or its disk fails" {
 }
 
 // ## Calling one back
-
-// There are two each of four colors, and Ann's RY-GB has been called back. Returns Ann, Bo and its
-// id.
-pub fn called_back() -> (TestClient, TestClient, Text) {
-  stock_up([(:red, 2), (:yellow, 2), (:green, 2), (:blue, 2)])
-  (ann, bo) = (worker("Ann"), worker("Bo"))
-  id = reserved(ann, "RY-GB")
-  lead().send(Server.reservations.call_back(id))
-  (ann, bo, id)
-}
-
-fn free_counts() -> List<Int> { lead().send(Server.stock.list()).map(row => row.free) }
 
 test "what's called back stays reserved in every way, however long it waits" {
   play(() => {

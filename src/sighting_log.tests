@@ -5,33 +5,13 @@ import server/scenarios { TestClient, anonymous, wait }
 import ../share/records { Record }
 import ../share/sightings { june, states }
 import ./account { lead, worker }
-import ./birds { retire, seen_bird }
-import ./fitting { fitted }
+import ./birds
+import ./fitting
+import ./helpers { counts_in_stock, first_bird, listed, retire, seen_bird, sighting_of }
 import ./main { play }
-import ./stock { stock_up }
 import ./spares
 
 with scenarios
-
-// There were five each of four colors, and Ann has just saved RY-GB as banded on 1 June 2026.
-// Returns Ann, Bo and that bird's id.
-pub fn first_bird() -> (TestClient, TestClient, Text) {
-  stock_up([(:red, 5), (:yellow, 5), (:green, 5), (:blue, 5)])
-  (ann, bo) = (worker("Ann"), worker("Bo"))
-  id = fitted(ann, "RY-GB", Record { banded_on: june(1) })
-  (ann, bo, id)
-}
-
-// The call that records one on this day of June. `states` says what the letters mean.
-pub fn sighting_of(bird_id: Str, day: Int, letters: Str) -> ExportCall<Text> {
-  Server.sighting_log.record(bird_id, Report { seen_on: june(day), bands: states(letters) })
-}
-
-pub fn listed(bird_id: Str) -> List<SightingRow> {
-  lead().send(Server.sighting_log.of_bird(bird_id))
-}
-
-pub fn counts_in_stock() -> List<Int> { lead().send(Server.stock.list()).map(row => row.in_stock) }
 
 test "anyone on the team records a sighting, which leaves the stock alone, but a visitor can't" {
   play(() => {

@@ -3,27 +3,15 @@ import tasks
 import test_tabs { css }
 import server/scenarios { TestClient, anonymous }
 import ./account { lead, worker }
+import ./helpers {
+  counting, proposed, reserving, returning, spares_held, stock_four_colors, stock_of, stock_up,
+}
 import ./main { play }
-import ./proposals { proposed }
+import ./proposals
 import ./recalls
-import ./reservations { reserving, stock_four_colors }
-import ./stock { ColorStock, counting, stock_of, stock_up }
+import ./stock { ColorStock }
 
 with scenarios
-
-// The call that returns this many of someone's spares, as they're shown now.
-pub fn returning(holder: TestClient, color: Color, count: Int) -> ExportCall<()> {
-  rows = holder.send(Server.spares.mine())
-  row = rows.first_where(it => it.color == color) else panic("they have none")
-  Server.spares.give_back(
-    Seen.of(Holding { holder_id: row.holder_id, color, count: row.count }),
-    count,
-  )
-}
-
-pub fn spares_held() -> List<Text> {
-  lead().send(Server.spares.list()).map(row => "{row.holder} {row.count} {row.color.name}")
-}
 
 test "spares count as reserved bands everywhere" {
   play(() => {

@@ -2,28 +2,12 @@ import calls { ExportCall }
 import test_tabs { css }
 import server/scenarios { TestClient, anonymous, kill, start, wait }
 import ./account { lead, worker }
-import ./birds { seen_bird }
-import ./fitting { fitted }
+import ./fitting
+import ./helpers {
+  counting, entered, fitted, reserving, seen_bird, sighting_of, stock_of, stock_up,
+}
 import ./main { play }
-import ./replacing { entered }
-import ./reservations { reserving }
-import ./sighting_log { sighting_of }
-
-// Has the lead add this many bands of each color.
-pub fn stock_up(counts: [(Color, BandCount)]) {
-  keeper = lead()
-  for (color, count) in counts { keeper.send(Server.stock.add(color, count)) }
-}
-
-pub fn stock_of(asker: TestClient, color: Color) -> ColorStock {
-  rows = asker.send(Server.stock.list())
-  copy (rows.first_where(row => row.color == color) else panic("that color isn't listed"))
-}
-
-// The call that saves a count which begins now.
-pub fn counting(color: Color, count: Int) -> ExportCall<()> {
-  Server.stock.recount(Seen.of(lead().send(Server.stock.tallies())[Int(color)]), count)
-}
+import ./sighting_log
 
 test "a delivery is added once, even if it's sent again after the server is killed" with scenarios {
   play(() => {

@@ -12,20 +12,21 @@ import ../share/records { Record, Ring }
 import ../share/glimpses { seen }
 import ../share/sightings { Condition, june, states }
 import ./account { lead, signed_in, worker }
-import ./birds { seen_bird }
+import ./birds
+import ./entering
+import ./fitting
+import ./helpers { seen_bird, sighting_of, stock_up }
+import ./history
+import ./lookup
+import ./lost_bands
 import ./main { play }
 import ./planning { differences, model_batch, times_in, twins_of }
-import ./sighting_log { sighting_of }
-import ./spares { Holding }
-import ./stock { ColorStock, stock_up }
-import ./reservations
-import ./recalls
-import ./fitting
-import ./entering
 import ./proposals
-import ./lookup
-import ./history
-import ./lost_bands
+import ./recalls
+import ./reservations
+import ./sighting_log
+import ./spares { Holding }
+import ./stock { ColorStock }
 
 // With so few colors and rings, steps often clash.
 const palette = [Color.red, Color.green, Color.blue]

@@ -2,17 +2,15 @@ import calls { ExportCall }
 import test_tabs { css }
 import server/scenarios
 import ./account { lead }
-import ./birds { retire, seen_bird }
-import ./fitting
+import ./birds
+import ./helpers {
+  counting, entered, first_bird, reserved, retire, seen_bird, sighting_of, undoing,
+}
 import ./main { play }
-import ./replacing { entered }
-import ./reservations { reserved }
-import ./sighting_log { first_bird, sighting_of }
-import ./stock { counting }
+import ./reservations
+import ./sighting_log
 
 with scenarios
-
-fn undoing(id: Str) -> ExportCall<()> { Server.fitting.undo(seen_bird(id)) }
 
 test "who is asking counts first, then a stale screen, then the record, and last a recount" {
   play(() => {

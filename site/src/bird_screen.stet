@@ -59,7 +59,9 @@ view BirdScreen(id: Text) at "/birds/{id}" in TeamLayout {
     <h2>"Sightings"</h2>
     <SightingTable bird_id={id} combination={@bird.combination} rows={@sighting_rows}/>
   </section>
-  <HistoryList title="History" events={@events}><WhyNotUndoable bar={@page.bar_to_undoing}/></HistoryList>
+  <HistoryList title="History" events={@events}>
+    <WhyNotUndoable bar={@page.bar_to_undoing}/>
+  </HistoryList>
 }
 
 view WhyNotUndoable(bar: Bar?) {
