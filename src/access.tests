@@ -14,7 +14,7 @@ import ./birds
 import ./entering
 import ./fitting
 import ./helpers {
-  counting, enter_birds, first_bird, fitted, reserved, returning, seen_bird, sighting_of, stock_up,
+  counting, enter_birds, first_bird, fitted, reserved, returning, sighting_of, stock_up, undoing,
 }
 import ./lookup
 import ./main { play }
@@ -55,7 +55,7 @@ test "only a lead can tell what someone's email address is" with scenarios {
   two_worlds.run(play, worlds => {
     (inviter, bo) = (lead(), worker("bo"))
     stock_every_color()
-    bo.send(Server.fitting.undo(seen_bird(fitted(bo, "KK-WW"))))
+    bo.send(undoing(fitted(bo, "KK-WW")))
     _ = fitted(bo, "AA-VV")
     _ = bo.send(sighting_of(fitted(bo, "SS-PP"), 10, "ssss"))
     bo.send(Server.spares.reserve(:red, 9))
@@ -155,7 +155,7 @@ fn set_up_users(name: Str) -> Customer {
     ("WW-KK", "PP-SS", "VV-AA")
   }
 
-  user.send(Server.fitting.undo(seen_bird(fitted(user, held))))
+  user.send(undoing(fitted(user, held)))
   bird_id = fitted(user, worn)
   _ = user.send(
     Server.birds.correct(

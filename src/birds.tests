@@ -4,7 +4,7 @@ import ./account { lead, signed_in, worker }
 import ./fitting
 import ./helpers {
   counting, entered, fitted, reserved, reserving, retire, seen_bird, stock_four_colors, stock_of,
-  stock_up,
+  stock_up, undoing,
 }
 import ./main { play }
 import ./reservations
@@ -22,12 +22,12 @@ test "only whoever fitted a bird, or the lead, corrects it or undoes the fitting
       Edit.of(Record { ring: "JH-1" }, Record { ring: "JH-1", sex: :male }),
     )
     expect bo.send(correct) fails e and e.kind is :forbidden
-    expect bo.send(Server.fitting.undo(seen_bird(id))) fails e and e.kind is :forbidden
+    expect bo.send(undoing(id)) fails e and e.kind is :forbidden
     expect anonymous().send(Server.birds.get(id)) fails e and e.kind is :signed_out
 
     editor = each(copy ann, lead())
     expect editor.send(correct).sex == :male
-    editor.send(Server.fitting.undo(seen_bird(id)))
+    editor.send(undoing(id))
     expect ann.send(Server.reservations.mine()).size == 1
       and ann.send(Server.birds.list()).is_empty()
     expect stock_of(ann, :red) == ColorStock { color: :red, in_stock: 20, reserved: 3, free: 17 }
@@ -56,8 +56,8 @@ test "only the lead retires a bird, which frees its combination but not its band
     expect ann.send(Server.birds.set_status(seen_bird(id), :dead)) fails e and e.kind is :forbidden
     retire(id)
     expect stock_of(ann, :red).in_stock == 17
-    expect ann.send(Server.fitting.undo(seen_bird(id))) fails e and e.kind is :forbidden
-    expect lead().send(Server.fitting.undo(seen_bird(id))) fails e and e.kind is :invalid
+    expect ann.send(undoing(id)) fails e and e.kind is :forbidden
+    expect lead().send(undoing(id)) fails e and e.kind is :invalid
     ann.send(reserving(["RR-RB"]))
   })
 }
@@ -81,8 +81,7 @@ test "a retired bird can't come back while a look-alike is reserved, and is mark
     expect ann.send(Server.birds.list()).map(row => row.has_look_alike) == [false, true, true]
 
     // Undoing would now make a reservation that's too much like a bird.
-    expect ann.send(Server.fitting.undo(seen_bird(second))) fails e
-      and e.message.contains("too much like RR-RB")
+    expect ann.send(undoing(second)) fails e and e.message.contains("too much like RR-RB")
   })
 }
 
@@ -93,13 +92,13 @@ test "bands that were never fitted, and have been counted since, aren't added ag
     id = fitted(ann, "RR-RR")
     stock_up([(:red, 1)])
     lead().send(counting(:red, 5))
-    expect ann.send(Server.fitting.undo(seen_bird(id))) fails e
+    expect ann.send(undoing(id)) fails e
       and e.message.starts_with("The red bands have been recounted since")
     expect stock_of(ann, :red).in_stock == 5
 
     // The way that it suggests frees the combination, and a count from before a fitting is no bar.
     lead().send(Server.birds.set_status(seen_bird(id), :mistaken))
-    ann.send(Server.fitting.undo(seen_bird(fitted(ann, "RR-RR"))))
+    ann.send(undoing(fitted(ann, "RR-RR")))
     expect stock_of(ann, :red).in_stock == 5
   })
 }
@@ -111,13 +110,13 @@ test "a worker undoes a fitting for 48 hours, and after that only a lead does" {
     (first, second) = (fitted(ann, "RY-GB"), fitted(ann, "GG-RR"))
     _ = ann.send(Server.birds.correct(first, Edit.of(Record {}, Record { ring: "JH-1" })))
     wait(47h)
-    signed_in("Ann").send(Server.fitting.undo(seen_bird(first)))
+    signed_in("Ann").send(undoing(first))
 
     // Her own correction doesn't give her longer.
     _ = signed_in("Ann")
       .send(Server.birds.correct(second, Edit.of(Record {}, Record { sex: :male })))
     wait(2h)
-    undo = Server.fitting.undo(seen_bird(second))
+    undo = undoing(second)
     expect signed_in("Ann").send(undo) fails e and e.message.starts_with("Ask a lead")
     lead().send(undo)
     expect lead().send(Server.birds.list()).is_empty()
@@ -131,11 +130,9 @@ test "a worker can't undo a bird that someone else has changed, but can still co
     id = fitted(ann, "RY-GB")
     wait(1m)
     limps = lead().send(Server.birds.correct(id, Edit.of(Record {}, Record { remarks: "Limps" })))
-    expect ann.send(Server.fitting.undo(seen_bird(id))) fails e
-      and e.message.starts_with("Ask a lead")
+    expect ann.send(undoing(id)) fails e and e.message.starts_with("Ask a lead")
     _ = ann.send(Server.birds.correct(id, Edit.of(limps, Record { ..limps, sex: :male })))
-    expect ann.send(Server.fitting.undo(seen_bird(id))) fails e
-      and e.message.starts_with("Ask a lead")
+    expect ann.send(undoing(id)) fails e and e.message.starts_with("Ask a lead")
     expect seen_bird(id).value.record == Record { remarks: "Limps", sex: :male }
   })
 }
@@ -239,7 +236,7 @@ test "a bird that was entered has no fitting to undo, and its ring can be like a
     id = entered("RY-GB")
     tab = lead().open_tab("/birds/{id}")
     expect not tab.is_visible("Not fitted after all")
-    expect lead().send(Server.fitting.undo(seen_bird(id))) fails e
+    expect lead().send(undoing(id)) fails e
       and e.message == "This bird's bands were never reserved here."
 
     tab.click("Edit")

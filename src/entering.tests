@@ -7,7 +7,8 @@ import ../share/records { Record }
 import ./account { lead, worker }
 import ./birds
 import ./helpers {
-  enter_birds, plain_birds, proposed, reserved, reserving, stock_four_colors, stock_of, stock_up,
+  enter_birds, plain_birds, proposed, register, reserved, reserving, stock_four_colors, stock_of,
+  stock_up,
 }
 import ./main { play }
 import ./proposals
@@ -207,8 +208,4 @@ test "a second code on a line isn't taken for a ring" with test_tabs {
     pasted("RY-GB, GG-12").click("Enter 1 bird")
     expect register() == ["RY-GB GG-12"]
   })
-}
-
-fn register() -> List<Text> {
-  lead().send(Server.birds.list()).map(row => "{row.combination} {row.ring}")
 }

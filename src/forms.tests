@@ -2,8 +2,7 @@
 import test_tabs { BrowserTab, css }
 import server/scenarios { TestClient }
 import ./account { lead, worker }
-import ./birds
-import ./helpers { fitted, listed, reserved, stock_up }
+import ./helpers { fitted, register, reserved, sightings_of, stock_four_colors }
 import ./history
 import ./main { play }
 import ./spares
@@ -23,7 +22,7 @@ fn tap_beside_the_form(tab: BrowserTab) {
 
 test "a tap beside a fitting's form leaves its order and its ring as they were" {
   play(() => {
-    stock_up([(:red, 5), (:yellow, 5), (:green, 5), (:blue, 5)])
+    stock_four_colors(of_each: 5)
     ann = worker("Ann")
     _ = reserved(ann, "RY-GB")
     tab = on_a_phone(ann, "/")
@@ -35,8 +34,7 @@ test "a tap beside a fitting's form leaves its order and its ring as they were" 
     expect tab.is_visible("GB-RY is on a bird")
 
     tab.click("Save the bird")
-    expect ann.send(Server.birds.list()).map(row => "{row.combination} {row.ring}")
-      == ["GB-RY JH-7"]
+    expect register() == ["GB-RY JH-7 by Ann"]
   })
 }
 
@@ -57,7 +55,7 @@ test "each form outlasts a tap and a click outside it, and Cancel or Escape clos
   set_time_limit(2m)
   (form, is_escaped) = (Form.all[each(0..Form.all.size)], each(true, false))
   play(() => {
-    stock_up([(:red, 5), (:yellow, 5), (:green, 5), (:blue, 5)])
+    stock_four_colors(of_each: 5)
     user = lead()
     (bird, held) = (fitted(user, "RY-GB"), reserved(user, "GG-BB"))
     user.send(Server.spares.reserve(:red, 2))
@@ -87,5 +85,5 @@ fn all_saved_of(bird: Str, held: Str) -> List<Int> {
     Server.history.of_spares(),
   ]
 
-  histories.map(call => lead().send(call).size) + [listed(bird).size]
+  histories.map(call => lead().send(call).size) + [sightings_of(bird).size]
 }

@@ -19,29 +19,24 @@ import ./stock { ColorStock }
 
 // ## Scenes to start from
 
-// There are five each of four colors, and Ann has just reserved RY-GB. Returns Ann, Bo and its id.
-pub fn first_reservation() -> (TestClient, TestClient, Text) {
-  stock_up([(:red, 5), (:yellow, 5), (:green, 5), (:blue, 5)])
+// Ann has just reserved RY-GB, from a stock of four colors. Returns Ann, Bo and its id.
+pub fn first_reservation(of_each: BandCount = 5) -> (TestClient, TestClient, Text) {
+  stock_four_colors(of_each: of_each)
   (ann, bo) = (worker("Ann"), worker("Bo"))
   id = reserved(ann, "RY-GB")
   (ann, bo, id)
 }
 
-// There were five each of four colors, and Ann has just saved RY-GB as banded on 1 June 2026.
-// Returns Ann, Bo and that bird's id.
+// She has then saved it as a bird that was banded on 1 June 2026.
 pub fn first_bird() -> (TestClient, TestClient, Text) {
-  stock_up([(:red, 5), (:yellow, 5), (:green, 5), (:blue, 5)])
-  (ann, bo) = (worker("Ann"), worker("Bo"))
-  id = fitted(ann, "RY-GB", Record { banded_on: june(1) })
+  (ann, bo, id) = first_reservation()
+  ann.send(Server.fitting.fit(id, Record { banded_on: june(1) }))
   (ann, bo, id)
 }
 
-// There are two each of four colors, and Ann's RY-GB has been called back. Returns Ann, Bo and its
-// id.
-pub fn called_back() -> (TestClient, TestClient, Text) {
-  stock_up([(:red, 2), (:yellow, 2), (:green, 2), (:blue, 2)])
-  (ann, bo) = (worker("Ann"), worker("Bo"))
-  id = reserved(ann, "RY-GB")
+// Or the lead has called it back, and there are only two of each color.
+pub fn first_call_back() -> (TestClient, TestClient, Text) {
+  (ann, bo, id) = first_reservation(of_each: 2)
   lead().send(Server.reservations.call_back(id))
   (ann, bo, id)
 }
@@ -54,9 +49,8 @@ pub fn stock_up(counts: [(Color, BandCount)]) {
   for (color, count) in counts { keeper.send(Server.stock.add(color, count)) }
 }
 
-// Twenty each of red, yellow, green and blue.
-pub fn stock_four_colors() {
-  stock_up([(:red, 20), (:yellow, 20), (:green, 20), (:blue, 20)])
+pub fn stock_four_colors(of_each: BandCount = 20) {
+  stock_up([(:red, of_each), (:yellow, of_each), (:green, of_each), (:blue, of_each)])
 }
 
 // The call that saves a count which begins now.
@@ -69,14 +63,17 @@ pub fn stock_of(asker: TestClient, color: Color) -> ColorStock {
   copy (rows.first_where(row => row.color == color) else panic("that color isn't listed"))
 }
 
-// How many of each color are in stock, and how many of those are reserved.
-pub fn levels() -> List<(Int, Int)> {
-  lead().send(Server.stock.list()).map(row => (row.in_stock, row.reserved))
+// Each has a figure for every color that's listed, in the colors' order.
+pub data Levels { in_stock: List<Int>, reserved: List<Int>, free: List<Int> }
+
+pub fn levels() -> Levels {
+  rows = lead().send(Server.stock.list())
+  Levels {
+    in_stock: rows.map(row => row.in_stock),
+    reserved: rows.map(row => row.reserved),
+    free: rows.map(row => row.free),
+  }
 }
-
-pub fn free_counts() -> List<Int> { lead().send(Server.stock.list()).map(row => row.free) }
-
-pub fn counts_in_stock() -> List<Int> { lead().send(Server.stock.list()).map(row => row.in_stock) }
 
 // The call that returns this many of someone's spares, as they're shown now.
 pub fn returning(holder: TestClient, color: Color, count: Int) -> ExportCall<()> {
@@ -140,6 +137,14 @@ pub fn retire(id: Str) { lead().send(Server.birds.set_status(seen_bird(id), :dea
 
 pub fn undoing(id: Str) -> ExportCall<()> { Server.fitting.undo(seen_bird(id)) }
 
+// Newest first, as in "RY-GB JH-1 by Ann", less the ring or the fitter if it has none.
+pub fn register() -> List<Text> {
+  lead().send(Server.birds.list()).map(row => {
+    fitter = if row.fitted_by.is_empty() { "" } else { "by {row.fitted_by}" }
+    [row.combination.code(), row.ring, fitter].filter(part => part != "").join(" ")
+  })
+}
+
 // ## Sightings
 
 // The call that records one on this day of June. `states` says what the letters mean.
@@ -147,6 +152,6 @@ pub fn sighting_of(bird_id: Str, day: Int, letters: Str) -> ExportCall<Text> {
   Server.sighting_log.record(bird_id, Report { seen_on: june(day), bands: states(letters) })
 }
 
-pub fn listed(bird_id: Str) -> List<SightingRow> {
+pub fn sightings_of(bird_id: Str) -> List<SightingRow> {
   lead().send(Server.sighting_log.of_bird(bird_id))
 }

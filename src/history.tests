@@ -5,7 +5,9 @@ import ../share/records { Record }
 import ./account { lead, worker }
 import ./birds
 import ./fitting
-import ./helpers { counting, entered, fitted, retire, seen_bird, stock_four_colors, stock_up }
+import ./helpers {
+  counting, entered, fitted, retire, seen_bird, stock_four_colors, stock_up, undoing,
+}
 import ./main { play }
 
 with scenarios
@@ -16,7 +18,7 @@ test "a bird's page says who did what to it, newest first" with test_tabs {
     ann = worker("Ann")
     id = fitted(ann, "RY-GB")
     _ = fitted(ann, "GG-RR")
-    ann.send(Server.fitting.undo(seen_bird(id)))
+    ann.send(undoing(id))
     lead().send(Server.fitting.fit(id, Record {}))
     _ = ann.send(Server.birds.correct(id, Edit.of(Record {}, Record { sex: :male })))
     retire(id)

@@ -5,7 +5,7 @@ import ../share/combinations { bands }
 import ../share/records { Record }
 import ./account { lead, worker }
 import ./fitting
-import ./helpers { entered, reserved, reserving, retire, stock_up }
+import ./helpers { entered, reserved, reserving, retire, stock_four_colors }
 import ./main { play }
 import ./reservations
 
@@ -18,7 +18,7 @@ fn refusal_of<T: Owned>(caller: TestClient, call: ExportCall<T>) -> Text {
 
 test "a reservation is named first, then a bird, then a lack of bands, and then what's held back" {
   play(() => {
-    stock_up([(:red, 5), (:yellow, 5), (:green, 5), (:blue, 5)])
+    stock_four_colors(of_each: 5)
     (ann, bo) = (worker("Ann"), worker("Bo"))
     anns = reserved(ann, "RY-GB")
     lead().send(Server.reservations.release(reserved(bo, "GB-GY")))

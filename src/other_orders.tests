@@ -10,8 +10,8 @@ import ./account { lead, signed_in, worker }
 import ./birds
 import ./fitting
 import ./helpers {
-  counting, counts_in_stock, enter_birds, first_reservation, fitted, levels, listed, reserved,
-  reserved_codes, reserving, retire, sighting_of, undoing,
+  counting, enter_birds, first_reservation, fitted, levels, register, reserved, reserved_codes,
+  reserving, retire, sighting_of, sightings_of, undoing,
 }
 import ./history
 import ./lookup
@@ -29,8 +29,10 @@ fn fitting_as(id: Str, code: Str) -> ExportCall<()> {
   Server.fitting.fit(id, Record {}, bands(code))
 }
 
-fn register() -> List<Text> {
-  lead().send(Server.birds.list()).map(row => "{row.combination} by {row.fitted_by}")
+// Whether each of the four colors has this many in stock, and this many of those reserved.
+fn each_color_has(in_stock: Int, set_aside: Int) -> Bool {
+  shown = levels()
+  shown.in_stock == [in_stock; 4] and shown.reserved == [set_aside; 4]
 }
 
 fn found_by(code: Str) -> List<Text> {
@@ -43,7 +45,7 @@ test "a bird is saved with the order that it wears, and its history gives both" 
   play(() => {
     (ann, _, id) = first_reservation()
     ann.send(fitting_as(id, "YR-GB"))
-    expect reserved_codes().is_empty() and levels() == [(4, 0); 4]
+    expect reserved_codes().is_empty() and each_color_has(4, 0)
     expect register() == ["YR-GB by Ann"]
     expect ann.send(Server.birds.spreadsheet()).lines()[1]
       == "YR-GB,,Species not recorded,Unknown,,,,Ann,Active,,"
@@ -72,7 +74,7 @@ test "other colors are refused, and the reserved order makes an ordinary fitting
         and e.message == "{code} isn't the four bands of RY-GB. Only their order can differ."
     }
 
-    expect reserved_codes() == ["RY-GB"] and levels() == [(5, 1); 4]
+    expect reserved_codes() == ["RY-GB"] and each_color_has(5, 1)
     ann.send(fitting_as(id, "RY-GB"))
     expect told(id) == ["Marked as fitted", "Reserved RY-GB"]
   })
@@ -84,7 +86,7 @@ test "there have to be as many of each color as were reserved" {
     id = reserved(bo, "RR-YY")
     expect bo.send(fitting_as(id, "YR-YY")) fails e and e.kind is :invalid
     bo.send(fitting_as(id, "YR-RY"))
-    expect levels() == [(3, 1), (3, 1), (5, 1), (5, 1)]
+    expect levels().in_stock == [3, 3, 5, 5] and levels().reserved == [1, 1, 1, 1]
   })
 }
 
@@ -109,7 +111,7 @@ test "undoing gives back the order that was reserved, which is the only way to r
 
     each(copy ann, lead()).send(undoing(id))
     expect ann.send(Server.reservations.mine()).map(it => it.combination) == [bands("RY-GB")]
-    expect levels() == [(5, 1); 4] and found_by("RY-BG").is_empty()
+    expect each_color_has(5, 1) and found_by("RY-BG").is_empty()
 
     ann.send(fitting_as(id, "YR-GB"))
     expect register() == ["YR-GB by Ann"]
@@ -132,7 +134,7 @@ test "sightings and replacements go by the order that's worn" {
       == ["right lower yellow"]
 
     _ = bo.send(sighting_of(id, 10, "sssr"))
-    expect counts_in_stock() == [4, 3, 4, 4] and bo.send(Server.lost_bands.list()).is_empty()
+    expect levels().in_stock == [4, 3, 4, 4] and bo.send(Server.lost_bands.list()).is_empty()
     expect bo.send(Server.sighting_log.spreadsheet()).lines()[1].contains("GB-RY")
   })
 }
@@ -205,7 +207,7 @@ test "a twin is no bar, and nor is having no band to spare" {
     for color in [colors.Color.red, :yellow, :green, :blue] { lead().send(counting(color, 1)) }
     ann.send(fitting_as(id, "GB-RY"))
     ann.send(undoing(id))
-    expect levels() == [(1, 1); 4]
+    expect each_color_has(1, 1)
   })
 }
 
@@ -224,7 +226,7 @@ test "it can't be undone while the order that was reserved is taken or held back
     bo.send(undoing(other))
     lead().send(Server.reservations.release(other))
     expect ann.send(undoing(id)) fails e and e.message.contains("is held back")
-    expect register() == ["GB-RY by Ann"] and levels() == [(4, 0); 4]
+    expect register() == ["GB-RY by Ann"] and each_color_has(4, 0)
 
     bo.send(Server.recalls.dismiss(other))
     ann.send(undoing(id))
@@ -329,7 +331,7 @@ test "the lead swaps the legs of a call back from the team's list, once, though 
     tab.click("Save the bird")
     wait(1m)
     expect tab.is_visible("Nobody has anything reserved.")
-    expect register() == ["GB-RY by Ann"] and levels() == [(4, 0); 4]
+    expect register() == ["GB-RY by Ann"] and each_color_has(4, 0)
   })
 }
 
@@ -345,8 +347,7 @@ test "the form says why an order is refused, and keeps it and the record" with t
 
     bo.send(Server.reservations.release(other))
     tab.click("Save the bird")
-    expect ann.send(Server.birds.list()).map(row => "{row.combination} {row.ring}")
-      == ["GB-RY JH-7"]
+    expect register() == ["GB-RY JH-7 by Ann"]
   })
 }
 
@@ -371,13 +372,13 @@ test "a sighting isn't saved from a form that showed the bird's bands in an earl
       tab.click("Save the sighting")
     }
 
-    expect counts_in_stock() == [4, 4, 4, 4] and listed(id).is_empty()
+    expect levels().in_stock == [4, 4, 4, 4] and sightings_of(id).is_empty()
     expect tab.has_text(css("dialog"), "This bird has been saved again, as GB-RY.")
 
     tab.click("Cancel")
     tab.click("Record a sighting of GB-RY")
     tab.click("Left lower blue: replaced")
     tab.click("Save the sighting")
-    expect counts_in_stock() == [4, 4, 4, 3]
+    expect levels().in_stock == [4, 4, 4, 3]
   })
 }

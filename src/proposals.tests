@@ -1,7 +1,7 @@
 import test_tabs { css }
 import server/scenarios { TestClient }
 import ./account { worker }
-import ./helpers { proposed, stock_up }
+import ./helpers { proposed, stock_four_colors, stock_up }
 import ./main { play }
 import ./reservations
 
@@ -49,7 +49,7 @@ test "twins come last, and each is marked with one of its twins" with test_tabs 
 
 test "four plentiful colors give forty with no twins, and 64 in all" {
   play(() => {
-    stock_up([(:red, 500), (:yellow, 500), (:green, 500), (:blue, 500)])
+    stock_four_colors(of_each: 500)
     ann = worker("Ann")
     expect proposed(ann, 3).map(it => it.code()) == ["RY-GB", "RG-YB", "RB-YG"]
     expect ann.send(Server.proposals.room()).birds == 64

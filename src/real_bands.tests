@@ -7,7 +7,7 @@ import ../share/colors { Color }
 import ../share/records { Record }
 import ./account { lead, worker }
 import ./fitting
-import ./helpers { entered, fitted, proposed, seen_bird, sighting_of, stock_of, stock_up }
+import ./helpers { entered, fitted, proposed, sighting_of, stock_of, stock_up, undoing }
 import ./main { play }
 import ./reservations
 import ./sighting_log
@@ -85,7 +85,7 @@ fn Camp.take_step(edit self, edit rng: Rng) {
       @red_bands += 5
     }
     2 => @mistakes.push(@mark_one_fitted().0)
-    3 => if @mistakes.pop() is some(id) { _ = @ann.post_call(Server.fitting.undo(seen_bird(id))) }
+    3 => if @mistakes.pop() is some(id) { _ = @ann.post_call(undoing(id)) }
     4 => {
       _ = @mark_one_replaced()
       @red_bands -= 1
@@ -115,7 +115,7 @@ fn Camp.take_scarce_step(edit self, edit rng: Rng, turn: Int) {
     }
     1 | 2 => if has_red { @mistakes.push(fitted(@ann, code)) }
     3 => if @mistakes.pop() is some(id) {
-      is_undone = @ann.post_call(Server.fitting.undo(seen_bird(id))).status() == 200
+      is_undone = @ann.post_call(undoing(id)).status() == 200
       if is_undone { @ann.send(Server.reservations.release(id)) }
     }
     4 | 5 => if has_red { @false_sightings.push(@mark_one_replaced()) }

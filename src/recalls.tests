@@ -1,11 +1,10 @@
 import test_tabs { css }
 import server/scenarios { becomes_true, wait }
 import ./account { lead, signed_in, worker }
-import ./helpers { called_back, reserved, reserving, stock_four_colors, stock_up }
+import ./helpers { first_call_back, levels, reserved, reserving, stock_four_colors, stock_up }
 import ./main { play }
 import ./proposals
 import ./reservations
-import ./stock
 
 test "a holder is warned of what the lead released, until they dismiss that"
     with scenarios, test_tabs {
@@ -45,9 +44,9 @@ test "what the lead released isn't proposed until its holder knows, or thirty da
 
 test "nor can it be chosen by hand until then, and nor can a look-alike" with scenarios {
   play(() => {
-    (ann, bo, id) = called_back()
+    (ann, bo, id) = first_call_back()
     lead().send(Server.reservations.release(id))
-    expect bo.send(Server.stock.list()).map(row => row.free) == [2, 2, 2, 2]
+    expect levels().free == [2, 2, 2, 2]
     expect ann.send(Server.recalls.mine()).map(warning => warning.id) == [id]
 
     why = "A lead released it, and Ann hasn't answered yet, so it may be on a bird."

@@ -1,10 +1,9 @@
 import tasks
 import server/scenarios { kill, start }
 import ./account { lead }
-import ./fitting
 import ./helpers {
-  counting, counts_in_stock, entered, first_bird, listed, reserving, returning, seen_bird,
-  sighting_of, spares_held, stock_of,
+  counting, entered, first_bird, levels, reserving, returning, sighting_of, sightings_of,
+  spares_held, stock_of, undoing,
 }
 import ./main { play }
 import ./sighting_log
@@ -35,11 +34,11 @@ test "a replacement never takes someone else's spare, and then saves nothing" {
     bo.send(Server.spares.reserve(:blue, 4))
     expect each(copy ann, lead()).send(sighting_of(bird, 12, "r??r")) fails e
       and e.message.starts_with("There aren't enough blue bands")
-    expect counts_in_stock() == [4, 4, 4, 4] and listed(bird).is_empty()
+    expect levels().in_stock == [4, 4, 4, 4] and sightings_of(bird).is_empty()
 
     lead().send(returning(bo, :blue, 1))
     _ = ann.send(sighting_of(bird, 12, "r??r"))
-    expect counts_in_stock() == [3, 4, 4, 3] and spares_held() == ["Bo 3 blue"]
+    expect levels().in_stock == [3, 4, 4, 3] and spares_held() == ["Bo 3 blue"]
   })
 }
 
@@ -57,15 +56,15 @@ test "a striking puts back its bands once, except for a color that has been reco
     (ann, bo, bird) = first_bird()
     recount(:blue, 4)  // This is from before the sighting, so it makes no difference.
     strike = Server.sighting_log.strike(bird, ann.send(sighting_of(bird, 12, "r??r")))
-    expect counts_in_stock() == [3, 4, 4, 3]
+    expect levels().in_stock == [3, 4, 4, 3]
     kill()
     start([])
     recount(:red, 4)
     expect bo.send(strike) fails e and e.kind is :forbidden
     for _ in 0..2 {
       ann.send(strike)
-      expect counts_in_stock() == [4, 4, 4, 4]
-      expect listed(bird).map(it => it.is_struck) == [true]
+      expect levels().in_stock == [4, 4, 4, 4]
+      expect sightings_of(bird).map(it => it.is_struck) == [true]
       expect bo.send(Server.history.of_spares()).map(it => it.what) == [
         "Put back from a struck sighting: blue",
         "Replaced on RY-GB: left upper red, right lower blue",
@@ -83,8 +82,8 @@ test "striking a replacement out and then undoing the fitting leaves the stock a
   play(() => {
     (ann, _, bird) = first_bird()
     ann.send(Server.sighting_log.strike(bird, ann.send(sighting_of(bird, 12, "rrrr"))))
-    ann.send(Server.fitting.undo(seen_bird(bird)))
-    expect counts_in_stock() == [5, 5, 5, 5]
+    ann.send(undoing(bird))
+    expect levels().in_stock == [5, 5, 5, 5]
   })
 }
 
@@ -99,7 +98,7 @@ test "four bands of one color take a spare and three free ones, if there are tha
 
     ann.send(returning(ann, :green, 1))
     _ = bo.send(replacing)
-    expect counts_in_stock() == [4, 4, 0, 4]
+    expect levels().in_stock == [4, 4, 0, 4]
     expect spares_held().is_empty()
   })
 }
@@ -137,6 +136,6 @@ test "a replacement is saved once, even if the server crashes or its disk fails"
     same_call = ann.with_header("idempotency-key", "notebook")
     _ = simulate(() => same_call.post_call(sighting_of(bird, 12, "???r")))
     _ = same_call.send(sighting_of(bird, 12, "???r"))
-    expect listed(bird).size == 1 and counts_in_stock() == [4, 4, 4, 3]
+    expect sightings_of(bird).size == 1 and levels().in_stock == [4, 4, 4, 3]
   })
 }

@@ -9,7 +9,7 @@ import ./account { lead, signed_in, worker }
 import ./birds
 import ./fitting
 import ./helpers {
-  called_back, counting, free_counts, proposed, reserved, reserved_codes, reserving,
+  counting, first_call_back, levels, proposed, reserved, reserved_codes, reserving,
   stock_four_colors, stock_of, stock_up,
 }
 import ./lookup
@@ -155,10 +155,10 @@ test "a batch is saved once, even if the server crashes or its disk fails" {
 
 test "what's called back stays reserved in every way, however long it waits" {
   play(() => {
-    (_, _, id) = called_back()
+    (_, _, id) = first_call_back()
     wait(each(0h, 1_000h))
     bo = signed_in("Bo")
-    expect free_counts() == [1, 1, 1, 1]
+    expect levels().free == [1, 1, 1, 1]
     expect bo.send(reserving([each("RY-GB", "RY-GG")])) fails e
       and e.message.contains("Ann has reserved")
     expect bo.send(Server.reservations.list()).map(listed => listed.is_called_back) == [true]
@@ -179,11 +179,11 @@ test "only a lead calls back, and only what someone else holds" {
 
 test "marking it as fitted ends the request, and the history tells of that request once" {
   play(() => {
-    (ann, _, id) = called_back()
+    (ann, _, id) = first_call_back()
     lead().send(Server.reservations.call_back(id))
     each(copy ann, lead()).send(Server.fitting.fit(id, Record {}))
     expect ann.send(Server.birds.get(id)).fitted_by == "Ann"
-    expect ann.send(Server.stock.list()).map(row => row.in_stock) == [1, 1, 1, 1]
+    expect levels().in_stock == [1, 1, 1, 1]
     expect reserved_codes().is_empty() and ann.send(Server.recalls.mine()).is_empty()
     expect ann.send(Server.history.of_bird(id)).map(told => (told.what, told.who))[1..]
       == [("Called back", "Study lead"), ("Reserved RY-GB", "Ann")]
@@ -192,9 +192,9 @@ test "marking it as fitted ends the request, and the history tells of that reque
 
 test "returning it ends the request, and frees it at once" {
   play(() => {
-    (ann, bo, id) = called_back()
+    (ann, bo, id) = first_call_back()
     ann.send(Server.reservations.release(id))
-    expect free_counts() == [2, 2, 2, 2] and ann.send(Server.recalls.mine()).is_empty()
+    expect levels().free == [2, 2, 2, 2] and ann.send(Server.recalls.mine()).is_empty()
     bo.send(reserving(["RY-GB"]))
   })
 }
@@ -223,7 +223,7 @@ test "if the lead calls it back as its holder fits it, it's a bird and no reques
 
 test "a worker reserves what's proposed, sees what to pack, and returns one" with test_tabs {
   play(() => {
-    stock_up([(:red, 3), (:yellow, 3), (:green, 3), (:blue, 3)])
+    stock_four_colors(of_each: 3)
     tab = worker("Ann").open_tab("/")
     expect tab.texts(css(".proposals .code")) == ["RY-GB", "RG-YB", "RB-YG"]
     expect tab.is_visible("The free bands and combinations only stretch to 3.")
@@ -370,7 +370,7 @@ test "a worker's own choice is held to the same rules" with test_tabs {
 
 test "a twin that's chosen by hand is named first, and can still be reserved" with test_tabs {
   play(() => {
-    stock_up([(:red, 500), (:yellow, 500), (:green, 500), (:blue, 500)])
+    stock_four_colors(of_each: 500)
     worker("Ann").send(reserving(["RY-GB"]))
     tab = worker("Bo").open_tab("/")
     tab.click("Choose your own")

@@ -7,7 +7,7 @@ import ../share/sightings { june, states }
 import ./account { lead, worker }
 import ./birds
 import ./fitting
-import ./helpers { counts_in_stock, first_bird, listed, retire, seen_bird, sighting_of }
+import ./helpers { first_bird, levels, retire, seen_bird, sighting_of, sightings_of, undoing }
 import ./main { play }
 import ./spares
 
@@ -26,9 +26,9 @@ test "anyone on the team records a sighting, which leaves the stock alone, but a
     expect anonymous().send(Server.sighting_log.record(bird, report)) fails e
       and e.kind is :signed_out
     _ = bo.send(Server.sighting_log.record(bird, report))
-    expect listed(bird).map(it => (it.seen_on, it.bands, it.place, it.remarks, it.observer))
+    expect sightings_of(bird).map(it => (it.seen_on, it.bands, it.place, it.remarks, it.observer))
       == [(june(10), states("ssg?"), "Crater rim", "Sang", "Bo")]
-    expect counts_in_stock() == [4, 4, 4, 4]
+    expect levels().in_stock == [4, 4, 4, 4]
   })
 }
 
@@ -79,7 +79,7 @@ test "only its observer or a lead strikes a sighting out, once, and it stays lis
     (striker, name) = each((copy bo, "Bo"), (lead(), "Study lead"))
     striker.send(striking)
     bo.send(striking)
-    expect listed(bird).map(it => (it.id, it.is_struck))
+    expect sightings_of(bird).map(it => (it.id, it.is_struck))
       == [(ids[1], false), (ids[3], false), (ids[0], true), (ids[2], false)]
     expect ann.send(Server.history.of_bird(bird)).map(it => (it.what, it.who))[..2]
       == [("Struck out a sighting of 2026-06-10", name), ("Marked as fitted", "Ann")]
@@ -95,7 +95,7 @@ test "a retired bird keeps its sightings and takes no more, and only a lead stri
       and e.message == "This bird has been retired."
     expect bo.send(Server.sighting_log.strike(bird, id)) fails e and e.kind is :forbidden
     lead().send(Server.sighting_log.strike(bird, id))
-    expect listed(bird).map(it => it.is_struck) == [true]
+    expect sightings_of(bird).map(it => it.is_struck) == [true]
   })
 }
 
@@ -103,7 +103,7 @@ test "a fitting isn't undone while a sighting stands, and struck ones are erased
   play(() => {
     (ann, bo, bird) = first_bird()
     id = bo.send(sighting_of(bird, 10, "ssss"))
-    undo = Server.fitting.undo(seen_bird(bird))
+    undo = undoing(bird)
     expect ann.send(undo) fails e and e.message.starts_with("Ask a lead")
     expect lead().send(undo) fails e and e.message.contains("has a sighting that stands")
 
@@ -112,7 +112,7 @@ test "a fitting isn't undone while a sighting stands, and struck ones are erased
     lead().send(undo)
     expect bo.send(sighting_of(bird, 10, "ssss")) fails e and e.kind is :not_found
     ann.send(Server.fitting.fit(bird, Record {}))
-    expect listed(bird).is_empty()
+    expect sightings_of(bird).is_empty()
   })
 }
 
@@ -120,7 +120,7 @@ test "a worker who strikes out their own sighting can still undo their fitting" 
   play(() => {
     (ann, _, bird) = first_bird()
     id = ann.send(sighting_of(bird, 10, "ssss"))
-    undo = Server.fitting.undo(seen_bird(bird))
+    undo = undoing(bird)
     expect ann.send(undo) fails e and e.message.contains("has a sighting that stands")
     ann.send(Server.sighting_log.strike(bird, id))
     ann.send(undo)
@@ -130,7 +130,7 @@ test "a worker who strikes out their own sighting can still undo their fitting" 
 test "if a sighting is saved as its bird's fitting is undone, just one of them succeeds" {
   play(() => {
     (ann, bo, bird) = first_bird()
-    undo = Server.fitting.undo(seen_bird(bird))
+    undo = undoing(bird)
     simulate(only: [], () => {
       statuses = tasks.map_index(2, i => {
         if i == 0 {
@@ -169,7 +169,7 @@ test "a worker records a sighting from a lookup, and a visitor is only told its 
 
     tab.type("Date", "2026-06-10")
     tab.click("Save the sighting")
-    expect listed(bird).map(it => (it.seen_on, it.bands, it.place, it.observer))
+    expect sightings_of(bird).map(it => (it.seen_on, it.bands, it.place, it.observer))
       == [(june(10), states("sss?"), "Crater rim", "Bo")]
     expect tab.is_visible("Last seen Jun 10, 2026") and tab.count(css(".missing-bands")) == 0
 
@@ -224,7 +224,7 @@ test "a bird's page takes a sighting, marks the band that's gone, and strikes it
     ]
     expect tab.texts(css(".facts dd")).last() == "Jun 20, 2026"
     expect tab.is_visible("Missing: right lower blue")
-    expect tab.texts(css(".finch .missing")) == ["B"] and counts_in_stock() == [3, 4, 4, 4]
+    expect tab.texts(css(".finch .missing")) == ["B"] and levels().in_stock == [3, 4, 4, 4]
 
     visitor = open_tab("/lookup?bands=RY-G%3F", browser: "phone")
     expect visitor.is_visible("Missing: right lower blue")
@@ -234,7 +234,7 @@ test "a bird's page takes a sighting, marks the band that's gone, and strikes it
     tab.click("Strike out Ann's sighting of Jun 10, 2026")
     tab.click("Strike it out")
     expect tab.has_text(css(".sightings tr", showing: "Limps"), "Struck out")
-    expect tab.count(css(".missing")) == 0 and counts_in_stock() == [4, 4, 4, 4]
+    expect tab.count(css(".missing")) == 0 and levels().in_stock == [4, 4, 4, 4]
   })
 }
 
@@ -248,7 +248,7 @@ test "a form whose replacement can't be had names the color, and keeps what was 
     tab.click("Right lower blue: replaced")
     tab.click("Save the sighting")
     expect tab.has_text(css("dialog"), "There aren't enough blue bands")
-    expect chosen(tab).last() == "Replaced" and listed(bird).is_empty()
+    expect chosen(tab).last() == "Replaced" and sightings_of(bird).is_empty()
   })
 }
 

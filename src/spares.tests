@@ -15,7 +15,7 @@ with scenarios
 
 test "spares count as reserved bands everywhere" {
   play(() => {
-    stock_up([(:red, 4), (:yellow, 4), (:green, 4), (:blue, 4)])
+    stock_four_colors(of_each: 4)
     (ann, bo) = (worker("Ann"), worker("Bo"))
     bo.send(Server.spares.reserve(:blue, 4))
     expect stock_of(ann, :blue) == ColorStock { color: :blue, in_stock: 4, reserved: 4, free: 0 }

@@ -2,10 +2,7 @@ import calls { ExportCall }
 import test_tabs { css }
 import server/scenarios { TestClient, anonymous, kill, start, wait }
 import ./account { lead, worker }
-import ./fitting
-import ./helpers {
-  counting, entered, fitted, reserving, seen_bird, sighting_of, stock_of, stock_up,
-}
+import ./helpers { counting, entered, fitted, reserving, sighting_of, stock_of, stock_up, undoing }
 import ./main { play }
 import ./sighting_log
 
@@ -145,7 +142,7 @@ test "a color that has run out keeps its row, and its count stops a fitting from
     tab.click("Recount red")
     tab.type("Bands counted", "1")
     tab.click("Save the count")
-    expect ann.send(Server.fitting.undo(seen_bird(id))) fails e
+    expect ann.send(undoing(id)) fails e
       and e.message.contains("The red bands have been recounted since")
     expect stock_of(ann, :red).in_stock == 1
   })
