@@ -1,18 +1,36 @@
 // The proofs keep the reservations within the stock's figure. This keeps track of the real red
 // bands, and checks that a team that counts them correctly never gets a figure that's too high.
-import random { Rng }
+import random
 import test_tabs { BrowserTab }
 import server/scenarios { TestClient, wait }
-import ../share/colors { Color }
-import ../share/records { Record }
+import ../share/colors { BandCount, Color }
+import ../share/combinations { bands }
 import ./account { lead, worker }
-import ./fitting
 import ./helpers { entered, fitted, proposed, sighting_of, stock_of, stock_up, undoing }
 import ./main { play }
 import ./reservations
 import ./sighting_log
 
+// How many red bands a season starts with, and how many come in a delivery.
+table Season | red: BandCount | delivery: BandCount {
+  ample      | 60             | 5
+  scarce     | 1              | 1
+}
+
+// How often each step is drawn in each season, as shares of that column.
+table Step           | ample: Size | scarce: Size {
+  deliver            | 1           | 0
+  fit                | 1           | 1
+  replace            | 1           | 1
+  fit_by_mistake     | 1           | 4
+  replace_by_mistake | 1           | 4
+  undo               | 1           | 2
+  strike             | 1           | 2
+  count              | 4           | 6
+}
+
 type Camp {
+  season: Season,
   ann: TestClient,
   office: BrowserTab,
   old_bird: Text,                    // Its left upper band is red.
@@ -25,45 +43,33 @@ type Camp {
   is_count_stale: Bool = false,
 }
 
-test "the stock never shows more bands than there are" with scenarios, test_tabs {
-  set_time_limit(5m)
-  seed = u32(each(0..30))
-  play(() => {
-    var rng = random.new(seed)
-    stock_up([(:red, 60), (:green, 40), (:blue, 40)])
-    var camp = Camp {
-      ann: worker("Ann"),
-      office: lead().open_tab("/stock"),
-      old_bird: entered("RK-KK"),
-      red_bands: 60,
-    }
-
-    for _ in 0..24 {
-      was = camp.shown()
-      camp.take_step(edit rng)
-      camp.check_after_step(was)
-    }
-  })
+fn Camp.new(season: Season, red: BandCount) -> Camp {
+  stock_up([(:red, red)])
+  Camp {
+    season,
+    ann: worker("Ann"),
+    office: lead().open_tab("/stock"),
+    old_bird: entered("RK-KK"),
+    red_bands: red,
+  }
 }
 
-test "nor does it when a color keeps running out, and the lead can always count that color"
+const plentiful = [Color.yellow, Color.green, Color.blue, Color.white, Color.pink]
+
+test "the stock never shows more bands than there are, and the lead can count a color that's run out"
     with scenarios, test_tabs {
   set_time_limit(5m)
-  seed = u32(each(0..30))
+  (season, seed) = (each(Season.ample, :scarce), u32(each(0..30)))
   play(() => {
-    var rng = random.new(seed)
-    stock_up([(:red, 1)])
-    stock_up(plentiful.map(color => (color, 40)))
-    var camp = Camp {
-      ann: worker("Ann"),
-      office: lead().open_tab("/stock"),
-      old_bird: entered("RK-KK"),
-      red_bands: 1,
-    }
-
+    others: List<Color> = if season == :ample { [:green, :blue] } else { plentiful }
+    stock_up(others.map(color => (color, 40)))
+    var rng = random.new(seed), camp = Camp(season, season.red)
+    steps = Step.all.flat_map(
+      step => List.filled(if season == :ample { step.ample } else { step.scarce }, step)
+    )
     for turn in 0..24 {
       was = camp.shown()
-      camp.take_scarce_step(edit rng, turn)
+      camp.take_step(steps[rng.below(steps.size)], turn)
       camp.check_after_step(was)
     }
   })
@@ -77,61 +83,46 @@ fn Camp.check_after_step(edit self, shown_before: Int) {
 
 fn Camp.shown(self) -> Int { stock_of(@ann, :red).in_stock }
 
-fn Camp.take_step(edit self, edit rng: Rng) {
-  match rng.below(11) {
-    0 => @red_bands -= @mark_one_fitted().1
-    1 => {
-      stock_up([(:red, 5)])
-      @red_bands += 5
-    }
-    2 => @mistakes.push(@mark_one_fitted().0)
-    3 => if @mistakes.pop() is some(id) { _ = @ann.post_call(undoing(id)) }
-    4 => {
+fn Camp.take_step(edit self, step: Step, turn: Int) {
+  has_red = stock_of(@ann, :red).free > 0
+  match step {
+    :deliver => @deliver()
+    :fit | :replace if not has_red => @deliver()
+    :fit => @red_bands -= @mark_one_fitted(turn).1
+    :replace => {
       _ = @mark_one_replaced()
       @red_bands -= 1
     }
-    5 => @false_sightings.push(@mark_one_replaced())
-    6 => if @false_sightings.pop() is some(id) {
+    :fit_by_mistake => if has_red { @mistakes.push(@mark_one_fitted(turn).0) }
+    :replace_by_mistake => if has_red { @false_sightings.push(@mark_one_replaced()) }
+    :undo => if @mistakes.pop() is some(id) {
+      is_undone = @ann.post_call(undoing(id)).status() == 200
+
+      // The only red band would otherwise stay reserved.
+      if is_undone and @season == :scarce { @ann.send(Server.reservations.release(id)) }
+    }
+    :strike => if @false_sightings.pop() is some(id) {
       @ann.send(Server.sighting_log.strike(@old_bird, id))
     }
-    else => if @counted is some(count) { @save_count(count) } else { @begin_count() }
+    :count => if @counted is some(count) { @save_count(count) } else { @begin_count() }
   }
 }
 
-const plentiful = [Color.yellow, Color.green, Color.blue, Color.white, Color.pink]
-
-// Red only comes one band at a time. The proposals would spare it, so Ann chooses by hand, and each
-// turn's combination is apart from the others.
-fn Camp.take_scarce_step(edit self, edit rng: Rng, turn: Int) {
-  has_red = stock_of(@ann, :red).free > 0
-  code = "R" + [turn / 5, turn, turn / 5 + turn].map(it => plentiful[it % 5].letter).join("")
-  match rng.below(10) {
-    0 => if has_red {
-      _ = if rng.below(2) == 0 { fitted(@ann, code) } else { @mark_one_replaced() }
-      @red_bands -= 1
-    } else {
-      stock_up([(:red, 1)])
-      @red_bands += 1
-    }
-    1 | 2 => if has_red { @mistakes.push(fitted(@ann, code)) }
-    3 => if @mistakes.pop() is some(id) {
-      is_undone = @ann.post_call(undoing(id)).status() == 200
-      if is_undone { @ann.send(Server.reservations.release(id)) }
-    }
-    4 | 5 => if has_red { @false_sightings.push(@mark_one_replaced()) }
-    6 => if @false_sightings.pop() is some(id) {
-      @ann.send(Server.sighting_log.strike(@old_bird, id))
-    }
-    else => if @counted is some(count) { @save_count(count) } else { @begin_count() }
-  }
+fn Camp.deliver(edit self) {
+  stock_up([(:red, @season.delivery)])
+  @red_bands += @season.delivery
 }
 
 // Returns the bird's id, and how many of its bands are red.
-fn Camp.mark_one_fitted(self) -> (Text, Int) {
-  @ann.send(Server.reservations.reserve(proposed(@ann, 1)))
-  held = copy (@ann.send(Server.reservations.mine()).last() else panic("it was just made"))
-  @ann.send(Server.fitting.fit(held.id, Record {}))
-  (held.id, held.combination.needs(:red))
+fn Camp.mark_one_fitted(self, turn: Int) -> (Text, Int) {
+  // The proposals would spare a scarce color, so Ann then chooses by hand. Each turn's combination
+  // is apart from the others.
+  code = match @season {
+    :ample => proposed(@ann, 1)[0].code()
+    :scarce => "R" + [turn / 5, turn, turn / 5 + turn].map(it => plentiful[it % 5].letter).join("")
+  }
+
+  (fitted(@ann, code), bands(code).needs(:red))
 }
 
 fn Camp.mark_one_replaced(self) -> Text { @ann.send(sighting_of(@old_bird, 1, "r???")) }
@@ -156,14 +147,7 @@ fn Camp.save_count(edit self, count: Int) {
 test "a count is stopped if a replacement and a striking have left the figure as it was"
     with scenarios, test_tabs {
   play(() => {
-    stock_up([(:red, 10)])
-    var camp = Camp {
-      ann: worker("Ann"),
-      office: lead().open_tab("/stock"),
-      old_bird: entered("RK-KK"),
-      red_bands: 10,
-    }
-
+    var camp = Camp(:ample, 10)
     mistake = camp.mark_one_replaced()
     wait(10s)
     camp.begin_count()
