@@ -53,26 +53,11 @@ table Cell.text(self) -> Str {
   :quoted        => `"Shy, and small"`
 }
 
-test "each bird of a list is read, unless a line is refused" (notes: [(Cell, Cell); 3]) {
-  (separator, codes) = (each(",", "\t"), ["RY-GB", "GG-RR", "BB-YY"])
-  var text = each("", "Bands{separator}\"\n")
-  for at, (place, remarks) in notes {
-    text.add("{codes[at]}{separator.repeat(5)}{place.text()}{separator}{remarks.text()}\n")
-  }
-
-  var found = List<Text>()
-  for line in read(text) {
-    :bird(bird) = line.reading else return
-    found.push(bird.combination.code())
-  }
-
-  expect found == ["RY-GB", "GG-RR", "BB-YY"]
-}
-
-type Code = readable | en_dash | unknown_band | wrong_letter | left_out
+type Code = readable | another | en_dash | unknown_band | wrong_letter | left_out
 
 table Code.text(self) -> Str {
   :readable     => "RB-YG"
+  :another      => "GG-RR"
   :en_dash      => "RB–YG"
   :unknown_band => "R?-YG"
   :wrong_letter => "RB-YX"
@@ -83,7 +68,13 @@ test "each line that isn't blank is one bird or one problem, whatever is on the 
   rows: List<(Code, Cell, Cell)>,
 ) {
   (separator, ending) = (each(",", "\t"), each("\n", "\r\n"))
-  var text = "", expected = List<(Int, Bool)>()
+  var text = "", expected = List<(Int, Text?)>()
+  if each(false, true) {
+    text.add("Bands{separator}\"{ending}")
+    expected.push((1, none))
+  }
+
+  first_number = expected.size + 1
   for at, (code, place, remarks) in rows {
     text.add("{code.text()}{separator.repeat(5)}{place.text()}{separator}{remarks.text()}{ending}")
     if code == :left_out and place == :blank and remarks == :blank { continue }
@@ -91,10 +82,15 @@ test "each line that isn't blank is one bird or one problem, whatever is on the 
     // A mark that opens the place may be closed at the end of the same line.
     are_closed = (place is :blank | :word | :quoted and remarks is :blank | :word | :quoted)
       or (place is :ditto | :opening_quote and remarks is :ditto | :closing_quote)
-    expected.push((at + 1, code == :readable and are_closed))
+    is_bird = code is :readable | :another and are_closed
+    expected.push((first_number + at, if is_bird { some(Text(code.text())) } else { none }))
   }
 
-  expect read(text).map(line => (line.number, line.reading is :bird(_))) == expected
+  expect read(text).map(line => (line.number, code_on(line))) == expected
+}
+
+fn code_on(line: Line) -> Text? {
+  if line.reading is :bird(bird) { bird.combination.code() } else { none }
 }
 
 test "remarks can't have several lines, whatever ends the first" {
