@@ -17,8 +17,19 @@ pub data Line { key number: Int, reading: Reading }
 
 type Unreadable { why: Text }
 
-// Each line has a code, and may go on with a ring, species, sex, date, place and remarks. Tabs or
-// commas go between them. Blank lines are skipped, and so is a heading that names those columns.
+// In their order on a line, with what a heading may call each.
+table Column | title: Str  | other_title: Str? {
+  bands      | "Bands"     | none
+  ring       | "Ring"      | none
+  species    | "Species"   | none
+  sex        | "Sex"       | none
+  banded_on  | "Banded on" | "Date"
+  place      | "Place"     | none
+  remarks    | "Remarks"   | none
+}
+
+// Each line has a code, and may go on with the other columns. Tabs or commas go between them. Blank
+// lines are skipped, and so is a heading.
 pub fn read(text: Str) -> List<Line> {
   // No line is lost, or read twice.
   claim every at in 0..text.lines().size {
@@ -26,30 +37,18 @@ pub fn read(text: Str) -> List<Line> {
   }
 
   separator = separator_of(text)
-  var lines = List<Line>(), has_heading = false
+  var lines = List<Line>(), is_first = true
   for at, line in text.lines() {
     invariant every it in lines { it.number <= at }
-    invariant (lines.is_empty() and not has_heading)
-      == every above in 0..at { is_blank_line(text, above) }
+    invariant is_first == every above in 0..at { is_blank_line(text, above) }
     invariant every above in 0..at {
       lines.count(it => it.number == above + 1) == if is_skipped(text, above) { 0 } else { 1 }
     }
 
-    cells = cells_of(line, separator) else {
-      why = "A cell can't run over several lines. Check this line's quotation marks."
-      lines.push(Line { number: at + 1, reading: :problem(why) })
-      continue
-    }
-
-    if are_blank(cells) { continue }
-    is_first = lines.is_empty() and not has_heading
-    if is_first and is_heading(cells) {
-      has_heading = true
-      continue
-    }
-
-    reading = if is_first { read_first_row(cells) } else { read_row(cells) }
-    lines.push(Line { number: at + 1, reading })
+    row = cells_of(line, separator)
+    if row is some(cells) and are_blank(cells) { continue }
+    if read_row(row, is_first) is some(reading) { lines.push(Line { number: at + 1, reading }) }
+    is_first = false
   }
 
   lines
@@ -65,6 +64,8 @@ spec fn is_skipped(text: Str, at: Int) -> Bool {
 spec fn is_blank_line(text: Str, at: Int) -> Bool {
   cells_of(text.lines()[at], separator_of(text)) is some(cells) and are_blank(cells)
 }
+
+// ## Lines
 
 fn separator_of(text: Str) -> csv.Separator {
   if text.has('\t') { '\t' } else { ',' }
@@ -86,66 +87,80 @@ fn cells_of(line: Str, separator: csv.Separator) -> List<Text>? {
 // A tab is only in a cell if there are quotation marks around it, as two ditto marks would be.
 fn are_blank(cells: [Text]) -> Bool { cells.all(cell => cell.is_blank() and not cell.has('\t')) }
 
-table column_named(name: Str) -> Int? {
-  "bands"               => 0
-  "ring"                => 1
-  "species"             => 2
-  "sex"                 => 3
-  "banded on" or "date" => 4
-  "place"               => 5
-  "remarks"             => 6
-  else                  => none
+// Reads a line that isn't blank. It's none for a heading, which only the first can be.
+fn read_row(row: List<Text>?, is_first: Bool) -> Reading? {
+  claim (result is none) == (is_first and row is some(cells) and is_heading(cells))
+
+  cells = row
+    else return :problem("A cell can't run over several lines. Check this line's quotation marks.")
+
+  if is_first and is_heading(cells) { return none }
+  :bird(read_bird(cells, is_first) catch unreadable { return :problem(unreadable.why) })
 }
+
+// ## Headings
 
 // Cells are read by their position, so a heading in any other order could make a place public.
 fn is_heading(cells: [Text]) -> Bool {
-  for column, cell in cells {
-    if column_named(unicode.trim(cell).lower_ascii()) != column {
-      return are_blank(cells[column..])
-    }
+  for at, cell in cells {
+    is_in_place = column_named(unicode.trim(cell)) is some(column) and Int(column) == at
+    if not is_in_place { return are_blank(cells[at..]) }
   }
 
   true
 }
 
-const heading_rule = "A heading has to name these columns, or the first few, in this order: Bands, Ring, Species, Sex, Banded on (or Date), Place, Remarks."
-
-// Without a code, it may have been meant as a heading.
-fn read_first_row(cells: [Text]) -> Reading {
-  code = cell_at(cells, 0)
-  if combinations.parse(code) is not none { return read_row(cells) }
-  if column_named(code.lower_ascii()) is not none { return :problem(heading_rule) }
-  :problem("{not_a_code(code)} {heading_rule}")
+fn column_named(name: Str) -> Column? {
+  Column.all.first_where(column => {
+    column.title.equals_no_case_ascii(name)
+      or column.other_title?.equals_no_case_ascii(name) == true
+  })
 }
 
-fn not_a_code(cell: Str) -> Text { "“{cell}” isn't four color letters, such as RY-GB." }
+// For a first line that has no code, since it may have been meant as a heading.
+fn not_a_heading(first_cell: Str) -> Text {
+  titles = Column.all.map(column => {
+    if column.other_title is some(other) {
+      "{column.title} (or {other})"
+    } else {
+      Text(column.title)
+    }
+  })
 
-fn read_row(cells: [Text]) -> Reading {
-  :bird(read_bird(cells) catch unreadable { return :problem(unreadable.why) })
+  rule =
+    "A heading has to name these columns, or the first few, in this order: {titles.join(", ")}."
+  if column_named(first_cell) is none { "{not_a_code(first_cell)} {rule}" } else { rule }
 }
 
-fn read_bird(cells: [Text]) -> NewBird {
-  if cells.size > 7 and not are_blank(cells[7..]) {
+// ## Birds
+
+fn read_bird(cells: [Text], is_first: Bool) -> NewBird {
+  code = cell_in(cells, :bands)
+  parsed = combinations.parse(code)
+  if is_first and parsed is none { fail Unreadable { why: not_a_heading(code) } }
+  if cells.size > Column.all.size and not are_blank(cells[Column.all.size..]) {
     fail Unreadable { why: "This line has more than seven columns." }
   }
 
-  code = cell_at(cells, 0)
-  combination = combinations.parse(code) else fail Unreadable { why: not_a_code(code) }
-
+  combination = parsed else fail Unreadable { why: not_a_code(code) }
   record = Record {
-    ring: read_ring(cell_at(cells, 1)),
-    species: read_species(cell_at(cells, 2)),
-    sex: read_sex(cell_at(cells, 3)),
-    banded_on: read_date(cell_at(cells, 4)),
-    place: Place.of(cell_at(cells, 5)) else fail Unreadable { why: "The place is too long." },
-    remarks: Remarks.of(cell_at(cells, 6))
+    ring: read_ring(cell_in(cells, :ring)),
+    species: read_species(cell_in(cells, :species)),
+    sex: read_sex(cell_in(cells, :sex)),
+    banded_on: read_date(cell_in(cells, :banded_on)),
+    place: Place.of(cell_in(cells, :place)) else fail Unreadable { why: "The place is too long." },
+    remarks: Remarks.of(cell_in(cells, :remarks))
       else fail Unreadable { why: "The remarks are too long." },
   }
 
   NewBird { combination, record }
 }
 
-fn cell_at(cells: [Text], column: Int) -> Text { Text(unicode.trim(cells.get(column) else "")) }
+fn cell_in(cells: [Text], column: Column) -> Text {
+  Text(unicode.trim(cells.get(Int(column)) else ""))
+}
+
+fn not_a_code(cell: Str) -> Text { "“{cell}” isn't four color letters, such as RY-GB." }
 
 fn read_ring(cell: Str) -> Ring? {
   if cell.is_empty() { return none }
