@@ -113,48 +113,65 @@ pub fn Combination.code(self) -> Text {
 
 const marks: [u8] = ['-', '/', ' ']
 
-// Returns the letters on a code's left leg and on its right, as capitals. The legs are parted by a
-// hyphen, a slash or a space, or else after two letters. It's none if that could be in two places.
+// Returns the letters on a code's left leg and on its right, as capitals. It's none if there's no
+// telling where one ends.
 pub fn legs_of(code: Str) -> (List<u8>, List<u8>)? {
   letters = code.bytes.upper_ascii().filter(byte => not marks.has(byte))
   partings = partings_in(code, letters.size)
-  left_size = if partings.is_empty() {
-    min(2, letters.size)
-  } else if letters.size == 4 and partings.has(2) {
-    2
-  } else if partings.min() == partings.max() {
-    try partings.min()
-  } else {
-    return none
+  left_size = match partings {
+    [] => min(2, letters.size)  // RYGB
+    [only] => only              // R-GB, -GB
+
+    // Four bands can only be two to a leg, so that settles -RY-GB. But -Y-GB could be Y and GB, or
+    // three on the right.
+    else => if letters.size == 4 and partings.has(2) { 2 } else { return none }
   }
 
   (copy letters[..left_size], copy letters[left_size..])
 }
 
-// Where the marks might part the legs, as numbers of letters on the left one.
+// Returns the gaps that are most strongly marked, if any is. A gap is a place before, between or
+// after the letters, and is numbered by how many come before it.
 fn partings_in(code: Str, letter_count: Int) -> List<Int> {
-  places = marks.map(mark => places_between_letters(mark, code))
-  var partings = places.filter(it => it.size == 1).map(it => it[0])
-
-  // At either end, a hyphen or a slash leaves a leg empty, but a space counts for nothing.
-  written = code.bytes.filter(byte => byte != ' ')
-  if written.first() is some('-' | '/') { partings.push(0) }
-  if written.last() is some('-' | '/') { partings.push(letter_count) }
-
-  // A mark that's in several places, as the space is in R Y - G B, only counts if no other does.
-  if partings.is_empty() { places.flat_map(it => it) } else { partings }
-}
-
-// How many letters come before each place where this mark has letters on both sides.
-fn places_between_letters(mark: u8, code: Str) -> List<Int> {
-  var places = List<Int>(), before = 0
-  for part in code.bytes.split(mark) {
-    size = part.count(byte => not marks.has(byte))
-    if before > 0 and size > 0 { places.push(before) }
-    before += size
+  var strengths = List.filled(letter_count + 1, u8(0))
+  for mark in marks {
+    gaps = gaps_with(mark, code)
+    is_repeated = gaps.count(gap => 0 < gap < letter_count) > 1
+    for gap in gaps {
+      is_at_an_end = gap == 0 or gap == letter_count
+      strengths[gap] = max(strengths[gap], strength_of(mark, is_at_an_end, is_repeated))
+    }
   }
 
-  places
+  strongest = strengths.max()
+  var partings = List<Int>()
+  for gap, strength in strengths {
+    if strength > 0 and strength == strongest { partings.push(gap) }
+  }
+
+  partings
+}
+
+// How strongly a mark says that the legs part where it is. It's repeated if it's in several of the
+// gaps between letters.
+table strength_of(mark: u8, is_at_an_end: Bool, is_repeated: Bool) -> u8 {
+  ' ' | true  | _     => 0  // Spaces around a code count for nothing.
+  _   | true  | _     => 2  // -GB has no band on the left.
+  _   | false | false => 2  // R-GB has one.
+  _   | false | true  => 1  // The spaces in R Y - G B give way to the hyphen.
+}
+
+fn gaps_with(mark: u8, code: Str) -> List<Int> {
+  var gaps = List<Int>(), gap = 0
+  for byte in code.bytes {
+    if not marks.has(byte) {
+      gap += 1
+    } else if byte == mark and gaps.last() != gap {
+      gaps.push(gap)
+    }
+  }
+
+  gaps
 }
 
 pub fn parse(code: Str) -> Combination? {

@@ -91,5 +91,7 @@ test "whatever is put around and between the bands, the legs are only parted at 
 expect seen("R-GB").code() == "R?-GB" and seen(each("RY-G", "RYG")).code() == "RY-G?"
 expect parse(each("R-YG-B", "-RYGB", "-Y-GB", "RY-G-")) is none
 expect seen(each("- RY-GB", "RY-GB/", "R-Y-G-B")).code() == "RY-GB"
+expect seen("-RY-GB").code() == "RY-GB" and seen("R Y - G").code() == "RY-G?"
+expect parse(each("R Y-G", "R Y G-B")) is none
 
 test "any text can be read" (code: Text) { _ = (parse(code), combinations.parse(code)) }
