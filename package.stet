@@ -13,7 +13,7 @@ limits src/main.stet
 // The sites that the page may load from or send to. It checks each address against this as it runs (stet doc NEEDS, Pages).
 limits site
   may connect to self
-  // These close on a tap outside them, and a form would lose what's in it. Use layout.FormDialog.
+  // These close on a tap outside them, and a form would lose what's in it. Use a FormDialog.
   nobody may use widgets/dialog.Dialog, widgets/dialog.Sheet
 
 ui site/

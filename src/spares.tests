@@ -1,7 +1,7 @@
 import calls { ExportCall }
 import tasks
 import test_tabs { css }
-import server/scenarios { TestClient, anonymous }
+import server/scenarios { TestClient, anonymous, wait }
 import ./account { lead, worker }
 import ./helpers {
   counting, proposed, reserving, returning, spares_held, stock_four_colors, stock_of, stock_up,
@@ -135,6 +135,23 @@ test "a worker reserves spares, has them to pack, and returns some" with test_ta
     expect tab.texts(css("td.reserved .figure")) == ["1", "0", "3", "2"]
     expect tab.texts(css(".history .what"))[4..]
       == ["Returned 2 blue spares that Bo held", "Reserved 3 blue spares", "Reserved 1 red spare"]
+  })
+}
+
+test "a return is stopped once if their number has changed, even before its form was opened"
+    with test_tabs {
+  play(() => {
+    stock_four_colors()
+    bo = worker("Bo")
+    bo.send(Server.spares.reserve(:blue, 3))
+    tab = lead().open_tab("/reserved")
+    bo.send(returning(bo, :blue, 1))
+    wait(10s)
+    tab.click("Return Bo's blue spares")
+    tab.click("Return them")
+    expect tab.has_text(css("dialog"), "this has changed") and spares_held() == ["Bo 2 blue"]
+    tab.click("Return them")
+    expect spares_held().is_empty()
   })
 }
 

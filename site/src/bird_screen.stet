@@ -15,8 +15,9 @@ import ../../src/sighting_log
 import ../../src/undoing { Bar }
 import ./band_views { BandRow, MissingBands, describe }
 import ./finch { Finch }
+import ./form_dialogs { FormDialog, FormFooter }
 import ./history_list { HistoryList }
-import ./layout { FormDialog, TeamLayout }
+import ./layout { TeamLayout }
 import ./record_fields { RecordFields }
 import ./sighting_form { SightingButton }
 import ./sighting_list { SightingTable }
@@ -177,10 +178,7 @@ view EditDialog(bird: ShownBird, on.close) {
     >
       <h2>"Edit {bird.combination}"</h2>
       <RecordFields record={edit @draft}/>
-      <footer>
-        <button type="button" on.click={on.close()}>"Cancel"</button>
-        <button class="primary">"Save"</button>
-      </footer>
+      <FormFooter save_label="Save" on.cancel={on.close()}/>
     </form>
   </FormDialog>
 }

@@ -93,8 +93,3 @@ view Brand() {
 // An input and its label. If what's typed is refused, Stet puts the reason after the label, inside
 // the div.
 pub view Field(label: Str, ...input) {<div><label>{label} <input .../></label></div>}
-
-// Goes around a form. Escape closes it, but a tap outside doesn't, since that's often a slip.
-pub view FormDialog(on.close, children: view(), ...dialog) {
-  <dialog.AlertDialog role="dialog" on.close={on.close()} ...>children()</dialog.AlertDialog>
-}

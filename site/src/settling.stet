@@ -10,7 +10,7 @@ import ../../src/fitting
 import ../../src/reservations { Listed }
 import ./arranging { Arranger }
 import ./finch { Legs }
-import ./layout { FormDialog }
+import ./form_dialogs { FormDialog, FormFooter }
 import ./record_fields { RecordFields }
 
 // Birds tend to come from one net in a row, so each form starts with the last one's place.
@@ -82,10 +82,7 @@ view FitDialog(listed: Listed, on.close) {
       </label>
       if @is_rearranged { <Arranger order={edit @arranged}/> }
       <RecordFields record={edit @draft}/>
-      <footer>
-        <button type="button" on.click={on.close()}>"Cancel"</button>
-        <button class="primary">"Save the bird"</button>
-      </footer>
+      <FormFooter save_label="Save the bird" on.cancel={on.close()}/>
     </form>
   </FormDialog>
 }

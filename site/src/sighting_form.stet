@@ -7,7 +7,8 @@ import ../../share/island
 import ../../share/sightings { BandState, BandStates, Report }
 import ../../src/sighting_log
 import ./band_views { Band }
-import ./layout { Field, FormDialog }
+import ./form_dialogs { FormDialog, FormFooter }
+import ./layout { Field }
 
 // `start` is how the form's bands begin.
 pub view SightingButton(bird_id: Text, combination: Combination, start: BandStates, ...button) {
@@ -50,10 +51,7 @@ view SightingDialog(bird_id: Text, combination: Combination, start: BandStates, 
       <Field label="Place" name="place"/>
       <label>"Remarks" <textarea name="remarks"></textarea></label>
       <p class="muted">"The place and the remarks are optional, and only the team sees them."</p>
-      <footer>
-        <button type="button" on.click={on.close()}>"Cancel"</button>
-        <button class="primary">"Save the sighting"</button>
-      </footer>
+      <FormFooter save_label="Save the sighting" on.cancel={on.close()}/>
     </form>
   </FormDialog>
 }

@@ -1,9 +1,10 @@
 // Reserving spares, and returning them.
-import calls
+import calls { Seen }
 import ../../share/colors { Color }
 import ../../src/spares { Holding, SpareRow }
 import ./band_views { NamedBand }
-import ./layout { Field, FormDialog }
+import ./form_dialogs { BandsDialog, FormDialog, FormFooter }
+import ./layout { Field }
 
 // `in_stock` has the colors that can be asked for.
 pub view MySpares(rows: List<SpareRow>, in_stock: List<Color>) {
@@ -30,35 +31,22 @@ pub view MySpares(rows: List<SpareRow>, in_stock: List<Color>) {
     }
   </section>
   if @is_reserving {
-    <ReserveDialog in_stock={in_stock} on.close={@is_reserving = false}/>
+    // allow(unchecked-edit): it only adds, and the stock just says which colors to offer
+    <BandsDialog
+      title="Spares to reserve"
+      colors={in_stock}
+      save_label="Reserve them"
+      on.submit={
+        await Server.spares.reserve(form)
+        @is_reserving = false
+      }
+      on.close={@is_reserving = false}
+    />
   }
 }
 
-view ReserveDialog(in_stock: List<Color>, on.close) {
-  <FormDialog aria-label="Spares to reserve" on.close={on.close()}>
-    <form
-      on.submit={
-        await Server.spares.reserve(form)
-        on.close()
-      }
-    >
-      <h2>"Spares to reserve"</h2>
-      <label>
-        "Color"
-        <select name="color">
-          for color in in_stock { <option value={color.name}>{color.label}</option> }
-        </select>
-      </label>
-      <Field label="How many" name="count" inputmode="numeric" required/>
-      <footer>
-        <button type="button" on.click={on.close()}>"Cancel"</button>
-        <button class="primary">"Reserve them"</button>
-      </footer>
-    </form>
-  </FormDialog>
-}
-
 pub view ReturnSparesButton(row: SpareRow) {
+  // This is here and not in the dialog, so that a change from before that opened counts too.
   live decision =
     calls.deciding_on(Holding { holder_id: row.holder_id, color: row.color, count: row.count })
   live whose = if row.is_mine { "your" } else { "{row.holder}'s" }
@@ -67,22 +55,28 @@ pub view ReturnSparesButton(row: SpareRow) {
 
   <button class="small ghost" aria-label={@title} on.click={@is_returning = true}>"Return"</button>
   if @is_returning {
-    <FormDialog aria-label="Spares to return" on.close={@is_returning = false}>
-      <form
-        key={row.id}
-        on.submit={
-          await Server.spares.give_back(@decision.seen, form)
-          @is_returning = false
-        }
-      >
-        <h2>{@title}</h2>
-        <p class="muted">"Of the {row.count} held, only return those that aren't on a bird."</p>
-        <Field label="How many" name="count" inputmode="numeric" value={row.count} required/>
-        <footer>
-          <button type="button" on.click={@is_returning = false}>"Cancel"</button>
-          <button class="primary">"Return them"</button>
-        </footer>
-      </form>
-    </FormDialog>
+    <ReturnSparesDialog
+      row={row}
+      title={@title}
+      seen={@decision.seen}
+      on.close={@is_returning = false}
+    />
   }
+}
+
+view ReturnSparesDialog(row: SpareRow, title: Str, seen: Seen<Holding>, on.close) {
+  <FormDialog aria-label="Spares to return" on.close={on.close()}>
+    <form
+      key={row.id}
+      on.submit={
+        await Server.spares.give_back(seen, form)
+        on.close()
+      }
+    >
+      <h2>{title}</h2>
+      <p class="muted">"Of the {row.count} held, only return those that aren't on a bird."</p>
+      <Field label="How many" name="count" inputmode="numeric" value={row.count} required/>
+      <FormFooter save_label="Return them" on.cancel={on.close()}/>
+    </form>
+  </FormDialog>
 }

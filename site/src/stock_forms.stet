@@ -2,32 +2,20 @@
 import calls
 import ../../share/colors { Color }
 import ../../src/stock { ColorStock, Tally }
-import ./layout { Field, FormDialog }
+import ./form_dialogs { BandsDialog, FormDialog, FormFooter }
+import ./layout { Field }
 
 pub view AddBandsDialog(on.close) {
-  <FormDialog aria-label="Add bands" on.close={on.close()}>
-    <form
-      on.submit={
-        await Server.stock.add(form)
-        on.close()
-      }
-    >
-      <h2>"Add bands"</h2>
-      <label>
-        "Color"
-        <select name="color">
-          for color in Color.all {
-            <option value={color.name}>{color.label}</option>
-          }
-        </select>
-      </label>
-      <Field label="How many" name="count" inputmode="numeric" required/>
-      <footer>
-        <button type="button" on.click={on.close()}>"Cancel"</button>
-        <button class="primary">"Add to the stock"</button>
-      </footer>
-    </form>
-  </FormDialog>
+  <BandsDialog
+    title="Add bands"
+    colors={Color.all}
+    save_label="Add to the stock"
+    on.submit={
+      await Server.stock.add(form)
+      on.close()
+    }
+    on.close={on.close()}
+  />
 }
 
 pub view RecountDialog(row: ColorStock, tally: Tally, on.close) {
@@ -47,10 +35,7 @@ pub view RecountDialog(row: ColorStock, tally: Tally, on.close) {
         "The stock says {row.in_stock}. Count every band that isn't on a bird, including the {row.reserved} reserved, wherever they are."
       </p>
       <Field label="Bands counted" name="counted" inputmode="numeric" required autofocus/>
-      <footer>
-        <button type="button" on.click={on.close()}>"Cancel"</button>
-        <button class="primary">"Save the count"</button>
-      </footer>
+      <FormFooter save_label="Save the count" on.cancel={on.close()}/>
     </form>
   </FormDialog>
 }
