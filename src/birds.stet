@@ -11,6 +11,7 @@ import ./access
 import ./account
 import ./history
 import ./recording
+import ./spreadsheets
 import ./state { Bird, State }
 import ./undoing
 
@@ -124,7 +125,7 @@ export mutation correct(
   record = change.over(saved)
   if record == saved { return record }
 
-  recording.check_date(record, tx.now)
+  recording.check_banding_date(record, tx.now)
   check_not_seen_before(db, id, record.banded_on)
   bird.profile = recording.profile_of(record)
   if bird.status == :active { recording.check_ring(db, id, bird.profile) }
@@ -190,5 +191,5 @@ export query spreadsheet(user: User, db: State) -> Text {
     ])
   }
 
-  "\u{feff}{sheet.take_text()}"  // Excel needs this mark to read accents.
+  spreadsheets.finish(edit sheet)
 }

@@ -53,7 +53,7 @@ fn check_size(newcomers: [NewBird]) {
 fn add(edit db: State, id: Str, newcomer: NewBird, now: Moment) {
   NewBird { combination, record } = newcomer
   bird = Bird { combination, holder_id: none, profile: recording.profile_of(record) }
-  recording.check_date(record, now)
+  recording.check_banding_date(record, now)
   recording.check_can_add(db, id, bird)
   db.birds.insert(id, bird)
   recording.save_notes(edit db, id, record)

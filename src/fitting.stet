@@ -60,7 +60,7 @@ export mutation fit(
   }
 
   profile = recording.profile_of(record)
-  recording.check_date(record, tx.now)
+  recording.check_banding_date(record, tx.now)
   recording.check_ring(db, id, profile)
 
   db.reservations.remove(id)

@@ -1,5 +1,6 @@
 // Checks and saves what's written about a bird, however it comes in.
 import calls
+import time
 import server/private_rows { Private }
 import ../share/island
 import ../share/records { Record }
@@ -7,10 +8,15 @@ import ./access
 import ./account
 import ./state { Bird, FieldNotes, Profile, State, ring_key }
 
-pub fn check_date(record: Record, now: Moment) {
-  if record.banded_on is some(day) and day > island.date_at(now) {
-    fail calls.invalid("That date hasn't come yet on the island.", field: "banded_on")
+// `field` is the form's field that has this date.
+pub fn check_day_has_come(day: time.Date, now: Moment, field: Str) {
+  if day > island.date_at(now) {
+    fail calls.invalid("That date hasn't come yet on the island.", field: field)
   }
+}
+
+pub fn check_banding_date(record: Record, now: Moment) {
+  if record.banded_on is some(day) { check_day_has_come(day, now, "banded_on") }
 }
 
 // `id` is the bird's, so that its own ring doesn't count against it.

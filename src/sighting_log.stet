@@ -11,8 +11,10 @@ import ../share/sightings { BandStates, Observation, Report }
 import ./access
 import ./account
 import ./history
+import ./recording
 import ./replacing
 import ./roles { Role }
+import ./spreadsheets
 import ./state { Bird, FieldNotes, Sighting, State }
 import ../share/colors { Color }
 
@@ -47,7 +49,7 @@ export mutation record(
   }
 
   Report { seen_on, bands, place, remarks } = report
-  check_date(bird, seen_on, tx.now)
+  check_sighting_date(bird, seen_on, tx.now)
 
   sighting = Sighting {
     combination: bird.combination,
@@ -80,11 +82,8 @@ spec fn frees_no_combination(before: State, after: State) -> Bool {
   identical(after.birds, before.birds) and identical(after.reservations, before.reservations)
 }
 
-fn check_date(bird: Bird, seen_on: time.Date, now: Moment) {
-  if seen_on > island.date_at(now) {
-    fail calls.invalid("That date hasn't come yet on the island.", field: "seen_on")
-  }
-
+fn check_sighting_date(bird: Bird, seen_on: time.Date, now: Moment) {
+  recording.check_day_has_come(seen_on, now, "seen_on")
   if bird.profile.banded_on is some(day) and seen_on < day {
     fail calls.invalid("This bird wasn't banded until {day}.", field: "seen_on")
   }
@@ -181,5 +180,5 @@ export query spreadsheet(user: User, db: State) -> Text {
     ])
   }
 
-  "\u{feff}{sheet.take_text()}"  // Excel needs this mark to read accents.
+  spreadsheets.finish(edit sheet)
 }
