@@ -42,6 +42,8 @@ pub fn take_bands(edit db: State, edit tx: Tx, key: (Text, Text), sighting: Sigh
       and db.history.count_in(:under(key.0)) > (old db).history.count_in(:under(key.0))
   }
 
+  claim only_tells_of_replacing(db, old db, key, sighting, (old tx).user_id, (old tx).now)
+
   positions = sighting.replaced()
   if positions.is_empty() { return }
   db.use_bands(sighting.observer_id, sighting)
@@ -49,6 +51,27 @@ pub fn take_bands(edit db: State, edit tx: Tx, key: (Text, Text), sighting: Sigh
   // It's news of both the bird and the stock.
   history.add(edit db, edit tx, key.0, :replaced(key, sighting.combination, positions))
   history.add(edit db, edit tx, the_stock, :replaced(key, sighting.combination, positions))
+}
+
+// Whether all that has changed in the history is new entries about this replacement.
+spec fn only_tells_of_replacing(
+  db: State,
+  before: State,
+  key: (Text, Text),
+  sighting: Sighting,
+  user_id: Str,
+  now: Moment,
+) -> Bool {
+  every entry: (Text, Text) {
+    identical(db.history.row(entry), before.history.row(entry))
+      or (before.history.row(entry) is none
+        and (entry.0 == key.0 or entry.0 == the_stock)
+        and db.history.row(entry) is some(event)
+        and (event.user_id, event.at) == (user_id, now)
+        and event.happening is :replaced(told_key, combination, positions)
+        and (told_key, combination) == (key, sighting.combination)
+        and positions == sighting.replaced())
+  }
 }
 
 // They come back as free bands. But if they were never used, a count since may have them already.
